@@ -1,0 +1,21 @@
+test "a box can be given by any two opposite corners" {
+  expect Cuboid(Cell(3, 0, 5), Cell(1, 2, -5))
+    == Cuboid { low: Cell(1, 0, -5), high: Cell(3, 2, 5) }
+}
+
+test "boxes that only touch don't overlap" {
+  direction = each(Direction.all)
+  cube = Cuboid(Cell(-1, -1, -1), Cell(1, 1, 1))
+  far = origin.toward(direction, 9)
+  expect cube.overlaps(Cuboid(origin.toward(direction), far))
+  expect not cube.overlaps(Cuboid(origin.toward(direction, 2), far))
+}
+
+test "a step the opposite way comes back" {
+  direction = each(Direction.all)
+  expect origin.toward(direction).toward(direction.opposite()) == origin
+}
+
+test "a hull encloses both boxes" (a: Cuboid, b: Cuboid) {
+  expect a.hull(b).encloses(a) and a.hull(b).encloses(b)
+}
