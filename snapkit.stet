@@ -3,6 +3,7 @@
 pub module
 
 import ./src/grid
+import ./src/parts
 import ./src/poses
 
 pub type Cell = grid.Cell
@@ -10,3 +11,8 @@ pub type Cuboid = grid.Cuboid
 pub type Direction = grid.Direction
 pub type Turn = poses.Turn
 pub type Pose = poses.Pose
+
+pub type Part = parts.Part
+pub type Socket = parts.Socket
+pub type Role = parts.Role
+pub type Flaw = parts.Flaw
