@@ -2,6 +2,7 @@
 
 pub module
 
+import ./src/catalogs
 import ./src/grid
 import ./src/parts
 import ./src/poses
@@ -16,3 +17,5 @@ pub type Part = parts.Part
 pub type Socket = parts.Socket
 pub type Role = parts.Role
 pub type Flaw = parts.Flaw
+pub type Catalog = catalogs.Catalog
+pub type InvalidPart = catalogs.InvalidPart

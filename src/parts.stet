@@ -16,14 +16,14 @@ fn Socket.takes(self, kind: Str) -> Bool {
   if @accepts is some(kinds) { kinds.any(accepted => accepted == kind) } else { kind == @kind }
 }
 
+// Says whether two sockets' kinds would let them join, wherever they are.
+pub fn Socket.suits(self, other: Socket) -> Bool { @takes(other.kind) and other.takes(@kind) }
+
 // Says whether two sockets join: they face each other exactly, and each accepts the other's kind.
 pub fn Socket.mates(self, other: Socket) -> Bool {
   claim result == are_mated(self, other)
 
-  other.facing == @facing.opposite()
-    and other.cell == @cell_ahead()
-    and @takes(other.kind)
-    and other.takes(@kind)
+  other.facing == @facing.opposite() and other.cell == @cell_ahead() and @suits(other)
 }
 
 pub fn Socket.cell_ahead(self) -> Cell { @cell.toward(@facing) }
@@ -105,6 +105,8 @@ Flaw is Shown {
 
 // Returns the first thing that's wrong with this part, taken by itself.
 pub fn find_flaw(part: Part) -> Flaw? {
+  claim if result is none { has_sockets_on_solid(part) }
+
   if part.solid.is_empty() { return :no_solid }
   if not part.solid.all(is_in_range) or not part.clearance.all(is_in_range) { return :too_large }
 
@@ -123,6 +125,12 @@ pub fn find_flaw(part: Part) -> Flaw? {
   }
 
   none
+}
+
+pub spec fn has_sockets_on_solid(part: Part) -> Bool {
+  every socket in part.sockets {
+    any box in part.solid { box.has(socket.cell) }
+  }
 }
 
 fn is_solid(part: Part, cell: Cell) -> Bool { part.solid.any(box => box.has(cell)) }

@@ -1,0 +1,69 @@
+// A checked kit of parts, and the ways that each can attach to a socket.
+
+import ./grid { Cuboid, origin }
+import ./parts { Flaw, Part, Socket, find_flaw, has_sockets_on_solid }
+import ./poses { Pose, Turn, all_turns }
+
+// A part is known everywhere by its position in `parts`.
+pub type Catalog { pub readonly parts: List<Part>, turns: List<List<Turn>> }
+  claim every part in @parts { has_sockets_on_solid(part) }
+
+pub data InvalidPart { name: Text, flaw: Flaw }
+
+InvalidPart is Shown {
+  fn text(self) -> Text { "part \"{@name}\": {@flaw}" }
+}
+
+pub fn Catalog.new(take kit: List<Part>) -> Catalog fails InvalidPart {
+  var names = Set<Text>()
+  for part in kit {
+    if not names.add(part.name) { fail InvalidPart { name: part.name, flaw: :repeated_name } }
+    if find_flaw(part) is some(flaw) { fail InvalidPart { name: part.name, flaw } }
+  }
+
+  Catalog { turns: kit.map(distinct_turns), parts: kit }
+}
+
+// Returns the position of the part that has this name.
+pub fn Catalog.find(self, name: Str) -> Size? { @parts.find_where(part => part.name == name) }
+
+// Returns each different way to pose a part so that one of its sockets joins `target`.
+pub fn Catalog.poses_at(self, part: Size, target: Socket) -> List<Pose> {
+  var found = List<Pose>()
+  for socket in @parts[part].sockets {
+    if not socket.suits(target) { continue }
+    for turn in @turns[part] {
+      if turn.direction(socket.facing) == target.facing.opposite() {
+        found.push(Pose { turn, offset: target.cell_ahead().minus(turn.cell(socket.cell)) })
+      }
+    }
+  }
+
+  found
+}
+
+// A symmetric part looks the same after several turns, and a search need only try one of those.
+fn distinct_turns(part: Part) -> List<Turn> {
+  var turns = List<Turn>(), seen = Set<Outline>()
+  for turn in all_turns {
+    if part.stays_upright and turn.up != :up { continue }
+    if seen.add(outline(part, turn)) { turns.push(turn) }
+  }
+
+  turns
+}
+
+// A turned part, in a standard place and with its lists in a standard order.
+data Outline { solid: List<Cuboid>, clearance: List<Cuboid>, sockets: List<Socket> }
+
+fn outline(part: Part, turn: Turn) -> Outline {
+  corners = part.solid.map(box => Pose { turn }.cuboid(box).low)
+  corner = corners.min() else panic("a checked part has a solid box")
+  pose = Pose { turn, offset: origin.minus(corner) }
+  sockets = part.sockets.map(socket => socket.posed(pose))
+  Outline {
+    solid: part.solid.map(box => pose.cuboid(box)).sorted(),
+    clearance: part.clearance.map(box => pose.cuboid(box)).sorted(),
+    sockets: sockets.sorted_by(socket => (socket.cell, Int(socket.facing))),
+  }
+}
