@@ -1,0 +1,69 @@
+// A part at its place in a model, and the rule for which parts can stand together.
+
+import ./catalogs { Catalog }
+import ./grid { Cuboid }
+import ./parts { Part, Socket }
+import ./poses { Pose }
+
+// The boxes and sockets are the part's own, in the same order, in the model's coordinates.
+pub type Placement {
+  pub readonly part: Size,  // Its position in the catalog.
+  pub readonly name: Text,
+  pub readonly pose: Pose,
+  pub readonly is_cap: Bool,  // Further growth may replace a cap, and nothing else.
+  pub readonly solid: List<Cuboid>,
+  pub readonly clearance: List<Cuboid>,
+  pub readonly sockets: List<Socket>,
+  pub readonly bounds: Cuboid,
+}
+  claim every box in @solid { @bounds.encloses(box) }
+  claim every box in @clearance { @bounds.encloses(box) }
+  claim every socket in @sockets { @bounds.has(socket.cell) }
+
+pub Placement is Equal
+
+pub fn place(catalog: Catalog, part: Size, pose: Pose, is_cap: Bool = false) -> Placement {
+  require part < catalog.parts.size
+
+  claim result.part == part and result.pose == pose and result.is_cap == is_cap
+  claim result.solid == catalog.parts[part].solid.map(box => pose.cuboid(box))
+  claim result.clearance == catalog.parts[part].clearance.map(box => pose.cuboid(box))
+  claim result.sockets == catalog.parts[part].sockets.map(socket => socket.posed(pose))
+
+  design = catalog.parts[part]
+  solid = design.solid.map(box => pose.cuboid(box))
+  clearance = design.clearance.map(box => pose.cuboid(box))
+  sockets = design.sockets.map(socket => socket.posed(pose))
+  bounds = widened(widened(solid[0], solid), clearance)
+  Placement { part, name: design.name, pose, is_cap, solid, clearance, sockets, bounds }
+}
+
+fn widened(start: Cuboid, boxes: [Cuboid]) -> Cuboid {
+  claim result.encloses(start) and every box in boxes { result.encloses(box) }
+
+  var bounds = start
+  for box in boxes { bounds = bounds.hull(box) }
+  bounds
+}
+
+pub fn Placement.clashes_with(self, other: Placement) -> Bool {
+  claim result == not are_apart(self, other)
+
+  @bounds.overlaps(other.bounds)
+    and (any_overlap(@solid, other.solid)
+      or any_overlap(@solid, other.clearance)
+      or any_overlap(@clearance, other.solid))
+}
+
+fn any_overlap(boxes: [Cuboid], others: [Cuboid]) -> Bool {
+  boxes.any(box => others.any(other => box.overlaps(other)))
+}
+
+pub spec fn are_apart(a: Placement, b: Placement) -> Bool { keeps_off(a, b) and keeps_off(b, a) }
+
+spec fn keeps_off(a: Placement, b: Placement) -> Bool {
+  every box in a.solid {
+    (every other in b.solid { not box.overlaps(other) })
+      and every other in b.clearance { not box.overlaps(other) }
+  }
+}
