@@ -73,3 +73,35 @@ pub proof fn overlapping_is_sharing_a_cell(a: Cuboid, b: Cuboid) {
 pub fn Cuboid.hull(self, other: Cuboid) -> Cuboid {
   Cuboid { low: lowest(@low, other.low), high: highest(@high, other.high) }
 }
+
+// Returns the number of cells along each axis.
+pub fn Cuboid.size(self) -> Cell { @high.minus(@low).plus(Cell(1, 1, 1)) }
+
+// Returns the number of cells, or none if that's too many for an Int.
+pub fn Cuboid.volume(self) -> Int? {
+  size = @size()
+  (try size.x.checked_mul(size.y)).checked_mul(size.z)
+}
+
+pub fn Cuboid.cells(self) -> List<Cell> {
+  claim every cell: Cell { result.has(cell) == @has(cell) }
+
+  var cells = List<Cell>()
+  for x in @low.x..@high.x + 1 {
+    invariant every cell: Cell { cells.has(cell) == (@has(cell) and cell.x < x) }
+
+    for y in @low.y..@high.y + 1 {
+      invariant every cell: Cell {
+        cells.has(cell) == (@has(cell) and (cell.x, cell.y) < (x, y))
+      }
+
+      for z in @low.z..@high.z + 1 {
+        invariant every cell: Cell { cells.has(cell) == (@has(cell) and cell < Cell(x, y, z)) }
+
+        cells.push(Cell(x, y, z))
+      }
+    }
+  }
+
+  cells
+}

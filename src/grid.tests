@@ -19,3 +19,10 @@ test "a step the opposite way comes back" {
 test "a hull encloses both boxes" (a: Cuboid, b: Cuboid) {
   expect a.hull(b).encloses(a) and a.hull(b).encloses(b)
 }
+
+test "a box counts and lists its cells" {
+  box = Cuboid(Cell(0, 5, -1), Cell(1, 5, 0))
+  expect box.size() == Cell(2, 1, 2) and box.volume() == 4
+  expect box.cells() == [Cell(0, 5, -1), Cell(0, 5, 0), Cell(1, 5, -1), Cell(1, 5, 0)]
+  expect Cuboid(origin, Cell(1 << 30, 1 << 30, 1 << 30)).volume() is none
+}
