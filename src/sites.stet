@@ -1,0 +1,130 @@
+// The parts that have been placed so far. A site never has a clash or exceeds a quota, though it
+// may have sockets that still need closing.
+
+import ./box_index { BoxIndex }
+import ./catalogs { Catalog }
+import ./grid { Cuboid }
+import ./parts { Part, Socket, are_mated }
+import ./placements { Placement, are_apart }
+
+// One socket of one placement, by its position in that placement's `sockets`.
+pub data SocketId { placement: Int, socket: Size }
+
+pub type Site {
+  pub readonly catalog: Catalog,
+  pub readonly placed: Map<Int, Placement>,  // Later placements have higher ids.
+  pub readonly stock: List<Int>,             // How many more of each part the quotas allow.
+  index: BoxIndex,
+  next_id: Int,
+}
+  claim every id, one in @placed {
+    every other_id, other in @placed { id == other_id or are_apart(one, other) }
+  }
+  claim every id, one in @placed {
+    id < @next_id and one.part < @stock.size and @index.holds(id, one.bounds)
+  }
+  claim @stock.size == @catalog.parts.size
+  claim every part in 0..@stock.size { @stock[part] >= 0 }
+  claim every part in 0..@stock.size {
+    @stock[part] + uses_of(part, @placed.values()) == quota(@catalog.parts[part])
+  }
+
+// No list is this long, so a part that has no limit never runs out.
+const unlimited: Size = 1 << 56
+
+pub fn quota(part: Part) -> Int { part.limit else unlimited }
+
+pub spec fn uses_of(part: Int, placements: [Placement]) -> Int {
+  placements.count(placement => placement.part == part)
+}
+
+pub fn Site.new(take catalog: Catalog) -> Site {
+  claim result.placed.is_empty() and identical(result.catalog, old catalog)
+
+  Site { stock: catalog.parts.map(quota), catalog, placed: Map(), index: BoxIndex(), next_id: 0 }
+}
+
+// Returns the new placement's id.
+pub fn Site.add(edit self, take placement: Placement) -> Int {
+  proved require placement.part < @stock.size and @stock[placement.part] > 0
+  proved require every _, other in @placed { are_apart(placement, other) }
+
+  claim not (old @placed).has(result) and @placed.get(result) == old placement
+  claim every id: Int { id == result or @placed.get(id) == (old @placed).get(id) }
+  claim @stock == (old @stock).with_item_at(old placement.part, old @stock[placement.part] - 1)
+  claim identical(@catalog, old @catalog)
+
+  id = @next_id
+  @next_id += 1
+  @stock[placement.part] -= 1
+  @index.add(id, placement.bounds)
+  @placed[id] = placement
+  id
+}
+
+pub fn Site.remove(edit self, id: Int) {
+  require @placed.has(id)
+
+  spec part = old @placed[id].part
+  claim not @placed.has(id)
+  claim every other: Int {
+    other == id or @placed.get(other) == (old @placed).get(other)
+  }
+
+  claim @stock == (old @stock).with_item_at(part, (old @stock)[part] + 1)
+  claim identical(@catalog, old @catalog)
+
+  @stock[@placed[id].part] += 1
+  @index.remove(id, @placed[id].bounds)
+  @placed.swap_remove(id)
+}
+
+// Returns the ids of the placements that are in the way of this one.
+pub fn Site.clashing(self, placement: Placement) -> List<Int> {
+  claim every id, other in @placed { result.has(id) or are_apart(placement, other) }
+  claim every id in result { @placed.has(id) }
+
+  @index.overlapping(placement.bounds).filter(id => placement.clashes_with(@placed[id]))
+}
+
+// Returns the placed sockets that would join this one.
+pub fn Site.mates_of(self, socket: Socket) -> List<SocketId> {
+  claim every id: SocketId {
+    result.has(id) == (@socket(id) is some(other) and are_mated(socket, other))
+  }
+
+  ahead = socket.cell_ahead()
+  near = @index.overlapping(Cuboid(ahead, ahead))
+  prove every id, other in @placed {
+    if other.bounds.has(ahead) { near.has(id) }
+  }
+
+  near.flat_map(id => mates_on(id, @placed[id], socket))
+}
+
+fn mates_on(owner: Int, placement: Placement, socket: Socket) -> List<SocketId> {
+  claim every id: SocketId {
+    result.has(id)
+      == (id.placement == owner
+        and id.socket < placement.sockets.size
+        and are_mated(socket, placement.sockets[id.socket]))
+  }
+
+  var found = List<SocketId>()
+  for at, own in placement.sockets {
+    invariant every id: SocketId {
+      found.has(id)
+        == (id.placement == owner
+          and id.socket < at
+          and are_mated(socket, placement.sockets[id.socket]))
+    }
+
+    if socket.mates(own) { found.push(SocketId { placement: owner, socket: at }) }
+  }
+
+  found
+}
+
+pub fn Site.socket(self, id: SocketId) -> read Socket? {
+  (try @placed.get(id.placement)).sockets.get(id.socket)
+}

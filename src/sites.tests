@@ -1,0 +1,29 @@
+import ./grid { Cell }
+import ./placements { place }
+import ./poses { Pose }
+import ./samples { cube }
+
+fn empty_site() -> Site {
+  Site(Catalog([Part { ..cube("pipe", [:east, :west]), limit: 3 }]))
+}
+
+fn Site.pipe_at(self, x: Int) -> Placement { place(@catalog, 0, Pose { offset: Cell(x, 0, 0) }) }
+
+test "a part holds its space and its share of the quota until it's removed" {
+  var site = empty_site()
+  first = site.add(site.pipe_at(0))
+  second = site.add(site.pipe_at(1))
+  expect site.stock == [1] and site.clashing(site.pipe_at(0)) == [first]
+
+  site.remove(first)
+  expect site.stock == [2] and site.clashing(site.pipe_at(0)).is_empty()
+  expect site.clashing(site.pipe_at(1)) == [second]
+}
+
+test "a socket finds the one that it faces" {
+  var site = empty_site()
+  id = site.add(site.pipe_at(4))
+  expect site.mates_of(site.pipe_at(3).sockets[0]) == [SocketId { placement: id, socket: 1 }]
+  expect site.mates_of(site.pipe_at(3).sockets[1]).is_empty()
+  expect site.mates_of(site.pipe_at(2).sockets[0]).is_empty()
+}
