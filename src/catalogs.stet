@@ -1,5 +1,6 @@
 // A checked kit of parts, and the ways that each can attach to a socket.
 
+import random
 import ./grid { Cuboid, origin }
 import ./parts { Flaw, Part, Socket, find_flaw, has_sockets_on_solid }
 import ./poses { Pose, Turn, all_turns }
@@ -26,6 +27,21 @@ pub fn Catalog.new(take kit: List<Part>) -> Catalog fails InvalidPart {
 
 // Returns the position of the part that has this name.
 pub fn Catalog.find(self, name: Str) -> Size? { @parts.find_where(part => part.name == name) }
+
+// Returns the positions of the wanted parts in a random order, where each one's chance of coming
+// next is in proportion to its weight.
+pub fn Catalog.draw(self, edit rng: random.Rng, is_wanted: pure fn(Part) -> Bool) -> List<Size> {
+  // Each part arrives after an exponential wait, at a rate of its weight.
+  var arrivals = List<(F64, Size)>()
+  for at, part in @parts {
+    if part.weight > 0 and is_wanted(part) {
+      arrivals.push((-(1.0 - rng.float()).ln() / F64(part.weight), at))
+    }
+  }
+
+  arrivals.sort_by(((wait, _)) => wait)
+  arrivals.map(((_, at)) => at)
+}
 
 // Returns each different way to pose a part so that one of its sockets joins `target`.
 pub fn Catalog.poses_at(self, part: Size, target: Socket) -> List<Pose> {

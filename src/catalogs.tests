@@ -44,3 +44,12 @@ test "every pose joins the target" {
   found = Catalog([slab]).poses_at(0, target)
   expect found.size == 4 and found.all(pose => socket.posed(pose).mates(target))
 }
+
+test "parts are drawn in proportion to their weights" {
+  weights: [u32; 4] = [1, 0, 3, 50]
+  catalog = Catalog(weights.map(weight => Part { ..cube("{weight}", []), weight }))
+  var rng = random.new(1)
+  draws = List.filled_by(4000, _ => catalog.draw(edit rng, part => part.name != "50"))
+  expect draws.all(order => order.sorted() == [0, 2])
+  expect 2900 < draws.count(order => order[0] == 2) < 3100
+}
