@@ -1,0 +1,115 @@
+// A site that's finished after every change, because each body arrives together with its caps.
+
+import random
+import ./cap_search
+import ./catalogs { Catalog }
+import ./parts { Socket }
+import ./placements { Placement, are_apart }
+import ./plans { Draft, Refusal, closes, is_closed, is_closed_in, is_joined, make_draft, refund }
+import ./sites { Site, uses_of }
+
+pub type Assembly { pub readonly site: Site, max_dead_ends: Size }
+  claim is_closed(@site)
+
+pub fn Assembly.new(take catalog: Catalog, max_dead_ends: Size) -> Assembly {
+  Assembly { site: Site(catalog), max_dead_ends }
+}
+
+// Adds a body, caps whatever that leaves open, and returns the body's id.
+pub fn Assembly.add(edit self, take body: Placement, edit rng: random.Rng) -> Int fails Refusal {
+  claim if succeeds { @site.placed.get(result) == old body } else { identical(self, old self) }
+  claim every id, kept in old @site.placed { kept.is_cap or @site.placed.get(id) == kept }
+  claim identical(@site.catalog, old @site.catalog)
+
+  draft = make_draft(@site, body)
+  caps = draft.find_caps(@site, edit rng, @max_dead_ends)
+  build(edit @site, draft, caps)
+}
+
+fn build(edit site: Site, draft: Draft, caps: [Placement]) -> Int {
+  proved require draft.fits(site) and draft.is_closed_by(site, caps)
+  proved require draft.has_room_for(site, caps) and draft.has_stock_for(site, caps)
+
+  claim is_closed(site)
+  claim site.placed.get(result) == draft.body
+  claim every id, kept in old site.placed { draft.lifted.has(id) or site.placed.get(id) == kept }
+  claim identical(site.catalog, old site.catalog)
+
+  remove_all(edit site, draft.lifted)
+  id = site.add(draft.body)
+  spec uncapped = site
+  prove every socket: Socket {
+    if draft.meets(old site, socket) { is_joined(uncapped, socket) }
+  }
+
+  prove every _, one in uncapped.placed {
+    every socket in one.sockets { draft.keeps(old site, socket) }
+  }
+
+  add_all(edit site, caps)
+  prove every socket: Socket {
+    if is_joined(uncapped, socket) { is_joined(site, socket) }
+  }
+
+  prove every cap in caps {
+    every socket: Socket {
+      if closes(cap, socket) { is_joined(site, socket) }
+    }
+  }
+
+  prove every cap in caps { is_closed_in(site, cap) }
+  prove every _, one in uncapped.placed { is_closed_in(site, one) }
+  id
+}
+
+fn remove_all(edit site: Site, ids: [Int]) {
+  claim every id: Int {
+    site.placed.get(id) == if ids.has(id) { none } else { (old site).placed.get(id) }
+  }
+
+  claim identical(site.catalog, old site.catalog)
+  claim every part in 0..site.stock.size {
+    site.stock[part] == (old site).stock[part] + refund(old site, ids, part)
+  }
+
+  for at, id in ids {
+    invariant every other: Int {
+      site.placed.get(other)
+        == if ids[..at].has(other) { none } else { (old site).placed.get(other) }
+    }
+
+    invariant identical(site.catalog, old site.catalog)
+    invariant every part in 0..site.stock.size {
+      site.stock[part] == (old site).stock[part] + refund(old site, ids[..at], part)
+    }
+
+    site.remove(id)
+  }
+}
+
+fn add_all(edit site: Site, caps: [Placement]) {
+  proved require cap_search.are_all_apart(caps) and cap_search.are_in_stock(caps, site.stock)
+  proved require every cap in caps {
+    every _, other in site.placed { are_apart(cap, other) }
+  }
+
+  claim has_gained(old site, site, caps)
+
+  for at, cap in caps {
+    invariant has_gained(old site, site, caps[..at])
+    invariant every part in 0..site.stock.size {
+      site.stock[part] == (old site).stock[part] - uses_of(part, caps[..at])
+    }
+
+    _ = site.add(cap)
+  }
+}
+
+spec fn has_gained(before: Site, after: Site, caps: [Placement]) -> Bool {
+  identical(after.catalog, before.catalog)
+    and (every id, kept in before.placed { after.placed.get(id) == kept })
+    and (every id, placement in after.placed { before.placed.has(id) or caps.has(placement) })
+    and every cap in caps {
+      any _, placement in after.placed { placement == cap }
+    }
+}

@@ -1,0 +1,253 @@
+// Decides whether a body may join a site, and with which caps, without changing anything.
+
+import random
+import ./cap_search { NoCaps, are_all_apart, are_in_stock, choose_caps }
+import ./parts { Socket, are_mated }
+import ./placements { Placement, are_apart, place }
+import ./sites { Site }
+
+// A body that's being considered, and the ids of the caps that would be lifted out of its way.
+pub data Draft { body: Placement, lifted: List<Int> }
+
+pub type Refusal = blocked | over_quota | uncappable | gave_up
+
+// Returns the draft for a body that's within its quota, and has nothing but caps in its way.
+pub fn make_draft(site: Site, take body: Placement) -> Draft fails Refusal {
+  claim if succeeds { result.body == old body and result.fits(site) }
+
+  draft = Draft { lifted: site.clashing(body), body }
+  if not draft.lifted.all(id => site.placed[id].is_cap) { fail :blocked }
+  if draft.stock(site)[draft.body.part] < 0 { fail :over_quota }
+  draft
+}
+
+pub spec fn Draft.fits(self, site: Site) -> Bool {
+  (every id in @lifted { site.placed.get(id) is some(cap) and cap.is_cap })
+    and @is_clear(site, @body)
+    and @body.part < site.stock.size
+    and @stock_of(site, @body.part) >= 0
+}
+
+// Says that a placement is apart from everything that would stay on the site.
+pub spec fn Draft.is_clear(self, site: Site, placement: Placement) -> Bool {
+  every id, other in site.placed { @lifted.has(id) or are_apart(placement, other) }
+}
+
+// Says that a socket would be joined, to the body or to something that stays.
+pub spec fn Draft.meets(self, site: Site, socket: Socket) -> Bool {
+  closes(@body, socket)
+    or any id, other in site.placed { not @lifted.has(id) and closes(other, socket) }
+}
+
+// Says that a socket belongs to the body or to something that stays.
+pub spec fn Draft.keeps(self, site: Site, socket: Socket) -> Bool {
+  @body.sockets.has(socket)
+    or any id, other in site.placed { not @lifted.has(id) and other.sockets.has(socket) }
+}
+
+pub spec fn closes(placement: Placement, socket: Socket) -> Bool {
+  any own in placement.sockets { are_mated(socket, own) }
+}
+
+pub spec fn is_joined(site: Site, socket: Socket) -> Bool {
+  any _, other in site.placed { closes(other, socket) }
+}
+
+pub spec fn is_closed_in(site: Site, placement: Placement) -> Bool {
+  every socket in placement.sockets { not socket.is_required or is_joined(site, socket) }
+}
+
+pub spec fn is_closed(site: Site) -> Bool {
+  every _, placement in site.placed { is_closed_in(site, placement) }
+}
+
+pub spec fn Draft.stock_of(self, site: Site, part: Int) -> Int {
+  (site.stock.get(part) else 0)
+    + refund(site, @lifted, part)
+    - (if part == @body.part { 1 } else { 0 })
+}
+
+pub spec fn refund(site: Site, lifted: [Int], part: Int) -> Int {
+  lifted.count(id => site.placed.get(id) is some(cap) and cap.part == part)
+}
+
+// Returns how many of each part would be left for new caps.
+fn Draft.stock(self, site: Site) -> List<Int> {
+  claim result.size == site.stock.size
+  claim every part in 0..result.size { result[part] == @stock_of(site, part) }
+
+  var stock = copy site.stock
+  for at, id in @lifted {
+    invariant stock.size == site.stock.size
+    invariant every part in 0..stock.size {
+      stock[part] == site.stock[part] + refund(site, @lifted[..at], part)
+    }
+
+    stock[site.placed[id].part] += 1
+  }
+
+  stock[@body.part] -= 1
+  stock
+}
+
+// Returns a cap for each opening that the draft leaves.
+pub fn Draft.find_caps(
+  self,
+  site: Site,
+  edit rng: random.Rng,
+  max_dead_ends: Size,
+) -> List<Placement> fails Refusal {
+  proved require is_closed(site)
+
+  claim if succeeds { @has_room_for(site, result) }
+  claim if succeeds { @has_stock_for(site, result) }
+  claim if succeeds { @is_closed_by(site, result) }
+
+  openings = @openings(site)
+  var options = List<List<Placement>>()
+  for at, opening in openings {
+    invariant options.size == at
+    invariant every done in 0..at {
+      every cap in options[done] { @can_cap(site, openings[done], cap) }
+    }
+
+    caps = @caps_for(site, opening, edit rng)
+    if caps.is_empty() { fail :uncappable }
+    options.push(caps)
+  }
+
+  choose_caps(options, @stock(site), max_dead_ends) catch reason {
+    fail match reason {
+      :impossible => Refusal.uncappable
+      :gave_up => Refusal.gave_up
+    }
+  }
+}
+
+pub spec fn Draft.has_room_for(self, site: Site, caps: [Placement]) -> Bool {
+  are_all_apart(caps) and every cap in caps { are_apart(cap, @body) and @is_clear(site, cap) }
+}
+
+pub spec fn Draft.has_stock_for(self, site: Site, caps: [Placement]) -> Bool {
+  every at, cap in caps {
+    cap.part < site.stock.size and sites.uses_of(cap.part, caps[..at]) < @stock_of(site, cap.part)
+  }
+}
+
+pub spec fn Draft.is_closed_by(self, site: Site, caps: [Placement]) -> Bool {
+  (every cap in caps { @holds_up(site, cap) }) and every socket: Socket {
+    if @is_opening(site, socket) {
+      any cap in caps { closes(cap, socket) }
+    }
+  }
+}
+
+spec fn Draft.is_opening(self, site: Site, socket: Socket) -> Bool {
+  socket.is_required and @keeps(site, socket) and not @meets(site, socket)
+}
+
+spec fn Draft.holds_up(self, site: Site, cap: Placement) -> Bool {
+  every socket in cap.sockets {
+    if socket.is_required { @meets(site, socket) }
+  }
+}
+
+spec fn Draft.can_cap(self, site: Site, opening: Socket, cap: Placement) -> Bool {
+  closes(cap, opening) and @holds_up(site, cap) and are_apart(cap, @body) and @is_clear(site, cap)
+}
+
+// Returns the required sockets that would be open: the body's own, and those that lost their caps.
+fn Draft.openings(self, site: Site) -> List<Socket> {
+  proved require is_closed(site)
+
+  claim every socket in result { @keeps(site, socket) }
+  claim every socket: Socket {
+    if @is_opening(site, socket) { result.has(socket) }
+  }
+
+  exposed = @body.sockets + @lifted.flat_map(id => @under(site, site.placed[id]))
+  prove every socket: Socket {
+    if @is_opening(site, socket) { exposed.has(socket) }
+  } by {
+    prove @body.sockets.has(socket)
+      or any id in @lifted { site.placed.get(id) is some(cap) and closes(cap, socket) }
+    prove @body.sockets.has(socket)
+      or any id in @lifted { @under(site, site.placed[id]).has(socket) }
+  }
+
+  exposed.filter(socket => socket.is_required and not @is_met(site, socket))
+}
+
+// Returns the sockets that a cap is joined to, on placements that stay.
+fn Draft.under(self, site: Site, cap: Placement) -> List<Socket> {
+  claim every socket in result { @keeps(site, socket) }
+  claim every id, other in site.placed {
+    every socket in other.sockets {
+      if not @lifted.has(id) and closes(cap, socket) { result.has(socket) }
+    }
+  }
+
+  cap.sockets.flat_map(socket => @kept_mates(site, socket))
+}
+
+fn Draft.kept_mates(self, site: Site, socket: Socket) -> List<Socket> {
+  claim every mate in result { are_mated(socket, mate) and @keeps(site, mate) }
+  claim every id, other in site.placed {
+    every mate in other.sockets {
+      if not @lifted.has(id) and are_mated(socket, mate) { result.has(mate) }
+    }
+  }
+
+  kept = site.mates_of(socket).filter(id => not @lifted.has(id.placement))
+  prove every id, other in site.placed {
+    every at, mate in other.sockets {
+      if not @lifted.has(id) and are_mated(socket, mate) {
+        kept.has(sites.SocketId { placement: id, socket: at })
+      }
+    }
+  }
+
+  kept.map(id => site.placed[id.placement].sockets[id.socket])
+}
+
+fn Draft.is_met(self, site: Site, socket: Socket) -> Bool {
+  claim result == @meets(site, socket)
+
+  @body.sockets.any(own => socket.mates(own)) or not @kept_mates(site, socket).is_empty()
+}
+
+// Returns, in a random order, the caps that would close one opening if it were the only one.
+fn Draft.caps_for(self, site: Site, opening: Socket, edit rng: random.Rng) -> List<Placement> {
+  proved require @keeps(site, opening)
+
+  claim every cap in result { @can_cap(site, opening, cap) }
+
+  var caps = List<Placement>()
+  for part in site.catalog.draw(edit rng, part => part.role.is_cap) {
+    var poses = site.catalog.poses_at(part, opening)
+    rng.shuffle(edit poses)
+    for pose in poses {
+      cap = place(site.catalog, part, pose, is_cap: true)
+      if seals(cap, opening) and @has_room(site, cap) { caps.push(cap) }
+    }
+  }
+
+  caps
+}
+
+// A cap with several sockets could attach by a spare one, and leave its required one open.
+fn seals(cap: Placement, opening: Socket) -> Bool {
+  claim result
+    == (closes(cap, opening) and every own in cap.sockets {
+      if own.is_required { are_mated(own, opening) }
+    })
+
+  cap.sockets.any(own => opening.mates(own))
+    and cap.sockets.all(own => not own.is_required or own.mates(opening))
+}
+
+fn Draft.has_room(self, site: Site, cap: Placement) -> Bool {
+  claim if result { are_apart(cap, @body) and @is_clear(site, cap) }
+
+  not cap.clashes_with(@body) and site.clashing(cap).all(id => @lifted.has(id))
+}
