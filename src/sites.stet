@@ -10,6 +10,8 @@ import ./placements { Placement, are_apart }
 // One socket of one placement, by its position in that placement's `sockets`.
 pub data SocketId { placement: Int, socket: Size }
 
+pub SocketId is Ordered
+
 pub type Site {
   pub readonly catalog: Catalog,
   pub readonly placed: Map<Int, Placement>,  // Later placements have higher ids.

@@ -1,0 +1,201 @@
+// What the user gets back: placements, connections and a parts list.
+
+import ./cap_search { are_all_apart }
+import ./catalogs { Catalog }
+import ./grid { Cell }
+import ./parts { Socket, are_mated }
+import ./placements { Placement }
+import ./plans { closes, is_closed }
+import ./sites { Site, SocketId, uses_of }
+
+// Two sockets that are joined. `earlier` is on the placement that comes first in the model.
+pub data Connection { earlier: SocketId, later: SocketId }
+
+pub data PartCount { part: Size, name: Text, count: Int }
+
+pub data Model {
+  placements: List<Placement>,  // The bodies in the order that they grew, and then the caps.
+  connections: List<Connection>,
+  parts_list: List<PartCount>,  // The parts that were used, in the catalog's order.
+}
+
+pub fn Model.socket(self, id: SocketId) -> read Socket? { socket_at(@placements, id) }
+
+fn socket_at(placements: [Placement], id: SocketId) -> read Socket? {
+  (try placements.get(id.placement)).sockets.get(id.socket)
+}
+
+pub spec fn Model.joins(self, a: SocketId, b: SocketId) -> Bool {
+  @connections.has(Connection { earlier: a, later: b })
+    or @connections.has(Connection { earlier: b, later: a })
+}
+
+pub spec fn Model.joins_just_what_meets(self) -> Bool {
+  every a: SocketId {
+    every b: SocketId { @joins(a, b) == meet(@placements, a, b) }
+  }
+}
+
+pub spec fn Model.is_closed(self) -> Bool {
+  every id: SocketId {
+    if @socket(id) is some(socket) and socket.is_required {
+      any other: SocketId { @joins(id, other) }
+    } else {
+      true
+    }
+  }
+}
+
+pub spec fn Model.is_within_limits(self, catalog: Catalog) -> Bool {
+  every at, part in catalog.parts {
+    if part.limit is some(limit) { uses_of(at, @placements) <= limit } else { true }
+  }
+}
+
+pub spec fn Model.lists_its_parts(self) -> Bool {
+  (every line in @parts_list {
+    line.count > 0 and line.count == uses_of(line.part, @placements)
+  })
+    and every placement in @placements {
+      any line in @parts_list { line.part == placement.part }
+    }
+}
+
+spec fn meet(placements: [Placement], a: SocketId, b: SocketId) -> Bool {
+  socket_at(placements, a) is some(one)
+    and socket_at(placements, b) is some(other)
+    and are_mated(one, other)
+}
+
+pub fn model_of(site: Site) -> Model {
+  claim are_all_apart(result.placements)
+  claim result.joins_just_what_meets()
+  claim if is_closed(site) { result.is_closed() }
+  claim result.is_within_limits(site.catalog)
+  claim result.lists_its_parts()
+
+  placements = in_order(site)
+  connections = connect(placements)
+  parts_list = count_parts(site.catalog, placements)
+  model = Model { placements, connections, parts_list }
+  proof stays_closed(site, model)
+  model
+}
+
+proof fn stays_closed(site: Site, model: Model) {
+  require is_permutation(model.placements, site.placed.values()), model.joins_just_what_meets()
+  claim if is_closed(site) { model.is_closed() }
+
+  if not is_closed(site) { return }
+  prove every _, placement in site.placed { model.placements.has(placement) }
+  prove every placement in model.placements { plans.is_closed_in(site, placement) }
+  prove every id: SocketId {
+    if model.socket(id) is some(socket) and socket.is_required {
+      any other: SocketId { model.joins(id, other) }
+    }
+  } by {
+    names_its_mate(model, id)
+  }
+}
+
+proof fn names_its_mate(model: Model, id: SocketId) {
+  require model.joins_just_what_meets()
+  require model.socket(id) is some(open)
+    and any placement in model.placements { closes(placement, open) }
+  claim any other: SocketId { model.joins(id, other) }
+
+  socket = model.socket(id) else return
+  owner = model.placements.find_where(placement => closes(placement, socket)) else return
+  at = model.placements[owner].sockets.find_where(own => are_mated(socket, own)) else return
+  prove model.joins(id, SocketId { placement: owner, socket: at })
+}
+
+fn in_order(site: Site) -> List<Placement> {
+  claim is_permutation(result, site.placed.values())
+  claim are_all_apart(result)
+
+  var entries = site.placed.entry_list()
+  entries.sort_by(entry => (entry.value.is_cap, entry.key))
+  entries.map(entry => entry.value)
+}
+
+fn connect(placements: [Placement]) -> List<Connection> {
+  claim every pair: Connection {
+    result.has(pair) == (pair.earlier < pair.later and meet(placements, pair.earlier, pair.later))
+  }
+
+  var connections = List<Connection>(), passed = Map<Cell, List<SocketId>>()
+  for owner, placement in placements {
+    invariant are_filed(passed, placements, SocketId { placement: owner, socket: 0 })
+    invariant are_listed(connections, placements, SocketId { placement: owner, socket: 0 })
+
+    for at, socket in placement.sockets {
+      invariant are_filed(passed, placements, SocketId { placement: owner, socket: at })
+      invariant are_listed(connections, placements, SocketId { placement: owner, socket: at })
+
+      later = SocketId { placement: owner, socket: at }
+      if passed.get(socket.cell_ahead()) is some(ahead) {
+        mates = ahead.filter(id => placements[id.placement].sockets[id.socket].mates(socket))
+        connections.append(mates.map(earlier => Connection { earlier, later }))
+      }
+
+      passed.get_or_insert(socket.cell, []).push(later)
+    }
+  }
+
+  connections
+}
+
+spec fn are_filed(
+  by_cell: Map<Cell, List<SocketId>>,
+  placements: [Placement],
+  end: SocketId,
+) -> Bool {
+  (every _, ids in by_cell {
+    every id in ids { id < end }
+  })
+    and every id: SocketId {
+      if id < end and socket_at(placements, id) is some(socket) {
+        by_cell.get(socket.cell) is some(ids) and ids.has(id)
+      } else {
+        true
+      }
+    }
+}
+
+spec fn are_listed(connections: [Connection], placements: [Placement], end: SocketId) -> Bool {
+  every pair: Connection {
+    connections.has(pair)
+      == (pair.earlier < pair.later < end and meet(placements, pair.earlier, pair.later))
+  }
+}
+
+fn count_parts(catalog: Catalog, placements: [Placement]) -> List<PartCount> {
+  claim every line in result {
+    line.count > 0 and line.count == uses_of(line.part, placements)
+  }
+
+  claim every placement in placements {
+    any line in result { line.part == placement.part }
+  }
+
+  var lines = List.filled_by(catalog.parts.size, part => PartCount {
+    part,
+    name: catalog.parts[part].name,
+    count: 0,
+  })
+
+  for at, placement in placements {
+    invariant every part, line in lines {
+      line.part == part and line.count == uses_of(part, placements[..at])
+    }
+
+    invariant every done in placements[..at] {
+      done.part < lines.size and lines[done.part].count > 0
+    }
+
+    lines[placement.part].count += 1
+  }
+
+  lines.filter(line => line.count > 0)
+}
