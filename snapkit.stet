@@ -1,11 +1,25 @@
 // Grows branching models from a catalog of solid parts that snap together at typed sockets.
+//
+//     catalog = Catalog([hub, corridor, hatch])
+//     var rng = random.new(seed)
+//     model = grow(catalog, "hub", 40, edit rng)
+//
+// To look at the model between steps, or to stop on a condition of your own, use a Growth.
 
 pub module
 
+import random
+import ./src/assemblies { Assembly }
+import ./src/cap_search { are_all_apart }
 import ./src/catalogs
+import ./src/frontiers { Frontier }
 import ./src/grid
+import ./src/models { model_of }
 import ./src/parts
+import ./src/placements { place }
+import ./src/plans
 import ./src/poses
+import ./src/sites
 
 pub type Cell = grid.Cell
 pub type Cuboid = grid.Cuboid
@@ -19,3 +33,134 @@ pub type Role = parts.Role
 pub type Flaw = parts.Flaw
 pub type Catalog = catalogs.Catalog
 pub type InvalidPart = catalogs.InvalidPart
+
+pub type Model = models.Model
+pub type Placement = placements.Placement
+pub type Connection = models.Connection
+pub type SocketId = sites.SocketId
+pub type PartCount = models.PartCount
+
+pub type Order = frontiers.Order
+
+pub data Options {
+  order: Order = :at_random,
+  max_dead_ends: Size = 1000,  // How often the search for one body's caps may backtrack.
+}
+
+// Why a model can't begin with the part that was asked for.
+pub type StartError = unknown_part | over_quota | uncappable | gave_up
+
+StartError is Shown {
+  fn text(self) -> Text {
+    match self {
+      :unknown_part => "the first part isn't in the catalog"
+      :over_quota => "the first part has a limit of 0"
+      :uncappable => "the first part's required sockets can't all be capped"
+      :gave_up => "the search for the first part's caps reached max_dead_ends"
+    }
+  }
+}
+
+// A model that can still be extended. It's finished after every step.
+pub type Growth { assembly: Assembly, frontier: Frontier }
+
+// Starts a model with the part named `first`, unturned and at the origin.
+pub fn Growth.new(
+  take catalog: Catalog,
+  first: Str,
+  edit rng: random.Rng,
+  options: Options = Options {},
+) -> Growth fails StartError {
+  claim if succeeds { identical(result.catalog(), old catalog) }
+
+  part = catalog.find(first) else fail :unknown_part
+  body = place(catalog, part, Pose {})
+  var growth = Growth {
+    assembly: Assembly(catalog, options.max_dead_ends),
+    frontier: Frontier(options.order),
+  }
+
+  growth.add(body, edit rng) catch refusal {
+    match refusal {
+      :over_quota => fail :over_quota
+      :uncappable => fail :uncappable
+      :gave_up => fail :gave_up
+      :blocked => panic("nothing is in the way of the first part")
+    }
+  }
+
+  growth
+}
+
+pub fn Growth.catalog(self) -> read Catalog { @assembly.site.catalog }
+
+// Adds one body at an open socket. Returns false if there's no socket that can take one.
+pub fn Growth.step(edit self, edit rng: random.Rng) -> Bool {
+  claim identical(@catalog(), (old self).catalog())
+
+  while @frontier.next(edit rng) is some(id) {
+    invariant identical(@catalog(), (old self).catalog())
+
+    socket = @assembly.open_socket(id) else continue
+    if @extend(socket, edit rng) { return true }
+    @frontier.try_later(id)
+  }
+
+  false
+}
+
+// Tries every body in every pose that joins this socket, and keeps the first that's accepted.
+fn Growth.extend(edit self, socket: Socket, edit rng: random.Rng) -> Bool {
+  claim identical(@catalog(), (old self).catalog())
+
+  for part in @catalog().draw(edit rng, part => part.role.is_body) {
+    var candidates = @catalog().poses_at(part, socket)
+    rng.shuffle(edit candidates)
+    for pose in candidates {
+      @add(place(@catalog(), part, pose), edit rng) catch plans.Refusal(_) { continue }
+      return true
+    }
+  }
+
+  false
+}
+
+fn Growth.add(edit self, take body: Placement, edit rng: random.Rng) {
+  socket_count = body.sockets.size
+  id = @assembly.add(body, edit rng)
+  @frontier.add(id, socket_count)
+}
+
+// Returns the model as it stands, with its caps on. This copies it, and growth can go on afterward.
+pub fn Growth.model(self) -> Model {
+  claim is_finished(result, @catalog())
+
+  model_of(@assembly.site)
+}
+
+// Starts with the part named `first`, and adds `steps` more bodies, or fewer if no more fit.
+pub fn grow(
+  catalog: Catalog,
+  first: Str,
+  steps: Size,
+  edit rng: random.Rng,
+  options: Options = Options {},
+) -> Model fails StartError {
+  claim if succeeds { is_finished(result, catalog) }
+
+  var growth = Growth(catalog, first, edit rng, options)
+  for _ in 0..steps {
+    if not growth.step(edit rng) { break }
+  }
+
+  growth.model()
+}
+
+// What's true of every model, whenever its growth is stopped.
+pub spec fn is_finished(model: Model, catalog: Catalog) -> Bool {
+  are_all_apart(model.placements)
+    and model.joins_just_what_meets()
+    and model.is_closed()
+    and model.is_within_limits(catalog)
+    and model.lists_its_parts()
+}

@@ -6,13 +6,20 @@ import ./catalogs { Catalog }
 import ./parts { Socket }
 import ./placements { Placement, are_apart }
 import ./plans { Draft, Refusal, closes, is_closed, is_closed_in, is_joined, make_draft, refund }
-import ./sites { Site, uses_of }
+import ./sites { Site, SocketId, uses_of }
 
 pub type Assembly { pub readonly site: Site, max_dead_ends: Size }
   claim is_closed(@site)
 
 pub fn Assembly.new(take catalog: Catalog, max_dead_ends: Size) -> Assembly {
   Assembly { site: Site(catalog), max_dead_ends }
+}
+
+// Returns a body's socket, unless another body is already joined to it.
+pub fn Assembly.open_socket(self, id: SocketId) -> Socket? {
+  socket = @site.socket(id) else panic("a body is never removed")
+  is_taken = @site.mates_of(socket).any(mate => not @site.placed[mate.placement].is_cap)
+  if is_taken { none } else { socket }
 }
 
 // Adds a body, caps whatever that leaves open, and returns the body's id.

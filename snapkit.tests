@@ -1,0 +1,91 @@
+import ./src/samples { cube, plug, room }
+
+const straight = cube("straight", [:east, :west])
+const tee = room("tee", [:east, :west, :north])
+
+fn grown(kit: [Part], steps: Size, seed: Int = 0, options: Options = Options {}) -> Model {
+  var rng = random.new(seed)
+  grow(Catalog(kit), kit[0].name, steps, edit rng, options)
+}
+
+fn bill(model: Model) -> Text {
+  model.parts_list.map(line => "{line.count} {line.name}").join(", ")
+}
+
+fn bodies(model: Model) -> List<Placement> { model.placements.filter(one => not one.is_cap) }
+
+test "each step adds one body, and both ends stay capped" {
+  steps = each(0, 1, 30)
+  model = grown([straight, Part { ..plug, limit: 2 }], steps)
+  expect bill(model) == "{steps + 1} straight, 2 plug" and model.connections.size == steps + 2
+  expect model.placements[0].pose == Pose {}
+}
+
+test "growth ends when the bodies or the caps run out" {
+  expect bill(grown([Part { ..straight, limit: 4 }, plug], 99)) == "4 straight, 2 plug"
+  expect bill(grown([tee, Part { ..plug, limit: 4 }], 99)) == "2 tee, 4 plug"
+}
+
+test "a part with one socket ends a branch for good only if it's a body" {
+  start = Part { ..straight, weight: 0 }
+  expect bodies(grown([start, plug], 99)).size == 1
+  expect bodies(grown([start, Part { ..plug, role: :body_or_cap, limit: 2 }], 99)).size == 3
+}
+
+test "a model that can't start says why" {
+  var rng = random.new(0)
+  expect grow(Catalog([]), "hub", 1, edit rng) fails StartError.unknown_part
+  expect grown([Part { ..straight, limit: 0 }, plug], 1) fails StartError.over_quota
+  expect grown([straight], 1) fails StartError.uncappable
+  expect grown([straight, Part { ..plug, limit: 1 }], 1) fails StartError.uncappable
+}
+
+test "a search that gives up isn't reported as impossible" {
+  lid = Part { ..plug, solid: [Cuboid(Cell(-1, -1, 0), Cell(1, 1, 0))] }
+  kit = [cube("elbow", [:east, :up]), lid]
+  expect grown(kit, 1, options: Options { max_dead_ends: 0 }) fails StartError.gave_up
+  expect grown(kit, 1) fails StartError.uncappable
+}
+
+test "four bends close into a ring that needs no caps" {
+  // With a different kind at each end, an upright bend can only turn one way.
+  var bend = Part { ..room("bend", [:east, :north]), stays_upright: true }
+  bend.sockets[0] = Socket { ..bend.sockets[0], kind: "spigot", accepts: ["bell", "pipe"] }
+  bend.sockets[1] = Socket { ..bend.sockets[1], kind: "bell", accepts: ["spigot", "pipe"] }
+  lid = Part { ..plug, sockets: [Socket { ..plug.sockets[0], accepts: ["spigot", "bell"] }] }
+  model = grown([bend, lid], 99, each(0..5))
+  expect bill(model) == "4 bend" and model.connections.size == 4
+}
+
+fn positions(order: Order) -> List<Int> {
+  bodies(grown([straight, plug], 4, options: Options { order })).map(one => one.pose.offset.x)
+}
+
+test "the order decides which end grows" {
+  expect positions(:oldest_first) == [0, 1, -1, 2, -2]
+  expect positions(:newest_first) == [0, -1, -2, -3, -4]
+}
+
+test "a socket is tried again once a cap has been freed" {
+  // The hub takes both plugs. A fork needs a second one, which only a stopper can free.
+  var hub = Part { ..room("hub", [:east, :west]), weight: 0 }, any_plug = Part { ..plug, limit: 2 }
+  hub.sockets[1].kind = "drain"
+  hub.sockets[1].accepts = ["drain", "plug"]
+  hub.sockets[0].accepts = ["pipe", "plug"]
+  any_plug.sockets[0].kind = "plug"
+  any_plug.sockets[0].accepts = ["drain", "pipe"]
+  fork = Part {
+    ..tee,
+    sockets: tee.sockets.map(socket => Socket { ..socket, accepts: ["pipe", "plug"] }),
+  }
+
+  kit = [hub, fork, cube("stopper", [:up], "drain"), any_plug]
+  model = grown(kit, 99, options: Options { order: each(Order.all) })
+  expect bill(model) == "1 hub, 1 tee, 1 stopper, 2 plug"
+}
+
+test "a seed decides the model, and a longer growth keeps a shorter one's bodies" {
+  kit = [tee, straight, plug]
+  expect grown(kit, 30, 1) == grown(kit, 30, 1) and grown(kit, 30, 1) != grown(kit, 30, 2)
+  expect bodies(grown(kit, 30, 1))[..11] == bodies(grown(kit, 10, 1))
+}

@@ -1,0 +1,48 @@
+// The sockets that are waiting for their turn to be extended.
+
+import random
+import ./sites { SocketId }
+
+// Which socket is extended next. The oldest first makes a compact model, and the newest first makes
+// long runs.
+pub type Order = at_random | oldest_first | newest_first
+
+pub type Frontier {
+  order: Order,
+  waiting: Deque<SocketId>,
+  set_aside: List<SocketId>,
+  has_grown: Bool,
+}
+
+pub fn Frontier.new(order: Order) -> Frontier {
+  Frontier { order, waiting: Deque(), set_aside: [], has_grown: false }
+}
+
+// Adds the sockets of a new body.
+pub fn Frontier.add(edit self, placement: Int, socket_count: Size) {
+  for socket in 0..socket_count { @waiting.push_back(SocketId { placement, socket }) }
+  @has_grown = true
+}
+
+// Keeps a socket where nothing fits for now. Growth elsewhere may free a cap, or its space, so the
+// socket gets another turn once no others are waiting.
+pub fn Frontier.try_later(edit self, id: SocketId) { @set_aside.push(id) }
+
+// Returns none once every socket has been tried since the last body was added.
+pub fn Frontier.next(edit self, edit rng: random.Rng) -> SocketId? {
+  if @waiting.is_empty() and @has_grown {
+    for id in @set_aside { @waiting.push_back(id) }
+    @set_aside.clear()
+    @has_grown = false
+  }
+
+  match @order {
+    :oldest_first => @waiting.pop_front()
+    :newest_first => @waiting.pop_back()
+    :at_random => {
+      last = try @waiting.pop_back()
+      at = rng.below(@waiting.size + 1)
+      if at == @waiting.size { last } else { replace(edit @waiting[at], last) }
+    }
+  }
+}
