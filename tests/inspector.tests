@@ -1,0 +1,138 @@
+// The spec's rules, worked out cell by cell from a kit and a list of poses. This uses the package's
+// types, and none of its functions.
+
+import snapkit { Cell, Cuboid, Direction, Part, Pose, Turn }
+
+pub type Point = (Int, Int, Int)
+
+pub data Port { inside: Point, outside: Point, kind: Text, accepts: List<Text>, is_required: Bool }
+pub data Piece { part: Int, solid: Set<Point>, clear: Set<Point>, ports: List<Port> }
+
+fn vector(direction: Direction) -> Point {
+  match direction {
+    :east => (1, 0, 0)
+    :west => (-1, 0, 0)
+    :north => (0, 1, 0)
+    :south => (0, -1, 0)
+    :up => (0, 0, 1)
+    :down => (0, 0, -1)
+  }
+}
+
+fn moved(pose: Pose, x: Int, y: Int, z: Int) -> Point {
+  (a, b, c) = (vector(pose.turn.east), vector(pose.turn.north), vector(pose.turn.up))
+  (
+    pose.offset.x + a.0 * x + b.0 * y + c.0 * z,
+    pose.offset.y + a.1 * x + b.1 * y + c.1 * z,
+    pose.offset.z + a.2 * x + b.2 * y + c.2 * z,
+  )
+}
+
+pub fn points(boxes: [Cuboid], pose: Pose) -> Set<Point> {
+  var found = Set<Point>()
+  for box in boxes {
+    for x in box.low.x..=box.high.x {
+      for y in box.low.y..=box.high.y {
+        for z in box.low.z..=box.high.z { found.add(moved(pose, x, y, z)) }
+      }
+    }
+  }
+
+  found
+}
+
+pub fn piece(kit: [Part], part: Int, pose: Pose) -> Piece {
+  ports = kit[part].sockets.map(socket => {
+    Cell { x, y, z } = socket.cell
+    out = vector(socket.facing)
+    Port {
+      inside: moved(pose, x, y, z),
+      outside: moved(pose, x + out.0, y + out.1, z + out.2),
+      kind: socket.kind,
+      accepts: socket.accepts else [socket.kind],
+      is_required: socket.is_required,
+    }
+  })
+
+  Piece {
+    part,
+    solid: points(kit[part].solid, pose),
+    clear: points(kit[part].clearance, pose),
+    ports,
+  }
+}
+
+pub fn collide(a: Piece, b: Piece) -> Bool {
+  a.solid.has_any(b.solid) or a.solid.has_any(b.clear) or b.solid.has_any(a.clear)
+}
+
+pub fn snap(a: Port, b: Port) -> Bool {
+  a.outside == b.inside
+    and b.outside == a.inside
+    and a.accepts.has(b.kind)
+    and b.accepts.has(a.kind)
+}
+
+pub fn is_joined(port: Port, pieces: [Piece]) -> Bool {
+  pieces.any(other => other.ports.any(mate => snap(port, mate)))
+}
+
+pub fn openings(pieces: [Piece]) -> List<Port> {
+  pieces.flat_map(one => one.ports.filter(port => port.is_required and not is_joined(port, pieces)))
+}
+
+fn turns() -> List<Turn> {
+  var found = List<Turn>()
+  for east in Direction.all {
+    for north in Direction.all {
+      (a, b) = (vector(east), vector(north))
+      normal = (a.1 * b.2 - a.2 * b.1, a.2 * b.0 - a.0 * b.2, a.0 * b.1 - a.1 * b.0)
+      top = Direction.all.first_where(direction => vector(direction) == normal) else continue
+      found.push(Turn { east, north, up: top })
+    }
+  }
+
+  found
+}
+
+// Returns every way for a body, or else a cap, to join a port.
+fn attachments(kit: [Part], port: Port, as_cap: Bool) -> List<Piece> {
+  var found = List<Piece>()
+  for at, part in kit {
+    if part.weight == 0 or part.role == (if as_cap { :body } else { :cap }) { continue }
+    for turn in turns() {
+      if part.stays_upright and turn.up != :up { continue }
+      for own in piece(kit, at, Pose { turn }).ports {
+        (from, to) = (own.inside, port.outside)
+        offset = Cell { x: to.0 - from.0, y: to.1 - from.1, z: to.2 - from.2 }
+        candidate = piece(kit, at, Pose { turn, offset })
+        if is_joined(port, [candidate]) { found.push_unique(candidate) }
+      }
+    }
+  }
+
+  found
+}
+
+fn has_place(kit: [Part], pieces: [Piece], new: Piece) -> Bool {
+  if pieces.any(other => collide(new, other)) { return false }
+  limit = kit[new.part].limit else return true
+  pieces.count(other => other.part == new.part) < limit
+}
+
+// Says whether a piece can be added, and all the openings then capped.
+pub fn can_finish(kit: [Part], pieces: [Piece], new: Piece) -> Bool {
+  if not has_place(kit, pieces, new) { return false }
+  all = pieces + [new]
+  open = openings(all)
+  port = open.first() else return true
+  attachments(kit, port, as_cap: true).any(cap => can_finish(kit, all, cap))
+}
+
+// Says whether any body could be added, once the caps in its way are taken off.
+pub fn can_grow(kit: [Part], bodies: [Piece], caps: [Piece]) -> Bool {
+  ports = bodies.flat_map(body => body.ports.filter(port => not is_joined(port, bodies)))
+  ports.any(port => attachments(kit, port, as_cap: false).any(new => {
+    can_finish(kit, bodies + caps.filter(cap => not collide(cap, new)), new)
+  }))
+}

@@ -1,0 +1,158 @@
+// Grows models from random kits, and has the inspector judge them.
+
+import random { Rng }
+import snapkit {
+  Catalog, Cell, Connection, Cuboid, Direction, Growth, Model, Options, Order, Part, Pose, Role,
+  Socket, SocketId,
+}
+import ./inspector {
+  Piece, can_finish, can_grow, collide, is_joined, openings, piece, points, snap,
+}
+
+fn random_cell(edit rng: Rng, reach: Int) -> Cell {
+  Cell(rng.between(-reach, reach), rng.between(-reach, reach), rng.between(-reach, reach))
+}
+
+fn random_socket(edit rng: Rng, solid: [Cuboid], facing: Direction) -> Socket {
+  var cell = rng.choice(solid[0].cells()) else panic("a box has a cell")
+  while solid.any(box => box.has(cell.toward(facing))) { cell = cell.toward(facing) }
+  Socket {
+    cell,
+    facing,
+    kind: if rng.chance(0.85) { "a" } else { "b" },
+    accepts: if rng.chance(0.7) { ["a", "b"] } else { none },
+    is_required: rng.chance(0.6),
+  }
+}
+
+fn random_part(edit rng: Rng, name: Str, role: Role, max_sockets: Int) -> Part {
+  reach = rng.below(2)
+  solid =
+    List.filled_by(rng.between(1, 2), _ => Cuboid(Cell(0, 0, 0), random_cell(edit rng, reach)))
+  faces = rng.sample(Direction.all, rng.between(1, max_sockets))
+  var sockets = faces.map(facing => random_socket(edit rng, solid, facing))
+  if role != :body {
+    for edit spare in sockets[1..] { spare.is_required = false }
+  }
+
+  clear = Cuboid(random_cell(edit rng, 1), random_cell(edit rng, 2))
+  Part {
+    name,
+    solid,
+    sockets,
+    role,
+    clearance: if rng.chance(0.3) { [clear] } else { [] },
+    limit: if rng.chance(0.5) { rng.below(8) } else { none },
+    weight: u32(rng.below(9)),
+    stays_upright: rng.chance(0.2),
+  }
+}
+
+fn random_kit(edit rng: Rng, cap_sockets: Int) -> List<Part> {
+  roles: List<Role> = [:body, :body, :body, :body_or_cap, :cap, :cap]
+  List.filled_by(
+    roles.size,
+    at => random_part(
+      edit rng,
+      "part {at}",
+      roles[at],
+      if roles[at] == :body { 4 } else { cap_sockets },
+    ),
+  )
+}
+
+fn pieces_of(kit: [Part], model: Model) -> List<Piece> {
+  model.placements.map(one => piece(kit, one.part, one.pose))
+}
+
+fn expect_finished(kit: [Part], model: Model) {
+  pieces = pieces_of(kit, model)
+  expect openings(pieces).is_empty()
+
+  var joints = Set<Connection>()
+  for at, one in pieces {
+    placement = model.placements[at]
+    part = kit[one.part]
+    expect points(placement.solid, Pose {}) == one.solid and placement.name == part.name
+    expect part.role != (if placement.is_cap { :body } else { :cap })
+    expect not part.stays_upright or placement.pose.turn.up == :up
+    expect at == 0 or part.weight > 0 and one.ports.any(port => is_joined(port, pieces[..at]))
+
+    for before, other in pieces[..at] {
+      expect not collide(one, other)
+      for i, a in other.ports {
+        for j, b in one.ports {
+          earlier = SocketId { placement: before, socket: i }
+          if snap(a, b) {
+            joints.add(Connection { earlier, later: SocketId { placement: at, socket: j } })
+          }
+        }
+      }
+    }
+  }
+
+  expect Set.of(model.connections) == joints and model.connections.size == joints.size
+
+  var lines = List<(Text, Int)>()
+  for at, part in kit {
+    count = pieces.count(one => one.part == at)
+    if part.limit is some(limit) { expect count <= limit }
+    if count > 0 { lines.push((part.name, count)) }
+  }
+
+  expect model.parts_list.map(line => (line.name, line.count)) == lines
+}
+
+test "a model is finished after every step" {
+  var steps = 0, with_loops = 0
+  for seed in 0..300 {
+    var rng = random.new(seed)
+    kit = random_kit(edit rng, cap_sockets: 3)
+    options = Options { order: Order.all[seed % 3] }
+    catalog = Catalog(kit)
+    var growth = Growth(catalog, "part 0", edit rng, options) catch reason {
+      expect reason == if kit[0].limit == 0 { :over_quota } else { :uncappable }
+      continue
+    }
+
+    expect_finished(kit, growth.model())
+    for _ in 0..25 {
+      if not growth.step(edit rng) { break }
+      expect_finished(kit, growth.model())
+      steps += 1
+    }
+
+    model = growth.model()
+    if model.connections.size >= model.placements.size { with_loops += 1 }
+  }
+
+  expect steps > 3000 and with_loops > 30
+}
+
+test "a model starts, and goes on growing, just when trying everything says that it can" {
+  var ended_early = 0
+  for seed in 0..100 {
+    var rng = random.new(seed)
+
+    // The inspector would let one cap close two openings, which the package never does.
+    var kit = random_kit(edit rng, cap_sockets: 1)
+    for edit part in kit { part.limit = rng.between(1, 3) }
+    can_start = can_finish(kit, [], piece(kit, 0, Pose {}))
+    catalog = Catalog(kit)
+    var growth = Growth(catalog, "part 0", edit rng) catch reason {
+      expect reason == :uncappable and not can_start
+      continue
+    }
+
+    expect can_start
+    while growth.step(edit rng) {}
+    model = growth.model()
+    pieces = pieces_of(kit, model)
+    bodies = model.placements.count(one => not one.is_cap)
+    expect_finished(kit, model)
+    expect not can_grow(kit, pieces[..bodies], pieces[bodies..])
+    if bodies < kit[..4].sum(part => part.limit else 0) { ended_early += 1 }
+  }
+
+  expect ended_early > 30
+}
