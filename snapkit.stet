@@ -114,6 +114,7 @@ fn Growth.extend(edit self, socket: Socket, edit rng: random.Rng) -> Bool {
   claim identical(@catalog(), (old self).catalog())
 
   for part in @catalog().draw(edit rng, part => part.role.is_body) {
+    if @assembly.is_used_up(part) { continue }
     var candidates = @catalog().poses_at(part, socket)
     rng.shuffle(edit candidates)
     for pose in candidates {

@@ -22,6 +22,11 @@ pub fn Assembly.open_socket(self, id: SocketId) -> Socket? {
   if is_taken { none } else { socket }
 }
 
+// Says that a part's quota is spent, and that lifting a cap couldn't bring one back.
+pub fn Assembly.is_used_up(self, part: Size) -> Bool {
+  @site.stock[part] == 0 and not @site.catalog.parts[part].role.is_cap
+}
+
 // Adds a body, caps whatever that leaves open, and returns the body's id.
 pub fn Assembly.add(edit self, take body: Placement, edit rng: random.Rng) -> Int fails Refusal {
   claim if succeeds { @site.placed.get(result) == old body } else { identical(self, old self) }

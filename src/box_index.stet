@@ -8,9 +8,18 @@ import ./grid { Cell, Cuboid }
 const narrowest_bucket = 4
 const layer_ratio = 4
 
-type Width = Int where it >= 1
+// Up to this width buckets are cubes, which keeps the layers few. Beyond it they take the shape of
+// their boxes, or all the long thin ones would share a bucket.
+const widest_cube = 16
+
+data Widths { x: Int, y: Int, z: Int } where x >= 1 and y >= 1 and z >= 1
 data Entry { id: Int, box: Cuboid }
-type Layer { width: Width, buckets: Map<Cell, List<Entry>> = Map() }
+
+type Layer {
+  widths: Widths,
+  span: Cuboid,  // Encloses the keys of the buckets.
+  buckets: Map<Cell, List<Entry>> = Map(),
+}
 
 pub type BoxIndex { layers: List<Layer> }
 
@@ -21,15 +30,17 @@ pub spec fn BoxIndex.holds(self, id: Int, box: Cuboid) -> Bool {
 }
 
 spec fn Layer.holds(self, id: Int, box: Cuboid) -> Bool {
-  fits(box, @width)
-    and @buckets.get(bucket_of(box.low, @width)) is some(entries)
+  key = bucket_of(box.low, @widths)
+  fits(box, @widths)
+    and @span.has(key)
+    and @buckets.get(key) is some(entries)
     and any entry in entries { entry.id == id and entry.box == box }
 }
 
-spec fn fits(box: Cuboid, width: Int) -> Bool {
-  box.high.x - box.low.x < width
-    and box.high.y - box.low.y < width
-    and box.high.z - box.low.z < width
+spec fn fits(box: Cuboid, widths: Widths) -> Bool {
+  box.high.x - box.low.x < widths.x
+    and box.high.y - box.low.y < widths.y
+    and box.high.z - box.low.z < widths.z
 }
 
 pub fn BoxIndex.add(edit self, id: Int, box: Cuboid) {
@@ -40,10 +51,12 @@ pub fn BoxIndex.add(edit self, id: Int, box: Cuboid) {
     }
   }
 
-  width = width_for(box)
-  at = @layers.find_where(layer => layer.width == width) else @layers.size
-  if at == @layers.size { @layers.push(Layer { width }) }
-  @layers[at].buckets.get_or_insert(bucket_of(box.low, width), []).push(Entry { id, box })
+  widths = widths_for(box)
+  key = bucket_of(box.low, widths)
+  at = @layers.find_where(layer => layer.widths == widths) else @layers.size
+  if at == @layers.size { @layers.push(Layer { widths, span: Cuboid(key, key) }) }
+  @layers[at].span = @layers[at].span.hull(Cuboid(key, key))
+  @layers[at].buckets.get_or_insert(key, []).push(Entry { id, box })
 }
 
 pub fn BoxIndex.remove(edit self, id: Int, box: Cuboid) {
@@ -53,9 +66,9 @@ pub fn BoxIndex.remove(edit self, id: Int, box: Cuboid) {
     }
   }
 
-  width = width_for(box)
-  at = @layers.find_where(layer => layer.width == width) else return
-  edit entries = @layers[at].buckets.get(bucket_of(box.low, width)) else return
+  widths = widths_for(box)
+  at = @layers.find_where(layer => layer.widths == widths) else return
+  edit entries = @layers[at].buckets.get(bucket_of(box.low, widths)) else return
   entries.retain(entry => entry.id != id)
 }
 
@@ -104,22 +117,24 @@ spec fn lists_all(ids: [Int], entries: [Entry], area: Cuboid) -> Bool {
 }
 
 fn Layer.keys_near(self, area: Cuboid) -> List<Cell> {
-  claim every box: Cuboid {
-    if fits(box, @width) and box.overlaps(area) and @buckets.has(bucket_of(box.low, @width)) {
-      result.has(bucket_of(box.low, @width))
+  claim every id: Int {
+    every box: Cuboid {
+      if @holds(id, box) and box.overlaps(area) { result.has(bucket_of(box.low, @widths)) }
     }
   }
 
-  reach = Cell(@width - 1, @width - 1, @width - 1)
-  keys = Cuboid(bucket_of(area.low.minus(reach), @width), bucket_of(area.high, @width))
+  lowest_corner = area.low.minus(Cell(@widths.x - 1, @widths.y - 1, @widths.z - 1))
+  in_reach = Cuboid(bucket_of(lowest_corner, @widths), bucket_of(area.high, @widths))
   prove every box: Cuboid {
-    if fits(box, @width) and box.overlaps(area) { keys.has(bucket_of(box.low, @width)) }
+    if fits(box, @widths) and box.overlaps(area) { in_reach.has(bucket_of(box.low, @widths)) }
   } by {
-    buckets_keep_order(area.low.minus(reach), box.low, @width)
-    buckets_keep_order(box.low, area.high, @width)
+    buckets_keep_order(lowest_corner, box.low, @widths)
+    buckets_keep_order(box.low, area.high, @widths)
   }
 
-  // A huge area covers far more buckets than are in use.
+  keys = in_reach.intersection(@span) else return []
+
+  // A huge area can cover far more buckets than are in use.
   if keys.volume() is some(count) and count <= @buckets.size {
     keys.cells()
   } else {
@@ -127,22 +142,32 @@ fn Layer.keys_near(self, area: Cuboid) -> List<Cell> {
   }
 }
 
-fn width_for(box: Cuboid) -> Width {
+fn widths_for(box: Cuboid) -> Widths {
   claim fits(box, result)
 
   size = box.size()
-  longest = max(size.x, max(size.y, size.z))
+  least = min(max(size.x, max(size.y, size.z)), widest_cube)
+  Widths {
+    x: width_for(max(size.x, least)),
+    y: width_for(max(size.y, least)),
+    z: width_for(max(size.z, least)),
+  }
+}
+
+fn width_for(length: Int) -> Int {
+  claim result >= length
+
   var width = narrowest_bucket
-  while width < longest { width *= layer_ratio }
+  while width < length { width *= layer_ratio }
   width
 }
 
-fn bucket_of(cell: Cell, width: Width) -> Cell {
-  Cell(cell.x.floor_div(width), cell.y.floor_div(width), cell.z.floor_div(width))
+fn bucket_of(cell: Cell, widths: Widths) -> Cell {
+  Cell(cell.x.floor_div(widths.x), cell.y.floor_div(widths.y), cell.z.floor_div(widths.z))
 }
 
-proof fn buckets_keep_order(a: Cell, b: Cell, width: Width) {
-  claim if a.x <= b.x { bucket_of(a, width).x <= bucket_of(b, width).x }
-  claim if a.y <= b.y { bucket_of(a, width).y <= bucket_of(b, width).y }
-  claim if a.z <= b.z { bucket_of(a, width).z <= bucket_of(b, width).z }
+proof fn buckets_keep_order(a: Cell, b: Cell, widths: Widths) {
+  claim if a.x <= b.x { bucket_of(a, widths).x <= bucket_of(b, widths).x }
+  claim if a.y <= b.y { bucket_of(a, widths).y <= bucket_of(b, widths).y }
+  claim if a.z <= b.z { bucket_of(a, widths).z <= bucket_of(b, widths).z }
 }

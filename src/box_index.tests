@@ -1,9 +1,13 @@
 import random
 
+fn random_length(edit rng: random.Rng) -> Int {
+  reach = [1, 4, 4, 4, 17, 1_000_000_000][rng.below(6)]
+  rng.between(-reach, reach)
+}
+
 fn random_box(edit rng: random.Rng) -> Cuboid {
   corner = Cell(rng.between(-20, 20), rng.between(-20, 20), rng.between(-20, 20))
-  reach = [1, 4, 4, 17, 1_000_000_000][rng.below(5)]
-  span = Cell(rng.between(-reach, reach), rng.between(-reach, reach), rng.between(-reach, reach))
+  span = Cell(random_length(edit rng), random_length(edit rng), random_length(edit rng))
   Cuboid(corner, corner.plus(span))
 }
 

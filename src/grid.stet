@@ -74,6 +74,12 @@ pub fn Cuboid.hull(self, other: Cuboid) -> Cuboid {
   Cuboid { low: lowest(@low, other.low), high: highest(@high, other.high) }
 }
 
+// Returns the cells that are in both boxes, if there are any.
+pub fn Cuboid.intersection(self, other: Cuboid) -> Cuboid? {
+  if not @overlaps(other) { return none }
+  Cuboid { low: highest(@low, other.low), high: lowest(@high, other.high) }
+}
+
 // Returns the number of cells along each axis.
 pub fn Cuboid.size(self) -> Cell { @high.minus(@low).plus(Cell(1, 1, 1)) }
 

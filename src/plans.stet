@@ -103,6 +103,7 @@ pub fn Draft.find_caps(
   claim if succeeds { @has_stock_for(site, result) }
   claim if succeeds { @is_closed_by(site, result) }
 
+  stock = @stock(site)
   openings = @openings(site)
   var options = List<List<Placement>>()
   for at, opening in openings {
@@ -111,12 +112,12 @@ pub fn Draft.find_caps(
       every cap in options[done] { @can_cap(site, openings[done], cap) }
     }
 
-    caps = @caps_for(site, opening, edit rng)
+    caps = @caps_for(site, opening, stock, edit rng)
     if caps.is_empty() { fail :uncappable }
     options.push(caps)
   }
 
-  choose_caps(options, @stock(site), max_dead_ends) catch reason {
+  choose_caps(options, stock, max_dead_ends) catch reason {
     fail match reason {
       :impossible => Refusal.uncappable
       :gave_up => Refusal.gave_up
@@ -217,13 +218,20 @@ fn Draft.is_met(self, site: Site, socket: Socket) -> Bool {
 }
 
 // Returns, in a random order, the caps that would close one opening if it were the only one.
-fn Draft.caps_for(self, site: Site, opening: Socket, edit rng: random.Rng) -> List<Placement> {
+fn Draft.caps_for(
+  self,
+  site: Site,
+  opening: Socket,
+  stock: [Int],
+  edit rng: random.Rng,
+) -> List<Placement> {
   proved require @keeps(site, opening)
 
   claim every cap in result { @can_cap(site, opening, cap) }
 
   var caps = List<Placement>()
   for part in site.catalog.draw(edit rng, part => part.role.is_cap) {
+    if stock[part] == 0 { continue }
     var poses = site.catalog.poses_at(part, opening)
     rng.shuffle(edit poses)
     for pose in poses {

@@ -1,0 +1,39 @@
+// Large models and large parts, which would take minutes if each step looked at everything.
+
+import random
+import snapkit { Catalog, Cell, Cuboid, Model, Part, Socket, grow }
+import /src/samples { plug, room }
+
+const far = 1_000_000_000
+const tee = room("tee", [:east, :west, :north])
+
+fn grown(kit: [Part], steps: Size) -> Model {
+  var rng = random.new(1)
+  model = grow(Catalog(kit), kit[0].name, steps, edit rng)
+  expect model.placements.count(one => not one.is_cap) == steps + 1
+  model
+}
+
+test "a vast part costs nothing once it's used up" {
+  ground = Cuboid(Cell(-far, -far, -far), Cell(far, far, -2))
+  base = Part { ..room("base", [:up]), clearance: [ground], limit: 1 }
+  expect grown([base, tee, plug], 20_000).placements[1..].all(one => one.bounds.low.z >= -1)
+}
+
+test "many parts can each keep the sky above them clear" {
+  sky = Cuboid(Cell(0, 0, 2), Cell(0, 0, far))
+  _ = grown([Part { ..tee, clearance: [sky], stays_upright: true }, plug], 20_000)
+}
+
+test "growth goes on when the caps are all in use" {
+  model = grown([tee, room("hall", [:east, :west]), Part { ..plug, limit: 200 }], 20_000)
+  expect model.parts_list[2].count <= 200
+}
+
+test "a plate's thousand studs can share out two kinds of cap exactly" {
+  slab = Cuboid(Cell(1, 1, 0), Cell(40, 25, 0))
+  sockets = slab.cells().map(cell => Socket { cell, facing: :up, kind: "pipe" })
+  plate = Part { name: "plate", solid: [slab], sockets }
+  model = grown([plate, Part { ..plug, limit: 900 }, Part { ..plug, name: "lamp", limit: 100 }], 0)
+  expect model.parts_list.map(line => line.count) == [1, 900, 100]
+}
