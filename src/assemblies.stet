@@ -1,7 +1,7 @@
 // A site that's finished after every change, because each body arrives together with its caps.
 
 import random
-import ./cap_search
+import ./cap_search { are_all_apart, are_in_stock }
 import ./catalogs { Catalog }
 import ./parts { Socket }
 import ./placements { Placement, are_apart }
@@ -100,7 +100,7 @@ fn remove_all(edit site: Site, ids: [Int]) {
 }
 
 fn add_all(edit site: Site, caps: [Placement]) {
-  proved require cap_search.are_all_apart(caps) and cap_search.are_in_stock(caps, site.stock)
+  proved require are_all_apart(caps) and are_in_stock(caps, site.stock)
   proved require every cap in caps {
     every _, other in site.placed { are_apart(cap, other) }
   }

@@ -5,7 +5,7 @@ import ./catalogs { Catalog }
 import ./grid { Cell }
 import ./parts { Socket, are_mated }
 import ./placements { Placement }
-import ./plans { closes, is_closed }
+import ./plans { closes, is_closed, is_closed_in }
 import ./sites { Site, SocketId, uses_of }
 
 // Two sockets that are joined. `earlier` is on the placement that comes first in the model.
@@ -88,7 +88,7 @@ proof fn stays_closed(site: Site, model: Model) {
 
   if not is_closed(site) { return }
   prove every _, placement in site.placed { model.placements.has(placement) }
-  prove every placement in model.placements { plans.is_closed_in(site, placement) }
+  prove every placement in model.placements { is_closed_in(site, placement) }
   prove every id: SocketId {
     if model.socket(id) is some(socket) and socket.is_required {
       any other: SocketId { model.joins(id, other) }
@@ -119,6 +119,7 @@ fn in_order(site: Site) -> List<Placement> {
   entries.map(entry => entry.value)
 }
 
+// Joints aren't stored as a model grows, since they follow from where its sockets are.
 fn connect(placements: [Placement]) -> List<Connection> {
   claim every pair: Connection {
     result.has(pair) == (pair.earlier < pair.later and meet(placements, pair.earlier, pair.later))

@@ -1,10 +1,12 @@
 // Decides whether a body may join a site, and with which caps, without changing anything.
 
+part plan_terms
+
 import random
-import ./cap_search { NoCaps, are_all_apart, are_in_stock, choose_caps }
+import ./cap_search { are_all_apart, choose_caps }
 import ./parts { Socket, are_mated }
 import ./placements { Placement, are_apart, place }
-import ./sites { Site }
+import ./sites { Site, SocketId, uses_of }
 
 // A body that's being considered, and the ids of the caps that would be lifted out of its way.
 pub data Draft { body: Placement, lifted: List<Int> }
@@ -19,56 +21,6 @@ pub fn make_draft(site: Site, take body: Placement) -> Draft fails Refusal {
   if not draft.lifted.all(id => site.placed[id].is_cap) { fail :blocked }
   if draft.stock(site)[draft.body.part] < 0 { fail :over_quota }
   draft
-}
-
-pub spec fn Draft.fits(self, site: Site) -> Bool {
-  (every id in @lifted { site.placed.get(id) is some(cap) and cap.is_cap })
-    and @is_clear(site, @body)
-    and @body.part < site.stock.size
-    and @stock_of(site, @body.part) >= 0
-}
-
-// Says that a placement is apart from everything that would stay on the site.
-pub spec fn Draft.is_clear(self, site: Site, placement: Placement) -> Bool {
-  every id, other in site.placed { @lifted.has(id) or are_apart(placement, other) }
-}
-
-// Says that a socket would be joined, to the body or to something that stays.
-pub spec fn Draft.meets(self, site: Site, socket: Socket) -> Bool {
-  closes(@body, socket)
-    or any id, other in site.placed { not @lifted.has(id) and closes(other, socket) }
-}
-
-// Says that a socket belongs to the body or to something that stays.
-pub spec fn Draft.keeps(self, site: Site, socket: Socket) -> Bool {
-  @body.sockets.has(socket)
-    or any id, other in site.placed { not @lifted.has(id) and other.sockets.has(socket) }
-}
-
-pub spec fn closes(placement: Placement, socket: Socket) -> Bool {
-  any own in placement.sockets { are_mated(socket, own) }
-}
-
-pub spec fn is_joined(site: Site, socket: Socket) -> Bool {
-  any _, other in site.placed { closes(other, socket) }
-}
-
-pub spec fn is_closed_in(site: Site, placement: Placement) -> Bool {
-  every socket in placement.sockets { not socket.is_required or is_joined(site, socket) }
-}
-
-pub spec fn is_closed(site: Site) -> Bool {
-  every _, placement in site.placed { is_closed_in(site, placement) }
-}
-
-pub spec fn Draft.stock_of(self, site: Site, part: Int) -> Int {
-  (site.stock.get(part) else 0)
-    + refund(site, @lifted, part)
-    - (if part == @body.part { 1 } else { 0 })
-}
-
-pub spec fn refund(site: Site, lifted: [Int], part: Int) -> Int {
-  lifted.count(id => site.placed.get(id) is some(cap) and cap.part == part)
 }
 
 // Returns how many of each part would be left for new caps.
@@ -125,38 +77,6 @@ pub fn Draft.find_caps(
   }
 }
 
-pub spec fn Draft.has_room_for(self, site: Site, caps: [Placement]) -> Bool {
-  are_all_apart(caps) and every cap in caps { are_apart(cap, @body) and @is_clear(site, cap) }
-}
-
-pub spec fn Draft.has_stock_for(self, site: Site, caps: [Placement]) -> Bool {
-  every at, cap in caps {
-    cap.part < site.stock.size and sites.uses_of(cap.part, caps[..at]) < @stock_of(site, cap.part)
-  }
-}
-
-pub spec fn Draft.is_closed_by(self, site: Site, caps: [Placement]) -> Bool {
-  (every cap in caps { @holds_up(site, cap) }) and every socket: Socket {
-    if @is_opening(site, socket) {
-      any cap in caps { closes(cap, socket) }
-    }
-  }
-}
-
-spec fn Draft.is_opening(self, site: Site, socket: Socket) -> Bool {
-  socket.is_required and @keeps(site, socket) and not @meets(site, socket)
-}
-
-spec fn Draft.holds_up(self, site: Site, cap: Placement) -> Bool {
-  every socket in cap.sockets {
-    if socket.is_required { @meets(site, socket) }
-  }
-}
-
-spec fn Draft.can_cap(self, site: Site, opening: Socket, cap: Placement) -> Bool {
-  closes(cap, opening) and @holds_up(site, cap) and are_apart(cap, @body) and @is_clear(site, cap)
-}
-
 // Returns the required sockets that would be open: the body's own, and those that lost their caps.
 fn Draft.openings(self, site: Site) -> List<Socket> {
   proved require is_closed(site)
@@ -203,7 +123,7 @@ fn Draft.kept_mates(self, site: Site, socket: Socket) -> List<Socket> {
   prove every id, other in site.placed {
     every at, mate in other.sockets {
       if not @lifted.has(id) and are_mated(socket, mate) {
-        kept.has(sites.SocketId { placement: id, socket: at })
+        kept.has(SocketId { placement: id, socket: at })
       }
     }
   }

@@ -1,0 +1,90 @@
+// The terms that the claims about a draft use. None of this runs.
+
+part of plans
+
+// Says that only caps are lifted, and that the body then has room and is within its quota.
+pub spec fn Draft.fits(self, site: Site) -> Bool {
+  (every id in @lifted { site.placed.get(id) is some(cap) and cap.is_cap })
+    and @is_clear(site, @body)
+    and @body.part < site.stock.size
+    and @stock_of(site, @body.part) >= 0
+}
+
+// Says that a placement is apart from everything that would stay on the site.
+pub spec fn Draft.is_clear(self, site: Site, placement: Placement) -> Bool {
+  every id, other in site.placed { @lifted.has(id) or are_apart(placement, other) }
+}
+
+// Says that a socket would be joined, to the body or to something that stays.
+pub spec fn Draft.meets(self, site: Site, socket: Socket) -> Bool {
+  closes(@body, socket)
+    or any id, other in site.placed { not @lifted.has(id) and closes(other, socket) }
+}
+
+// Says that a socket belongs to the body or to something that stays.
+pub spec fn Draft.keeps(self, site: Site, socket: Socket) -> Bool {
+  @body.sockets.has(socket)
+    or any id, other in site.placed { not @lifted.has(id) and other.sockets.has(socket) }
+}
+
+pub spec fn closes(placement: Placement, socket: Socket) -> Bool {
+  any own in placement.sockets { are_mated(socket, own) }
+}
+
+pub spec fn is_joined(site: Site, socket: Socket) -> Bool {
+  any _, other in site.placed { closes(other, socket) }
+}
+
+pub spec fn is_closed_in(site: Site, placement: Placement) -> Bool {
+  every socket in placement.sockets { not socket.is_required or is_joined(site, socket) }
+}
+
+// Says that every required socket on the site is joined.
+pub spec fn is_closed(site: Site) -> Bool {
+  every _, placement in site.placed { is_closed_in(site, placement) }
+}
+
+pub spec fn Draft.stock_of(self, site: Site, part: Int) -> Int {
+  (site.stock.get(part) else 0)
+    + refund(site, @lifted, part)
+    - (if part == @body.part { 1 } else { 0 })
+}
+
+// How many of a part go back into stock when these placements are lifted.
+pub spec fn refund(site: Site, lifted: [Int], part: Int) -> Int {
+  lifted.count(id => site.placed.get(id) is some(cap) and cap.part == part)
+}
+
+pub spec fn Draft.has_room_for(self, site: Site, caps: [Placement]) -> Bool {
+  are_all_apart(caps) and every cap in caps { are_apart(cap, @body) and @is_clear(site, cap) }
+}
+
+pub spec fn Draft.has_stock_for(self, site: Site, caps: [Placement]) -> Bool {
+  every at, cap in caps {
+    cap.part < site.stock.size and uses_of(cap.part, caps[..at]) < @stock_of(site, cap.part)
+  }
+}
+
+// Says that the caps close every opening, and bring none of their own.
+pub spec fn Draft.is_closed_by(self, site: Site, caps: [Placement]) -> Bool {
+  (every cap in caps { @is_seated(site, cap) }) and every socket: Socket {
+    if @is_opening(site, socket) {
+      any cap in caps { closes(cap, socket) }
+    }
+  }
+}
+
+spec fn Draft.is_opening(self, site: Site, socket: Socket) -> Bool {
+  socket.is_required and @keeps(site, socket) and not @meets(site, socket)
+}
+
+// Says that a cap's own required socket would be joined.
+spec fn Draft.is_seated(self, site: Site, cap: Placement) -> Bool {
+  every socket in cap.sockets {
+    if socket.is_required { @meets(site, socket) }
+  }
+}
+
+spec fn Draft.can_cap(self, site: Site, opening: Socket, cap: Placement) -> Bool {
+  closes(cap, opening) and @is_seated(site, cap) and are_apart(cap, @body) and @is_clear(site, cap)
+}
