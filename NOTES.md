@@ -8,7 +8,7 @@
   can be refused that would fit if other openings changed their caps.
 - **May two clearances overlap?** Here they may, as two doors can share a landing.
 - **Can an opening be capped by a chain of parts,** such as an adapter and then a plug? Here a cap is
-  one part.
+  one part, and each opening gets a cap of its own.
 
 ## Rules that must always hold
 1. No part overlaps another, or stands in another's clearance.
@@ -18,3 +18,17 @@
 5. A placed part is my part, turned and moved, and never mirrored or bent.
 6. The model is in one piece.
 7. The same kit and the same random numbers give the same model.
+
+## Other rules
+- The first part is a body whatever its role. It's unturned, its cell (0, 0, 0) is at the origin, and
+  it isn't counted as a step.
+- A body never moves or goes away. A cap may be replaced at any later step.
+- A socket that isn't required gets no cap, and another part may cover it.
+- A clearance keeps out caps and attached parts too, so one that covers a socket blocks that socket.
+- A part's own boxes may overlap each other. They must lie within 1,000,000,000 cells of its origin
+  along each axis, so that coordinates can't overflow.
+- A cap may have spare sockets that aren't required. They join what they meet, but nothing grows from
+  them. If it has a required socket, it attaches by that one.
+- If the search for one body's caps passes `Options.max_dead_ends` (1,000 unless changed), that pose
+  is passed over. For the first part, the call fails with `gave_up`.
+- A socket where nothing fits is tried again once no others are waiting, if the model has grown since.
