@@ -102,8 +102,8 @@ These are proved of every model that `grow` or `Growth.model` returns, for any k
 - No part is used more often than its limit.
 - Each part that's used is on the parts list, and each count there is right.
 
-It's also proved that placing a part applies one pose to all of its boxes and sockets, and that a box
-moves with its cells.
+It's also proved that placing a part applies one pose to all of its boxes and sockets, that a box
+moves with its cells, and that a socket keeps its face and its rules.
 
 These are only tested, mostly on random kits against a separate cell-by-cell inspector:
 - The model is in one piece, and lists nothing twice. Its poses are true turns, and never mirrors.

@@ -29,6 +29,9 @@ pub fn Socket.mates(self, other: Socket) -> Bool {
 pub fn Socket.cell_ahead(self) -> Cell { @cell.toward(@facing) }
 
 pub fn Socket.posed(self, pose: Pose) -> Socket {
+  claim result.kind == @kind and result.accepts == @accepts and result.is_required == @is_required
+  claim result.cell == pose.cell(@cell) and looks_at(result, pose.cell(@cell_ahead()))
+
   Socket { ..self, cell: pose.cell(@cell), facing: pose.turn.direction(@facing) }
 }
 
