@@ -99,8 +99,6 @@ pub fn Growth.step(edit self, edit rng: random.Rng) -> Bool {
   claim identical(@catalog(), (old self).catalog())
 
   while @frontier.next(edit rng) is some(id) {
-    invariant identical(@catalog(), (old self).catalog())
-
     socket = @assembly.open_socket(id) else continue
     if @extend(socket, edit rng) { return true }
     @frontier.try_later(id)

@@ -90,11 +90,6 @@ fn remove_all(edit site: Site, ids: [Int]) {
         == if ids[..at].has(other) { none } else { (old site).placed.get(other) }
     }
 
-    invariant identical(site.catalog, old site.catalog)
-    invariant every part in 0..site.stock.size {
-      site.stock[part] == (old site).stock[part] + refund(old site, ids[..at], part)
-    }
-
     site.remove(id)
   }
 }

@@ -125,6 +125,8 @@ fn Layer.keys_near(self, area: Cuboid) -> List<Cell> {
 
   lowest_corner = area.low.minus(Cell(@widths.x - 1, @widths.y - 1, @widths.z - 1))
   in_reach = Cuboid(bucket_of(lowest_corner, @widths), bucket_of(area.high, @widths))
+
+  // A box that reaches the area has its low corner between `lowest_corner` and `area.high`.
   prove every box: Cuboid {
     if fits(box, @widths) and box.overlaps(area) { in_reach.has(bucket_of(box.low, @widths)) }
   } by {

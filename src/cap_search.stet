@@ -15,9 +15,8 @@ pub fn choose_caps(options: [List<Placement>], stock: [Int], max_dead_ends: Size
 
   var chosen = List<Placement>(), tried = List.filled(options.size, 0), dead_ends = 0
   while chosen.size < options.size {
-    invariant chosen.size <= options.size and are_among(chosen, options)
-    invariant are_all_apart(chosen)
-    invariant are_in_stock(chosen, stock)
+    // The caps chosen so far always work together, even after backtracking.
+    invariant are_among(chosen, options) and are_all_apart(chosen) and are_in_stock(chosen, stock)
 
     at = chosen.size
     if options[at].get(tried[at]) is some(cap) {

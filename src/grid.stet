@@ -94,13 +94,7 @@ pub fn Cuboid.cells(self) -> List<Cell> {
 
   var cells = List<Cell>()
   for x in @low.x..@high.x + 1 {
-    invariant every cell: Cell { cells.has(cell) == (@has(cell) and cell.x < x) }
-
     for y in @low.y..@high.y + 1 {
-      invariant every cell: Cell {
-        cells.has(cell) == (@has(cell) and (cell.x, cell.y) < (x, y))
-      }
-
       for z in @low.z..@high.z + 1 {
         invariant every cell: Cell { cells.has(cell) == (@has(cell) and cell < Cell(x, y, z)) }
 

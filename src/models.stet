@@ -87,7 +87,6 @@ proof fn stays_closed(site: Site, model: Model) {
   claim if is_closed(site) { model.is_closed() }
 
   if not is_closed(site) { return }
-  prove every _, placement in site.placed { model.placements.has(placement) }
   prove every placement in model.placements { is_closed_in(site, placement) }
   prove every id: SocketId {
     if model.socket(id) is some(socket) and socket.is_required {

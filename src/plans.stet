@@ -30,7 +30,6 @@ fn Draft.stock(self, site: Site) -> List<Int> {
 
   var stock = copy site.stock
   for at, id in @lifted {
-    invariant stock.size == site.stock.size
     invariant every part in 0..stock.size {
       stock[part] == site.stock[part] + refund(site, @lifted[..at], part)
     }
@@ -90,6 +89,7 @@ fn Draft.openings(self, site: Site) -> List<Socket> {
   prove every socket: Socket {
     if @is_opening(site, socket) { exposed.has(socket) }
   } by {
+    // The site was closed, so any older socket that's open now was joined to a lifted cap.
     prove @body.sockets.has(socket)
       or any id in @lifted { site.placed.get(id) is some(cap) and closes(cap, socket) }
     prove @body.sockets.has(socket)

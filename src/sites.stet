@@ -114,13 +114,6 @@ fn mates_on(owner: Int, placement: Placement, socket: Socket) -> List<SocketId> 
 
   var found = List<SocketId>()
   for at, own in placement.sockets {
-    invariant every id: SocketId {
-      found.has(id)
-        == (id.placement == owner
-          and id.socket < at
-          and are_mated(socket, placement.sockets[id.socket]))
-    }
-
     if socket.mates(own) { found.push(SocketId { placement: owner, socket: at }) }
   }
 
