@@ -1,0 +1,114 @@
+// The choices that growth makes among several that would all give a finished model. The inspector
+// accepts any of those, so these tests count how often each is made.
+
+import random
+import snapkit { Catalog, Cell, Cuboid, Direction, Model, Options, Part, Pose, Socket, grow }
+import /src/samples { cube, plug }
+
+const runs = 600
+const base = Part { ..cube("base", [:up]), weight: 0 }
+const straight = cube("straight", [:east, :west])
+
+// Returns one model for each of many seeds.
+fn models(kit: [Part], steps: Size, options: Options = Options {}) -> List<Model> {
+  catalog = Catalog(kit)
+  var found = List<Model>()
+  for seed in 0..runs {
+    var rng = random.new(seed)
+    found.push(grow(catalog, kit[0].name, steps, edit rng, options))
+  }
+
+  found
+}
+
+// Says whether a count is within four standard deviations of this share of the runs.
+fn is_about(count: Int, share: F64) -> Bool {
+  mean = F64(runs) * share
+  (F64(count) - mean).abs() <= 4.0 * (mean * (1.0 - share)).sqrt()
+}
+
+fn expect_even(choices: [Direction], among: [Direction]) {
+  for wanted in among {
+    expect is_about(choices.count(choice => choice == wanted), 1.0 / F64(among.size))
+  }
+}
+
+test "a model starts from the part that's named, whatever its place, role and weight" {
+  kit = [straight, base, plug, cube("elbow", [:east, :up])]
+  part = each(0..4)
+  var rng = random.new(0)
+  first = grow(Catalog(kit), kit[part].name, each(0, 3), edit rng).placements[0]
+  expect first.part == part and first.name == kit[part].name
+  expect first.pose == Pose {} and not first.is_cap
+}
+
+test "bodies are chosen in proportion to their weights, however many poses they have" {
+  elbow = Part { ..cube("elbow", [:east, :up]), weight: 3 }
+  kit = [base, elbow, Part { ..straight, weight: 6 }, cube("stopper", [:up]), plug]
+  names = models(kit, 1).map(model => model.placements[1].name)
+  expect is_about(names.count(name => name == "straight"), 0.6)
+  expect is_about(names.count(name => name == "elbow"), 0.3)
+  expect is_about(names.count(name => name == "stopper"), 0.1)
+}
+
+test "the share of a body that doesn't fit goes to the others by their weights" {
+  misfit = Part { ..cube("cable", [:up], "wire"), weight: 50 }
+  kit = [base, misfit, cube("stopper", [:up]), Part { ..straight, weight: 4 }, plug]
+  expect is_about(models(kit, 1).count(model => model.placements[1].name == "straight"), 0.8)
+}
+
+test "caps are chosen in proportion to their weights" {
+  kit = [base, plug, Part { ..plug, name: "lamp", weight: 4 }]
+  expect is_about(models(kit, 0).count(model => model.placements[1].name == "lamp"), 0.8)
+}
+
+test "a body is as likely to take one pose as another" {
+  elbows = models([base, cube("elbow", [:east, :up]), plug], 1).map(model => model.placements[1])
+  outlets = elbows.flat_map(elbow => elbow.sockets.map(socket => socket.facing))
+  expect_even(outlets, among: [:east, :west, :north, :south])
+}
+
+test "a cap is as likely to take one pose as another" {
+  lever = Part { ..plug, solid: [Cuboid(Cell(0, 0, 0), Cell(1, 0, 0))] }
+  handles = models([base, lever], 0).map(model => model.placements[1].pose.turn.east)
+  expect_even(handles, among: [:east, :west, :north, :south])
+}
+
+test "by default, each open socket is as likely to grow next as another" {
+  hub = Part { ..cube("hub", Direction.all), weight: 0 }
+  stoppers = models([hub, cube("stopper", [:up]), plug], 2).map(model => model.placements[1..3])
+  expect_even(stoppers.map(pair => pair[0].sockets[0].facing), among: Direction.all)
+  expect_even(stoppers.map(pair => pair[1].sockets[0].facing), among: Direction.all)
+}
+
+// Two lids can't sit on neighboring faces of one cell, which takes a dead end to find out.
+const lid = Part { ..plug, name: "lid", solid: [Cuboid(Cell(-1, -1, 0), Cell(1, 1, 0))] }
+const no_dead_ends = Options { max_dead_ends: 0 }
+
+test "a pose whose search for caps gives up is passed over, and the part's other poses aren't" {
+  // A tee only has room for its lids if it stands on its stem.
+  tee = cube("tee", [:east, :west, :down])
+  for model in models([base, tee, lid], 1, no_dead_ends) {
+    expect model.placements[1].name == "tee" and model.placements[1].pose.turn.up == :up
+  }
+}
+
+test "a part whose every search gives up is passed over, and the other parts aren't" {
+  corner = Part { ..cube("corner", [:east, :north, :up]), weight: 1_000_000 }
+  for model in models([base, corner, straight, lid], 1, no_dead_ends) {
+    expect model.placements[1].name == "straight"
+  }
+}
+
+test "each step may back out of just as many dead ends as it's allowed" {
+  // The only adapter goes to the drain at first, and has to be taken back for the vent.
+  var tee = cube("tee", [:down, :east, :west])
+  tee.sockets[1] = Socket { ..tee.sockets[1], kind: "drain", accepts: ["adapter", "drain"] }
+  tee.sockets[2] = Socket { ..tee.sockets[2], kind: "vent", accepts: ["adapter"] }
+  inlet = Socket { ..plug.sockets[0], kind: "adapter", accepts: ["drain", "vent"] }
+  adapter = Part { ..plug, name: "adapter", sockets: [inlet], limit: 1, weight: 1_000_000 }
+  kit = [base, tee, adapter, plug, Part { ..cube("bung", [:down], "drain"), role: :cap }]
+  expect models(kit, 1, no_dead_ends).all(model => model.placements[1].name == "plug")
+  expect models(kit, 1, Options { max_dead_ends: 1 })
+    .all(model => model.placements[1].name == "tee")
+}
