@@ -159,7 +159,8 @@ pub fn grow(
 pub spec fn is_finished(model: Model, catalog: Catalog) -> Bool {
   are_all_apart(model.placements)
     and model.joins_just_what_meets()
+    and model.lists_each_joint_once()
     and model.is_closed()
     and model.is_within_limits(catalog)
-    and model.lists_its_parts()
+    and model.lists_its_parts(catalog)
 }

@@ -36,6 +36,12 @@ pub spec fn Model.joins_just_what_meets(self) -> Bool {
   }
 }
 
+pub spec fn Model.lists_each_joint_once(self) -> Bool {
+  (every pair in @connections { pair.earlier < pair.later }) and has_no_repeats(@connections)
+}
+
+spec fn has_no_repeats<T: Exact>(items: [T]) -> Bool { items.all_distinct(item => item) }
+
 pub spec fn Model.is_closed(self) -> Bool {
   every id: SocketId {
     if @socket(id) is some(socket) and socket.is_required {
@@ -52,12 +58,23 @@ pub spec fn Model.is_within_limits(self, catalog: Catalog) -> Bool {
   }
 }
 
-pub spec fn Model.lists_its_parts(self) -> Bool {
-  (every line in @parts_list {
-    line.count > 0 and line.count == uses_of(line.part, @placements)
+pub spec fn Model.lists_its_parts(self, catalog: Catalog) -> Bool {
+  is_parts_list(@parts_list, @placements, catalog)
+}
+
+// Says that there's one line for each part that's used, in the catalog's order, and no other.
+spec fn is_parts_list(lines: [PartCount], placements: [Placement], catalog: Catalog) -> Bool {
+  (every line in lines {
+    catalog.parts.get(line.part) is some(part)
+      and line.name == part.name
+      and line.count > 0
+      and line.count == uses_of(line.part, placements)
   })
-    and every placement in @placements {
-      any line in @parts_list { line.part == placement.part }
+    and (every at in 0..lines.size {
+      every before in 0..at { lines[before].part < lines[at].part }
+    })
+    and every placement in placements {
+      any line in lines { line.part == placement.part }
     }
 }
 
@@ -69,10 +86,10 @@ spec fn meet(placements: [Placement], a: SocketId, b: SocketId) -> Bool {
 
 pub fn model_of(site: Site) -> Model {
   claim are_all_apart(result.placements)
-  claim result.joins_just_what_meets()
+  claim result.joins_just_what_meets() and result.lists_each_joint_once()
   claim if is_closed(site) { result.is_closed() }
   claim result.is_within_limits(site.catalog)
-  claim result.lists_its_parts()
+  claim result.lists_its_parts(site.catalog)
 
   placements = in_order(site)
   connections = connect(placements)
@@ -124,14 +141,18 @@ fn connect(placements: [Placement]) -> List<Connection> {
     result.has(pair) == (pair.earlier < pair.later and meet(placements, pair.earlier, pair.later))
   }
 
+  claim has_no_repeats(result)
+
   var connections = List<Connection>(), passed = Map<Cell, List<SocketId>>()
   for owner, placement in placements {
     invariant are_filed(passed, placements, SocketId { placement: owner, socket: 0 })
     invariant are_listed(connections, placements, SocketId { placement: owner, socket: 0 })
+    invariant has_no_repeats(connections) and every _, ids in passed { has_no_repeats(ids) }
 
     for at, socket in placement.sockets {
       invariant are_filed(passed, placements, SocketId { placement: owner, socket: at })
       invariant are_listed(connections, placements, SocketId { placement: owner, socket: at })
+      invariant has_no_repeats(connections) and every _, ids in passed { has_no_repeats(ids) }
 
       later = SocketId { placement: owner, socket: at }
       if passed.get(socket.cell_ahead()) is some(ahead) {
@@ -171,13 +192,7 @@ spec fn are_listed(connections: [Connection], placements: [Placement], end: Sock
 }
 
 fn count_parts(catalog: Catalog, placements: [Placement]) -> List<PartCount> {
-  claim every line in result {
-    line.count > 0 and line.count == uses_of(line.part, placements)
-  }
-
-  claim every placement in placements {
-    any line in result { line.part == placement.part }
-  }
+  claim is_parts_list(result, placements, catalog)
 
   var lines = List.filled_by(catalog.parts.size, part => PartCount {
     part,
@@ -187,7 +202,9 @@ fn count_parts(catalog: Catalog, placements: [Placement]) -> List<PartCount> {
 
   for at, placement in placements {
     invariant every part, line in lines {
-      line.part == part and line.count == uses_of(part, placements[..at])
+      line.part == part
+        and line.name == catalog.parts[part].name
+        and line.count == uses_of(part, placements[..at])
     }
 
     invariant every done in placements[..at] {
