@@ -125,6 +125,8 @@ fn Growth.extend(edit self, socket: Socket, edit rng: random.Rng) -> Bool {
 }
 
 fn Growth.add(edit self, take body: Placement, edit rng: random.Rng) {
+  proved require body.is_from(@catalog())
+
   socket_count = body.sockets.size
   id = @assembly.add(body, edit rng)
   @frontier.add(id, socket_count)
@@ -157,7 +159,8 @@ pub fn grow(
 
 // What's true of every model, whenever its growth is stopped.
 pub spec fn is_finished(model: Model, catalog: Catalog) -> Bool {
-  are_all_apart(model.placements)
+  model.is_made_from(catalog)
+    and are_all_apart(model.placements)
     and model.joins_just_what_meets()
     and model.lists_each_joint_once()
     and model.is_closed()

@@ -5,7 +5,9 @@ import ./cap_search { are_all_apart, are_in_stock }
 import ./catalogs { Catalog }
 import ./parts { Socket }
 import ./placements { Placement, are_apart }
-import ./plans { Draft, Refusal, closes, is_closed, is_closed_in, is_joined, make_draft, refund }
+import ./plans {
+  Draft, Refusal, are_caps_from, closes, is_closed, is_closed_in, is_joined, make_draft, refund,
+}
 import ./sites { Site, SocketId, uses_of }
 
 pub type Assembly { pub readonly site: Site, max_dead_ends: Size }
@@ -29,6 +31,8 @@ pub fn Assembly.is_used_up(self, part: Size) -> Bool {
 
 // Adds a body, caps whatever that leaves open, and returns the body's id.
 pub fn Assembly.add(edit self, take body: Placement, edit rng: random.Rng) -> Int fails Refusal {
+  proved require body.is_from(@site.catalog)
+
   claim if succeeds { @site.placed.get(result) == old body } else { identical(self, old self) }
   claim every id, kept in old @site.placed { kept.is_cap or @site.placed.get(id) == kept }
   claim identical(@site.catalog, old @site.catalog)
@@ -39,6 +43,7 @@ pub fn Assembly.add(edit self, take body: Placement, edit rng: random.Rng) -> In
 }
 
 fn build(edit site: Site, draft: Draft, caps: [Placement]) -> Int {
+  proved require draft.body.is_from(site.catalog) and are_caps_from(site.catalog, caps)
   proved require draft.fits(site) and draft.is_closed_by(site, caps)
   proved require draft.has_room_for(site, caps) and draft.has_stock_for(site, caps)
 
@@ -95,6 +100,7 @@ fn remove_all(edit site: Site, ids: [Int]) {
 }
 
 fn add_all(edit site: Site, caps: [Placement]) {
+  proved require are_caps_from(site.catalog, caps)
   proved require are_all_apart(caps) and are_in_stock(caps, site.stock)
   proved require every cap in caps {
     every _, other in site.placed { are_apart(cap, other) }

@@ -16,6 +16,8 @@ InvalidPart is Shown {
 }
 
 pub fn Catalog.new(take kit: List<Part>) -> Catalog fails InvalidPart {
+  claim if succeeds { result.parts == old kit }
+
   var names = Set<Text>()
   for part in kit {
     if not names.add(part.name) { fail InvalidPart { name: part.name, flaw: :repeated_name } }

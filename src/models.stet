@@ -25,6 +25,10 @@ fn socket_at(placements: [Placement], id: SocketId) -> read Socket? {
   (try placements.get(id.placement)).sockets.get(id.socket)
 }
 
+pub spec fn Model.is_made_from(self, catalog: Catalog) -> Bool {
+  every placement in @placements { placement.is_from(catalog) }
+}
+
 pub spec fn Model.joins(self, a: SocketId, b: SocketId) -> Bool {
   @connections.has(Connection { earlier: a, later: b })
     or @connections.has(Connection { earlier: b, later: a })
@@ -85,6 +89,7 @@ spec fn meet(placements: [Placement], a: SocketId, b: SocketId) -> Bool {
 }
 
 pub fn model_of(site: Site) -> Model {
+  claim result.is_made_from(site.catalog)
   claim are_all_apart(result.placements)
   claim result.joins_just_what_meets() and result.lists_each_joint_once()
   claim if is_closed(site) { result.is_closed() }

@@ -1,6 +1,7 @@
 // The parts of a kit as the user describes them, and the rule for which sockets join.
 
 import ./grid { Cell, Cuboid, Direction }
+import ./motions { moves_cell, turns_direction }
 import ./poses { Pose }
 
 // A place where another part may attach: the face of the solid cell `cell` that looks `facing`.
@@ -29,10 +30,23 @@ pub fn Socket.mates(self, other: Socket) -> Bool {
 pub fn Socket.cell_ahead(self) -> Cell { @cell.toward(@facing) }
 
 pub fn Socket.posed(self, pose: Pose) -> Socket {
-  claim result.kind == @kind and result.accepts == @accepts and result.is_required == @is_required
-  claim result.cell == pose.cell(@cell) and looks_at(result, pose.cell(@cell_ahead()))
+  claim moves_socket(pose, self, result)
+  claim result.cell == pose.cell(@cell)
+  claim every ahead: Cell {
+    if pose.cell(ahead) returns posed_ahead {
+      looks_at(result, posed_ahead) == looks_at(self, ahead)
+    }
+  }
 
   Socket { ..self, cell: pose.cell(@cell), facing: pose.turn.direction(@facing) }
+}
+
+pub spec fn moves_socket(pose: Pose, local: Socket, socket: Socket) -> Bool {
+  moves_cell(pose, local.cell, socket.cell)
+    and turns_direction(pose.turn, local.facing, socket.facing)
+    and socket.kind == local.kind
+    and socket.accepts == local.accepts
+    and socket.is_required == local.is_required
 }
 
 pub spec fn are_mated(a: Socket, b: Socket) -> Bool {

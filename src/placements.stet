@@ -2,7 +2,8 @@
 
 import ./catalogs { Catalog }
 import ./grid { Cuboid }
-import ./parts { Part, Socket }
+import ./motions { moves_box }
+import ./parts { Part, Socket, moves_socket }
 import ./poses { Pose }
 
 // The boxes and sockets are the part's own, in the same order, in the model's coordinates.
@@ -26,6 +27,7 @@ pub fn place(catalog: Catalog, part: Size, pose: Pose, is_cap: Bool = false) -> 
   require part < catalog.parts.size
 
   claim result.part == part and result.pose == pose and result.is_cap == is_cap
+  claim result.is_from(catalog)
   claim result.solid == catalog.parts[part].solid.map(box => pose.cuboid(box))
   claim result.clearance == catalog.parts[part].clearance.map(box => pose.cuboid(box))
   claim result.sockets == catalog.parts[part].sockets.map(socket => socket.posed(pose))
@@ -36,6 +38,22 @@ pub fn place(catalog: Catalog, part: Size, pose: Pose, is_cap: Bool = false) -> 
   sockets = design.sockets.map(socket => socket.posed(pose))
   bounds = widened(widened(solid[0], solid), clearance)
   Placement { part, name: design.name, pose, is_cap, solid, clearance, sockets, bounds }
+}
+
+// Says that this is one of the catalog's parts, with every box and socket moved by its pose.
+pub spec fn Placement.is_from(self, catalog: Catalog) -> Bool {
+  opaque
+
+  catalog.parts.get(@part) is some(design)
+    and @name == design.name
+    and moves_boxes(@pose, design.solid, @solid)
+    and moves_boxes(@pose, design.clearance, @clearance)
+    and @sockets.size == design.sockets.size
+    and every at, socket in @sockets { moves_socket(@pose, design.sockets[at], socket) }
+}
+
+spec fn moves_boxes(pose: Pose, locals: [Cuboid], boxes: [Cuboid]) -> Bool {
+  boxes.size == locals.size and every at, box in boxes { moves_box(pose, locals[at], box) }
 }
 
 fn widened(start: Cuboid, boxes: [Cuboid]) -> Cuboid {

@@ -55,6 +55,10 @@ pub spec fn refund(site: Site, lifted: [Int], part: Int) -> Int {
   lifted.count(id => site.placed.get(id) is some(cap) and cap.part == part)
 }
 
+pub spec fn are_caps_from(catalog: Catalog, caps: [Placement]) -> Bool {
+  every cap in caps { cap.is_cap and cap.is_from(catalog) }
+}
+
 pub spec fn Draft.has_room_for(self, site: Site, caps: [Placement]) -> Bool {
   are_all_apart(caps) and every cap in caps { are_apart(cap, @body) and @is_clear(site, cap) }
 }

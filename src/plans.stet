@@ -4,6 +4,7 @@ part plan_terms
 
 import random
 import ./cap_search { are_all_apart, choose_caps }
+import ./catalogs { Catalog }
 import ./parts { Socket, are_mated }
 import ./placements { Placement, are_apart, place }
 import ./sites { Site, SocketId, uses_of }
@@ -50,6 +51,7 @@ pub fn Draft.find_caps(
 ) -> List<Placement> fails Refusal {
   proved require is_closed(site)
 
+  claim if succeeds { are_caps_from(site.catalog, result) }
   claim if succeeds { @has_room_for(site, result) }
   claim if succeeds { @has_stock_for(site, result) }
   claim if succeeds { @is_closed_by(site, result) }
@@ -59,6 +61,7 @@ pub fn Draft.find_caps(
   var options = List<List<Placement>>()
   for at, opening in openings {
     invariant options.size == at
+    invariant every caps in options { are_caps_from(site.catalog, caps) }
     invariant every done in 0..at {
       every cap in options[done] { @can_cap(site, openings[done], cap) }
     }
@@ -147,6 +150,7 @@ fn Draft.caps_for(
 ) -> List<Placement> {
   proved require @keeps(site, opening)
 
+  claim are_caps_from(site.catalog, result)
   claim every cap in result { @can_cap(site, opening, cap) }
 
   var caps = List<Placement>()

@@ -1,6 +1,7 @@
 // The ways to turn and move a part so that it stays on the grid.
 
 import ./grid { Cell, Cuboid, Direction, origin }
+import ./motions { moves_box, moves_cell, turns_direction }
 
 // One of the 24 rotations of a cube, given by where a part's own east, north and up then point.
 pub data Turn { east: Direction = :east, north: Direction = :north, up: Direction = :up }
@@ -30,6 +31,8 @@ fn list_turns() -> List<Turn> {
 }
 
 pub fn Turn.direction(self, local: Direction) -> Direction {
+  claim turns_direction(self, local, result)
+
   match local {
     :east => @east
     :west => @east.opposite()
@@ -47,9 +50,17 @@ pub fn Turn.cell(self, local: Cell) -> Cell {
 // A part is turned about the middle of its cell (0, 0, 0), and that cell is then put at `offset`.
 pub data Pose { turn: Turn = Turn {}, offset: Cell = origin }
 
-pub fn Pose.cell(self, local: Cell) -> Cell { @turn.cell(local).plus(@offset) }
+pub fn Pose.cell(self, local: Cell) -> Cell {
+  claim moves_cell(self, local, result)
 
-pub fn Pose.cuboid(self, local: Cuboid) -> Cuboid { Cuboid(@cell(local.low), @cell(local.high)) }
+  @turn.cell(local).plus(@offset)
+}
+
+pub fn Pose.cuboid(self, local: Cuboid) -> Cuboid {
+  claim moves_box(self, local, result)
+
+  Cuboid(@cell(local.low), @cell(local.high))
+}
 
 pub proof fn a_box_moves_with_its_cells(pose: Pose, box: Cuboid, cell: Cell) {
   claim pose.cuboid(box).has(pose.cell(cell)) == box.has(cell)

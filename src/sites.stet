@@ -25,6 +25,7 @@ pub type Site {
   claim every id, one in @placed {
     id < @next_id and one.part < @stock.size and @index.holds(id, one.bounds)
   }
+  claim every _, one in @placed { one.is_from(@catalog) }
   claim @stock.size == @catalog.parts.size
   claim every part in 0..@stock.size { @stock[part] >= 0 }
   claim every part in 0..@stock.size {
@@ -48,6 +49,7 @@ pub fn Site.new(take catalog: Catalog) -> Site {
 
 // Returns the new placement's id.
 pub fn Site.add(edit self, take placement: Placement) -> Int {
+  proved require placement.is_from(@catalog)
   proved require placement.part < @stock.size and @stock[placement.part] > 0
   proved require every _, other in @placed { are_apart(placement, other) }
 
