@@ -72,6 +72,9 @@ pub fn Growth.new(
   options: Options = Options {},
 ) -> Growth fails StartError {
   claim if succeeds { identical(result.catalog(), old catalog) }
+  claim if succeeds {
+    result.bodies().size == 1 and is_start(result.bodies()[0], first)
+  }
 
   part = catalog.find(first) else fail :unknown_part
   body = place(catalog, part, Pose {})
@@ -94,11 +97,21 @@ pub fn Growth.new(
 
 pub fn Growth.catalog(self) -> read Catalog { @assembly.site.catalog }
 
+// The bodies so far, in the order that they grew. Every model begins with these.
+pub spec fn Growth.bodies(self) -> [Placement] { @assembly.site.bodies }
+
 // Adds one body at an open socket. Returns false if there's no socket that can take one.
 pub fn Growth.step(edit self, edit rng: random.Rng) -> Bool {
+  claim if result { has_one_more(@bodies(), (old self).bodies()) }
+  claim if not result {
+    @bodies() == (old self).bodies() and @model() == (old self).model()
+  }
+
   claim identical(@catalog(), (old self).catalog())
 
   while @frontier.next(edit rng) is some(id) {
+    invariant identical(@assembly, old @assembly)
+
     socket = @assembly.open_socket(id) else continue
     if @extend(socket, edit rng) { return true }
     @frontier.try_later(id)
@@ -109,6 +122,12 @@ pub fn Growth.step(edit self, edit rng: random.Rng) -> Bool {
 
 // Tries every body in every pose that joins this socket, and keeps the first that's accepted.
 fn Growth.extend(edit self, socket: Socket, edit rng: random.Rng) -> Bool {
+  claim if result {
+    has_one_more(@bodies(), (old self).bodies())
+  } else {
+    identical(self, old self)
+  }
+
   claim identical(@catalog(), (old self).catalog())
 
   for part in @catalog().draw(edit rng, part => part.role.is_body) {
@@ -125,7 +144,15 @@ fn Growth.extend(edit self, socket: Socket, edit rng: random.Rng) -> Bool {
 }
 
 fn Growth.add(edit self, take body: Placement, edit rng: random.Rng) {
-  proved require body.is_from(@catalog())
+  proved require body.is_from(@catalog()) and not body.is_cap
+
+  claim if succeeds {
+    @bodies() == (old self).bodies() + [old body]
+  } else {
+    identical(self, old self)
+  }
+
+  claim identical(@catalog(), (old self).catalog())
 
   socket_count = body.sockets.size
   id = @assembly.add(body, edit rng)
@@ -134,7 +161,7 @@ fn Growth.add(edit self, take body: Placement, edit rng: random.Rng) {
 
 // Returns the model as it stands, with its caps on. This copies it, and growth can go on afterward.
 pub fn Growth.model(self) -> Model {
-  claim is_finished(result, @catalog())
+  claim is_finished(result, @catalog()) and result.has_bodies(@bodies())
 
   model_of(@assembly.site)
 }
@@ -148,13 +175,30 @@ pub fn grow(
   options: Options = Options {},
 ) -> Model fails StartError {
   claim if succeeds { is_finished(result, catalog) }
+  claim if succeeds {
+    result.placements.first() is some(body) and is_start(body, first)
+  }
+
+  claim if succeeds {
+    every at, placement in result.placements { at <= steps or placement.is_cap }
+  }
 
   var growth = Growth(catalog, first, edit rng, options)
-  for _ in 0..steps {
+  for taken in 0..steps {
+    invariant growth.bodies().size == taken + 1 and is_start(growth.bodies()[0], first)
+
     if not growth.step(edit rng) { break }
   }
 
   growth.model()
+}
+
+pub spec fn is_start(placement: Placement, name: Str) -> Bool {
+  placement.name == name and placement.pose == Pose {} and not placement.is_cap
+}
+
+pub spec fn has_one_more(bodies: [Placement], earlier: [Placement]) -> Bool {
+  bodies.size == earlier.size + 1 and bodies[..earlier.size] == earlier
 }
 
 // What's true of every model, whenever its growth is stopped.

@@ -14,6 +14,8 @@ pub type Assembly { pub readonly site: Site, max_dead_ends: Size }
   claim is_closed(@site)
 
 pub fn Assembly.new(take catalog: Catalog, max_dead_ends: Size) -> Assembly {
+  claim identical(result.site.catalog, old catalog) and result.site.bodies.size == 0
+
   Assembly { site: Site(catalog), max_dead_ends }
 }
 
@@ -31,9 +33,10 @@ pub fn Assembly.is_used_up(self, part: Size) -> Bool {
 
 // Adds a body, caps whatever that leaves open, and returns the body's id.
 pub fn Assembly.add(edit self, take body: Placement, edit rng: random.Rng) -> Int fails Refusal {
-  proved require body.is_from(@site.catalog)
+  proved require body.is_from(@site.catalog) and not body.is_cap
 
   claim if succeeds { @site.placed.get(result) == old body } else { identical(self, old self) }
+  claim if succeeds { @site.bodies == old @site.bodies + [old body] }
   claim every id, kept in old @site.placed { kept.is_cap or @site.placed.get(id) == kept }
   claim identical(@site.catalog, old @site.catalog)
 
@@ -44,11 +47,12 @@ pub fn Assembly.add(edit self, take body: Placement, edit rng: random.Rng) -> In
 
 fn build(edit site: Site, draft: Draft, caps: [Placement]) -> Int {
   proved require draft.body.is_from(site.catalog) and are_caps_from(site.catalog, caps)
+  proved require not draft.body.is_cap
   proved require draft.fits(site) and draft.is_closed_by(site, caps)
   proved require draft.has_room_for(site, caps) and draft.has_stock_for(site, caps)
 
   claim is_closed(site)
-  claim site.placed.get(result) == draft.body
+  claim site.placed.get(result) == draft.body and site.bodies == old site.bodies + [draft.body]
   claim every id, kept in old site.placed { draft.lifted.has(id) or site.placed.get(id) == kept }
   claim identical(site.catalog, old site.catalog)
 
@@ -80,6 +84,9 @@ fn build(edit site: Site, draft: Draft, caps: [Placement]) -> Int {
 }
 
 fn remove_all(edit site: Site, ids: [Int]) {
+  proved require every id in ids { site.placed.get(id) is some(cap) and cap.is_cap }
+
+  claim site.bodies == old site.bodies
   claim every id: Int {
     site.placed.get(id) == if ids.has(id) { none } else { (old site).placed.get(id) }
   }
@@ -120,6 +127,7 @@ fn add_all(edit site: Site, caps: [Placement]) {
 
 spec fn has_gained(before: Site, after: Site, caps: [Placement]) -> Bool {
   identical(after.catalog, before.catalog)
+    and after.bodies == before.bodies
     and (every id, kept in before.placed { after.placed.get(id) == kept })
     and (every id, placement in after.placed { before.placed.has(id) or caps.has(placement) })
     and every cap in caps {

@@ -6,7 +6,7 @@ import ./grid { Cell }
 import ./parts { Socket, are_mated }
 import ./placements { Placement }
 import ./plans { closes, is_closed, is_closed_in }
-import ./sites { Site, SocketId, uses_of }
+import ./sites { Site, SocketId, has_bodies_then_caps, uses_of }
 
 // Two sockets that are joined. `earlier` is on the placement that comes first in the model.
 pub data Connection { earlier: SocketId, later: SocketId }
@@ -27,6 +27,11 @@ fn socket_at(placements: [Placement], id: SocketId) -> read Socket? {
 
 pub spec fn Model.is_made_from(self, catalog: Catalog) -> Bool {
   every placement in @placements { placement.is_from(catalog) }
+}
+
+// Says that the model has these bodies, in this order, and after them only caps.
+pub spec fn Model.has_bodies(self, bodies: [Placement]) -> Bool {
+  has_bodies_then_caps(@placements, bodies)
 }
 
 pub spec fn Model.joins(self, a: SocketId, b: SocketId) -> Bool {
@@ -89,14 +94,14 @@ spec fn meet(placements: [Placement], a: SocketId, b: SocketId) -> Bool {
 }
 
 pub fn model_of(site: Site) -> Model {
-  claim result.is_made_from(site.catalog)
+  claim result.is_made_from(site.catalog) and result.has_bodies(site.bodies)
   claim are_all_apart(result.placements)
   claim result.joins_just_what_meets() and result.lists_each_joint_once()
   claim if is_closed(site) { result.is_closed() }
   claim result.is_within_limits(site.catalog)
   claim result.lists_its_parts(site.catalog)
 
-  placements = in_order(site)
+  placements = site.in_order()
   connections = connect(placements)
   parts_list = count_parts(site.catalog, placements)
   model = Model { placements, connections, parts_list }
@@ -129,15 +134,6 @@ proof fn names_its_mate(model: Model, id: SocketId) {
   owner = model.placements.find_where(placement => closes(placement, socket)) else return
   at = model.placements[owner].sockets.find_where(own => are_mated(socket, own)) else return
   prove model.joins(id, SocketId { placement: owner, socket: at })
-}
-
-fn in_order(site: Site) -> List<Placement> {
-  claim is_permutation(result, site.placed.values())
-  claim are_all_apart(result)
-
-  var entries = site.placed.entry_list()
-  entries.sort_by(entry => (entry.value.is_cap, entry.key))
-  entries.map(entry => entry.value)
 }
 
 // Joints aren't stored as a model grows, since they follow from where its sockets are.

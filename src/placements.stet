@@ -27,7 +27,7 @@ pub fn place(catalog: Catalog, part: Size, pose: Pose, is_cap: Bool = false) -> 
   require part < catalog.parts.size
 
   claim result.part == part and result.pose == pose and result.is_cap == is_cap
-  claim result.is_from(catalog)
+  claim result.is_from(catalog) and result.name == catalog.parts[part].name
   claim result.solid == catalog.parts[part].solid.map(box => pose.cuboid(box))
   claim result.clearance == catalog.parts[part].clearance.map(box => pose.cuboid(box))
   claim result.sockets == catalog.parts[part].sockets.map(socket => socket.posed(pose))

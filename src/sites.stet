@@ -2,6 +2,7 @@
 // may have sockets that still need closing.
 
 import ./box_index { BoxIndex }
+import ./cap_search { are_all_apart }
 import ./catalogs { Catalog }
 import ./grid { Cuboid }
 import ./parts { Part, Socket, are_mated }
@@ -18,7 +19,12 @@ pub type Site {
   pub readonly stock: List<Int>,             // How many more of each part the quotas allow.
   index: BoxIndex,
   next_id: Int,
+
+  // The placements that aren't caps, in the order that they were added, and their ids.
+  pub readonly bodies: ProofOnly<List<Placement>> = proof_only([]),
+  body_ids: ProofOnly<List<Int>> = proof_only([]),
 }
+  claim lists_bodies(@placed, @body_ids, @bodies)
   claim every id, one in @placed {
     every other_id, other in @placed { id == other_id or are_apart(one, other) }
   }
@@ -32,6 +38,15 @@ pub type Site {
     @stock[part] + uses_of(part, @placed.values()) == quota(@catalog.parts[part])
   }
 
+spec fn lists_bodies(placed: Map<Int, Placement>, ids: [Int], bodies: [Placement]) -> Bool {
+  ids.size == bodies.size
+    and (every at, id in ids { placed.get(id) == bodies[at] and not bodies[at].is_cap })
+    and (every id, one in placed { one.is_cap or ids.has(id) })
+    and every at in 0..ids.size {
+      every before in 0..at { ids[before] < ids[at] }
+    }
+}
+
 // No list is this long, so a part that has no limit never runs out.
 const unlimited: Size = 1 << 56
 
@@ -43,6 +58,7 @@ pub spec fn uses_of(part: Int, placements: [Placement]) -> Int {
 
 pub fn Site.new(take catalog: Catalog) -> Site {
   claim result.placed.is_empty() and identical(result.catalog, old catalog)
+  claim result.bodies.size == 0
 
   Site { stock: catalog.parts.map(quota), catalog, placed: Map(), index: BoxIndex(), next_id: 0 }
 }
@@ -56,18 +72,26 @@ pub fn Site.add(edit self, take placement: Placement) -> Int {
   claim not (old @placed).has(result) and @placed.get(result) == old placement
   claim every id: Int { id == result or @placed.get(id) == (old @placed).get(id) }
   claim @stock == (old @stock).with_item_at(old placement.part, old @stock[placement.part] - 1)
+  claim @bodies == if old placement.is_cap { old @bodies } else { old @bodies + [old placement] }
   claim identical(@catalog, old @catalog)
 
   id = @next_id
   @next_id += 1
   @stock[placement.part] -= 1
   @index.add(id, placement.bounds)
+  if not placement.is_cap {
+    @bodies = proof_only(@bodies + [placement])
+    @body_ids = proof_only(@body_ids + [id])
+  }
+
   @placed[id] = placement
   id
 }
 
+// Removes a cap. A body stays for good.
 pub fn Site.remove(edit self, id: Int) {
   require @placed.has(id)
+  proved require if @placed.get(id) is some(one) { one.is_cap }
 
   spec part = old @placed[id].part
   claim not @placed.has(id)
@@ -76,11 +100,48 @@ pub fn Site.remove(edit self, id: Int) {
   }
 
   claim @stock == (old @stock).with_item_at(part, (old @stock)[part] + 1)
+  claim @bodies == old @bodies
   claim identical(@catalog, old @catalog)
 
   @stock[@placed[id].part] += 1
   @index.remove(id, @placed[id].bounds)
   @placed.swap_remove(id)
+}
+
+// Returns the bodies in the order that they were added, and then the caps.
+pub fn Site.in_order(self) -> List<Placement> {
+  claim is_permutation(result, @placed.values())
+  claim are_all_apart(result)
+  claim has_bodies_then_caps(result, @bodies)
+
+  var entries = @placed.entry_list()
+  entries.sort_by(entry => (entry.value.is_cap, entry.key))
+  prove every at in 0..entries.size {
+    every before in 0..at { entries[before].key != entries[at].key }
+  }
+
+  prove every entry in entries { @placed.get(entry.key) == entry.value }
+  prove every id in @body_ids {
+    any entry in entries { entry.key == id }
+  }
+
+  spec count = entries.find_where(entry => entry.value.is_cap) else entries.size
+  prove every at, entry in entries { entry.value.is_cap == (at >= count) }
+  spec keys = entries[..count].map(entry => entry.key)
+  prove every id in keys { @body_ids.has(id) }
+  prove every id in @body_ids { keys.has(id) }
+  proof same_members_sorted(keys, @body_ids, (a, b) => a < b)
+  entries.map(entry => entry.value)
+}
+
+pub spec fn has_bodies_then_caps(placements: [Placement], bodies: [Placement]) -> Bool {
+  bodies.size <= placements.size and every at, placement in placements {
+    if at < bodies.size {
+      placement == bodies[at] and not placement.is_cap
+    } else {
+      placement.is_cap
+    }
+  }
 }
 
 // Returns the ids of the placements that are in the way of this one.

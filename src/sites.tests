@@ -7,7 +7,9 @@ fn empty_site() -> Site {
   Site(Catalog([Part { ..cube("pipe", [:east, :west]), limit: 3 }]))
 }
 
-fn Site.pipe_at(self, x: Int) -> Placement { place(@catalog, 0, Pose { offset: Cell(x, 0, 0) }) }
+fn Site.pipe_at(self, x: Int) -> Placement {
+  place(@catalog, 0, Pose { offset: Cell(x, 0, 0) }, is_cap: true)
+}
 
 test "a part holds its space and its share of the quota until it's removed" {
   var site = empty_site()
