@@ -6,12 +6,14 @@ import ./catalogs { Catalog }
 import ./parts { Socket }
 import ./placements { Placement, are_apart }
 import ./plans {
-  Draft, Refusal, are_caps_from, closes, is_closed, is_closed_in, is_joined, make_draft, refund,
+  Draft, Refusal, are_caps_from, closes, has_caps_on_bodies, rests_on, is_closed, is_closed_in,
+  is_joined, make_draft, refund,
 }
 import ./sites { Site, SocketId, uses_of }
 
 pub type Assembly { pub readonly site: Site, max_dead_ends: Size }
   claim is_closed(@site)
+  claim has_caps_on_bodies(@site)
 
 pub fn Assembly.new(take catalog: Catalog, max_dead_ends: Size) -> Assembly {
   claim identical(result.site.catalog, old catalog) and result.site.bodies.size == 0
@@ -48,10 +50,13 @@ pub fn Assembly.add(edit self, take body: Placement, edit rng: random.Rng) -> In
 fn build(edit site: Site, draft: Draft, caps: [Placement]) -> Int {
   proved require draft.body.is_from(site.catalog) and are_caps_from(site.catalog, caps)
   proved require not draft.body.is_cap
+  proved require has_caps_on_bodies(site)
+    and every cap in caps { rests_on(cap, draft.bodies(site)) }
   proved require draft.fits(site) and draft.is_closed_by(site, caps)
   proved require draft.has_room_for(site, caps) and draft.has_stock_for(site, caps)
 
   claim is_closed(site)
+  claim has_caps_on_bodies(site)
   claim site.placed.get(result) == draft.body and site.bodies == old site.bodies + [draft.body]
   claim every id, kept in old site.placed { draft.lifted.has(id) or site.placed.get(id) == kept }
   claim identical(site.catalog, old site.catalog)
@@ -59,6 +64,11 @@ fn build(edit site: Site, draft: Draft, caps: [Placement]) -> Int {
   remove_all(edit site, draft.lifted)
   id = site.add(draft.body)
   spec uncapped = site
+  prove every cap: Placement {
+    if rests_on(cap, old site.bodies) { rests_on(cap, site.bodies) }
+  }
+
+  prove has_caps_on_bodies(uncapped)
   prove every socket: Socket {
     if draft.meets(old site, socket) { is_joined(uncapped, socket) }
   }

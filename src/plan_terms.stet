@@ -44,6 +44,32 @@ pub spec fn is_closed(site: Site) -> Bool {
   every _, placement in site.placed { is_closed_in(site, placement) }
 }
 
+// Says that a placement is joined to one of these.
+pub spec fn is_attached(placement: Placement, others: [Placement]) -> Bool {
+  any socket in placement.sockets { is_closed_by_one(socket, others) }
+}
+
+spec fn is_closed_by_one(socket: Socket, placements: [Placement]) -> Bool {
+  any placement in placements { closes(placement, socket) }
+}
+
+pub spec fn is_on_one(socket: Socket, placements: [Placement]) -> Bool {
+  any placement in placements { placement.sockets.has(socket) }
+}
+
+// Says that a cap is attached to a body, and needs no other cap. So lifting one strands no other.
+pub spec fn rests_on(cap: Placement, bodies: [Placement]) -> Bool {
+  is_attached(cap, bodies)
+    and every socket in cap.sockets { not socket.is_required or is_closed_by_one(socket, bodies) }
+}
+
+pub spec fn has_caps_on_bodies(site: Site) -> Bool {
+  every _, one in site.placed { not one.is_cap or rests_on(one, site.bodies) }
+}
+
+// The bodies that the site would have.
+pub spec fn Draft.bodies(self, site: Site) -> [Placement] { site.bodies + [@body] }
+
 pub spec fn Draft.stock_of(self, site: Site, part: Int) -> Int {
   (site.stock.get(part) else 0)
     + refund(site, @lifted, part)

@@ -49,7 +49,11 @@ pub fn Draft.find_caps(
   edit rng: random.Rng,
   max_dead_ends: Size,
 ) -> List<Placement> fails Refusal {
-  proved require is_closed(site)
+  proved require is_closed(site) and has_caps_on_bodies(site) and @fits(site)
+
+  claim if succeeds {
+    every cap in result { rests_on(cap, @bodies(site)) }
+  }
 
   claim if succeeds { are_caps_from(site.catalog, result) }
   claim if succeeds { @has_room_for(site, result) }
@@ -61,6 +65,10 @@ pub fn Draft.find_caps(
   var options = List<List<Placement>>()
   for at, opening in openings {
     invariant options.size == at
+    invariant every caps in options {
+      every cap in caps { rests_on(cap, @bodies(site)) }
+    }
+
     invariant every caps in options { are_caps_from(site.catalog, caps) }
     invariant every done in 0..at {
       every cap in options[done] { @can_cap(site, openings[done], cap) }
@@ -81,9 +89,9 @@ pub fn Draft.find_caps(
 
 // Returns the required sockets that would be open: the body's own, and those that lost their caps.
 fn Draft.openings(self, site: Site) -> List<Socket> {
-  proved require is_closed(site)
+  proved require is_closed(site) and has_caps_on_bodies(site) and @fits(site)
 
-  claim every socket in result { @keeps(site, socket) }
+  claim every socket in result { @keeps(site, socket) and is_on_one(socket, @bodies(site)) }
   claim every socket: Socket {
     if @is_opening(site, socket) { result.has(socket) }
   }
@@ -99,7 +107,24 @@ fn Draft.openings(self, site: Site) -> List<Socket> {
       or any id in @lifted { @under(site, site.placed[id]).has(socket) }
   }
 
+  prove every socket in exposed {
+    if @is_opening(site, socket) { is_on_one(socket, @bodies(site)) }
+  } by {
+    openings_are_on_bodies(self, site, socket)
+  }
+
   exposed.filter(socket => socket.is_required and not @is_met(site, socket))
+}
+
+// A cap's required socket is joined to a body, and no body is lifted.
+proof fn openings_are_on_bodies(draft: Draft, site: Site, socket: Socket) {
+  require has_caps_on_bodies(site), draft.fits(site), draft.is_opening(site, socket)
+  claim is_on_one(socket, draft.bodies(site))
+
+  prove every body in site.bodies { not closes(body, socket) }
+  prove every _, one in site.placed {
+    if one.sockets.has(socket) { not one.is_cap and site.bodies.has(one) }
+  }
 }
 
 // Returns the sockets that a cap is joined to, on placements that stay.
@@ -148,8 +173,9 @@ fn Draft.caps_for(
   stock: [Int],
   edit rng: random.Rng,
 ) -> List<Placement> {
-  proved require @keeps(site, opening)
+  proved require @keeps(site, opening) and is_on_one(opening, @bodies(site))
 
+  claim every cap in result { rests_on(cap, @bodies(site)) }
   claim are_caps_from(site.catalog, result)
   claim every cap in result { @can_cap(site, opening, cap) }
 
