@@ -16,8 +16,8 @@ import ./src/frontiers { Frontier }
 import ./src/grid
 import ./src/models { model_of }
 import ./src/parts
-import ./src/placements { place }
-import ./src/plans
+import ./src/placements { joins_its_target, place }
+import ./src/plans { are_linked, is_attached, is_on_one }
 import ./src/poses
 import ./src/sites
 
@@ -63,6 +63,10 @@ StartError is Shown {
 
 // A model that can still be extended. It's finished after every step.
 pub type Growth { assembly: Assembly, frontier: Frontier }
+  claim are_linked(@assembly.site.bodies)
+  claim every id: SocketId {
+    if @frontier.has(id) { @assembly.has_body_socket(id) }
+  }
 
 // Starts a model with the part named `first`, unturned and at the origin.
 pub fn Growth.new(
@@ -78,12 +82,9 @@ pub fn Growth.new(
 
   part = catalog.find(first) else fail :unknown_part
   body = place(catalog, part, Pose {})
-  var growth = Growth {
-    assembly: Assembly(catalog, options.max_dead_ends),
-    frontier: Frontier(options.order),
-  }
-
-  growth.add(body, edit rng) catch refusal {
+  socket_count = body.sockets.size
+  var assembly = Assembly(catalog, options.max_dead_ends)
+  id = assembly.add(body, edit rng) catch refusal {
     match refusal {
       :over_quota => fail :over_quota
       :uncappable => fail :uncappable
@@ -92,7 +93,9 @@ pub fn Growth.new(
     }
   }
 
-  growth
+  var frontier = Frontier(options.order)
+  frontier.add(id, socket_count)
+  Growth { assembly, frontier }
 }
 
 pub fn Growth.catalog(self) -> read Catalog { @assembly.site.catalog }
@@ -122,6 +125,8 @@ pub fn Growth.step(edit self, edit rng: random.Rng) -> Bool {
 
 // Tries every body in every pose that joins this socket, and keeps the first that's accepted.
 fn Growth.extend(edit self, socket: Socket, edit rng: random.Rng) -> Bool {
+  proved require is_on_one(socket, @bodies())
+
   claim if result {
     has_one_more(@bodies(), (old self).bodies())
   } else {
@@ -135,7 +140,9 @@ fn Growth.extend(edit self, socket: Socket, edit rng: random.Rng) -> Bool {
     var candidates = @catalog().poses_at(part, socket)
     rng.shuffle(edit candidates)
     for pose in candidates {
-      @add(place(@catalog(), part, pose), edit rng) catch plans.Refusal(_) { continue }
+      body = place(@catalog(), part, pose)
+      proof joins_its_target(@catalog(), body, socket)
+      @add(body, edit rng) catch plans.Refusal(_) { continue }
       return true
     }
   }
@@ -145,6 +152,7 @@ fn Growth.extend(edit self, socket: Socket, edit rng: random.Rng) -> Bool {
 
 fn Growth.add(edit self, take body: Placement, edit rng: random.Rng) {
   proved require body.is_from(@catalog()) and not body.is_cap
+  proved require is_attached(body, @bodies())
 
   claim if succeeds {
     @bodies() == (old self).bodies() + [old body]
@@ -208,6 +216,7 @@ pub spec fn is_finished(model: Model, catalog: Catalog) -> Bool {
     and model.joins_just_what_meets()
     and model.lists_each_joint_once()
     and model.is_closed()
+    and model.is_in_one_piece()
     and model.is_within_limits(catalog)
     and model.lists_its_parts(catalog)
 }

@@ -7,7 +7,7 @@ import ./parts { Socket }
 import ./placements { Placement, are_apart }
 import ./plans {
   Draft, Refusal, are_caps_from, closes, has_caps_on_bodies, rests_on, is_closed, is_closed_in,
-  is_joined, make_draft, refund,
+  is_joined, is_on_one, make_draft, refund,
 }
 import ./sites { Site, SocketId, uses_of }
 
@@ -21,8 +21,16 @@ pub fn Assembly.new(take catalog: Catalog, max_dead_ends: Size) -> Assembly {
   Assembly { site: Site(catalog), max_dead_ends }
 }
 
+pub spec fn Assembly.has_body_socket(self, id: SocketId) -> Bool {
+  @site.placed.get(id.placement) is some(body) and not body.is_cap and id.socket < body.sockets.size
+}
+
 // Returns a body's socket, unless another body is already joined to it.
 pub fn Assembly.open_socket(self, id: SocketId) -> Socket? {
+  proved require @has_body_socket(id)
+
+  claim if result is some(socket) { is_on_one(socket, @site.bodies) }
+
   socket = @site.socket(id) else panic("a body is never removed")
   is_taken = @site.mates_of(socket).any(mate => not @site.placed[mate.placement].is_cap)
   if is_taken { none } else { socket }

@@ -2,7 +2,7 @@
 
 import random
 import ./grid { Cuboid, origin }
-import ./parts { Flaw, Part, Socket, find_flaw, has_sockets_on_solid }
+import ./parts { Flaw, Part, Socket, are_mated, find_flaw, has_sockets_on_solid, moves_socket }
 import ./poses { Pose, Turn, all_turns }
 
 // A part is known everywhere by its position in `parts`.
@@ -47,6 +47,12 @@ pub fn Catalog.draw(self, edit rng: random.Rng, is_wanted: pure fn(Part) -> Bool
 
 // Returns each different way to pose a part so that one of its sockets joins `target`.
 pub fn Catalog.poses_at(self, part: Size, target: Socket) -> List<Pose> {
+  require part < @parts.size
+
+  claim every pose in result {
+    any socket in @parts[part].sockets { brings_to(pose, socket, target) }
+  }
+
   var found = List<Pose>()
   for socket in @parts[part].sockets {
     if not socket.suits(target) { continue }
@@ -58,6 +64,13 @@ pub fn Catalog.poses_at(self, part: Size, target: Socket) -> List<Pose> {
   }
 
   found
+}
+
+// Says that a pose puts a part's socket where it joins `target`.
+pub spec fn brings_to(pose: Pose, local: Socket, target: Socket) -> Bool {
+  every socket: Socket {
+    if moves_socket(pose, local, socket) { are_mated(socket, target) }
+  }
 }
 
 // A symmetric part looks the same after several turns, and a search need only try one of those.

@@ -14,28 +14,50 @@ pub type Frontier {
   has_grown: Bool,
 }
 
+pub spec fn Frontier.has(self, id: SocketId) -> Bool {
+  @waiting.items().has(id) or @set_aside.has(id)
+}
+
 pub fn Frontier.new(order: Order) -> Frontier {
+  claim every id: SocketId { not result.has(id) }
+
   Frontier { order, waiting: Deque(), set_aside: [], has_grown: false }
 }
 
 // Adds the sockets of a new body.
 pub fn Frontier.add(edit self, placement: Int, socket_count: Size) {
+  claim every id: SocketId {
+    @has(id) == ((old self).has(id) or (id.placement == placement and id.socket < socket_count))
+  }
+
   for socket in 0..socket_count { @waiting.push_back(SocketId { placement, socket }) }
   @has_grown = true
 }
 
 // Keeps a socket where nothing fits for now. Growth elsewhere may free a cap, or its space, so the
 // socket gets another turn once no others are waiting.
-pub fn Frontier.try_later(edit self, id: SocketId) { @set_aside.push(id) }
+pub fn Frontier.try_later(edit self, id: SocketId) {
+  claim every other: SocketId { @has(other) == (other == id or (old self).has(other)) }
+
+  @set_aside.push(id)
+}
 
 // Returns none once every socket has been tried since the last body was added.
 pub fn Frontier.next(edit self, edit rng: random.Rng) -> SocketId? {
+  claim every id: SocketId { (old self).has(id) == (@has(id) or result == id) }
+
   if @waiting.is_empty() and @has_grown {
-    for id in @set_aside { @waiting.push_back(id) }
+    for at, id in @set_aside {
+      invariant @waiting.items() == @set_aside[..at]
+
+      @waiting.push_back(id)
+    }
+
     @set_aside.clear()
     @has_grown = false
   }
 
+  prove every id: SocketId { @has(id) == (old self).has(id) }
   match @order {
     :oldest_first => @waiting.pop_front()
     :newest_first => @waiting.pop_back()

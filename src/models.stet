@@ -5,7 +5,9 @@ import ./catalogs { Catalog }
 import ./grid { Cell }
 import ./parts { Socket, are_mated }
 import ./placements { Placement }
-import ./plans { closes, is_closed, is_closed_in }
+import ./plans {
+  are_linked, closes, has_caps_on_bodies, is_attached, is_closed, is_closed_by_one, is_closed_in,
+}
 import ./sites { Site, SocketId, has_bodies_then_caps, uses_of }
 
 // Two sockets that are joined. `earlier` is on the placement that comes first in the model.
@@ -61,6 +63,47 @@ pub spec fn Model.is_closed(self) -> Bool {
   }
 }
 
+// Says that there's a first placement, and that each of the others is connected to an earlier one.
+pub spec fn Model.is_in_one_piece(self) -> Bool {
+  @placements.size > 0 and every at in 1..@placements.size { @links_back(at) }
+}
+
+spec fn Model.links_back(self, at: Int) -> Bool {
+  any pair in @connections {
+    0 <= pair.earlier.placement < at and pair.later.placement == at
+  }
+}
+
+// However a model's placements are split into two groups, some connection runs between them.
+pub proof fn cannot_fall_apart(model: Model, group: [Int], inside: Int, outside: Int) {
+  require model.is_in_one_piece()
+  require 0 <= inside < model.placements.size and group.has(inside)
+  require 0 <= outside < model.placements.size and not group.has(outside)
+  claim leaves(model.connections, group)
+
+  leads_to_the_first(model, group, inside)
+  leads_to_the_first(model, group, outside)
+}
+
+spec fn leaves(connections: [Connection], group: [Int]) -> Bool {
+  any pair in connections {
+    group.has(pair.earlier.placement) != group.has(pair.later.placement)
+  }
+}
+
+proof fn leads_to_the_first(model: Model, group: [Int], at: Int) {
+  require model.is_in_one_piece(), 0 <= at < model.placements.size
+  claim group.has(at) == group.has(0) or leaves(model.connections, group)
+  decreases at
+
+  if at == 0 { return }
+  prove model.links_back(at)
+  link = model.connections.first_where(
+    pair => 0 <= pair.earlier.placement < at and pair.later.placement == at
+  ) else return
+  leads_to_the_first(model, group, link.earlier.placement)
+}
+
 pub spec fn Model.is_within_limits(self, catalog: Catalog) -> Bool {
   every at, part in catalog.parts {
     if part.limit is some(limit) { uses_of(at, @placements) <= limit } else { true }
@@ -98,6 +141,7 @@ pub fn model_of(site: Site) -> Model {
   claim are_all_apart(result.placements)
   claim result.joins_just_what_meets() and result.lists_each_joint_once()
   claim if is_closed(site) { result.is_closed() }
+  claim if are_linked(site.bodies) and has_caps_on_bodies(site) { result.is_in_one_piece() }
   claim result.is_within_limits(site.catalog)
   claim result.lists_its_parts(site.catalog)
 
@@ -106,7 +150,42 @@ pub fn model_of(site: Site) -> Model {
   parts_list = count_parts(site.catalog, placements)
   model = Model { placements, connections, parts_list }
   proof stays_closed(site, model)
+  proof stays_in_one_piece(site, model)
   model
+}
+
+proof fn stays_in_one_piece(site: Site, model: Model) {
+  require is_permutation(model.placements, site.placed.values()), model.has_bodies(site.bodies)
+  require model.joins_just_what_meets(), model.lists_each_joint_once()
+  claim if are_linked(site.bodies) and has_caps_on_bodies(site) { model.is_in_one_piece() }
+
+  if not (are_linked(site.bodies) and has_caps_on_bodies(site)) { return }
+  prove every placement in model.placements {
+    not placement.is_cap or is_attached(placement, site.bodies)
+  }
+
+  prove every at in 1..model.placements.size { model.links_back(at) } by {
+    prove model.placements[..min(at, site.bodies.size)] == site.bodies[..min(at, site.bodies.size)]
+    names_its_link(model, at, min(at, site.bodies.size))
+  }
+}
+
+proof fn names_its_link(model: Model, at: Int, end: Int) {
+  require model.joins_just_what_meets(), model.lists_each_joint_once()
+  require 0 <= end <= at < model.placements.size
+    and is_attached(model.placements[at], model.placements[..end])
+  claim model.links_back(at)
+
+  sockets = model.placements[at].sockets
+  own = sockets.find_where(socket => is_closed_by_one(socket, model.placements[..end])) else return
+  owner =
+    model.placements[..end].find_where(placement => closes(placement, sockets[own])) else return
+  mate =
+    model.placements[owner].sockets.find_where(other => are_mated(sockets[own], other)) else return
+  prove model.joins(
+    SocketId { placement: owner, socket: mate },
+    SocketId { placement: at, socket: own },
+  )
 }
 
 proof fn stays_closed(site: Site, model: Model) {

@@ -1,9 +1,9 @@
 // A part at its place in a model, and the rule for which parts can stand together.
 
-import ./catalogs { Catalog }
+import ./catalogs { Catalog, brings_to }
 import ./grid { Cuboid }
 import ./motions { moves_box }
-import ./parts { Part, Socket, moves_socket }
+import ./parts { Part, Socket, are_mated, moves_socket }
 import ./poses { Pose }
 
 // The boxes and sockets are the part's own, in the same order, in the model's coordinates.
@@ -50,6 +50,14 @@ pub spec fn Placement.is_from(self, catalog: Catalog) -> Bool {
     and moves_boxes(@pose, design.clearance, @clearance)
     and @sockets.size == design.sockets.size
     and every at, socket in @sockets { moves_socket(@pose, design.sockets[at], socket) }
+}
+
+pub proof fn joins_its_target(catalog: Catalog, placement: Placement, target: Socket) {
+  require placement.is_from(catalog) and any local in catalog.parts[placement.part].sockets {
+    brings_to(placement.pose, local, target)
+  }
+
+  claim any socket in placement.sockets { are_mated(socket, target) }
 }
 
 spec fn moves_boxes(pose: Pose, locals: [Cuboid], boxes: [Cuboid]) -> Bool {

@@ -49,7 +49,13 @@ pub spec fn is_attached(placement: Placement, others: [Placement]) -> Bool {
   any socket in placement.sockets { is_closed_by_one(socket, others) }
 }
 
-spec fn is_closed_by_one(socket: Socket, placements: [Placement]) -> Bool {
+// Says that there's a first placement, and that each of the others is joined to an earlier one.
+pub spec fn are_linked(placements: [Placement]) -> Bool {
+  placements.size > 0
+    and every at in 1..placements.size { is_attached(placements[at], placements[..at]) }
+}
+
+pub spec fn is_closed_by_one(socket: Socket, placements: [Placement]) -> Bool {
   any placement in placements { closes(placement, socket) }
 }
 
