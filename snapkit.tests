@@ -40,6 +40,15 @@ test "a model that can't start says why" {
   expect grown([straight, Part { ..plug, limit: 1 }], 1) fails StartError.uncappable
 }
 
+test "each reason for not starting has its own words" {
+  expect "{StartError.unknown_part}" == "the first part isn't in the catalog"
+  expect "{StartError.over_quota}" == "the first part has a limit of 0"
+  expect "{StartError.uncappable}" == "the first part's required sockets can't all be capped"
+  expect "{StartError.gave_up}" == "the search for the first part's caps reached max_dead_ends"
+}
+
+expect Options {} == Options { order: :at_random, max_dead_ends: 1000 }
+
 test "a search that gives up isn't reported as impossible" {
   lid = Part { ..plug, solid: [Cuboid(Cell(-1, -1, 0), Cell(1, 1, 0))] }
   kit = [cube("elbow", [:east, :up]), lid]
@@ -88,4 +97,14 @@ test "a seed decides the model, and a longer growth keeps a shorter one's bodies
   kit = [tee, straight, plug]
   expect grown(kit, 30, 1) == grown(kit, 30, 1) and grown(kit, 30, 1) != grown(kit, 30, 2)
   expect bodies(grown(kit, 30, 1))[..11] == bodies(grown(kit, 10, 1))
+}
+
+test "taking the steps by hand gives grow's model, even if they're watched" {
+  kit = [tee, straight, plug]
+  options = Options { order: each(Order.all) }
+  var rng = random.new(5)
+  var growth = Growth(Catalog(kit), "tee", edit rng, options)
+  for steps in 1..=12 {
+    expect growth.step(edit rng) and growth.model() == grown(kit, steps, 5, options)
+  }
 }

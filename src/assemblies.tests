@@ -22,6 +22,15 @@ test "a body takes the place of a cap, and that cap's quota is free again" {
   expect assembly.count("straight") == 5 and assembly.count("plug") == 2
 }
 
+test "a socket is open while it has a cap, and not once it has a body" {
+  var assembly = assembly_of([straight, plug])
+  east = SocketId { placement: 0, socket: 0 }
+  assembly.put("straight", 0)
+  expect assembly.open_socket(east) == straight.sockets[0]
+  assembly.put("straight", 1)
+  expect assembly.open_socket(east) is none
+}
+
 test "a body is refused if it's over its quota, or its caps would be over theirs" {
   tee = cube("tee", [:east, :west, :up])
   var assembly = assembly_of([Part { ..straight, limit: 1 }, tee, Part { ..plug, limit: 2 }])

@@ -1,4 +1,4 @@
-import ./grid { Cell }
+import ./grid { Cell, Direction }
 import ./samples { cube }
 
 const target = Socket { cell: Cell(5, 6, 7), facing: :north, kind: "pipe" }
@@ -18,6 +18,11 @@ test "a refusal names the part and its flaw" {
   expect "{refusal}" == "part \"odd\": socket 1 is on the same face as an earlier one"
 }
 
+test "a part is found by its whole name" {
+  catalog = Catalog([cube("pipes", []), cube("Pipe", []), cube("pipe", [])])
+  expect catalog.find("pipe") == 2 and catalog.find(each("", "pip", "pipe ")) is none
+}
+
 test "poses that look the same are offered once" {
   expect pose_count(cube("straight", [:up, :down])) == 1
   expect pose_count(cube("elbow", [:up, :east])) == 4
@@ -29,6 +34,31 @@ test "a clearance or a socket's rules can break a symmetry" {
   expect pose_count(Part { ..pipe, clearance: [Cuboid(origin, Cell(1, 0, 0))] }) == 4
   pipe.sockets[0].is_required = false
   expect pose_count(pipe) == 2
+}
+
+test "any one box, kind or list of accepted kinds can break a symmetry" {
+  pipe = cube("straight", [:up, :down])
+  side = Cuboid(origin, Cell(1, 0, 0))
+  expect pose_count(Part { ..pipe, solid: pipe.solid + [side] }) == 4
+  expect pose_count(Part { ..pipe, clearance: pipe.solid + [side] }) == 4
+
+  var valve = cube("valve", [:up, :down])
+  for edit socket in valve.sockets { socket.accepts = ["pipe"] }
+  expect pose_count(valve) == 1
+  valve.sockets[0].accepts = ["pipe", "hose"]
+  expect pose_count(valve) == 2
+
+  var gauge = cube("gauge", [:up, :east, :west])
+  for edit socket in gauge.sockets[1..] { socket = Socket { ..socket, kind: "dial", accepts: [] } }
+  expect pose_count(gauge) == 2
+  gauge.sockets[2].kind = "lamp"
+  expect pose_count(gauge) == 4
+}
+
+test "a part that has no symmetry is offered in all 24 turns" {
+  catalog = Catalog([Part { ..cube("crank", [:down]), solid: [Cuboid(origin, Cell(1, 2, 3))] }])
+  poses = Direction.all.flat_map(facing => catalog.poses_at(0, Socket { ..target, facing }))
+  expect poses.size == 24 and Set.of(poses.map(pose => pose.turn)).size == 24
 }
 
 test "an upright part is only turned about the vertical" {

@@ -20,9 +20,9 @@ test "each socket has to accept the other" {
 
 test "a part needs a solid of a size that can be counted" {
   expect find_flaw(Part { ..cube, solid: [] }) == :no_solid
-  expect find_flaw(Part { ..cube, solid: [Cuboid(origin, Cell(0, -max_coordinate, 0))] }) is none
+  expect find_flaw(Part { ..cube, solid: [Cuboid(origin, Cell(0, -1_000_000_000, 0))] }) is none
 
-  huge = Cuboid(origin, Cell(0, 0, each(max_coordinate + 1, Int.min_value())))
+  huge = Cuboid(origin, Cell(0, 0, each(1_000_000_001, Int.min_value())))
   expect find_flaw(Part { ..cube, solid: [huge] }) == :too_large
   expect find_flaw(Part { ..cube, clearance: [huge] }) == :too_large
 }
@@ -40,4 +40,14 @@ test "a cap has to attach, and to leave nothing more to close" {
   expect find_flaw(Part { ..cap, sockets: [] }) == :cap_without_socket
   expect find_flaw(Part { ..cap, sockets: [plug, top] }) == :cap_needs_capping
   expect find_flaw(Part { ..cap, sockets: [plug, Socket { ..top, is_required: false }] }) is none
+}
+
+test "each flaw has its own words" {
+  expect "{Flaw.repeated_name}" == "an earlier part has the same name"
+  expect "{Flaw.no_solid}" == "it has no solid box"
+  expect "{Flaw.too_large}" == "a box is more than 1,000,000,000 cells from its origin"
+  expect "{Flaw.socket_off_surface(2)}" == "socket 2 doesn't face out of a solid cell"
+  expect "{Flaw.repeated_socket(3)}" == "socket 3 is on the same face as an earlier one"
+  expect "{Flaw.cap_without_socket}" == "a cap needs a socket"
+  expect "{Flaw.cap_needs_capping}" == "a cap can have only one required socket"
 }

@@ -24,3 +24,8 @@ test "a solid clashes with a solid or a clearance, whichever part has it" {
 }
 
 test "two parts may share their clearance" { expect not door(0).clashes_with(door(3, about_face)) }
+
+test "the bounds are as small as can be, even if they leave out the part's origin" {
+  box = Cuboid(Cell(5, 5, 5), Cell(6, 7, 8))
+  expect place(Catalog([Part { name: "box", solid: [box], sockets: [] }]), 0, Pose {}).bounds == box
+}

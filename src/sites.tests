@@ -29,3 +29,8 @@ test "a socket finds the one that it faces" {
   expect site.mates_of(site.pipe_at(3).sockets[1]).is_empty()
   expect site.mates_of(site.pipe_at(2).sockets[0]).is_empty()
 }
+
+// A list holds at most 2^48 items.
+test "no model is large enough to use up a part that has no limit" {
+  expect quota(cube("pipe", [])) > 1 << 48
+}

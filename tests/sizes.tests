@@ -17,7 +17,11 @@ fn grown(kit: [Part], steps: Size) -> Model {
 test "a vast part costs nothing once it's used up" {
   ground = Cuboid(Cell(-far, -far, -far), Cell(far, far, -2))
   base = Part { ..room("base", [:up]), clearance: [ground], limit: 1 }
-  expect grown([base, tee, plug], 20_000).placements[1..].all(one => one.bounds.low.z >= -1)
+
+  // Trying these too at each step would take this test well past its time limit.
+  spares = List.filled_by(9, at => Part { ..base, name: "spare {at}", limit: 0 })
+  expect grown([base, tee, plug] + spares, 20_000).placements[1..]
+    .all(one => one.bounds.low.z >= -1)
 }
 
 test "many parts can each keep the sky above them clear" {
