@@ -74,7 +74,7 @@ pub fn Growth.new(
   first: Str,
   edit rng: random.Rng,
   options: Options = Options {},
-) -> Growth fails StartError {
+) -> Growth fails StartError uses nothing {
   claim if succeeds { identical(result.catalog(), old catalog) }
   claim if succeeds {
     result.bodies().size == 1 and is_start(result.bodies()[0], first)
@@ -104,7 +104,7 @@ pub fn Growth.catalog(self) -> read Catalog { @assembly.site.catalog }
 pub spec fn Growth.bodies(self) -> [Placement] { @assembly.site.bodies }
 
 // Adds one body at an open socket. Returns false if there's no socket that can take one.
-pub fn Growth.step(edit self, edit rng: random.Rng) -> Bool {
+pub fn Growth.step(edit self, edit rng: random.Rng) -> Bool uses nothing {
   claim if result { has_one_more(@bodies(), (old self).bodies()) }
   claim if not result {
     @bodies() == (old self).bodies() and @model() == (old self).model()
@@ -168,7 +168,7 @@ fn Growth.add(edit self, take body: Placement, edit rng: random.Rng) {
 }
 
 // Returns the model as it stands, with its caps on. This copies it, and growth can go on afterward.
-pub fn Growth.model(self) -> Model {
+pub fn Growth.model(self) -> Model uses nothing {
   claim is_finished(result, @catalog()) and result.has_bodies(@bodies())
 
   model_of(@assembly.site)
@@ -181,7 +181,7 @@ pub fn grow(
   steps: Size,
   edit rng: random.Rng,
   options: Options = Options {},
-) -> Model fails StartError {
+) -> Model fails StartError uses nothing {
   claim if succeeds { is_finished(result, catalog) }
   claim if succeeds {
     result.placements.first() is some(body) and is_start(body, first)

@@ -15,7 +15,7 @@ InvalidPart is Shown {
   fn text(self) -> Text { "part \"{@name}\": {@flaw}" }
 }
 
-pub fn Catalog.new(take kit: List<Part>) -> Catalog fails InvalidPart {
+pub fn Catalog.new(take kit: List<Part>) -> Catalog fails InvalidPart uses nothing {
   claim if succeeds { result.parts == old kit }
 
   var names = Set<Text>()

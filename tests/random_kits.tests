@@ -74,7 +74,13 @@ fn expect_finished(kit: [Part], model: Model) {
     placement = model.placements[at]
     part = kit[one.part]
     expect points(placement.solid, Pose {}) == one.solid and placement.name == part.name
-    expect part.role != (if placement.is_cap { :body } else { :cap })
+    expect points(placement.clearance, Pose {}) == one.clear
+    expect if at == 0 {
+      not placement.is_cap
+    } else {
+      part.role != (if placement.is_cap { :body } else { :cap })
+    }
+
     expect not part.stays_upright or placement.pose.turn.up == :up
     expect at == 0 or part.weight > 0 and one.ports.any(port => is_joined(port, pieces[..at]))
 
@@ -155,4 +161,36 @@ test "a model starts, and goes on growing, just when trying everything says that
   }
 
   expect ended_early > 30
+}
+
+// The seed is generated, so `stet test --for` keeps finding new kits.
+test "a step adds one body or changes nothing, from any part and with any options" (
+  seed: Int,
+  order: Order,
+) {
+  var rng = random.new(seed)
+  kit = random_kit(edit rng, cap_sockets: 3)
+  first = rng.below(kit.size)
+  options = Options { order, max_dead_ends: rng.below(3) }
+  catalog = Catalog(kit)
+  var growth = Growth(catalog, kit[first].name, edit rng, options) catch reason {
+    expect reason != :unknown_part and (reason == :over_quota) == (kit[first].limit == 0)
+    return
+  }
+
+  var before = growth.model()
+  expect before.placements[0].part == first
+  for bodies in 1..=12 {
+    has_grown = growth.step(edit rng)
+    model = growth.model()
+    if not has_grown {
+      expect model == before
+      return
+    }
+
+    expect model.placements[..bodies] == before.placements[..bodies]
+    expect model.placements.count(one => not one.is_cap) == bodies + 1
+    expect_finished(kit, model)
+    before = model
+  }
 }
