@@ -17,7 +17,7 @@ import ./src/grid
 import ./src/models { model_of }
 import ./src/parts
 import ./src/placements { joins_its_target, place }
-import ./src/plans { are_linked, is_attached, is_on_one }
+import ./src/plans { are_linked, attaches_at, is_attached, is_on_one }
 import ./src/poses
 import ./src/sites
 
@@ -136,12 +136,19 @@ fn Growth.extend(edit self, socket: Socket, edit rng: random.Rng) -> Bool {
   claim identical(@catalog(), (old self).catalog())
 
   for part in @catalog().draw(edit rng, part => part.role.is_body) {
+    // A part that's refused changes nothing.
+    invariant identical(self, old self)
+
     if @assembly.is_used_up(part) { continue }
     var candidates = @catalog().poses_at(part, socket)
     rng.shuffle(edit candidates)
     for pose in candidates {
+      // Nor does a pose.
+      invariant identical(self, old self)
+
       body = place(@catalog(), part, pose)
       proof joins_its_target(@catalog(), body, socket)
+      proof attaches_at(body, socket, @bodies())
       @add(body, edit rng) catch plans.Refusal(_) { continue }
       return true
     }

@@ -63,6 +63,12 @@ pub spec fn is_on_one(socket: Socket, placements: [Placement]) -> Bool {
   any placement in placements { placement.sockets.has(socket) }
 }
 
+pub proof fn attaches_at(placement: Placement, target: Socket, others: [Placement]) {
+  require is_on_one(target, others)
+    and any socket in placement.sockets { are_mated(socket, target) }
+  claim is_attached(placement, others)
+}
+
 // Says that a cap is attached to a body, and needs no other cap. So lifting one strands no other.
 pub spec fn rests_on(cap: Placement, bodies: [Placement]) -> Bool {
   is_attached(cap, bodies)
