@@ -131,6 +131,8 @@ fn Layer.keys_near(self, area: Cuboid) -> List<Cell> {
     if fits(box, @widths) and box.overlaps(area) { in_reach.has(bucket_of(box.low, @widths)) }
   } by {
     buckets_keep_order(lowest_corner, box.low, @widths)
+
+    // And the same from above.
     buckets_keep_order(box.low, area.high, @widths)
   }
 

@@ -8,12 +8,8 @@ proof fn stays_in_one_piece(site: Site, model: Model) {
   claim if are_linked(site.bodies) and has_caps_on_bodies(site) { model.is_in_one_piece() }
 
   if not (are_linked(site.bodies) and has_caps_on_bodies(site)) { return }
-  prove every placement in model.placements {
-    not placement.is_cap or is_attached(placement, site.bodies)
-  }
 
   prove every at in 1..model.placements.size { model.links_back(at) } by {
-    prove model.placements[..min(at, site.bodies.size)] == site.bodies[..min(at, site.bodies.size)]
     names_its_link(model, at, min(at, site.bodies.size))
   }
 }
@@ -70,6 +66,7 @@ pub proof fn cannot_fall_apart(model: Model, group: [Int], inside: Int, outside:
   require 0 <= outside < model.placements.size and not group.has(outside)
   claim leaves(model.connections, group)
 
+  // Both have a way to the first placement, and it's in the group of only one of them.
   leads_to_the_first(model, group, inside)
   leads_to_the_first(model, group, outside)
 }
@@ -86,7 +83,6 @@ proof fn leads_to_the_first(model: Model, group: [Int], at: Int) {
   decreases at
 
   if at == 0 { return }
-  prove model.links_back(at)
   link = model.connections.first_where(
     pair => 0 <= pair.earlier.placement < at and pair.later.placement == at
   ) else return

@@ -69,7 +69,6 @@ pub fn Draft.find_caps(
       every cap in caps { rests_on(cap, @bodies(site)) }
     }
 
-    invariant every caps in options { are_caps_from(site.catalog, caps) }
     invariant every done in 0..at {
       every cap in options[done] { @can_cap(site, openings[done], cap) }
     }
@@ -122,9 +121,6 @@ proof fn openings_are_on_bodies(draft: Draft, site: Site, socket: Socket) {
   claim is_on_one(socket, draft.bodies(site))
 
   prove every body in site.bodies { not closes(body, socket) }
-  prove every _, one in site.placed {
-    if one.sockets.has(socket) { not one.is_cap and site.bodies.has(one) }
-  }
 }
 
 // Returns the sockets that a cap is joined to, on placements that stay.

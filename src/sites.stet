@@ -116,10 +116,8 @@ pub fn Site.in_order(self) -> List<Placement> {
 
   var entries = @placed.entry_list()
   entries.sort_by(entry => (entry.value.is_cap, entry.key))
-  prove every at in 0..entries.size {
-    every before in 0..at { entries[before].key != entries[at].key }
-  }
 
+  // The bodies' keys come first, in order. They're those of `body_ids`, which is in order too.
   prove every entry in entries { @placed.get(entry.key) == entry.value }
   prove every id in @body_ids {
     any entry in entries { entry.key == id }
@@ -129,7 +127,6 @@ pub fn Site.in_order(self) -> List<Placement> {
   prove every at, entry in entries { entry.value.is_cap == (at >= count) }
   spec keys = entries[..count].map(entry => entry.key)
   prove every id in keys { @body_ids.has(id) }
-  prove every id in @body_ids { keys.has(id) }
   proof same_members_sorted(keys, @body_ids, (a, b) => a < b)
   entries.map(entry => entry.value)
 }
