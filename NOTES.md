@@ -23,6 +23,8 @@
 - The first part is a body whatever its role. It's unturned, its cell (0, 0, 0) is at the origin, and
   it isn't counted as a step.
 - A body never moves or goes away. A cap may be replaced at any later step.
+- A part's poses at a socket are tried in a random order, and those that look the same count as one.
+  So having more poses doesn't make a part likelier to be tried.
 - A socket that isn't required gets no cap, and another part may cover it.
 - A clearance keeps out caps and attached parts too, so one that covers a socket blocks that socket.
 - A part's own boxes may overlap each other. They must lie within 1,000,000,000 cells of its origin

@@ -95,18 +95,32 @@ The demo's station takes about 3 seconds and 360 MB for 100,000 steps. `growth.m
 whole model, so don't call it at every step of a large one.
 
 ## What's proved, and what's tested
-These are proved of every model that `grow` or `Growth.model` returns, for any kit and random numbers:
+These are proved of every model that `grow` or `Growth.model` returns, for any kit and random numbers.
+The claim is `is_finished`, in snapkit.stet.
+- Each placement has the name, boxes and sockets of its part in your kit, turned and moved by its pose.
+  A pose never bends, stretches or mirrors a part.
 - No part overlaps another, or stands in another's clearance.
-- Two sockets are connected exactly when they face each other and accept each other's kinds.
+- Two sockets are connected exactly when they face each other and accept each other's kinds. Each such
+  pair is listed once.
 - Every required socket is connected.
+- The model is in one piece: it has a first part, and each other is connected to an earlier one.
 - No part is used more often than its limit.
-- Each part that's used is on the parts list, and each count there is right.
+- The parts list has one line for each part that's used, in the kit's order, with its name and count.
 
-It's also proved that placing a part applies one pose to all of its boxes and sockets, that a box
-moves with its cells, and that a socket keeps its face and its rules.
+These are proved of how a model grows:
+- It begins with a body that has the name you gave, unturned and at the origin.
+- A `step` that returns true adds just one body, after the others, and leaves those as they were. Caps
+  may change. One that returns false leaves the model as it was.
+- `grow` adds at most `steps` bodies.
 
-These are only tested, mostly on random kits against a separate cell-by-cell inspector:
-- The model is in one piece, and lists nothing twice. Its poses are true turns, and never mirrors.
-- Roles, weights, orders and `stays_upright` are respected, and a seed decides the model.
+The compiler checks that these calls read no clock, file or other source of random numbers.
+
+The proofs are about the calls that return a model. They don't say that a model starts, or that a step
+finds room. Those, and which of the possible models you get, are only tested:
 - A model starts whenever it can, and grows until no body fits. NOTES.md says what counts as fitting.
+  Random kits are judged by a separate cell-by-cell inspector, which also tries every way to add a part.
+- Roles, orders and `stays_upright` are respected, and a seed decides the model.
+- Bodies and caps are chosen by their weights, and poses and sockets evenly, as counted over many seeds.
+- A pose that reaches `max_dead_ends` is passed over, and the rest are still tried.
+- A faulty kit is refused, and that or a model that can't start gives the right reason.
 - Calls end, and don't panic. Arithmetic and indexes are checked as they run.
