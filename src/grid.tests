@@ -26,3 +26,12 @@ test "a box counts and lists its cells" {
   expect box.cells() == [Cell(0, 5, -1), Cell(0, 5, 0), Cell(1, 5, -1), Cell(1, 5, 0)]
   expect Cuboid(origin, Cell(1 << 30, 1 << 30, 1 << 30)).volume() is none
 }
+
+test "a box that's too long to measure has no volume" {
+  expect Cuboid(origin, Cell(Int.max_value(), 0, 0)).volume() is none
+}
+
+test "a box at the end of the grid lists its cells" {
+  last = Cell(Int.max_value(), Int.max_value(), Int.max_value())
+  expect Cuboid(last, last).cells() == [last]
+}
