@@ -85,6 +85,10 @@ pub fn Cuboid.size(self) -> Cell { @high.minus(@low).plus(Cell(1, 1, 1)) }
 
 // Returns the number of cells, or none if that's too many for an Int.
 pub fn Cuboid.volume(self) -> Int? {
+  spec count = (@high.x - @low.x + 1) * (@high.y - @low.y + 1) * (@high.z - @low.z + 1)
+  claim if result is some(volume) { volume == count } else { count > Int.max_value() }
+  claim never panics
+
   size = @size()
   (try size.x.checked_mul(size.y)).checked_mul(size.z)
 }

@@ -35,3 +35,12 @@ test "a box at the end of the grid lists its cells" {
   last = Cell(Int.max_value(), Int.max_value(), Int.max_value())
   expect Cuboid(last, last).cells() == [last]
 }
+
+test "a small box lists each of its cells once, wherever it is" {
+  starts = [Int.min_value(), -1, Int.max_value() - 1]
+  low = Cell(starts[each(0..3)], starts[each(0..3)], starts[each(0..3)])
+  box = Cuboid(low, low.plus(Cell(1, 1, 1)))
+  cells = box.cells()
+  expect box.size() == Cell(2, 2, 2) and box.volume() == 8
+  expect cells.size == 8 and Set.of(cells).size == 8 and cells.all(cell => box.has(cell))
+}
