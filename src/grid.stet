@@ -89,17 +89,19 @@ pub fn Cuboid.volume(self) -> Int? {
   claim if result is some(volume) { volume == count } else { count > Int.max_value() }
   claim never panics
 
-  size = @size()
-  (try size.x.checked_mul(size.y)).checked_mul(size.z)
+  area = try (try length(@low.x, @high.x)).checked_mul(try length(@low.y, @high.y))
+  area.checked_mul(try length(@low.z, @high.z))
 }
+
+fn length(first: Int, last: Int) -> Int? { (try last.checked_sub(first)).checked_add(1) }
 
 pub fn Cuboid.cells(self) -> List<Cell> {
   claim every cell: Cell { result.has(cell) == @has(cell) }
 
   var cells = List<Cell>()
-  for x in @low.x..@high.x + 1 {
-    for y in @low.y..@high.y + 1 {
-      for z in @low.z..@high.z + 1 {
+  for x in @low.x..=@high.x {
+    for y in @low.y..=@high.y {
+      for z in @low.z..=@high.z {
         invariant every cell: Cell { cells.has(cell) == (@has(cell) and cell < Cell(x, y, z)) }
 
         cells.push(Cell(x, y, z))
