@@ -93,6 +93,16 @@ test "a socket is tried again once a cap has been freed" {
   expect bill(model) == "1 hub, 1 tee, 1 stopper, 2 plug"
 }
 
+test "the order decides which socket is tried again first" {
+  // A fork needs a plug more than it frees, so both pipes wait until the drain has a stopper.
+  var hub = Part { ..room("hub", [:down, :east, :west]), weight: 0 }
+  hub.sockets[0] = Socket { ..hub.sockets[0], kind: "drain", accepts: ["drain", "pipe"] }
+  inlet = Socket { ..plug.sockets[0], accepts: ["drain", "pipe"] }
+  kit = [hub, tee, cube("stopper", [:up], "drain"), Part { ..plug, sockets: [inlet], limit: 3 }]
+  fork = grown(kit, 2, options: Options { order: :newest_first }).placements[2]
+  expect fork.name == "tee" and fork.pose.offset == Cell(-3, 0, 0)
+}
+
 test "a seed decides the model, and a longer growth keeps a shorter one's bodies" {
   kit = [tee, straight, plug]
   expect grown(kit, 30, 1) == grown(kit, 30, 1) and grown(kit, 30, 1) != grown(kit, 30, 2)
