@@ -47,7 +47,7 @@ pub fn Frontier.next(edit self, edit rng: random.Rng) -> SocketId? {
   claim every id: SocketId { (old self).has(id) == (@has(id) or result == id) }
 
   if @waiting.is_empty() and @has_grown {
-    for id in @set_aside { @waiting.push_back(id) }
+    @waiting = Deque.of(@set_aside.sorted())
     @set_aside.clear()
     @has_grown = false
   }
