@@ -1,7 +1,8 @@
 // Kits whose larger caps would cover the openings next to their own.
 
-import random
-import snapkit { Catalog, Cell, Cuboid, Direction, Part, Socket, grow }
+import random { Rng }
+import snapkit { Catalog, Cell, Cuboid, Direction, Options, Part, Socket, grow }
+import /src/samples { plug }
 
 fn slab(name: Str, length: Int, width: Int, facing: Direction) -> Part {
   box = Cuboid(Cell(1, 1, 0), Cell(length, width, 0))
@@ -18,4 +19,32 @@ test "a baseplate can be tiled, though its larger tiles only fit at the edge" {
   kit = [slab("plate", 16, 16, :up), tile(1, 1), tile(2, 4), tile(4, 4), tile(6, 6)]
   var rng = random.new(1)
   expect grow(Catalog(kit), "plate", 0, edit rng).placements.size == 1 + 16 * 16
+}
+
+fn random_box(edit rng: Rng) -> Cuboid {
+  corners = List.filled_by(2, _ => Cell(rng.between(-3, 3), rng.between(-3, 3), rng.below(4)))
+  Cuboid(corners[0], corners[1])
+}
+
+// Any dead end here would recur at each stud, and so exhaust any limit on a large enough plate.
+test "a small cap that fits everywhere makes a search needless, whatever larger ones there are" (
+  seed: Int,
+) {
+  var rng = random.new(seed)
+  spacing = rng.between(1, 3)
+  var plate = slab("plate", rng.between(1, 4) * spacing, rng.between(1, 4) * spacing, :up)
+  plate.sockets.retain(stud => stud.cell.x % spacing == 0 and stud.cell.y % spacing == 0)
+  post = Part { ..plug, solid: [Cuboid(Cell(0, 0, 0), Cell(0, 0, rng.below(3)))] }
+  larger = List.filled_by(3, at => Part {
+    ..post,
+    name: "cap {at}",
+    solid: post.solid + List.filled_by(rng.below(3), _ => random_box(edit rng)),
+    clearance: List.filled_by(rng.below(2), _ => random_box(edit rng)),
+    limit: if rng.chance(0.5) { rng.below(4) } else { none },
+    weight: 9,
+  })
+
+  catalog = Catalog([plate, post] + larger)
+  model = grow(catalog, "plate", 0, edit rng, Options { max_dead_ends: 0 })
+  expect model.placements.size == 1 + plate.sockets.size
 }
