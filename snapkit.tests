@@ -50,8 +50,10 @@ test "each reason for not starting has its own words" {
 expect Options {} == Options { order: :at_random, max_dead_ends: 1000 }
 
 test "a search that gives up isn't reported as impossible" {
-  lid = Part { ..plug, solid: [Cuboid(Cell(-1, -1, 0), Cell(1, 1, 0))] }
-  kit = [cube("elbow", [:east, :up]), lid]
+  lid = Part { ..plug, name: "lid", solid: [Cuboid(Cell(-1, -1, 0), Cell(1, 1, 0))] }
+  expect grown([cube("elbow", [:east, :up]), lid], 1) fails StartError.uncappable
+
+  kit = [cube("corner", [:east, :north, :up]), lid, Part { ..plug, limit: 1 }]
   expect grown(kit, 1, options: Options { max_dead_ends: 0 }) fails StartError.gave_up
   expect grown(kit, 1) fails StartError.uncappable
 }

@@ -13,6 +13,40 @@ pub fn choose_caps(options: [List<Placement>], stock: [Int], max_dead_ends: Size
   claim if succeeds { result.size == options.size and are_among(result, options) }
   claim if succeeds { are_all_apart(result) and are_in_stock(result, stock) }
 
+  search(without_blockers(options), stock, max_dead_ends)
+}
+
+// Leaves out each cap that clashes with all of another opening's. The search would spend a dead end
+// on every one, and a plate of studs can have thousands.
+fn without_blockers(options: [List<Placement>]) -> List<List<Placement>> {
+  claim result.size == options.size
+  claim every at, caps in result {
+    every cap in caps { options[at].has(cap) }
+  }
+
+  // No way to cap all of the openings is lost.
+  claim every caps: List<Placement> {
+    if caps.size == options.size and are_among(caps, options) and are_all_apart(caps) {
+      are_among(caps, result)
+    }
+  }
+
+  List.filled_by(options.size, at => options[at].filter(cap => not is_blocker(cap, at, options)))
+}
+
+fn is_blocker(cap: Placement, opening: Int, options: [List<Placement>]) -> Bool {
+  for at, others in options {
+    if at != opening and others.all(other => cap.clashes_with(other)) { return true }
+  }
+
+  false
+}
+
+fn search(options: [List<Placement>], stock: [Int], max_dead_ends: Size) -> List<Placement>
+    fails NoCaps {
+  claim if succeeds { result.size == options.size and are_among(result, options) }
+  claim if succeeds { are_all_apart(result) and are_in_stock(result, stock) }
+
   var chosen = List<Placement>(), tried = List.filled(options.size, 0), dead_ends = 0
   while chosen.size < options.size {
     // The caps chosen so far always work together, even after backtracking.

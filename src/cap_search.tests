@@ -64,7 +64,13 @@ test "scarce caps are left for the openings that can take nothing else" {
   expect choose(spots, [20, 20, 0], 20).all(spot => (spot.part == 1) == (spot.x < 20))
 }
 
-test "a search that's cut short says so" {
+test "two openings that need the same space are seen without a search" {
   spots = List.filled_by(40, either_part) + [either_part(39)]
+  expect choose(spots, [99, 99, 0], 0) fails NoCaps.impossible
+}
+
+test "a search that's cut short says so" {
+  // The last three openings have two spaces between them.
+  spots = List.filled_by(40, either_part) + List.filled(3, either_part(40) + either_part(41))
   expect choose(spots, [99, 99, 0], 100) fails NoCaps.gave_up
 }

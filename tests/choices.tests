@@ -81,21 +81,24 @@ test "by default, each open socket is as likely to grow next as another" {
   expect_even(stoppers.map(pair => pair[1].sockets[0].facing), among: Direction.all)
 }
 
-// Two lids can't sit on neighboring faces of one cell, which takes a dead end to find out.
+// Two lids can't sit on neighboring faces of one cell, and there's only one plug. So three faces
+// around a corner can't be capped, which takes a dead end to find out.
 const lid = Part { ..plug, name: "lid", solid: [Cuboid(Cell(-1, -1, 0), Cell(1, 1, 0))] }
+const tight_caps: List<Part> = [Part { ..lid, weight: 1_000_000 }, Part { ..plug, limit: 1 }]
 const no_dead_ends = Options { max_dead_ends: 0 }
 
 test "a pose whose search for caps gives up is passed over, and the part's other poses aren't" {
-  // A tee only has room for its lids if it stands on its stem.
-  tee = cube("tee", [:east, :west, :down])
-  for model in models([base, tee, lid], 1, no_dead_ends) {
-    expect model.placements[1].name == "tee" and model.placements[1].pose.turn.up == :up
+  // A manifold leaves such a corner open unless its main pipe lies level.
+  manifold = cube("manifold", [:east, :west, :north, :down])
+  for model in models([base, manifold] + tight_caps, 1, no_dead_ends) {
+    expect model.placements[1].name == "manifold"
+    expect model.placements[1].pose.turn.east is not (:up | :down)
   }
 }
 
 test "a part whose every search gives up is passed over, and the other parts aren't" {
-  corner = Part { ..cube("corner", [:east, :north, :up]), weight: 1_000_000 }
-  for model in models([base, corner, straight, lid], 1, no_dead_ends) {
+  hub = Part { ..cube("hub", Direction.all), weight: 1_000_000 }
+  for model in models([base, hub, straight] + tight_caps, 1, no_dead_ends) {
     expect model.placements[1].name == "straight"
   }
 }
