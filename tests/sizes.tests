@@ -41,3 +41,8 @@ test "a plate's thousand studs can share out two kinds of cap exactly" {
   model = grown([plate, Part { ..plug, limit: 900 }, Part { ..plug, name: "lamp", limit: 100 }], 0)
   expect model.parts_list.map(line => line.count) == [1, 900, 100]
 }
+
+test "a vast cap that seldom has room doesn't slow a large model" {
+  view = Cuboid(Cell(-far, -far, 1), Cell(far, far, far))
+  _ = grown([tee, plug, Part { ..plug, name: "dish", clearance: [view] }], 20_000)
+}
