@@ -1,7 +1,7 @@
 // Large models and large parts, which would take minutes if each step looked at everything.
 
 import random
-import snapkit { Catalog, Cell, Cuboid, Model, Part, Socket, grow }
+import snapkit { Catalog, Cell, Cuboid, Model, Part, Role, Socket, grow }
 import /src/samples { plug, room }
 
 const far = 1_000_000_000
@@ -45,4 +45,17 @@ test "a plate's thousand studs can share out two kinds of cap exactly" {
 test "a vast cap that seldom has room doesn't slow a large model" {
   view = Cuboid(Cell(-far, -far, 1), Cell(far, far, far))
   _ = grown([tee, plug, Part { ..plug, name: "dish", clearance: [view] }], 20_000)
+}
+
+test "nor does any vast part that never has room, whatever its role, and whichever box is vast" {
+  everywhere = Cuboid(Cell(-far, -far, -far), Cell(far, far, far))
+  behind = Cuboid(Cell(-far, -far, -far), Cell(far, far, -2))
+  vast = Part {
+    ..each(Part { ..plug, clearance: [everywhere] }, Part { ..plug, solid: plug.solid + [behind] }),
+    name: "vast",
+    role: each(Role.all),
+    weight: 1000,
+  }
+
+  _ = grown([tee, plug, vast], 20_000)
 }
