@@ -90,8 +90,16 @@ fn Layer.overlapping(self, area: Cuboid) -> List<Int> {
     }
   }
 
+  near = @keys_near(area) else return []
+
+  // A huge area can cover far more buckets than are in use.
+  keys = if near.volume() is some(count) and count <= @buckets.size {
+    near.cells()
+  } else {
+    @buckets.keys().filter(key => near.has(key))
+  }
+
   var ids = List<Int>()
-  keys = @keys_near(area)
   for at, key in keys {
     invariant every done in keys[..at] {
       if @buckets.get(done) is some(filed) { lists_all(ids, filed, area) }
@@ -116,10 +124,50 @@ spec fn lists_all(ids: [Int], entries: [Entry], area: Cuboid) -> Bool {
   }
 }
 
-fn Layer.keys_near(self, area: Cuboid) -> List<Cell> {
+// Says whether a wanted box overlaps `area`. It stops at the first, however many there are.
+pub fn BoxIndex.has_any(self, area: Cuboid, is_wanted: pure fn(Int) -> Bool) -> Bool {
   claim every id: Int {
     every box: Cuboid {
-      if @holds(id, box) and box.overlaps(area) { result.has(bucket_of(box.low, @widths)) }
+      if @holds(id, box) and box.overlaps(area) and not result { not is_wanted(id) }
+    }
+  }
+
+  @layers.any(layer => layer.has_any(area, is_wanted))
+}
+
+fn Layer.has_any(self, area: Cuboid, is_wanted: pure fn(Int) -> Bool) -> Bool {
+  claim every id: Int {
+    every box: Cuboid {
+      if @holds(id, box) and box.overlaps(area) and not result { not is_wanted(id) }
+    }
+  }
+
+  near = @keys_near(area) else return false
+
+  // The newest buckets are where the model is growing, so a large area soon meets one. Trying only
+  // as many as the area has keys keeps a small one cheap.
+  untried = if near.volume() is some(count) { max(@buckets.size - count, 0) } else { 0 }
+  for at in reverse untried..@buckets.size {
+    if near.has(@buckets.key_at(at)) and has_match(@buckets.value_at(at), area, is_wanted) {
+      return true
+    }
+  }
+
+  untried > 0
+    and near.cells()
+      .any(key => @buckets.get(key) is some(entries) and has_match(entries, area, is_wanted))
+}
+
+fn has_match(entries: [Entry], area: Cuboid, is_wanted: pure fn(Int) -> Bool) -> Bool {
+  entries.any(entry => entry.box.overlaps(area) and is_wanted(entry.id))
+}
+
+fn Layer.keys_near(self, area: Cuboid) -> Cuboid? {
+  claim every id: Int {
+    every box: Cuboid {
+      if @holds(id, box) and box.overlaps(area) {
+        result is some(keys) and keys.has(bucket_of(box.low, @widths))
+      }
     }
   }
 
@@ -136,14 +184,7 @@ fn Layer.keys_near(self, area: Cuboid) -> List<Cell> {
     buckets_keep_order(box.low, area.high, @widths)
   }
 
-  keys = in_reach.intersection(@span) else return []
-
-  // A huge area can cover far more buckets than are in use.
-  if keys.volume() is some(count) and count <= @buckets.size {
-    keys.cells()
-  } else {
-    @buckets.keys().filter(key => keys.has(key))
-  }
+  in_reach.intersection(@span)
 }
 
 fn widths_for(box: Cuboid) -> Widths {

@@ -18,8 +18,8 @@ pub type Refusal = blocked | over_quota | uncappable | gave_up
 pub fn make_draft(site: Site, take body: Placement) -> Draft fails Refusal {
   claim if succeeds { result.body == old body and result.fits(site) }
 
+  if site.blocks(body, id => not site.placed[id].is_cap) { fail :blocked }
   draft = Draft { lifted: site.clashing(body), body }
-  if not draft.lifted.all(id => site.placed[id].is_cap) { fail :blocked }
   if draft.stock(site)[draft.body.part] < 0 { fail :over_quota }
   draft
 }
@@ -203,5 +203,5 @@ fn seals(cap: Placement, opening: Socket) -> Bool {
 fn Draft.has_room(self, site: Site, cap: Placement) -> Bool {
   claim if result { are_apart(cap, @body) and @is_clear(site, cap) }
 
-  not cap.clashes_with(@body) and site.clashing(cap).all(id => @lifted.has(id))
+  not cap.clashes_with(@body) and not site.blocks(cap, id => not @lifted.has(id))
 }

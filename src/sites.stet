@@ -149,6 +149,13 @@ pub fn Site.clashing(self, placement: Placement) -> List<Int> {
   @index.overlapping(placement.bounds).filter(id => placement.clashes_with(@placed[id]))
 }
 
+// Says whether one of the placements that would stay is in the way of this one.
+pub fn Site.blocks(self, placement: Placement, stays: pure fn(Int) -> Bool) -> Bool {
+  claim result or every id, other in @placed { are_apart(placement, other) or not stays(id) }
+
+  @index.has_any(placement.bounds, id => stays(id) and placement.clashes_with(@placed[id]))
+}
+
 // Returns the placed sockets that would join this one.
 pub fn Site.mates_of(self, socket: Socket) -> List<SocketId> {
   claim every id: SocketId {
