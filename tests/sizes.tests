@@ -59,3 +59,9 @@ test "nor does any vast part that never has room, whatever its role, and whichev
 
   _ = grown([tee, plug, vast], 20_000)
 }
+
+test "many parts can each keep two lanes clear" {
+  (above, beside) = (Cuboid(Cell(0, 0, 2), Cell(0, 0, far)), Cuboid(Cell(0, 2, 0), Cell(0, far, 0)))
+  dock = Part { ..room("dock", [:east, :west]), clearance: [above, beside] }
+  _ = grown([tee, dock, plug], 50_000)
+}
