@@ -65,3 +65,10 @@ test "many parts can each keep two lanes clear" {
   dock = Part { ..room("dock", [:east, :west]), clearance: [above, beside] }
   _ = grown([tee, dock, plug], 50_000)
 }
+
+test "the empty space between a part's boxes costs nothing, whichever boxes they are" {
+  reach = each(1000, far)
+  corners = [Cell(reach, reach, reach), Cell(-reach, -reach, -reach)].map(at => Cuboid(at, at))
+  sparse = each(Part { ..tee, clearance: corners }, Part { ..tee, solid: tee.solid + corners })
+  _ = grown([sparse, plug], 10_000)
+}
