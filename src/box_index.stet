@@ -29,6 +29,20 @@ pub spec fn BoxIndex.holds(self, id: Int, box: Cuboid) -> Bool {
   any layer in @layers { layer.holds(id, box) }
 }
 
+// Says that each of these boxes is inside one that has this id.
+pub spec fn BoxIndex.covers(self, id: Int, boxes: [Cuboid]) -> Bool {
+  every inner in boxes {
+    any box: Cuboid { @holds(id, box) and box.encloses(inner) }
+  }
+}
+
+// Says that a box with this id overlaps one of the areas.
+pub spec fn BoxIndex.reaches(self, id: Int, areas: [Cuboid]) -> Bool {
+  any area in areas {
+    any box: Cuboid { @holds(id, box) and box.overlaps(area) }
+  }
+}
+
 spec fn Layer.holds(self, id: Int, box: Cuboid) -> Bool {
   key = bucket_of(box.low, @widths)
   fits(box, @widths)
@@ -81,6 +95,15 @@ pub fn BoxIndex.overlapping(self, area: Cuboid) -> List<Int> {
   }
 
   @layers.flat_map(layer => layer.overlapping(area))
+}
+
+// The same for several areas. An id is listed once for each overlap.
+pub fn BoxIndex.overlapping_any(self, areas: [Cuboid]) -> List<Int> {
+  claim every id: Int {
+    if @reaches(id, areas) { result.has(id) }
+  }
+
+  areas.flat_map(area => @overlapping(area))
 }
 
 fn Layer.overlapping(self, area: Cuboid) -> List<Int> {

@@ -19,7 +19,9 @@ pub type Placement {
 }
   claim every box in @solid { @bounds.encloses(box) }
   claim every box in @clearance { @bounds.encloses(box) }
-  claim every socket in @sockets { @bounds.has(socket.cell) }
+  claim every socket in @sockets {
+    any box in @solid { box.has(socket.cell) }
+  }
 
 pub Placement is Equal
 

@@ -28,8 +28,9 @@ pub type Site {
   claim every id, one in @placed {
     every other_id, other in @placed { id == other_id or are_apart(one, other) }
   }
+  claim every id, one in @placed { id < @next_id and one.part < @stock.size }
   claim every id, one in @placed {
-    id < @next_id and one.part < @stock.size and @index.holds(id, one.bounds)
+    @index.covers(id, one.solid) and @index.covers(id, one.clearance)
   }
   claim every _, one in @placed { one.is_from(@catalog) }
   claim @stock.size == @catalog.parts.size
@@ -56,6 +57,42 @@ pub spec fn uses_of(part: Int, placements: [Placement]) -> Int {
   placements.count(placement => placement.part == part)
 }
 
+const largest_compact_volume = 16 * 16 * 16
+
+// Returns boxes that cover a placement. One is quickest for a small part. The bounds of a large one
+// can be mostly empty, and take in many others that it doesn't touch.
+fn areas_of(placement: Placement) -> List<Cuboid> {
+  claim covers(result, placement.solid) and covers(result, placement.clearance)
+
+  if placement.bounds.volume() is some(volume) and volume <= largest_compact_volume {
+    [placement.bounds]
+  } else {
+    placement.solid + placement.clearance
+  }
+}
+
+spec fn covers(areas: [Cuboid], boxes: [Cuboid]) -> Bool {
+  every box in boxes {
+    any area in areas { area.encloses(box) }
+  }
+}
+
+proof fn clashes_are_near(site: Site, placement: Placement, areas: [Cuboid]) {
+  require covers(areas, placement.solid), covers(areas, placement.clearance)
+  claim every id, other in site.placed {
+    are_apart(placement, other) or site.index.reaches(id, areas)
+  }
+}
+
+fn without_repeats<T: Equal + Copy>(items: [T]) -> List<T> {
+  claim result.all_distinct(item => item)
+  claim every item: T { result.has(item) == items.has(item) }
+
+  var kept = List<T>()
+  for item in items { kept.push_unique(item) }
+  kept
+}
+
 pub fn Site.new(take catalog: Catalog) -> Site {
   claim result.placed.is_empty() and identical(result.catalog, old catalog)
   claim result.bodies.size == 0
@@ -78,7 +115,7 @@ pub fn Site.add(edit self, take placement: Placement) -> Int {
   id = @next_id
   @next_id += 1
   @stock[placement.part] -= 1
-  @index.add(id, placement.bounds)
+  for area in areas_of(placement) { @index.add(id, area) }
   if not placement.is_cap {
     @bodies = proof_only(@bodies + [placement])
     @body_ids = proof_only(@body_ids + [id])
@@ -104,7 +141,7 @@ pub fn Site.remove(edit self, id: Int) {
   claim identical(@catalog, old @catalog)
 
   @stock[@placed[id].part] += 1
-  @index.remove(id, @placed[id].bounds)
+  for area in areas_of(@placed[id]) { @index.remove(id, area) }
   @placed.swap_remove(id)
 }
 
@@ -144,16 +181,23 @@ pub spec fn has_bodies_then_caps(placements: [Placement], bodies: [Placement]) -
 // Returns the ids of the placements that are in the way of this one.
 pub fn Site.clashing(self, placement: Placement) -> List<Int> {
   claim every id, other in @placed { result.has(id) or are_apart(placement, other) }
-  claim every id in result { @placed.has(id) }
+  claim result.all_distinct(id => id) and every id in result { @placed.has(id) }
 
-  @index.overlapping(placement.bounds).filter(id => placement.clashes_with(@placed[id]))
+  areas = areas_of(placement)
+  proof clashes_are_near(self, placement, areas)
+  near = @index.overlapping_any(areas)
+  without_repeats(near.filter(id => placement.clashes_with(@placed[id])))
 }
 
 // Says whether one of the placements that would stay is in the way of this one.
 pub fn Site.blocks(self, placement: Placement, stays: pure fn(Int) -> Bool) -> Bool {
   claim result or every id, other in @placed { are_apart(placement, other) or not stays(id) }
 
-  @index.has_any(placement.bounds, id => stays(id) and placement.clashes_with(@placed[id]))
+  areas = areas_of(placement)
+  proof clashes_are_near(self, placement, areas)
+  areas.any(area => {
+    @index.has_any(area, id => stays(id) and placement.clashes_with(@placed[id]))
+  })
 }
 
 // Returns the placed sockets that would join this one.
@@ -162,13 +206,17 @@ pub fn Site.mates_of(self, socket: Socket) -> List<SocketId> {
     result.has(id) == (@socket(id) is some(other) and are_mated(socket, other))
   }
 
+  claim result.all_distinct(id => id)
+
   ahead = socket.cell_ahead()
   near = @index.overlapping(Cuboid(ahead, ahead))
   prove every id, other in @placed {
-    if other.bounds.has(ahead) { near.has(id) }
+    every own in other.sockets {
+      if own.cell == ahead { near.has(id) }
+    }
   }
 
-  near.flat_map(id => mates_on(id, @placed[id], socket))
+  without_repeats(near.flat_map(id => mates_on(id, @placed[id], socket)))
 }
 
 fn mates_on(owner: Int, placement: Placement, socket: Socket) -> List<SocketId> {

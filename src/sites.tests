@@ -1,4 +1,4 @@
-import ./grid { Cell }
+import ./grid { Cell, origin }
 import ./placements { place }
 import ./poses { Pose }
 import ./samples { cube }
@@ -28,6 +28,19 @@ test "a socket finds the one that it faces" {
   expect site.mates_of(site.pipe_at(3).sockets[0]) == [SocketId { placement: id, socket: 1 }]
   expect site.mates_of(site.pipe_at(3).sockets[1]).is_empty()
   expect site.mates_of(site.pipe_at(2).sockets[0]).is_empty()
+}
+
+test "a large part is found once, however many of its boxes are met" {
+  arms = [Cell(-99, 0, 0), Cell(0, 99, 0)].map(end => Cuboid(origin, end))
+  elbow = Part { ..cube("elbow", [:east]), solid: arms, clearance: arms }
+  var site = Site(Catalog([cube("pipe", [:east, :west]), elbow]))
+  large = place(site.catalog, 1, Pose {}, is_cap: true)
+  id = site.add(large)
+  expect site.clashing(large) == [id] and site.clashing(site.pipe_at(0)) == [id]
+  expect site.mates_of(site.pipe_at(1).sockets[1]) == [SocketId { placement: id, socket: 0 }]
+
+  site.remove(id)
+  expect site.clashing(large).is_empty()
 }
 
 // A list holds at most 2^48 items.
