@@ -14,7 +14,7 @@ import ./src/cap_search { are_all_apart }
 import ./src/catalogs
 import ./src/frontiers { Frontier }
 import ./src/grid
-import ./src/models { model_of }
+import ./src/models { are_allowed, model_of }
 import ./src/parts
 import ./src/placements { joins_its_target, place }
 import ./src/plans { are_linked, attaches_at, is_attached, is_on_one }
@@ -64,6 +64,7 @@ StartError is Shown {
 // A model that can still be extended. It's finished after every step.
 pub type Growth { assembly: Assembly, frontier: Frontier }
   claim are_linked(@assembly.site.bodies)
+  claim are_allowed(@assembly.site.bodies, @assembly.site.catalog)
   claim every id: SocketId {
     if @frontier.has(id) { @assembly.has_body_socket(id) }
   }
@@ -158,7 +159,7 @@ fn Growth.extend(edit self, socket: Socket, edit rng: random.Rng) -> Bool {
 }
 
 fn Growth.add(edit self, take body: Placement, edit rng: random.Rng) {
-  proved require body.is_from(@catalog()) and not body.is_cap
+  proved require body.is_from(@catalog()) and body.is_allowed_by(@catalog()) and not body.is_cap
   proved require is_attached(body, @bodies())
 
   claim if succeeds {
@@ -219,6 +220,7 @@ pub spec fn has_one_more(bodies: [Placement], earlier: [Placement]) -> Bool {
 // What's true of every model, whenever its growth is stopped.
 pub spec fn is_finished(model: Model, catalog: Catalog) -> Bool {
   model.is_made_from(catalog)
+    and are_allowed(model.placements, catalog)
     and are_all_apart(model.placements)
     and model.joins_just_what_meets()
     and model.lists_each_joint_once()

@@ -6,14 +6,15 @@ import ./catalogs { Catalog }
 import ./parts { Socket }
 import ./placements { Placement, are_apart }
 import ./plans {
-  Draft, Refusal, are_caps_from, closes, has_caps_on_bodies, rests_on, is_closed, is_closed_in,
-  is_joined, is_on_one, make_draft, refund,
+  Draft, Refusal, are_caps_from, closes, has_allowed_caps, has_caps_on_bodies, rests_on, is_closed,
+  is_closed_in, is_joined, is_on_one, make_draft, refund,
 }
 import ./sites { Site, SocketId, uses_of }
 
 pub type Assembly { pub readonly site: Site, max_dead_ends: Size }
   claim is_closed(@site)
   claim has_caps_on_bodies(@site)
+  claim has_allowed_caps(@site)
 
 pub fn Assembly.new(take catalog: Catalog, max_dead_ends: Size) -> Assembly {
   claim identical(result.site.catalog, old catalog) and result.site.bodies.size == 0
@@ -65,6 +66,7 @@ fn build(edit site: Site, draft: Draft, caps: [Placement]) -> Int {
 
   claim is_closed(site)
   claim has_caps_on_bodies(site)
+  claim if has_allowed_caps(old site) { has_allowed_caps(site) }
   claim site.placed.get(result) == draft.body and site.bodies == old site.bodies + [draft.body]
   claim every id, kept in old site.placed { draft.lifted.has(id) or site.placed.get(id) == kept }
   claim identical(site.catalog, old site.catalog)

@@ -8,6 +8,9 @@ import ./poses { Pose, Turn, all_turns }
 // A part is known everywhere by its position in `parts`.
 pub type Catalog { pub readonly parts: List<Part>, turns: List<List<Turn>> }
   claim every part in @parts { has_sockets_on_solid(part) }
+  claim @turns.size == @parts.size and every at, part in @parts {
+    every turn in @turns[at] { may_turn(part, turn) }
+  }
 
 pub data InvalidPart { name: Text, flaw: Flaw }
 
@@ -33,6 +36,10 @@ pub fn Catalog.find(self, name: Str) -> Size? { @parts.find_where(part => part.n
 // Returns the positions of the wanted parts in a random order, where each one's chance of coming
 // next is in proportion to its weight.
 pub fn Catalog.draw(self, edit rng: random.Rng, is_wanted: pure fn(Part) -> Bool) -> List<Size> {
+  claim every at in result {
+    @parts.get(at) is some(part) and part.weight > 0 and is_wanted(part)
+  }
+
   // Each part arrives after an exponential wait, at a rate of its weight.
   var arrivals = List<(F64, Size)>()
   for at, part in @parts {
@@ -52,6 +59,8 @@ pub fn Catalog.poses_at(self, part: Size, target: Socket) -> List<Pose> {
   claim every pose in result {
     any socket in @parts[part].sockets { brings_to(pose, socket, target) }
   }
+
+  claim every pose in result { may_turn(@parts[part], pose.turn) }
 
   var found = List<Pose>()
   for socket in @parts[part].sockets {
@@ -73,8 +82,12 @@ pub spec fn brings_to(pose: Pose, local: Socket, target: Socket) -> Bool {
   }
 }
 
+pub spec fn may_turn(part: Part, turn: Turn) -> Bool { not part.stays_upright or turn.up == :up }
+
 // A symmetric part looks the same after several turns, and a search need only try one of those.
 fn distinct_turns(part: Part) -> List<Turn> {
+  claim every turn in result { may_turn(part, turn) }
+
   var turns = List<Turn>(), seen = Set<Outline>()
   for turn in all_turns {
     if part.stays_upright and turn.up != :up { continue }

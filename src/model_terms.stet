@@ -6,6 +6,11 @@ pub spec fn Model.is_made_from(self, catalog: Catalog) -> Bool {
   every placement in @placements { placement.is_from(catalog) }
 }
 
+// The first part is the caller's choice, whatever its role and weight.
+pub spec fn are_allowed(placements: [Placement], catalog: Catalog) -> Bool {
+  every at in 1..placements.size { placements[at].is_allowed_by(catalog) }
+}
+
 // Says that the model has these bodies, in this order, and after them only caps.
 pub spec fn Model.has_bodies(self, bodies: [Placement]) -> Bool {
   has_bodies_then_caps(@placements, bodies)

@@ -8,7 +8,8 @@ import ./grid { Cell }
 import ./parts { Socket, are_mated }
 import ./placements { Placement }
 import ./plans {
-  are_linked, closes, has_caps_on_bodies, is_attached, is_closed, is_closed_by_one, is_closed_in,
+  are_linked, closes, has_allowed_caps, has_caps_on_bodies, is_attached, is_closed,
+  is_closed_by_one, is_closed_in,
 }
 import ./sites { Site, SocketId, has_bodies_then_caps, uses_of }
 
@@ -37,6 +38,9 @@ pub fn model_of(site: Site) -> Model {
   claim if are_linked(site.bodies) and has_caps_on_bodies(site) { result.is_in_one_piece() }
   claim result.is_within_limits(site.catalog)
   claim result.lists_its_parts(site.catalog)
+  claim if has_allowed_caps(site) and are_allowed(site.bodies, site.catalog) {
+    are_allowed(result.placements, site.catalog)
+  }
 
   placements = site.in_order()
   connections = connect(placements)

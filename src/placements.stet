@@ -1,6 +1,6 @@
 // A part at its place in a model, and the rule for which parts can stand together.
 
-import ./catalogs { Catalog, brings_to }
+import ./catalogs { Catalog, brings_to, may_turn }
 import ./grid { Cuboid }
 import ./motions { moves_box }
 import ./parts { Part, Socket, are_mated, moves_socket }
@@ -52,6 +52,14 @@ pub spec fn Placement.is_from(self, catalog: Catalog) -> Bool {
     and moves_boxes(@pose, design.clearance, @clearance)
     and @sockets.size == design.sockets.size
     and every at, socket in @sockets { moves_socket(@pose, design.sockets[at], socket) }
+}
+
+// Says that the part's role, weight and `stays_upright` let it be added to a model in this way.
+pub spec fn Placement.is_allowed_by(self, catalog: Catalog) -> Bool {
+  catalog.parts.get(@part) is some(design)
+    and design.role != (if @is_cap { :body } else { :cap })
+    and design.weight > 0
+    and may_turn(design, @pose.turn)
 }
 
 pub proof fn joins_its_target(catalog: Catalog, placement: Placement, target: Socket) {

@@ -79,6 +79,10 @@ pub spec fn has_caps_on_bodies(site: Site) -> Bool {
   every _, one in site.placed { not one.is_cap or rests_on(one, site.bodies) }
 }
 
+pub spec fn has_allowed_caps(site: Site) -> Bool {
+  every _, one in site.placed { not one.is_cap or one.is_allowed_by(site.catalog) }
+}
+
 // The bodies that the site would have.
 pub spec fn Draft.bodies(self, site: Site) -> [Placement] { site.bodies + [@body] }
 
@@ -94,7 +98,9 @@ pub spec fn refund(site: Site, lifted: [Int], part: Int) -> Int {
 }
 
 pub spec fn are_caps_from(catalog: Catalog, caps: [Placement]) -> Bool {
-  every cap in caps { cap.is_cap and cap.is_from(catalog) }
+  every cap in caps {
+    cap.is_cap and cap.is_from(catalog) and cap.is_allowed_by(catalog)
+  }
 }
 
 pub spec fn Draft.has_room_for(self, site: Site, caps: [Placement]) -> Bool {
