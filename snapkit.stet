@@ -81,6 +81,11 @@ pub fn Growth.new(
     result.bodies().size == 1 and is_start(result.bodies()[0], first)
   }
 
+  spec named = (old catalog).parts.first_where(one => one.name == first)
+  claim (fails :unknown_part) == (named is none)
+  claim (fails :over_quota) == (named is some(one) and one.limit == 0)
+  claim terminates
+
   part = catalog.find(first) else fail :unknown_part
   body = place(catalog, part, Pose {})
   socket_count = body.sockets.size
@@ -112,8 +117,10 @@ pub fn Growth.step(edit self, edit rng: random.Rng) -> Bool uses nothing {
   }
 
   claim identical(@catalog(), (old self).catalog())
+  claim terminates
 
   while @frontier.next(edit rng) is some(id) {
+    decreases @frontier.turns_left()
     invariant identical(@assembly, old @assembly)
 
     socket = @assembly.open_socket(id) else continue
@@ -178,6 +185,7 @@ fn Growth.add(edit self, take body: Placement, edit rng: random.Rng) {
 // Returns the model as it stands, with its caps on. This copies it, and growth can go on afterward.
 pub fn Growth.model(self) -> Model uses nothing {
   claim is_finished(result, @catalog()) and result.has_bodies(@bodies())
+  claim terminates
 
   model_of(@assembly.site)
 }
@@ -190,6 +198,7 @@ pub fn grow(
   edit rng: random.Rng,
   options: Options = Options {},
 ) -> Model fails StartError uses nothing {
+  claim terminates
   claim if succeeds { is_finished(result, catalog) }
   claim if succeeds {
     result.placements.first() is some(body) and is_start(body, first)

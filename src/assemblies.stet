@@ -18,6 +18,7 @@ pub type Assembly { pub readonly site: Site, max_dead_ends: Size }
 
 pub fn Assembly.new(take catalog: Catalog, max_dead_ends: Size) -> Assembly {
   claim identical(result.site.catalog, old catalog) and result.site.bodies.size == 0
+  claim result.site.placed.is_empty()
 
   Assembly { site: Site(catalog), max_dead_ends }
 }
@@ -50,6 +51,10 @@ pub fn Assembly.add(edit self, take body: Placement, edit rng: random.Rng) -> In
   claim if succeeds { @site.bodies == old @site.bodies + [old body] }
   claim every id, kept in old @site.placed { kept.is_cap or @site.placed.get(id) == kept }
   claim identical(@site.catalog, old @site.catalog)
+
+  claim if old @site.placed.is_empty() {
+    (fails :over_quota) == (old @site.catalog.parts[body.part].limit == 0)
+  }
 
   draft = make_draft(@site, body)
   caps = draft.find_caps(@site, edit rng, @max_dead_ends)

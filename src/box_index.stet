@@ -155,6 +155,10 @@ pub fn BoxIndex.has_any(self, area: Cuboid, is_wanted: pure fn(Int) -> Bool) -> 
     }
   }
 
+  claim if result {
+    any id: Int { is_wanted(id) }
+  }
+
   @layers.any(layer => layer.has_any(area, is_wanted))
 }
 
@@ -163,6 +167,10 @@ fn Layer.has_any(self, area: Cuboid, is_wanted: pure fn(Int) -> Bool) -> Bool {
     every box: Cuboid {
       if @holds(id, box) and box.overlaps(area) and not result { not is_wanted(id) }
     }
+  }
+
+  claim if result {
+    any id: Int { is_wanted(id) }
   }
 
   near = @keys_near(area) else return false

@@ -49,6 +49,12 @@ fn search(options: [List<Placement>], stock: [Int], max_dead_ends: Size) -> List
 
   var chosen = List<Placement>(), tried = List.filled(options.size, 0), dead_ends = 0
   while chosen.size < options.size {
+    decreases (
+      max_dead_ends - dead_ends,
+      options.size - chosen.size,
+      if chosen.size < options.size { options[chosen.size].size - tried[chosen.size] } else { 0 },
+    )
+
     // The caps chosen so far always work together, even after backtracking.
     invariant are_among(chosen, options) and are_all_apart(chosen) and are_in_stock(chosen, stock)
 

@@ -20,6 +20,7 @@ InvalidPart is Shown {
 
 pub fn Catalog.new(take kit: List<Part>) -> Catalog fails InvalidPart uses nothing {
   claim if succeeds { result.parts == old kit }
+  claim terminates
 
   var names = Set<Text>()
   for part in kit {

@@ -18,6 +18,16 @@ pub spec fn Frontier.has(self, id: SocketId) -> Bool {
   @waiting.items().has(id) or @set_aside.has(id)
 }
 
+// How many more sockets would be tried if nothing fitted at any of them.
+pub spec fn Frontier.turns_left(self) -> Int {
+  @waiting.size + @retries() * (@waiting.size + @set_aside.size)
+}
+
+// How many more turns a socket would get if it were set aside now.
+pub spec fn Frontier.retries(self) -> Int {
+  if @has_grown { 1 } else { 0 }
+}
+
 pub fn Frontier.new(order: Order) -> Frontier {
   claim every id: SocketId { not result.has(id) }
 
@@ -38,6 +48,7 @@ pub fn Frontier.add(edit self, placement: Int, socket_count: Size) {
 // socket gets another turn once no others are waiting.
 pub fn Frontier.try_later(edit self, id: SocketId) {
   claim every other: SocketId { @has(other) == (other == id or (old self).has(other)) }
+  claim @turns_left() == (old self).turns_left() + (old self).retries()
 
   @set_aside.push(id)
 }
@@ -45,6 +56,7 @@ pub fn Frontier.try_later(edit self, id: SocketId) {
 // Returns none once every socket has been tried since the last body was added.
 pub fn Frontier.next(edit self, edit rng: random.Rng) -> SocketId? {
   claim every id: SocketId { (old self).has(id) == (@has(id) or result == id) }
+  claim result is none or @turns_left() + @retries() < (old self).turns_left()
 
   if @waiting.is_empty() and @has_grown {
     @waiting = Deque.of(@set_aside.sorted())

@@ -17,6 +17,8 @@ pub type Refusal = blocked | over_quota | uncappable | gave_up
 // Returns the draft for a body that's within its quota, and has nothing but caps in its way.
 pub fn make_draft(site: Site, take body: Placement) -> Draft fails Refusal {
   claim if succeeds { result.body == old body and result.fits(site) }
+  claim (fails :blocked)
+    == any _, other in site.placed { not other.is_cap and not are_apart(old body, other) }
 
   if site.blocks(body, id => not site.placed[id].is_cap) { fail :blocked }
   draft = Draft { lifted: site.clashing(body), body }

@@ -186,18 +186,22 @@ pub fn Site.clashing(self, placement: Placement) -> List<Int> {
   areas = areas_of(placement)
   proof clashes_are_near(self, placement, areas)
   near = @index.overlapping_any(areas)
-  without_repeats(near.filter(id => placement.clashes_with(@placed[id])))
+  without_repeats(near.filter(id => @is_in_the_way(id, placement)))
 }
 
 // Says whether one of the placements that would stay is in the way of this one.
 pub fn Site.blocks(self, placement: Placement, stays: pure fn(Int) -> Bool) -> Bool {
-  claim result or every id, other in @placed { are_apart(placement, other) or not stays(id) }
+  claim result == any id, other in @placed { not are_apart(placement, other) and stays(id) }
 
   areas = areas_of(placement)
   proof clashes_are_near(self, placement, areas)
-  areas.any(area => {
-    @index.has_any(area, id => stays(id) and placement.clashes_with(@placed[id]))
-  })
+  areas.any(area => @index.has_any(area, id => stays(id) and @is_in_the_way(id, placement)))
+}
+
+fn Site.is_in_the_way(self, id: Int, placement: Placement) -> Bool {
+  claim result == (@placed.get(id) is some(other) and not are_apart(placement, other))
+
+  placement.clashes_with(@placed[id])
 }
 
 // Returns the placed sockets that would join this one.
