@@ -66,6 +66,15 @@ test "sockets that meet need no caps" {
   expect assembly.count("plug") == 2
 }
 
+test "an opening that meets a cap's spare socket needs no cap of its own" {
+  spare = Socket { ..straight.sockets[0], is_required: false }
+  bulkhead = Part { ..plug, sockets: [straight.sockets[1], spare], limit: 1 }
+  var assembly = assembly_of([cube("left", [:east]), cube("right", [:west]), bulkhead])
+  assembly.put("left", 0)
+  assembly.put("right", 2)
+  expect assembly.count("right") == 1 and assembly.count("plug") == 1
+}
+
 test "a socket that isn't required gets no cap, and may be covered" {
   stud = Socket { cell: origin, facing: :east, kind: "pipe", is_required: false }
   var assembly = assembly_of([Part { ..cube("brick", []), sockets: [stud] }, plug])

@@ -126,7 +126,14 @@ pub fn can_finish(kit: [Part], pieces: [Piece], new: Piece) -> Bool {
   all = pieces + [new]
   open = openings(all)
   port = open.first() else return true
-  attachments(kit, port, as_cap: true).any(cap => can_finish(kit, all, cap))
+  attachments(kit, port, as_cap: true)
+    .any(cap => is_own_cap(cap, port, others: open[1..]) and can_finish(kit, all, cap))
+}
+
+// A new cap attaches by its required port, if it has one, and serves just one opening.
+fn is_own_cap(cap: Piece, port: Port, others: [Port]) -> Bool {
+  cap.ports.all(own => not own.is_required or snap(own, port))
+    and not others.any(other => is_joined(other, [cap]))
 }
 
 // Says whether any body could be added, once the caps in its way are taken off.

@@ -139,8 +139,6 @@ test "a model starts, and goes on growing, just when trying everything says that
   var ended_early = 0
   for seed in 0..100 {
     var rng = random.new(seed)
-
-    // The inspector would let one cap close two openings, which the package never does.
     var kit = random_kit(edit rng, cap_sockets: 1)
     for edit part in kit { part.limit = rng.between(1, 3) }
     can_start = can_finish(kit, [], piece(kit, 0, Pose {}))
@@ -161,6 +159,35 @@ test "a model starts, and goes on growing, just when trying everything says that
   }
 
   expect ended_early > 30
+}
+
+test "growth only ends when it must, with spare sockets on caps, large parts and any order" (
+  seed: Int,
+  order: Order,
+) {
+  var rng = random.new(seed)
+  var kit = random_kit(edit rng, cap_sockets: 3)
+  for edit part in kit {
+    part.limit = rng.between(1, 3)
+    if rng.chance(0.3) {
+      part.clearance.push(Cuboid(Cell(20, 20, 20), Cell(20, 20, 20)))
+    }
+  }
+
+  can_start = can_finish(kit, [], piece(kit, 0, Pose {}))
+  catalog = Catalog(kit)
+  options = Options { order, max_dead_ends: 1_000_000 }
+  var growth = Growth(catalog, "part 0", edit rng, options) catch reason {
+    expect reason == :uncappable and not can_start
+    return
+  }
+
+  while growth.step(edit rng) {}
+  model = growth.model()
+  pieces = pieces_of(kit, model)
+  bodies = model.placements.count(one => not one.is_cap)
+  expect_finished(kit, model)
+  expect can_start and not can_grow(kit, pieces[..bodies], pieces[bodies..])
 }
 
 // The seed is generated, so `stet test --for` keeps finding new kits.

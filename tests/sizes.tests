@@ -47,7 +47,7 @@ test "a vast cap that seldom has room doesn't slow a large model" {
   _ = grown([tee, plug, Part { ..plug, name: "dish", clearance: [view] }], 20_000)
 }
 
-test "nor does any vast part that never has room, whatever its role, and whichever box is vast" {
+test "a vast part that never has room costs little, whatever its role and whichever box is vast" {
   everywhere = Cuboid(Cell(-far, -far, -far), Cell(far, far, far))
   behind = Cuboid(Cell(-far, -far, -far), Cell(far, far, -2))
   vast = Part {
