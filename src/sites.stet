@@ -183,9 +183,7 @@ pub fn Site.clashing(self, placement: Placement) -> List<Int> {
   claim every id, other in @placed { result.has(id) or are_apart(placement, other) }
   claim result.all_distinct(id => id) and every id in result { @placed.has(id) }
 
-  areas = areas_of(placement)
-  proof clashes_are_near(self, placement, areas)
-  near = @index.overlapping_any(areas)
+  near = @index.overlapping_any(areas_of(placement))
   without_repeats(near.filter(id => @is_in_the_way(id, placement)))
 }
 
