@@ -72,3 +72,14 @@ test "the empty space between a part's boxes costs nothing, whichever boxes they
   sparse = each(Part { ..tee, clearance: corners }, Part { ..tee, solid: tee.solid + corners })
   _ = grown([sparse, plug], 10_000)
 }
+
+test "large round parts aren't compared box by box with each of their neighbors" {
+  columns = Cuboid(Cell(-10, -10, 0), Cell(10, 10, 0)).cells().filter_map(at => {
+    height = (try Size.of(100 - at.x * at.x - at.y * at.y)).isqrt()
+    some(Cuboid(at.toward(:down, height), at.toward(:up, height)))
+  })
+
+  doors = tee.sockets.map(door => Socket { ..door, cell: door.cell.toward(door.facing, 9) })
+  ball = Part { name: "ball", solid: columns, sockets: doors }
+  _ = grown([ball, Part { ..ball, name: "tank", sockets: doors[..1], role: :cap }], 1500)
+}
