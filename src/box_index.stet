@@ -97,13 +97,15 @@ pub fn BoxIndex.overlapping(self, area: Cuboid) -> List<Int> {
   @layers.flat_map(layer => layer.overlapping(area))
 }
 
-// The same for several areas. An id is listed once for each overlap.
+// The same for several areas. Each id is listed once.
 pub fn BoxIndex.overlapping_any(self, areas: [Cuboid]) -> List<Int> {
   claim every id: Int {
     if @reaches(id, areas) { result.has(id) }
   }
 
-  areas.flat_map(area => @overlapping(area))
+  claim result.all_distinct(id => id)
+
+  Set.of(areas.flat_map(area => @overlapping(area))).keys()
 }
 
 fn Layer.overlapping(self, area: Cuboid) -> List<Int> {

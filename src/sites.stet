@@ -57,18 +57,30 @@ pub spec fn uses_of(part: Int, placements: [Placement]) -> Int {
   placements.count(placement => placement.part == part)
 }
 
-const largest_compact_volume = 16 * 16 * 16
+const max_volume_per_box = 16 * 16 * 16
 
-// Returns boxes that cover a placement. One is quickest for a small part. The bounds of a large one
-// can be mostly empty, and take in many others that it doesn't touch.
+// Returns a few boxes that cover a placement. Its bounds could be mostly empty, and take in many
+// parts that it doesn't touch, while its own boxes could be hundreds. So close ones are merged.
 fn areas_of(placement: Placement) -> List<Cuboid> {
   claim covers(result, placement.solid) and covers(result, placement.clearance)
 
-  if placement.bounds.volume() is some(volume) and volume <= largest_compact_volume {
-    [placement.bounds]
-  } else {
-    placement.solid + placement.clearance
+  boxes = placement.solid + placement.clearance
+  var areas = List<Cuboid>(), area = boxes[0], count = 0
+  for at, box in boxes {
+    invariant covers(areas + [area], boxes[..at])
+
+    count += 1
+    wider = area.hull(box)
+    if wider == area or (wider.volume() is some(volume) and volume <= count * max_volume_per_box) {
+      area = wider
+    } else {
+      areas.push(area)
+      area = box
+      count = 1
+    }
   }
+
+  areas + [area]
 }
 
 spec fn covers(areas: [Cuboid], boxes: [Cuboid]) -> Bool {
@@ -82,15 +94,6 @@ proof fn clashes_are_near(site: Site, placement: Placement, areas: [Cuboid]) {
   claim every id, other in site.placed {
     are_apart(placement, other) or site.index.reaches(id, areas)
   }
-}
-
-fn without_repeats<T: Equal + Copy>(items: [T]) -> List<T> {
-  claim result.all_distinct(item => item)
-  claim every item: T { result.has(item) == items.has(item) }
-
-  var kept = List<T>()
-  for item in items { kept.push_unique(item) }
-  kept
 }
 
 pub fn Site.new(take catalog: Catalog) -> Site {
@@ -183,8 +186,9 @@ pub fn Site.clashing(self, placement: Placement) -> List<Int> {
   claim every id, other in @placed { result.has(id) or are_apart(placement, other) }
   claim result.all_distinct(id => id) and every id in result { @placed.has(id) }
 
-  near = @index.overlapping_any(areas_of(placement))
-  without_repeats(near.filter(id => @is_in_the_way(id, placement)))
+  areas = areas_of(placement)
+  proof clashes_are_near(self, placement, areas)
+  @index.overlapping_any(areas).filter(id => @is_in_the_way(id, placement))
 }
 
 // Says whether one of the placements that would stay is in the way of this one.
@@ -218,7 +222,7 @@ pub fn Site.mates_of(self, socket: Socket) -> List<SocketId> {
     }
   }
 
-  without_repeats(near.flat_map(id => mates_on(id, @placed[id], socket)))
+  Set.of(near.flat_map(id => mates_on(id, @placed[id], socket))).keys()
 }
 
 fn mates_on(owner: Int, placement: Placement, socket: Socket) -> List<SocketId> {
