@@ -5,10 +5,16 @@
   hold for a model that may be stopped at any step.
 - **How far may reserved caps be rearranged to admit a part?** Here the caps that are in the part's
   own way are chosen again, and all others keep their space and their share of the quotas. So a part
-  can be refused that would fit if other openings changed their caps.
+  can be refused that would fit if other openings changed their caps. If a kit's only universal cap
+  goes by chance to a socket that had another choice, growth can end for want of it.
 - **May two clearances overlap?** Here they may, as two doors can share a landing.
 - **Can an opening be capped by a chain of parts,** such as an adapter and then a plug? Here a cap is
-  one part, and each opening gets a cap of its own.
+  one part.
+- **May one cap close several openings?** Here a new cap closes just one, so a 3x3 brick whose only cap
+  is a 3x3 tile is `uncappable`. A cap that's already in place does close a later opening that meets
+  one of its spare sockets.
+- **Must a part be accepted whenever it could be capped?** The spec only says "only if". Here the search
+  has a limit, and a part whose caps are both scarce and crowded can reach it.
 
 ## Rules that must always hold
 1. No part overlaps another, or stands in another's clearance.
@@ -34,3 +40,6 @@
 - If the search for one body's caps passes `Options.max_dead_ends` (1,000 unless changed), that pose
   is passed over. For the first part, the call fails with `gave_up`.
 - A socket where nothing fits is tried again once no others are waiting, if the model has grown since.
+  `Options.order` holds among those sockets too.
+- A method of a cell, a box, a pose or a socket panics if a coordinate or a length that it works out is
+  beyond an Int, as `Socket.mates` does when facing off the end of the grid. `Cuboid.volume` returns none.

@@ -80,7 +80,10 @@ On the grid, x is east, y is north and z is up. A `Cuboid` includes both of its 
 - **For loops,** make parts larger than their caps, in multiples of one length. Two openings that face
   the same cell can't both be capped, so a kit of one-cell parts and required sockets never closes one.
 - **For a floor or walls,** give the first part a huge clearance and a limit of 1, as the demo's
-  boiler has. A box takes the same memory whatever its size.
+  boiler has. A box takes the same memory whatever its size. Don't repeat that clearance on every
+  part, since a step takes time for each clearance that the new part's overlaps.
+- **For close sockets,** include a cap that's small enough to leave its neighbors free. A new cap never
+  closes two openings.
 - **For another shape,** pass `Options { order: :oldest_first }` last, which grows a compact model, or
   `:newest_first`, which grows long runs.
 
@@ -94,11 +97,18 @@ On the grid, x is east, y is north and z is up. A `Cuboid` includes both of its 
 The demo's station takes about 3 seconds and 360 MB for 100,000 steps. `growth.model()` copies the
 whole model, so don't call it at every step of a large one.
 
+A part's caps are found by a search, which is quick if each opening has a small cap with no limit.
+If they compete for scarce caps, it can be slow: a plate of 1,000 such studs takes 1.5 seconds, and
+one of 2,300 takes 20. If they compete for space too, it can reach `Options.max_dead_ends` with only
+a dozen sockets, even though the caps could be fitted.
+
 ## What's proved, and what's tested
 These are proved of every model that `grow` or `Growth.model` returns, for any kit and random numbers.
 The claim is `is_finished`, in snapkit.stet.
 - Each placement has the name, boxes and sockets of its part in your kit, turned and moved by its pose.
   A pose never bends, stretches or mirrors a part.
+- After the first part, a `:cap` is never a body, a `:body` is never a cap, and no part has a weight of
+  0. A part that `stays_upright` is upright.
 - No part overlaps another, or stands in another's clearance.
 - Two sockets are connected exactly when they face each other and accept each other's kinds. Each such
   pair is listed once.
@@ -112,15 +122,21 @@ These are proved of how a model grows:
 - A `step` that returns true adds just one body, after the others, and leaves those as they were. Caps
   may change. One that returns false leaves the model as it was.
 - `grow` adds at most `steps` bodies.
+- A start fails with `unknown_part` just when no part has that name, and with `over_quota` just when
+  that part's limit is 0.
+- Checking a kit, starting, stepping and reading the model all come to an end, though nothing says
+  how soon.
 
 The compiler checks that these calls read no clock, file or other source of random numbers.
 
-The proofs are about the calls that return a model. They don't say that a model starts, or that a step
-finds room. Those, and which of the possible models you get, are only tested:
-- A model starts whenever it can, and grows until no body fits. NOTES.md says what counts as fitting.
+The proofs don't say that a model starts, or that a step finds room. Those, and which of the possible
+models you get, are only tested:
+- Unless a search reaches `max_dead_ends`, a model starts if each opening can have a cap of its own, and
+  grows until no body fits. A body only fits if the caps that aren't in its way can stay as they are.
   Random kits are judged by a separate cell-by-cell inspector, which also tries every way to add a part.
-- Roles, orders and `stays_upright` are respected, and a seed decides the model.
+- Orders are respected, and a seed decides the model.
 - Bodies and caps are chosen by their weights, and poses and sockets evenly, as counted over many seeds.
 - A pose that reaches `max_dead_ends` is passed over, and the rest are still tried.
-- A faulty kit is refused, and that or a model that can't start gives the right reason.
-- Calls end, and don't panic. Arithmetic and indexes are checked as they run.
+- A kit is refused just if it's faulty, and with the right reason. `uncappable` and `gave_up` are told
+  apart.
+- These calls don't panic. Arithmetic and indexes are checked as they run.
