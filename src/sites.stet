@@ -118,7 +118,11 @@ pub fn Site.add(edit self, take placement: Placement) -> Int {
   id = @next_id
   @next_id += 1
   @stock[placement.part] -= 1
-  for area in areas_of(placement) { @index.add(id, area) }
+  areas = areas_of(placement)
+  for area in areas { @index.add(id, area) }
+
+  // Each box is inside one of the areas, and the index now has them all.
+  prove every area in areas { @index.holds(id, area) }
   if not placement.is_cap {
     @bodies = proof_only(@bodies + [placement])
     @body_ids = proof_only(@body_ids + [id])
@@ -186,9 +190,7 @@ pub fn Site.clashing(self, placement: Placement) -> List<Int> {
   claim every id, other in @placed { result.has(id) or are_apart(placement, other) }
   claim result.all_distinct(id => id) and every id in result { @placed.has(id) }
 
-  areas = areas_of(placement)
-  proof clashes_are_near(self, placement, areas)
-  @index.overlapping_any(areas).filter(id => @is_in_the_way(id, placement))
+  @index.overlapping_any(areas_of(placement)).filter(id => @is_in_the_way(id, placement))
 }
 
 // Says whether one of the placements that would stay is in the way of this one.
