@@ -1,34 +1,33 @@
 # Notes
 
 ## Open questions
-- **Does a limit on a part's count include a minimum?** Here it's only a maximum. A minimum can't
-  hold for a model that may be stopped at any step.
-- **How far may reserved caps be rearranged to admit a part?** Here the caps that are in the part's
-  own way are chosen again, and all others keep their space and their share of the quotas. So a part
-  can be refused that would fit if other openings changed their caps. If a kit's only universal cap
-  goes by chance to a socket that had another choice, growth can end for want of it.
-- **May two clearances overlap?** Here they may, as two doors can share a landing.
-- **Can an opening be capped by a chain of parts,** such as an adapter and then a plug? Here a cap is
-  one part.
-- **May one cap close several openings?** Here a new cap closes just one, so a 3x3 brick whose only cap
-  is a 3x3 tile is `uncappable`. A cap that's already in place does close a later opening that meets
-  one of its spare sockets.
-- **Must a part be accepted whenever it could be capped?** The spec only says "only if". Here the search
-  has a limit, and a part whose caps are both scarce and crowded can reach it.
+- **May a cap that closes several openings be exchanged?** Here it may, if each of them can take a new
+  cap of its own. A socket that isn't required gets none, even if the old cap was joined to it.
 
 ## Rules that must always hold
 1. No part overlaps another, or stands in another's clearance.
 2. Joined sockets accept each other and face each other exactly, and any two that do are joined.
-3. Whenever I stop, every socket that must be closed is closed.
+3. Whenever I stop, every socket that must be closed is closed, however many caps were exchanged.
 4. No part is used more often than its limit, caps included, and the parts list says what was used.
 5. A placed part is my part, turned and moved, and never mirrored or bent.
 6. The model is in one piece.
 7. The same kit and the same random numbers give the same model.
+8. A step that returns false leaves the model as it was, caps included.
+9. Scarce caps that can't be in each other's way never cause `gave_up`.
 
 ## Other rules
 - The first part is a body whatever its role. It's unturned, its cell (0, 0, 0) is at the origin, and
   it isn't counted as a step.
-- A body never moves or goes away. A cap may be replaced at any later step.
+- A limit is only a maximum.
+- Two clearances may overlap.
+- A cap is one part, never an adapter and then a plug.
+- A new cap closes just one opening, so a 3x3 brick whose only cap is a 3x3 tile is `uncappable`. A cap
+  that's already in place does close a later opening that meets one of its spare sockets.
+- A body never moves or goes away. The caps in a new body's way are chosen again.
+- A body isn't refused for want of a cap that's in use elsewhere, if that cap's opening could take
+  another part that's in stock and has room. That goes for a `:body_or_cap` that's wanted as the body too.
+- Any number of caps may be exchanged in one step, but only if the body, in that pose, would otherwise
+  be refused. A replacement obeys every rule for a new cap. A cap that has no limit is never exchanged.
 - A part's poses at a socket are tried in a random order, and those that look the same count as one.
   So having more poses doesn't make a part likelier to be tried.
 - A socket that isn't required gets no cap, and another part may cover it.
@@ -37,8 +36,9 @@
   along each axis, so that coordinates can't overflow.
 - A cap may have spare sockets that aren't required. They join what they meet, but nothing grows from
   them. If it has a required socket, it attaches by that one.
-- If the search for one body's caps passes `Options.max_dead_ends` (1,000 unless changed), that pose
-  is passed over. For the first part, the call fails with `gave_up`.
+- Where caps compete for space, a search for one body's caps may pass `Options.max_dead_ends` (1,000
+  unless changed), even though they could be fitted. The search for exchanges then has as many again.
+  If that fails too, the pose is passed over. For the first part, the call fails with `gave_up`.
 - A socket where nothing fits is tried again once no others are waiting, if the model has grown since.
   `Options.order` holds among those sockets too.
 - A method of a cell, a box, a pose or a socket panics if a coordinate or a length that it works out is
