@@ -12,6 +12,7 @@ pub fn choose_caps(options: [List<Placement>], stock: [Int], max_dead_ends: Size
     fails NoCaps {
   claim if succeeds { result.size == options.size and are_among(result, options) }
   claim if succeeds { are_all_apart(result) and are_in_stock(result, stock) }
+  claim if fails :gave_up { compete_for_space(options) }
 
   search(without_blockers(options), stock, max_dead_ends)
 }
@@ -46,6 +47,7 @@ fn search(options: [List<Placement>], stock: [Int], max_dead_ends: Size) -> List
     fails NoCaps {
   claim if succeeds { result.size == options.size and are_among(result, options) }
   claim if succeeds { are_all_apart(result) and are_in_stock(result, stock) }
+  claim if fails :gave_up { compete_for_space(options) }
 
   var chosen = List<Placement>(), tried = List.filled(options.size, 0), dead_ends = 0
   while chosen.size < options.size {
@@ -76,6 +78,17 @@ fn search(options: [List<Placement>], stock: [Int], max_dead_ends: Size) -> List
   }
 
   chosen
+}
+
+// Says that a cap that one opening could take is in the way of a cap that another could take.
+pub spec fn compete_for_space(options: [List<Placement>]) -> Bool {
+  any at, caps in options {
+    any others in options[..at] {
+      any cap in caps {
+        any other in others { not are_apart(cap, other) }
+      }
+    }
+  }
 }
 
 pub spec fn are_among(caps: [Placement], options: [List<Placement>]) -> Bool {

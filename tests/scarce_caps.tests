@@ -34,3 +34,44 @@ test "a baseplate that's one grey short is uncappable" {
   kit = [baseplate(), tile("grey", 1151, weight: each(9, 1)), tile("red")]
   expect grown(kit, 0, each(0, 1000)) fails StartError.uncappable
 }
+
+// By Hall's theorem there are enough tiles unless some colors, together, have fewer than there are
+// studs that take nothing else.
+fn has_enough(tiles: [Part], studs: [Socket]) -> Bool {
+  var groups: List<List<Part>> = [[]]
+  for one in tiles { groups = groups + groups.map(group => group + [one]) }
+  groups.all(group => {
+    confined = studs.count(stud => (stud.accepts else []).all(kind => {
+      group.any(one => one.name == kind)
+    }))
+
+    confined <= group.sum(one => one.limit else studs.size)
+  })
+}
+
+test "a first or a later part is capped just if the stock allows, with no dead end" (seed: Int) {
+  var rng = random.new(seed)
+  colors: List<Text> = ["grey", "red", "blue", "green", "black"]
+  var studded =
+    plate(rng.between(1, 8), rng.between(1, 8), _ => { rng.sample(colors, rng.between(1, 3)) })
+
+  // The stock is close to what one way of capping the plate uses.
+  studs = studded.sockets
+  used = studs.map(stud => (stud.accepts else [])[0])
+  tiles = colors.map(color => {
+    limit = max(used.count(kind => kind == color) + rng.between(-1, 1), 0)
+    tile(color, if rng.chance(0.9) { limit } else { none }, u32(rng.between(1, 9)))
+  })
+
+  foot = Socket { cell: Cell(1, 1, 0), facing: :down, kind: "foot", is_required: false }
+  studded.sockets.push(foot)
+  post = Part { ..plug, name: "post", sockets: [Socket { ..foot, cell: Cell(0, 0, 0) }], weight: 0 }
+  later = grown([post, studded] + tiles, 1, 0, seed)
+  if has_enough(tiles, studs) {
+    expect grown([studded] + tiles, 0, 0, seed).placements.size == 1 + studs.size
+    expect later.placements.size == 2 + studs.size
+  } else {
+    expect grown([studded] + tiles, 0, 0, seed) fails StartError.uncappable
+    expect later.placements.size == 1
+  }
+}
