@@ -1,13 +1,14 @@
 // Chooses one cap for each of several openings, when the caps compete for space and for quotas.
 
-import graph
+import ./allotments { allot }
 import ./placements { Placement, are_apart }
 import ./sites { uses_of }
 
 pub type NoCaps = impossible | gave_up
 
 // `options` has the caps that each opening could take by itself, most wanted first. `stock` says
-// how many of each part are left. The problem is NP-hard, which is why the search has a limit.
+// how many of each part are left. Sharing out space is NP-hard, which is why the search has a
+// limit.
 pub fn choose_caps(options: [List<Placement>], stock: [Int], max_dead_ends: Size) -> List<Placement>
     fails NoCaps {
   claim if succeeds { result.size == options.size and are_among(result, options) }
@@ -49,6 +50,8 @@ fn search(options: [List<Placement>], stock: [Int], max_dead_ends: Size) -> List
   claim if succeeds { are_all_apart(result) and are_in_stock(result, stock) }
   claim if fails :gave_up { compete_for_space(options) }
 
+  // This keeps a part for each opening that's still to come, so that no choice leaves one short.
+  var shares = allot(options.map(caps => caps.map(cap => cap.part)), stock) else fail :impossible
   var chosen = List<Placement>(), tried = List.filled(options.size, 0), dead_ends = 0
   while chosen.size < options.size {
     decreases (
@@ -58,14 +61,35 @@ fn search(options: [List<Placement>], stock: [Int], max_dead_ends: Size) -> List
     )
 
     // The caps chosen so far always work together, even after backtracking.
-    invariant are_among(chosen, options) and are_all_apart(chosen) and are_in_stock(chosen, stock)
+    invariant are_among(chosen, options) and are_all_apart(chosen)
+    invariant shares.stock == stock
+      and shares.choices.size == options.size
+      and tried.size == options.size
+    invariant every count in tried { count >= 0 }
+    invariant every opening, caps in options {
+      shares.choices[opening] == caps.map(cap => cap.part)
+    }
+
+    invariant every opening, cap in chosen { shares.given[opening] == cap.part }
+
+    // Unless there's a contest for space, an opening has yet to try the part that's kept for it.
+    invariant compete_for_space(options)
+      or every opening in chosen.size + 1..options.size { tried[opening] == 0 }
+    invariant compete_for_space(options)
+      or chosen.size >= options.size
+      or every index in 0..tried[chosen.size] {
+        shares.choices[chosen.size].get(index) != shares.given[chosen.size]
+      }
 
     at = chosen.size
     if options[at].get(tried[at]) is some(cap) {
       tried[at] += 1
-      if has_room(cap, chosen) and stock_left(cap.part, stock, chosen) > 0 { chosen.push(cap) }
+      prove compete_for_space(options) or every other in chosen { are_apart(cap, other) }
+      if has_room(cap, chosen) and shares.give(at, cap.part) { chosen.push(cap) }
       continue
     }
+
+    prove any index in 0..tried[at] { shares.choices[at].get(index) == shares.given[at] }
 
     // Go back to the first choice that left no hope, since changing a later one can't help.
     depths = List.filled_by(at, depth => depth)
@@ -77,15 +101,21 @@ fn search(options: [List<Placement>], stock: [Int], max_dead_ends: Size) -> List
     tried[hopeful..].fill(0)
   }
 
+  proof shares.is_within_stock()
+  prove shares.given == chosen.map(cap => cap.part)
+  prove every at, cap in chosen {
+    uses_of(cap.part, chosen[..at]) == shares.given[..at].count(one => one == cap.part)
+  }
+
   chosen
 }
 
 // Says that a cap that one opening could take is in the way of a cap that another could take.
 pub spec fn compete_for_space(options: [List<Placement>]) -> Bool {
-  any at, caps in options {
-    any others in options[..at] {
-      any cap in caps {
-        any other in others { not are_apart(cap, other) }
+  any at in 0..options.size {
+    any before in 0..at {
+      any cap in options[at] {
+        any other in options[before] { not are_apart(cap, other) }
       }
     }
   }
@@ -112,29 +142,13 @@ fn has_room(cap: Placement, chosen: [Placement]) -> Bool {
   not chosen.any(other => cap.clashes_with(other))
 }
 
-fn stock_left(part: Size, stock: [Int], chosen: [Placement]) -> Int {
-  stock[part] - chosen.count(cap => cap.part == part)
-}
-
 // Says whether the remaining openings could be capped if their caps never clashed with each other.
-// That's a flow of one cap to each opening, from the parts that it still has room for.
 fn is_hopeful(options: [List<Placement>], stock: [Int], chosen: [Placement]) -> Bool {
-  remaining = options[chosen.size..]
+  var left = copy stock
+  for cap in chosen { left[cap.part] -= 1 }
+  choices = options[chosen.size..].map(caps => {
+    caps.filter_map(cap => if has_room(cap, chosen) { some(cap.part) } else { none })
+  })
 
-  // The nodes are the parts, the openings, the source and the sink, in that order.
-  source = stock.size + remaining.size
-  sink = source + 1
-  var edges = Map<(Int, Int), u32>()
-  for at, caps in remaining {
-    opening = stock.size + at
-    edges[(opening, sink)] = 1
-    for cap in caps {
-      if not has_room(cap, chosen) { continue }
-      edges[(cap.part, opening)] = 1
-      edges[(source, cap.part)] = u32(min(stock_left(cap.part, stock, chosen), remaining.size))
-    }
-  }
-
-  network = graph.Network.from_edges(sink + 1, edges.keys()) else panic("every node is counted")
-  network.max_flow(source, sink, edges.values()).total == remaining.size
+  allot(choices, left) is not none
 }

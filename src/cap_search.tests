@@ -61,7 +61,7 @@ test "a shortage of caps is seen without a search" {
 
 test "scarce caps are left for the openings that can take nothing else" {
   spots = List.filled_by(40, x => if x < 20 { either_part(x) } else { [Spot { part: 0, x }] })
-  expect choose(spots, [20, 20, 0], 20).all(spot => (spot.part == 1) == (spot.x < 20))
+  expect choose(spots, [20, 20, 0], 0).all(spot => (spot.part == 1) == (spot.x < 20))
 }
 
 test "two openings that need the same space are seen without a search" {

@@ -62,6 +62,16 @@ test "caps are chosen in proportion to their weights" {
   expect is_about(models(kit, 0).count(model => model.placements[1].name == "lamp"), 0.8)
 }
 
+test "a scarce cap is chosen by its weight, as long as that leaves enough for the others" {
+  var pipe = straight
+  pipe.sockets[0].accepts = ["pipe", "lamp"]
+  inlet = Socket { ..plug.sockets[0], kind: "lamp", accepts: ["pipe"] }
+  limit = each(1, 2)
+  kit = [pipe, Part { ..plug, limit, weight: 4 }, Part { ..plug, name: "lamp", sockets: [inlet] }]
+  lamps = models(kit, 0).count(model => model.placements[1].name == "lamp")
+  expect is_about(lamps, if limit == 1 { 1.0 } else { 0.2 })
+}
+
 test "a body is as likely to take one pose as another" {
   elbows = models([base, cube("elbow", [:east, :up]), plug], 1).map(model => model.placements[1])
   outlets = elbows.flat_map(elbow => elbow.sockets.map(socket => socket.facing))
@@ -103,14 +113,21 @@ test "a part whose every search gives up is passed over, and the other parts are
   }
 }
 
+fn port_cap(name: Str) -> Part {
+  Part { ..plug, name, sockets: [Socket { ..plug.sockets[0], kind: name, accepts: ["port"] }] }
+}
+
 test "each step may back out of just as many dead ends as it's allowed" {
-  // The only adapter goes to the drain at first, and has to be taken back for the vent.
-  var tee = cube("tee", [:down, :east, :west])
-  tee.sockets[1] = Socket { ..tee.sockets[1], kind: "drain", accepts: ["adapter", "drain"] }
-  tee.sockets[2] = Socket { ..tee.sockets[2], kind: "vent", accepts: ["adapter"] }
-  inlet = Socket { ..plug.sockets[0], kind: "adapter", accepts: ["drain", "vent"] }
-  adapter = Part { ..plug, name: "adapter", sockets: [inlet], limit: 1, weight: 1_000_000 }
-  kit = [base, tee, adapter, plug, Part { ..cube("bung", [:down], "drain"), role: :cap }]
+  // The drain's hood leaves the vent room for nothing but the only adapter, which the gauge needs.
+  // So the hood has to be taken back.
+  var tee = cube("tee", [:down, :east, :west, :up])
+  tee.sockets[1] = Socket { ..tee.sockets[1], kind: "port", accepts: ["hood", "bung"] }
+  tee.sockets[2] = Socket { ..tee.sockets[2], kind: "port", accepts: ["adapter", "mast"] }
+  tee.sockets[3] = Socket { ..tee.sockets[3], kind: "port", accepts: ["adapter"] }
+  beyond_the_vent = Cuboid(Cell(0, 0, -3), Cell(0, 0, -3))
+  hood = Part { ..port_cap("hood"), clearance: [beyond_the_vent], weight: 1_000_000 }
+  mast = Part { ..port_cap("mast"), solid: [Cuboid(Cell(0, 0, 0), Cell(0, 0, 1))] }
+  kit = [base, tee, hood, mast, Part { ..port_cap("adapter"), limit: 1 }, port_cap("bung"), plug]
   expect models(kit, 1, no_dead_ends).all(model => model.placements[1].name == "plug")
   expect models(kit, 1, Options { max_dead_ends: 1 })
     .all(model => model.placements[1].name == "tee")
