@@ -34,6 +34,16 @@ pub fn Catalog.new(take kit: List<Part>) -> Catalog fails InvalidPart uses nothi
 // Returns the position of the part that has this name.
 pub fn Catalog.find(self, name: Str) -> Size? { @parts.find_where(part => part.name == name) }
 
+// Returns the positions of the parts that can be added as caps.
+pub fn Catalog.caps(self) -> List<Size> {
+  var found = List<Size>()
+  for at, part in @parts {
+    if part.role.is_cap and part.weight > 0 { found.push(at) }
+  }
+
+  found
+}
+
 // Returns the positions of the wanted parts in a random order, where each one's chance of coming
 // next is in proportion to its weight.
 pub fn Catalog.draw(self, edit rng: random.Rng, is_wanted: pure fn(Part) -> Bool) -> List<Size> {

@@ -191,6 +191,13 @@ fn Draft.caps_for(
   caps
 }
 
+// Returns each way for a part to be a new cap on this opening, whether or not it has room.
+pub fn caps_at(catalog: Catalog, part: Size, opening: Socket) -> List<Placement> {
+  catalog.poses_at(part, opening)
+    .map(pose => place(catalog, part, pose, is_cap: true))
+    .filter(cap => seals(cap, opening))
+}
+
 // A cap with several sockets could attach by a spare one, and leave its required one open.
 fn seals(cap: Placement, opening: Socket) -> Bool {
   claim result

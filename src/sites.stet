@@ -18,7 +18,7 @@ pub type Site {
   pub readonly placed: Map<Int, Placement>,  // Later placements have higher ids.
   pub readonly stock: List<Int>,             // How many more of each part the quotas allow.
   index: BoxIndex,
-  next_id: Int,
+  pub readonly next_id: Int,
 
   // The placements that aren't caps, in the order that they were added, and their ids.
   pub readonly bodies: ProofOnly<List<Placement>> = proof_only([]),

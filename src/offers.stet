@@ -1,0 +1,104 @@
+// Finds the caps that could give way to another part, without looking at them all for each body.
+//
+// A cap is listed for each other part that suits its opening. If that part turns out to have no
+// room, the cap is left out until something in the way is lifted, which a body never is.
+
+import ./parts { Socket }
+import ./placements { Placement }
+import ./plans { Draft, caps_at }
+import ./sites { Site }
+
+// Gets one part back by putting another in its place.
+pub data Trade { freed: Size, used: Size }
+
+// The cap with this id could be exchanged for any one of these.
+pub data Offer { id: Int, replacements: List<Placement> }
+
+// This only saves time, and is no part of the model.
+pub type OfferIndex {
+  listed: Map<Trade, Set<Int>> = Map(),
+  waiting: Map<Int, Set<(Trade, Int)>> = Map(),  // By the id of a cap that's in their way.
+  next_id: Int = 0,                              // The first placement that hasn't been listed.
+}
+
+pub fn OfferIndex.new() -> OfferIndex { OfferIndex {} }
+
+// Lists the caps that have a limit, and were placed since the last call.
+pub fn OfferIndex.catch_up(edit self, site: Site) {
+  cap_parts = site.catalog.caps()
+  for id in @next_id..site.next_id {
+    cap = site.placed.get(id) else continue
+    if not cap.is_cap or site.catalog.parts[cap.part].limit is none { continue }
+    opening = openings_under(site, cap)[0]
+    for used in cap_parts {
+      suits = site.catalog.parts[used].sockets.any(socket => socket.suits(opening))
+      if suits and used != cap.part { @list(Trade { freed: cap.part, used }, id) }
+    }
+  }
+
+  @next_id = site.next_id
+}
+
+// Lists again whatever these caps were in the way of.
+pub fn OfferIndex.lift(edit self, ids: [Int]) {
+  for blocker in ids {
+    waiters = @waiting.swap_remove(blocker) else continue
+    for (trade, id) in waiters { @list(trade, id) }
+  }
+}
+
+fn OfferIndex.list(edit self, trade: Trade, id: Int) { @listed.get_or_insert(trade, Set()).add(id) }
+
+// Returns the trades that some cap may be able to make.
+pub fn OfferIndex.trades(self) -> List<Trade> {
+  @listed.filter_map((trade, ids) => if ids.is_empty() { none } else { some(trade) })
+}
+
+// Returns the offers for a trade that have room beside the draft, up to the one that `is_last`.
+pub fn OfferIndex.find(
+  edit self,
+  site: Site,
+  draft: Draft,
+  trade: Trade,
+  is_last: fn(Offer) -> Bool,
+) -> List<Offer> {
+  edit ids = @listed.get(trade) else return []
+  var offers = List<Offer>()
+
+  // Taking an id out moves the last one, which has been looked at.
+  for at in reverse 0..ids.size {
+    id = ids.key_at(at)
+    if draft.lifted.has(id) { continue }
+    caps = possible_replacements(site, id, trade.used)
+    roomy =
+      caps.filter(cap => not site.blocks(cap, other => other != id and not draft.lifted.has(other)))
+    if roomy.is_empty() {
+      ids.swap_remove(id)
+      for blocker in caps.flat_map(cap => site.clashing(cap)) {
+        @waiting.get_or_insert(blocker, Set()).add((trade, id))
+      }
+
+      continue
+    }
+
+    offer = Offer { id, replacements: roomy.filter(cap => not cap.clashes_with(draft.body)) }
+    if offer.replacements.is_empty() { continue }
+    offers.push(offer)
+    if is_last(offer) { break }
+  }
+
+  offers
+}
+
+// Returns the ways that a part could take a cap's place if only the bodies were in its way.
+fn possible_replacements(site: Site, id: Int, part: Size) -> List<Placement> {
+  cap = site.placed.get(id) else return []
+  caps_at(site.catalog, part, openings_under(site, cap)[0])
+    .filter(new => not site.blocks(new, other => not site.placed[other].is_cap))
+}
+
+// Returns the required sockets that a cap closes. The first is the one that it was placed on.
+fn openings_under(site: Site, cap: Placement) -> List<Socket> {
+  ids = cap.sockets.flat_map(socket => site.mates_of(socket)).sorted()
+  ids.map(id => site.placed[id.placement].sockets[id.socket]).filter(socket => socket.is_required)
+}
