@@ -109,6 +109,11 @@ pub fn Growth.catalog(self) -> read Catalog { @assembly.site.catalog }
 // The bodies so far, in the order that they grew. Every model begins with these.
 pub spec fn Growth.bodies(self) -> [Placement] { @assembly.site.bodies }
 
+// Says that two growths have the same parts in place, and the same sockets waiting.
+spec fn Growth.is_as(self, other: Growth) -> Bool {
+  identical(@assembly.site, other.assembly.site) and identical(@frontier, other.frontier)
+}
+
 // Adds one body at an open socket. Returns false if there's no socket that can take one.
 pub fn Growth.step(edit self, edit rng: random.Rng) -> Bool uses nothing {
   claim if result { has_one_more(@bodies(), (old self).bodies()) }
@@ -121,7 +126,7 @@ pub fn Growth.step(edit self, edit rng: random.Rng) -> Bool uses nothing {
 
   while @frontier.next(edit rng) is some(id) {
     decreases @frontier.turns_left()
-    invariant identical(@assembly, old @assembly)
+    invariant identical(@assembly.site, old @assembly.site)
 
     socket = @assembly.open_socket(id) else continue
     if @extend(socket, edit rng) { return true }
@@ -135,24 +140,20 @@ pub fn Growth.step(edit self, edit rng: random.Rng) -> Bool uses nothing {
 fn Growth.extend(edit self, socket: Socket, edit rng: random.Rng) -> Bool {
   proved require is_on_one(socket, @bodies())
 
-  claim if result {
-    has_one_more(@bodies(), (old self).bodies())
-  } else {
-    identical(self, old self)
-  }
+  claim if result { has_one_more(@bodies(), (old self).bodies()) } else { @is_as(old self) }
 
   claim identical(@catalog(), (old self).catalog())
 
   for part in @catalog().draw(edit rng, part => part.role.is_body) {
     // A part that's refused changes nothing.
-    invariant identical(self, old self)
+    invariant @is_as(old self)
 
     if @assembly.is_used_up(part) { continue }
     var candidates = @catalog().poses_at(part, socket)
     rng.shuffle(edit candidates)
     for pose in candidates {
       // Nor does a pose.
-      invariant identical(self, old self)
+      invariant @is_as(old self)
 
       body = place(@catalog(), part, pose)
       proof joins_its_target(@catalog(), body, socket)
@@ -169,11 +170,7 @@ fn Growth.add(edit self, take body: Placement, edit rng: random.Rng) {
   proved require body.is_from(@catalog()) and body.is_allowed_by(@catalog()) and not body.is_cap
   proved require is_attached(body, @bodies())
 
-  claim if succeeds {
-    @bodies() == (old self).bodies() + [old body]
-  } else {
-    identical(self, old self)
-  }
+  claim if succeeds { @bodies() == (old self).bodies() + [old body] } else { @is_as(old self) }
 
   claim identical(@catalog(), (old self).catalog())
 

@@ -3,6 +3,8 @@
 import random
 import ./cap_search { are_all_apart, are_in_stock }
 import ./catalogs { Catalog }
+import ./exchanges { with_exchanges }
+import ./offers { OfferIndex }
 import ./parts { Socket }
 import ./placements { Placement, are_apart }
 import ./plans {
@@ -11,7 +13,7 @@ import ./plans {
 }
 import ./sites { Site, SocketId, uses_of }
 
-pub type Assembly { pub readonly site: Site, max_dead_ends: Size }
+pub type Assembly { pub readonly site: Site, offers: OfferIndex, max_dead_ends: Size }
   claim is_closed(@site)
   claim has_caps_on_bodies(@site)
   claim has_allowed_caps(@site)
@@ -20,7 +22,7 @@ pub fn Assembly.new(take catalog: Catalog, max_dead_ends: Size) -> Assembly {
   claim identical(result.site.catalog, old catalog) and result.site.bodies.size == 0
   claim result.site.placed.is_empty()
 
-  Assembly { site: Site(catalog), max_dead_ends }
+  Assembly { site: Site(catalog), offers: OfferIndex(), max_dead_ends }
 }
 
 pub spec fn Assembly.has_body_socket(self, id: SocketId) -> Bool {
@@ -47,7 +49,7 @@ pub fn Assembly.is_used_up(self, part: Size) -> Bool {
 pub fn Assembly.add(edit self, take body: Placement, edit rng: random.Rng) -> Int fails Refusal {
   proved require body.is_from(@site.catalog) and not body.is_cap
 
-  claim if succeeds { @site.placed.get(result) == old body } else { identical(self, old self) }
+  claim if succeeds { @site.placed.get(result) == old body } else { identical(@site, old @site) }
   claim if succeeds { @site.bodies == old @site.bodies + [old body] }
   claim every id, kept in old @site.placed { kept.is_cap or @site.placed.get(id) == kept }
   claim identical(@site.catalog, old @site.catalog)
@@ -56,8 +58,13 @@ pub fn Assembly.add(edit self, take body: Placement, edit rng: random.Rng) -> In
     (fails :over_quota) == (old @site.catalog.parts[body.part].limit == 0)
   }
 
-  draft = make_draft(@site, body)
-  caps = draft.find_caps(@site, edit rng, @max_dead_ends)
+  var draft = make_draft(@site, body)
+  caps = draft.find_caps(@site, edit rng, @max_dead_ends) catch refusal {
+    draft = with_exchanges(@site, draft, edit @offers, @max_dead_ends) else fail refusal
+    draft.find_caps(@site, edit rng, @max_dead_ends) catch _ { fail refusal }
+  }
+
+  @offers.lift(draft.lifted)
   build(edit @site, draft, caps)
 }
 

@@ -2,12 +2,18 @@
 
 part of plans
 
-// Says that only caps are lifted, and that the body then has room and is within its quota.
+// Says that only caps are lifted, and that the body then has room.
+pub spec fn Draft.has_space(self, site: Site) -> Bool {
+  are_cap_ids(site, @lifted) and @is_clear(site, @body)
+}
+
+// Says that the body is within its quota too.
 pub spec fn Draft.fits(self, site: Site) -> Bool {
-  (every id in @lifted { site.placed.get(id) is some(cap) and cap.is_cap })
-    and @is_clear(site, @body)
-    and @body.part < site.stock.size
-    and @stock_of(site, @body.part) >= 0
+  @has_space(site) and @body.part < site.stock.size and @stock_of(site, @body.part) >= 0
+}
+
+pub spec fn are_cap_ids(site: Site, ids: [Int]) -> Bool {
+  every id in ids { site.placed.get(id) is some(cap) and cap.is_cap }
 }
 
 // Says that a placement is apart from everything that would stay on the site.

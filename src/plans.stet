@@ -9,25 +9,23 @@ import ./parts { Socket, are_mated }
 import ./placements { Placement, are_apart, place }
 import ./sites { Site, SocketId, uses_of }
 
-// A body that's being considered, and the ids of the caps that would be lifted out of its way.
+// A body that's being considered, and the ids of the caps that would be lifted to admit it.
 pub data Draft { body: Placement, lifted: List<Int> }
 
 pub type Refusal = blocked | over_quota | uncappable | gave_up
 
-// Returns the draft for a body that's within its quota, and has nothing but caps in its way.
+// Returns the draft for a body that has nothing but caps in its way.
 pub fn make_draft(site: Site, take body: Placement) -> Draft fails Refusal {
-  claim if succeeds { result.body == old body and result.fits(site) }
+  claim if succeeds { result.body == old body and result.has_space(site) }
   claim (fails :blocked)
     == any _, other in site.placed { not other.is_cap and not are_apart(old body, other) }
 
   if site.blocks(body, id => not site.placed[id].is_cap) { fail :blocked }
-  draft = Draft { lifted: site.clashing(body), body }
-  if draft.stock(site)[draft.body.part] < 0 { fail :over_quota }
-  draft
+  Draft { lifted: site.clashing(body), body }
 }
 
-// Returns how many of each part would be left for new caps.
-fn Draft.stock(self, site: Site) -> List<Int> {
+// Returns how many of each part would be left for new caps. The body's own may be at -1.
+pub fn Draft.stock(self, site: Site) -> List<Int> {
   claim result.size == site.stock.size
   claim every part in 0..result.size { result[part] == @stock_of(site, part) }
 
@@ -51,8 +49,9 @@ pub fn Draft.find_caps(
   edit rng: random.Rng,
   max_dead_ends: Size,
 ) -> List<Placement> fails Refusal {
-  proved require is_closed(site) and has_caps_on_bodies(site) and @fits(site)
+  proved require is_closed(site) and has_caps_on_bodies(site) and @has_space(site)
 
+  claim (fails :over_quota) == not @fits(site)
   claim if succeeds {
     every cap in result { rests_on(cap, @bodies(site)) }
   }
@@ -63,6 +62,7 @@ pub fn Draft.find_caps(
   claim if succeeds { @is_closed_by(site, result) }
 
   stock = @stock(site)
+  if stock[@body.part] < 0 { fail :over_quota }
   openings = @openings(site)
   var options = List<List<Placement>>()
   for at, opening in openings {
@@ -89,8 +89,8 @@ pub fn Draft.find_caps(
 }
 
 // Returns the required sockets that would be open: the body's own, and those that lost their caps.
-fn Draft.openings(self, site: Site) -> List<Socket> {
-  proved require is_closed(site) and has_caps_on_bodies(site) and @fits(site)
+pub fn Draft.openings(self, site: Site) -> List<Socket> {
+  proved require is_closed(site) and has_caps_on_bodies(site) and @has_space(site)
 
   claim every socket in result { @keeps(site, socket) and is_on_one(socket, @bodies(site)) }
   claim every socket: Socket {
@@ -119,7 +119,7 @@ fn Draft.openings(self, site: Site) -> List<Socket> {
 
 // A cap's required socket is joined to a body, and no body is lifted.
 proof fn openings_are_on_bodies(draft: Draft, site: Site, socket: Socket) {
-  require has_caps_on_bodies(site), draft.fits(site), draft.is_opening(site, socket)
+  require has_caps_on_bodies(site), draft.has_space(site), draft.is_opening(site, socket)
   claim is_on_one(socket, draft.bodies(site))
 
   prove every body in site.bodies { not closes(body, socket) }
@@ -209,7 +209,7 @@ fn seals(cap: Placement, opening: Socket) -> Bool {
     and cap.sockets.all(own => not own.is_required or own.mates(opening))
 }
 
-fn Draft.has_room(self, site: Site, cap: Placement) -> Bool {
+pub fn Draft.has_room(self, site: Site, cap: Placement) -> Bool {
   claim if result { are_apart(cap, @body) and @is_clear(site, cap) }
 
   not cap.clashes_with(@body) and not site.blocks(cap, id => not @lifted.has(id))

@@ -1,0 +1,127 @@
+// Works out which caps to exchange, so that a body can have the scarce parts that they're using.
+// This only proposes what to lift. The new caps are then found and checked like any others.
+
+import ./cap_search { choose_caps }
+import ./offers { Offer, OfferIndex, Trade }
+import ./parts { Socket }
+import ./placements { Placement }
+import ./plans { Draft, are_cap_ids, caps_at, has_caps_on_bodies, is_closed }
+import ./sites { Site }
+
+// Takes a draft that was refused, and returns one that also lifts the caps to exchange.
+pub fn with_exchanges(
+  site: Site,
+  draft: Draft,
+  edit index: OfferIndex,
+  max_dead_ends: Size,
+) -> Draft? {
+  proved require is_closed(site) and has_caps_on_bodies(site) and draft.has_space(site)
+
+  claim if result is some(wider) { wider.body == draft.body and wider.has_space(site) }
+
+  index.catch_up(site)
+  index.lift(draft.lifted)
+  trades = index.trades()
+  if trades.is_empty() { return none }
+
+  // Each opening calls for one exchange at most, and so does a body that's over its quota.
+  stock = draft.stock(site)
+  openings = draft.openings(site)
+  most_needed = openings.size + Int(stock[draft.body.part] < 0)
+  useful = trades.filter(trade => stock[trade.freed] < most_needed and stock[trade.used] > 0)
+  if useful.is_empty() { return none }
+
+  wishes = openings.map(opening => wishes_for(site, draft, opening, stock))
+  if wishes.any(caps => caps.is_empty()) { return none }
+  wanted = useful.filter(trade => {
+    stock[trade.freed] < 0 or wishes.any(caps => caps.any(cap => cap.part == trade.freed))
+  })
+
+  offers = gather(site, draft, edit index, wanted, wishes.flat_map(caps => caps), most_needed)
+  if offers.is_empty() { return none }
+  Draft { ..draft, lifted: draft.lifted + try pick(site, draft, offers, wishes, max_dead_ends) }
+}
+
+// Returns the caps that an opening could take if they were all in stock, the most plentiful first.
+fn wishes_for(site: Site, draft: Draft, opening: Socket, stock: [Int]) -> List<Placement> {
+  site.catalog.caps()
+    .sorted_by(part => -stock[part])
+    .flat_map(part => caps_at(site.catalog, part, opening))
+    .filter(cap => draft.has_room(site, cap))
+}
+
+// Returns enough offers to decide by, with the safest last. A model may have thousands, but once a
+// trade has `most_needed` that are in the way of nothing, no other could do better than those.
+fn gather(
+  site: Site,
+  draft: Draft,
+  edit index: OfferIndex,
+  take trades: List<Trade>,
+  take contested: List<Placement>,
+  most_needed: Int,
+) -> List<Offer> {
+  var doubtful = List<Offer>()
+  loop {
+    decreases trades.size
+
+    var taken = copy contested, safe = List<Offer>(), ample = List<Trade>()
+    for trade in trades {
+      var found = List<Offer>()
+      offers = index.find(site, draft, trade, offer => {
+        clear =
+          offer.replacements.first_where(cap => not taken.any(other => cap.clashes_with(other)))
+        if clear is some(cap) {
+          taken.push(cap)
+          found.push(Offer { ..offer, replacements: [cap] })
+        }
+
+        found.size == most_needed
+      })
+
+      if found.size == most_needed {
+        ample.push(trade)
+        safe.append(found)
+      } else {
+        contested.append(offers.flat_map(offer => offer.replacements))
+        doubtful.append(offers)
+      }
+    }
+
+    // What has just become doubtful may be in the way of what seemed safe.
+    if ample.size == trades.size { return doubtful + safe }
+    trades = ample
+  }
+}
+
+// Returns the ids of offered caps that leave enough for the draft if they're exchanged.
+fn pick(
+  site: Site,
+  draft: Draft,
+  offers: [Offer],
+  wishes: [List<Placement>],
+  max_dead_ends: Size,
+) -> List<Int>? {
+  // Each offered cap goes back into stock, and is then the first choice for its own opening.
+  var choices = Map<Int, List<Placement>>()
+  for offer in offers {
+    choices.get_or_insert(offer.id, [site.placed[offer.id]]).extend(offer.replacements)
+  }
+
+  (ids, options) = (choices.keys(), choices.values())
+  stock = Draft { ..draft, lifted: draft.lifted + ids }.stock(site)
+  if stock[draft.body.part] < 0 { return none }
+
+  // Settling the old caps first keeps the most of them. But if the new ones are crowded, they'd be
+  // searched again for each set of old ones, so then they go first.
+  chosen = choose_caps(options + wishes, stock, 0) catch _ {
+    caps = choose_caps(wishes + options, stock, max_dead_ends) catch _ { return none }
+    copy caps[wishes.size..]
+  }
+
+  var exchanged = List<Int>()
+  for at, id in ids {
+    if chosen[at] != site.placed[id] { exchanged.push(id) }
+  }
+
+  exchanged
+}

@@ -1,0 +1,103 @@
+// Kits in which a body needs caps that are in use elsewhere.
+
+import random
+import snapkit { Catalog, Cell, Cuboid, Direction, Growth, Model, Part, Placement, Socket, grow }
+import /src/samples { plug, room }
+
+fn fitting(name: Str, mains: [Direction], drains: [Direction] = []) -> Part {
+  var part = Part { ..room(name, mains + drains), stays_upright: true }
+  for edit socket in part.sockets {
+    is_main = mains.has(socket.facing)
+    socket.kind = if is_main { "main" } else { "drain" }
+    socket.accepts = if is_main { ["main", "bung"] } else { ["bung", "cover"] }
+  }
+
+  part
+}
+
+const tee = fitting("tee", [:east, :west, :north], [:down])
+const pipe = fitting("pipe", [:east, :west], [:down])
+const cross = Part { ..fitting("cross", [:east, :west, :north, :south]), limit: 1 }
+const tank = Part { ..fitting("tank", [:east], [:up, :down]), weight: 0 }
+
+const cover = Part {
+  ..plug,
+  name: "cover",
+  solid: [Cuboid(Cell(0, 0, 0), Cell(0, 0, 1))],
+  sockets: [Socket { ..plug.sockets[0], kind: "cover", accepts: ["drain"] }],
+}
+
+fn bungs(limit: Size) -> Part {
+  socket = Socket { ..plug.sockets[0], kind: "bung", accepts: ["main", "drain"] }
+  Part { ..plug, name: "bung", sockets: [socket], limit }
+}
+
+fn grown(kit: [Part], steps: Size, seed: Int) -> Model {
+  var rng = random.new(seed)
+  grow(Catalog(kit), kit[0].name, steps, edit rng)
+}
+
+fn bill(model: Model) -> Text {
+  model.parts_list.map(line => "{line.count} {line.name}").join(", ")
+}
+
+fn count(model: Model, name: Str) -> Int { model.placements.count(one => one.name == name) }
+
+// The caps that were in the first model and aren't in the second.
+fn lifted(before: Model, after: Model) -> List<Placement> {
+  before.placements.filter(one => not after.placements.has(one))
+}
+
+fn expect_no_step(kit: [Part]) {
+  for seed in 0..200 {
+    var rng = random.new(seed)
+    var growth = Growth(Catalog(kit), kit[0].name, edit rng)
+    before = growth.model()
+    expect not growth.step(edit rng) and growth.model() == before
+  }
+}
+
+test "ten bungs are enough for eight tees" {
+  expect count(grown([Part { ..tee, limit: 8 }, bungs(10), cover], 99, each(0..200)), "tee") == 8
+}
+
+test "several caps are exchanged in one step" {
+  model = grown([tank, cross, bungs(3), cover], 99, each(0..200))
+  expect bill(model) == "1 tank, 1 cross, 3 bung, 2 cover"
+}
+
+test "no cap is exchanged if one of the replacements has no room" {
+  below = Cuboid(Cell(0, 0, -3), Cell(0, 0, -3))
+  expect_no_step([Part { ..tank, clearance: [below] }, cross, bungs(3), cover])
+}
+
+test "no cap is exchanged if the replacements would run out" {
+  expect_no_step([tank, cross, bungs(3), Part { ..cover, limit: 1 }])
+}
+
+test "no more caps are exchanged than the body needs, and none if the stock is enough" {
+  limit = each(4, 5)
+  kit = [tank, cross, bungs(limit), cover]
+  for seed in 0..200 {
+    (before, after) = (grown(kit, 0, seed), grown(kit, 1, seed))
+    expect count(after, "cross") == 1
+
+    // The cross takes the place of one bung, and needs three.
+    expect lifted(before, after).size == 1 + max(count(before, "bung") + 2 - limit, 0)
+  }
+}
+
+test "a body that's in use as a cap is freed too" {
+  valve = Part { ..bungs(2), role: :body_or_cap }
+  main_only = Socket { ..tank.sockets[0], accepts: ["bung"], is_required: false }
+  start = Part { ..tank, sockets: [main_only] + tank.sockets[1..] }
+  var rng = random.new(each(0..50))
+  var growth = Growth(Catalog([start, valve, cover]), "tank", edit rng)
+  expect growth.step(edit rng) and growth.step(edit rng) and not growth.step(edit rng)
+  expect growth.model().placements.count(one => one.name == "bung" and not one.is_cap) == 2
+}
+
+test "a large model goes on growing when its bungs are all on mains" {
+  model = grown([tee, pipe, bungs(2000), cover], 20_000, 1)
+  expect count(model, "tee") + count(model, "pipe") == 20_001 and count(model, "bung") <= 2000
+}
