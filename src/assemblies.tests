@@ -1,4 +1,4 @@
-import ./grid { Cell, Cuboid, origin }
+import ./grid { Cell, Cuboid, Direction, origin }
 import ./parts { Part, Socket }
 import ./placements { place }
 import ./poses { Pose }
@@ -80,4 +80,80 @@ test "a socket that isn't required gets no cap, and may be covered" {
   var assembly = assembly_of([Part { ..cube("brick", []), sockets: [stud] }, plug])
   for x in 0..2 { assembly.put("brick", x) }
   expect assembly.count("brick") == 2 and assembly.count("plug") == 0
+}
+
+// A bridge is two cells long. It's put on a left pier, and its spare socket then closes a right
+// one.
+const bridge = Part {
+  ..plug,
+  name: "bridge",
+  solid: [Cuboid(origin, Cell(1, 0, 0))],
+  sockets: [
+    Socket { cell: origin, facing: :west, kind: "bridge", accepts: ["pier", "quay"] },
+    Socket {
+      cell: Cell(1, 0, 0),
+      facing: :east,
+      kind: "bridge",
+      accepts: ["pier"],
+      is_required: false,
+    },
+  ],
+  weight: 1_000_000,
+}
+
+fn landing(name: Str, facing: Direction, kind: Str, accepts: [Text]) -> Part {
+  Part { ..cube(name, []), sockets: [Socket { cell: origin, facing, kind, accepts }] }
+}
+
+// Builds this many bridges, which is all that there are. A quay can take nothing else.
+fn bridged(bridges: Size, gates: Size, span: Part = bridge, unfinished: Int? = none) -> Assembly {
+  right = landing("right", :west, "pier", ["bridge", "gate"])
+  quay = landing("quay", :east, "quay", ["bridge"])
+  kit = [
+    landing("left", :east, "pier", ["bridge", "gate"]),
+    right,
+    quay,
+    Part { ..quay, name: "ferry", sockets: right.sockets + quay.sockets },
+    Part { ..span, limit: bridges },
+    Part { ..landing("gate", :down, "gate", ["pier"]), role: :cap, limit: gates },
+  ]
+
+  var assembly = Assembly(Catalog(kit), 0)
+  for y in 0..bridges {
+    assembly.put("left", 0, y)
+    if y != unfinished { assembly.put("right", span.solid[0].high.x + 2, y) }
+  }
+
+  assembly
+}
+
+test "a cap that closes two openings is exchanged just if each can have a cap of its own" {
+  gates = each(0..8)
+  var assembly = bridged(3, gates)
+  for quay in 0..gates / 2 { assembly.put("quay", 9, quay) }
+  before = assembly.site.placed
+  expect assembly.count("gate") == gates / 2 * 2
+  expect assembly.put("quay", 9, 9) fails Refusal.uncappable
+  expect assembly.site.placed == before
+}
+
+test "a cap whose two openings face the same cell is never offered" {
+  spare = Socket { ..bridge.sockets[1], cell: origin }
+  var assembly =
+    bridged(1, 9, Part { ..bridge, solid: plug.solid, sockets: [bridge.sockets[0], spare] })
+  expect assembly.put("quay", 9) fails Refusal.uncappable
+  expect assembly.offers.trades().is_empty()
+}
+
+test "a cap that closes one opening is exchanged where those that close two can't be" {
+  var assembly = bridged(4, 1, unfinished: each(0..4))
+  assembly.put("quay", 9)
+  expect assembly.count("gate") == 1 and assembly.count("bridge") == 4
+}
+
+test "a cap whose spare socket the new body meets is only exchanged if that opening gets a cap too" {
+  var short = bridged(1, 1, unfinished: 0), enough = bridged(1, 2, unfinished: 0)
+  expect short.put("ferry", 3) fails Refusal.uncappable
+  enough.put("ferry", 3)
+  expect enough.count("gate") == 2 and enough.count("bridge") == 1
 }

@@ -2,7 +2,7 @@
 // This only proposes what to lift. The new caps are then found and checked like any others.
 
 import ./cap_search { choose_caps }
-import ./offers { Offer, OfferIndex, Trade }
+import ./offers { Offer, OfferIndex, Trade, closes_several }
 import ./parts { Socket }
 import ./placements { Placement }
 import ./plans { Draft, are_cap_ids, caps_at, has_caps_on_bodies, is_closed }
@@ -20,26 +20,61 @@ pub fn with_exchanges(
   claim if result is some(wider) { wider.body == draft.body and wider.has_space(site) }
 
   index.catch_up(site)
+
+  // A proposal takes each cap to close just one opening. So where it exchanges one that closes
+  // several, that cap is either lifted or kept, and the rest are proposed again.
+  var untried: List<Trial> = [Trial { draft }]
+  for _ in 0..=max_dead_ends {
+    var trial = try untried.pop()
+    var ids = trial.propose(site, edit index, max_dead_ends) else continue
+    for _ in 0..=site.placed.size {
+      shared =
+        ids.first_where(id => closes_several(site, draft, id)) else return trial.draft.lifting(ids)
+      keeping = Trial { ..trial, kept: trial.kept + [shared] }
+      trial = Trial { ..trial, draft: trial.draft.lifting([shared]), has_lifted: true }
+      if trial.propose(site, edit index, max_dead_ends) is some(rest) {
+        untried.push(keeping)
+        ids = rest
+      } else {
+        trial = keeping
+        ids = trial.propose(site, edit index, max_dead_ends) else break
+      }
+    }
+  }
+
+  none
+}
+
+// What has been decided about the caps that close several openings.
+data Trial { draft: Draft, has_lifted: Bool = false, kept: List<Int> = [] }
+
+// Returns the ids of the other caps to exchange.
+fn Trial.propose(self, site: Site, edit index: OfferIndex, max_dead_ends: Size) -> List<Int>? {
+  offers = offers_for(site, @draft, edit index).filter(offer => not @kept.has(offer.id))
+  if offers.is_empty() and not @has_lifted { return none }
+  pick(site, @draft, offers, max_dead_ends)
+}
+
+// Returns offers of the parts that the draft may be short of, for parts that are in stock.
+fn offers_for(site: Site, draft: Draft, edit index: OfferIndex) -> List<Offer> {
   index.lift(draft.lifted)
   trades = index.trades()
-  if trades.is_empty() { return none }
+  if trades.is_empty() { return [] }
 
   // Each opening calls for one exchange at most, and so does a body that's over its quota.
   stock = draft.stock(site)
   openings = draft.openings(site)
   most_needed = openings.size + Int(stock[draft.body.part] < 0)
   useful = trades.filter(trade => stock[trade.freed] < most_needed and stock[trade.used] > 0)
-  if useful.is_empty() { return none }
+  if useful.is_empty() { return [] }
 
   wishes = openings.map(opening => wishes_for(site, draft, opening, stock))
-  if wishes.any(caps => caps.is_empty()) { return none }
+  if wishes.any(caps => caps.is_empty()) { return [] }
   wanted = useful.filter(trade => {
     stock[trade.freed] < 0 or wishes.any(caps => caps.any(cap => cap.part == trade.freed))
   })
 
-  offers = gather(site, draft, edit index, wanted, wishes.flat_map(caps => caps), most_needed)
-  if offers.is_empty() { return none }
-  Draft { ..draft, lifted: draft.lifted + try pick(site, draft, offers, wishes, max_dead_ends) }
+  gather(site, draft, edit index, wanted, wishes.flat_map(caps => caps), most_needed)
 }
 
 // Returns the caps that an opening could take if they were all in stock, the most plentiful first.
@@ -68,6 +103,7 @@ fn gather(
     for trade in trades {
       var found = List<Offer>()
       offers = index.find(site, draft, trade, offer => {
+        if closes_several(site, draft, offer.id) { return false }
         clear =
           offer.replacements.first_where(cap => not taken.any(other => cap.clashes_with(other)))
         if clear is some(cap) {
@@ -94,13 +130,7 @@ fn gather(
 }
 
 // Returns the ids of offered caps that leave enough for the draft if they're exchanged.
-fn pick(
-  site: Site,
-  draft: Draft,
-  offers: [Offer],
-  wishes: [List<Placement>],
-  max_dead_ends: Size,
-) -> List<Int>? {
+fn pick(site: Site, draft: Draft, offers: [Offer], max_dead_ends: Size) -> List<Int>? {
   // Each offered cap goes back into stock, and is then the first choice for its own opening.
   var choices = Map<Int, List<Placement>>()
   for offer in offers {
@@ -108,8 +138,9 @@ fn pick(
   }
 
   (ids, options) = (choices.keys(), choices.values())
-  stock = Draft { ..draft, lifted: draft.lifted + ids }.stock(site)
+  stock = draft.lifting(ids).stock(site)
   if stock[draft.body.part] < 0 { return none }
+  wishes = draft.openings(site).map(opening => wishes_for(site, draft, opening, draft.stock(site)))
 
   // Settling the old caps first keeps the most of them. But if the new ones are crowded, they'd be
   // searched again for each set of old ones, so then they go first.

@@ -90,11 +90,31 @@ pub fn OfferIndex.find(
   offers
 }
 
-// Returns the ways that a part could take a cap's place if only the bodies were in its way.
+// Returns the ways that a part could take a cap's place if only the bodies were in its way. Any
+// other openings that the cap closes have to be left room for caps of their own.
 fn possible_replacements(site: Site, id: Int, part: Size) -> List<Placement> {
   cap = site.placed.get(id) else return []
-  caps_at(site.catalog, part, openings_under(site, cap)[0])
-    .filter(new => not site.blocks(new, other => not site.placed[other].is_cap))
+  openings = openings_under(site, cap)
+  others = openings[1..].map(opening => {
+    site.catalog.caps().flat_map(other => clear_of_bodies(site, other, opening))
+  })
+
+  clear_of_bodies(site, part, openings[0])
+    .filter(new => others.all(caps => caps.any(other => not new.clashes_with(other))))
+}
+
+fn clear_of_bodies(site: Site, part: Size, opening: Socket) -> List<Placement> {
+  caps_at(site.catalog, part, opening)
+    .filter(cap => not site.blocks(cap, id => not site.placed[id].is_cap))
+}
+
+// Says whether a cap would close more than one opening, by its spare sockets.
+pub fn closes_several(site: Site, draft: Draft, id: Int) -> Bool {
+  cap = site.placed[id]
+  openings_under(site, cap).size > 1
+    or draft.body.sockets.any(
+      socket => socket.is_required and cap.sockets.any(own => own.mates(socket))
+    )
 }
 
 // Returns the required sockets that a cap closes. The first is the one that it was placed on.

@@ -24,6 +24,9 @@ pub fn make_draft(site: Site, take body: Placement) -> Draft fails Refusal {
   Draft { lifted: site.clashing(body), body }
 }
 
+// Returns the same draft with these caps lifted too.
+pub fn Draft.lifting(self, ids: [Int]) -> Draft { Draft { body: @body, lifted: @lifted + ids } }
+
 // Returns how many of each part would be left for new caps. The body's own may be at -1.
 pub fn Draft.stock(self, site: Site) -> List<Int> {
   claim result.size == site.stock.size
