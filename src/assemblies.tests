@@ -1,7 +1,7 @@
 import ./grid { Cell, Cuboid, Direction, origin }
 import ./parts { Part, Socket }
 import ./placements { place }
-import ./poses { Pose }
+import ./poses { Pose, Turn }
 import ./samples { cube, plug, room }
 
 fn assembly_of(kit: [Part]) -> Assembly { Assembly(Catalog(kit), 100) }
@@ -156,4 +156,14 @@ test "a cap whose spare socket the new body meets is only exchanged if that open
   expect short.put("ferry", 3) fails Refusal.uncappable
   enough.put("ferry", 3)
   expect enough.count("gate") == 2 and enough.count("bridge") == 1
+}
+
+test "a cap that's exchanged for its part gives up its room too" {
+  var assembly = bridged(1, 1, unfinished: 0)
+
+  // This quay faces the bridge's side, so the bridge is in the way of its own new place.
+  var rng = random.new(0)
+  turn = Turn { east: :north, north: :west }
+  _ = assembly.add(place(assembly.site.catalog, 2, Pose { turn, offset: Cell(2, -1, 0) }), edit rng)
+  expect assembly.count("gate") == 1 and assembly.count("bridge") == 1
 }

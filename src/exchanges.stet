@@ -68,7 +68,11 @@ fn offers_for(site: Site, draft: Draft, edit index: OfferIndex) -> List<Offer> {
   useful = trades.filter(trade => stock[trade.freed] < most_needed and stock[trade.used] > 0)
   if useful.is_empty() { return [] }
 
-  wishes = openings.map(opening => wishes_for(site, draft, opening, stock))
+  // A scarce cap may be exchanged, so it's not certain to be in the way.
+  wishes = wishes_for(site, draft, openings, id => {
+    not site.placed[id].is_cap or stock[site.placed[id].part] >= most_needed
+  })
+
   if wishes.any(caps => caps.is_empty()) { return [] }
   wanted = useful.filter(trade => {
     stock[trade.freed] < 0 or wishes.any(caps => caps.any(cap => cap.part == trade.freed))
@@ -77,12 +81,22 @@ fn offers_for(site: Site, draft: Draft, edit index: OfferIndex) -> List<Offer> {
   gather(site, draft, edit index, wanted, wishes.flat_map(caps => caps), most_needed)
 }
 
-// Returns the caps that an opening could take if they were all in stock, the most plentiful first.
-fn wishes_for(site: Site, draft: Draft, opening: Socket, stock: [Int]) -> List<Placement> {
-  site.catalog.caps()
-    .sorted_by(part => -stock[part])
-    .flat_map(part => caps_at(site.catalog, part, opening))
-    .filter(cap => draft.has_room(site, cap))
+// Returns the caps that each opening could take if all were in stock, the most plentiful first.
+// They keep clear of each placement that `stays`, unless the draft lifts it.
+fn wishes_for(
+  site: Site,
+  draft: Draft,
+  openings: [Socket],
+  stays: pure fn(Int) -> Bool,
+) -> List<List<Placement>> {
+  stock = draft.stock(site)
+  parts = site.catalog.caps().sorted_by(part => -stock[part])
+  openings.map(opening => {
+    parts.flat_map(part => caps_at(site.catalog, part, opening)).filter(cap => {
+      not cap.clashes_with(draft.body)
+        and not site.blocks(cap, id => stays(id) and not draft.lifted.has(id))
+    })
+  })
 }
 
 // Returns enough offers to decide by, with the safest last. A model may have thousands, but once a
@@ -140,11 +154,12 @@ fn pick(site: Site, draft: Draft, offers: [Offer], max_dead_ends: Size) -> List<
   (ids, options) = (choices.keys(), choices.values())
   stock = draft.lifting(ids).stock(site)
   if stock[draft.body.part] < 0 { return none }
-  wishes = draft.openings(site).map(opening => wishes_for(site, draft, opening, draft.stock(site)))
+  openings = draft.openings(site)
 
   // Settling the old caps first keeps the most of them. But if the new ones are crowded, they'd be
-  // searched again for each set of old ones, so then they go first.
-  chosen = choose_caps(options + wishes, stock, 0) catch _ {
+  // searched again for each set of old ones. So then they go first, and may take an old one's room.
+  chosen = choose_caps(options + wishes_for(site, draft, openings, _ => true), stock, 0) catch _ {
+    wishes = wishes_for(site, draft, openings, id => not choices.has(id))
     caps = choose_caps(wishes + options, stock, max_dead_ends) catch _ { return none }
     copy caps[wishes.size..]
   }

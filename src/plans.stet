@@ -212,7 +212,7 @@ fn seals(cap: Placement, opening: Socket) -> Bool {
     and cap.sockets.all(own => not own.is_required or own.mates(opening))
 }
 
-pub fn Draft.has_room(self, site: Site, cap: Placement) -> Bool {
+fn Draft.has_room(self, site: Site, cap: Placement) -> Bool {
   claim if result { are_apart(cap, @body) and @is_clear(site, cap) }
 
   not cap.clashes_with(@body) and not site.blocks(cap, id => not @lifted.has(id))
