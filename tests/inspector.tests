@@ -122,12 +122,18 @@ fn has_place(kit: [Part], pieces: [Piece], new: Piece) -> Bool {
 
 // Says whether a piece can be added, and all the openings then capped.
 pub fn can_finish(kit: [Part], pieces: [Piece], new: Piece) -> Bool {
-  if not has_place(kit, pieces, new) { return false }
-  all = pieces + [new]
-  open = openings(all)
+  has_place(kit, pieces, new) and can_close(kit, pieces + [new], avoiding: [])
+}
+
+fn can_close(kit: [Part], pieces: [Piece], avoiding: [Piece]) -> Bool {
+  open = openings(pieces)
   port = open.first() else return true
-  attachments(kit, port, as_cap: true)
-    .any(cap => is_own_cap(cap, port, others: open[1..]) and can_finish(kit, all, cap))
+  attachments(kit, port, as_cap: true).any(cap => {
+    is_own_cap(cap, port, others: open[1..])
+      and has_place(kit, pieces, cap)
+      and not avoiding.any(other => collide(cap, other))
+      and can_close(kit, pieces + [cap], avoiding)
+  })
 }
 
 // A new cap attaches by its required port, if it has one, and serves just one opening.
@@ -136,10 +142,39 @@ fn is_own_cap(cap: Piece, port: Port, others: [Port]) -> Bool {
     and not others.any(other => is_joined(other, [cap]))
 }
 
-// Says whether any body could be added, once the caps in its way are taken off.
+// Says whether any body could be added, once the caps in its way are taken off and any of the others
+// are exchanged.
 pub fn can_grow(kit: [Part], bodies: [Piece], caps: [Piece]) -> Bool {
   ports = bodies.flat_map(body => body.ports.filter(port => not is_joined(port, bodies)))
   ports.any(port => attachments(kit, port, as_cap: false).any(new => {
-    can_finish(kit, bodies + caps.filter(cap => not collide(cap, new)), new)
+    has_place(kit, bodies, new)
+      and can_exchange(kit, bodies + [new], caps.filter(cap => not collide(cap, new)), gone: [])
   }))
+}
+
+// Tries keeping and exchanging each of the caps. No exchange has to be found that's part of a chain
+// or that makes room, so a cap that's gone keeps its space, and isn't in stock as a replacement.
+fn can_exchange(kit: [Part], pieces: [Piece], caps: [Piece], gone: [Piece]) -> Bool {
+  cap = caps.first() else {
+    return pieces.all(one => pieces.count(other => other.part == one.part) <= (kit[one.part].limit else pieces.size))
+      and can_close(kit, pieces, avoiding: gone)
+  }
+
+  if can_exchange(kit, pieces + [cap], caps[1..], gone) { return true }
+  kit[cap.part].limit is not none and can_replace(kit, pieces, cap, caps[1..], gone)
+}
+
+// Tries each way to close what the `former` cap did, and then goes on to the other caps.
+fn can_replace(kit: [Part], pieces: [Piece], former: Piece, caps: [Piece], gone: [Piece]) -> Bool {
+  open = openings(pieces + caps)
+  port = open.first_where(one => is_joined(one, [former])) else {
+    return can_exchange(kit, pieces, caps, gone + [former])
+  }
+
+  attachments(kit, port, as_cap: true).any(cap => {
+    cap.part != former.part
+      and is_own_cap(cap, port, others: open.filter(other => other != port))
+      and has_place(kit, pieces + caps + gone, cap)
+      and can_replace(kit, pieces + [cap], former, caps, gone)
+  })
 }

@@ -5,6 +5,7 @@ import snapkit {
   Catalog, Cell, Connection, Cuboid, Direction, Growth, Model, Options, Order, Part, Pose, Role,
   Socket, SocketId,
 }
+import /src/samples { plug, room }
 import ./inspector {
   Piece, can_finish, can_grow, collide, is_joined, openings, piece, points, snap,
 }
@@ -220,4 +221,84 @@ test "a step adds one body or changes nothing, from any part and with any option
     expect_finished(kit, model)
     before = model
   }
+}
+
+// A body's socket takes the bodies' own kind, and some of the caps'.
+fn scarce_kit(edit rng: Rng) -> List<Part> {
+  kinds: List<Text> = ["x", "y", "z"]
+  var kit = random_kit(edit rng, cap_sockets: 2)
+  for at, edit part in kit {
+    part.limit = rng.between(1, 3)
+    part.weight = u32(rng.between(1, 9))
+    if rng.chance(0.7) { part.clearance.clear() }
+    for edit socket in part.sockets {
+      socket.kind = if at < 3 { "a" } else { kinds[at - 3] }
+      socket.accepts = ["a"] + if at < 3 { rng.sample(kinds, rng.between(1, 2)) } else { [] }
+      if at < 3 { socket.is_required = true }
+    }
+  }
+
+  kit
+}
+
+// The same, with shapes that keep any two openings' caps apart.
+fn roomy_kit(edit rng: Rng) -> List<Part> {
+  var kit = scarce_kit(edit rng)
+  for at, edit part in kit {
+    if at >= 3 { part.sockets.truncate(1) }
+    part.solid = if at < 3 { room("", []).solid } else { plug.solid }
+    part.clearance.clear()
+    for edit socket in part.sockets {
+      socket.cell = Cell(0, 0, 0).toward(socket.facing, Int(at < 3))
+    }
+  }
+
+  kit[3].role = :cap
+  kit
+}
+
+// Returns how many steps exchanged a cap.
+fn expect_fair_exchanges(seed: Int, is_roomy: Bool) -> Int {
+  var rng = random.new(seed)
+  kit = if is_roomy { roomy_kit(edit rng) } else { scarce_kit(edit rng) }
+  catalog = Catalog(kit)
+  options = Options {
+    order: Order.all[rng.below(3)],
+    max_dead_ends: if is_roomy { 0 } else { 1_000_000 },
+  }
+
+  var growth = Growth(catalog, "part 0", edit rng, options) catch _ {
+    expect not can_finish(kit, [], piece(kit, 0, Pose {}))
+    return 0
+  }
+
+  var before = growth.model(), bodies = 1, exchanges = 0
+  while growth.step(edit rng) {
+    model = growth.model()
+    expect_finished(kit, model)
+    (earlier, later) = (pieces_of(kit, before), pieces_of(kit, model))
+    unmoved = earlier.filter(one => not collide(one, later[bodies]))
+    if not unmoved.all(one => later.has(one)) {
+      expect not can_finish(kit, unmoved, later[bodies])
+      exchanges += 1
+    }
+
+    before = model
+    bodies += 1
+  }
+
+  pieces = pieces_of(kit, before)
+  expect growth.model() == before and not can_grow(kit, pieces[..bodies], pieces[bodies..])
+  exchanges
+}
+
+test "caps are exchanged whenever that admits a body, and only where it would be refused" {
+  is_roomy = each(false, true)
+  var exchanges = 0
+  for seed in 0..100 { exchanges += expect_fair_exchanges(seed, is_roomy) }
+  expect exchanges >= 10
+}
+
+test "exchanges are as fair on generated kits" (seed: Int, is_roomy: Bool) {
+  _ = expect_fair_exchanges(seed, is_roomy)
 }
