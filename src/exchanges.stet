@@ -11,14 +11,17 @@ import ./sites { Site }
 // Takes a draft that was refused, and returns one that also lifts the caps to exchange.
 pub fn with_exchanges(
   site: Site,
-  draft: Draft,
+  take draft: Draft,
   edit index: OfferIndex,
   max_dead_ends: Size,
 ) -> Draft? {
   proved require is_closed(site) and has_caps_on_bodies(site) and draft.has_space(site)
 
-  claim if result is some(wider) { wider.body == draft.body and wider.has_space(site) }
+  claim if result is some(wider) { wider.body == old draft.body and wider.has_space(site) }
 
+  // Unless some cap could run short, the draft was refused for space.
+  sockets = draft.body.sockets.size + draft.lifted.sum(id => site.placed[id].sockets.size)
+  if site.catalog.caps().all(part => site.stock[part] > sockets) { return none }
   index.catch_up(site)
 
   // A proposal takes each cap to close just one opening. So where it exchanges one that closes
@@ -28,8 +31,8 @@ pub fn with_exchanges(
     var trial = try untried.pop()
     var ids = trial.propose(site, edit index, max_dead_ends) else continue
     for _ in 0..=site.placed.size {
-      shared =
-        ids.first_where(id => closes_several(site, draft, id)) else return trial.draft.lifting(ids)
+      shared = ids.first_where(id => closes_several(site, trial.draft, id))
+        else return trial.draft.lifting(ids)
       keeping = Trial { ..trial, kept: trial.kept + [shared] }
       trial = Trial { ..trial, draft: trial.draft.lifting([shared]), has_lifted: true }
       if trial.propose(site, edit index, max_dead_ends) is some(rest) {

@@ -25,7 +25,10 @@ pub fn make_draft(site: Site, take body: Placement) -> Draft fails Refusal {
 }
 
 // Returns the same draft with these caps lifted too.
-pub fn Draft.lifting(self, ids: [Int]) -> Draft { Draft { body: @body, lifted: @lifted + ids } }
+pub fn Draft.lifting(take self, ids: [Int]) -> Draft {
+  @lifted.extend(ids)
+  self
+}
 
 // Returns how many of each part would be left for new caps. The body's own may be at -1.
 pub fn Draft.stock(self, site: Site) -> List<Int> {

@@ -101,3 +101,54 @@ test "a large model goes on growing when its bungs are all on mains" {
   model = grown([tee, pipe, bungs(2000), cover], 20_000, 1)
   expect count(model, "tee") + count(model, "pipe") == 20_001 and count(model, "bung") <= 2000
 }
+
+const hall = fitting("hall", [:east, :west])
+const wide_cover = Part { ..cover, solid: [Cuboid(Cell(-1, -1, 0), Cell(1, 1, 0))] }
+
+test "thousands of bungs whose covers have no room don't slow a large model" {
+  ground = Cuboid(Cell(-99_999, -99_999, -9), Cell(99_999, 99_999, -3))
+  base = Part { ..tee, name: "base", clearance: [ground], weight: 0 }
+  model = grown([base, tee, pipe, hall, bungs(2000), cover], 20_000, 1)
+  expect model.placements.count(one => not one.is_cap) == 20_001 and count(model, "cover") == 0
+}
+
+test "nor do thousands that could be exchanged, if the covers are one too few" {
+  crosses = Part { ..cross, limit: none, weight: 5 }
+  caps = [Part { ..bungs(2000), weight: 99 }, Part { ..cover, limit: 301 }]
+  model = grown([hall, crosses, Part { ..pipe, limit: 1500 }] + caps, 20_000, 1)
+  expect model.placements.count(one => not one.is_cap) == 20_001
+}
+
+// A row of drains, with one main at its west end.
+fn gutter(drains: [Int]) -> Part {
+  main = Socket { ..tee.sockets[1], cell: Cell(0, 0, 0) }
+  sockets = drains.map(x => Socket { ..tee.sockets[3], cell: Cell(x, 0, 0) })
+  Part {
+    name: "gutter",
+    solid: [Cuboid(Cell(0, 0, 0), Cell(999, 0, 0))],
+    sockets: [main] + sockets,
+    weight: 0,
+  }
+}
+
+test "caps are found whose replacements fit together, among many that don't" {
+  // Covers on drains two apart would overlap, and a drain beside another has no room for one.
+  close = List.filled_by(40, at => 100 + at)
+  staggered = List.filled_by(each(2, 3, 40), at => 200 + 2 * at)
+  drains = each(close + staggered, staggered + close)
+  kit = [
+    gutter(drains),
+    cross,
+    Part { ..bungs(41 + staggered.size), weight: 1_000_000 },
+    wide_cover,
+  ]
+  model = grown(kit, 1, 1)
+  expect count(model, "cross") == Int(staggered.size > 2)
+  expect count(model, "cover") == 2 * count(model, "cross")
+}
+
+test "a limit that's never approached doesn't change the model" {
+  seed = each(0..5)
+  expect grown([tee, pipe, cross, bungs(9999), cover], 300, seed)
+    == grown([tee, pipe, cross, Part { ..bungs(0), limit: none }, cover], 300, seed)
+}

@@ -142,8 +142,8 @@ fn is_own_cap(cap: Piece, port: Port, others: [Port]) -> Bool {
     and not others.any(other => is_joined(other, [cap]))
 }
 
-// Says whether any body could be added, once the caps in its way are taken off and any of the others
-// are exchanged.
+// Says whether any body could be added, once the caps in its way are taken off and any of the
+// others are exchanged.
 pub fn can_grow(kit: [Part], bodies: [Piece], caps: [Piece]) -> Bool {
   ports = bodies.flat_map(body => body.ports.filter(port => not is_joined(port, bodies)))
   ports.any(port => attachments(kit, port, as_cap: false).any(new => {
@@ -155,10 +155,10 @@ pub fn can_grow(kit: [Part], bodies: [Piece], caps: [Piece]) -> Bool {
 // Tries keeping and exchanging each of the caps. No exchange has to be found that's part of a chain
 // or that makes room, so a cap that's gone keeps its space, and isn't in stock as a replacement.
 fn can_exchange(kit: [Part], pieces: [Piece], caps: [Piece], gone: [Piece]) -> Bool {
-  cap = caps.first() else {
-    return pieces.all(one => pieces.count(other => other.part == one.part) <= (kit[one.part].limit else pieces.size))
-      and can_close(kit, pieces, avoiding: gone)
-  }
+  cap = caps.first()
+    else return pieces.all(
+      one => pieces.count(other => other.part == one.part) <= (kit[one.part].limit else pieces.size)
+    ) and can_close(kit, pieces, avoiding: gone)
 
   if can_exchange(kit, pieces + [cap], caps[1..], gone) { return true }
   kit[cap.part].limit is not none and can_replace(kit, pieces, cap, caps[1..], gone)
@@ -167,9 +167,8 @@ fn can_exchange(kit: [Part], pieces: [Piece], caps: [Piece], gone: [Piece]) -> B
 // Tries each way to close what the `former` cap did, and then goes on to the other caps.
 fn can_replace(kit: [Part], pieces: [Piece], former: Piece, caps: [Piece], gone: [Piece]) -> Bool {
   open = openings(pieces + caps)
-  port = open.first_where(one => is_joined(one, [former])) else {
-    return can_exchange(kit, pieces, caps, gone + [former])
-  }
+  port = open.first_where(one => is_joined(one, [former]))
+    else return can_exchange(kit, pieces, caps, gone + [former])
 
   attachments(kit, port, as_cap: true).any(cap => {
     cap.part != former.part

@@ -75,3 +75,13 @@ test "a first or a later part is capped just if the stock allows, with no dead e
     expect later.placements.size == 1
   }
 }
+
+test "a later plate can have a thousand greys from the first one" {
+  foot = Socket { cell: Cell(1, 1, 0), facing: :down, kind: "foot", is_required: false }
+  var first = Part { ..plate(48, 24, _ => ["grey", "red"]), name: "first", weight: 0 }
+  var second = plate(48, 24, _ => ["grey"])
+  first.sockets.push(foot)
+  second.sockets.push(foot)
+  kit = [first, second, tile("grey", 1200, weight: 9), tile("red")]
+  expect grown(kit, 1, 0).parts_list.map(line => line.count) == [1, 1, 1200, 1104]
+}
