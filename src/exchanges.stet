@@ -2,7 +2,7 @@
 // This only proposes what to lift. The new caps are then found and checked like any others.
 
 import ./cap_search { choose_caps }
-import ./offers { Offer, OfferIndex, Trade, closes_several }
+import ./offers { Offer, OfferIndex, Trade, are_of_caps, closes_several }
 import ./parts { Socket }
 import ./placements { Placement }
 import ./plans { Draft, are_cap_ids, caps_at, has_caps_on_bodies, is_closed }
@@ -15,7 +15,7 @@ pub fn with_exchanges(
   edit index: OfferIndex,
   max_dead_ends: Size,
 ) -> Draft? {
-  proved require is_closed(site) and has_caps_on_bodies(site) and draft.has_space(site)
+  proved require can_plan(site, draft)
 
   claim if result is some(wider) { wider.body == old draft.body and wider.has_space(site) }
 
@@ -28,9 +28,20 @@ pub fn with_exchanges(
   // several, that cap is either lifted or kept, and the rest are proposed again.
   var untried: List<Trial> = [Trial { draft }]
   for _ in 0..=max_dead_ends {
+    invariant every one in untried {
+      one.draft.body == old draft.body and one.draft.has_space(site)
+    }
+
     var trial = try untried.pop()
     var ids = trial.propose(site, edit index, max_dead_ends) else continue
     for _ in 0..=site.placed.size {
+      invariant every one in untried {
+        one.draft.body == old draft.body and one.draft.has_space(site)
+      }
+
+      invariant trial.draft.body == old draft.body and trial.draft.has_space(site)
+      invariant are_cap_ids(site, ids)
+
       shared = ids.first_where(id => closes_several(site, trial.draft, id))
         else return trial.draft.lifting(ids)
       keeping = Trial { ..trial, kept: trial.kept + [shared] }
@@ -53,6 +64,10 @@ data Trial { draft: Draft, has_lifted: Bool = false, kept: List<Int> = [] }
 
 // Returns the ids of the other caps to exchange.
 fn Trial.propose(self, site: Site, edit index: OfferIndex, max_dead_ends: Size) -> List<Int>? {
+  proved require can_plan(site, @draft)
+
+  claim if result is some(ids) { are_cap_ids(site, ids) }
+
   offers = offers_for(site, @draft, edit index).filter(offer => not @kept.has(offer.id))
   if offers.is_empty() and not @has_lifted { return none }
   pick(site, @draft, offers, max_dead_ends)
@@ -60,6 +75,10 @@ fn Trial.propose(self, site: Site, edit index: OfferIndex, max_dead_ends: Size) 
 
 // Returns offers of the parts that the draft may be short of, for parts that are in stock.
 fn offers_for(site: Site, draft: Draft, edit index: OfferIndex) -> List<Offer> {
+  proved require can_plan(site, draft)
+
+  claim are_of_caps(site, result)
+
   index.lift(draft.lifted)
   trades = index.trades()
   if trades.is_empty() { return [] }
@@ -112,14 +131,21 @@ fn gather(
   take contested: List<Placement>,
   most_needed: Int,
 ) -> List<Offer> {
+  claim are_of_caps(site, result)
+
   var doubtful = List<Offer>()
   loop {
     decreases trades.size
+    invariant are_of_caps(site, doubtful)
 
     var taken = copy contested, safe = List<Offer>(), ample = List<Trade>()
-    for trade in trades {
+    for at, trade in trades {
+      invariant are_of_caps(site, doubtful) and are_of_caps(site, safe) and ample.size <= at
+
       var found = List<Offer>()
       offers = index.find(site, draft, trade, offer => {
+        invariant are_of_caps(site, found)
+
         if closes_several(site, draft, offer.id) { return false }
         clear =
           offer.replacements.first_where(cap => not taken.any(other => cap.clashes_with(other)))
@@ -148,9 +174,15 @@ fn gather(
 
 // Returns the ids of offered caps that leave enough for the draft if they're exchanged.
 fn pick(site: Site, draft: Draft, offers: [Offer], max_dead_ends: Size) -> List<Int>? {
+  proved require can_plan(site, draft) and are_of_caps(site, offers)
+
+  claim if result is some(exchanged) { are_cap_ids(site, exchanged) }
+
   // Each offered cap goes back into stock, and is then the first choice for its own opening.
   var choices = Map<Int, List<Placement>>()
   for offer in offers {
+    invariant every id, _ in choices { site.placed.get(id) is some(cap) and cap.is_cap }
+
     choices.get_or_insert(offer.id, [site.placed[offer.id]]).extend(offer.replacements)
   }
 
@@ -169,8 +201,14 @@ fn pick(site: Site, draft: Draft, offers: [Offer], max_dead_ends: Size) -> List<
 
   var exchanged = List<Int>()
   for at, id in ids {
+    invariant are_cap_ids(site, exchanged)
+
     if chosen[at] != site.placed[id] { exchanged.push(id) }
   }
 
   exchanged
+}
+
+pub spec fn can_plan(site: Site, draft: Draft) -> Bool {
+  is_closed(site) and has_caps_on_bodies(site) and draft.has_space(site)
 }

@@ -14,6 +14,10 @@ pub data Trade { freed: Size, used: Size }
 // The cap with this id could be exchanged for any one of these.
 pub data Offer { id: Int, replacements: List<Placement> }
 
+pub spec fn are_of_caps(site: Site, offers: [Offer]) -> Bool {
+  every offer in offers { site.placed.get(offer.id) is some(cap) and cap.is_cap }
+}
+
 // This only saves time, and is no part of the model.
 pub type OfferIndex {
   listed: Map<Trade, Set<Int>> = Map(),
@@ -62,6 +66,8 @@ pub fn OfferIndex.find(
   trade: Trade,
   is_last: fn(Offer) -> Bool,
 ) -> List<Offer> {
+  claim are_of_caps(site, result)
+
   edit ids = @listed.get(trade) else return []
   var offers = List<Offer>()
 
@@ -93,7 +99,10 @@ pub fn OfferIndex.find(
 // Returns the ways that a part could take a cap's place if only the bodies were in its way. Any
 // other openings that the cap closes have to be left room for caps of their own.
 fn possible_replacements(site: Site, id: Int, part: Size) -> List<Placement> {
+  claim result.is_empty() or (site.placed.get(id) is some(one) and one.is_cap)
+
   cap = site.placed.get(id) else return []
+  if not cap.is_cap { return [] }
   openings = openings_under(site, cap)
   others = openings[1..].map(opening => {
     site.catalog.caps().flat_map(other => clear_of_bodies(site, other, opening))
