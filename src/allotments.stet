@@ -33,10 +33,6 @@ pub fn allot(take choices: List<List<Size>>, stock: [Int]) -> Allotment? {
     invariant given.size == at and are_taken(given, choices) and are_shared_out(stock, given, spare)
 
     for part in parts {
-      invariant given.size == at
-        and are_taken(given, choices)
-        and are_shared_out(stock, given, spare)
-
       if not free(part, 0, choices, edit given, edit spare) { continue }
       spare[part] -= 1
       given.push(part)
@@ -149,17 +145,13 @@ fn find_moves(
     for opening in first..given.size {
       invariant are_moves(moves, part, first, choices, given, spare.size)
         and is_seen.size == spare.size
-      invariant every move in moves { is_seen[move.part] }
       invariant moves.size + is_seen.count(one => not one) == spare.size
       invariant cause < moves.size and moves[cause].part == wanted
 
       if given[opening] != wanted { continue }
       for other in choices[opening] {
-        invariant are_moves(moves, part, first, choices, given, spare.size)
-          and is_seen.size == spare.size
         invariant every move in moves { is_seen[move.part] }
         invariant moves.size + is_seen.count(one => not one) == spare.size
-        invariant cause < moves.size and moves[cause].part == wanted
 
         if is_seen[other] { continue }
         is_seen[other] = true

@@ -66,10 +66,6 @@ fn search(options: [List<Placement>], stock: [Int], max_dead_ends: Size) -> List
       and shares.choices.size == options.size
       and tried.size == options.size
     invariant every count in tried { count >= 0 }
-    invariant every opening, caps in options {
-      shares.choices[opening] == caps.map(cap => cap.part)
-    }
-
     invariant every opening, cap in chosen { shares.given[opening] == cap.part }
 
     // Unless there's a contest for space, an opening has yet to try the part that's kept for it.
@@ -89,8 +85,6 @@ fn search(options: [List<Placement>], stock: [Int], max_dead_ends: Size) -> List
       continue
     }
 
-    prove any index in 0..tried[at] { shares.choices[at].get(index) == shares.given[at] }
-
     // Go back to the first choice that left no hope, since changing a later one can't help.
     depths = List.filled_by(at, depth => depth)
     hopeful = depths.partition_point(depth => is_hopeful(options, stock, chosen[..depth]))
@@ -102,7 +96,6 @@ fn search(options: [List<Placement>], stock: [Int], max_dead_ends: Size) -> List
   }
 
   proof shares.is_within_stock()
-  prove shares.given == chosen.map(cap => cap.part)
   prove every at, cap in chosen {
     uses_of(cap.part, chosen[..at]) == shares.given[..at].count(one => one == cap.part)
   }

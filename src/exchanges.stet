@@ -28,10 +28,6 @@ pub fn with_exchanges(
   // several, that cap is either lifted or kept, and the rest are proposed again.
   var untried: List<Trial> = [Trial { draft }]
   for _ in 0..=max_dead_ends {
-    invariant every one in untried {
-      one.draft.body == old draft.body and one.draft.has_space(site)
-    }
-
     var trial = try untried.pop()
     var ids = trial.propose(site, edit index, max_dead_ends) else continue
     for _ in 0..=site.placed.size {

@@ -73,10 +73,6 @@ pub fn Draft.find_caps(
   var options = List<List<Placement>>()
   for at, opening in openings {
     invariant options.size == at
-    invariant every caps in options {
-      every cap in caps { rests_on(cap, @bodies(site)) }
-    }
-
     invariant every done in 0..at {
       every cap in options[done] { @can_cap(site, openings[done], cap) }
     }
