@@ -3,6 +3,7 @@
 ## Open questions
 - **May a cap that closes several openings be exchanged?** Here it may, if each of them can take a new
   cap of its own. A socket that isn't required gets none, even if the old cap was joined to it.
+  Choosing among several such caps is a search, so it may reach `max_dead_ends` and pass a pose over.
 
 ## Rules that must always hold
 1. No part overlaps another, or stands in another's clearance.
@@ -28,6 +29,7 @@
   another part that's in stock and has room. That goes for a `:body_or_cap` that's wanted as the body too.
 - Any number of caps may be exchanged in one step, but only if the body, in that pose, would otherwise
   be refused. A replacement obeys every rule for a new cap. A cap that has no limit is never exchanged.
+- A scarce cap whose part the body could use may be exchanged even if only its room was wanted.
 - A part's poses at a socket are tried in a random order, and those that look the same count as one.
   So having more poses doesn't make a part likelier to be tried.
 - A socket that isn't required gets no cap, and another part may cover it.

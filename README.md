@@ -65,7 +65,7 @@ On the grid, x is east, y is north and z is up. A `Cuboid` includes both of its 
 |-|-|-|
 | `name`, `solid`, `sockets` | What it's called, the boxes that it fills, and where others attach | |
 | `clearance` | Boxes that no other part's solid may enter | none |
-| `role` | A `:body` extends the model. A `:cap` closes an opening until a body replaces it. `:body_or_cap` does either | `:body` |
+| `role` | A `:body` extends the model. A `:cap` closes an opening until a later step replaces it. `:body_or_cap` does either | `:body` |
 | `limit` | The most that a model may have, caps included | no limit |
 | `weight` | How likely it is to be tried first. With 0, it can only be the first part | 1 |
 | `stays_upright` | That it only turns about the vertical, and not in all 24 ways | false |
@@ -87,6 +87,15 @@ On the grid, x is east, y is north and z is up. A `Cuboid` includes both of its 
 - **For another shape,** pass `Options { order: :oldest_first }` last, which grows a compact model, or
   `:newest_first`, which grows long runs.
 
+## When caps are scarce
+If a body would be refused for want of a cap that's in use elsewhere, that cap is exchanged for another
+part that's in stock and has room. One step may exchange any number of caps, and a body that's refused
+anyway changes none. There are two limits:
+- A chain of exchanges, where the replacement would itself have to be freed from a third opening, might
+  not be found.
+- A cap might not be exchanged just to make room for another cap. So a replacement has to fit while the
+  other caps stand, apart from those in the body's way.
+
 ## Reading a model
 - `placements` has the bodies in the order that they grew, and then the caps. Each has its `name`,
   its `part` (a position in the kit) and its `pose`, and its `solid`, `clearance` and `sockets` in the
@@ -97,10 +106,12 @@ On the grid, x is east, y is north and z is up. A `Cuboid` includes both of its 
 The demo's station takes about 3 seconds and 360 MB for 100,000 steps. `growth.model()` copies the
 whole model, so don't call it at every step of a large one.
 
-A part's caps are found by a search, which is quick if each opening has a small cap with no limit.
-If they compete for scarce caps, it can be slow: a plate of 1,000 such studs takes 1.5 seconds, and
-one of 2,300 takes 20. If they compete for space too, it can reach `Options.max_dead_ends` with only
-a dozen sockets, even though the caps could be fitted.
+A part's caps are found by a search. If no cap that one opening could take is in the way of a cap that
+another could take, it never gives up, however scarce they are. Its time grows with the square of the
+part's sockets: a plate of 2,300 studs that share out scarce tiles takes 0.05 seconds, and one of 20,000
+takes 3. If caps compete for space, it can be slow, and can reach `Options.max_dead_ends` with only a
+dozen sockets, even though the caps could be fitted. Choosing among old caps that each close several
+openings can cost dead ends too, if their replacements are scarce.
 
 ## What's proved, and what's tested
 These are proved of every model that `grow` or `Growth.model` returns, for any kit and random numbers.
@@ -124,6 +135,8 @@ These are proved of how a model grows:
 - `grow` adds at most `steps` bodies.
 - A start fails with `unknown_part` just when no part has that name, and with `over_quota` just when
   that part's limit is 0.
+- The search among the caps that each opening could take only gives up if two of them, for different
+  openings, are in each other's way. Listing those caps is only tested.
 - Checking a kit, starting, stepping and reading the model all come to an end, though nothing says
   how soon.
 
@@ -132,8 +145,11 @@ The compiler checks that these calls read no clock, file or other source of rand
 The proofs don't say that a model starts, or that a step finds room. Those, and which of the possible
 models you get, are only tested:
 - Unless a search reaches `max_dead_ends`, a model starts if each opening can have a cap of its own, and
-  grows until no body fits. A body only fits if the caps that aren't in its way can stay as they are.
-  Random kits are judged by a separate cell-by-cell inspector, which also tries every way to add a part.
+  grows until no body fits, even by exchanging caps within the two limits above. Caps that aren't in a
+  body's way only change if it would otherwise be refused. Random kits are judged by a separate
+  cell-by-cell inspector, which also tries every way to add a part and to exchange caps.
+- Where caps don't compete for space, a part is capped whenever the stock allows, and exchanges are
+  found for caps that close one opening, even with a `max_dead_ends` of 0.
 - Orders are respected, and a seed decides the model.
 - Bodies and caps are chosen by their weights, and poses and sockets evenly, as counted over many seeds.
 - A pose that reaches `max_dead_ends` is passed over, and the rest are still tried.
