@@ -114,14 +114,20 @@ fn bridged(bridges: Size, gates: Size, span: Part = bridge, unfinished: Int? = n
     right,
     quay,
     Part { ..quay, name: "ferry", sockets: right.sockets + quay.sockets },
+    Part {
+      ..quay,
+      name: "twin",
+      sockets: quay.sockets + [Socket { ..quay.sockets[0], facing: :west }],
+    },
+    landing("jetty", :south, "jetty", ["bridge", "gate"]),
     Part { ..span, limit: bridges },
-    Part { ..landing("gate", :down, "gate", ["pier"]), role: :cap, limit: gates },
+    Part { ..landing("gate", :down, "gate", ["pier", "jetty"]), role: :cap, limit: gates },
   ]
 
   var assembly = Assembly(Catalog(kit), 0)
   for y in 0..bridges {
-    assembly.put("left", 0, y)
-    if y != unfinished { assembly.put("right", span.solid[0].high.x + 2, y) }
+    assembly.put("left", 0, 3 * y)
+    if y != unfinished { assembly.put("right", span.solid[0].high.x + 2, 3 * y) }
   }
 
   assembly
@@ -166,4 +172,40 @@ test "a cap that's exchanged for its part gives up its room too" {
   turn = Turn { east: :north, north: :west }
   _ = assembly.add(place(assembly.site.catalog, 2, Pose { turn, offset: Cell(2, -1, 0) }), edit rng)
   expect assembly.count("gate") == 1 and assembly.count("bridge") == 1
+}
+
+test "a cap can be exchanged once the cap that was in its replacement's way has gone" {
+  // The left pier's gate would be three cells long, and would end in the stub's flag.
+  gate = Part { ..landing("gate", :west, "gate", ["pier"]), role: :cap }
+  flag = Part { ..landing("flag", :west, "stub", ["stub"]), role: :cap, weight: 1_000_000 }
+  kit = [
+    landing("left", :east, "pier", ["bridge", "gate"]),
+    landing("quay", :east, "quay", ["bridge"]),
+    landing("stub", :north, "stub", ["stub"]),
+    cube("block", []),
+    Part { ..bridge, limit: 1 },
+    Part { ..gate, solid: [Cuboid(origin, Cell(2, 0, 0))] },
+    Part { ..flag, solid: [Cuboid(origin, Cell(3, 0, 0))] },
+    Part { ..flag, name: "pin", weight: 1 },
+  ]
+
+  var assembly = assembly_of(kit)
+  assembly.put("left", 0)
+  assembly.put("stub", 3, -2)
+  expect assembly.put("quay", 9) fails Refusal.uncappable
+  assembly.put("block", 3, 2)
+  assembly.put("quay", 9)
+  expect assembly.count("gate") == 1 and assembly.count("pin") == 1
+}
+
+test "a cap that closes several openings is put back if that leaves too few replacements" {
+  // A twin needs two bridges. There are gates for those, unless one has the jetty at its side.
+  side = Socket { ..bridge.sockets[1], facing: :north, accepts: ["jetty"] }
+  sockets = [bridge.sockets[0], Socket { ..bridge.sockets[1], cell: Cell(2, 0, 0) }, side]
+  span = Part { ..bridge, solid: [Cuboid(origin, Cell(2, 0, 0))], sockets, stays_upright: true }
+  var assembly = bridged(3, 4, span)
+  assembly.max_dead_ends = 9
+  assembly.put("jetty", 2, 3 * each(0..3) + 1)
+  assembly.put("twin", 9)
+  expect assembly.count("gate") == 4 and assembly.count("bridge") == 3
 }
