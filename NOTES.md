@@ -1,20 +1,27 @@
 # Notes
 
 ## Open questions
-- **May a cap that closes several openings be exchanged?** Here it may, if each of them can take a new
-  cap of its own. A socket that isn't required gets none, even if the old cap was joined to it.
-  Choosing among several such caps is a search, so it may reach `max_dead_ends` and pass a pose over.
+- **May a cap that closes no opening be taken for use elsewhere?** A removal can leave one that's joined
+  only to sockets that aren't required. Here it stays until a step or an edit would be refused for want
+  of it. It's then taken off, and nothing replaces it.
+- **Is a `:body_or_cap` over its limit if the last of them are in use as caps?** Here an attach only
+  gives that reason if no cap of that part, closing at most one opening, could be exchanged. If one
+  could and the pose still fails, the reason is that the openings can't be capped.
 
 ## Rules that must always hold
 1. No part overlaps another, or stands in another's clearance.
 2. Joined sockets accept each other and face each other exactly, and any two that do are joined.
-3. Whenever I stop, every socket that must be closed is closed, however many caps were exchanged.
+3. After any mix of steps and edits, every socket that must be closed is closed.
 4. No part is used more often than its limit, caps included, and the parts list says what was used.
 5. A placed part is my part, turned and moved, and never mirrored or bent.
 6. The model is in one piece.
-7. The same kit and the same random numbers give the same model.
-8. A step that returns false leaves the model as it was, caps included.
-9. Scarce caps that can't be in each other's way never cause `gave_up`.
+7. The same kit, the same calls and the same random numbers give the same model.
+8. A step that returns false, or an edit that's refused, leaves the model as it was, caps included.
+9. Scarce caps that can't be in each other's way never cause `gave_up`, except in choosing among old
+   caps that each close several openings.
+10. No step or edit moves a body. Only a removal takes any away, and it takes just the one that I named
+    and those that it cuts off.
+11. Growth never chooses a part of weight 0, as a body or a cap, though I may attach one.
 
 ## Other rules
 - The first part is a body whatever its role. It's unturned, its cell (0, 0, 0) is at the origin, and
@@ -24,11 +31,13 @@
 - A cap is one part, never an adapter and then a plug.
 - A new cap closes just one opening, so a 3x3 brick whose only cap is a 3x3 tile is `uncappable`. A cap
   that's already in place does close a later opening that meets one of its spare sockets.
-- A body never moves or goes away. The caps in a new body's way are chosen again.
+- The caps in a new body's way are chosen again.
 - A body isn't refused for want of a cap that's in use elsewhere, if that cap's opening could take
   another part that's in stock and has room. That goes for a `:body_or_cap` that's wanted as the body too.
 - Any number of caps may be exchanged in one step, but only if the body, in that pose, would otherwise
   be refused. A replacement obeys every rule for a new cap. A cap that has no limit is never exchanged.
+- A cap that closes several openings may be exchanged if each can have its own new cap, and that search
+  may give up. A socket that isn't required gets none, even if the old cap was joined to it.
 - A scarce cap whose part the body could use may be exchanged even if only its room was wanted.
 - A part's poses at a socket are tried in a random order, and those that look the same count as one.
   So having more poses doesn't make a part likelier to be tried.
@@ -41,7 +50,11 @@
 - Where caps compete for space, a search for one body's caps may pass `Options.max_dead_ends` (1,000
   unless changed), even though they could be fitted. The search for exchanges then has as many again.
   If that fails too, the pose is passed over. For the first part, the call fails with `gave_up`.
+  An edit that's refused says `gave_up` if either search did.
 - A socket where nothing fits is tried again once no others are waiting, if the model has grown since.
   `Options.order` holds among those sockets too.
+- After a removal every open socket is due a turn, and `Options.order` takes a body's age from its new
+  position.
+- An edit that's refused may still use up random numbers.
 - A method of a cell, a box, a pose or a socket panics if a coordinate or a length that it works out is
   beyond an Int, as `Socket.mates` does when facing off the end of the grid. `Cuboid.volume` returns none.
