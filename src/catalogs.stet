@@ -77,13 +77,54 @@ pub fn Catalog.poses_at(self, part: Size, target: Socket) -> List<Pose> {
   for socket in @parts[part].sockets {
     if not socket.suits(target) { continue }
     for turn in @turns[part] {
-      if turn.direction(socket.facing) == target.facing.opposite() {
-        found.push(Pose { turn, offset: target.cell_ahead().minus(turn.cell(socket.cell)) })
-      }
+      if facing_pose(socket, turn, target) is some(pose) { found.push(pose) }
     }
   }
 
   found
+}
+
+// The same, but only by the part's socket `own` and in this `turn`, where those are given.
+pub fn Catalog.poses_as_asked(
+  self,
+  part: Size,
+  target: Socket,
+  own: Int?,
+  turn: Turn?,
+) -> List<Pose> {
+  require part < @parts.size
+
+  claim every pose in result {
+    any at, socket in @parts[part].sockets {
+      (own is none or own == at) and brings_to(pose, socket, target)
+    }
+  }
+
+  claim every pose in result {
+    may_turn(@parts[part], pose.turn) and (turn is none or turn == pose.turn)
+  }
+
+  if own is none and turn is none { return @poses_at(part, target) }
+
+  // A turn that looks like another still numbers the sockets differently, so none is left out.
+  turns = all_turns.filter(one => not tips(@parts[part], one) and (turn is none or turn == one))
+  var found = List<Pose>()
+  for at, socket in @parts[part].sockets {
+    if (own is none or own == at) and socket.suits(target) {
+      found.append(turns.filter_map(one => facing_pose(socket, one, target)))
+    }
+  }
+
+  found
+}
+
+// Returns the pose in which a part's socket faces `target`, if it can in this turn.
+fn facing_pose(socket: Socket, turn: Turn, target: Socket) -> Pose? {
+  claim if result is some(pose) { pose.turn == turn }
+  claim if result is some(pose) and socket.suits(target) { brings_to(pose, socket, target) }
+
+  if turn.direction(socket.facing) != target.facing.opposite() { return none }
+  Pose { turn, offset: target.cell_ahead().minus(turn.cell(socket.cell)) }
 }
 
 // Says that a pose puts a part's socket where it joins `target`.
@@ -95,13 +136,15 @@ pub spec fn brings_to(pose: Pose, local: Socket, target: Socket) -> Bool {
 
 pub spec fn may_turn(part: Part, turn: Turn) -> Bool { not part.stays_upright or turn.up == :up }
 
+fn tips(part: Part, turn: Turn) -> Bool { part.stays_upright and turn.up != :up }
+
 // A symmetric part looks the same after several turns, and a search need only try one of those.
 fn distinct_turns(part: Part) -> List<Turn> {
   claim every turn in result { may_turn(part, turn) }
 
   var turns = List<Turn>(), seen = Set<Outline>()
   for turn in all_turns {
-    if part.stays_upright and turn.up != :up { continue }
+    if tips(part, turn) { continue }
     if seen.add(outline(part, turn)) { turns.push(turn) }
   }
 

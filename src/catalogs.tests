@@ -75,6 +75,25 @@ test "every pose joins the target" {
   expect found.size == 4 and found.all(pose => socket.posed(pose).mates(target))
 }
 
+test "a symmetric part can be posed by any socket, and in any turn, that's asked for" {
+  cross = cube("cross", Direction.all)
+  (own, turn) = (each(0..6), each(all_turns))
+  catalog = Catalog([cross])
+  by_socket = catalog.poses_as_asked(0, target, own, none)
+  expect by_socket.size == 4 and by_socket.all(pose => cross.sockets[own].posed(pose).mates(target))
+  expect catalog.poses_as_asked(0, target, none, turn) == [Pose { turn, offset: Cell(5, 7, 7) }]
+  expect catalog.poses_as_asked(0, target, own, turn) == by_socket.filter(pose => pose.turn == turn)
+}
+
+test "there's no pose by a socket that's missing or doesn't suit, or in a turn that tips a part" {
+  var pipe = Part { ..cube("pipe", [:south, :north]), stays_upright: true }
+  pipe.sockets[1].kind = "wire"
+  catalog = Catalog([pipe])
+  expect catalog.poses_as_asked(0, target, 0, none).size == 1
+  expect catalog.poses_as_asked(0, target, each(-1, 1, 2), none).is_empty()
+  expect catalog.poses_as_asked(0, target, none, Turn { east: :west, up: :down }).is_empty()
+}
+
 test "parts are drawn in proportion to their weights" {
   weights: [u32; 4] = [1, 0, 3, 50]
   catalog = Catalog(weights.map(weight => Part { ..cube("{weight}", []), weight }))
