@@ -3,7 +3,7 @@
 import random
 import ./cap_search { are_all_apart, are_in_stock }
 import ./catalogs { Catalog }
-import ./exchanges { with_exchanges }
+import ./exchanges { Patience, with_exchanges }
 import ./offers { OfferIndex }
 import ./parts { Socket }
 import ./placements { Placement, are_apart }
@@ -60,8 +60,12 @@ pub fn Assembly.add(edit self, take body: Placement, edit rng: random.Rng) -> In
 
   var draft = make_draft(@site, body)
   caps = draft.find_caps(@site, edit rng, @max_dead_ends) catch refusal {
-    draft = with_exchanges(@site, draft, edit @offers, @max_dead_ends) else fail refusal
-    draft.find_caps(@site, edit rng, @max_dead_ends) catch _ { fail refusal }
+    var patience = Patience { max_dead_ends: @max_dead_ends }
+    draft = with_exchanges(@site, draft, edit @offers, edit patience)
+      else fail if patience.has_run_out { Refusal.gave_up } else { refusal }
+    draft.find_caps(@site, edit rng, @max_dead_ends) catch again {
+      fail if again == :gave_up { again } else { refusal }
+    }
   }
 
   @offers.lift(draft.lifted)

@@ -198,14 +198,28 @@ test "a cap can be exchanged once the cap that was in its replacement's way has 
   expect assembly.count("gate") == 1 and assembly.count("pin") == 1
 }
 
-test "a cap that closes several openings is put back if that leaves too few replacements" {
-  // A twin needs two bridges. There are gates for those, unless one has the jetty at its side.
+// A twin needs two bridges. Each takes two gates, but the one with the jetty at its side takes
+// three.
+fn with_jetty(at: Int, gates: Size, max_dead_ends: Size) -> Assembly {
   side = Socket { ..bridge.sockets[1], facing: :north, accepts: ["jetty"] }
   sockets = [bridge.sockets[0], Socket { ..bridge.sockets[1], cell: Cell(2, 0, 0) }, side]
   span = Part { ..bridge, solid: [Cuboid(origin, Cell(2, 0, 0))], sockets, stays_upright: true }
-  var assembly = bridged(3, 4, span)
-  assembly.max_dead_ends = 9
-  assembly.put("jetty", 2, 3 * each(0..3) + 1)
+  var assembly = bridged(3, gates, span)
+  assembly.max_dead_ends = max_dead_ends
+  assembly.put("jetty", 2, 3 * at + 1)
+  assembly
+}
+
+test "a cap that closes several openings is put back if that leaves too few replacements" {
+  var assembly = with_jetty(each(0..3), gates: 4, max_dead_ends: 9)
   assembly.put("twin", 9)
   expect assembly.count("gate") == 4 and assembly.count("bridge") == 3
+}
+
+test "a search for exchanges that gives up isn't reported as impossible" {
+  at = each(0..3)
+  var hasty = with_jetty(at, gates: 3, max_dead_ends: 0)
+  var patient = with_jetty(at, gates: 3, max_dead_ends: 9)
+  expect hasty.put("twin", 9) fails Refusal.gave_up
+  expect patient.put("twin", 9) fails Refusal.uncappable
 }

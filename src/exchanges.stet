@@ -8,16 +8,20 @@ import ./placements { Placement }
 import ./plans { Draft, are_cap_ids, caps_at, has_caps_on_bodies, is_closed }
 import ./sites { Site }
 
+// How often each search may backtrack, and whether one has given up at that.
+pub data Patience { max_dead_ends: Size, has_run_out: Bool = false }
+
 // Takes a draft that was refused, and returns one that also lifts the caps to exchange.
 pub fn with_exchanges(
   site: Site,
   take draft: Draft,
   edit index: OfferIndex,
-  max_dead_ends: Size,
+  edit patience: Patience,
 ) -> Draft? {
   proved require can_plan(site, draft)
 
   claim if result is some(wider) { wider.body == old draft.body and wider.has_space(site) }
+  claim if site.placed.is_empty() { result is none and patience == old patience }
 
   // Unless some cap could run short, the draft was refused for space.
   sockets = draft.body.sockets.size + draft.lifted.sum(id => site.placed[id].sockets.size)
@@ -27,9 +31,9 @@ pub fn with_exchanges(
   // A proposal takes each cap to close just one opening. So where it exchanges one that closes
   // several, that cap is either lifted or kept, and the rest are proposed again.
   var untried: List<Trial> = [Trial { draft }]
-  for _ in 0..=max_dead_ends {
+  for _ in 0..=patience.max_dead_ends {
     var trial = try untried.pop()
-    var ids = trial.propose(site, edit index, max_dead_ends) else continue
+    var ids = trial.propose(site, edit index, edit patience) else continue
     for _ in 0..=site.placed.size {
       invariant every one in untried {
         one.draft.body == old draft.body and one.draft.has_space(site)
@@ -42,16 +46,17 @@ pub fn with_exchanges(
         else return trial.draft.lifting(ids)
       keeping = Trial { ..trial, kept: trial.kept + [shared] }
       trial = Trial { ..trial, draft: trial.draft.lifting([shared]), has_lifted: true }
-      if trial.propose(site, edit index, max_dead_ends) is some(rest) {
+      if trial.propose(site, edit index, edit patience) is some(rest) {
         untried.push(keeping)
         ids = rest
       } else {
         trial = keeping
-        ids = trial.propose(site, edit index, max_dead_ends) else break
+        ids = trial.propose(site, edit index, edit patience) else break
       }
     }
   }
 
+  if not untried.is_empty() { patience.has_run_out = true }
   none
 }
 
@@ -59,14 +64,14 @@ pub fn with_exchanges(
 data Trial { draft: Draft, has_lifted: Bool = false, kept: List<Int> = [] }
 
 // Returns the ids of the other caps to exchange.
-fn Trial.propose(self, site: Site, edit index: OfferIndex, max_dead_ends: Size) -> List<Int>? {
+fn Trial.propose(self, site: Site, edit index: OfferIndex, edit patience: Patience) -> List<Int>? {
   proved require can_plan(site, @draft)
 
   claim if result is some(ids) { are_cap_ids(site, ids) }
 
   offers = offers_for(site, @draft, edit index).filter(offer => not @kept.has(offer.id))
   if offers.is_empty() and not @has_lifted { return none }
-  pick(site, @draft, offers, max_dead_ends)
+  pick(site, @draft, offers, edit patience)
 }
 
 // Returns offers of the parts that the draft may be short of, for parts that are in stock.
@@ -169,7 +174,7 @@ fn gather(
 }
 
 // Returns the ids of offered caps that leave enough for the draft if they're exchanged.
-fn pick(site: Site, draft: Draft, offers: [Offer], max_dead_ends: Size) -> List<Int>? {
+fn pick(site: Site, draft: Draft, offers: [Offer], edit patience: Patience) -> List<Int>? {
   proved require can_plan(site, draft) and are_of_caps(site, offers)
 
   claim if result is some(exchanged) { are_cap_ids(site, exchanged) }
@@ -191,7 +196,11 @@ fn pick(site: Site, draft: Draft, offers: [Offer], max_dead_ends: Size) -> List<
   // searched again for each set of old ones. So then they go first, and may take an old one's room.
   chosen = choose_caps(options + wishes_for(site, draft, openings, _ => true), stock, 0) catch _ {
     wishes = wishes_for(site, draft, openings, id => not choices.has(id))
-    caps = choose_caps(wishes + options, stock, max_dead_ends) catch _ { return none }
+    caps = choose_caps(wishes + options, stock, patience.max_dead_ends) catch reason {
+      if reason == :gave_up { patience.has_run_out = true }
+      return none
+    }
+
     copy caps[wishes.size..]
   }
 
