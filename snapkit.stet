@@ -4,7 +4,8 @@
 //     var rng = random.new(seed)
 //     model = grow(catalog, "hub", 40, edit rng)
 //
-// To look at the model between steps, or to stop on a condition of your own, use a Growth.
+// To look at the model or edit it between steps, or to stop on a condition of your own, use a
+// Growth.
 
 pub module
 
@@ -17,7 +18,7 @@ import ./src/grid
 import ./src/models { are_allowed, model_of }
 import ./src/parts
 import ./src/placements { joins_its_target, place }
-import ./src/plans { are_linked, attaches_at, is_attached, is_on_one }
+import ./src/plans { Refusal, are_linked, attaches_at, is_attached, is_on_one }
 import ./src/poses
 import ./src/sites
 
@@ -61,7 +62,35 @@ StartError is Shown {
   }
 }
 
-// A model that can still be extended. It's finished after every step.
+// Why a part can't be attached. If several of these apply, the first is given.
+pub type AttachError =
+  | no_such_socket
+  | already_joined
+  | unknown_part
+  | only_a_cap
+  | no_pose
+  | blocked
+  | over_quota
+  | gave_up
+  | uncappable
+
+AttachError is Shown {
+  fn text(self) -> Text {
+    match self {
+      :no_such_socket => "no body has that socket"
+      :already_joined => "the socket is already joined to a body"
+      :unknown_part => "the part isn't in the catalog"
+      :only_a_cap => "the part can only be a cap"
+      :no_pose => "no pose joins the part to the socket as asked"
+      :blocked => "the part would clash with a body"
+      :over_quota => "the part would be over its limit"
+      :gave_up => "the search for caps reached max_dead_ends"
+      :uncappable => "the openings can't all be capped"
+    }
+  }
+}
+
+// A model that can still be extended. It's finished after every step and every edit.
 pub type Growth { assembly: Assembly, frontier: Frontier }
   claim are_linked(@assembly.site.bodies)
   claim are_allowed(@assembly.site.bodies, @assembly.site.catalog)
@@ -117,6 +146,10 @@ spec fn Growth.is_as(self, other: Growth) -> Bool {
 // Adds one body at an open socket. Returns false if there's no socket that can take one.
 pub fn Growth.step(edit self, edit rng: random.Rng) -> Bool uses nothing {
   claim if result { has_one_more(@bodies(), (old self).bodies()) }
+  claim if result {
+    @bodies().last() is some(body) and body.has_weight(@catalog())
+  }
+
   claim if not result {
     @bodies() == (old self).bodies() and @model() == (old self).model()
   }
@@ -141,6 +174,9 @@ fn Growth.extend(edit self, socket: Socket, edit rng: random.Rng) -> Bool {
   proved require is_on_one(socket, @bodies())
 
   claim if result { has_one_more(@bodies(), (old self).bodies()) } else { @is_as(old self) }
+  claim if result {
+    @bodies().last() is some(body) and body.has_weight(@catalog())
+  }
 
   claim identical(@catalog(), (old self).catalog())
 
@@ -158,12 +194,73 @@ fn Growth.extend(edit self, socket: Socket, edit rng: random.Rng) -> Bool {
       body = place(@catalog(), part, pose)
       proof joins_its_target(@catalog(), body, socket)
       proof attaches_at(body, socket, @bodies())
-      @add(body, edit rng) catch plans.Refusal(_) { continue }
+      @add(body, edit rng) catch Refusal(_) { continue }
       return true
     }
   }
 
   false
+}
+
+// Adds the part with this name as the last body, at a body's socket, and returns its position.
+// `own_socket` is which of the part's sockets joins that one.
+pub fn Growth.attach(
+  edit self,
+  at: SocketId,
+  name: Str,
+  edit rng: random.Rng,
+  own_socket: Int? = none,
+  turn: Turn? = none,
+) -> ignorable Int fails AttachError uses nothing {
+  claim if succeeds {
+    has_one_more(@bodies(), (old self).bodies()) and result == (old self).bodies().size
+  }
+
+  claim if succeeds {
+    @bodies().last() is some(body)
+      and socket_among((old self).bodies(), at) is some(target)
+      and body.name == name
+      and is_as_asked(body, target, own_socket, turn)
+  }
+
+  claim if fails {
+    @bodies() == (old self).bodies() and @model() == (old self).model()
+  }
+
+  claim (fails :no_such_socket) == (socket_among((old self).bodies(), at) is none)
+  claim identical(@catalog(), (old self).catalog())
+  claim terminates
+
+  id = @assembly.find_socket(at) else fail :no_such_socket
+  socket = @assembly.open_socket(id) else fail :already_joined
+  part = @catalog().find(name) else fail :unknown_part
+  if not @catalog().parts[part].role.is_body { fail :only_a_cap }
+  var candidates = @catalog().poses_as_asked(part, socket, own_socket, turn)
+  rng.shuffle(edit candidates)
+  var refusals = List<Refusal>()
+  for pose in candidates {
+    invariant @is_as(old self)
+
+    body = place(@catalog(), part, pose)
+    proof joins_its_target(@catalog(), body, socket)
+    proof attaches_at(body, socket, @bodies())
+    @add(body, edit rng) catch refusal {
+      refusals.push(refusal)
+      continue
+    }
+
+    return @assembly.site.body_ids.size - 1
+  }
+
+  fail reason_for(refusals)
+}
+
+// Takes each pose's refusal, and goes by the pose that came closest.
+fn reason_for(refusals: [Refusal]) -> AttachError {
+  if refusals.has(:gave_up) { return :gave_up }
+  if refusals.has(:uncappable) { return :uncappable }
+  if refusals.has(:over_quota) { return :over_quota }
+  if refusals.has(:blocked) { :blocked } else { :no_pose }
 }
 
 fn Growth.add(edit self, take body: Placement, edit rng: random.Rng) {
@@ -205,9 +302,14 @@ pub fn grow(
     every at, placement in result.placements { at <= steps or placement.is_cap }
   }
 
+  claim if succeeds {
+    every at, placement in result.placements { at == 0 or placement.has_weight(catalog) }
+  }
+
   var growth = Growth(catalog, first, edit rng, options)
   for taken in 0..steps {
     invariant growth.bodies().size == taken + 1 and is_start(growth.bodies()[0], first)
+    invariant every at, body in growth.bodies() { at == 0 or body.has_weight(catalog) }
 
     if not growth.step(edit rng) { break }
   }
@@ -223,7 +325,17 @@ pub spec fn has_one_more(bodies: [Placement], earlier: [Placement]) -> Bool {
   bodies.size == earlier.size + 1 and bodies[..earlier.size] == earlier
 }
 
-// What's true of every model, whenever its growth is stopped.
+pub spec fn socket_among(bodies: [Placement], id: SocketId) -> Socket? {
+  (try bodies.get(id.placement)).sockets.get(id.socket)
+}
+
+pub spec fn is_as_asked(body: Placement, target: Socket, own_socket: Int?, turn: Turn?) -> Bool {
+  (turn is none or turn == body.pose.turn) and any at, socket in body.sockets {
+    (own_socket is none or own_socket == at) and parts.are_mated(socket, target)
+  }
+}
+
+// What's true of every model, after any steps and edits.
 pub spec fn is_finished(model: Model, catalog: Catalog) -> Bool {
   model.is_made_from(catalog)
     and are_allowed(model.placements, catalog)

@@ -29,6 +29,14 @@ pub spec fn Assembly.has_body_socket(self, id: SocketId) -> Bool {
   @site.placed.get(id.placement) is some(body) and not body.is_cap and id.socket < body.sockets.size
 }
 
+// Takes a body's socket as a model names it, by the body's position, and names it by the body's id.
+pub fn Assembly.find_socket(self, at: SocketId) -> SocketId? {
+  claim if result is some(id) { @has_body_socket(id) }
+
+  id = SocketId { ..at, placement: try @site.body_ids.get(at.placement) }
+  if @site.socket(id) is none { none } else { id }
+}
+
 // Returns a body's socket, unless another body is already joined to it.
 pub fn Assembly.open_socket(self, id: SocketId) -> Socket? {
   proved require @has_body_socket(id)

@@ -88,8 +88,8 @@ pub data Part {
   sockets: List<Socket>,
   clearance: List<Cuboid> = [],  // Space that no other part's solid may enter.
   role: Role = :body,
-  limit: Size? = none,  // The most that one model may have, counting those used as caps.
-  weight: u32 = 1,  // How often it's tried first. With 0, it's only ever a model's first part.
+  limit: Size? = none,          // The most that one model may have, counting those used as caps.
+  weight: u32 = 1,              // How often it's tried first. With 0, growth never chooses it.
   stays_upright: Bool = false,  // If so, it's only turned about the vertical.
 }
 

@@ -54,12 +54,18 @@ pub spec fn Placement.is_from(self, catalog: Catalog) -> Bool {
     and every at, socket in @sockets { moves_socket(@pose, design.sockets[at], socket) }
 }
 
-// Says that the part's role, weight and `stays_upright` let it be added to a model in this way.
+// Says that the part's role, weight and `stays_upright` let it be added to a model in this way. A
+// body needs no weight, since it can be attached by hand.
 pub spec fn Placement.is_allowed_by(self, catalog: Catalog) -> Bool {
   catalog.parts.get(@part) is some(design)
     and design.role != (if @is_cap { :body } else { :cap })
-    and design.weight > 0
+    and (design.weight > 0 or not @is_cap)
     and may_turn(design, @pose.turn)
+}
+
+// Says that growth may choose this part.
+pub spec fn Placement.has_weight(self, catalog: Catalog) -> Bool {
+  catalog.parts.get(@part) is some(design) and design.weight > 0
 }
 
 pub proof fn joins_its_target(catalog: Catalog, placement: Placement, target: Socket) {

@@ -22,7 +22,7 @@ pub type Site {
 
   // The placements that aren't caps, in the order that they were added, and their ids.
   pub readonly bodies: ProofOnly<List<Placement>> = proof_only([]),
-  body_ids: ProofOnly<List<Int>> = proof_only([]),
+  pub readonly body_ids: List<Int> = [],
 }
   claim lists_bodies(@placed, @body_ids, @bodies)
   claim every id, one in @placed {
@@ -125,7 +125,7 @@ pub fn Site.add(edit self, take placement: Placement) -> Int {
   prove every area in areas { @index.holds(id, area) }
   if not placement.is_cap {
     @bodies = proof_only(@bodies + [placement])
-    @body_ids = proof_only(@body_ids + [id])
+    @body_ids.push(id)
   }
 
   @placed[id] = placement

@@ -1,0 +1,106 @@
+// Parts that are put on by hand.
+
+import snapkit { AttachError, Cell, Cuboid, Options, Part, Pose, Socket, Turn }
+import /src/samples { cube, plug, room }
+import ./plumbing { Bench, elbow, lid, limited, pipe, tank, tee }
+
+test "a part of weight 0 can be attached, though growth never chooses it" {
+  var bench = Bench([pipe, tank, plug], each(0..200))
+  bench.attach("tank", 0, 1)
+  expect bench.model().placements[1].pose == Pose { offset: Cell(3, 0, 0) }
+  for _ in 0..20 { expect bench.step() }
+  expect bench.bill() == "21 pipe, 1 tank, 1 plug"
+}
+
+test "the model shows the socket and the turn that were asked for" {
+  var bench = Bench([pipe, tee, plug], each(0..200))
+  bench.attach("pipe", 0, 1, own_socket: 1)
+  expect bench.model().placements[1].pose.turn.east == :west and bench.connects((0, 1), (1, 1))
+  expect bench.attach("tee", 0, 0, own_socket: 2, turn: Turn {}) fails AttachError.no_pose
+
+  turn = Turn { east: :south, north: :east }
+  bench.attach("tee", 0, 0, turn: turn)
+  expect bench.model().placements[2].pose.turn == turn and bench.connects((0, 0), (2, 2))
+  expect bench.bodies()[1..] == [Cell(3, 0, 0), Cell(-3, 0, 0)] and bench.caps().size == 3
+}
+
+test "each refusal gives the first reason that applies" {
+  var bench = Bench([limited(elbow, 3), pipe, tank, plug], each(0..200))
+  for at in 0..2 { bench.attach("elbow", at, 0, own_socket: 1) }
+  expect bench.attach("pipe", 3, 0) fails AttachError.no_such_socket
+  expect bench.attach("pipe", 0, 0) fails AttachError.already_joined
+  expect bench.attach("pump", 2, 0) fails AttachError.unknown_part
+  expect bench.attach("plug", 2, 0) fails AttachError.only_a_cap
+  expect bench.attach("pipe", 2, 0, own_socket: 2) fails AttachError.no_pose
+  expect bench.attach("tank", 2, 0) fails AttachError.blocked
+  expect bench.attach("elbow", 2, 0) fails AttachError.over_quota
+  expect bench.attach("pipe", 2, 0) fails AttachError.uncappable
+
+  expect bench.attach("pump", -1, 0) fails AttachError.no_such_socket
+  expect bench.attach("pump", 2, 2) fails AttachError.no_such_socket
+  expect bench.attach("pump", 0, 0) fails AttachError.already_joined
+  expect bench.attach("plug", 2, 0, own_socket: 2) fails AttachError.only_a_cap
+  expect bench.attach("elbow", 2, 0, turn: Turn {
+    north: :south,
+    up: :down,
+  }) fails AttachError.no_pose
+}
+
+test "a clearance counts as a clash, and a clash comes before a limit" {
+  wide = Part {
+    ..pipe,
+    name: "wide",
+    clearance: [Cuboid(Cell(-2, 1, 0), Cell(-2, 1, 0))],
+    limit: 0,
+  }
+
+  var bench = Bench([pipe, wide, plug], each(0..20))
+  expect bench.attach("wide", 0, 1, own_socket: 0) fails AttachError.blocked
+  expect bench.attach("wide", 0, 1) fails AttachError.over_quota
+}
+
+test "an attach whose search gives up says so" {
+  dish = Part { ..plug, name: "dish", solid: [Cuboid(Cell(-1, -1, 0), Cell(1, 1, 0))] }
+  var stub = cube("stub", [:east])
+  stub.sockets[0].is_required = false
+  var corner = cube("corner", [:east, :north, :up, :west])
+  corner.solid = [Cuboid(Cell(-3, 0, 0), Cell(0, 0, 0))]
+  corner.sockets[3].cell = Cell(-3, 0, 0)
+  kit = [stub, corner, dish, limited(plug, 1)]
+  var hasty = Bench(kit, 0, Options { max_dead_ends: 0 }), patient = Bench(kit, 0)
+  expect hasty.attach("corner", 0, 0, own_socket: 3) fails AttachError.gave_up
+  expect patient.attach("corner", 0, 0, own_socket: 3) fails AttachError.uncappable
+}
+
+test "each reason for not attaching has its own words" {
+  expect Set.of(AttachError.all.map(reason => "{reason}")).size == 9
+  expect "{AttachError.only_a_cap}" == "the part can only be a cap"
+}
+
+test "the poses that remain are equally likely" {
+  var counts = [0; 3]
+  for seed in 0..600 {
+    var bench = Bench([pipe, tee, plug], seed)
+    bench.attach("tee", 0, 1)
+    counts[bench.model().connections[0].later.socket] += 1
+  }
+
+  expect counts.all(count => 160 < count < 240)
+}
+
+test "scarce caps are exchanged to admit an attached part" {
+  fork = Part { ..room("fork", [:west, :east, :north]), stays_upright: true }
+  var bench = Bench([tee, fork, limited(plug, 3), lid], each(0..50))
+  bench.attach("fork", 0, 1)
+  expect bench.bill() == "1 tee, 1 fork, 3 plug, 1 lid"
+}
+
+test "growth goes on from an attached part, even after a step has returned false" {
+  var adapter = Part { ..pipe, name: "adapter", weight: 0 }
+  adapter.sockets[0].kind = "flange"
+  base = Part { ..tank, sockets: [Socket { ..adapter.sockets[0], is_required: false }] }
+  var bench = Bench([base, adapter, pipe, plug], each(0..20))
+  expect not bench.step()
+  bench.attach("adapter", 0, 0)
+  expect bench.step() and bench.bill() == "1 tank, 1 adapter, 1 pipe, 1 plug"
+}
