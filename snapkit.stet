@@ -245,7 +245,9 @@ pub fn Growth.attach(
     proof joins_its_target(@catalog(), body, socket)
     proof attaches_at(body, socket, @bodies())
     @add(body, edit rng) catch refusal {
-      refusals.push(refusal)
+      // If the part could be had by an exchange, then it's the openings that are at fault.
+      is_spare = refusal == :over_quota and @assembly.can_spare(place(@catalog(), part, pose))
+      refusals.push(if is_spare { :uncappable } else { refusal })
       continue
     }
 

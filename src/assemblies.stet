@@ -3,7 +3,7 @@
 import random
 import ./cap_search { are_all_apart, are_in_stock }
 import ./catalogs { Catalog }
-import ./exchanges { Patience, with_exchanges }
+import ./exchanges { Patience, can_free_body, with_exchanges }
 import ./offers { OfferIndex }
 import ./parts { Socket }
 import ./placements { Placement, are_apart }
@@ -51,6 +51,15 @@ pub fn Assembly.open_socket(self, id: SocketId) -> Socket? {
 // Says that a part's quota is spent, and that lifting a cap couldn't bring one back.
 pub fn Assembly.is_used_up(self, part: Size) -> Bool {
   @site.stock[part] == 0 and not @site.catalog.parts[part].role.is_cap
+}
+
+// Takes a body that was refused as over its quota, and says whether an exchange could mend that.
+pub fn Assembly.can_spare(edit self, take body: Placement) -> Bool {
+  claim identical(@site, old @site)
+
+  if @is_used_up(body.part) { return false }
+  draft = make_draft(@site, body) catch _ { panic("a clash is reported before a quota") }
+  can_free_body(@site, draft, edit @offers)
 }
 
 // Adds a body, caps whatever that leaves open, and returns the body's id.

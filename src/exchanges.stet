@@ -60,6 +60,20 @@ pub fn with_exchanges(
   none
 }
 
+// Says whether one exchange would bring the body's own part back, whatever becomes of its openings.
+pub fn can_free_body(site: Site, draft: Draft, edit index: OfferIndex) -> Bool {
+  index.catch_up(site)
+  index.lift(draft.lifted)
+  stock = draft.stock(site)
+  for trade in index.trades() {
+    if stock[trade.freed] >= 0 or stock[trade.used] <= 0 { continue }
+    offers = index.find(site, draft, trade, offer => not closes_several(site, draft, offer.id))
+    if offers.any(offer => not closes_several(site, draft, offer.id)) { return true }
+  }
+
+  false
+}
+
 // What has been decided about the caps that close several openings.
 data Trial { draft: Draft, has_lifted: Bool = false, kept: List<Int> = [] }
 

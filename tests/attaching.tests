@@ -95,6 +95,36 @@ test "scarce caps are exchanged to admit an attached part" {
   expect bench.bill() == "1 tee, 1 fork, 3 plug, 1 lid"
 }
 
+test "a part that's in use as a cap is only over its limit if it can't be exchanged" {
+  // The one valve caps the drum's west socket. On the east one, it would leave its own open.
+  inlet = Socket { ..plug.sockets[0], facing: :up, kind: "flange", is_required: false }
+  valve = Part {
+    ..limited(plug, 1),
+    name: "valve",
+    sockets: plug.sockets + [inlet],
+    role: :body_or_cap,
+    weight: 1_000_000,
+  }
+
+  var drum = Part { ..pipe, name: "drum" }
+  drum.sockets[1] = Socket { ..drum.sockets[1], kind: "flange", is_required: false }
+  plugs = each(0..3)
+  var bench = Bench([drum, valve, limited(plug, plugs)], each(0..10))
+  expect bench.bill() == "1 drum, 1 valve"
+  match plugs {
+    0 => {
+      expect bench.attach("valve", 0, 1) fails AttachError.over_quota
+    }
+    1 => {
+      expect bench.attach("valve", 0, 1) fails AttachError.uncappable
+    }
+    else => {
+      bench.attach("valve", 0, 1)
+      expect bench.bill() == "1 drum, 1 valve, 2 plug"
+    }
+  }
+}
+
 test "growth goes on from an attached part, even after a step has returned false" {
   var adapter = Part { ..pipe, name: "adapter", weight: 0 }
   adapter.sockets[0].kind = "flange"
