@@ -8,8 +8,8 @@ import ./offers { OfferIndex }
 import ./parts { Socket }
 import ./placements { Placement, are_apart }
 import ./plans {
-  Draft, Refusal, are_caps_from, closes, has_allowed_caps, has_caps_on_bodies, rests_on, is_closed,
-  is_closed_in, is_joined, is_on_one, make_draft, refund,
+  Draft, Refusal, are_caps_from, can_plan, closes, has_allowed_caps, has_caps_on_bodies, rests_on,
+  is_closed, is_closed_but_for, is_closed_in, is_joined, is_on_one, make_draft, refund,
 }
 import ./sites { Site, SocketId, uses_of }
 
@@ -23,6 +23,25 @@ pub fn Assembly.new(take catalog: Catalog, max_dead_ends: Size) -> Assembly {
   claim result.site.placed.is_empty()
 
   Assembly { site: Site(catalog), offers: OfferIndex(), max_dead_ends }
+}
+
+// Finishes a site by capping the `bared` sockets.
+fn closing(
+  take site: Site,
+  take bared: List<Socket>,
+  edit rng: random.Rng,
+  max_dead_ends: Size,
+) -> Assembly fails Refusal {
+  proved require is_closed_but_for(site, bared)
+  proved require has_caps_on_bodies(site) and has_allowed_caps(site)
+
+  claim if succeeds {
+    result.site.bodies == old site.bodies and identical(result.site.catalog, old site.catalog)
+  }
+
+  var offers = OfferIndex()
+  settle(edit site, edit offers, Draft { bared }, edit rng, max_dead_ends)
+  Assembly { site, offers, max_dead_ends }
 }
 
 pub spec fn Assembly.has_body_socket(self, id: SocketId) -> Bool {
@@ -75,37 +94,60 @@ pub fn Assembly.add(edit self, take body: Placement, edit rng: random.Rng) -> In
     (fails :over_quota) == (old @site.catalog.parts[body.part].limit == 0)
   }
 
-  var draft = make_draft(@site, body)
-  caps = draft.find_caps(@site, edit rng, @max_dead_ends) catch refusal {
-    var patience = Patience { max_dead_ends: @max_dead_ends }
-    draft = with_exchanges(@site, draft, edit @offers, edit patience)
+  settle(edit @site, edit @offers, make_draft(@site, body), edit rng, @max_dead_ends)
+  @site.body_ids[@site.body_ids.size - 1]
+}
+
+// Carries out a draft with the caps that it needs, exchanging others if it must.
+fn settle(
+  edit site: Site,
+  edit offers: OfferIndex,
+  take draft: Draft,
+  edit rng: random.Rng,
+  max_dead_ends: Size,
+) fails Refusal {
+  proved require can_plan(site, draft)
+  proved require if draft.body is some(body) { body.is_from(site.catalog) and not body.is_cap }
+
+  claim if succeeds { is_built(old site, site, old draft) } else { identical(site, old site) }
+  claim if old site.placed.is_empty() { (fails :over_quota) == not (old draft).fits(old site) }
+
+  caps = draft.find_caps(site, edit rng, max_dead_ends) catch refusal {
+    var patience = Patience { max_dead_ends }
+    draft = with_exchanges(site, draft, edit offers, edit patience)
       else fail if patience.has_run_out { Refusal.gave_up } else { refusal }
-    draft.find_caps(@site, edit rng, @max_dead_ends) catch again {
+    draft.find_caps(site, edit rng, max_dead_ends) catch again {
       fail if again == :gave_up { again } else { refusal }
     }
   }
 
-  @offers.lift(draft.lifted)
-  build(edit @site, draft, caps)
+  offers.lift(draft.lifted)
+  build(edit site, draft, caps)
 }
 
-fn build(edit site: Site, draft: Draft, caps: [Placement]) -> Int {
-  proved require draft.body.is_from(site.catalog) and are_caps_from(site.catalog, caps)
-  proved require not draft.body.is_cap
+// Says that a site is finished, with its old bodies and the draft's.
+spec fn is_built(before: Site, after: Site, draft: Draft) -> Bool {
+  is_closed(after)
+    and has_caps_on_bodies(after)
+    and (not has_allowed_caps(before) or has_allowed_caps(after))
+    and after.bodies == draft.bodies(before)
+    and (every id, kept in before.placed { kept.is_cap or after.placed.get(id) == kept })
+    and identical(after.catalog, before.catalog)
+}
+
+fn build(edit site: Site, draft: Draft, caps: [Placement]) {
+  proved require are_caps_from(site.catalog, caps)
+  proved require if draft.body is some(body) { body.is_from(site.catalog) and not body.is_cap }
   proved require has_caps_on_bodies(site)
     and every cap in caps { rests_on(cap, draft.bodies(site)) }
   proved require draft.fits(site) and draft.is_closed_by(site, caps)
   proved require draft.has_room_for(site, caps) and draft.has_stock_for(site, caps)
 
-  claim is_closed(site)
-  claim has_caps_on_bodies(site)
-  claim if has_allowed_caps(old site) { has_allowed_caps(site) }
-  claim site.placed.get(result) == draft.body and site.bodies == old site.bodies + [draft.body]
+  claim is_built(old site, site, draft)
   claim every id, kept in old site.placed { draft.lifted.has(id) or site.placed.get(id) == kept }
-  claim identical(site.catalog, old site.catalog)
 
   remove_all(edit site, draft.lifted)
-  id = site.add(draft.body)
+  if draft.body is some(body) { _ = site.add(body) }
   spec uncapped = site
   prove every cap: Placement {
     if rests_on(cap, old site.bodies) { rests_on(cap, site.bodies) }
@@ -133,7 +175,6 @@ fn build(edit site: Site, draft: Draft, caps: [Placement]) -> Int {
 
   prove every cap in caps { is_closed_in(site, cap) }
   prove every _, one in uncapped.placed { is_closed_in(site, one) }
-  id
 }
 
 fn remove_all(edit site: Site, ids: [Int]) {

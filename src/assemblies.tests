@@ -223,3 +223,16 @@ test "a search for exchanges that gives up isn't reported as impossible" {
   expect hasty.put("twin", 9) fails Refusal.gave_up
   expect patient.put("twin", 9) fails Refusal.uncappable
 }
+
+test "a socket that's been bared gets a cap, by an exchange if that's the only way" {
+  gates = each(0, 1)
+  var site = bridged(1, gates, unfinished: 0).site, rng = random.new(0)
+  quay = place(site.catalog, 2, Pose { offset: Cell(9, 0, 0) })
+  _ = site.add(quay)
+  if gates == 0 {
+    expect closing(site, quay.sockets, edit rng, 0) fails Refusal.uncappable
+  } else {
+    assembly = closing(site, quay.sockets, edit rng, 0)
+    expect assembly.count("gate") == 1 and assembly.site.mates_of(quay.sockets[0]).size == 1
+  }
+}

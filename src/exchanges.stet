@@ -1,11 +1,11 @@
-// Works out which caps to exchange, so that a body can have the scarce parts that they're using.
+// Works out which caps to exchange, so that a draft can have the scarce parts that they're using.
 // This only proposes what to lift. The new caps are then found and checked like any others.
 
 import ./cap_search { choose_caps }
 import ./offers { Offer, OfferIndex, Trade, are_of_caps, closes_several }
 import ./parts { Socket }
 import ./placements { Placement }
-import ./plans { Draft, are_cap_ids, caps_at, has_caps_on_bodies, is_closed }
+import ./plans { Draft, are_cap_ids, can_plan, caps_at }
 import ./sites { Site }
 
 // How often each search may backtrack, and whether one has given up at that.
@@ -24,7 +24,9 @@ pub fn with_exchanges(
   claim if site.placed.is_empty() { result is none and patience == old patience }
 
   // Unless some cap could run short, the draft was refused for space.
-  sockets = draft.body.sockets.size + draft.lifted.sum(id => site.placed[id].sockets.size)
+  sockets = draft.body_sockets().size
+    + draft.bared.size
+    + draft.lifted.sum(id => site.placed[id].sockets.size)
   if site.catalog.caps().all(part => site.stock[part] > sockets) { return none }
   index.catch_up(site)
 
@@ -101,7 +103,7 @@ fn offers_for(site: Site, draft: Draft, edit index: OfferIndex) -> List<Offer> {
   // Each opening calls for one exchange at most, and so does a body that's over its quota.
   stock = draft.stock(site)
   openings = draft.openings(site)
-  most_needed = openings.size + Int(stock[draft.body.part] < 0)
+  most_needed = openings.size + Int(draft.is_over_quota(stock))
   useful = trades.filter(trade => stock[trade.freed] < most_needed and stock[trade.used] > 0)
   if useful.is_empty() { return [] }
 
@@ -130,7 +132,7 @@ fn wishes_for(
   parts = site.catalog.caps().sorted_by(part => -stock[part])
   openings.map(opening => {
     parts.flat_map(part => caps_at(site.catalog, part, opening)).filter(cap => {
-      not cap.clashes_with(draft.body)
+      not draft.body_clashes_with(cap)
         and not site.blocks(cap, id => stays(id) and not draft.lifted.has(id))
     })
   })
@@ -203,7 +205,7 @@ fn pick(site: Site, draft: Draft, offers: [Offer], edit patience: Patience) -> L
 
   (ids, options) = (choices.keys(), choices.values())
   stock = draft.lifting(ids).stock(site)
-  if stock[draft.body.part] < 0 { return none }
+  if draft.is_over_quota(stock) { return none }
   openings = draft.openings(site)
 
   // Settling the old caps first keeps the most of them. But if the new ones are crowded, they'd be
@@ -226,8 +228,4 @@ fn pick(site: Site, draft: Draft, offers: [Offer], edit patience: Patience) -> L
   }
 
   exchanged
-}
-
-pub spec fn can_plan(site: Site, draft: Draft) -> Bool {
-  is_closed(site) and has_caps_on_bodies(site) and draft.has_space(site)
 }

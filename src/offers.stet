@@ -87,7 +87,7 @@ pub fn OfferIndex.find(
       continue
     }
 
-    offer = Offer { id, replacements: roomy.filter(cap => not cap.clashes_with(draft.body)) }
+    offer = Offer { id, replacements: roomy.filter(cap => not draft.body_clashes_with(cap)) }
     if offer.replacements.is_empty() { continue }
     offers.push(offer)
     if is_last(offer) { break }
@@ -121,9 +121,8 @@ fn clear_of_bodies(site: Site, part: Size, opening: Socket) -> List<Placement> {
 pub fn closes_several(site: Site, draft: Draft, id: Int) -> Bool {
   cap = site.placed[id]
   openings_under(site, cap).size > 1
-    or draft.body.sockets.any(
-      socket => socket.is_required and cap.sockets.any(own => own.mates(socket))
-    )
+    or draft.body_sockets()
+      .any(socket => socket.is_required and cap.sockets.any(own => own.mates(socket)))
 }
 
 // Returns the required sockets that a cap closes. The first is the one that it was placed on.

@@ -2,14 +2,32 @@
 
 part of plans
 
+pub spec fn can_plan(site: Site, draft: Draft) -> Bool {
+  is_closed_but_for(site, draft.bared) and has_caps_on_bodies(site) and draft.has_space(site)
+}
+
+// Says that these sockets are on the site's bodies, and that every other required one is joined.
+pub spec fn is_closed_but_for(site: Site, bared: [Socket]) -> Bool {
+  (every socket in bared { is_on_one(socket, site.bodies) }) and every _, placement in site.placed {
+    every socket in placement.sockets {
+      not socket.is_required or is_joined(site, socket) or bared.has(socket)
+    }
+  }
+}
+
 // Says that only caps are lifted, and that the body then has room.
 pub spec fn Draft.has_space(self, site: Site) -> Bool {
-  are_cap_ids(site, @lifted) and @is_clear(site, @body)
+  are_cap_ids(site, @lifted) and if @body is some(body) { @is_clear(site, body) } else { true }
 }
 
 // Says that the body is within its quota too.
 pub spec fn Draft.fits(self, site: Site) -> Bool {
-  @has_space(site) and @body.part < site.stock.size and @stock_of(site, @body.part) >= 0
+  @has_space(site)
+    and if @body is some(body) {
+      body.part < site.stock.size and @stock_of(site, body.part) >= 0
+    } else {
+      true
+    }
 }
 
 pub spec fn are_cap_ids(site: Site, ids: [Int]) -> Bool {
@@ -21,15 +39,19 @@ pub spec fn Draft.is_clear(self, site: Site, placement: Placement) -> Bool {
   every id, other in site.placed { @lifted.has(id) or are_apart(placement, other) }
 }
 
+pub spec fn Draft.is_off_body(self, cap: Placement) -> Bool {
+  if @body is some(body) { are_apart(cap, body) } else { true }
+}
+
 // Says that a socket would be joined, to the body or to something that stays.
 pub spec fn Draft.meets(self, site: Site, socket: Socket) -> Bool {
-  closes(@body, socket)
+  (@body is some(body) and closes(body, socket))
     or any id, other in site.placed { not @lifted.has(id) and closes(other, socket) }
 }
 
 // Says that a socket belongs to the body or to something that stays.
 pub spec fn Draft.keeps(self, site: Site, socket: Socket) -> Bool {
-  @body.sockets.has(socket)
+  (@body is some(body) and body.sockets.has(socket))
     or any id, other in site.placed { not @lifted.has(id) and other.sockets.has(socket) }
 }
 
@@ -90,12 +112,14 @@ pub spec fn has_allowed_caps(site: Site) -> Bool {
 }
 
 // The bodies that the site would have.
-pub spec fn Draft.bodies(self, site: Site) -> [Placement] { site.bodies + [@body] }
+pub spec fn Draft.bodies(self, site: Site) -> [Placement] {
+  if @body is some(body) { site.bodies + [body] } else { site.bodies }
+}
 
 pub spec fn Draft.stock_of(self, site: Site, part: Int) -> Int {
   (site.stock.get(part) else 0)
     + refund(site, @lifted, part)
-    - (if part == @body.part { 1 } else { 0 })
+    - (if @body is some(body) and part == body.part { 1 } else { 0 })
 }
 
 // How many of a part go back into stock when these placements are lifted.
@@ -110,7 +134,7 @@ pub spec fn are_caps_from(catalog: Catalog, caps: [Placement]) -> Bool {
 }
 
 pub spec fn Draft.has_room_for(self, site: Site, caps: [Placement]) -> Bool {
-  are_all_apart(caps) and every cap in caps { are_apart(cap, @body) and @is_clear(site, cap) }
+  are_all_apart(caps) and every cap in caps { @is_off_body(cap) and @is_clear(site, cap) }
 }
 
 pub spec fn Draft.has_stock_for(self, site: Site, caps: [Placement]) -> Bool {
@@ -140,5 +164,5 @@ spec fn Draft.is_seated(self, site: Site, cap: Placement) -> Bool {
 }
 
 spec fn Draft.can_cap(self, site: Site, opening: Socket, cap: Placement) -> Bool {
-  closes(cap, opening) and @is_seated(site, cap) and are_apart(cap, @body) and @is_clear(site, cap)
+  closes(cap, opening) and @is_seated(site, cap) and @is_off_body(cap) and @is_clear(site, cap)
 }

@@ -1,4 +1,5 @@
-// Decides whether a body may join a site, and with which caps, without changing anything.
+// Decides whether a body may join a site, and which caps would finish it, without changing
+// anything.
 
 part plan_terms
 
@@ -9,8 +10,12 @@ import ./parts { Socket, are_mated }
 import ./placements { Placement, are_apart, place }
 import ./sites { Site, SocketId, uses_of }
 
-// A body that's being considered, and the ids of the caps that would be lifted to admit it.
-pub data Draft { body: Placement, lifted: List<Int> }
+// A change that's being considered.
+pub data Draft {
+  body: Placement? = none,   // The body to add.
+  bared: List<Socket> = [],  // The required sockets that a removal has left open.
+  lifted: List<Int> = [],    // The ids of the caps that would be lifted.
+}
 
 pub type Refusal = blocked | over_quota | uncappable | gave_up
 
@@ -30,6 +35,20 @@ pub fn Draft.lifting(take self, ids: [Int]) -> Draft {
   self
 }
 
+pub fn Draft.body_sockets(self) -> [Socket] {
+  if @body is some(body) { body.sockets } else { [] }
+}
+
+pub fn Draft.body_clashes_with(self, cap: Placement) -> Bool {
+  claim result == not @is_off_body(cap)
+
+  @body is some(body) and cap.clashes_with(body)
+}
+
+pub fn Draft.is_over_quota(self, stock: [Int]) -> Bool {
+  @body is some(body) and stock[body.part] < 0
+}
+
 // Returns how many of each part would be left for new caps. The body's own may be at -1.
 pub fn Draft.stock(self, site: Site) -> List<Int> {
   claim result.size == site.stock.size
@@ -44,7 +63,7 @@ pub fn Draft.stock(self, site: Site) -> List<Int> {
     stock[site.placed[id].part] += 1
   }
 
-  stock[@body.part] -= 1
+  if @body is some(body) { stock[body.part] -= 1 }
   stock
 }
 
@@ -55,7 +74,7 @@ pub fn Draft.find_caps(
   edit rng: random.Rng,
   max_dead_ends: Size,
 ) -> List<Placement> fails Refusal {
-  proved require is_closed(site) and has_caps_on_bodies(site) and @has_space(site)
+  proved require can_plan(site, self)
 
   claim (fails :over_quota) == not @fits(site)
   claim if succeeds {
@@ -68,7 +87,7 @@ pub fn Draft.find_caps(
   claim if succeeds { @is_closed_by(site, result) }
 
   stock = @stock(site)
-  if stock[@body.part] < 0 { fail :over_quota }
+  if @is_over_quota(stock) { fail :over_quota }
   openings = @openings(site)
   var options = List<List<Placement>>()
   for at, opening in openings {
@@ -90,23 +109,25 @@ pub fn Draft.find_caps(
   }
 }
 
-// Returns the required sockets that would be open: the body's own, and those that lost their caps.
+// Returns the required sockets that would be open: the body's own, and those that lost their mates.
 pub fn Draft.openings(self, site: Site) -> List<Socket> {
-  proved require is_closed(site) and has_caps_on_bodies(site) and @has_space(site)
+  proved require can_plan(site, self)
 
   claim every socket in result { @keeps(site, socket) and is_on_one(socket, @bodies(site)) }
   claim every socket: Socket {
     if @is_opening(site, socket) { result.has(socket) }
   }
 
-  exposed = @body.sockets + @lifted.flat_map(id => @under(site, site.placed[id]))
+  exposed = @body_sockets() + @bared + @lifted.flat_map(id => @under(site, site.placed[id]))
   prove every socket: Socket {
     if @is_opening(site, socket) { exposed.has(socket) }
   } by {
-    // The site was closed, so any older socket that's open now was joined to a lifted cap.
-    prove @body.sockets.has(socket)
+    // Any older socket that's open now was either bared, or joined to a lifted cap.
+    prove @body_sockets().has(socket)
+      or @bared.has(socket)
       or any id in @lifted { site.placed.get(id) is some(cap) and closes(cap, socket) }
-    prove @body.sockets.has(socket)
+    prove @body_sockets().has(socket)
+      or @bared.has(socket)
       or any id in @lifted { @under(site, site.placed[id]).has(socket) }
   }
 
@@ -162,7 +183,7 @@ fn Draft.kept_mates(self, site: Site, socket: Socket) -> List<Socket> {
 fn Draft.is_met(self, site: Site, socket: Socket) -> Bool {
   claim result == @meets(site, socket)
 
-  @body.sockets.any(own => socket.mates(own)) or not @kept_mates(site, socket).is_empty()
+  @body_sockets().any(own => socket.mates(own)) or not @kept_mates(site, socket).is_empty()
 }
 
 // Returns, in a random order, the caps that would close one opening if it were the only one.
@@ -212,7 +233,7 @@ fn seals(cap: Placement, opening: Socket) -> Bool {
 }
 
 fn Draft.has_room(self, site: Site, cap: Placement) -> Bool {
-  claim if result { are_apart(cap, @body) and @is_clear(site, cap) }
+  claim if result { @is_off_body(cap) and @is_clear(site, cap) }
 
-  not cap.clashes_with(@body) and not site.blocks(cap, id => not @lifted.has(id))
+  not @body_clashes_with(cap) and not site.blocks(cap, id => not @lifted.has(id))
 }
