@@ -236,3 +236,43 @@ test "a socket that's been bared gets a cap, by an exchange if that's the only w
     expect assembly.count("gate") == 1 and assembly.site.mates_of(quay.sockets[0]).size == 1
   }
 }
+
+// Each of these bridges is idle, since the pier that it's on isn't required. There are no others.
+fn idling(bridges: Size, gates: Size) -> Assembly {
+  var kit = copy bridged(0, gates).site.catalog.parts
+  kit[0].sockets[0].is_required = false
+  kit[6].limit = bridges
+  var site = Site(Catalog(kit)), rng = random.new(0)
+  for y in 0..bridges {
+    _ = site.add(place(site.catalog, 0, Pose { offset: Cell(0, 3 * y, 0) }))
+    _ = site.add(place(site.catalog, 6, Pose { offset: Cell(1, 3 * y, 0) }, is_cap: true))
+  }
+
+  closing(site, [], edit rng, 0)
+}
+
+fn Assembly.idle_count(self) -> Int { @site.placed.count((_, one) => one.pose.offset.x == 1) }
+
+test "idle caps are taken when they're wanted, and no more of them than that" {
+  var assembly = idling(3, gates: each(0, 9))
+  assembly.put("twin", 9)
+  expect assembly.idle_count() == 1
+  expect assembly.put("twin", 9, 9) fails Refusal.uncappable
+  expect assembly.idle_count() == 1
+  assembly.put("quay", 9, 9)
+  expect assembly.idle_count() == 0 and assembly.count("gate") == 0
+}
+
+test "an idle cap that comes to close an opening needs a replacement again" {
+  gates = each(0, 1)
+  var assembly = idling(1, gates)
+  expect assembly.put("twin", 9) fails Refusal.uncappable
+  assembly.put("right", 3)
+  if gates == 0 {
+    expect assembly.put("quay", 9) fails Refusal.uncappable
+  } else {
+    assembly.put("quay", 9)
+  }
+
+  expect assembly.count("gate") == gates
+}

@@ -131,7 +131,7 @@ pub spec fn are_in_stock(caps: [Placement], stock: [Int]) -> Bool {
   }
 }
 
-fn has_room(cap: Placement, chosen: [Placement]) -> Bool {
+pub fn has_room(cap: Placement, chosen: [Placement]) -> Bool {
   not chosen.any(other => cap.clashes_with(other))
 }
 

@@ -1,7 +1,7 @@
 // Works out which caps to exchange, so that a draft can have the scarce parts that they're using.
 // This only proposes what to lift. The new caps are then found and checked like any others.
 
-import ./cap_search { choose_caps }
+import ./cap_search { choose_caps, has_room }
 import ./offers { Offer, OfferIndex, Trade, are_of_caps, closes_several }
 import ./parts { Socket }
 import ./placements { Placement }
@@ -68,7 +68,7 @@ pub fn can_free_body(site: Site, draft: Draft, edit index: OfferIndex) -> Bool {
   index.lift(draft.lifted)
   stock = draft.stock(site)
   for trade in index.trades() {
-    if stock[trade.freed] >= 0 or stock[trade.used] <= 0 { continue }
+    if stock[trade.freed] >= 0 or not trade.is_in_stock(stock) { continue }
     offers = index.find(site, draft, trade, offer => not closes_several(site, draft, offer.id))
     if offers.any(offer => not closes_several(site, draft, offer.id)) { return true }
   }
@@ -104,7 +104,7 @@ fn offers_for(site: Site, draft: Draft, edit index: OfferIndex) -> List<Offer> {
   stock = draft.stock(site)
   openings = draft.openings(site)
   most_needed = openings.size + Int(draft.is_over_quota(stock))
-  useful = trades.filter(trade => stock[trade.freed] < most_needed and stock[trade.used] > 0)
+  useful = trades.filter(trade => stock[trade.freed] < most_needed and trade.is_in_stock(stock))
   if useful.is_empty() { return [] }
 
   // A scarce cap may be exchanged, so it's not certain to be in the way.
@@ -164,6 +164,7 @@ fn gather(
         invariant are_of_caps(site, found)
 
         if closes_several(site, draft, offer.id) { return false }
+        if offer.replacements.is_empty() { found.push(offer) }
         clear =
           offer.replacements.first_where(cap => not taken.any(other => cap.clashes_with(other)))
         if clear is some(cap) {
@@ -203,21 +204,29 @@ fn pick(site: Site, draft: Draft, offers: [Offer], edit patience: Patience) -> L
     choices.get_or_insert(offer.id, [site.placed[offer.id]]).extend(offer.replacements)
   }
 
-  (ids, options) = (choices.keys(), choices.values())
-  stock = draft.lifting(ids).stock(site)
+  stock = draft.lifting(choices.keys()).stock(site)
   if draft.is_over_quota(stock) { return none }
   openings = draft.openings(site)
 
+  // An idle cap has no opening to choose for.
+  idle = choices.keys().filter(id => choices[id].size == 1)
+  choices.retain((_, caps) => caps.size > 1)
+  (ids, options) = (choices.keys(), choices.values())
+
   // Settling the old caps first keeps the most of them. But if the new ones are crowded, they'd be
   // searched again for each set of old ones. So then they go first, and may take an old one's room.
-  chosen = choose_caps(options + wishes_for(site, draft, openings, _ => true), stock, 0) catch _ {
-    wishes = wishes_for(site, draft, openings, id => not choices.has(id))
+  var chosen = choose_caps(
+    options + wishes_for(site, draft, openings, _ => true),
+    stock,
+    0,
+  ) catch _ {
+    wishes = wishes_for(site, draft, openings, id => not choices.has(id) and not idle.has(id))
     caps = choose_caps(wishes + options, stock, patience.max_dead_ends) catch reason {
       if reason == :gave_up { patience.has_run_out = true }
       return none
     }
 
-    copy caps[wishes.size..]
+    caps[wishes.size..] + caps[..wishes.size]
   }
 
   var exchanged = List<Int>()
@@ -225,6 +234,14 @@ fn pick(site: Site, draft: Draft, offers: [Offer], edit patience: Patience) -> L
     invariant are_cap_ids(site, exchanged)
 
     if chosen[at] != site.placed[id] { exchanged.push(id) }
+  }
+
+  for id in idle {
+    invariant are_cap_ids(site, exchanged)
+
+    cap = site.placed[id]
+    can_stay = has_room(cap, chosen) and chosen.count(one => one.part == cap.part) < stock[cap.part]
+    if can_stay { chosen.push(cap) } else { exchanged.push(id) }
   }
 
   exchanged

@@ -1,17 +1,25 @@
 // Finds the caps that could give way to another part, without looking at them all for each body.
 //
 // A cap is listed for each other part that suits its opening. If that part turns out to have no
-// room, the cap is left out until something in the way is lifted, which a body never is.
+// room, the cap is left out until something in the way is lifted, which a body never is. A removal
+// makes a new site, with a new index.
+//
+// A removal can also leave a cap idle, which means that it closes no opening. That one needs no
+// replacement, unless a later body meets one of its sockets.
 
 import ./parts { Socket }
 import ./placements { Placement }
 import ./plans { Draft, caps_at }
 import ./sites { Site }
 
-// Gets one part back by putting another in its place.
-pub data Trade { freed: Size, used: Size }
+// Gets one part back by putting another in its place, or none if it's idle.
+pub data Trade { freed: Size, used: Size? }
 
-// The cap with this id could be exchanged for any one of these.
+pub fn Trade.is_in_stock(self, stock: [Int]) -> Bool {
+  if @used is some(part) { stock[part] > 0 } else { true }
+}
+
+// The cap with this id could be exchanged for any one of these. An idle cap has none.
 pub data Offer { id: Int, replacements: List<Placement> }
 
 pub spec fn are_of_caps(site: Site, offers: [Offer]) -> Bool {
@@ -22,7 +30,8 @@ pub spec fn are_of_caps(site: Site, offers: [Offer]) -> Bool {
 pub type OfferIndex {
   listed: Map<Trade, Set<Int>> = Map(),
   waiting: Map<Int, Set<(Trade, Int)>> = Map(),  // By the id of a cap that's in their way.
-  next_id: Int = 0,                              // The first placement that hasn't been listed.
+  once_idle: Set<Int> = Set(),
+  next_id: Int = 0,  // The first placement that hasn't been listed.
 }
 
 pub fn OfferIndex.new() -> OfferIndex { OfferIndex {} }
@@ -33,9 +42,16 @@ pub fn OfferIndex.catch_up(edit self, site: Site) {
   for id in @next_id..site.next_id {
     cap = site.placed.get(id) else continue
     if not cap.is_cap or site.catalog.parts[cap.part].limit is none { continue }
-    opening = openings_under(site, cap)[0]
+    openings = openings_under(site, cap)
+    if openings.is_empty() {
+      @once_idle.add(id)
+      @list(Trade { freed: cap.part, used: none }, id)
+    }
+
     for used in cap_parts {
-      suits = site.catalog.parts[used].sockets.any(socket => socket.suits(opening))
+      // Any part may suit the opening that an idle cap comes to close.
+      suits = openings.is_empty()
+        or site.catalog.parts[used].sockets.any(socket => socket.suits(openings[0]))
       if suits and used != cap.part { @list(Trade { freed: cap.part, used }, id) }
     }
   }
@@ -75,6 +91,12 @@ pub fn OfferIndex.find(
   for at in reverse 0..ids.size {
     id = ids.key_at(at)
     if draft.lifted.has(id) { continue }
+    if @once_idle.has(id) and is_idle(site, id) {
+      offers.push(Offer { id, replacements: [] })
+      if is_last(offers[offers.size - 1]) { break }
+      continue
+    }
+
     caps = possible_replacements(site, id, trade.used)
     roomy =
       caps.filter(cap => not site.blocks(cap, other => other != id and not draft.lifted.has(other)))
@@ -98,9 +120,10 @@ pub fn OfferIndex.find(
 
 // Returns the ways that a part could take a cap's place if only the bodies were in its way. Any
 // other openings that the cap closes have to be left room for caps of their own.
-fn possible_replacements(site: Site, id: Int, part: Size) -> List<Placement> {
+fn possible_replacements(site: Site, id: Int, used: Size?) -> List<Placement> {
   claim result.is_empty() or (site.placed.get(id) is some(one) and one.is_cap)
 
+  part = used else return []
   cap = site.placed.get(id) else return []
   if not cap.is_cap { return [] }
   openings = openings_under(site, cap)
@@ -117,6 +140,10 @@ fn clear_of_bodies(site: Site, part: Size, opening: Socket) -> List<Placement> {
     .filter(cap => not site.blocks(cap, id => not site.placed[id].is_cap))
 }
 
+fn is_idle(site: Site, id: Int) -> Bool {
+  site.placed.get(id) is some(cap) and cap.is_cap and openings_under(site, cap).is_empty()
+}
+
 // Says whether a cap would close more than one opening, by its spare sockets.
 pub fn closes_several(site: Site, draft: Draft, id: Int) -> Bool {
   cap = site.placed[id]
@@ -125,7 +152,7 @@ pub fn closes_several(site: Site, draft: Draft, id: Int) -> Bool {
       .any(socket => socket.is_required and cap.sockets.any(own => own.mates(socket)))
 }
 
-// Returns the required sockets that a cap closes. The first is the one that it was placed on.
+// Returns the required sockets that a cap closes, in the order of their bodies.
 fn openings_under(site: Site, cap: Placement) -> List<Socket> {
   ids = cap.sockets.flat_map(socket => site.mates_of(socket)).sorted()
   ids.map(id => site.placed[id.placement].sockets[id.socket]).filter(socket => socket.is_required)
