@@ -132,7 +132,7 @@ pub fn Site.add(edit self, take placement: Placement) -> Int {
   id
 }
 
-// Removes a cap. A body stays for good.
+// Removes a cap. A body stays for as long as the site does.
 pub fn Site.remove(edit self, id: Int) {
   require @placed.has(id)
   proved require if @placed.get(id) is some(one) { one.is_cap }
@@ -150,6 +150,13 @@ pub fn Site.remove(edit self, id: Int) {
   @stock[@placed[id].part] += 1
   for area in areas_of(@placed[id]) { @index.remove(id, area) }
   @placed.swap_remove(id)
+}
+
+// Returns a new site that has just the bodies and the caps with these ids, in this order.
+pub fn Site.keeping(self, bodies: [Int], caps: [Int]) -> Site {
+  var site = Site(@catalog)
+  for id in bodies + caps { _ = site.add(@placed[id]) }
+  site
 }
 
 // Returns the bodies in the order that they were added, and then the caps.
