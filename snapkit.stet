@@ -10,7 +10,7 @@
 pub module
 
 import random
-import ./src/assemblies { Assembly }
+import ./src/assemblies { Assembly, closing }
 import ./src/cap_search { are_all_apart }
 import ./src/catalogs
 import ./src/frontiers { Frontier }
@@ -20,6 +20,7 @@ import ./src/parts
 import ./src/placements { joins_its_target, place }
 import ./src/plans { Refusal, are_linked, attaches_at, is_attached, is_on_one }
 import ./src/poses
+import ./src/remains { Remains, remains_of }
 import ./src/sites
 
 pub type Cell = grid.Cell
@@ -90,6 +91,20 @@ AttachError is Shown {
   }
 }
 
+// Why a body can't be removed.
+pub type RemoveError = no_such_body | first_part | uncappable | gave_up
+
+RemoveError is Shown {
+  fn text(self) -> Text {
+    match self {
+      :no_such_body => "there's no body at that position"
+      :first_part => "the first part can't be removed"
+      :uncappable => "the openings can't all be capped"
+      :gave_up => "the search for caps reached max_dead_ends"
+    }
+  }
+}
+
 // A model that can still be extended. It's finished after every step and every edit.
 pub type Growth { assembly: Assembly, frontier: Frontier }
   claim are_linked(@assembly.site.bodies)
@@ -135,7 +150,7 @@ pub fn Growth.new(
 
 pub fn Growth.catalog(self) -> read Catalog { @assembly.site.catalog }
 
-// The bodies so far, in the order that they grew. Every model begins with these.
+// The bodies so far. Every model begins with these.
 pub spec fn Growth.bodies(self) -> [Placement] { @assembly.site.bodies }
 
 // Says that two growths have the same parts in place, and the same sockets waiting.
@@ -276,6 +291,33 @@ fn Growth.add(edit self, take body: Placement, edit rng: random.Rng) {
   socket_count = body.sockets.size
   id = @assembly.add(body, edit rng)
   @frontier.add(id, socket_count)
+}
+
+// Removes the body at this position, and each body that's then no longer linked to the first.
+// Returns their former positions, in rising order. The bodies that stay may be listed in a new
+// order.
+pub fn Growth.remove(edit self, position: Int, edit rng: random.Rng) -> ignorable List<Int>
+    fails RemoveError uses nothing {
+  if not (0 <= position < @assembly.site.body_ids.size) { fail :no_such_body }
+  if position == 0 { fail :first_part }
+  Remains { site, bared, gone } = remains_of(@assembly.site, position)
+  @assembly = closing(site, bared, edit rng, @assembly.max_dead_ends) catch refusal {
+    match refusal {
+      :uncappable => fail :uncappable
+      :gave_up => fail :gave_up
+      :blocked | :over_quota => panic("a removal adds no body")
+    }
+  }
+
+  @frontier = frontier_of(@assembly, @frontier.order)
+  gone
+}
+
+// Gives every socket a turn, since there may now be space or stock for any of them.
+fn frontier_of(assembly: Assembly, order: Order) -> Frontier {
+  var frontier = Frontier(order)
+  for id in assembly.site.body_ids { frontier.add(id, assembly.site.placed[id].sockets.size) }
+  frontier
 }
 
 // Returns the model as it stands, with its caps on. This copies it, and growth can go on afterward.

@@ -13,7 +13,7 @@ import ./plans {
 }
 import ./sites { Site, SocketId, uses_of }
 
-pub type Assembly { pub readonly site: Site, offers: OfferIndex, max_dead_ends: Size }
+pub type Assembly { pub readonly site: Site, offers: OfferIndex, pub readonly max_dead_ends: Size }
   claim is_closed(@site)
   claim has_caps_on_bodies(@site)
   claim has_allowed_caps(@site)
@@ -26,7 +26,7 @@ pub fn Assembly.new(take catalog: Catalog, max_dead_ends: Size) -> Assembly {
 }
 
 // Finishes a site by capping the `bared` sockets.
-fn closing(
+pub fn closing(
   take site: Site,
   take bared: List<Socket>,
   edit rng: random.Rng,

@@ -8,7 +8,7 @@ import ./sites { SocketId }
 pub type Order = at_random | oldest_first | newest_first
 
 pub type Frontier {
-  order: Order,
+  pub readonly order: Order,
   waiting: Deque<SocketId>,
   set_aside: List<SocketId>,
   has_grown: Bool,

@@ -19,7 +19,7 @@ pub data Connection { earlier: SocketId, later: SocketId }
 pub data PartCount { part: Size, name: Text, count: Int }
 
 pub data Model {
-  placements: List<Placement>,  // The bodies in the order that they grew, and then the caps.
+  placements: List<Placement>,  // The bodies, each joined to an earlier one, and then the caps.
   connections: List<Connection>,
   parts_list: List<PartCount>,  // The parts that were used, in the catalog's order.
 }

@@ -66,6 +66,14 @@ pub fn Bench.attach(
   expect at == before.placements.count(one => not one.is_cap)
 }
 
+pub fn Bench.remove(edit self, position: Int) -> List<Int> {
+  before = @model()
+  @growth.remove(position, edit @rng) catch reason {
+    expect @model() == before
+    fail reason
+  }
+}
+
 pub fn Bench.bill(self) -> Text {
   @model().parts_list.map(line => "{line.count} {line.name}").join(", ")
 }
