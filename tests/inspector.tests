@@ -81,7 +81,7 @@ pub fn openings(pieces: [Piece]) -> List<Port> {
   pieces.flat_map(one => one.ports.filter(port => port.is_required and not is_joined(port, pieces)))
 }
 
-fn turns() -> List<Turn> {
+pub fn turns() -> List<Turn> {
   var found = List<Turn>()
   for east in Direction.all {
     for north in Direction.all {
@@ -100,21 +100,35 @@ fn attachments(kit: [Part], port: Port, as_cap: Bool) -> List<Piece> {
   var found = List<Piece>()
   for at, part in kit {
     if part.weight == 0 or part.role == (if as_cap { :body } else { :cap }) { continue }
-    for turn in turns() {
-      if part.stays_upright and turn.up != :up { continue }
-      for own in piece(kit, at, Pose { turn }).ports {
-        (from, to) = (own.inside, port.outside)
-        offset = Cell { x: to.0 - from.0, y: to.1 - from.1, z: to.2 - from.2 }
-        candidate = piece(kit, at, Pose { turn, offset })
-        if is_joined(port, [candidate]) { found.push_unique(candidate) }
-      }
+    for candidate in ways_to_join(kit, at, port) { found.push_unique(candidate) }
+  }
+
+  found
+}
+
+// Returns every way for a part to join a port, by its port `own` and in the turn `asked`, if given.
+pub fn ways_to_join(
+  kit: [Part],
+  part: Int,
+  port: Port,
+  own: Int? = none,
+  asked: Turn? = none,
+) -> List<Piece> {
+  var found = List<Piece>()
+  for turn in turns() {
+    if (kit[part].stays_upright and turn.up != :up) or (asked else turn) != turn { continue }
+    for at, local in piece(kit, part, Pose { turn }).ports {
+      (from, to) = (local.inside, port.outside)
+      offset = Cell { x: to.0 - from.0, y: to.1 - from.1, z: to.2 - from.2 }
+      candidate = piece(kit, part, Pose { turn, offset })
+      if (own else at) == at and snap(port, candidate.ports[at]) { found.push(candidate) }
     }
   }
 
   found
 }
 
-fn has_place(kit: [Part], pieces: [Piece], new: Piece) -> Bool {
+pub fn has_place(kit: [Part], pieces: [Piece], new: Piece) -> Bool {
   if pieces.any(other => collide(new, other)) { return false }
   limit = kit[new.part].limit else return true
   pieces.count(other => other.part == new.part) < limit
@@ -125,7 +139,7 @@ pub fn can_finish(kit: [Part], pieces: [Piece], new: Piece) -> Bool {
   has_place(kit, pieces, new) and can_close(kit, pieces + [new], avoiding: [])
 }
 
-fn can_close(kit: [Part], pieces: [Piece], avoiding: [Piece]) -> Bool {
+pub fn can_close(kit: [Part], pieces: [Piece], avoiding: [Piece]) -> Bool {
   open = openings(pieces)
   port = open.first() else return true
   attachments(kit, port, as_cap: true).any(cap => {
@@ -146,15 +160,19 @@ fn is_own_cap(cap: Piece, port: Port, others: [Port]) -> Bool {
 // others are exchanged.
 pub fn can_grow(kit: [Part], bodies: [Piece], caps: [Piece]) -> Bool {
   ports = bodies.flat_map(body => body.ports.filter(port => not is_joined(port, bodies)))
-  ports.any(port => attachments(kit, port, as_cap: false).any(new => {
-    has_place(kit, bodies, new)
-      and can_exchange(kit, bodies + [new], caps.filter(cap => not collide(cap, new)), gone: [])
-  }))
+  ports.any(
+    port => attachments(kit, port, as_cap: false).any(new => can_admit(kit, bodies, caps, new))
+  )
+}
+
+pub fn can_admit(kit: [Part], bodies: [Piece], caps: [Piece], new: Piece) -> Bool {
+  has_place(kit, bodies, new)
+    and can_exchange(kit, bodies + [new], caps.filter(cap => not collide(cap, new)), gone: [])
 }
 
 // Tries keeping and exchanging each of the caps. No exchange has to be found that's part of a chain
 // or that makes room, so a cap that's gone keeps its space, and isn't in stock as a replacement.
-fn can_exchange(kit: [Part], pieces: [Piece], caps: [Piece], gone: [Piece]) -> Bool {
+pub fn can_exchange(kit: [Part], pieces: [Piece], caps: [Piece], gone: [Piece]) -> Bool {
   cap = caps.first()
     else return pieces.all(
       one => pieces.count(other => other.part == one.part) <= (kit[one.part].limit else pieces.size)
@@ -176,4 +194,33 @@ fn can_replace(kit: [Part], pieces: [Piece], former: Piece, caps: [Piece], gone:
       and has_place(kit, pieces + caps + gone, cap)
       and can_replace(kit, pieces + [cap], former, caps, gone)
   })
+}
+
+// Says whether a cap closes nothing among the `others`, or one opening that another part could
+// take.
+pub fn can_give_way(kit: [Part], cap: Piece, others: [Piece]) -> Bool {
+  closed = openings(others).filter(port => is_joined(port, [cap]))
+  [port] = closed else return closed.is_empty()
+  attachments(kit, port, as_cap: true).any(new => {
+    new.part != cap.part and is_own_cap(new, port, others: []) and has_place(kit, others, new)
+  })
+}
+
+fn touches(one: Piece, others: [Piece]) -> Bool { one.ports.any(port => is_joined(port, others)) }
+
+// Returns the positions of the bodies that stay when one is removed, in their new order.
+pub fn survivors(bodies: [Piece], removed: Int) -> List<Int> {
+  var listed: List<Int> = [0]
+  loop {
+    next = List.filled_by(bodies.size, at => at).find_where(at => {
+      at != removed and not listed.has(at) and touches(bodies[at], listed.map(one => bodies[one]))
+    }) else return listed
+
+    listed.push(next)
+  }
+}
+
+pub fn cap_stays(cap: Piece, bodies: [Piece]) -> Bool {
+  touches(cap, bodies)
+    and not cap.ports.any(port => port.is_required and not is_joined(port, bodies))
 }

@@ -2,8 +2,8 @@
 
 import random { Rng }
 import snapkit {
-  Catalog, Cell, Connection, Cuboid, Direction, Growth, Model, Options, Order, Part, Pose, Role,
-  Socket, SocketId,
+  Catalog, Cell, Connection, Cuboid, Direction, Growth, Model, Options, Order, Part, Placement,
+  Pose, Role, Socket, SocketId,
 }
 import /src/samples { plug, room }
 import ./inspector {
@@ -49,7 +49,7 @@ fn random_part(edit rng: Rng, name: Str, role: Role, max_sockets: Int) -> Part {
   }
 }
 
-fn random_kit(edit rng: Rng, cap_sockets: Int) -> List<Part> {
+pub fn random_kit(edit rng: Rng, cap_sockets: Int) -> List<Part> {
   roles: List<Role> = [:body, :body, :body, :body_or_cap, :cap, :cap]
   List.filled_by(
     roles.size,
@@ -62,11 +62,12 @@ fn random_kit(edit rng: Rng, cap_sockets: Int) -> List<Part> {
   )
 }
 
-fn pieces_of(kit: [Part], model: Model) -> List<Piece> {
+pub fn pieces_of(kit: [Part], model: Model) -> List<Piece> {
   model.placements.map(one => piece(kit, one.part, one.pose))
 }
 
-fn expect_finished(kit: [Part], model: Model) {
+// The `attached` bodies were put on by hand, so they need no weight.
+pub fn expect_finished(kit: [Part], model: Model, attached: [Placement] = []) {
   pieces = pieces_of(kit, model)
   expect openings(pieces).is_empty()
 
@@ -83,7 +84,8 @@ fn expect_finished(kit: [Part], model: Model) {
     }
 
     expect not part.stays_upright or placement.pose.turn.up == :up
-    expect at == 0 or part.weight > 0 and one.ports.any(port => is_joined(port, pieces[..at]))
+    expect at == 0 or part.weight > 0 or attached.has(placement)
+    expect at == 0 or one.ports.any(port => is_joined(port, pieces[..at]))
 
     for before, other in pieces[..at] {
       expect not collide(one, other)
@@ -224,7 +226,7 @@ test "a step adds one body or changes nothing, from any part and with any option
 }
 
 // A body's socket takes the bodies' own kind, and some of the caps'.
-fn scarce_kit(edit rng: Rng) -> List<Part> {
+pub fn scarce_kit(edit rng: Rng) -> List<Part> {
   kinds: List<Text> = ["x", "y", "z"]
   var kit = random_kit(edit rng, cap_sockets: 2)
   for at, edit part in kit {
@@ -242,7 +244,7 @@ fn scarce_kit(edit rng: Rng) -> List<Part> {
 }
 
 // The same, with shapes that keep any two openings' caps apart.
-fn roomy_kit(edit rng: Rng) -> List<Part> {
+pub fn roomy_kit(edit rng: Rng) -> List<Part> {
   var kit = scarce_kit(edit rng)
   for at, edit part in kit {
     if at >= 3 { part.sockets.truncate(1) }

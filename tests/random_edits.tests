@@ -1,0 +1,186 @@
+// Mixes steps and edits on random kits, and has the inspector judge each answer.
+
+import random { Rng }
+import snapkit {
+  AttachError, Direction, Model, Options, Order, Part, Placement, RemoveError, Role, Turn,
+}
+import /src/samples { cube }
+import ./inspector {
+  Piece, can_admit, can_close, can_exchange, can_give_way, can_grow, cap_stays, collide, has_place,
+  is_joined, openings, survivors, turns, ways_to_join,
+}
+import ./plumbing { Bench }
+import ./random_kits { expect_finished, pieces_of, random_kit, roomy_kit, scarce_kit }
+
+// One-cell parts in a plane, which make many loops, and caps that are joined to several bodies.
+fn flat_kit(edit rng: Rng) -> List<Part> {
+  roles: List<Role> = [:body, :body, :body, :body_or_cap, :cap, :cap]
+  List.filled_by(roles.size, at => {
+    faces = rng.sample(Direction.all[..4], rng.between(2, 4))
+    var part = Part { ..cube("part {at}", faces), role: roles[at], stays_upright: true }
+    part.limit = if at < 3 { rng.between(2, 6) } else { rng.below(3) }
+    for index, edit socket in part.sockets {
+      socket.is_required = (at < 3 or index == 0) and rng.chance(0.3)
+    }
+
+    part
+  })
+}
+
+data Session { kit: List<Part>, bench: Bench, attached: List<Placement> = [] }
+
+// Returns the bodies and the caps.
+fn Session.pieces(self) -> (List<Piece>, List<Piece>) {
+  var bodies = pieces_of(@kit, @bench.model())
+  caps = bodies.split_off(@bench.bodies().size)
+  (bodies, caps)
+}
+
+// These caps may only have gone if the model couldn't be finished with them on. Says whether any
+// did.
+fn Session.has_exchanged(self, due_to_stay: [Piece]) -> Bool {
+  (bodies, caps) = @pieces()
+  if due_to_stay.all(cap => caps.has(cap)) { return false }
+  newest = bodies.size - 1
+  expect not (has_place(@kit, bodies[..newest] + due_to_stay, bodies[newest])
+    and can_close(@kit, bodies + due_to_stay, avoiding: []))
+  expect due_to_stay.all(cap => caps.has(cap) or @kit[cap.part].limit is not none)
+  true
+}
+
+// This and the next two make one call, judge it, and name its outcome.
+fn Session.step(edit self) -> Text {
+  before = @bench.model()
+  (bodies, caps) = @pieces()
+  if not @bench.step() {
+    expect @bench.model() == before and not can_grow(@kit, bodies, caps)
+    return "step false"
+  }
+
+  grown = @pieces().0
+  expect grown.size == bodies.size + 1 and grown[..bodies.size] == bodies
+  unmoved = caps.filter(cap => not collide(cap, grown[bodies.size]))
+  if @has_exchanged(unmoved) { "step exchanged" } else { "step" }
+}
+
+fn Session.attach(edit self, edit rng: Rng) -> Text {
+  before = @bench.model()
+  (bodies, caps) = @pieces()
+  (at, part) = (rng.below(bodies.size), rng.below(5))
+  socket = rng.below(bodies[at].ports.size)
+  own: Int? = if rng.chance(0.3) { rng.below(4) } else { none }
+  turn: Turn? = if rng.chance(0.2) { turns()[rng.below(24)] } else { none }
+  port = bodies[at].ports[socket]
+  ways = ways_to_join(@kit, part, port, own, turn)
+  @bench.attach(@kit[part].name, at, socket, own, turn) catch reason {
+    expect reason
+      == if is_joined(port, bodies) {
+        AttachError.already_joined
+      } else if @kit[part].role == :cap {
+        AttachError.only_a_cap
+      } else {
+        refusal_of(@kit, bodies, caps, ways)
+      }
+
+    return "attach {reason.name}"
+  }
+
+  (model, grown) = (@bench.model(), @pieces().0)
+  expect model.placements[..bodies.size] == before.placements[..bodies.size]
+  expect grown.size == bodies.size + 1 and ways.has(grown[bodies.size])
+  @attached.push(model.placements[bodies.size])
+  unmoved = caps.filter(cap => not collide(cap, grown[bodies.size]))
+  if @has_exchanged(unmoved) { "attach exchanged" } else { "attach" }
+}
+
+fn refusal_of(kit: [Part], bodies: [Piece], caps: [Piece], ways: [Piece]) -> AttachError {
+  expect not ways.any(new => can_admit(kit, bodies, caps, new))
+  if ways.is_empty() { return :no_pose }
+  clear = ways.filter(new => not bodies.any(body => collide(body, new)))
+  if clear.is_empty() { return :blocked }
+  is_in_stock = clear.any(new => {
+    unmoved = caps.filter(cap => not collide(cap, new))
+    has_place(kit, bodies + unmoved, new) or unmoved.any(cap => {
+      cap.part == new.part
+        and can_give_way(kit, cap, bodies + [new] + unmoved.filter(other => other != cap))
+    })
+  })
+
+  if is_in_stock { :uncappable } else { :over_quota }
+}
+
+fn Session.remove(edit self, edit rng: Rng) -> Text {
+  before = @bench.model()
+  (bodies, caps) = @pieces()
+  at = rng.below(bodies.size)
+  order = survivors(bodies, at)
+  left = order.map(one => bodies[one])
+  held = caps.filter(cap => cap_stays(cap, left))
+  gone = @bench.remove(at) catch reason {
+    expect reason == if at == 0 { RemoveError.first_part } else { RemoveError.uncappable }
+    expect at == 0 or not can_exchange(@kit, left, held, gone: [])
+    return "remove {reason.name}"
+  }
+
+  expect gone.has(at)
+    and gone == List.filled_by(bodies.size, one => one).filter(one => not order.has(one))
+  expect @bench.model().placements.filter(one => not one.is_cap)
+    == order.map(one => before.placements[one])
+  if @has_exchanged(held) { return "remove exchanged" }
+  expect @pieces().1.size == held.size + openings(left + held).size
+  if order.is_sorted() { "remove" } else { "remove reordered" }
+}
+
+// Returns each call's outcome.
+fn judge_session(seed: Int) -> List<Text> {
+  var rng = random.new(seed)
+  (kit, max_dead_ends) = match rng.below(4) {
+    0 => (
+      random_kit(edit rng, cap_sockets: 3).map(part => Part { ..part, limit: rng.between(1, 3) }),
+      1_000_000,
+    )
+    1 => (scarce_kit(edit rng), 1_000_000)
+    2 => (flat_kit(edit rng), 1_000_000)
+    else => (roomy_kit(edit rng), 0)
+  }
+
+  options = Options { order: Order.all[rng.below(3)], max_dead_ends }
+  bench = Bench(kit, seed, options) catch _ { return [] }
+  var session = Session { kit, bench }, outcomes = List<Text>()
+  for _ in 0..30 {
+    outcomes.push(match rng.below(10) {
+      0..=3 => session.step()
+      4..=7 => session.attach(edit rng)
+      else => session.remove(edit rng)
+    })
+
+    expect_finished(kit, session.bench.model(), session.attached)
+  }
+
+  outcomes
+}
+
+test "steps and edits mix freely, and each is accepted or refused as trying everything says" {
+  var outcomes = Set<Text>()
+  for seed in 0..100 { outcomes.extend(judge_session(seed)) }
+  expect outcomes.keys().sorted() == [
+    "attach",
+    "attach already_joined",
+    "attach blocked",
+    "attach exchanged",
+    "attach no_pose",
+    "attach only_a_cap",
+    "attach over_quota",
+    "attach uncappable",
+    "remove",
+    "remove exchanged",
+    "remove first_part",
+    "remove reordered",
+    "remove uncappable",
+    "step",
+    "step exchanged",
+    "step false",
+  ]
+}
+
+test "steps and edits mix as freely on generated kits" (seed: Int) { _ = judge_session(seed) }
