@@ -1,0 +1,38 @@
+// Edits of large models, which would take minutes if each attach looked at everything.
+
+import random { Rng }
+import snapkit { AttachError, Cell, Growth, SocketId }
+import /src/samples { plug, room }
+import ./plumbing { Bench, lid, limited, pipe, tank, tee }
+
+// Attaches parts in a line, from the east socket of the last body, which is at position `last`.
+fn lay(edit growth: Growth, name: Str, last: Int, count: Size, edit rng: Rng) {
+  for placement in last..last + count {
+    growth.attach(SocketId { placement, socket: 1 }, name, edit rng, own_socket: 0)
+  }
+}
+
+test "half of a run of 20,000 pipes can be cut off and laid again" {
+  var bench = Bench([pipe, plug], 0)
+  lay(edit bench.growth, "pipe", 0, 20_000, edit bench.rng)
+  expect bench.remove(10_000) == List.filled_by(10_001, at => 10_000 + at)
+  expect bench.bill() == "10000 pipe, 2 plug"
+  expect bench.caps() == [Cell(-2, 0, 0), Cell(29_999, 0, 0)]
+  lay(edit bench.growth, "pipe", 9999, 10_000, edit bench.rng)
+  expect bench.bill() == "20000 pipe, 2 plug"
+}
+
+test "thousands of scarce caps don't slow edits that exchange one, or that are refused" {
+  var bench =
+    Bench([pipe, tee, tank, room("riser", [:west, :east, :up]), limited(plug, 5000), lid], 0)
+  bench.attach("tank", 0, 0)
+  bench.attach("tee", 0, 1, own_socket: 0)
+  lay(edit bench.growth, "tee", 2, 10_000, edit bench.rng)
+
+  // Once the plugs run out, each riser takes one from a tee. The removal takes the last.
+  lay(edit bench.growth, "riser", 10_002, 4998, edit bench.rng)
+  expect bench.remove(1) == [1] and bench.bill().ends_with("5000 plug, 10001 lid")
+  for _ in 0..5000 {
+    expect lay(edit bench.growth, "riser", 14_999, 1, edit bench.rng) fails AttachError.uncappable
+  }
+}
