@@ -2,6 +2,7 @@
 
 import ./allotments { allot }
 import ./placements { Placement, are_apart }
+import ./rivals { Rivals }
 import ./sites { uses_of }
 
 pub type NoCaps = impossible | gave_up
@@ -33,15 +34,25 @@ fn without_blockers(options: [List<Placement>]) -> List<List<Placement>> {
     }
   }
 
-  List.filled_by(options.size, at => options[at].filter(cap => not is_blocker(cap, at, options)))
+  rivals = Rivals(options)
+  List.filled_by(
+    options.size,
+    at => options[at].filter(cap => not is_blocker(cap, at, options, rivals)),
+  )
 }
 
-fn is_blocker(cap: Placement, opening: Int, options: [List<Placement>]) -> Bool {
-  for at, others in options {
-    if at != opening and others.all(other => cap.clashes_with(other)) { return true }
+fn is_blocker(cap: Placement, opening: Int, options: [List<Placement>], rivals: Rivals) -> Bool {
+  claim if result {
+    any at, others in options {
+      at != opening and every other in others { not are_apart(cap, other) }
+    }
   }
 
-  false
+  rivals.any(cap, at => {
+    at != opening
+      and options.get(at) is some(others)
+      and others.all(other => cap.clashes_with(other))
+  })
 }
 
 fn search(options: [List<Placement>], stock: [Int], max_dead_ends: Size) -> List<Placement>
@@ -52,6 +63,7 @@ fn search(options: [List<Placement>], stock: [Int], max_dead_ends: Size) -> List
 
   // This keeps a part for each opening that's still to come, so that no choice leaves one short.
   var shares = allot(options.map(caps => caps.map(cap => cap.part)), stock) else fail :impossible
+  rivals = Rivals(options)
   var chosen = List<Placement>(), tried = List.filled(options.size, 0), dead_ends = 0
   while chosen.size < options.size {
     decreases (
@@ -81,7 +93,9 @@ fn search(options: [List<Placement>], stock: [Int], max_dead_ends: Size) -> List
     if options[at].get(tried[at]) is some(cap) {
       tried[at] += 1
       prove compete_for_space(options) or every other in chosen { are_apart(cap, other) }
-      if has_room(cap, chosen) and shares.give(at, cap.part) { chosen.push(cap) }
+      is_blocked =
+        rivals.any(cap, before => chosen.get(before) is some(other) and cap.clashes_with(other))
+      if not is_blocked and shares.give(at, cap.part) { chosen.push(cap) }
       continue
     }
 

@@ -1,7 +1,7 @@
 // Edits of large models, which would take minutes if each attach looked at everything.
 
 import random { Rng }
-import snapkit { AttachError, Cell, Growth, SocketId }
+import snapkit { AttachError, Cell, Cuboid, Growth, Part, Socket, SocketId, Turn }
 import /src/samples { plug, room }
 import ./plumbing { Bench, lid, limited, pipe, tank, tee }
 
@@ -35,4 +35,31 @@ test "thousands of scarce caps don't slow edits that exchange one, or that are r
   for _ in 0..5000 {
     expect lay(edit bench.growth, "riser", 14_999, 1, edit bench.rng) fails AttachError.uncappable
   }
+}
+
+test "a removal can leave an opening on every body that stays" {
+  // Two rails leave a yoke side by side. Each rung is one rail's cap, and closes the other rail
+  // too.
+  ends = [-3, 3].map(y => Socket { cell: Cell(1, y, 0), facing: :east, kind: "pipe" })
+  yoke = Part { name: "yoke", solid: [Cuboid(ends[0].cell, ends[1].cell)], sockets: ends }
+  var mirrored = Part { ..tee, name: "mirrored" }
+  mirrored.sockets[2] = Socket { ..tee.sockets[2], cell: Cell(0, -1, 0), facing: :south }
+  spare = Socket { ..lid.sockets[0], cell: Cell(0, 0, 2), facing: :up, is_required: false }
+  rung = Part {
+    ..lid,
+    name: "rung",
+    solid: [Cuboid(Cell(0, 0, 0), spare.cell)],
+    sockets: lid.sockets + [spare],
+    weight: 4_000_000_000,
+  }
+
+  var bench = Bench([yoke, tee, mirrored, rung, plug], 0)
+  for side, name in ["tee", "mirrored"] {
+    bench.attach(name, 0, side, own_socket: 0)
+    lay(edit bench.growth, name, 1 + side * 50_000, 49_999, edit bench.rng)
+  }
+
+  expect bench.bill() == "1 yoke, 50000 tee, 50000 mirrored, 50000 rung, 2 plug"
+  expect bench.remove(1).size == 50_000
+  expect bench.bill() == "1 yoke, 50000 mirrored, 50000 rung, 2 plug"
 }
