@@ -16,11 +16,11 @@ import ./src/catalogs
 import ./src/frontiers { Frontier }
 import ./src/grid
 import ./src/models { are_allowed, model_of }
-import ./src/parts
-import ./src/placements { joins_its_target, place }
-import ./src/plans { Refusal, are_linked, attaches_at, is_attached, is_on_one }
+import ./src/parts { are_mated }
+import ./src/placements { joins_by_that_socket, joins_its_target, place }
+import ./src/plans { Refusal, are_linked, attaches_at, is_attached, is_closed_by_one, is_on_one }
 import ./src/poses
-import ./src/remains { Remains, remains_of }
+import ./src/remains { Remains, is_removal, remains_of }
 import ./src/sites
 
 pub type Cell = grid.Cell
@@ -227,22 +227,29 @@ pub fn Growth.attach(
   own_socket: Int? = none,
   turn: Turn? = none,
 ) -> ignorable Int fails AttachError uses nothing {
+  spec target = socket_among((old self).bodies(), at)
+  spec is_open = target is some(one) and not is_closed_by_one(one, (old self).bodies())
+  spec named = (old self).catalog().parts.first_where(one => one.name == name)
+
   claim if succeeds {
     has_one_more(@bodies(), (old self).bodies()) and result == (old self).bodies().size
   }
 
   claim if succeeds {
     @bodies().last() is some(body)
-      and socket_among((old self).bodies(), at) is some(target)
+      and target is some(one)
       and body.name == name
-      and is_as_asked(body, target, own_socket, turn)
+      and is_as_asked(body, one, own_socket, turn)
   }
 
   claim if fails {
     @bodies() == (old self).bodies() and @model() == (old self).model()
   }
 
-  claim (fails :no_such_socket) == (socket_among((old self).bodies(), at) is none)
+  claim (fails :no_such_socket) == (target is none)
+  claim (fails :already_joined) == (target is not none and not is_open)
+  claim (fails :unknown_part) == (is_open and named is none)
+  claim (fails :only_a_cap) == (is_open and named is some(one) and one.role == :cap)
   claim identical(@catalog(), (old self).catalog())
   claim terminates
 
@@ -257,7 +264,8 @@ pub fn Growth.attach(
     invariant @is_as(old self)
 
     body = place(@catalog(), part, pose)
-    proof joins_its_target(@catalog(), body, socket)
+    proof joins_by_that_socket(@catalog(), body, socket)
+    prove is_as_asked(body, socket, own_socket, turn)
     proof attaches_at(body, socket, @bodies())
     @add(body, edit rng) catch refusal {
       // If the part could be had by an exchange, then it's the openings that are at fault.
@@ -298,6 +306,13 @@ fn Growth.add(edit self, take body: Placement, edit rng: random.Rng) {
 // order.
 pub fn Growth.remove(edit self, position: Int, edit rng: random.Rng) -> ignorable List<Int>
     fails RemoveError uses nothing {
+  claim if succeeds { is_removal((old self).bodies(), position, result, @bodies()) }
+  claim if fails { identical(self, old self) }
+  claim (fails :no_such_body) == ((old self).bodies().get(position) is none)
+  claim (fails :first_part) == (position == 0)
+  claim identical(@catalog(), (old self).catalog())
+  claim terminates
+
   if not (0 <= position < @assembly.site.body_ids.size) { fail :no_such_body }
   if position == 0 { fail :first_part }
   Remains { site, bared, gone } = remains_of(@assembly.site, position)
@@ -315,6 +330,10 @@ pub fn Growth.remove(edit self, position: Int, edit rng: random.Rng) -> ignorabl
 
 // Gives every socket a turn, since there may now be space or stock for any of them.
 fn frontier_of(assembly: Assembly, order: Order) -> Frontier {
+  claim every id: SocketId {
+    if result.has(id) { assembly.has_body_socket(id) }
+  }
+
   var frontier = Frontier(order)
   for id in assembly.site.body_ids { frontier.add(id, assembly.site.placed[id].sockets.size) }
   frontier
@@ -375,7 +394,7 @@ pub spec fn socket_among(bodies: [Placement], id: SocketId) -> Socket? {
 
 pub spec fn is_as_asked(body: Placement, target: Socket, own_socket: Int?, turn: Turn?) -> Bool {
   (turn is none or turn == body.pose.turn) and any at, socket in body.sockets {
-    (own_socket is none or own_socket == at) and parts.are_mated(socket, target)
+    (own_socket is none or own_socket == at) and are_mated(socket, target)
   }
 }
 

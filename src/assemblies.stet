@@ -5,11 +5,12 @@ import ./cap_search { are_all_apart, are_in_stock }
 import ./catalogs { Catalog }
 import ./exchanges { Patience, can_free_body, with_exchanges }
 import ./offers { OfferIndex }
-import ./parts { Socket }
+import ./parts { Socket, are_mated }
 import ./placements { Placement, are_apart }
 import ./plans {
   Draft, Refusal, are_caps_from, can_plan, closes, has_allowed_caps, has_caps_on_bodies, rests_on,
-  is_closed, is_closed_but_for, is_closed_in, is_joined, is_on_one, make_draft, refund,
+  is_closed, is_closed_but_for, is_closed_by_one, is_closed_in, is_joined, is_on_one, make_draft,
+  refund,
 }
 import ./sites { Site, SocketId, uses_of }
 
@@ -51,6 +52,9 @@ pub spec fn Assembly.has_body_socket(self, id: SocketId) -> Bool {
 // Takes a body's socket as a model names it, by the body's position, and names it by the body's id.
 pub fn Assembly.find_socket(self, at: SocketId) -> SocketId? {
   claim if result is some(id) { @has_body_socket(id) }
+  claim if result is some(id) {
+    id.socket == at.socket and @site.placed.get(id.placement) == @site.bodies.get(at.placement)
+  }
 
   id = SocketId { ..at, placement: try @site.body_ids.get(at.placement) }
   if @site.socket(id) is none { none } else { id }
@@ -60,10 +64,24 @@ pub fn Assembly.find_socket(self, at: SocketId) -> SocketId? {
 pub fn Assembly.open_socket(self, id: SocketId) -> Socket? {
   proved require @has_body_socket(id)
 
-  claim if result is some(socket) { is_on_one(socket, @site.bodies) }
+  claim if result is some(socket) {
+    is_on_one(socket, @site.bodies) and @site.socket(id) == socket
+  }
+
+  claim (result is none)
+    == (@site.socket(id) is some(socket) and is_closed_by_one(socket, @site.bodies))
 
   socket = @site.socket(id) else panic("a body is never removed")
-  is_taken = @site.mates_of(socket).any(mate => not @site.placed[mate.placement].is_cap)
+  mates = @site.mates_of(socket)
+  is_taken = mates.any(mate => not @site.placed[mate.placement].is_cap)
+  prove every owner, other in @site.placed {
+    every at, mate in other.sockets {
+      if not other.is_cap and are_mated(socket, mate) {
+        mates.has(SocketId { placement: owner, socket: at }) and is_taken
+      }
+    }
+  }
+
   if is_taken { none } else { socket }
 }
 

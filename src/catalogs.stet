@@ -110,8 +110,9 @@ pub fn Catalog.poses_as_asked(
   turns = all_turns.filter(one => not tips(@parts[part], one) and (turn is none or turn == one))
   var found = List<Pose>()
   for at, socket in @parts[part].sockets {
-    if (own is none or own == at) and socket.suits(target) {
-      found.append(turns.filter_map(one => facing_pose(socket, one, target)))
+    if (own is not none and own != at) or not socket.suits(target) { continue }
+    for one in turns {
+      if facing_pose(socket, one, target) is some(pose) { found.push(pose) }
     }
   }
 

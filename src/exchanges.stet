@@ -20,7 +20,7 @@ pub fn with_exchanges(
 ) -> Draft? {
   proved require can_plan(site, draft)
 
-  claim if result is some(wider) { wider.body == old draft.body and wider.has_space(site) }
+  claim if result is some(wider) { widens(site, wider, old draft) }
   claim if site.placed.is_empty() { result is none and patience == old patience }
 
   // Unless some cap could run short, the draft was refused for space.
@@ -33,15 +33,19 @@ pub fn with_exchanges(
   // A proposal takes each cap to close just one opening. So where it exchanges one that closes
   // several, that cap is either lifted or kept, and the rest are proposed again.
   var untried: List<Trial> = [Trial { draft }]
-  for _ in 0..=patience.max_dead_ends {
+  for round in 0..=patience.max_dead_ends {
+    invariant if site.placed.is_empty() {
+      patience == old patience
+        and untried.size == Int(round == 0)
+        and every one in untried { not one.has_lifted }
+    }
+
     var trial = try untried.pop()
     var ids = trial.propose(site, edit index, edit patience) else continue
     for _ in 0..=site.placed.size {
-      invariant every one in untried {
-        one.draft.body == old draft.body and one.draft.has_space(site)
-      }
+      invariant every one in untried { widens(site, one.draft, old draft) }
 
-      invariant trial.draft.body == old draft.body and trial.draft.has_space(site)
+      invariant widens(site, trial.draft, old draft)
       invariant are_cap_ids(site, ids)
 
       shared = ids.first_where(id => closes_several(site, trial.draft, id))
@@ -60,6 +64,10 @@ pub fn with_exchanges(
 
   if not untried.is_empty() { patience.has_run_out = true }
   none
+}
+
+spec fn widens(site: Site, wider: Draft, draft: Draft) -> Bool {
+  wider.body == draft.body and wider.bared == draft.bared and wider.has_space(site)
 }
 
 // Says whether one exchange would bring the body's own part back, whatever becomes of its openings.
@@ -84,6 +92,9 @@ fn Trial.propose(self, site: Site, edit index: OfferIndex, edit patience: Patien
   proved require can_plan(site, @draft)
 
   claim if result is some(ids) { are_cap_ids(site, ids) }
+  claim if site.placed.is_empty() and not @has_lifted {
+    result is none and patience == old patience
+  }
 
   offers = offers_for(site, @draft, edit index).filter(offer => not @kept.has(offer.id))
   if offers.is_empty() and not @has_lifted { return none }

@@ -76,6 +76,15 @@ pub proof fn joins_its_target(catalog: Catalog, placement: Placement, target: So
   claim any socket in placement.sockets { are_mated(socket, target) }
 }
 
+pub proof fn joins_by_that_socket(catalog: Catalog, placement: Placement, target: Socket) {
+  require placement.is_from(catalog)
+  claim every at, local in catalog.parts[placement.part].sockets {
+    if brings_to(placement.pose, local, target) {
+      at < placement.sockets.size and are_mated(placement.sockets[at], target)
+    }
+  }
+}
+
 spec fn moves_boxes(pose: Pose, locals: [Cuboid], boxes: [Cuboid]) -> Bool {
   boxes.size == locals.size and every at, box in boxes { moves_box(pose, locals[at], box) }
 }

@@ -154,9 +154,58 @@ pub fn Site.remove(edit self, id: Int) {
 
 // Returns a new site that has just the bodies and the caps with these ids, in this order.
 pub fn Site.keeping(self, bodies: [Int], caps: [Int]) -> Site {
+  proved require bodies.all_distinct(id => id) and caps.all_distinct(id => id)
+  proved require every id in bodies { @placed.get(id) is some(one) and not one.is_cap }
+  proved require every id in caps { @placed.get(id) is some(one) and one.is_cap }
+
+  claim @names(bodies, result.bodies) and identical(result.catalog, @catalog)
+  claim has_just(result, self, bodies + caps)
+
+  ids = bodies + caps
+  prove every id in bodies { not caps.has(id) }
+  prove ids.all_distinct(id => id)
   var site = Site(@catalog)
-  for id in bodies + caps { _ = site.add(@placed[id]) }
+  for at, id in ids {
+    invariant @names(bodies[..min(at, bodies.size)], site.bodies)
+      and identical(site.catalog, @catalog)
+    invariant has_just(site, self, ids[..at])
+    invariant every part in 0..site.stock.size {
+      site.stock[part] + ids[..at].count(one => @is_of(one, part)) == quota(@catalog.parts[part])
+    }
+
+    proof some_use_no_more(self, ids[..at + 1], @placed[id].part)
+    _ = site.add(@placed[id])
+  }
+
   site
+}
+
+// Says that a site has the placements that have these ids in another, and no more.
+pub spec fn has_just(site: Site, other: Site, ids: [Int]) -> Bool {
+  (every _, one in site.placed {
+    any id in ids { other.placed.get(id) == one }
+  })
+    and every id in ids {
+      any _, one in site.placed { other.placed.get(id) == one }
+    }
+}
+
+// Says that these are the placements that have these ids.
+pub spec fn Site.names(self, ids: [Int], placements: [Placement]) -> Bool {
+  ids.size == placements.size and every at, id in ids { @placed.get(id) == placements[at] }
+}
+
+spec fn Site.is_of(self, id: Int, part: Int) -> Bool {
+  @placed.get(id) is some(one) and one.part == part
+}
+
+proof fn some_use_no_more(site: Site, ids: [Int], part: Int) {
+  require ids.all_distinct(id => id)
+  claim ids.count(id => site.is_of(id, part)) <= uses_of(part, site.placed.values())
+
+  some_ids = ids.filter(id => site.is_of(id, part))
+  all_ids = site.placed.keys().filter(id => site.is_of(id, part))
+  pigeonhole(some_ids, id => id, all_ids)
 }
 
 // Returns the bodies in the order that they were added, and then the caps.
