@@ -93,13 +93,7 @@ fn push_all(edit heap: Heap<Int>, ids: [Int]) {
     heap.items().has(id) == ((old heap).items().has(id) or ids.has(id))
   }
 
-  for at, id in ids {
-    invariant every one: Int {
-      heap.items().has(one) == ((old heap).items().has(one) or ids[..at].has(one))
-    }
-
-    heap.push(id, is_earlier)
-  }
+  for id in ids { heap.push(id, is_earlier) }
 }
 
 fn pop_earliest(edit heap: Heap<Int>) -> Int? {

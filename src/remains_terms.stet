@@ -125,11 +125,6 @@ proof fn takes_what_is_cut_off(
     0 <= at < site.bodies.size and not ids.has(site.body_ids[at])
   }
 
-  prove every at in gone {
-    at == position or not comes_next(site, ids, site.body_ids[at])
-  }
-
-  prove every at in gone { at == position or not is_attached(site.bodies[at], after) }
   prove every index, id in ids {
     site.body_ids.find(id) is some(at) and site.bodies[at] == after[index] and not gone.has(at)
   }
@@ -170,9 +165,5 @@ proof fn stays_closed(
 
   prove every socket: Socket {
     if is_met(site, socket, kept) { is_joined(rest, socket) }
-  }
-
-  prove every socket: Socket {
-    if is_met(site, socket, bodies) { is_joined(rest, socket) }
   }
 }

@@ -25,10 +25,6 @@ pub fn Rivals.new(options: [List<Placement>]) -> Rivals {
   if options.size <= max_unindexed { return Rivals { count: options.size, index: none } }
   var index = BoxIndex()
   for at, caps in options {
-    invariant every done in 0..at {
-      every cap in options[done] { index.covers(done, [cap.bounds]) }
-    }
-
     if not caps.is_empty() { index.add(at, bounds_of(caps)) }
   }
 
