@@ -161,8 +161,12 @@ fn build(edit site: Site, draft: Draft, caps: [Placement]) {
   proved require draft.fits(site) and draft.is_closed_by(site, caps)
   proved require draft.has_room_for(site, caps) and draft.has_stock_for(site, caps)
 
-  claim is_built(old site, site, draft)
+  claim is_closed(site)
+  claim has_caps_on_bodies(site)
+  claim if has_allowed_caps(old site) { has_allowed_caps(site) }
+  claim site.bodies == draft.bodies(old site)
   claim every id, kept in old site.placed { draft.lifted.has(id) or site.placed.get(id) == kept }
+  claim identical(site.catalog, old site.catalog)
 
   remove_all(edit site, draft.lifted)
   if draft.body is some(body) { _ = site.add(body) }
