@@ -4,7 +4,7 @@ of solid parts. You give it parts made of grid boxes, sockets that say what may 
 each part's count, and random numbers. It returns placements, connections and a parts list.
 
 A part is only accepted together with a cap for each opening that it leaves, so you can stop at any
-step and have a finished model.
+step and have a finished model. Between steps you can attach and remove parts by hand.
 
 ## Start
 Add it with `stet add PATH/TO/THIS/FOLDER local/snapkit`.
@@ -67,7 +67,7 @@ On the grid, x is east, y is north and z is up. A `Cuboid` includes both of its 
 | `clearance` | Boxes that no other part's solid may enter | none |
 | `role` | A `:body` extends the model. A `:cap` closes an opening until a later step replaces it. `:body_or_cap` does either | `:body` |
 | `limit` | The most that a model may have, caps included | no limit |
-| `weight` | How likely it is to be tried first. With 0, it can only be the first part | 1 |
+| `weight` | How likely it is to be tried first. With 0, growth never chooses it | 1 |
 | `stays_upright` | That it only turns about the vertical, and not in all 24 ways | false |
 
 | A `Socket`'s | Says | Default |
@@ -87,19 +87,66 @@ On the grid, x is east, y is north and z is up. A `Cuboid` includes both of its 
 - **For another shape,** pass `Options { order: :oldest_first }` last, which grows a compact model, or
   `:newest_first`, which grows long runs.
 
+## Editing by hand
+Two edits mix freely with a `Growth`'s steps. A body is named by its position in the current model's
+`placements`, and a socket by a `SocketId`, as a connection does. `stet run demo/edits/main.stet` shows
+both.
+
+```stet
+at = SocketId { placement: 0, socket: 1 }
+position = growth.attach(at, "tee", edit rng, own_socket: 2)
+gone = growth.remove(position, edit rng) catch reason {
+  Console.print("it has to stay: {reason}")
+  return
+}
+```
+
+`attach` adds a part as the last body, under a step's rules, and returns its position. Its weight may
+be 0. You may give `own_socket`, which is the part's socket that joins, its `turn`, or both, and the
+model then shows exactly those. The poses that remain are tried in a random order.
+
+`remove` takes a body off, with every body that's then no longer linked to the first through joined
+bodies, and returns their former positions in rising order.
+- The others keep their poses, but **their positions may change**. After the first, each is the earliest
+  in the old order that's joined to one already listed.
+- A cap goes if it's left joined to no body, or with its required socket open. Others stay, unless an
+  exchange is needed. Each opening that's left gets a new cap.
+- Growth can use the freed sockets, space and stock, even after a step has returned false.
+
+A refused edit leaves the model as it was. It fails with the first of these that applies, which you can
+match or print.
+
+| `AttachError` | Means |
+|-|-|
+| `no_such_socket` | No body has that socket |
+| `already_joined` | It's already joined to a body |
+| `unknown_part` | No part has that name |
+| `only_a_cap` | The part can only be a cap |
+| `no_pose` | No pose joins it as asked, as when the part lacks that socket or the turn would tip it |
+| `blocked` | Every such pose clashes with a body, counting clearances |
+| `over_quota` | Every pose that doesn't would put the part over its limit |
+| `gave_up` | The search for some pose's caps reached `max_dead_ends` |
+| `uncappable` | The openings can't be capped |
+
+A `RemoveError` is `no_such_body`, `first_part`, `uncappable` or `gave_up`.
+
+An attach costs about what a step does. A removal rebuilds the model, which takes about 0.7 seconds for
+100,000 tees, and needs memory for a second copy.
+
 ## When caps are scarce
-If a body would be refused for want of a cap that's in use elsewhere, that cap is exchanged for another
-part that's in stock and has room. One step may exchange any number of caps, and a body that's refused
-anyway changes none. There are two limits:
+If a body or a removal would be refused for want of a cap that's in use elsewhere, that cap is
+exchanged for another part that's in stock and has room. One step or edit may exchange any number of
+caps, and one that's refused anyway changes none. A cap that closes several openings is exchanged only
+if each can have its own new cap. There are two limits:
 - A chain of exchanges, where the replacement would itself have to be freed from a third opening, might
   not be found.
 - A cap might not be exchanged just to make room for another cap. So a replacement has to fit while the
   other caps stand, apart from those in the body's way.
 
 ## Reading a model
-- `placements` has the bodies in the order that they grew, and then the caps. Each has its `name`,
-  its `part` (a position in the kit) and its `pose`, and its `solid`, `clearance` and `sockets` in the
-  model's coordinates.
+- `placements` has the bodies in the order that they were added, or that a removal left them in, and
+  then the caps. Each has its `name`, its `part` (a position in the kit) and its `pose`, and its
+  `solid`, `clearance` and `sockets` in the model's coordinates.
 - `connections` has each joined pair of sockets once. `model.socket(connection.earlier)` looks one up.
 - `parts_list` has a count for each part that was used.
 
@@ -107,18 +154,18 @@ The demo's station takes about 3 seconds and 360 MB for 100,000 steps. `growth.m
 whole model, so don't call it at every step of a large one.
 
 A part's caps are found by a search. If no cap that one opening could take is in the way of a cap that
-another could take, it never gives up, however scarce they are. Its time grows with the square of the
-part's sockets: a plate of 2,300 studs that share out scarce tiles takes 0.05 seconds, and one of 20,000
-takes 3. If caps compete for space, it can be slow, and can reach `Options.max_dead_ends` with only a
+another could take, it never gives up, however scarce they are. A plate of 20,000 studs that share out
+scarce tiles takes half a second, though the sharing can take time with the square of the openings.
+If caps compete for space, it can be slow, and can reach `Options.max_dead_ends` with only a
 dozen sockets, even though the caps could be fitted. Choosing among old caps that each close several
 openings can cost dead ends too, if their replacements are scarce.
 
 ## What's proved, and what's tested
-These are proved of every model that `grow` or `Growth.model` returns, for any kit and random numbers.
-The claim is `is_finished`, in snapkit.stet.
+These are proved of every model that `grow` or `Growth.model` returns, for any kit and random numbers,
+and after any mix of steps and edits. The claim is `is_finished`, in snapkit.stet.
 - Each placement has the name, boxes and sockets of its part in your kit, turned and moved by its pose.
   A pose never bends, stretches or mirrors a part.
-- After the first part, a `:cap` is never a body, a `:body` is never a cap, and no part has a weight of
+- After the first part, a `:cap` is never a body, a `:body` is never a cap, and no cap has a weight of
   0. A part that `stays_upright` is upright.
 - No part overlaps another, or stands in another's clearance.
 - Two sockets are connected exactly when they face each other and accept each other's kinds. Each such
@@ -132,24 +179,33 @@ These are proved of how a model grows:
 - It begins with a body that has the name you gave, unturned and at the origin.
 - A `step` that returns true adds just one body, after the others, and leaves those as they were. Caps
   may change. One that returns false leaves the model as it was.
-- `grow` adds at most `steps` bodies.
+- A step never adds a body of weight 0, and `grow` adds at most `steps` bodies.
+- An `attach` that succeeds adds just one body, after the others, and leaves those as they were. It's
+  the part that you named, joined to the socket that you named, by the socket and in the turn you gave.
+- A `remove` that succeeds takes just the body that you named and those that it cuts off, and returns
+  their positions in rising order. The other bodies are as they were, and the first is still first.
+- A refused edit leaves the model as it was. `no_such_socket`, `already_joined`, `unknown_part`,
+  `only_a_cap`, `no_such_body` and `first_part` are each given just when they're the first to apply.
 - A start fails with `unknown_part` just when no part has that name, and with `over_quota` just when
   that part's limit is 0.
 - The search among the caps that each opening could take only gives up if two of them, for different
   openings, are in each other's way. Listing those caps is only tested.
-- Checking a kit, starting, stepping and reading the model all come to an end, though nothing says
-  how soon.
+- Checking a kit, starting, stepping, editing and reading the model all come to an end, though nothing
+  says how soon.
 
 The compiler checks that these calls read no clock, file or other source of random numbers.
 
-The proofs don't say that a model starts, or that a step finds room. Those, and which of the possible
-models you get, are only tested:
+The proofs don't say that a model starts, that a step finds room or that an edit is accepted. Those,
+and which of the possible models you get, are only tested:
 - Unless a search reaches `max_dead_ends`, a model starts if each opening can have a cap of its own, and
   grows until no body fits, even by exchanging caps within the two limits above. Caps that aren't in a
   body's way only change if it would otherwise be refused. Random kits are judged by a separate
   cell-by-cell inspector, which also tries every way to add a part and to exchange caps.
 - Where caps don't compete for space, a part is capped whenever the stock allows, and exchanges are
   found for caps that close one opening, even with a `max_dead_ends` of 0.
+- The inspector also judges random mixes of steps and edits: that an edit is accepted when it can be,
+  the other reasons for a refusal, the bodies' order after a removal, which caps stay, and that growth
+  uses what was freed. An edit's `gave_up` is tested by examples.
 - Orders are respected, and a seed decides the model.
 - Bodies and caps are chosen by their weights, and poses and sockets evenly, as counted over many seeds.
 - A pose that reaches `max_dead_ends` is passed over, and the rest are still tried.
