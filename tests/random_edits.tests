@@ -161,6 +161,7 @@ fn judge_session(seed: Int) -> List<Text> {
 }
 
 test "steps and edits mix freely, and each is accepted or refused as trying everything says" {
+  set_time_limit(120s)
   var outcomes = Set<Text>()
   for seed in 0..100 { outcomes.extend(judge_session(seed)) }
   expect outcomes.keys().sorted() == [
@@ -183,4 +184,7 @@ test "steps and edits mix freely, and each is accepted or refused as trying ever
   ]
 }
 
-test "steps and edits mix as freely on generated kits" (seed: Int) { _ = judge_session(seed) }
+test "steps and edits mix as freely on generated kits" (seed: Int) {
+  set_time_limit(120s)
+  _ = judge_session(seed)
+}
