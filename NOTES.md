@@ -1,12 +1,10 @@
 # Notes
 
 ## Open questions
-- **May a cap that closes no opening be taken for use elsewhere?** A removal can leave one that's joined
-  only to sockets that aren't required. Here it stays until a step or an edit would be refused for want
-  of it. It's then taken off, and nothing replaces it.
-- **Is a `:body_or_cap` over its limit if the last of them are in use as caps?** Here an attach only
-  gives that reason if no cap of that part, closing at most one opening, could be exchanged. If one
-  could and the pose still fails, the reason is that the openings can't be capped.
+- **What if the cap to be changed also closes another opening?** Taking it off would leave that one
+  open, against rule 3, and a second new cap would break the parts list that the ticket asks for. Here
+  a pose only fits if it closes every opening that the old cap did. If none does, the change is refused
+  for an eighth reason, `leaves_opening`, which comes after the ticket's seven.
 
 ## Rules that must always hold
 1. No part overlaps another, or stands in another's clearance.
@@ -22,6 +20,7 @@
 10. No step or edit moves a body. Only a removal takes any away, and it takes just the one that I named
     and those that it cuts off.
 11. Growth never chooses a part of weight 0, as a body or a cap, though I may attach one.
+12. Changing a cap leaves every body, and every other cap, where it was.
 
 ## Other rules
 - The first part is a body whatever its role. It's unturned, its cell (0, 0, 0) is at the origin, and
@@ -30,7 +29,8 @@
 - Two clearances may overlap.
 - A cap is one part, never an adapter and then a plug.
 - A new cap closes just one opening, so a 3x3 brick whose only cap is a 3x3 tile is `uncappable`. A cap
-  that's already in place does close a later opening that meets one of its spare sockets.
+  that's already in place does close a later opening that meets one of its spare sockets, and one that
+  I put in its place closes them all too.
 - The caps in a new body's way are chosen again.
 - A body isn't refused for want of a cap that's in use elsewhere, if that cap's opening could take
   another part that's in stock and has room. That goes for a `:body_or_cap` that's wanted as the body too.
@@ -38,21 +38,27 @@
   be refused. A replacement obeys every rule for a new cap. A cap that has no limit is never exchanged.
 - A cap that closes several openings may be exchanged if each can have its own new cap, and that search
   may give up. A socket that isn't required gets none, even if the old cap was joined to it.
+- A cap that closes no opening stays until a step, an attach or a removal would be refused for want of
+  it. It's then taken off, and nothing replaces it.
+- A `:body_or_cap` isn't over its limit for an attach if a cap of that part, closing at most one opening,
+  could be exchanged. If the pose still fails, the reason is that the openings can't be capped.
 - A scarce cap whose part the body could use may be exchanged even if only its room was wanted.
 - A part's poses at a socket are tried in a random order, and those that look the same count as one.
   So having more poses doesn't make a part likelier to be tried.
-- A socket that isn't required gets no cap, and another part may cover it.
+- A socket that isn't required gets no cap, and another part may cover it. But if a cap is joined to
+  one, I may change that cap there.
 - A clearance keeps out caps and attached parts too, so one that covers a socket blocks that socket.
 - A part's own boxes may overlap each other. They must lie within 1,000,000,000 cells of its origin
   along each axis, so that coordinates can't overflow.
 - A cap may have spare sockets that aren't required. They join what they meet, but nothing grows from
-  them. If it has a required socket, it attaches by that one.
+  them. If it has a required socket, it attaches by that one. So in a change of cap that one joins the
+  socket that I name, even if the old cap was joined there by a spare one.
 - Where caps compete for space, a search for one body's caps may pass `Options.max_dead_ends` (1,000
   unless changed), even though they could be fitted. The search for exchanges then has as many again.
   If that fails too, the pose is passed over. For the first part, the call fails with `gave_up`.
   An edit that's refused says `gave_up` if either search did.
-- A socket where nothing fits is tried again once no others are waiting, if the model has grown since.
-  `Options.order` holds among those sockets too.
+- A socket where nothing fits is tried again once no others are waiting, if the model has grown or a
+  cap has been changed since. `Options.order` holds among those sockets too.
 - After a removal every open socket is due a turn, and `Options.order` takes a body's age from its new
   position.
 - An edit that's refused may still use up random numbers.
