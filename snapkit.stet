@@ -18,7 +18,9 @@ import ./src/grid
 import ./src/models { are_allowed, model_of }
 import ./src/parts { are_mated }
 import ./src/placements { joins_by_that_socket, joins_its_target, place }
-import ./src/plans { Refusal, are_linked, attaches_at, is_attached, is_closed_by_one, is_on_one }
+import ./src/plans {
+  Refusal, are_linked, attaches_at, caps_at, is_attached, is_closed_by_one, is_on_one,
+}
 import ./src/poses
 import ./src/remains { Remains, is_removal, remains_of }
 import ./src/sites
@@ -101,6 +103,32 @@ RemoveError is Shown {
       :first_part => "the first part can't be removed"
       :uncappable => "the openings can't all be capped"
       :gave_up => "the search for caps reached max_dead_ends"
+    }
+  }
+}
+
+// Why a cap can't be changed. If several of these apply, the first is given.
+pub type ChangeCapError =
+  | no_such_socket
+  | no_cap
+  | unknown_part
+  | not_a_cap
+  | no_pose
+  | blocked
+  | over_quota
+  | leaves_opening
+
+ChangeCapError is Shown {
+  fn text(self) -> Text {
+    match self {
+      :no_such_socket => "no body has that socket"
+      :no_cap => "no cap is joined to the socket"
+      :unknown_part => "the part isn't in the catalog"
+      :not_a_cap => "the part can only be a body, or has a weight of 0"
+      :no_pose => "no pose joins the part to the socket as a cap"
+      :blocked => "the part would clash with a body or another cap"
+      :over_quota => "the part would be over its limit"
+      :leaves_opening => "the old cap closes another opening, which the part would leave open"
     }
   }
 }
@@ -337,6 +365,27 @@ fn frontier_of(assembly: Assembly, order: Order) -> Frontier {
   var frontier = Frontier(order)
   for id in assembly.site.body_ids { frontier.add(id, assembly.site.placed[id].sockets.size) }
   frontier
+}
+
+// Takes off the cap that's joined to a body's socket, and puts the part with this name there as a
+// cap. If the old cap closes other openings too, then so must the new one.
+pub fn Growth.change_cap(edit self, at: SocketId, name: Str, edit rng: random.Rng)
+    fails ChangeCapError uses nothing {
+  id = @assembly.find_socket(at) else fail :no_such_socket
+  socket = @assembly.site.placed[id.placement].sockets[id.socket]
+  former = @assembly.cap_on(socket) else fail :no_cap
+  part = @catalog().find(name) else fail :unknown_part
+  if not @catalog().caps().has(part) { fail :not_a_cap }
+  candidates = caps_at(@catalog(), part, socket)
+  if candidates.is_empty() { fail :no_pose }
+  @assembly.replace_cap(former, candidates, edit rng) catch refusal {
+    match refusal {
+      :blocked => fail :blocked
+      :over_quota => fail :over_quota
+      :uncappable => fail :leaves_opening
+      :gave_up => panic("one cap needs no search")
+    }
+  }
 }
 
 // Returns the model as it stands, with its caps on. This copies it, and growth can go on afterward.

@@ -85,6 +85,11 @@ pub fn Assembly.open_socket(self, id: SocketId) -> Socket? {
   if is_taken { none } else { socket }
 }
 
+// Returns the id of the cap that's joined to a socket.
+pub fn Assembly.cap_on(self, socket: Socket) -> Int? {
+  @site.mates_of(socket).first_where(mate => @site.placed[mate.placement].is_cap)?.placement
+}
+
 // Says that a part's quota is spent, and that lifting a cap couldn't bring one back.
 pub fn Assembly.is_used_up(self, part: Size) -> Bool {
   @site.stock[part] == 0 and not @site.catalog.parts[part].role.is_cap
@@ -114,6 +119,15 @@ pub fn Assembly.add(edit self, take body: Placement, edit rng: random.Rng) -> In
 
   settle(edit @site, edit @offers, make_draft(@site, body), edit rng, @max_dead_ends)
   @site.body_ids[@site.body_ids.size - 1]
+}
+
+// Puts one of these caps in the place of the one with this id, and changes nothing else.
+pub fn Assembly.replace_cap(edit self, id: Int, caps: [Placement], edit rng: random.Rng)
+    fails Refusal {
+  draft = Draft { lifted: [id] }
+  cap = draft.draw_sole_cap(@site, caps, edit rng)
+  @offers.lift(draft.lifted)
+  build(edit @site, draft, [cap])
 }
 
 // Carries out a draft with the caps that it needs, exchanging others if it must.

@@ -109,6 +109,23 @@ pub fn Draft.find_caps(
   }
 }
 
+// Draws one of these caps, from those that would close all of the draft's openings by themselves.
+pub fn Draft.draw_sole_cap(self, site: Site, caps: [Placement], edit rng: random.Rng) -> Placement
+    fails Refusal {
+  roomy = caps.filter(cap => @has_room(site, cap))
+  if roomy.is_empty() { fail :blocked }
+  stock = @stock(site)
+  stocked = roomy.filter(cap => stock[cap.part] > 0)
+  if stocked.is_empty() { fail :over_quota }
+  openings = @openings(site)
+  fitting = stocked.filter(cap => closes_all(cap, openings))
+  rng.choice(fitting) else fail :uncappable
+}
+
+fn closes_all(cap: Placement, openings: [Socket]) -> Bool {
+  openings.all(opening => cap.sockets.any(own => opening.mates(own)))
+}
+
 // Returns the required sockets that would be open: the body's own, and those that lost their mates.
 pub fn Draft.openings(self, site: Site) -> List<Socket> {
   proved require can_plan(site, self)

@@ -29,6 +29,9 @@ pub const lid = Part {
   sockets: [Socket { ..plug.sockets[0], kind: "lid", accepts: ["pipe"] }],
 }
 
+pub const mast = Part { ..plug, name: "mast", solid: [Cuboid(Cell(0, 0, 0), Cell(0, 0, 4))] }
+pub const flange = Part { ..plug, name: "flange", solid: [Cuboid(Cell(-2, -2, 0), Cell(2, 2, 0))] }
+
 pub fn limited(part: Part, limit: Size) -> Part { Part { ..part, limit } }
 
 pub data Bench { growth: Growth, rng: Rng }
@@ -69,6 +72,15 @@ pub fn Bench.attach(
 pub fn Bench.remove(edit self, position: Int) -> List<Int> {
   before = @model()
   @growth.remove(position, edit @rng) catch reason {
+    expect @model() == before
+    fail reason
+  }
+}
+
+// Changes the cap on a socket.
+pub fn Bench.put(edit self, name: Str, placement: Int, socket: Size) {
+  before = @model()
+  @growth.change_cap(SocketId { placement, socket }, name, edit @rng) catch reason {
     expect @model() == before
     fail reason
   }
