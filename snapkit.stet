@@ -386,6 +386,8 @@ pub fn Growth.change_cap(edit self, at: SocketId, name: Str, edit rng: random.Rn
       :gave_up => panic("one cap needs no search")
     }
   }
+
+  @frontier.note_change()
 }
 
 // Returns the model as it stands, with its caps on. This copies it, and growth can go on afterward.

@@ -11,7 +11,7 @@ pub type Frontier {
   pub readonly order: Order,
   waiting: Deque<SocketId>,
   set_aside: List<SocketId>,
-  has_grown: Bool,
+  has_changed: Bool,
 }
 
 pub spec fn Frontier.has(self, id: SocketId) -> Bool {
@@ -25,13 +25,13 @@ pub spec fn Frontier.turns_left(self) -> Int {
 
 // How many more turns a socket would get if it were set aside now.
 pub spec fn Frontier.retries(self) -> Int {
-  if @has_grown { 1 } else { 0 }
+  if @has_changed { 1 } else { 0 }
 }
 
 pub fn Frontier.new(order: Order) -> Frontier {
   claim every id: SocketId { not result.has(id) }
 
-  Frontier { order, waiting: Deque(), set_aside: [], has_grown: false }
+  Frontier { order, waiting: Deque(), set_aside: [], has_changed: false }
 }
 
 // Adds the sockets of a new body.
@@ -41,11 +41,18 @@ pub fn Frontier.add(edit self, placement: Int, socket_count: Size) {
   }
 
   for socket in 0..socket_count { @waiting.push_back(SocketId { placement, socket }) }
-  @has_grown = true
+  @has_changed = true
 }
 
-// Keeps a socket where nothing fits for now. Growth elsewhere may free a cap, or its space, so the
-// socket gets another turn once no others are waiting.
+// Makes the sockets that were set aside due another turn, as adding a body does.
+pub fn Frontier.note_change(edit self) {
+  claim every id: SocketId { @has(id) == (old self).has(id) }
+
+  @has_changed = true
+}
+
+// Keeps a socket where nothing fits for now. A change elsewhere may free a cap, or its space, so
+// the socket gets another turn once no others are waiting.
 pub fn Frontier.try_later(edit self, id: SocketId) {
   claim every other: SocketId { @has(other) == (other == id or (old self).has(other)) }
   claim @turns_left() == (old self).turns_left() + (old self).retries()
@@ -53,15 +60,15 @@ pub fn Frontier.try_later(edit self, id: SocketId) {
   @set_aside.push(id)
 }
 
-// Returns none once every socket has been tried since the last body was added.
+// Returns none once every socket has been tried since the model last changed.
 pub fn Frontier.next(edit self, edit rng: random.Rng) -> SocketId? {
   claim every id: SocketId { (old self).has(id) == (@has(id) or result == id) }
   claim result is none or @turns_left() + @retries() < (old self).turns_left()
 
-  if @waiting.is_empty() and @has_grown {
+  if @waiting.is_empty() and @has_changed {
     @waiting = Deque.of(@set_aside.sorted())
     @set_aside.clear()
-    @has_grown = false
+    @has_changed = false
   }
 
   prove every id: SocketId { @has(id) == (old self).has(id) }

@@ -1,7 +1,7 @@
 // Caps that are chosen by hand.
 
-import snapkit { AttachError, Cell, ChangeCapError, Cuboid, Part, Socket }
-import /src/samples { plug }
+import snapkit { AttachError, Cell, ChangeCapError, Cuboid, Options, Order, Part, Socket }
+import /src/samples { plug, room }
 import ./plumbing { Bench, flange, lid, limited, mast, pipe, tank, tee }
 
 test "each socket gets the cap that was named" {
@@ -70,20 +70,37 @@ test "a cap that was chosen is exchanged like any other" {
   expect bench.connects((0, 2), (at, 0))
 }
 
-test "a change that makes room for a scarce cap's replacement lets that cap be exchanged" {
-  // A second tee needs the plug on 0.2, where a flange on 0.1 is in the way of the only lid.
-  var hub = Part { ..tee, name: "hub" }
+// A tee on 0.0 needs the plug from 0.2, but the flange on 0.1 is in the way of a lid there.
+fn crowded_hub(seed: Int, order: Order = :at_random) -> Bench {
+  var hub = Part { ..tee, name: "hub", weight: 0 }
   hub.sockets[1].kind = "drain"
   drains =
     [flange, mast].map(cap => Part { ..cap, sockets: [Socket { ..cap.sockets[0], kind: "drain" }] })
-  wide_lid = Part { ..lid, solid: flange.solid }
-  var bench = Bench([hub, tee, limited(plug, 2), wide_lid] + drains, each(0..20))
+  kit = [
+    hub,
+    room("tee", [:west, :east, :north]),
+    limited(plug, 2),
+    Part { ..lid, solid: flange.solid },
+  ]
+  var bench = Bench(kit + drains, seed, Options { order })
   bench.put("plug", 0, 2)
   bench.put("flange", 0, 1)
-  expect bench.attach("tee", 0, 0, own_socket: 2) fails AttachError.uncappable
+  bench
+}
+
+test "a change that makes room for a scarce cap's replacement lets that cap be exchanged" {
+  var bench = crowded_hub(each(0..20))
+  expect bench.attach("tee", 0, 0) fails AttachError.uncappable
   bench.put("mast", 0, 1)
-  bench.attach("tee", 0, 0, own_socket: 2)
+  bench.attach("tee", 0, 0)
   expect bench.bill() == "1 hub, 1 tee, 2 plug, 1 lid, 1 mast"
+}
+
+test "growth uses what a change freed, even after a step has returned false" {
+  var bench = crowded_hub(each(0..20), each(Order.all))
+  expect not bench.step()
+  bench.put("mast", 0, 1)
+  expect bench.step() and bench.bill() == "1 hub, 1 tee, 2 plug, 1 lid, 1 mast"
 }
 
 test "each reason for not changing a cap has its own words" {
