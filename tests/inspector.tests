@@ -151,7 +151,7 @@ pub fn can_close(kit: [Part], pieces: [Piece], avoiding: [Piece]) -> Bool {
 }
 
 // A new cap attaches by its required port, if it has one, and serves just one opening.
-fn is_own_cap(cap: Piece, port: Port, others: [Port]) -> Bool {
+pub fn is_own_cap(cap: Piece, port: Port, others: [Port]) -> Bool {
   cap.ports.all(own => not own.is_required or snap(own, port))
     and not others.any(other => is_joined(other, [cap]))
 }

@@ -2,12 +2,13 @@
 
 import random { Rng }
 import snapkit {
-  AttachError, Direction, Model, Options, Order, Part, Placement, RemoveError, Role, Turn,
+  AttachError, ChangeCapError, Direction, Model, Options, Order, Part, Placement, RemoveError, Role,
+  Turn,
 }
 import /src/samples { cube }
 import ./inspector {
-  Piece, can_admit, can_close, can_exchange, can_give_way, can_grow, cap_stays, collide, has_place,
-  is_joined, openings, survivors, turns, ways_to_join,
+  Piece, Port, can_admit, can_close, can_exchange, can_give_way, can_grow, cap_stays, collide,
+  has_place, is_joined, is_own_cap, openings, survivors, turns, ways_to_join,
 }
 import ./plumbing { Bench }
 import ./random_kits { expect_finished, pieces_of, random_kit, roomy_kit, scarce_kit }
@@ -48,7 +49,7 @@ fn Session.has_exchanged(self, due_to_stay: [Piece]) -> Bool {
   true
 }
 
-// This and the next two make one call, judge it, and name its outcome.
+// This and the next three make one call, judge it, and name its outcome.
 fn Session.step(edit self) -> Text {
   before = @bench.model()
   (bodies, caps) = @pieces()
@@ -131,8 +132,65 @@ fn Session.remove(edit self, edit rng: Rng) -> Text {
   if order.is_sorted() { "remove" } else { "remove reordered" }
 }
 
-// Returns each call's outcome.
-fn judge_session(seed: Int) -> List<Text> {
+fn Session.change_cap(edit self, edit rng: Rng) -> Text {
+  before = @bench.model()
+  (bodies, caps) = @pieces()
+  (at, socket) = busy_socket(bodies, caps, edit rng)
+  part = rng.between(2, 5)
+  port = bodies[at].ports[socket]
+  former = caps.find_where(cap => is_joined(port, [cap])) else {
+    expect @bench.put(@kit[part].name, at, socket) fails ChangeCapError.no_cap
+    return "change no_cap"
+  }
+
+  rest = bodies + caps[..former] + caps[former + 1..]
+  fitting = caps_that_fit(@kit, part, port, rest) catch due {
+    @bench.put(@kit[part].name, at, socket) catch reason {
+      expect reason == due
+      return "change {reason.name}"
+    }
+
+    panic("a change was accepted, though {due}")
+  }
+
+  @bench.put(@kit[part].name, at, socket)
+  model = @bench.model()
+  unmoved = before.placements.filter(one => one != before.placements[bodies.size + former])
+  expect model.placements.size == rest.size + 1 and model.placements[..rest.size] == unmoved
+  expect fitting.has(@pieces().1[caps.size - 1])
+  if openings(rest).size > 1 { "change closing several" } else { "change" }
+}
+
+// Draws a few sockets, and returns the one whose cap is joined to the most, since those are rare.
+fn busy_socket(bodies: [Piece], caps: [Piece], edit rng: Rng) -> (Int, Int) {
+  drawn = List.filled_by(rng.between(1, 6), _ => {
+    at = rng.below(bodies.size)
+    (at, rng.below(bodies[at].ports.size))
+  })
+
+  drawn.max_by(((at, socket)) => {
+    cap = caps.first_where(one => is_joined(bodies[at].ports[socket], [one])) else return 0
+    cap.ports.count(port => is_joined(port, bodies))
+  }) else panic("at least one is drawn")
+}
+
+// Returns the ways for a part to cap a port and finish the model, or else the reason for refusing.
+fn caps_that_fit(kit: [Part], part: Int, port: Port, rest: [Piece]) -> List<Piece>
+    fails ChangeCapError {
+  if kit[part].role == :body or kit[part].weight == 0 { fail :not_a_cap }
+  var ways = ways_to_join(kit, part, port).filter(new => is_own_cap(new, port, others: []))
+  if ways.is_empty() { fail :no_pose }
+  ways.retain(new => not rest.any(other => collide(new, other)))
+  if ways.is_empty() { fail :blocked }
+  if not has_place(kit, rest, ways[0]) { fail :over_quota }
+  ways.retain(new => openings(rest + [new]).is_empty())
+  if ways.is_empty() { fail :leaves_opening }
+  ways
+}
+
+// Returns each call's outcome. After each step, attach or removal, it tries `changes` changes of
+// cap.
+fn judge_session(seed: Int, changes: Size = 0) -> List<Text> {
   var rng = random.new(seed)
   (kit, max_dead_ends) = match rng.below(4) {
     0 => (
@@ -155,6 +213,10 @@ fn judge_session(seed: Int) -> List<Text> {
     })
 
     expect_finished(kit, session.bench.model(), session.attached)
+    for _ in 0..changes {
+      outcomes.push(session.change_cap(edit rng))
+      expect_finished(kit, session.bench.model(), session.attached)
+    }
   }
 
   outcomes
@@ -187,4 +249,25 @@ test "steps and edits mix freely, and each is accepted or refused as trying ever
 test "steps and edits mix as freely on generated kits" (seed: Int) {
   set_time_limit(120s)
   _ = judge_session(seed)
+}
+
+test "changes of cap mix with the rest, and each is accepted or refused as trying everything says" {
+  set_time_limit(120s)
+  var outcomes = Set<Text>()
+  for seed in 0..100 { outcomes.extend(judge_session(seed, changes: 2)) }
+  expect outcomes.keys().filter(outcome => outcome.starts_with("change")).sorted() == [
+    "change",
+    "change blocked",
+    "change closing several",
+    "change leaves_opening",
+    "change no_cap",
+    "change no_pose",
+    "change not_a_cap",
+    "change over_quota",
+  ]
+}
+
+test "changes of cap mix as freely on generated kits" (seed: Int) {
+  set_time_limit(120s)
+  _ = judge_session(seed, changes: 2)
 }
