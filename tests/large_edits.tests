@@ -1,9 +1,9 @@
-// Edits of large models, which would take minutes if each attach looked at everything.
+// Edits of large models, which would take minutes if each one looked at everything.
 
 import random { Rng }
 import snapkit { AttachError, Cell, Cuboid, Growth, Part, Socket, SocketId, Turn }
 import /src/samples { plug, room }
-import ./plumbing { Bench, lid, limited, pipe, tank, tee }
+import ./plumbing { Bench, lid, limited, mast, pipe, tank, tee }
 
 // Attaches parts in a line, from the east socket of the last body, which is at position `last`.
 fn lay(edit growth: Growth, name: Str, last: Int, count: Size, edit rng: Rng) {
@@ -20,6 +20,19 @@ test "half of a run of 20,000 pipes can be cut off and laid again" {
   expect bench.caps() == [Cell(-2, 0, 0), Cell(29_999, 0, 0)]
   lay(edit bench.growth, "pipe", 9999, 10_000, edit bench.rng)
   expect bench.bill() == "20000 pipe, 2 plug"
+}
+
+test "the cap at the end of a run of 20,000 pipes can be changed 20,000 times" {
+  var bench = Bench([pipe, plug, mast], 0)
+  lay(edit bench.growth, "pipe", 0, 20_000, edit bench.rng)
+  end = SocketId { placement: 20_000, socket: 1 }
+  for _ in 0..10_000 {
+    for name in ["plug", "mast"] { bench.growth.change_cap(end, name, edit bench.rng) }
+  }
+
+  placements = bench.model().placements
+  expect placements.size == 20_003
+  expect placements[20_002].solid == [Cuboid(Cell(60_002, 0, 0), Cell(60_006, 0, 0))]
 }
 
 test "thousands of scarce caps don't slow edits that exchange one, or that are refused" {
