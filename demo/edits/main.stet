@@ -1,4 +1,5 @@
-// Edits a station as it grows: puts its one lab in a chosen place, and prunes a branch.
+// Edits a station as it grows: puts its one lab in a chosen place, prunes a branch, and chooses
+// which door has a docking port.
 
 import random
 import snapkit { Catalog, Growth, Model, Part, SocketId }
@@ -6,6 +7,13 @@ import ../kits
 
 fn bill(model: Model) -> Text {
   model.parts_list.map(line => "{line.count} x {line.name}").join(", ")
+}
+
+// A model lists its caps after its bodies, so the door is a connection's earlier end.
+fn docking_doors(model: Model) -> List<SocketId> {
+  model.connections
+    .filter(pair => model.placements[pair.later.placement].name == "docking port")
+    .map(pair => pair.earlier)
 }
 
 // Returns a line for each thing that happened.
@@ -29,7 +37,14 @@ fn build_station(seed: Int) -> List<Text> {
   gone = growth.remove(tunnel, edit rng)
   lines.push("Removed the west branch, which was bodies {gone}")
   lines.push("Left: {bill(growth.model())}")
-  lines
+
+  // There are only four docking ports, so those that landed elsewhere come off first.
+  for door in docking_doors(growth.model()) { growth.change_cap(door, "hatch", edit rng) }
+  growth.change_cap(west_door, "docking port", edit rng) catch reason {
+    return lines + ["No docking port on the west door: {reason}"]
+  }
+
+  lines + ["With a docking port on just the west door: {bill(growth.model())}"]
 }
 
 fn main() {
@@ -40,4 +55,9 @@ test "the station keeps its one lab, whatever the seed" {
   lines = build_station(each(0..20))
   expect lines[0].ends_with(", 1 x lab") and lines[3].ends_with(", 1 x lab")
   expect lines[1] == "No second lab: the socket is already joined to a body"
+}
+
+test "the west door gets the only docking port, unless another branch is in its lane" {
+  expect build_station(1)[4].contains(", 1 x docking port, ")
+  expect build_station(11)[4].ends_with("the part would clash with a body or another cap")
 }
