@@ -10,7 +10,7 @@
 pub module
 
 import random
-import ./src/assemblies { Assembly, closing }
+import ./src/assemblies { Assembly, closing, replaces }
 import ./src/cap_search { are_all_apart }
 import ./src/catalogs
 import ./src/frontiers { Frontier }
@@ -19,7 +19,7 @@ import ./src/models { are_allowed, model_of }
 import ./src/parts { are_mated }
 import ./src/placements { joins_by_that_socket, joins_its_target, place }
 import ./src/plans {
-  Refusal, are_linked, attaches_at, caps_at, is_attached, is_closed_by_one, is_on_one,
+  Refusal, are_linked, attaches_at, caps_at, closes, is_attached, is_closed_by_one, is_on_one,
 }
 import ./src/poses
 import ./src/remains { Remains, is_removal, remains_of }
@@ -180,6 +180,9 @@ pub fn Growth.catalog(self) -> read Catalog { @assembly.site.catalog }
 
 // The bodies so far. Every model begins with these.
 pub spec fn Growth.bodies(self) -> [Placement] { @assembly.site.bodies }
+
+// The bodies and the caps, in no particular order.
+pub spec fn Growth.placements(self) -> [Placement] { @assembly.site.placed.values() }
 
 // Says that two growths have the same parts in place, and the same sockets waiting.
 spec fn Growth.is_as(self, other: Growth) -> Bool {
@@ -371,6 +374,32 @@ fn frontier_of(assembly: Assembly, order: Order) -> Frontier {
 // cap. If the old cap closes other openings too, then so must the new one.
 pub fn Growth.change_cap(edit self, at: SocketId, name: Str, edit rng: random.Rng)
     fails ChangeCapError uses nothing {
+  spec before = (old self).placements()
+  spec target = socket_among((old self).bodies(), at)
+  spec is_capped = any one in before { is_cap_on(one, target) }
+  spec named = (old self).catalog().parts.first_where(one => one.name == name)
+
+  claim if succeeds {
+    any gone in before {
+      any new in @placements() {
+        is_cap_on(gone, target)
+          and is_cap_on(new, target)
+          and new.name == name
+          and replaces(before, @placements(), gone, new)
+      }
+    }
+  }
+
+  claim @bodies() == (old self).bodies()
+  claim if fails { @model() == (old self).model() }
+  claim (fails :no_such_socket) == (target is none)
+  claim (fails :no_cap) == (target is not none and not is_capped)
+  claim (fails :unknown_part) == (is_capped and named is none)
+  claim (fails :not_a_cap)
+    == (is_capped and named is some(one) and (one.role == :body or one.weight == 0))
+  claim identical(@catalog(), (old self).catalog())
+  claim terminates
+
   id = @assembly.find_socket(at) else fail :no_such_socket
   socket = @assembly.site.placed[id.placement].sockets[id.socket]
   former = @assembly.cap_on(socket) else fail :no_cap
@@ -387,12 +416,20 @@ pub fn Growth.change_cap(edit self, at: SocketId, name: Str, edit rng: random.Rn
     }
   }
 
+  spec lifted = (old self).assembly.site.placed[former]
+  prove before.has(lifted) and is_cap_on(lifted, target)
+  prove every one in candidates { is_cap_on(one, target) and one.name == name }
+  prove any new in candidates {
+    @placements().has(new) and replaces(before, @placements(), lifted, new)
+  }
+
   @frontier.note_change()
 }
 
 // Returns the model as it stands, with its caps on. This copies it, and growth can go on afterward.
 pub fn Growth.model(self) -> Model uses nothing {
   claim is_finished(result, @catalog()) and result.has_bodies(@bodies())
+  claim is_permutation(result.placements, @placements())
   claim terminates
 
   model_of(@assembly.site)
@@ -441,6 +478,10 @@ pub spec fn has_one_more(bodies: [Placement], earlier: [Placement]) -> Bool {
 
 pub spec fn socket_among(bodies: [Placement], id: SocketId) -> Socket? {
   (try bodies.get(id.placement)).sockets.get(id.socket)
+}
+
+pub spec fn is_cap_on(placement: Placement, target: Socket?) -> Bool {
+  placement.is_cap and target is some(socket) and closes(placement, socket)
 }
 
 pub spec fn is_as_asked(body: Placement, target: Socket, own_socket: Int?, turn: Turn?) -> Bool {

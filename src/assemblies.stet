@@ -87,7 +87,20 @@ pub fn Assembly.open_socket(self, id: SocketId) -> Socket? {
 
 // Returns the id of the cap that's joined to a socket.
 pub fn Assembly.cap_on(self, socket: Socket) -> Int? {
-  @site.mates_of(socket).first_where(mate => @site.placed[mate.placement].is_cap)?.placement
+  claim if result is some(id) {
+    @site.placed.get(id) is some(cap) and cap.is_cap and closes(cap, socket)
+  } else {
+    every _, one in @site.placed { not (one.is_cap and closes(one, socket)) }
+  }
+
+  mates = @site.mates_of(socket)
+  prove every owner, other in @site.placed {
+    every at, mate in other.sockets {
+      if are_mated(socket, mate) { mates.has(SocketId { placement: owner, socket: at }) }
+    }
+  }
+
+  mates.first_where(mate => @site.placed[mate.placement].is_cap)?.placement
 }
 
 // Says that a part's quota is spent, and that lifting a cap couldn't bring one back.
@@ -124,10 +137,62 @@ pub fn Assembly.add(edit self, take body: Placement, edit rng: random.Rng) -> In
 // Puts one of these caps in the place of the one with this id, and changes nothing else.
 pub fn Assembly.replace_cap(edit self, id: Int, caps: [Placement], edit rng: random.Rng)
     fails Refusal {
+  proved require @site.placed.get(id) is some(former) and former.is_cap
+  proved require are_caps_from(@site.catalog, caps)
+    and every one in caps { rests_on(one, @site.bodies) }
+
+  claim if succeeds {
+    any one in caps {
+      replaces(old @site.placed.values(), @site.placed.values(), old @site.placed[id], one)
+    }
+  } else {
+    identical(@site, old @site)
+  }
+
+  claim @site.bodies == old @site.bodies and identical(@site.catalog, old @site.catalog)
+  claim every other, kept in old @site.placed { other == id or @site.placed.get(other) == kept }
+
   draft = Draft { lifted: [id] }
   cap = draft.draw_sole_cap(@site, caps, edit rng)
+  spec drawn = cap
   @offers.lift(draft.lifted)
   build(edit @site, draft, [cap])
+  proof replaces_just_that(old @site, @site, id, drawn)
+}
+
+// Says that `former` has gone and `new` has come, and that nothing else has.
+pub spec fn replaces(
+  before: [Placement],
+  after: [Placement],
+  former: Placement,
+  new: Placement,
+) -> Bool {
+  every one: Placement {
+    after.has(one) == (one == new or (one != former and before.has(one)))
+  }
+}
+
+proof fn replaces_just_that(before: Site, after: Site, id: Int, new: Placement) {
+  require before.placed.get(id) is some(cap) and cap.sockets.size > 0
+  require any _, one in after.placed { one == new }
+  require every other, kept in before.placed { other == id or after.placed.get(other) == kept }
+  require every other, one in after.placed {
+    one == new or (other != id and before.placed.get(other) == one)
+  }
+
+  claim replaces(before.placed.values(), after.placed.values(), before.placed[id], new)
+
+  // No other placement is the same as the old one, since it would clash with it.
+  former = before.placed[id]
+  prove not are_apart(former, former)
+  prove every other, one in before.placed { other == id or one != former }
+  prove every one: Placement {
+    before.placed.values().has(one) == any _, own in before.placed { own == one }
+  }
+
+  prove every one: Placement {
+    after.placed.values().has(one) == any _, own in after.placed { own == one }
+  }
 }
 
 // Carries out a draft with the caps that it needs, exchanging others if it must.
@@ -180,6 +245,16 @@ fn build(edit site: Site, draft: Draft, caps: [Placement]) {
   claim if has_allowed_caps(old site) { has_allowed_caps(site) }
   claim site.bodies == draft.bodies(old site)
   claim every id, kept in old site.placed { draft.lifted.has(id) or site.placed.get(id) == kept }
+  claim every cap in caps {
+    any _, one in site.placed { one == cap }
+  }
+
+  claim every id, one in site.placed {
+    draft.body == one
+      or caps.has(one)
+      or (not draft.lifted.has(id) and (old site).placed.get(id) == one)
+  }
+
   claim identical(site.catalog, old site.catalog)
 
   remove_all(edit site, draft.lifted)

@@ -36,6 +36,10 @@ pub fn Catalog.find(self, name: Str) -> Size? { @parts.find_where(part => part.n
 
 // Returns the positions of the parts that can be added as caps.
 pub fn Catalog.caps(self) -> List<Size> {
+  claim every at: Size {
+    result.has(at) == (@parts.get(at) is some(part) and part.role != :body and part.weight > 0)
+  }
+
   var found = List<Size>()
   for at, part in @parts {
     if part.role.is_cap and part.weight > 0 { found.push(at) }

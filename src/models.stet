@@ -32,6 +32,7 @@ fn socket_at(placements: [Placement], id: SocketId) -> read Socket? {
 
 pub fn model_of(site: Site) -> Model {
   claim result.is_made_from(site.catalog) and result.has_bodies(site.bodies)
+  claim is_permutation(result.placements, site.placed.values())
   claim are_all_apart(result.placements)
   claim result.joins_just_what_meets() and result.lists_each_joint_once()
   claim if is_closed(site) { result.is_closed() }

@@ -59,6 +59,13 @@ pub spec fn closes(placement: Placement, socket: Socket) -> Bool {
   any own in placement.sockets { are_mated(socket, own) }
 }
 
+// Says that a cap closes a socket, by its required socket if it has one.
+pub spec fn is_seal_of(cap: Placement, socket: Socket) -> Bool {
+  closes(cap, socket) and every own in cap.sockets {
+    if own.is_required { are_mated(own, socket) }
+  }
+}
+
 pub spec fn is_joined(site: Site, socket: Socket) -> Bool {
   any _, other in site.placed { closes(other, socket) }
 }

@@ -5,7 +5,7 @@ part plan_terms
 
 import random
 import ./cap_search { are_all_apart, choose_caps }
-import ./catalogs { Catalog }
+import ./catalogs { Catalog, may_turn }
 import ./parts { Socket, are_mated }
 import ./placements { Placement, are_apart, place }
 import ./sites { Site, SocketId, uses_of }
@@ -112,6 +112,15 @@ pub fn Draft.find_caps(
 // Draws one of these caps, from those that would close all of the draft's openings by themselves.
 pub fn Draft.draw_sole_cap(self, site: Site, caps: [Placement], edit rng: random.Rng) -> Placement
     fails Refusal {
+  proved require can_plan(site, self) and every cap in caps { rests_on(cap, site.bodies) }
+
+  claim if succeeds {
+    caps.has(result) and @has_room_for(site, [result]) and @has_stock_for(site, [result])
+  }
+
+  claim if succeeds { @is_closed_by(site, [result]) }
+
+  proof bodies_stay_joined(self, site)
   roomy = caps.filter(cap => @has_room(site, cap))
   if roomy.is_empty() { fail :blocked }
   stock = @stock(site)
@@ -122,7 +131,16 @@ pub fn Draft.draw_sole_cap(self, site: Site, caps: [Placement], edit rng: random
   rng.choice(fitting) else fail :uncappable
 }
 
+proof fn bodies_stay_joined(draft: Draft, site: Site) {
+  require draft.has_space(site)
+  claim every socket: Socket {
+    if is_closed_by_one(socket, site.bodies) { draft.meets(site, socket) }
+  }
+}
+
 fn closes_all(cap: Placement, openings: [Socket]) -> Bool {
+  claim result == every opening in openings { closes(cap, opening) }
+
   openings.all(opening => cap.sockets.any(own => opening.mates(own)))
 }
 
@@ -233,6 +251,16 @@ fn Draft.caps_for(
 
 // Returns each way for a part to be a new cap on this opening, whether or not it has room.
 pub fn caps_at(catalog: Catalog, part: Size, opening: Socket) -> List<Placement> {
+  claim every cap in result {
+    cap.part == part
+      and cap.name == catalog.parts[part].name
+      and cap.is_cap
+      and cap.is_from(catalog)
+      and may_turn(catalog.parts[part], cap.pose.turn)
+  }
+
+  claim every cap in result { is_seal_of(cap, opening) }
+
   catalog.poses_at(part, opening)
     .map(pose => place(catalog, part, pose, is_cap: true))
     .filter(cap => seals(cap, opening))
@@ -240,10 +268,7 @@ pub fn caps_at(catalog: Catalog, part: Size, opening: Socket) -> List<Placement>
 
 // A cap with several sockets could attach by a spare one, and leave its required one open.
 fn seals(cap: Placement, opening: Socket) -> Bool {
-  claim result
-    == (closes(cap, opening) and every own in cap.sockets {
-      if own.is_required { are_mated(own, opening) }
-    })
+  claim result == is_seal_of(cap, opening)
 
   cap.sockets.any(own => opening.mates(own))
     and cap.sockets.all(own => not own.is_required or own.mates(opening))
