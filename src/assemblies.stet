@@ -185,7 +185,6 @@ proof fn replaces_just_that(before: Site, after: Site, id: Int, new: Placement) 
   // No other placement is the same as the old one, since it would clash with it.
   former = before.placed[id]
   prove not are_apart(former, former)
-  prove every other, one in before.placed { other == id or one != former }
   prove every one: Placement {
     before.placed.values().has(one) == any _, own in before.placed { own == one }
   }
