@@ -4,7 +4,7 @@ of solid parts. You give it parts made of grid boxes, sockets that say what may 
 each part's count, and random numbers. It returns placements, connections and a parts list.
 
 A part is only accepted together with a cap for each opening that it leaves, so you can stop at any
-step and have a finished model. Between steps you can attach and remove parts by hand.
+step and have a finished model. Between steps you can attach parts, remove them and change caps by hand.
 
 ## Start
 Add it with `stet add PATH/TO/THIS/FOLDER local/snapkit`.
@@ -82,18 +82,19 @@ On the grid, x is east, y is north and z is up. A `Cuboid` includes both of its 
 - **For a floor or walls,** give the first part a huge clearance and a limit of 1, as the demo's
   boiler has. A box takes the same memory whatever its size. Don't repeat that clearance on every
   part, since a step takes time for each clearance that the new part's overlaps.
-- **For close sockets,** include a cap that's small enough to leave its neighbors free. A new cap never
-  closes two openings.
+- **For close sockets,** include a cap that's small enough to leave its neighbors free. Growth never
+  chooses one cap for two openings.
 - **For another shape,** pass `Options { order: :oldest_first }` last, which grows a compact model, or
   `:newest_first`, which grows long runs.
 
 ## Editing by hand
-Two edits mix freely with a `Growth`'s steps. A body is named by its position in the current model's
+Three edits mix freely with a `Growth`'s steps. A body is named by its position in the current model's
 `placements`, and a socket by a `SocketId`, as a connection does. `stet run demo/edits/main.stet` shows
-both.
+all three.
 
 ```stet
 at = SocketId { placement: 0, socket: 1 }
+growth.change_cap(at, "plug", edit rng)
 position = growth.attach(at, "tee", edit rng, own_socket: 2)
 gone = growth.remove(position, edit rng) catch reason {
   Console.print("it has to stay: {reason}")
@@ -113,6 +114,15 @@ bodies, and returns their former positions in rising order.
   exchange is needed. Each opening that's left gets a new cap.
 - Growth can use the freed sockets, space and stock, even after a step has returned false.
 
+`change_cap` returns the cap that's joined to a socket to stock, and puts the part that you name there
+as a cap, in a pose drawn at random from those that fit. It may be the same part.
+- No other cap is moved, exchanged or added to help. So if the old cap also closes another opening, by
+  a second socket, the new one has to close that too.
+- The new cap is listed last, and the other caps keep their order.
+- A later step or edit may replace or exchange it like any other, so **choose caps last** if they're to
+  stay.
+- Growth can use the freed space and stock, even after a step has returned false.
+
 A refused edit leaves the model as it was. It fails with the first of these that applies, which you can
 match or print.
 
@@ -130,14 +140,25 @@ match or print.
 
 A `RemoveError` is `no_such_body`, `first_part`, `uncappable` or `gave_up`.
 
-An attach costs about what a step does. A removal rebuilds the model, which takes about 0.7 seconds for
-100,000 tees, and needs memory for a second copy.
+| `ChangeCapError` | Means |
+|-|-|
+| `no_such_socket` | No body has that socket |
+| `no_cap` | No cap is joined to it |
+| `unknown_part` | No part has that name |
+| `not_a_cap` | The part can only be a body, or its weight is 0 |
+| `no_pose` | No pose joins it to that socket as a cap |
+| `blocked` | Every such pose clashes with a body or another cap, counting clearances |
+| `over_quota` | The part would be over its limit |
+| `leaves_opening` | The old cap closes another opening, which every pose that has room would leave open |
+
+An attach or a change of cap costs about what a step does. A removal rebuilds the model, which takes
+about 0.7 seconds for 100,000 tees, and needs memory for a second copy.
 
 ## When caps are scarce
 If a body or a removal would be refused for want of a cap that's in use elsewhere, that cap is
-exchanged for another part that's in stock and has room. One step or edit may exchange any number of
-caps, and one that's refused anyway changes none. A cap that closes several openings is exchanged only
-if each can have its own new cap. There are two limits:
+exchanged for another part that's in stock and has room. One step, attach or removal may exchange any
+number of caps, and one that's refused anyway changes none. A cap that closes several openings is
+exchanged only if each can have its own new cap. There are two limits:
 - A chain of exchanges, where the replacement would itself have to be freed from a third opening, might
   not be found.
 - A cap might not be exchanged just to make room for another cap. So a replacement has to fit while the
@@ -184,8 +205,12 @@ These are proved of how a model grows:
   the part that you named, joined to the socket that you named, by the socket and in the turn you gave.
 - A `remove` that succeeds takes just the body that you named and those that it cuts off, and returns
   their positions in rising order. The other bodies are as they were, and the first is still first.
+- A `change_cap` that succeeds takes off a cap that was joined to the socket that you named, and joins
+  the part that you named to it as a cap. Every body and every other cap is as it was, and nothing else
+  is added.
 - A refused edit leaves the model as it was. `no_such_socket`, `already_joined`, `unknown_part`,
-  `only_a_cap`, `no_such_body` and `first_part` are each given just when they're the first to apply.
+  `only_a_cap`, `no_such_body`, `first_part`, `no_cap` and `not_a_cap` are each given just when they're
+  the first to apply.
 - A start fails with `unknown_part` just when no part has that name, and with `over_quota` just when
   that part's limit is 0.
 - The search among the caps that each opening could take only gives up if two of them, for different
@@ -204,8 +229,9 @@ and which of the possible models you get, are only tested:
 - Where caps don't compete for space, a part is capped whenever the stock allows, and exchanges are
   found for caps that close one opening, even with a `max_dead_ends` of 0.
 - The inspector also judges random mixes of steps and edits: that an edit is accepted when it can be,
-  the other reasons for a refusal, the bodies' order after a removal, which caps stay, and that growth
-  uses what was freed. An edit's `gave_up` is tested by examples.
+  the other reasons for a refusal, the bodies' order after a removal, which caps stay after an attach
+  or a removal, the caps' order after a change, and that growth uses what was freed. An edit's
+  `gave_up` is tested by examples.
 - Orders are respected, and a seed decides the model.
 - Bodies and caps are chosen by their weights, and poses and sockets evenly, as counted over many seeds.
 - A pose that reaches `max_dead_ends` is passed over, and the rest are still tried.
