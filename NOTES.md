@@ -29,8 +29,8 @@
 - Two clearances may overlap.
 - A cap is one part, never an adapter and then a plug.
 - A new cap closes just one opening, so a 3x3 brick whose only cap is a 3x3 tile is `uncappable`. A cap
-  that's already in place does close a later opening that meets one of its spare sockets, and one that
-  I put in its place closes them all too.
+  that's already in place does close a later opening that meets one of its spare sockets. If I change that
+  cap, the new one has to close the same openings.
 - The caps in a new body's way are chosen again.
 - A body isn't refused for want of a cap that's in use elsewhere, if that cap's opening could take
   another part that's in stock and has room. That goes for a `:body_or_cap` that's wanted as the body too.
