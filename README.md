@@ -198,25 +198,28 @@ and after any mix of steps and edits. The claim is `is_finished`, in snapkit.ste
 
 These are proved of how a model grows:
 - It begins with a body that has the name you gave, unturned and at the origin.
-- A `step` that returns true adds just one body, after the others, and leaves those as they were. Caps
-  may change. One that returns false leaves the model as it was.
+- A `step` that returns true adds just one body, after the others, and leaves those as they were. One
+  that returns false leaves the model as it was.
 - A step never adds a body of weight 0, and `grow` adds at most `steps` bodies.
 - An `attach` that succeeds adds just one body, after the others, and leaves those as they were. It's
   the part that you named, joined to the socket that you named, by the socket and in the turn you gave.
 - A `remove` that succeeds takes just the body that you named and those that it cuts off, and returns
-  their positions in rising order. The other bodies are as they were, and the first is still first.
-- A `change_cap` that succeeds takes off a cap that was joined to the socket that you named, and joins
-  the part that you named to it as a cap. Every body and every other cap is as it was, and nothing else
-  is added.
+  their former positions in rising order. The other bodies keep their poses, and the first is still
+  first.
+- A `change_cap` that succeeds replaces the cap on the socket that you named with the part that you
+  named. Every body and every other cap keeps its pose, and nothing else is added.
 - A refused edit leaves the model as it was. `no_such_socket`, `already_joined`, `unknown_part`,
-  `only_a_cap`, `no_such_body`, `first_part`, `no_cap` and `not_a_cap` are each given just when they're
-  the first to apply.
-- A start fails with `unknown_part` just when no part has that name, and with `over_quota` just when
-  that part's limit is 0.
-- The search among the caps that each opening could take only gives up if two of them, for different
-  openings, are in each other's way. Listing those caps is only tested.
-- Checking a kit, starting, stepping, editing and reading the model all come to an end, though nothing
-  says how soon.
+  `only_a_cap`, `no_such_body`, `first_part`, `no_cap` and `not_a_cap` are each given exactly when
+  they're the first reason that applies.
+- A start fails with `unknown_part` exactly when no part has that name, and with `over_quota` exactly
+  when that part's limit is 0.
+- The search for new caps never gives up unless caps for two different openings could be in each
+  other's way. That isn't proved of a whole call: listing the possible caps is only tested, and choosing
+  which old caps to exchange can give up too.
+- Checking a kit, starting, stepping, editing and reading the model all come to an end. Nothing says
+  how soon, and one call that looks for exchanges can take over a minute (see REVIEWS.md).
+
+A step, an attach or a removal may also change caps anywhere in the model. Which ones stay isn't proved.
 
 The compiler checks that these calls read no clock, file or other source of random numbers.
 
