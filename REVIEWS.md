@@ -88,3 +88,82 @@ These behave as README.md or NOTES.md says, but could hurt a user. Counts are fo
   `gave_up` for 109 seeds and started for the rest.
 - **Two slow cases that README.md names.** A floor on every tee took 18 s for 8,000 steps. Attaching a
   plate of 20,164 studs that needs all of another plate's tiles took 23 s.
+
+## 2027-01-08, of 55a8850
+This one looked away from the exchange of caps. It found five bugs, all of them minutes of work where
+seconds would do, and none needs an exchange. I saw no wrong answer and no panic.
+
+I tried these, through callers built with `stet build`:
+- About 3,100 random kits in three dimensions, each with 25 steps and edits, and then grown to the end.
+  Once a step had returned false, none of 540,000 attaches was accepted. Earlier refusals never changed
+  an attach's answer, and nor did moving the parts' boxes to the edge of the allowed range.
+- The demo's three kits, for 100,000 steps in each order, and the removal of each body from 600 of their
+  models. All 48,000 removals were accepted. The station takes 5 to 7 s here, and not README.md's 3, but
+  it took as long before the last three tickets.
+- Toy bricks, parts with thousands of boxes, kits of hundreds of parts, and odd arguments to the demo.
+
+### Parts
+Weights are 1, there's no limit, and sockets are required, unless it says otherwise. Times are for
+seed 0 and the default options, and each model starts from the first part named.
+- A *base of N* is an upright body with a limit of 1, that fills (0, 0, 0) to (N - 1, N - 1, 0). Each cell
+  has a socket facing up, of kind "stud", that accepts "tube". They're listed by x and then by y.
+- A *plate* is the same with no limit, and then a socket facing down from each cell, of kind "tube", that
+  accepts "stud" and isn't required. A *brick* is a plate that's three cells high.
+- A `tile` is an upright cap of one cell, with a socket facing down, of kind "tube", that accepts "stud".
+- A `plug` is a cap of one cell, with a socket facing down, of kind "pipe".
+
+### Bugs, worst first
+1. **A plate that can't be capped holds up one step for minutes, even on a model of one body.** Take a
+   base of 16, a plate of 16 and a tile. Give the base a ceiling: a clearance from (-999, -999, 2) to
+   (999, 999, 999). No tile has room on top of a plate, so the first step should return false within
+   seconds. It took **83 s**. On a base of 32, I stopped it after **300 s**.
+   - Running out of tiles does the same. With no ceiling, a base of 12 and 200 tiles, it took 57 s.
+   - So does an ordinary box of bricks: a base of 32, 200 bricks of 2 by 4, 200 of 2 by 2, 20 plates of
+     6 by 12, 4 of 16 by 16, and 1,024 tiles. Its 405 steps took 12 s, and the one that returned false took
+     **59 s**. With no limit on tiles, all of the growth takes 0.08 s.
+   - An attach that's accepted can be as slow. With a base of 48, a plate of 48 and 2,304 tiles, attaching
+     the plate at socket 0.0 took **57 s**. With `own_socket: 2304`, it takes 0.08 s.
+
+2. **Growth takes time with the square of the model, or worse, when a few caps are used over and over.**
+   Take a base of 64 whose studs aren't required, and these parts.
+   - A `post` is an upright body that fills (0, 0, 0) to (0, 0, 2). It has a tile's socket, and one on top
+     of kind "top" that accepts "lamp" and "knob".
+   - A `lamp` is an upright body of one cell, and a `knob` is a cap of one cell with a limit of 1. Each has
+     a socket facing down, of its own name's kind, that accepts "top".
+
+   Growth ends with 4,096 posts and 4,096 lamps, whatever the order, and `:newest_first` gets there in
+   0.14 s. The other orders should take seconds too, as they take 0.2 s with no limit on knobs. But
+   `:oldest_first` took **92 s**, and the default order 14 s. On a base of 96 the default took **112 s**,
+   and `:oldest_first` took 66 s even with 10 knobs.
+
+3. **A kit of many parts takes time with its bodies times its caps, though nothing has a limit.** A tee
+   is a body that fills (-1, -1, -1) to (1, 1, 1), with "pipe" sockets in the middle of its east, west and
+   north faces. List it under K names, and the plug under K names, as for colors, and take 10,000 steps.
+   The shapes are the same, so it should still take seconds.
+
+   | K | 1 | 50 | 100 | 200 |
+   |-|-|-|-|-|
+   | Time | 0.26 s | 20 s | **82 s** | stopped after **300 s** |
+
+4. **One small clearance makes a part that's given cell by cell 180 times as slow.** A ball has a box for
+   each of the 7,153 cells within 12 of its origin, listed by x, y and z, as an export of voxels would
+   give. It has "pipe" sockets at its east, west and north tips. With a plug, 1,000 steps take 1.4 s. Add
+   a clearance from (0, 0, 13) to (0, 0, 36), and they took **256 s**. The same shape and clearance take
+   1.8 s if the ball is given as columns. With that box as a solid mast, 200 steps took 20 s.
+
+5. **A staircase that keeps the sky clear takes time with the square of its length.** The only part is an
+   upright body that fills (0, 0, 0) to (2, 2, 2), with a clearance from (0, 0, 3) to (2, 2, 1,000,000,000).
+   A "foot" socket faces west from (0, 1, 0), and a "tread" east from (2, 1, 2). Each accepts just the
+   other, and neither is required. README.md warns only of clearances that overlap, and none do here. Yet
+   25,000 steps took 2.4 s, 100,000 took **46 s** and 200,000 took **210 s**. If the clearance ends at
+   z = 10, 100,000 take 0.4 s.
+
+### For the owner to decide
+- **Scarce caps go to the sockets that are listed first.** On a base of 48, with unlimited grey tiles and
+  100 red ones of the same weight, every red was in the first six rows, for each seed from 0 to 199. A
+  six-door hub's one docking port went to door 0 for 93 of those seeds, and to doors 3, 4 and 5 together
+  for 25. No rule forbids this, but README.md doesn't mention it, and a user would expect them scattered.
+- **A regular pattern of caps can fail to start.** Take a slab with 24 by 24 studs that are two cells
+  apart, whose only cap is an upright bar of three cells, with its socket in the middle. Bars that
+  alternate like a checkerboard would fit, but each of 20 seeds gave `gave_up`. With 12 by 12 studs, 5 did.
+  README.md allows this, where caps compete for space.
