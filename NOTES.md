@@ -1,10 +1,7 @@
 # Notes
 
 ## Open questions
-- **What if the cap to be changed also closes another opening?** Taking it off would leave that one
-  open, against rule 3, and a second new cap would break the parts list that the ticket asks for. Here
-  a pose only fits if it closes every opening that the old cap did. If none does, the change is refused
-  for an eighth reason, `leaves_opening`, which comes after the ticket's seven.
+None.
 
 ## Rules that must always hold
 1. No part overlaps another, or stands in another's clearance.
@@ -30,7 +27,7 @@
 - A cap is one part, never an adapter and then a plug.
 - A new cap closes just one opening, so a 3x3 brick whose only cap is a 3x3 tile is `uncappable`. A cap
   that's already in place does close a later opening that meets one of its spare sockets. If I change that
-  cap, the new one has to close the same openings.
+  cap, the new one has to close every opening that it did, or the change is refused with `leaves_opening`.
 - The caps in a new body's way are chosen again.
 - A body isn't refused for want of a cap that's in use elsewhere, if that cap's opening could take
   another part that's in stock and has room. That goes for a `:body_or_cap` that's wanted as the body too.
