@@ -203,20 +203,28 @@ pub fn Growth.step(edit self, edit rng: random.Rng) -> Bool uses nothing {
   claim identical(@catalog(), (old self).catalog())
   claim terminates
 
+  var uncappable = Set<(Size, Pose)>()
   while @frontier.next(edit rng) is some(id) {
     decreases @frontier.turns_left()
     invariant identical(@assembly.site, old @assembly.site)
 
     socket = @assembly.open_socket(id) else continue
-    if @extend(socket, edit rng) { return true }
+    if @extend(socket, edit uncappable, edit rng) { return true }
     @frontier.try_later(id)
   }
 
   false
 }
 
-// Tries every body in every pose that joins this socket, and keeps the first that's accepted.
-fn Growth.extend(edit self, socket: Socket, edit rng: random.Rng) -> Bool {
+// Tries every body in every pose that joins this socket, and keeps the first that's accepted. A
+// plate can reach one pose from hundreds of sockets, so a step remembers those that are
+// `uncappable`. A search that gave up isn't remembered, since it may succeed another time.
+fn Growth.extend(
+  edit self,
+  socket: Socket,
+  edit uncappable: Set<(Size, Pose)>,
+  edit rng: random.Rng,
+) -> Bool {
   proved require is_on_one(socket, @bodies())
 
   claim if result { has_one_more(@bodies(), (old self).bodies()) } else { @is_as(old self) }
@@ -237,10 +245,15 @@ fn Growth.extend(edit self, socket: Socket, edit rng: random.Rng) -> Bool {
       // Nor does a pose.
       invariant @is_as(old self)
 
+      if uncappable.has((part, pose)) { continue }
       body = place(@catalog(), part, pose)
       proof joins_its_target(@catalog(), body, socket)
       proof attaches_at(body, socket, @bodies())
-      @add(body, edit rng) catch Refusal(_) { continue }
+      @add(body, edit rng) catch refusal {
+        if refusal == :uncappable { uncappable.add((part, pose)) }
+        continue
+      }
+
       return true
     }
   }
