@@ -159,10 +159,9 @@ pub fn Growth.new(
   claim terminates
 
   part = catalog.find(first) else fail :unknown_part
-  body = place(catalog, part, Pose {})
-  socket_count = body.sockets.size
+  socket_count = catalog.parts[part].sockets.size
   var assembly = Assembly(catalog, options.max_dead_ends)
-  id = assembly.add(body, edit rng) catch refusal {
+  id = assembly.add(part, Pose {}, edit rng) catch refusal {
     match refusal {
       :over_quota => fail :over_quota
       :uncappable => fail :uncappable
@@ -246,10 +245,10 @@ fn Growth.extend(
       invariant @is_as(old self)
 
       if uncappable.has((part, pose)) { continue }
-      body = place(@catalog(), part, pose)
+      spec body = place(@catalog(), part, pose)
       proof joins_its_target(@catalog(), body, socket)
       proof attaches_at(body, socket, @bodies())
-      @add(body, edit rng) catch refusal {
+      @add(part, pose, edit rng) catch refusal {
         if refusal == :uncappable { uncappable.add((part, pose)) }
         continue
       }
@@ -307,13 +306,13 @@ pub fn Growth.attach(
   for pose in candidates {
     invariant @is_as(old self)
 
-    body = place(@catalog(), part, pose)
+    spec body = place(@catalog(), part, pose)
     proof joins_by_that_socket(@catalog(), body, socket)
     prove is_as_asked(body, socket, own_socket, turn)
     proof attaches_at(body, socket, @bodies())
-    @add(body, edit rng) catch refusal {
+    @add(part, pose, edit rng) catch refusal {
       // If the part could be had by an exchange, then it's the openings that are at fault.
-      is_spare = refusal == :over_quota and @assembly.can_spare(place(@catalog(), part, pose))
+      is_spare = refusal == :over_quota and @assembly.can_spare(part, pose)
       refusals.push(if is_spare { :uncappable } else { refusal })
       continue
     }
@@ -332,17 +331,17 @@ fn reason_for(refusals: [Refusal]) -> AttachError {
   if refusals.has(:blocked) { :blocked } else { :no_pose }
 }
 
-fn Growth.add(edit self, take body: Placement, edit rng: random.Rng) {
-  proved require body.is_from(@catalog()) and body.is_allowed_by(@catalog()) and not body.is_cap
-  proved require is_attached(body, @bodies())
+fn Growth.add(edit self, part: Size, pose: Pose, edit rng: random.Rng) {
+  proved require place(@catalog(), part, pose).is_allowed_by(@catalog())
+  proved require is_attached(place(@catalog(), part, pose), @bodies())
 
-  claim if succeeds { @bodies() == (old self).bodies() + [old body] } else { @is_as(old self) }
+  spec body = place((old self).catalog(), part, pose)
+  claim if succeeds { @bodies() == (old self).bodies() + [body] } else { @is_as(old self) }
 
   claim identical(@catalog(), (old self).catalog())
 
-  socket_count = body.sockets.size
-  id = @assembly.add(body, edit rng)
-  @frontier.add(id, socket_count)
+  id = @assembly.add(part, pose, edit rng)
+  @frontier.add(id, @catalog().parts[part].sockets.size)
 }
 
 // Removes the body at this position, and each body that's then no longer linked to the first.

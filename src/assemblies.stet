@@ -6,12 +6,14 @@ import ./catalogs { Catalog }
 import ./exchanges { Patience, can_free_body, with_exchanges }
 import ./offers { OfferIndex }
 import ./parts { Socket, are_mated }
-import ./placements { Placement, are_apart }
+import ./placements { Placement, are_apart, place, place_boxes }
 import ./plans {
   Draft, Refusal, are_caps_from, can_plan, closes, has_allowed_caps, has_caps_on_bodies, rests_on,
   is_closed, is_closed_but_for, is_closed_by_one, is_closed_in, is_joined, is_on_one, make_draft,
   refund,
 }
+import ./poses { Pose }
+import ./shortages { is_hopeless }
 import ./sites { Site, SocketId, uses_of }
 
 pub type Assembly { pub readonly site: Site, offers: OfferIndex, pub readonly max_dead_ends: Size }
@@ -109,28 +111,34 @@ pub fn Assembly.is_used_up(self, part: Size) -> Bool {
 }
 
 // Takes a body that was refused as over its quota, and says whether an exchange could mend that.
-pub fn Assembly.can_spare(edit self, take body: Placement) -> Bool {
+pub fn Assembly.can_spare(edit self, part: Size, pose: Pose) -> Bool {
   claim identical(@site, old @site)
 
-  if @is_used_up(body.part) { return false }
+  if @is_used_up(part) { return false }
+  body = place(@site.catalog, part, pose)
   draft = make_draft(@site, body) catch _ { panic("a clash is reported before a quota") }
   can_free_body(@site, draft, edit @offers)
 }
 
 // Adds a body, caps whatever that leaves open, and returns the body's id.
-pub fn Assembly.add(edit self, take body: Placement, edit rng: random.Rng) -> Int fails Refusal {
-  proved require body.is_from(@site.catalog) and not body.is_cap
-
-  claim if succeeds { @site.placed.get(result) == old body } else { identical(@site, old @site) }
-  claim if succeeds { @site.bodies == old @site.bodies + [old body] }
+pub fn Assembly.add(edit self, part: Size, pose: Pose, edit rng: random.Rng) -> Int fails Refusal {
+  spec body = place(old @site.catalog, part, pose)
+  claim if succeeds { @site.placed.get(result) == body } else { identical(@site, old @site) }
+  claim if succeeds { @site.bodies == old @site.bodies + [body] }
   claim every id, kept in old @site.placed { kept.is_cap or @site.placed.get(id) == kept }
   claim identical(@site.catalog, old @site.catalog)
 
   claim if old @site.placed.is_empty() {
-    (fails :over_quota) == (old @site.catalog.parts[body.part].limit == 0)
+    (fails :over_quota) == (old @site.catalog.parts[part].limit == 0)
   }
 
-  settle(edit @site, edit @offers, make_draft(@site, body), edit rng, @max_dead_ends)
+  // Most of a plate's poses are refused here, before its sockets are placed.
+  var draft = make_draft(@site, place_boxes(@site.catalog, part, pose))
+  is_in_stock = not draft.is_over_quota(draft.stock(@site))
+  if is_in_stock and is_hopeless(@site, draft, edit @offers) { fail :uncappable }
+  if @is_used_up(part) { fail :over_quota }
+  draft.body = place(@site.catalog, part, pose)
+  settle(edit @site, edit @offers, draft, edit rng, @max_dead_ends)
   @site.body_ids[@site.body_ids.size - 1]
 }
 

@@ -9,7 +9,7 @@ fn assembly_of(kit: [Part]) -> Assembly { Assembly(Catalog(kit), 100) }
 fn Assembly.put(edit self, name: Str, x: Int, y: Int = 0) {
   var rng = random.new(0)
   part = @site.catalog.find(name) else panic("not in the kit")
-  _ = @add(place(@site.catalog, part, Pose { offset: Cell(x, y, 0) }), edit rng)
+  _ = @add(part, Pose { offset: Cell(x, y, 0) }, edit rng)
 }
 
 fn Assembly.count(self, name: Str) -> Int { @site.placed.count((_, one) => one.name == name) }
@@ -170,7 +170,7 @@ test "a cap that's exchanged for its part gives up its room too" {
   // This quay faces the bridge's side, so the bridge is in the way of its own new place.
   var rng = random.new(0)
   turn = Turn { east: :north, north: :west }
-  _ = assembly.add(place(assembly.site.catalog, 2, Pose { turn, offset: Cell(2, -1, 0) }), edit rng)
+  _ = assembly.add(2, Pose { turn, offset: Cell(2, -1, 0) }, edit rng)
   expect assembly.count("gate") == 1 and assembly.count("bridge") == 1
 }
 

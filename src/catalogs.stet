@@ -6,11 +6,18 @@ import ./parts { Flaw, Part, Socket, are_mated, find_flaw, has_sockets_on_solid,
 import ./poses { Pose, Turn, all_turns }
 
 // A part is known everywhere by its position in `parts`.
-pub type Catalog { pub readonly parts: List<Part>, turns: List<List<Turn>> }
+pub type Catalog {
+  pub readonly parts: List<Part>,
+  turns: List<List<Turn>>,
+  needs: List<List<Need>>,
+}
   claim every part in @parts { has_sockets_on_solid(part) }
   claim @turns.size == @parts.size and every at, part in @parts {
     every turn in @turns[at] { may_turn(part, turn) }
   }
+
+// Those of a part's required sockets that just these `caps` suit.
+internal data Need { caps: List<Size>, sockets: List<Socket> }
 
 pub data InvalidPart { name: Text, flaw: Flaw }
 
@@ -28,8 +35,20 @@ pub fn Catalog.new(take kit: List<Part>) -> Catalog fails InvalidPart uses nothi
     if find_flaw(part) is some(flaw) { fail InvalidPart { name: part.name, flaw } }
   }
 
-  Catalog { turns: kit.map(distinct_turns), parts: kit }
+  caps = caps_among(kit)
+  needs = kit.map(part => needs_of(part, kit, caps))
+  Catalog { turns: kit.map(distinct_turns), needs, parts: kit }
 }
+
+fn needs_of(part: Part, kit: [Part], caps: [Size]) -> List<Need> {
+  part.sockets
+    .filter(socket => socket.is_required)
+    .group_by(socket => caps.filter(cap => kit[cap].sockets.any(own => own.suits(socket))))
+    .map((suited, sockets) => Need { caps: suited, sockets })
+}
+
+// Returns a part's required sockets, grouped by the caps that suit them.
+internal fn Catalog.needs_of(self, part: Size) -> [Need] { @needs[part] }
 
 // Returns the position of the part that has this name.
 pub fn Catalog.find(self, name: Str) -> Size? { @parts.find_where(part => part.name == name) }
@@ -40,8 +59,12 @@ pub fn Catalog.caps(self) -> List<Size> {
     result.has(at) == (@parts.get(at) is some(part) and part.role != :body and part.weight > 0)
   }
 
+  caps_among(@parts)
+}
+
+fn caps_among(kit: [Part]) -> List<Size> {
   var found = List<Size>()
-  for at, part in @parts {
+  for at, part in kit {
     if part.role.is_cap and part.weight > 0 { found.push(at) }
   }
 

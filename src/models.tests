@@ -1,6 +1,5 @@
 import random
 import ./assemblies { Assembly }
-import ./placements { place }
 import ./poses { Pose }
 import ./samples { cube, plug }
 
@@ -15,7 +14,7 @@ test "a model lists its bodies and then its caps, with each joint and each used 
   catalog = Catalog([plug, cube("unused", []), cube("straight", [:east, :west])])
   var assembly = Assembly(catalog, 0), rng = random.new(0)
   for x in 0..2 {
-    _ = assembly.add(place(catalog, 2, Pose { offset: Cell(x, 0, 0) }), edit rng)
+    _ = assembly.add(2, Pose { offset: Cell(x, 0, 0) }, edit rng)
   }
 
   model = model_of(assembly.site)

@@ -74,6 +74,19 @@ pub fn OfferIndex.trades(self) -> List<Trade> {
   @listed.filter_map((trade, ids) => if ids.is_empty() { none } else { some(trade) })
 }
 
+// Returns the most that exchanges could add to a draft's stock of these parts, taken together.
+pub fn OfferIndex.most_freed(edit self, site: Site, draft: Draft, parts: [Size]) -> Int {
+  @catch_up(site)
+  @lift(draft.lifted)
+  stock = draft.stock(site)
+  @trades().filter(trade => parts.has(trade.freed)).sum(trade => {
+    ids = @listed[trade]
+    offered = ids.size - draft.lifted.count(id => ids.has(id))
+    used = trade.used else return offered
+    if parts.has(used) { 0 } else { min(offered, stock[used]) }
+  })
+}
+
 // Returns the offers for a trade that have room beside the draft, up to the one that `is_last`.
 pub fn OfferIndex.find(
   edit self,
@@ -135,7 +148,7 @@ fn possible_replacements(site: Site, id: Int, used: Size?) -> List<Placement> {
     .filter(new => others.all(caps => caps.any(other => not new.clashes_with(other))))
 }
 
-fn clear_of_bodies(site: Site, part: Size, opening: Socket) -> List<Placement> {
+pub fn clear_of_bodies(site: Site, part: Size, opening: Socket) -> List<Placement> {
   caps_at(site.catalog, part, opening)
     .filter(cap => not site.blocks(cap, id => not site.placed[id].is_cap))
 }

@@ -35,11 +35,23 @@ pub fn place(catalog: Catalog, part: Size, pose: Pose, is_cap: Bool = false) -> 
   claim result.sockets == catalog.parts[part].sockets.map(socket => socket.posed(pose))
 
   design = catalog.parts[part]
+  sockets = design.sockets.map(socket => socket.posed(pose))
+  Placement { ..place_boxes(catalog, part, pose), name: design.name, is_cap, sockets }
+}
+
+// The same with no name and no sockets, which is enough to find what a body would clash with.
+pub fn place_boxes(catalog: Catalog, part: Size, pose: Pose) -> Placement {
+  require part < catalog.parts.size
+
+  claim result.part == part and result.pose == pose
+  claim result.solid == catalog.parts[part].solid.map(box => pose.cuboid(box))
+  claim result.clearance == catalog.parts[part].clearance.map(box => pose.cuboid(box))
+
+  design = catalog.parts[part]
   solid = design.solid.map(box => pose.cuboid(box))
   clearance = design.clearance.map(box => pose.cuboid(box))
-  sockets = design.sockets.map(socket => socket.posed(pose))
   bounds = widened(widened(solid[0], solid), clearance)
-  Placement { part, name: design.name, pose, is_cap, solid, clearance, sockets, bounds }
+  Placement { part, name: "", pose, is_cap: false, solid, clearance, sockets: [], bounds }
 }
 
 // Says that this is one of the catalog's parts, with every box and socket moved by its pose.

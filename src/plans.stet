@@ -195,7 +195,7 @@ fn Draft.under(self, site: Site, cap: Placement) -> List<Socket> {
   cap.sockets.flat_map(socket => @kept_mates(site, socket))
 }
 
-fn Draft.kept_mates(self, site: Site, socket: Socket) -> List<Socket> {
+pub fn Draft.kept_mates(self, site: Site, socket: Socket) -> List<Socket> {
   claim every mate in result { are_mated(socket, mate) and @keeps(site, mate) }
   claim every id, other in site.placed {
     every mate in other.sockets {

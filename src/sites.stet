@@ -4,7 +4,7 @@
 import ./box_index { BoxIndex }
 import ./cap_search { are_all_apart }
 import ./catalogs { Catalog }
-import ./grid { Cuboid }
+import ./grid { Cell, Cuboid }
 import ./parts { Part, Socket, are_mated }
 import ./placements { Placement, are_apart }
 
@@ -262,6 +262,14 @@ fn Site.is_in_the_way(self, id: Int, placement: Placement) -> Bool {
   claim result == (@placed.get(id) is some(other) and not are_apart(placement, other))
 
   placement.clashes_with(@placed[id])
+}
+
+// Says whether a cell is in the solid or the clearance of one of the placements that would stay.
+pub fn Site.takes_up(self, cell: Cell, stays: pure fn(Int) -> Bool) -> Bool {
+  @index.has_any(Cuboid(cell, cell), id => {
+    one = @placed[id]
+    stays(id) and (one.solid.any(box => box.has(cell)) or one.clearance.any(box => box.has(cell)))
+  })
 }
 
 // Returns the placed sockets that would join this one.

@@ -1,0 +1,53 @@
+// Sees that a body can't be capped, from its boxes and as few of its sockets as it takes. A plate
+// has thousands of poses, and it's too slow to place every socket and cap for each of them.
+//
+// This only refuses what a full search would. A body that passes may still be refused.
+
+import ./catalogs { Need }
+import ./offers { OfferIndex, clear_of_bodies }
+import ./plans { Draft }
+import ./poses { Pose }
+import ./sites { Site }
+
+// Up to this many sockets, trying their caps for room here would cost more than it saves.
+const max_untried = 8
+
+// Says that one of the body's openings has no room for a cap, or that they outnumber the caps to be
+// had. The draft's body needn't have its sockets.
+pub fn is_hopeless(site: Site, draft: Draft, edit index: OfferIndex) -> Bool {
+  body = draft.body else return false
+  site.catalog.needs_of(body.part)
+    .any(need => falls_short(site, draft, body.pose, need, edit index))
+}
+
+fn falls_short(site: Site, draft: Draft, pose: Pose, need: Need, edit index: OfferIndex) -> Bool {
+  stock = draft.stock(site)
+  ample = need.caps.filter(part => stock[part] >= need.sockets.size)
+  scarce = need.caps.filter(part => stock[part] < need.sockets.size)
+  var supply = scarce.sum(part => stock[part]), may_exchange = not scarce.is_empty()
+  for socket in need.sockets {
+    ahead = pose.cell(socket.cell_ahead())
+    if site.takes_up(ahead, id => not draft.lifted.has(id)) {
+      if not draft.kept_mates(site, socket.posed(pose)).is_empty() { continue }
+
+      // Any cap would fill that cell.
+      if site.takes_up(ahead, id => not site.placed[id].is_cap) { return true }
+    }
+
+    has_ample = ample.any(part => {
+      need.sockets.size <= max_untried
+        or not clear_of_bodies(site, part, socket.posed(pose)).is_empty()
+    })
+
+    if has_ample { continue }
+    if supply == 0 and may_exchange {
+      supply = index.most_freed(site, draft, scarce)
+      may_exchange = false
+    }
+
+    if supply == 0 { return true }
+    supply -= 1
+  }
+
+  false
+}
