@@ -1,7 +1,7 @@
 // A checked kit of parts, and the ways that each can attach to a socket.
 
 import random
-import ./grid { Cuboid, origin }
+import ./grid { Cell, Cuboid, origin }
 import ./parts { Flaw, Part, Socket, are_mated, find_flaw, has_sockets_on_solid, moves_socket }
 import ./poses { Pose, Turn, all_turns }
 
@@ -10,7 +10,10 @@ pub type Catalog {
   pub readonly parts: List<Part>,
   turns: List<List<Turn>>,
   needs: List<List<Need>>,
+  by_cell: List<Map<Cell, List<Size>>>,  // The positions of each part's sockets.
 }
+  claim @by_cell.size == @parts.size
+    and every at, part in @parts { files_all(@by_cell[at], part.sockets) }
   claim every part in @parts { has_sockets_on_solid(part) }
   claim @turns.size == @parts.size and every at, part in @parts {
     every turn in @turns[at] { may_turn(part, turn) }
@@ -37,7 +40,34 @@ pub fn Catalog.new(take kit: List<Part>) -> Catalog fails InvalidPart uses nothi
 
   caps = caps_among(kit)
   needs = kit.map(part => needs_of(part, kit, caps))
-  Catalog { turns: kit.map(distinct_turns), needs, parts: kit }
+  Catalog { turns: kit.map(distinct_turns), needs, by_cell: kit.map(file_by_cell), parts: kit }
+}
+
+fn file_by_cell(part: Part) -> Map<Cell, List<Size>> {
+  claim files_all(result, part.sockets)
+
+  var by_cell = Map<Cell, List<Size>>()
+  for at, socket in part.sockets {
+    invariant files_all(by_cell, part.sockets[..at])
+
+    by_cell.get_or_insert(socket.cell, []).push(at)
+  }
+
+  by_cell
+}
+
+spec fn files_all(by_cell: Map<Cell, List<Size>>, sockets: [Socket]) -> Bool {
+  every at, socket in sockets { by_cell.get(socket.cell) is some(filed) and filed.has(at) }
+}
+
+// Returns the positions of a part's sockets that are on one of its own cells.
+internal fn Catalog.sockets_on(self, part: Size, cell: Cell) -> [Size] {
+  require part < @parts.size
+
+  claim every at, socket in @parts[part].sockets { socket.cell != cell or result.has(at) }
+
+  filed = @by_cell[part].get(cell) else return []
+  filed
 }
 
 fn needs_of(part: Part, kit: [Part], caps: [Size]) -> List<Need> {

@@ -54,6 +54,18 @@ pub fn place_boxes(catalog: Catalog, part: Size, pose: Pose) -> Placement {
   Placement { part, name: "", pose, is_cap: false, solid, clearance, sockets: [], bounds }
 }
 
+// Returns the position of the socket that would join this one, without looking at them all.
+internal fn Placement.mates_of(self, socket: Socket, catalog: Catalog) -> List<Size> {
+  proved require @is_from(catalog)
+
+  claim every at: Size {
+    result.has(at) == (at < @sockets.size and are_mated(socket, @sockets[at]))
+  }
+
+  catalog.sockets_on(@part, @pose.local_cell(socket.cell_ahead()))
+    .filter(at => socket.mates(@sockets[at]))
+}
+
 // Says that this is one of the catalog's parts, with every box and socket moved by its pose.
 pub spec fn Placement.is_from(self, catalog: Catalog) -> Bool {
   opaque

@@ -3,7 +3,14 @@
 part of plans
 
 pub spec fn can_plan(site: Site, draft: Draft) -> Bool {
-  is_closed_but_for(site, draft.bared) and has_caps_on_bodies(site) and draft.has_space(site)
+  is_closed_but_for(site, draft.bared)
+    and has_caps_on_bodies(site)
+    and draft.has_space(site)
+    and draft.has_body_from(site.catalog)
+}
+
+pub spec fn Draft.has_body_from(self, catalog: Catalog) -> Bool {
+  if @body is some(body) { body.is_from(catalog) } else { true }
 }
 
 // Says that these sockets are on the site's bodies, and that every other required one is joined.

@@ -216,9 +216,12 @@ pub fn Draft.kept_mates(self, site: Site, socket: Socket) -> List<Socket> {
 }
 
 fn Draft.is_met(self, site: Site, socket: Socket) -> Bool {
+  proved require @has_body_from(site.catalog)
+
   claim result == @meets(site, socket)
 
-  @body_sockets().any(own => socket.mates(own)) or not @kept_mates(site, socket).is_empty()
+  (@body is some(body) and not body.mates_of(socket, site.catalog).is_empty())
+    or not @kept_mates(site, socket).is_empty()
 }
 
 // Returns, in a random order, the caps that would close one opening if it were the only one.

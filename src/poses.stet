@@ -56,6 +56,27 @@ pub fn Pose.cell(self, local: Cell) -> Cell {
   @turn.cell(local).plus(@offset)
 }
 
+// Returns the part's own cell that this pose puts at `cell`.
+internal fn Pose.local_cell(self, cell: Cell) -> Cell {
+  claim every local: Cell {
+    if moves_cell(self, local, cell) { local == result }
+  }
+
+  from = cell.minus(@offset)
+  Cell(distance(from, @turn.east), distance(from, @turn.north), distance(from, @turn.up))
+}
+
+fn distance(cell: Cell, direction: Direction) -> Int {
+  match direction {
+    :east => cell.x
+    :west => -cell.x
+    :north => cell.y
+    :south => -cell.y
+    :up => cell.z
+    :down => -cell.z
+  }
+}
+
 pub fn Pose.cuboid(self, local: Cuboid) -> Cuboid {
   claim moves_box(self, local, result)
 

@@ -20,3 +20,8 @@ test "a pose turns first, and then moves" {
   expect pose.cell(Cell(3, 1, 2)) == Cell(9, 23, 32)
   expect pose.cuboid(Cuboid(origin, Cell(3, 1, 2))) == Cuboid(Cell(9, 20, 30), Cell(10, 23, 32))
 }
+
+test "a pose can be undone" {
+  pose = Pose { turn: each(all_turns), offset: Cell(10, 20, 30) }
+  expect pose.local_cell(pose.cell(Cell(3, 1, 2))) == Cell(3, 1, 2)
+}

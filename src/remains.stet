@@ -108,8 +108,8 @@ fn pop_earliest(edit heap: Heap<Int>) -> Int? {
 
 fn is_earlier(id: Int, other: Int) -> Bool { id < other }
 
-// A site's sockets, by their cells. `Site.mates_of` looks through all of a neighbor's sockets, so
-// asking it about everything on a large baseplate would take quadratic time.
+// A site's sockets, by their cells. A removal asks about them all, so this is quicker than
+// `Site.mates_of`.
 type Joints { site: read Site, by_cell: Map<Cell, List<SocketId>> }
   claim every id, placement in @site.placed { are_filed(@by_cell, id, placement.sockets) }
 

@@ -288,10 +288,12 @@ pub fn Site.mates_of(self, socket: Socket) -> List<SocketId> {
     }
   }
 
-  Set.of(near.flat_map(id => mates_on(id, @placed[id], socket))).keys()
+  Set.of(near.flat_map(id => mates_on(id, @placed[id], socket, @catalog))).keys()
 }
 
-fn mates_on(owner: Int, placement: Placement, socket: Socket) -> List<SocketId> {
+fn mates_on(owner: Int, placement: Placement, socket: Socket, catalog: Catalog) -> List<SocketId> {
+  proved require placement.is_from(catalog)
+
   claim every id: SocketId {
     result.has(id)
       == (id.placement == owner
@@ -299,12 +301,7 @@ fn mates_on(owner: Int, placement: Placement, socket: Socket) -> List<SocketId> 
         and are_mated(socket, placement.sockets[id.socket]))
   }
 
-  var found = List<SocketId>()
-  for at, own in placement.sockets {
-    if socket.mates(own) { found.push(SocketId { placement: owner, socket: at }) }
-  }
-
-  found
+  placement.mates_of(socket, catalog).map(at => SocketId { placement: owner, socket: at })
 }
 
 pub fn Site.socket(self, id: SocketId) -> read Socket? {

@@ -1,7 +1,7 @@
 // Plates that have thousands of poses and of sockets, and that seldom fit. These would take minutes
 // if each pose were worked out in full.
 
-import snapkit { AttachError, Cell, Cuboid, Part }
+import snapkit { AttachError, Cell, Cuboid, Part, Turn }
 import /src/samples { plug }
 import ./plumbing { Bench, limited }
 import ./toys { base, brick, cone, plate, tile, with_ceiling }
@@ -58,4 +58,10 @@ test "whatever a plate is short of, it's soon refused, and it fits once there's 
   } else {
     expect by_hand.attach("18x18", 0, 0) fails AttachError.uncappable
   }
+}
+
+test "two vast plates are joined without comparing each socket with each" {
+  var bench = Bench([base(160), plate(160, 160), tile], 0)
+  bench.attach("160x160", 0, 0, own_socket: 160 * 160, turn: Turn {})
+  expect bench.bill() == "1 base, 1 160x160, 25600 tile"
 }
