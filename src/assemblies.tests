@@ -276,3 +276,39 @@ test "an idle cap that comes to close an opening needs a replacement again" {
 
   expect assembly.count("gate") == gates
 }
+
+// A strip of studs of two kinds, with perhaps a clearance, and three caps of small stocks.
+fn strip_kit(edit rng: random.Rng) -> List<Part> {
+  kinds: List<Text> = ["a", "b", "c"]
+  strips = List.filled_by(2, at => {
+    row = Cuboid(origin, Cell(rng.between(2, 12), 0, 0))
+    takes = List.filled_by(2, _ => rng.sample(kinds, rng.between(1, 3)))
+    sockets = row.cells().map(cell => {
+      Socket { cell, facing: :up, kind: "stud", accepts: takes[Int(rng.chance(0.1))] }
+    })
+
+    spot = Cell(rng.below(12), rng.below(2), rng.between(2, 3))
+    Part { name: "strip {at}", solid: [row], sockets, clearance: [Cuboid(spot, spot)] }
+  })
+
+  strips + kinds.map(kind => Part {
+    ..landing(kind, :down, kind, ["stud"]),
+    solid: [Cuboid(origin, Cell(0, 0, rng.below(3)))],
+    role: :cap,
+    limit: if rng.chance(0.8) { rng.below(20) } else { none },
+  })
+}
+
+test "a pose is only refused early if the full search refuses it too" (seed: Int) {
+  var rng = random.new(seed)
+  var assembly = assembly_of(strip_kit(edit rng))
+  for _ in 0..20 {
+    (part, pose) = (rng.below(2), Pose { offset: Cell(rng.below(9), rng.below(4), rng.below(4)) })
+    var site = copy assembly.site, offers = OfferIndex()
+    draft = make_draft(site, place(site.catalog, part, pose)) catch _ { continue }
+    _ = assembly.add(part, pose, edit rng) catch _ {
+      expect settle(edit site, edit offers, draft, edit rng, 100) fails Refusal.uncappable
+      continue
+    }
+  }
+}

@@ -36,7 +36,8 @@ fn falls_short(site: Site, draft: Draft, pose: Pose, need: Need, edit index: Off
 
     has_ample = ample.any(part => {
       need.sockets.size <= max_untried
-        or not clear_of_bodies(site, part, socket.posed(pose)).is_empty()
+        or clear_of_bodies(site, part, socket.posed(pose))
+          .any(cap => not draft.body_clashes_with(cap))
     })
 
     if has_ample { continue }

@@ -46,6 +46,10 @@ test "a part that has many openings is seen to have no room for a cap that's tal
   roofed = Part { ..cube("roof", []), clearance: [Cuboid(Cell(5, 0, 2), Cell(5, 0, 2))] }
   mast = Part { ..plug, name: "mast", solid: [Cuboid(origin, Cell(0, 0, 1))] }
   limit = each(0, 1)
-  kit = [roofed, Part { name: "strip", solid: [row], sockets }, mast, Part { ..plug, limit }]
+  var kit = [roofed, Part { name: "strip", solid: [row], sockets }, mast, Part { ..plug, limit }]
   expect is_refused(kit, Cell(1, 0, 0)) == (limit == 0) and not is_refused(kit, Cell(6, 0, 0))
+
+  // The part's own boxes count too.
+  kit[1].clearance = roofed.clearance
+  expect is_refused(kit, Cell(6, 0, 0)) == (limit == 0)
 }
