@@ -3,6 +3,7 @@
 import random
 import snapkit { Catalog, Cell, Cuboid, Direction, Growth, Model, Part, Placement, Socket, grow }
 import /src/samples { plug, room }
+import ./plumbing { in_colors }
 
 fn fitting(name: Str, mains: [Direction], drains: [Direction] = []) -> Part {
   var part = Part { ..room(name, mains + drains), stays_upright: true }
@@ -100,6 +101,13 @@ test "a body that's in use as a cap is freed too" {
 test "a large model goes on growing when its bungs are all on mains" {
   model = grown([tee, pipe, bungs(2000), cover], 20_000, 1)
   expect count(model, "tee") + count(model, "pipe") == 20_001 and count(model, "bung") <= 2000
+}
+
+test "so does one whose bungs and covers come in 16 colors" {
+  colors = in_colors(bungs(125), 16)
+  model = grown([tee, pipe] + colors + in_colors(cover, 16), 20_000, 1)
+  expect count(model, "tee") + count(model, "pipe") == 20_001
+  expect colors.all(bung => count(model, bung.name) <= 125)
 }
 
 const hall = fitting("hall", [:east, :west])

@@ -34,6 +34,11 @@ pub const flange = Part { ..plug, name: "flange", solid: [Cuboid(Cell(-2, -2, 0)
 
 pub fn limited(part: Part, limit: Size) -> Part { Part { ..part, limit } }
 
+// Returns the same part under this many names.
+pub fn in_colors(part: Part, count: Size) -> List<Part> {
+  List.filled_by(count, at => Part { ..part, name: "{part.name} {at}" })
+}
+
 pub data Bench { growth: Growth, rng: Rng }
 
 pub fn Bench.new(kit: [Part], seed: Int, options: Options = Options {}) -> Bench {
