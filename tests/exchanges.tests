@@ -110,6 +110,32 @@ test "so does one whose bungs and covers come in 16 colors" {
   expect colors.all(bung => count(model, bung.name) <= 125)
 }
 
+// Splits a part's stock unevenly among many colors, some of which may have none.
+fn in_random_colors(part: Part, edit rng: random.Rng) -> List<Part> {
+  var colors = in_colors(Part { ..part, limit: part.limit.map(_ => 0) }, rng.between(20, 60))
+  for edit color in colors { color.weight = u32(rng.between(1, 9)) }
+  for _ in 0..(part.limit else 0) {
+    edit color = colors[rng.below(colors.size)]
+    color.limit = color.limit.map(limit => limit + 1)
+  }
+
+  colors
+}
+
+test "however a scarce stock is split into colors and listed, all of it is soon put to use" {
+  seed = each(0..4)
+  var rng = random.new(seed)
+  covers = if seed % 2 == 0 { cover } else { Part { ..cover, limit: 1501 } }
+  var caps = in_random_colors(bungs(600), edit rng) + in_random_colors(covers, edit rng)
+  rng.shuffle(edit caps)
+  model = grown([tee] + caps, 1500, seed)
+
+  // Growth only ends early when a tee can't have the one bung more that it needs.
+  bungs_used = model.placements.filter(one => one.name.starts_with("bung"))
+  expect count(model, "tee") == 1501
+    or (bungs_used.size == 600 and bungs_used.all(one => one.sockets[0].facing != :up))
+}
+
 const hall = fitting("hall", [:east, :west])
 const wide_cover = Part { ..cover, solid: [Cuboid(Cell(-1, -1, 0), Cell(1, 1, 0))] }
 
