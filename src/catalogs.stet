@@ -9,6 +9,7 @@ import ./poses { Pose, Turn, all_turns }
 pub type Catalog {
   pub readonly parts: List<Part>,
   turns: List<List<Turn>>,
+  shapes: List<Size>,
   needs: List<List<Need>>,
   by_cell: List<Map<Cell, List<Size>>>,  // The positions of each part's sockets.
 }
@@ -19,7 +20,7 @@ pub type Catalog {
     every turn in @turns[at] { may_turn(part, turn) }
   }
 
-// Those of a part's required sockets that just these `caps` suit.
+// Those of a part's required sockets that just these pools of `caps` suit.
 internal data Need { caps: List<Size>, sockets: List<Socket> }
 
 pub data InvalidPart { name: Text, flaw: Flaw }
@@ -38,10 +39,33 @@ pub fn Catalog.new(take kit: List<Part>) -> Catalog fails InvalidPart uses nothi
     if find_flaw(part) is some(flaw) { fail InvalidPart { name: part.name, flaw } }
   }
 
-  caps = caps_among(kit)
-  needs = kit.map(part => needs_of(part, kit, caps))
-  Catalog { turns: kit.map(distinct_turns), needs, by_cell: kit.map(file_by_cell), parts: kit }
+  turns = kit.map(distinct_turns)
+  by_cell = kit.map(file_by_cell)
+  var catalog = Catalog { turns, shapes: shapes_of(kit), needs: [], by_cell, parts: kit }
+  pools = catalog.pools()
+  catalog.needs = catalog.parts.map(part => needs_of(part, catalog.parts, pools))
+  catalog
 }
+
+fn shapes_of(kit: [Part]) -> List<Size> {
+  var firsts = Map<Part, Size>()
+  List.filled_by(kit.size, at => {
+    plain = Part { ..kit[at], name: "", limit: none, weight: min(kit[at].weight, 1) }
+    firsts.get_or_insert(plain, at)
+  })
+}
+
+// Parts have the same shape if they differ only in name, limit and a weight above 0, as a part's
+// colors do. A shape is known by the first part that has it.
+internal fn Catalog.shape_of(self, part: Size) -> Size { @shapes[part] }
+
+// Any cap of a shape will do in place of another, so they're counted as one pool. A part that may
+// be wanted as the body is a pool by itself.
+internal fn Catalog.pool_of(self, part: Size) -> Size {
+  if @parts[part].role == :cap { @shapes[part] } else { part }
+}
+
+internal fn Catalog.pools(self) -> List<Size> { @caps().filter(part => @pool_of(part) == part) }
 
 fn file_by_cell(part: Part) -> Map<Cell, List<Size>> {
   claim files_all(result, part.sockets)
@@ -89,12 +113,8 @@ pub fn Catalog.caps(self) -> List<Size> {
     result.has(at) == (@parts.get(at) is some(part) and part.role != :body and part.weight > 0)
   }
 
-  caps_among(@parts)
-}
-
-fn caps_among(kit: [Part]) -> List<Size> {
   var found = List<Size>()
-  for at, part in kit {
+  for at, part in @parts {
     if part.role.is_cap and part.weight > 0 { found.push(at) }
   }
 

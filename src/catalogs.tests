@@ -1,5 +1,5 @@
 import ./grid { Cell, Direction }
-import ./samples { cube }
+import ./samples { cube, plug }
 
 const target = Socket { cell: Cell(5, 6, 7), facing: :north, kind: "pipe" }
 
@@ -101,4 +101,21 @@ test "parts are drawn in proportion to their weights" {
   draws = List.filled_by(4000, _ => catalog.draw(edit rng, part => part.name != "50"))
   expect draws.all(order => order.sorted() == [0, 2])
   expect 2900 < draws.count(order => order[0] == 2) < 3100
+}
+
+test "caps share a pool just if any one will do in place of another" {
+  red = Part { ..plug, name: "red" }
+  alike = [Part { ..red, limit: 0 }, Part { ..red, weight: 9 }]
+  unlike = [
+    Part { ..red, weight: 0 },
+    Part { ..red, role: :body_or_cap },
+    Part { ..red, stays_upright: true },
+    Part { ..red, solid: [Cuboid(origin, Cell(0, 0, 1))] },
+    Part { ..red, clearance: [Cuboid(origin, Cell(0, 0, 1))] },
+    Part { ..red, sockets: [Socket { ..red.sockets[0], accepts: ["wire"] }] },
+    Part { ..red, sockets: [Socket { ..red.sockets[0], is_required: false }] },
+  ]
+
+  expect Catalog([plug, each(alike)]).pools() == [0]
+  expect Catalog([each(unlike), plug]).pool_of(1) == 1
 }

@@ -1,10 +1,11 @@
 // Works out which caps to exchange, so that a draft can have the scarce parts that they're using.
 // This only proposes what to lift. The new caps are then found and checked like any others.
+// So it needn't tell colors apart, and a part here stands for its whole pool.
 
 import ./cap_search { choose_caps, has_room }
 import ./offers { Offer, OfferIndex, Trade, are_of_caps, closes_several }
 import ./parts { Socket }
-import ./placements { Placement }
+import ./placements { Placement, place }
 import ./plans { Draft, are_cap_ids, can_plan, caps_at }
 import ./sites { Site }
 
@@ -27,7 +28,8 @@ pub fn with_exchanges(
   sockets = draft.body_sockets().size
     + draft.bared.size
     + draft.lifted.sum(id => site.placed[id].sockets.size)
-  if site.catalog.caps().all(part => site.stock[part] > sockets) { return none }
+  stock = Draft {}.pooled_stock(site)
+  if site.catalog.pools().all(part => stock[part] > sockets) { return none }
   index.catch_up(site)
 
   // A proposal takes each cap to close just one opening. So where it exchanges one that closes
@@ -74,7 +76,7 @@ spec fn widens(site: Site, wider: Draft, draft: Draft) -> Bool {
 pub fn can_free_body(site: Site, draft: Draft, edit index: OfferIndex) -> Bool {
   index.catch_up(site)
   index.lift(draft.lifted)
-  stock = draft.stock(site)
+  stock = draft.pooled_stock(site)
   for trade in index.trades() {
     if stock[trade.freed] >= 0 or not trade.is_in_stock(stock) { continue }
     offers = index.find(site, draft, trade, offer => not closes_several(site, draft, offer.id))
@@ -112,7 +114,7 @@ fn offers_for(site: Site, draft: Draft, edit index: OfferIndex) -> List<Offer> {
   if trades.is_empty() { return [] }
 
   // Each opening calls for one exchange at most, and so does a body that's over its quota.
-  stock = draft.stock(site)
+  stock = draft.pooled_stock(site)
   openings = draft.openings(site)
   most_needed = openings.size + Int(draft.is_over_quota(stock))
   useful = trades.filter(trade => stock[trade.freed] < most_needed and trade.is_in_stock(stock))
@@ -120,7 +122,7 @@ fn offers_for(site: Site, draft: Draft, edit index: OfferIndex) -> List<Offer> {
 
   // A scarce cap may be exchanged, so it's not certain to be in the way.
   wishes = wishes_for(site, draft, openings, id => {
-    not site.placed[id].is_cap or stock[site.placed[id].part] >= most_needed
+    not site.placed[id].is_cap or stock[site.catalog.pool_of(site.placed[id].part)] >= most_needed
   })
 
   if wishes.any(caps => caps.is_empty()) { return [] }
@@ -139,8 +141,8 @@ fn wishes_for(
   openings: [Socket],
   stays: pure fn(Int) -> Bool,
 ) -> List<List<Placement>> {
-  stock = draft.stock(site)
-  parts = site.catalog.caps().sorted_by(part => -stock[part])
+  stock = draft.pooled_stock(site)
+  parts = site.catalog.pools().sorted_by(part => -stock[part])
   openings.map(opening => {
     parts.flat_map(part => caps_at(site.catalog, part, opening)).filter(cap => {
       not draft.body_clashes_with(cap)
@@ -212,10 +214,10 @@ fn pick(site: Site, draft: Draft, offers: [Offer], edit patience: Patience) -> L
   for offer in offers {
     invariant every id, _ in choices { site.placed.get(id) is some(cap) and cap.is_cap }
 
-    choices.get_or_insert(offer.id, [site.placed[offer.id]]).extend(offer.replacements)
+    choices.get_or_insert(offer.id, [as_pooled(site, offer.id)]).extend(offer.replacements)
   }
 
-  stock = draft.lifting(choices.keys()).stock(site)
+  stock = draft.lifting(choices.keys()).pooled_stock(site)
   if draft.is_over_quota(stock) { return none }
   openings = draft.openings(site)
 
@@ -244,16 +246,21 @@ fn pick(site: Site, draft: Draft, offers: [Offer], edit patience: Patience) -> L
   for at, id in ids {
     invariant are_cap_ids(site, exchanged)
 
-    if chosen[at] != site.placed[id] { exchanged.push(id) }
+    if chosen[at] != as_pooled(site, id) { exchanged.push(id) }
   }
 
   for id in idle {
     invariant are_cap_ids(site, exchanged)
 
-    cap = site.placed[id]
+    cap = as_pooled(site, id)
     can_stay = has_room(cap, chosen) and chosen.count(one => one.part == cap.part) < stock[cap.part]
     if can_stay { chosen.push(cap) } else { exchanged.push(id) }
   }
 
   exchanged
+}
+
+fn as_pooled(site: Site, id: Int) -> Placement {
+  cap = site.placed[id]
+  place(site.catalog, site.catalog.pool_of(cap.part), cap.pose, is_cap: true)
 }

@@ -6,6 +6,8 @@
 //
 // A removal can also leave a cap idle, which means that it closes no opening. That one needs no
 // replacement, unless a later body meets one of its sockets.
+//
+// A part here stands for its whole pool, since exchanging one color for another gains nothing.
 
 import ./parts { Socket }
 import ./placements { Placement }
@@ -38,21 +40,22 @@ pub fn OfferIndex.new() -> OfferIndex { OfferIndex {} }
 
 // Lists the caps that have a limit, and were placed since the last call.
 pub fn OfferIndex.catch_up(edit self, site: Site) {
-  cap_parts = site.catalog.caps()
+  pools = site.catalog.pools()
   for id in @next_id..site.next_id {
     cap = site.placed.get(id) else continue
     if not cap.is_cap or site.catalog.parts[cap.part].limit is none { continue }
+    freed = site.catalog.pool_of(cap.part)
     openings = openings_under(site, cap)
     if openings.is_empty() {
       @once_idle.add(id)
-      @list(Trade { freed: cap.part, used: none }, id)
+      @list(Trade { freed, used: none }, id)
     }
 
-    for used in cap_parts {
+    for used in pools {
       // Any part may suit the opening that an idle cap comes to close.
       suits = openings.is_empty()
         or site.catalog.parts[used].sockets.any(socket => socket.suits(openings[0]))
-      if suits and used != cap.part { @list(Trade { freed: cap.part, used }, id) }
+      if suits and used != freed { @list(Trade { freed, used }, id) }
     }
   }
 
@@ -78,7 +81,7 @@ pub fn OfferIndex.trades(self) -> List<Trade> {
 pub fn OfferIndex.most_freed(edit self, site: Site, draft: Draft, parts: [Size]) -> Int {
   @catch_up(site)
   @lift(draft.lifted)
-  stock = draft.stock(site)
+  stock = draft.pooled_stock(site)
   @trades().filter(trade => parts.has(trade.freed)).sum(trade => {
     ids = @listed[trade]
     offered = ids.size - draft.lifted.count(id => ids.has(id))
@@ -141,7 +144,7 @@ fn possible_replacements(site: Site, id: Int, used: Size?) -> List<Placement> {
   if not cap.is_cap { return [] }
   openings = openings_under(site, cap)
   others = openings[1..].map(opening => {
-    site.catalog.caps().flat_map(other => clear_of_bodies(site, other, opening))
+    site.catalog.pools().flat_map(other => clear_of_bodies(site, other, opening))
   })
 
   clear_of_bodies(site, part, openings[0])

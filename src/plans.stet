@@ -8,7 +8,7 @@ import ./cap_search { are_all_apart, choose_caps }
 import ./catalogs { Catalog, may_turn }
 import ./parts { Socket, are_mated }
 import ./placements { Placement, are_apart, place }
-import ./sites { Site, SocketId, uses_of }
+import ./sites { Site, SocketId, unlimited, uses_of }
 
 // A change that's being considered.
 pub data Draft {
@@ -65,6 +65,17 @@ pub fn Draft.stock(self, site: Site) -> List<Int> {
 
   if @body is some(body) { stock[body.part] -= 1 }
   stock
+}
+
+// The same, but each pool's first part has the whole of its stock.
+pub fn Draft.pooled_stock(self, site: Site) -> List<Int> {
+  var pooled = List.filled(site.stock.size, 0)
+  for part, count in @stock(site) {
+    pool = site.catalog.pool_of(part)
+    pooled[pool] = min(pooled[pool] + count, unlimited)
+  }
+
+  pooled
 }
 
 // Returns a cap for each opening that the draft leaves.

@@ -21,7 +21,7 @@ pub fn is_hopeless(site: Site, draft: Draft, edit index: OfferIndex) -> Bool {
 }
 
 fn falls_short(site: Site, draft: Draft, pose: Pose, need: Need, edit index: OfferIndex) -> Bool {
-  stock = draft.stock(site)
+  stock = draft.pooled_stock(site)
   ample = need.caps.filter(part => stock[part] >= need.sockets.size)
   scarce = need.caps.filter(part => stock[part] < need.sockets.size)
   var supply = scarce.sum(part => stock[part]), may_exchange = not scarce.is_empty()

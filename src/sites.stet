@@ -49,7 +49,7 @@ spec fn lists_bodies(placed: Map<Int, Placement>, ids: [Int], bodies: [Placement
 }
 
 // No list is this long, so a part that has no limit never runs out.
-const unlimited: Size = 1 << 56
+pub const unlimited: Size = 1 << 56
 
 pub fn quota(part: Part) -> Int { part.limit else unlimited }
 
