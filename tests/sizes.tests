@@ -3,12 +3,13 @@
 import random
 import snapkit { Catalog, Cell, Cuboid, Model, Part, Role, Socket, grow }
 import /src/samples { plug, room }
+import ./plumbing { in_colors }
 
 const far = 1_000_000_000
 const tee = room("tee", [:east, :west, :north])
 
-fn grown(kit: [Part], steps: Size) -> Model {
-  var rng = random.new(1)
+fn grown(kit: [Part], steps: Size, seed: Int = 1) -> Model {
+  var rng = random.new(seed)
   model = grow(Catalog(kit), kit[0].name, steps, edit rng)
   expect model.placements.count(one => not one.is_cap) == steps + 1
   model
@@ -82,4 +83,8 @@ test "large round parts aren't compared box by box with each of their neighbors"
   doors = tee.sockets.map(door => Socket { ..door, cell: door.cell.toward(door.facing, 9) })
   ball = Part { name: "ball", solid: columns, sockets: doors }
   _ = grown([ball, Part { ..ball, name: "tank", sockets: doors[..1], role: :cap }], 1500)
+}
+
+test "a kit can have its tee and its plug in a hundred colors each" {
+  expect grown(in_colors(tee, 100) + in_colors(plug, 100), 10_000, seed: 0).parts_list.size == 200
 }
