@@ -2,7 +2,7 @@
 
 import random
 import snapkit { Catalog, Cell, Cuboid, Model, Part, Role, Socket, grow }
-import /src/samples { plug, room }
+import /src/samples { cube, plug, room }
 import ./plumbing { in_colors }
 
 const far = 1_000_000_000
@@ -87,4 +87,28 @@ test "large round parts aren't compared box by box with each of their neighbors"
 
 test "a kit can have its tee and its plug in a hundred colors each" {
   expect grown(in_colors(tee, 100) + in_colors(plug, 100), 10_000, seed: 0).parts_list.size == 200
+}
+
+test "colors cost little, whatever keeps a body from fitting" {
+  mast = Part { ..plug, solid: [Cuboid(Cell(0, 0, 0), Cell(0, 0, 3))] }
+  (body, cap) = each(
+    (tee, mast),                                  // Its caps have no room.
+    (cube("tee", [:east, :west, :north]), plug),  // They're in each other's way.
+    (tee, Part { ..plug, limit: 2 }),             // They've run out.
+  )
+
+  hall = room("hall", [:east, :west])
+  _ = grown(in_colors(body, 100) + in_colors(hall, 100) + in_colors(cap, 100), 2000)
+}
+
+test "a kit's hundreds of parts needn't be colors of one another" {
+  // Clearances within a part's own solid make it a shape of its own, and change nothing else.
+  shapes = [tee, plug].flat_map(part => List.filled_by(100, at => Part {
+    ..part,
+    name: "{part.name} {at}",
+    solid: part.solid + List.filled(at / 10, plug.solid[0]),
+    clearance: List.filled(at % 10, plug.solid[0]),
+  }))
+
+  _ = grown(shapes, 5000)
 }
