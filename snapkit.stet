@@ -216,8 +216,8 @@ pub fn Growth.step(edit self, edit rng: random.Rng) -> Bool uses nothing {
 }
 
 // Tries every body in every pose that joins this socket, and keeps the first that's accepted. A
-// plate can reach one pose from hundreds of sockets, so a step remembers those that are
-// `uncappable`. A search that gave up isn't remembered, since it may succeed another time.
+// plate can reach one pose from hundreds of sockets, and in many colors, so a step remembers each
+// shape's poses that are `uncappable`. A search that gave up may succeed another time.
 fn Growth.extend(
   edit self,
   socket: Socket,
@@ -233,23 +233,30 @@ fn Growth.extend(
 
   claim identical(@catalog(), (old self).catalog())
 
+  var misfits = Set<Size>()  // The shapes that fit this socket in no color.
   for part in @catalog().draw(edit rng, part => part.role.is_body) {
     // A part that's refused changes nothing.
     invariant @is_as(old self)
 
-    if @assembly.is_used_up(part) { continue }
+    shape = @assembly.shape_of(part)
+    if @assembly.is_used_up(part) or not misfits.add(shape) { continue }
     var candidates = @catalog().poses_at(part, socket)
     rng.shuffle(edit candidates)
     for pose in candidates {
       // Nor does a pose.
       invariant @is_as(old self)
 
-      if uncappable.has((part, pose)) { continue }
+      if uncappable.has((shape, pose)) { continue }
       spec body = place(@catalog(), part, pose)
       proof joins_its_target(@catalog(), body, socket)
       proof attaches_at(body, socket, @bodies())
       @add(part, pose, edit rng) catch refusal {
-        if refusal == :uncappable { uncappable.add((part, pose)) }
+        match refusal {
+          :blocked => {}
+          :uncappable => uncappable.add((shape, pose))
+          :over_quota | :gave_up => misfits.swap_remove(shape)
+        }
+
         continue
       }
 

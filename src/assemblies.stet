@@ -105,6 +105,9 @@ pub fn Assembly.cap_on(self, socket: Socket) -> Int? {
   mates.first_where(mate => @site.placed[mate.placement].is_cap)?.placement
 }
 
+// Bodies of one shape that are in stock have the same poses, and can be capped in the same ones.
+pub fn Assembly.shape_of(self, part: Size) -> Size { @site.catalog.shape_of(part) }
+
 // Says that a part's quota is spent, and that lifting a cap couldn't bring one back.
 pub fn Assembly.is_used_up(self, part: Size) -> Bool {
   @site.stock[part] == 0 and not @site.catalog.parts[part].role.is_cap

@@ -50,7 +50,7 @@ pub fn Catalog.new(take kit: List<Part>) -> Catalog fails InvalidPart uses nothi
 fn shapes_of(kit: [Part]) -> List<Size> {
   var firsts = Map<Part, Size>()
   List.filled_by(kit.size, at => {
-    plain = Part { ..kit[at], name: "", limit: none, weight: min(kit[at].weight, 1) }
+    plain = Part { ..copy kit[at], name: "", limit: none, weight: min(kit[at].weight, 1) }
     firsts.get_or_insert(plain, at)
   })
 }

@@ -107,7 +107,7 @@ pub fn Draft.find_caps(
       every cap in options[done] { @can_cap(site, openings[done], cap) }
     }
 
-    caps = @caps_for(site, opening, stock, edit rng)
+    caps = @caps_for(site, opening, stock, openings.size, edit rng)
     if caps.is_empty() { fail :uncappable }
     options.push(caps)
   }
@@ -235,12 +235,14 @@ fn Draft.is_met(self, site: Site, socket: Socket) -> Bool {
     or not @kept_mates(site, socket).is_empty()
 }
 
-// Returns, in a random order, the caps that would close one opening if it were the only one.
+// Returns, in a random order, the caps that would close one opening if it were the only one. Once
+// a shape's colors have enough stock for all of the openings, its later ones could never be needed.
 fn Draft.caps_for(
   self,
   site: Site,
   opening: Socket,
   stock: [Int],
+  opening_count: Size,
   edit rng: random.Rng,
 ) -> List<Placement> {
   proved require @keeps(site, opening) and is_on_one(opening, @bodies(site))
@@ -249,9 +251,11 @@ fn Draft.caps_for(
   claim are_caps_from(site.catalog, result)
   claim every cap in result { @can_cap(site, opening, cap) }
 
-  var caps = List<Placement>()
+  var caps = List<Placement>(), listed = List.filled(stock.size, 0)
   for part in site.catalog.draw(edit rng, part => part.role.is_cap) {
-    if stock[part] == 0 { continue }
+    shape = site.catalog.shape_of(part)
+    if stock[part] == 0 or listed[shape] >= opening_count { continue }
+    listed[shape] += stock[part]
     var poses = site.catalog.poses_at(part, opening)
     rng.shuffle(edit poses)
     for pose in poses {

@@ -132,3 +132,12 @@ test "each step may back out of just as many dead ends as it's allowed" {
   expect models(kit, 1, Options { max_dead_ends: 1 })
     .all(model => model.placements[1].name == "tee")
 }
+
+test "colors are chosen by their weights, however many of them are scarce" {
+  colors =
+    List.filled_by(9, at => Part { ..plug, name: "{at}", limit: at % 3, weight: u32(at + 1) })
+  bodies = [Part { ..straight, name: "red", weight: 3 }, Part { ..straight, name: "blue" }]
+  grown = models([base] + bodies + colors, 1)
+  expect is_about(grown.count(model => model.placements[1].name == "red"), 0.75)
+  expect is_about(grown.count(model => model.placements[2].name == "8"), 9.0 / 33.0)
+}

@@ -259,10 +259,16 @@ pub fn roomy_kit(edit rng: Rng) -> List<Part> {
   kit
 }
 
+fn in_two_colors(part: Part) -> List<Part> {
+  rest = part.limit.map(limit => limit - 1)
+  [Part { ..part, limit: rest }, Part { ..part, name: "red {part.name}", limit: 1 }]
+}
+
 // Returns how many steps exchanged a cap.
-fn expect_fair_exchanges(seed: Int, is_roomy: Bool) -> Int {
+fn expect_fair_exchanges(seed: Int, is_roomy: Bool, has_colors: Bool = false) -> Int {
   var rng = random.new(seed)
-  kit = if is_roomy { roomy_kit(edit rng) } else { scarce_kit(edit rng) }
+  var kit = if is_roomy { roomy_kit(edit rng) } else { scarce_kit(edit rng) }
+  if has_colors { kit = kit[..1] + kit[1..].flat_map(in_two_colors) }
   catalog = Catalog(kit)
   options = Options {
     order: Order.all[rng.below(3)],
@@ -303,4 +309,8 @@ test "caps are exchanged whenever that admits a body, and only where it would be
 
 test "exchanges are as fair on generated kits" (seed: Int, is_roomy: Bool) {
   _ = expect_fair_exchanges(seed, is_roomy)
+}
+
+test "and on kits whose stock is split into colors" {
+  _ = expect_fair_exchanges(each(0..30), each(false, true), has_colors: true)
 }
