@@ -1,7 +1,7 @@
 // A part at its place in a model, and the rule for which parts can stand together.
 
 import ./catalogs { Catalog, brings_to, may_turn }
-import ./grid { Cuboid }
+import ./grid { Cell, Cuboid }
 import ./motions { moves_box }
 import ./parts { Part, Socket, are_mated, moves_socket }
 import ./poses { Pose }
@@ -128,6 +128,11 @@ pub fn Placement.clashes_with(self, other: Placement) -> Bool {
     and (any_overlap(@solid, other.solid)
       or any_overlap(@solid, other.clearance)
       or any_overlap(@clearance, other.solid))
+}
+
+// Says whether a cell is in the solid or the clearance.
+internal fn Placement.takes_up(self, cell: Cell) -> Bool {
+  @solid.any(box => box.has(cell)) or @clearance.any(box => box.has(cell))
 }
 
 fn any_overlap(boxes: [Cuboid], others: [Cuboid]) -> Bool {

@@ -100,6 +100,12 @@ pub fn Draft.find_caps(
   stock = @stock(site)
   if @is_over_quota(stock) { fail :over_quota }
   openings = @openings(site)
+
+  // No cap need be tried if the body covers an opening, as it often does a neighbor's.
+  if @body is some(body) and openings.any(opening => body.takes_up(opening.cell_ahead())) {
+    fail :uncappable
+  }
+
   var options = List<List<Placement>>()
   for at, opening in openings {
     invariant options.size == at

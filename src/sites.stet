@@ -264,12 +264,9 @@ fn Site.is_in_the_way(self, id: Int, placement: Placement) -> Bool {
   placement.clashes_with(@placed[id])
 }
 
-// Says whether a cell is in the solid or the clearance of one of the placements that would stay.
+// Says whether one of the placements that would stay takes up a cell.
 pub fn Site.takes_up(self, cell: Cell, stays: pure fn(Int) -> Bool) -> Bool {
-  @index.has_any(Cuboid(cell, cell), id => {
-    one = @placed[id]
-    stays(id) and (one.solid.any(box => box.has(cell)) or one.clearance.any(box => box.has(cell)))
-  })
+  @index.has_any(Cuboid(cell, cell), id => stays(id) and @placed[id].takes_up(cell))
 }
 
 // Returns the placed sockets that would join this one.

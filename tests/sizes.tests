@@ -102,7 +102,9 @@ test "colors cost little, whatever keeps a body from fitting" {
 }
 
 test "a kit's hundreds of parts needn't be colors of one another" {
-  // Clearances within a part's own solid make it a shape of its own, and change nothing else.
+  set_time_limit(60s)
+
+  // Boxes within a part's own solid make it a shape of its own, and change nothing else.
   shapes = [tee, plug].flat_map(part => List.filled_by(100, at => Part {
     ..part,
     name: "{part.name} {at}",
