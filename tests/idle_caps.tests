@@ -1,8 +1,11 @@
 // Caps that close no opening, and bodies that could use them.
 
+import random { Rng }
 import snapkit { Cell, Cuboid, Direction, Part, Socket }
 import /src/samples { plug }
+import ./inspector { can_admit, collide, takes_needless_cap, ways_to_join }
 import ./plumbing { Bench, limited }
+import ./random_kits { pieces_of }
 
 fn face(facing: Direction, accepts: [Text], is_required: Bool = true) -> Socket {
   Socket { cell: Cell(0, 0, 0).toward(facing), facing, kind: "pipe", accepts, is_required }
@@ -63,3 +66,74 @@ test "a part that needs one of two idle rungs leaves the other" {
   expect rungs.size == 2 and rungs.count(one => bench.model().placements.has(one)) == 1
   expect bench.bill() == "1 yoke, 2 s, 1 x, 2 rung, 1 plug, 1 {colors[0]}, 1 {colors[1]}"
 }
+
+// A ladder whose rungs close two openings, one or none, with a random part to put on its end.
+fn random_ladder(edit rng: Rng) -> (List<Part>, Bench) {
+  kinds: List<Text> = ["rung", "red", "blue", "dish"]
+  sides: List<Direction> = [:north, :south, :up, :down]
+  x = fitting(
+    "x",
+    [end(:west), end(:east)] + rng.sample(sides, rng.between(1, 4)).map(facing => {
+      face(
+        facing,
+        rng.sample(kinds, rng.between(1, 2)) + if rng.chance(0.5) { ["rung"] } else { [] },
+      )
+    }),
+  )
+
+  // Two dishes on neighboring faces are in each other's way.
+  dish = Part { ..cap("dish"), solid: [Cuboid(Cell(-2, -2, 0), Cell(2, 2, 0))] }
+  var caps = [cap("red"), cap("blue"), dish].map(part => limited(part, rng.below(3)))
+    + [Part { ..limited(rung, 4), weight: 4_000_000_000 }, cap("plug")]
+
+  rng.shuffle(edit caps)
+  rails = [("n", Direction.north), ("t", Direction.south)].map(((name, facing)) => {
+    fitting(name, [end(:west), end(:east), face(facing, ["rung"] + rng.sample(kinds[1..3], 1))])
+  })
+
+  kit = [yoke, x, south_rail] + rails + caps
+  var bench = Bench(kit, rng.below(1000))
+  for at in 0..4 { bench.attach("n", at, Int(at > 0), own_socket: 0) }
+  for at in 0..4 {
+    bench.attach(
+      if rng.chance(0.3) { "t" } else { "s" },
+      if at > 0 { 4 + at } else { 0 },
+      1,
+      own_socket: 0,
+    )
+  }
+
+  _ = bench.remove(rng.between(1, 3))
+  (kit, bench)
+}
+
+// Returns how many caps were taken off or exchanged.
+fn judge_ladder(seed: Int) -> Int {
+  var rng = random.new(seed)
+  (kit, start) = random_ladder(edit rng)
+  var bench = start, taken = 0
+  for _ in 0..2 {
+    var bodies = pieces_of(kit, bench.model())
+    caps = bodies.split_off(bench.bodies().size)
+    last = bodies.size - 1
+    new = ways_to_join(kit, 1, bodies[last].ports[1], own: 0)[0]
+    bench.attach("x", last, 1, own_socket: 0) catch _ {
+      expect not can_admit(kit, bodies, caps, new)
+      break
+    }
+
+    unmoved = caps.filter(one => not collide(one, new))
+    after = pieces_of(kit, bench.model())
+    expect not takes_needless_cap(kit, bodies + [new], unmoved, after)
+    taken += unmoved.count(one => not after.has(one))
+  }
+
+  taken
+}
+
+test "an idle cap is only taken if the part can't be capped without it, whatever is exchanged" {
+  set_time_limit(120s)
+  expect List.filled_by(200, judge_ladder).sum() > 100
+}
+
+test "nor is one taken needlessly from a generated ladder" (seed: Int) { _ = judge_ladder(seed) }

@@ -224,3 +224,13 @@ pub fn cap_stays(cap: Piece, bodies: [Piece]) -> Bool {
   touches(cap, bodies)
     and not cap.ports.any(port => port.is_required and not is_joined(port, bodies))
 }
+
+// Says whether a cap that closes no opening has gone, though the bodies could have been finished
+// with it on, by exchanging others or not. The caps `before` are those that no body is in the way of.
+pub fn takes_needless_cap(kit: [Part], bodies: [Piece], before: [Piece], after: [Piece]) -> Bool {
+  open = openings(bodies)
+  working = before.filter(cap => open.any(port => is_joined(port, [cap])))
+  idle = before.filter(cap => not working.has(cap))
+  kept = idle.filter(cap => after.has(cap))
+  idle.any(cap => not kept.has(cap) and can_exchange(kit, bodies + kept + [cap], working, gone: []))
+}

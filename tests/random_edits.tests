@@ -8,7 +8,7 @@ import snapkit {
 import /src/samples { cube }
 import ./inspector {
   Piece, Port, can_admit, can_close, can_exchange, can_give_way, can_grow, cap_stays, collide,
-  has_place, is_joined, is_own_cap, openings, survivors, turns, ways_to_join,
+  has_place, is_joined, is_own_cap, openings, survivors, takes_needless_cap, turns, ways_to_join,
 }
 import ./plumbing { Bench }
 import ./random_kits { expect_finished, pieces_of, random_kit, roomy_kit, scarce_kit }
@@ -46,6 +46,7 @@ fn Session.has_exchanged(self, due_to_stay: [Piece]) -> Bool {
   expect not (has_place(@kit, bodies[..newest] + due_to_stay, bodies[newest])
     and can_close(@kit, bodies + due_to_stay, avoiding: []))
   expect due_to_stay.all(cap => caps.has(cap) or @kit[cap.part].limit is not none)
+  expect not takes_needless_cap(@kit, bodies, due_to_stay, caps)
   true
 }
 
