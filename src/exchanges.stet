@@ -3,25 +3,25 @@
 // So it needn't tell colors apart, and a part here stands for its whole pool.
 
 import ./cap_search { choose_caps, has_room }
-import ./offers { Offer, OfferIndex, Trade, are_of_caps, closes_several }
+import ./offers { Offer, OfferIndex, Trade, are_of_caps, closes_several, is_idle }
 import ./parts { Socket }
 import ./placements { Placement, place }
 import ./plans { Draft, are_cap_ids, can_plan, caps_at }
 import ./sites { Site }
 
 // How often each search may backtrack, and whether one has given up at that.
-pub data Patience { max_dead_ends: Size, has_run_out: Bool = false }
+pub data Patience { max_dead_ends: Size, has_run_out: Bool = false, offers_seen: Int = 0 }
 
 // Takes a draft that was refused, and returns one that also lifts the caps to exchange.
 pub fn with_exchanges(
   site: Site,
-  take draft: Draft,
+  draft: Draft,
   edit index: OfferIndex,
   edit patience: Patience,
 ) -> Draft? {
   proved require can_plan(site, draft)
 
-  claim if result is some(wider) { widens(site, wider, old draft) }
+  claim if result is some(wider) { widens(site, wider, draft) }
   claim if site.placed.is_empty() { result is none and patience == old patience }
 
   // Unless some cap could run short, the draft was refused for space.
@@ -31,12 +31,77 @@ pub fn with_exchanges(
   stock = Draft {}.pooled_stock(site)
   if site.catalog.pools().all(part => stock[part] > sockets) { return none }
   index.catch_up(site)
+  wider = try search(site, Trial { draft }, edit index, edit patience)
+  sparing_idle(site, draft, wider, edit index, patience.max_dead_ends)
+}
 
-  // A proposal takes each cap to close just one opening. So where it exchanges one that closes
-  // several, that cap is either lifted or kept, and the rest are proposed again.
-  var untried: List<Trial> = [Trial { draft }]
+// Takes a `wider` draft that would do, and returns one that needs each idle cap that it lifts.
+fn sparing_idle(
+  site: Site,
+  draft: Draft,
+  take wider: Draft,
+  edit index: OfferIndex,
+  max_dead_ends: Size,
+) -> Draft {
+  proved require can_plan(site, draft) and widens(site, wider, draft)
+
+  claim widens(site, result, draft)
+
+  // This tries to put `count` of them back at once, since there may be thousands.
+  var doubtful = wider.lifted.filter(id => is_idle(site, id) and not draft.lifted.has(id))
+  var needed = List<Int>(), count = 1
+  while not doubtful.is_empty() {
+    decreases (doubtful.size, count)
+    invariant count >= 1 and widens(site, wider, draft)
+    invariant are_cap_ids(site, doubtful) and are_cap_ids(site, needed)
+
+    rest = copy doubtful[min(count, doubtful.size)..]
+    taken = needed + rest
+    trial = Trial {
+      draft: draft.lifting(taken),
+      has_lifted: not taken.is_empty(),
+      takes_idle: false,
+    }
+
+    var patience = Patience { max_dead_ends }
+    if search(site, trial, edit index, edit patience) is some(narrower) {
+      wider = narrower
+      count = 2 * min(count, doubtful.size)
+      doubtful = rest
+    } else if count > 1 {
+      count /= 2
+    } else {
+      // Unless its room was wanted, its part is short, and no other of that part could stay either.
+      cap = as_pooled(site, doubtful[0])
+      wishes = wishes_for(site, draft, draft.openings(site), id => not site.placed[id].is_cap)
+      is_short = wishes.all(caps => has_room(cap, caps))
+      needed.push(doubtful[0])
+      doubtful.clear()
+      for id in rest {
+        invariant are_cap_ids(site, doubtful) and are_cap_ids(site, needed)
+
+        is_alike = as_pooled(site, id).part == cap.part and not closes_several(site, draft, id)
+        if is_short and is_alike { needed.push(id) } else { doubtful.push(id) }
+      }
+    }
+  }
+
+  wider
+}
+
+// A proposal takes each cap to close just one opening. So where it exchanges one that closes
+// several, that cap is either lifted or kept, and the rest are proposed again.
+fn search(site: Site, first: Trial, edit index: OfferIndex, edit patience: Patience) -> Draft? {
+  proved require can_plan(site, first.draft)
+
+  claim if result is some(wider) { widens(site, wider, first.draft) }
+  claim if site.placed.is_empty() and not first.has_lifted {
+    result is none and patience == old patience
+  }
+
+  var untried: List<Trial> = [first]
   for round in 0..=patience.max_dead_ends {
-    invariant if site.placed.is_empty() {
+    invariant if site.placed.is_empty() and not first.has_lifted {
       patience == old patience
         and untried.size == Int(round == 0)
         and every one in untried { not one.has_lifted }
@@ -45,9 +110,9 @@ pub fn with_exchanges(
     var trial = try untried.pop()
     var ids = trial.propose(site, edit index, edit patience) else continue
     for _ in 0..=site.placed.size {
-      invariant every one in untried { widens(site, one.draft, old draft) }
+      invariant every one in untried { widens(site, one.draft, first.draft) }
 
-      invariant widens(site, trial.draft, old draft)
+      invariant widens(site, trial.draft, first.draft)
       invariant are_cap_ids(site, ids)
 
       shared = ids.first_where(id => closes_several(site, trial.draft, id))
@@ -58,6 +123,8 @@ pub fn with_exchanges(
         untried.push(keeping)
         ids = rest
       } else {
+        // Sparing an idle cap isn't worth the minutes that hundreds of these can take to fail.
+        if not trial.takes_idle and patience.offers_seen > patience.max_dead_ends { return none }
         trial = keeping
         ids = trial.propose(site, edit index, edit patience) else break
       }
@@ -86,8 +153,8 @@ pub fn can_free_body(site: Site, draft: Draft, edit index: OfferIndex) -> Bool {
   false
 }
 
-// What has been decided about the caps that close several openings.
-data Trial { draft: Draft, has_lifted: Bool = false, kept: List<Int> = [] }
+// What has been decided about the caps that close several openings, or none.
+data Trial { draft: Draft, has_lifted: Bool = false, kept: List<Int> = [], takes_idle: Bool = true }
 
 // Returns the ids of the other caps to exchange.
 fn Trial.propose(self, site: Site, edit index: OfferIndex, edit patience: Patience) -> List<Int>? {
@@ -98,19 +165,21 @@ fn Trial.propose(self, site: Site, edit index: OfferIndex, edit patience: Patien
     result is none and patience == old patience
   }
 
-  offers = offers_for(site, @draft, edit index).filter(offer => not @kept.has(offer.id))
+  offers =
+    offers_for(site, @draft, @takes_idle, edit index).filter(offer => not @kept.has(offer.id))
   if offers.is_empty() and not @has_lifted { return none }
+  patience.offers_seen += offers.size
   pick(site, @draft, offers, edit patience)
 }
 
 // Returns offers of the parts that the draft may be short of, for parts that are in stock.
-fn offers_for(site: Site, draft: Draft, edit index: OfferIndex) -> List<Offer> {
+fn offers_for(site: Site, draft: Draft, takes_idle: Bool, edit index: OfferIndex) -> List<Offer> {
   proved require can_plan(site, draft)
 
   claim are_of_caps(site, result)
 
   index.lift(draft.lifted)
-  trades = index.trades()
+  trades = index.trades().filter(trade => takes_idle or trade.used is not none)
   if trades.is_empty() { return [] }
 
   // Each opening calls for one exchange at most, and so does a body that's over its quota.

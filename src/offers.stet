@@ -5,7 +5,7 @@
 // makes a new site, with a new index.
 //
 // A removal can also leave a cap idle, which means that it closes no opening. That one needs no
-// replacement, unless a later body meets one of its sockets.
+// replacement, so it's only listed for other parts once a later body meets one of its sockets.
 //
 // A part here stands for its whole pool, since exchanging one color for another gains nothing.
 
@@ -32,7 +32,7 @@ pub spec fn are_of_caps(site: Site, offers: [Offer]) -> Bool {
 pub type OfferIndex {
   listed: Map<Trade, Set<Int>> = Map(),
   waiting: Map<Int, Set<(Trade, Int)>> = Map(),  // By the id of a cap that's in their way.
-  once_idle: Set<Int> = Set(),
+  idle: Set<Int> = Set(),
   next_id: Int = 0,  // The first placement that hasn't been listed.
 }
 
@@ -40,26 +40,32 @@ pub fn OfferIndex.new() -> OfferIndex { OfferIndex {} }
 
 // Lists the caps that have a limit, and were placed since the last call.
 pub fn OfferIndex.catch_up(edit self, site: Site) {
-  pools = site.catalog.pools()
   for id in @next_id..site.next_id {
-    cap = site.placed.get(id) else continue
-    if not cap.is_cap or site.catalog.parts[cap.part].limit is none { continue }
-    freed = site.catalog.pool_of(cap.part)
-    openings = openings_under(site, cap)
-    if openings.is_empty() {
-      @once_idle.add(id)
-      @list(Trade { freed, used: none }, id)
-    }
-
-    for used in pools {
-      // Any part may suit the opening that an idle cap comes to close.
-      suits = openings.is_empty()
-        or site.catalog.parts[used].sockets.any(socket => socket.suits(openings[0]))
-      if suits and used != freed { @list(Trade { freed, used }, id) }
+    one = site.placed.get(id) else continue
+    if one.is_cap {
+      if site.catalog.parts[one.part].limit is not none { @list_cap(site, id) }
+    } else if not @idle.is_empty() {
+      for mate in one.sockets.flat_map(socket => site.mates_of(socket)) {
+        if @idle.swap_remove(mate.placement) { @list_cap(site, mate.placement) }
+      }
     }
   }
 
   @next_id = site.next_id
+}
+
+fn OfferIndex.list_cap(edit self, site: Site, id: Int) {
+  freed = site.catalog.pool_of(site.placed[id].part)
+  opening = openings_under(site, site.placed[id]).first() else {
+    @idle.add(id)
+    @list(Trade { freed, used: none }, id)
+    return
+  }
+
+  for used in site.catalog.pools() {
+    suits = site.catalog.parts[used].sockets.any(socket => socket.suits(opening))
+    if suits and used != freed { @list(Trade { freed, used }, id) }
+  }
 }
 
 // Lists again whatever these caps were in the way of.
@@ -107,7 +113,7 @@ pub fn OfferIndex.find(
   for at in reverse 0..ids.size {
     id = ids.key_at(at)
     if draft.lifted.has(id) { continue }
-    if @once_idle.has(id) and is_idle(site, id) {
+    if trade.used is none and is_idle(site, id) {
       offers.push(Offer { id, replacements: [] })
       if is_last(offers[offers.size - 1]) { break }
       continue
@@ -156,7 +162,7 @@ pub fn clear_of_bodies(site: Site, part: Size, opening: Socket) -> List<Placemen
     .filter(cap => not site.blocks(cap, id => not site.placed[id].is_cap))
 }
 
-fn is_idle(site: Site, id: Int) -> Bool {
+pub fn is_idle(site: Site, id: Int) -> Bool {
   site.placed.get(id) is some(cap) and cap.is_cap and openings_under(site, cap).is_empty()
 }
 

@@ -1,7 +1,7 @@
 // Caps that close no opening, and bodies that could use them.
 
 import random { Rng }
-import snapkit { Cell, Cuboid, Direction, Part, Socket }
+import snapkit { Cell, Cuboid, Direction, Part, Socket, SocketId }
 import /src/samples { plug }
 import ./inspector { can_admit, collide, takes_needless_cap, ways_to_join }
 import ./plumbing { Bench, limited }
@@ -43,7 +43,10 @@ fn half_ladder(parts: [Part], rungs: Size, seed: Int) -> Bench {
   var bench = Bench([yoke, north_rail, south_rail] + parts, seed)
   for side, name in ["n", "s"] {
     bench.attach(name, 0, side, own_socket: 0)
-    for at in 1..rungs { bench.attach(name, side * rungs + at, 1, own_socket: 0) }
+    for at in 1..rungs {
+      last = SocketId { placement: side * rungs + at, socket: 1 }
+      bench.growth.attach(last, name, edit bench.rng, own_socket: 0)
+    }
   }
 
   _ = bench.remove(1)
@@ -137,3 +140,43 @@ test "an idle cap is only taken if the part can't be capped without it, whatever
 }
 
 test "nor is one taken needlessly from a generated ladder" (seed: Int) { _ = judge_ladder(seed) }
+
+test "a part can take a thousand idle rungs, and leaves those that it can do without" {
+  // Each of its sockets could take a rung or a red.
+  reds = each(0, 400)
+  sockets = List.filled_by(1000, x => Socket { ..face(:up, ["rung", "red"]), cell: Cell(x, 0, 1) })
+  rack = Part {
+    ..fitting("rack", [end(:west)] + sockets),
+    solid: [Cuboid(Cell(-1, -1, -1), Cell(999, 1, 1))],
+  }
+
+  var bench =
+    half_ladder([rack, limited(rung, 1100), cap("plug"), limited(cap("red"), reds)], 1100, 0)
+  bench.attach("rack", 1100, 1, own_socket: 0)
+  idle = bench.model().placements.count(one => one.name == "rung" and one.pose.offset.z == 0)
+  expect idle == 100 + reds
+}
+
+test "an idle rung is soon taken where hundreds of others can't quite be exchanged" {
+  // Freeing a rung that closes both rails takes two plugs, and the part needs two rungs.
+  rails = [("near", Direction.north), ("far", Direction.south)].map(((name, facing)) => {
+    fitting(name, [end(:west), end(:east), face(facing, ["rung", "plug"])])
+  })
+
+  x = fitting("x", [end(:west), face(:up, ["rung"]), face(:down, ["rung"])])
+  caps = [Part { ..limited(rung, 302), weight: 4_000_000_000 }, limited(cap("plug"), 4)]
+  var bench = Bench([yoke, south_rail, x] + rails + caps, 0)
+  for at in 0..302 { bench.attach("near", at, Int(at > 0), own_socket: 0) }
+  for at in 0..302 {
+    bench.attach(
+      if at < 300 { "far" } else { "s" },
+      if at > 0 { 302 + at } else { 0 },
+      1,
+      own_socket: 0,
+    )
+  }
+
+  _ = bench.remove(301)
+  bench.attach("x", 602, 1, own_socket: 0)
+  expect bench.bill() == "1 yoke, 2 s, 1 x, 300 near, 300 far, 302 rung, 3 plug"
+}

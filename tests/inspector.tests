@@ -226,7 +226,8 @@ pub fn cap_stays(cap: Piece, bodies: [Piece]) -> Bool {
 }
 
 // Says whether a cap that closes no opening has gone, though the bodies could have been finished
-// with it on, by exchanging others or not. The caps `before` are those that no body is in the way of.
+// with it on, by exchanging others or not. The caps `before` are those that no body is in the way
+// of.
 pub fn takes_needless_cap(kit: [Part], bodies: [Piece], before: [Piece], after: [Piece]) -> Bool {
   open = openings(bodies)
   working = before.filter(cap => open.any(port => is_joined(port, [cap])))
