@@ -3,7 +3,8 @@
 
 import random
 import snapkit { Catalog, Cell, Cuboid, Direction, Model, Options, Part, Pose, Socket, grow }
-import /src/samples { cube, plug }
+import /src/samples { cube, plug, room }
+import ./toys { tile }
 
 const runs = 600
 const base = Part { ..cube("base", [:up]), weight: 0 }
@@ -140,4 +141,21 @@ test "colors are chosen by their weights, however many of them are scarce" {
   grown = models([base] + bodies + colors, 1)
   expect is_about(grown.count(model => model.placements[1].name == "red"), 0.75)
   expect is_about(grown.count(model => model.placements[2].name == "8"), 9.0 / 33.0)
+}
+
+test "scarce red tiles are scattered over a baseplate" {
+  catalog = Catalog([toys.base(48), tile, Part { ..tile, name: "red", limit: 100 }])
+  var rng = random.new(each(0..200))
+  reds = grow(catalog, "base", 0, edit rng).placements.filter(one => one.name == "red")
+  for band in 0..4 {
+    expect reds.count(one => one.pose.offset.x / 12 == band) >= 5
+  }
+}
+
+test "each of a hub's doors is as likely as another to get its one dock" {
+  kit = [room("hub", Direction.all), plug, Part { ..plug, name: "dock", limit: 1 }]
+  docks = models(kit, 0).flat_map(model => model.placements.filter(one => one.name == "dock"))
+  for door in kit[0].sockets {
+    expect 60 <= docks.count(dock => dock.pose.offset == door.cell_ahead()) <= 140
+  }
 }

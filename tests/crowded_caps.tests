@@ -3,6 +3,7 @@
 import random { Rng }
 import snapkit { Catalog, Cell, Cuboid, Direction, Options, Part, Socket, StartError, grow }
 import /src/samples { plug }
+import ./toys
 
 fn slab(name: Str, length: Int, width: Int, facing: Direction) -> Part {
   box = Cuboid(Cell(1, 1, 0), Cell(length, width, 0))
@@ -57,4 +58,22 @@ test "a small cap that fits everywhere makes a search needless, whatever larger 
   catalog = Catalog([plate, post] + larger)
   model = grow(catalog, "plate", 0, edit rng, Options { max_dead_ends: 0 })
   expect model.placements.size == 1 + plate.sockets.size
+}
+
+test "bars that have to alternate like a checkerboard are usually fitted, scarce or not" {
+  set_time_limit(120s)
+  var studded = toys.base(23)
+  studded.sockets.retain(stud => stud.cell.x % 2 == 0 and stud.cell.y % 2 == 0)
+  bar = Part { ..toys.tile, name: "bar", solid: [Cuboid(Cell(-1, 0, 0), Cell(1, 0, 0))] }
+  limit: Size? = if each(false, true) { 144 } else { none }
+  catalog = Catalog([studded, Part { ..bar, limit }])
+  var started = 0
+  for seed in 0..200 {
+    var rng = random.new(seed)
+    model = grow(catalog, "base", 0, edit rng) catch _ { continue }
+    expect model.placements.size == 1 + 144
+    started += 1
+  }
+
+  expect started >= 160
 }
