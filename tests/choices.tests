@@ -2,9 +2,10 @@
 // accepts any of those, so these tests count how often each is made.
 
 import random
-import snapkit { Catalog, Cell, Cuboid, Direction, Model, Options, Part, Pose, Socket, grow }
+import snapkit { Catalog, Cell, Cuboid, Direction, Model, Options, Part, Pose, Socket, Turn, grow }
 import /src/samples { cube, plug, room }
-import ./toys { tile }
+import ./plumbing { Bench }
+import ./toys { plate, tile }
 
 const runs = 600
 const base = Part { ..cube("base", [:up]), weight: 0 }
@@ -157,5 +158,77 @@ test "each of a hub's doors is as likely as another to get its one dock" {
   docks = models(kit, 0).flat_map(model => model.placements.filter(one => one.name == "dock"))
   for door in kit[0].sockets {
     expect 60 <= docks.count(dock => dock.pose.offset == door.cell_ahead()) <= 140
+  }
+}
+
+// The ways that a part's openings come to have caps, or to lose scarce ones.
+type Occasion = start | start_with_crowded_ends | step | removal | exchange
+
+// Returns the x of each red tile on a strip of six studs, which has a foot at its west end.
+fn reds_on_strip(occasion: Occasion, limit: Size, weight: u32, seed: Int) -> List<Int> {
+  foot = Socket { cell: Cell(0, 0, 0), facing: :down, kind: "foot", is_required: false }
+  (studs, tubes) = (plate(6, 1).sockets[..6], plate(6, 1).sockets[6..])
+  either = studs.map(stud => Socket { ..stud, accepts: ["tube", "red"] })
+  var strip = Part { ..plate(6, 1), name: "strip", sockets: either + [foot], limit: 1 }
+  if occasion == :start_with_crowded_ends {
+    strip.solid.push(Cuboid(Cell(0, 0, 0), Cell(-9, 0, 0)))
+    ends = cube("ends", [:west, :north]).sockets.map(end => Socket { ..end, cell: Cell(-9, 0, 0) })
+    strip.sockets = ends[..1] + strip.sockets + ends[1..]
+  }
+
+  post = Part {
+    ..plug,
+    name: "post",
+    role: :body,
+    sockets: [Socket { ..foot, facing: :up }],
+    weight: 0,
+  }
+
+  lamp = Part {
+    ..post,
+    name: "lamp",
+    sockets: post.sockets + [Socket { ..studs[0], facing: :down, accepts: ["red"] }],
+  }
+
+  cover = Part { ..plate(6, 1), name: "cover", sockets: tubes, weight: 0 }
+  red = Part {
+    ..tile,
+    name: "red",
+    sockets: [Socket { ..tile.sockets[0], kind: "red" }],
+    limit,
+    weight,
+  }
+
+  kit = [strip, lamp, cover, Part { ..red, stays_upright: false }, tile, lid, plug]
+  var bench = Bench(if occasion == :step { [post] + kit } else { kit }, seed)
+  match occasion {
+    :start | :start_with_crowded_ends => {}
+    :step => { expect bench.step() }
+    :removal => {
+      bench.attach("cover", 0, 0, own_socket: 0, turn: Turn {})
+      _ = bench.remove(1)
+    }
+    :exchange => bench.attach("lamp", 0, 6)
+  }
+
+  placements = bench.model().placements
+  (on_strip, first) =
+    (placements.filter(one => one.name == "red"), placements[Int(occasion == :step)])
+  List
+    .filled_by(6, x => x)
+    .filter(x => on_strip.any(one => one.pose.offset == first.pose.cell(Cell(x, 0, 1))))
+}
+
+test "openings that take the same caps are equally likely to have a scarce one, however they got it" {
+  occasion = each(Occasion.all)
+  (limit, weight) = each((2, 1), (4, 9))
+  var reds = List<Int>()
+  for seed in 0..runs {
+    reds.extend(reds_on_strip(occasion, limit, u32(weight), seed))
+  }
+
+  expect reds.size > runs / 2
+  for x in 0..6 {
+    expect is_about(reds.count(one => one == x), F64(reds.size) / F64(6 * runs))
   }
 }
