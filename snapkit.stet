@@ -160,7 +160,7 @@ pub fn Growth.new(
 
   part = catalog.find(first) else fail :unknown_part
   socket_count = catalog.parts[part].sockets.size
-  var assembly = Assembly(catalog, options.max_dead_ends)
+  var assembly = Assembly(catalog, options.max_dead_ends, edit rng)
   id = assembly.add(part, Pose {}, edit rng) catch refusal {
     match refusal {
       :over_quota => fail :over_quota

@@ -21,11 +21,11 @@ pub type Assembly { pub readonly site: Site, offers: OfferIndex, pub readonly ma
   claim has_caps_on_bodies(@site)
   claim has_allowed_caps(@site)
 
-pub fn Assembly.new(take catalog: Catalog, max_dead_ends: Size) -> Assembly {
+pub fn Assembly.new(take catalog: Catalog, max_dead_ends: Size, edit rng: random.Rng) -> Assembly {
   claim identical(result.site.catalog, old catalog) and result.site.bodies.size == 0
   claim result.site.placed.is_empty()
 
-  Assembly { site: Site(catalog), offers: OfferIndex(), max_dead_ends }
+  Assembly { site: Site(catalog), offers: OfferIndex(edit rng), max_dead_ends }
 }
 
 // Finishes a site by capping the `bared` sockets.
@@ -42,7 +42,7 @@ pub fn closing(
     result.site.bodies == old site.bodies and identical(result.site.catalog, old site.catalog)
   }
 
-  var offers = OfferIndex()
+  var offers = OfferIndex(edit rng)
   settle(edit site, edit offers, Draft { bared }, edit rng, max_dead_ends)
   Assembly { site, offers, max_dead_ends }
 }

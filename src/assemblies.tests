@@ -4,7 +4,10 @@ import ./placements { place }
 import ./poses { Pose, Turn }
 import ./samples { cube, plug, room }
 
-fn assembly_of(kit: [Part]) -> Assembly { Assembly(Catalog(kit), 100) }
+fn assembly_of(kit: [Part], max_dead_ends: Size = 100) -> Assembly {
+  var rng = random.new(0)
+  Assembly(Catalog(kit), max_dead_ends, edit rng)
+}
 
 fn Assembly.put(edit self, name: Str, x: Int, y: Int = 0) {
   var rng = random.new(0)
@@ -124,7 +127,7 @@ fn bridged(bridges: Size, gates: Size, span: Part = bridge, unfinished: Int? = n
     Part { ..landing("gate", :down, "gate", ["pier", "jetty"]), role: :cap, limit: gates },
   ]
 
-  var assembly = Assembly(Catalog(kit), 0)
+  var assembly = assembly_of(kit, 0)
   for y in 0..bridges {
     assembly.put("left", 0, 3 * y)
     if y != unfinished { assembly.put("right", span.solid[0].high.x + 2, 3 * y) }
@@ -304,7 +307,7 @@ test "a pose is only refused early if the full search refuses it too" (seed: Int
   var assembly = assembly_of(strip_kit(edit rng))
   for _ in 0..20 {
     (part, pose) = (rng.below(2), Pose { offset: Cell(rng.below(9), rng.below(4), rng.below(4)) })
-    var site = copy assembly.site, offers = OfferIndex()
+    var site = copy assembly.site, offers = OfferIndex(edit rng)
     draft = make_draft(site, place(site.catalog, part, pose)) catch _ { continue }
     _ = assembly.add(part, pose, edit rng) catch _ {
       expect settle(edit site, edit offers, draft, edit rng, 100) fails Refusal.uncappable

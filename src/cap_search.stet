@@ -1,8 +1,9 @@
 // Chooses one cap for each of several openings, when the caps compete for space and for quotas.
 
+import random
 import ./allotments { allot }
 import ./placements { Placement, are_apart }
-import ./rivals { Rivals }
+import ./rivals { Rivals, bounds_of }
 import ./sites { uses_of }
 
 pub type NoCaps = impossible | gave_up
@@ -17,6 +18,65 @@ pub fn choose_caps(options: [List<Placement>], stock: [Int], max_dead_ends: Size
   claim if fails :gave_up { compete_for_space(options) }
 
   search(without_blockers(options), stock, max_dead_ends)
+}
+
+// The same, but an opening is no likelier to get a scarce cap for being listed earlier.
+pub fn draw_caps(
+  options: [List<Placement>],
+  stock: [Int],
+  max_dead_ends: Size,
+  edit rng: random.Rng,
+) -> List<Placement> fails NoCaps {
+  claim if succeeds { serves(result, options) }
+  claim if succeeds { are_all_apart(result) and are_in_stock(result, stock) }
+  claim if fails :gave_up { compete_for_space(options) }
+
+  if options.all(caps => caps.all(cap => stock[cap.part] >= options.size)) {
+    return choose_caps(options, stock, max_dead_ends)
+  }
+
+  possible = without_blockers(options)
+  order = draw_order(possible, edit rng)
+  chosen = search(order.map(at => possible[at]), stock, max_dead_ends)
+  var turns = List.filled_by(order.size, turn => (order[turn], chosen[turn]))
+  turns.sort_by(((at, _)) => at)
+  turns.map(((_, cap)) => cap)
+}
+
+// Returns the openings' positions in the order that they're to choose. Those that compete for space
+// keep their places, since a search that jumps about among them meets far more dead ends.
+fn draw_order(options: [List<Placement>], edit rng: random.Rng) -> List<Int> {
+  claim is_permutation(result, range_list(0, options.size))
+
+  rivals = Rivals(options)
+  reach = options.map(caps => if caps.is_empty() { none } else { some(bounds_of(caps)) })
+  var order = List.filled_by(options.size, at => at), free = List<Int>()
+  for at, caps in options {
+    invariant is_permutation(order, range_list(0, options.size))
+
+    competes = caps.any(cap => rivals.any(cap, other => {
+      other != at
+        and reach[other] is some(bounds)
+        and bounds.overlaps(cap.bounds)
+        and not has_room(cap, options[other])
+    }))
+
+    if competes { continue }
+    free.push(at)
+    order.swap(at, free[rng.below(free.size)])
+  }
+
+  order
+}
+
+// Says that each opening has one of its caps, and that there are no others.
+pub spec fn serves(caps: [Placement], options: [List<Placement>]) -> Bool {
+  (every listed in options {
+    any cap in caps { listed.has(cap) }
+  })
+    and every cap in caps {
+      any listed in options { listed.has(cap) }
+    }
 }
 
 // Leaves out each cap that clashes with all of another opening's. The search would spend a dead end

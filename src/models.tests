@@ -12,7 +12,8 @@ fn joint(a: Int, a_socket: Size, b: Int, b_socket: Size) -> Connection {
 
 test "a model lists its bodies and then its caps, with each joint and each used part once" {
   catalog = Catalog([plug, cube("unused", []), cube("straight", [:east, :west])])
-  var assembly = Assembly(catalog, 0), rng = random.new(0)
+  var rng = random.new(0)
+  var assembly = Assembly(catalog, 0, edit rng)
   for x in 0..2 {
     _ = assembly.add(2, Pose { offset: Cell(x, 0, 0) }, edit rng)
   }

@@ -9,6 +9,7 @@
 //
 // A part here stands for its whole pool, since exchanging one color for another gains nothing.
 
+import random
 import ./parts { Socket }
 import ./placements { Placement }
 import ./plans { Draft, caps_at }
@@ -34,13 +35,20 @@ pub type OfferIndex {
   waiting: Map<Int, Set<(Trade, Int)>> = Map(),  // By the id of a cap that's in their way.
   idle: Set<Int> = Set(),
   next_id: Int = 0,  // The first placement that hasn't been listed.
+  rng: random.Rng,
 }
 
-pub fn OfferIndex.new() -> OfferIndex { OfferIndex {} }
+pub fn OfferIndex.new(edit rng: random.Rng) -> OfferIndex {
+  OfferIndex { rng: random.new(rng.next()) }
+}
 
-// Lists the caps that have a limit, and were placed since the last call.
+// Lists the caps that have a limit, and were placed since the last call. The last listed are the
+// first to be exchanged, so they're shuffled, or a part would keep its scarce caps on its first
+// sockets.
 pub fn OfferIndex.catch_up(edit self, site: Site) {
-  for id in @next_id..site.next_id {
+  var ids = List.filled_by(site.next_id - @next_id, at => @next_id + at)
+  @rng.shuffle(edit ids)
+  for id in ids {
     one = site.placed.get(id) else continue
     if one.is_cap {
       if site.catalog.parts[one.part].limit is not none { @list_cap(site, id) }

@@ -19,6 +19,11 @@ const kit: List<Part> = [
 
 const plug_for_lid = Trade { freed: 1, used: 2 }
 
+fn empty_index() -> OfferIndex {
+  var rng = random.new(0)
+  OfferIndex(edit rng)
+}
+
 // Returns the plug's id.
 fn add_post(edit site: Site, x: Int) -> Int {
   _ = site.add(place(site.catalog, 0, Pose { offset: Cell(x, 0, 0) }))
@@ -37,7 +42,7 @@ fn OfferIndex.offered(edit self, site: Site, cell: Cell = Cell(0, 9, 0)) -> List
 }
 
 test "only a cap that has a limit is listed, and only for other caps that suit its opening" {
-  var site = Site(Catalog(kit)), index = OfferIndex()
+  var site = Site(Catalog(kit)), index = empty_index()
   _ = site.add(place(site.catalog, 2, Pose { offset: Cell(9, 9, 9) }, is_cap: true))
   _ = add_post(edit site, 0)
   index.catch_up(site)
@@ -45,7 +50,7 @@ test "only a cap that has a limit is listed, and only for other caps that suit i
 }
 
 test "a cap isn't offered if it's gone, or the new body is in its way or its replacement's" {
-  var site = Site(Catalog(kit)), index = OfferIndex()
+  var site = Site(Catalog(kit)), index = empty_index()
   (west, east) = (add_post(edit site, 0), add_post(edit site, 5))
   expect index.offered(site, Cell(0, 0, 1)) == [east]
   expect index.offered(site, Cell(4, 0, 1)) == [west]
@@ -55,14 +60,14 @@ test "a cap isn't offered if it's gone, or the new body is in its way or its rep
 }
 
 test "a cap isn't looked at again once a body is in its replacement's way" {
-  var site = Site(Catalog(kit)), index = OfferIndex()
+  var site = Site(Catalog(kit)), index = empty_index()
   _ = add_post(edit site, 0)
   _ = site.add(block_at(site, origin.toward(:up).toward(:east)))
   expect index.offered(site).is_empty() and index.trades().is_empty()
 }
 
 test "a cap whose replacement has a cap in its way waits until that one is lifted" {
-  var site = Site(Catalog(kit)), index = OfferIndex()
+  var site = Site(Catalog(kit)), index = empty_index()
   (west, east) = (add_post(edit site, 0), add_post(edit site, 1))
   expect index.offered(site).is_empty() and index.trades().is_empty()
 

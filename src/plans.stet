@@ -4,7 +4,7 @@
 part plan_terms
 
 import random
-import ./cap_search { are_all_apart, choose_caps }
+import ./cap_search { are_all_apart, draw_caps }
 import ./catalogs { Catalog, may_turn }
 import ./parts { Socket, are_mated }
 import ./placements { Placement, are_apart, place }
@@ -118,7 +118,7 @@ pub fn Draft.find_caps(
     options.push(caps)
   }
 
-  choose_caps(options, stock, max_dead_ends) catch reason {
+  draw_caps(options, stock, max_dead_ends, edit rng) catch reason {
     fail match reason {
       :impossible => Refusal.uncappable
       :gave_up => Refusal.gave_up

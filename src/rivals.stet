@@ -31,7 +31,7 @@ pub fn Rivals.new(options: [List<Placement>]) -> Rivals {
   Rivals { count: options.size, index }
 }
 
-fn bounds_of(caps: [Placement]) -> Cuboid {
+pub fn bounds_of(caps: [Placement]) -> Cuboid {
   claim every cap in caps { result.encloses(cap.bounds) }
 
   var bounds = caps[0].bounds

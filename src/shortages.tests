@@ -11,7 +11,8 @@ const post = cube("post", [:up])
 
 // Starts from the kit's first part at the origin, and asks about its second at `offset`.
 fn is_refused(kit: [Part], offset: Cell) -> Bool {
-  var assembly = Assembly(Catalog(kit), 0), rng = random.new(0), index = OfferIndex()
+  var rng = random.new(0)
+  var assembly = Assembly(Catalog(kit), 0, edit rng), index = OfferIndex(edit rng)
   _ = assembly.add(0, Pose {}, edit rng)
   site = assembly.site
   is_hopeless(site, make_draft(site, place_boxes(site.catalog, 1, Pose { offset })), edit index)
