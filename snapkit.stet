@@ -17,9 +17,9 @@ import ./src/frontiers { Frontier }
 import ./src/grid
 import ./src/models { are_allowed, model_of }
 import ./src/parts { are_mated }
-import ./src/placements { joins_by_that_socket, joins_its_target, place }
+import ./src/placements { joins_by_that_socket }
 import ./src/plans {
-  Refusal, are_linked, attaches_at, caps_at, closes, is_attached, is_closed_by_one, is_on_one,
+  Refusal, are_linked, attaches_in, caps_at, closes, is_attached, is_closed_by_one, is_on_one,
 }
 import ./src/poses
 import ./src/remains { Remains, is_removal, remains_of }
@@ -247,9 +247,7 @@ fn Growth.extend(
       invariant @is_as(old self)
 
       if uncappable.has((shape, pose)) { continue }
-      spec body = place(@catalog(), part, pose)
-      proof joins_its_target(@catalog(), body, socket)
-      proof attaches_at(body, socket, @bodies())
+      proof attaches_in(@catalog(), part, pose, socket, @bodies())
       @add(part, pose, edit rng) catch refusal {
         match refusal {
           :blocked => {}
@@ -313,10 +311,7 @@ pub fn Growth.attach(
   for pose in candidates {
     invariant @is_as(old self)
 
-    spec body = place(@catalog(), part, pose)
-    proof joins_by_that_socket(@catalog(), body, socket)
-    prove is_as_asked(body, socket, own_socket, turn)
-    proof attaches_at(body, socket, @bodies())
+    proof attaches_in(@catalog(), part, pose, socket, @bodies())
     @add(part, pose, edit rng) catch refusal {
       // If the part could be had by an exchange, then it's the openings that are at fault.
       is_spare = refusal == :over_quota and @assembly.can_spare(part, pose)
@@ -324,6 +319,9 @@ pub fn Growth.attach(
       continue
     }
 
+    spec body = @bodies()[@bodies().size - 1]
+    proof joins_by_that_socket(@catalog(), body, socket)
+    prove is_as_asked(body, socket, own_socket, turn)
     return @assembly.site.body_ids.size - 1
   }
 
@@ -339,11 +337,19 @@ fn reason_for(refusals: [Refusal]) -> AttachError {
 }
 
 fn Growth.add(edit self, part: Size, pose: Pose, edit rng: random.Rng) {
-  proved require place(@catalog(), part, pose).is_allowed_by(@catalog())
-  proved require is_attached(place(@catalog(), part, pose), @bodies())
+  proved require every body: Placement {
+    if body.is_body_in(@catalog(), part, pose) {
+      body.is_allowed_by(@catalog()) and is_attached(body, @bodies())
+    }
+  }
 
-  spec body = place((old self).catalog(), part, pose)
-  claim if succeeds { @bodies() == (old self).bodies() + [body] } else { @is_as(old self) }
+  claim if succeeds {
+    has_one_more(@bodies(), (old self).bodies())
+      and @bodies().last() is some(body)
+      and body.is_body_in(@catalog(), part, pose)
+  } else {
+    @is_as(old self)
+  }
 
   claim identical(@catalog(), (old self).catalog())
 

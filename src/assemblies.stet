@@ -125,9 +125,14 @@ pub fn Assembly.can_spare(edit self, part: Size, pose: Pose) -> Bool {
 
 // Adds a body, caps whatever that leaves open, and returns the body's id.
 pub fn Assembly.add(edit self, part: Size, pose: Pose, edit rng: random.Rng) -> Int fails Refusal {
-  spec body = place(old @site.catalog, part, pose)
-  claim if succeeds { @site.placed.get(result) == body } else { identical(@site, old @site) }
-  claim if succeeds { @site.bodies == old @site.bodies + [body] }
+  claim if succeeds {
+    @site.placed.get(result) is some(body)
+      and body.is_body_in(@site.catalog, part, pose)
+      and @site.bodies == old @site.bodies + [body]
+  } else {
+    identical(@site, old @site)
+  }
+
   claim every id, kept in old @site.placed { kept.is_cap or @site.placed.get(id) == kept }
   claim identical(@site.catalog, old @site.catalog)
 

@@ -1,5 +1,7 @@
 // Chooses one cap for each of several openings, when the caps compete for space and for quotas.
 
+part cap_search_proofs
+
 import random
 import ./allotments { allot }
 import ./placements { Placement, are_apart }
@@ -37,10 +39,25 @@ pub fn draw_caps(
 
   possible = without_blockers(options)
   order = draw_order(possible, edit rng)
-  chosen = search(order.map(at => possible[at]), stock, max_dead_ends)
-  var turns = List.filled_by(order.size, turn => (order[turn], chosen[turn]))
-  turns.sort_by(((at, _)) => at)
-  turns.map(((_, cap)) => cap)
+  in_turn = order.map(at => possible[at])
+  proof keeps_options(options, order, in_turn)
+  chosen = search(in_turn, stock, max_dead_ends)
+  caps = sorted_as(chosen, order)
+  proof serves_in_any_order(chosen, caps, in_turn, options)
+  proof fit_in_any_order(chosen, caps, stock)
+  caps
+}
+
+// Returns the caps in the rising order of their openings.
+fn sorted_as(caps: [Placement], openings: [Int]) -> List<Placement> {
+  claim is_permutation(result, caps)
+
+  var pairs = List.filled_by(caps.size, at => (openings[at], caps[at]))
+  prove pairs.map(((_, cap)) => cap) == caps
+  spec unsorted = pairs
+  pairs.sort_by(((opening, _)) => opening)
+  proof permutation_map(pairs, unsorted, ((_, cap)) => cap)
+  pairs.map(((_, cap)) => cap)
 }
 
 // Returns the openings' positions in the order that they're to choose. Those that compete for space

@@ -15,13 +15,13 @@ pub data Patience { max_dead_ends: Size, has_run_out: Bool = false, offers_seen:
 // Takes a draft that was refused, and returns one that also lifts the caps to exchange.
 pub fn with_exchanges(
   site: Site,
-  draft: Draft,
+  take draft: Draft,
   edit index: OfferIndex,
   edit patience: Patience,
 ) -> Draft? {
   proved require can_plan(site, draft)
 
-  claim if result is some(wider) { widens(site, wider, draft) }
+  claim if result is some(wider) { widens(site, wider, old draft) }
   claim if site.placed.is_empty() { result is none and patience == old patience }
 
   // Unless some cap could run short, the draft was refused for space.
@@ -56,9 +56,9 @@ fn sparing_idle(
     invariant are_cap_ids(site, doubtful) and are_cap_ids(site, needed)
 
     rest = copy doubtful[min(count, doubtful.size)..]
-    taken = needed + rest
+    taken = copy needed + rest
     trial = Trial {
-      draft: draft.lifting(taken),
+      draft: (copy draft).lifting(taken),
       has_lifted: not taken.is_empty(),
       takes_idle: false,
     }

@@ -87,6 +87,15 @@ pub spec fn Placement.is_allowed_by(self, catalog: Catalog) -> Bool {
     and may_turn(design, @pose.turn)
 }
 
+pub spec fn Placement.is_body_in(self, catalog: Catalog, part: Int, pose: Pose) -> Bool {
+  @part == part
+    and @pose == pose
+    and not @is_cap
+    and @is_from(catalog)
+    and catalog.parts.get(part) is some(design)
+    and @name == design.name
+}
+
 // Says that growth may choose this part.
 pub spec fn Placement.has_weight(self, catalog: Catalog) -> Bool {
   catalog.parts.get(@part) is some(design) and design.weight > 0

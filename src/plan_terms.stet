@@ -105,7 +105,27 @@ pub spec fn is_on_one(socket: Socket, placements: [Placement]) -> Bool {
   any placement in placements { placement.sockets.has(socket) }
 }
 
-pub proof fn attaches_at(placement: Placement, target: Socket, others: [Placement]) {
+// Says that a body is attached if its pose brings one of its sockets to one of the others'.
+pub proof fn attaches_in(
+  catalog: Catalog,
+  part: Int,
+  pose: Pose,
+  target: Socket,
+  others: [Placement],
+) {
+  require is_on_one(target, others)
+  require catalog.parts.get(part) is some(design)
+    and any local in design.sockets { brings_to(pose, local, target) }
+
+  claim every body: Placement {
+    if body.is_body_in(catalog, part, pose) { is_attached(body, others) }
+  } by {
+    joins_its_target(catalog, body, target)
+    attaches_at(body, target, others)
+  }
+}
+
+proof fn attaches_at(placement: Placement, target: Socket, others: [Placement]) {
   require is_on_one(target, others)
     and any socket in placement.sockets { are_mated(socket, target) }
   claim is_attached(placement, others)

@@ -5,9 +5,10 @@ part plan_terms
 
 import random
 import ./cap_search { are_all_apart, draw_caps }
-import ./catalogs { Catalog, may_turn }
+import ./catalogs { Catalog, brings_to, may_turn }
 import ./parts { Socket, are_mated }
-import ./placements { Placement, are_apart, place }
+import ./placements { Placement, are_apart, joins_its_target, place }
+import ./poses { Pose }
 import ./sites { Site, SocketId, unlimited, uses_of }
 
 // A change that's being considered.

@@ -285,20 +285,16 @@ pub fn Site.mates_of(self, socket: Socket) -> List<SocketId> {
     }
   }
 
-  Set.of(near.flat_map(id => mates_on(id, @placed[id], socket, @catalog))).keys()
+  Set.of(near.flat_map(id => @mates_on(id, socket))).keys()
 }
 
-fn mates_on(owner: Int, placement: Placement, socket: Socket, catalog: Catalog) -> List<SocketId> {
-  proved require placement.is_from(catalog)
-
+fn Site.mates_on(self, owner: Int, socket: Socket) -> List<SocketId> {
   claim every id: SocketId {
     result.has(id)
-      == (id.placement == owner
-        and id.socket < placement.sockets.size
-        and are_mated(socket, placement.sockets[id.socket]))
+      == (id.placement == owner and @socket(id) is some(other) and are_mated(socket, other))
   }
 
-  placement.mates_of(socket, catalog).map(at => SocketId { placement: owner, socket: at })
+  @placed[owner].mates_of(socket, @catalog).map(at => SocketId { placement: owner, socket: at })
 }
 
 pub fn Site.socket(self, id: SocketId) -> read Socket? {
