@@ -9,7 +9,7 @@ import ./placements { Placement, place }
 import ./plans { Draft, are_cap_ids, can_plan, caps_at }
 import ./sites { Site }
 
-// How often each search may backtrack, and whether one has given up at that.
+// How often each search may backtrack, whether one has given up at that, and its work so far.
 pub data Patience { max_dead_ends: Size, has_run_out: Bool = false, offers_seen: Int = 0 }
 
 // Takes a draft that was refused, and returns one that also lifts the caps to exchange.
@@ -31,7 +31,7 @@ pub fn with_exchanges(
   stock = Draft {}.pooled_stock(site)
   if site.catalog.pools().all(part => stock[part] > sockets) { return none }
   index.catch_up(site)
-  wider = try search(site, Trial { draft }, edit index, edit patience)
+  wider = try search_briefly_first(site, Trial { draft }, edit index, edit patience)
   sparing_idle(site, draft, wider, edit index, patience.max_dead_ends)
 }
 
@@ -64,7 +64,7 @@ fn sparing_idle(
     }
 
     var patience = Patience { max_dead_ends }
-    if search(site, trial, edit index, edit patience) is some(narrower) {
+    if search_briefly_first(site, trial, edit index, edit patience) is some(narrower) {
       wider = narrower
       count = 2 * min(count, doubtful.size)
       doubtful = rest
@@ -87,6 +87,31 @@ fn sparing_idle(
   }
 
   wider
+}
+
+// Where there are idle caps, a body may take several searches. So each first looks at just a few of
+// the caps that close several openings, of which there may be thousands.
+fn search_briefly_first(
+  site: Site,
+  trial: Trial,
+  edit index: OfferIndex,
+  edit patience: Patience,
+) -> Draft? {
+  proved require can_plan(site, trial.draft)
+
+  claim if result is some(wider) { widens(site, wider, trial.draft) }
+  claim if site.placed.is_empty() and not trial.has_lifted {
+    result is none and patience == old patience
+  }
+
+  if index.trades().any(trade => trade.used is none) {
+    var brief = Patience { max_dead_ends: patience.max_dead_ends }
+    if search(site, Trial { ..trial, is_brief: true }, edit index, edit brief) is some(wider) {
+      return wider
+    }
+  }
+
+  search(site, trial, edit index, edit patience)
 }
 
 // A proposal takes each cap to close just one opening. So where it exchanges one that closes
@@ -124,7 +149,8 @@ fn search(site: Site, first: Trial, edit index: OfferIndex, edit patience: Patie
         ids = rest
       } else {
         // Sparing an idle cap isn't worth the minutes that hundreds of these can take to fail.
-        if not trial.takes_idle and patience.offers_seen > patience.max_dead_ends { return none }
+        is_optional = trial.is_brief or not trial.takes_idle
+        if is_optional and patience.offers_seen > patience.max_dead_ends { return none }
         trial = keeping
         ids = trial.propose(site, edit index, edit patience) else break
       }
@@ -153,8 +179,14 @@ pub fn can_free_body(site: Site, draft: Draft, edit index: OfferIndex) -> Bool {
   false
 }
 
-// What has been decided about the caps that close several openings, or none.
-data Trial { draft: Draft, has_lifted: Bool = false, kept: List<Int> = [], takes_idle: Bool = true }
+// What has been decided about the caps that close several openings.
+data Trial {
+  draft: Draft,
+  has_lifted: Bool = false,
+  kept: List<Int> = [],
+  takes_idle: Bool = true,
+  is_brief: Bool = false,
+}
 
 // Returns the ids of the other caps to exchange.
 fn Trial.propose(self, site: Site, edit index: OfferIndex, edit patience: Patience) -> List<Int>? {
@@ -165,21 +197,21 @@ fn Trial.propose(self, site: Site, edit index: OfferIndex, edit patience: Patien
     result is none and patience == old patience
   }
 
-  offers =
-    offers_for(site, @draft, @takes_idle, edit index).filter(offer => not @kept.has(offer.id))
+  offers = offers_for(site, self, edit index).filter(offer => not @kept.has(offer.id))
   if offers.is_empty() and not @has_lifted { return none }
   patience.offers_seen += offers.size
   pick(site, @draft, offers, edit patience)
 }
 
 // Returns offers of the parts that the draft may be short of, for parts that are in stock.
-fn offers_for(site: Site, draft: Draft, takes_idle: Bool, edit index: OfferIndex) -> List<Offer> {
-  proved require can_plan(site, draft)
+fn offers_for(site: Site, trial: Trial, edit index: OfferIndex) -> List<Offer> {
+  proved require can_plan(site, trial.draft)
 
   claim are_of_caps(site, result)
 
+  draft = trial.draft
   index.lift(draft.lifted)
-  trades = index.trades().filter(trade => takes_idle or trade.used is not none)
+  trades = index.trades().filter(trade => trial.takes_idle or trade.used is not none)
   if trades.is_empty() { return [] }
 
   // Each opening calls for one exchange at most, and so does a body that's over its quota.
@@ -199,7 +231,15 @@ fn offers_for(site: Site, draft: Draft, takes_idle: Bool, edit index: OfferIndex
     stock[trade.freed] < 0 or wishes.any(caps => caps.any(cap => cap.part == trade.freed))
   })
 
-  gather(site, draft, edit index, wanted, wishes.flat_map(caps => caps), most_needed)
+  gather(
+    site,
+    draft,
+    edit index,
+    wanted,
+    wishes.flat_map(caps => caps),
+    most_needed,
+    trial.is_brief,
+  )
 }
 
 // Returns the caps that each opening could take if all were in stock, the most plentiful first.
@@ -229,6 +269,7 @@ fn gather(
   take trades: List<Trade>,
   take contested: List<Placement>,
   most_needed: Int,
+  is_brief: Bool,
 ) -> List<Offer> {
   claim are_of_caps(site, result)
 
@@ -241,11 +282,15 @@ fn gather(
     for at, trade in trades {
       invariant are_of_caps(site, doubtful) and are_of_caps(site, safe) and ample.size <= at
 
-      var found = List<Offer>()
+      var found = List<Offer>(), shared = 0
       offers = index.find(site, draft, trade, offer => {
         invariant are_of_caps(site, found)
 
-        if closes_several(site, draft, offer.id) { return false }
+        if closes_several(site, draft, offer.id) {
+          shared += 1
+          return is_brief and shared >= most_needed
+        }
+
         if offer.replacements.is_empty() { found.push(offer) }
         clear =
           offer.replacements.first_where(cap => not taken.any(other => cap.clashes_with(other)))

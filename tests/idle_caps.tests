@@ -38,15 +38,19 @@ const rung = Part {
   sockets: [rung_foot, Socket { ..rung_foot, cell: Cell(0, 0, 2), facing: :up }],
 }
 
+// Attaches parts in a line, from the east socket of the last body, which is at position `last`.
+fn Bench.lay(edit self, name: Str, last: Int, count: Size) {
+  for placement in last..last + count {
+    @growth.attach(SocketId { placement, socket: 1 }, name, edit @rng, own_socket: 0)
+  }
+}
+
 // Builds a ladder, and removes the rail that needed its rungs. The last body is then at `rungs`.
 fn half_ladder(parts: [Part], rungs: Size, seed: Int) -> Bench {
   var bench = Bench([yoke, north_rail, south_rail] + parts, seed)
   for side, name in ["n", "s"] {
     bench.attach(name, 0, side, own_socket: 0)
-    for at in 1..rungs {
-      last = SocketId { placement: side * rungs + at, socket: 1 }
-      bench.growth.attach(last, name, edit bench.rng, own_socket: 0)
-    }
+    bench.lay(name, side * rungs + 1, rungs - 1)
   }
 
   _ = bench.remove(1)
@@ -157,26 +161,34 @@ test "a part can take a thousand idle rungs, and leaves those that it can do wit
   expect idle == 100 + reds
 }
 
-test "an idle rung is soon taken where hundreds of others can't quite be exchanged" {
-  // Freeing a rung that closes both rails takes two plugs, and the part needs two rungs.
+// A ladder with two idle rungs beyond those that close both rails. Freeing one of those takes two
+// plugs. The last body is at `2 * rungs + 2`.
+fn broken_ladder(x: Part, rungs: Size, plugs: Size) -> Bench {
   rails = [("near", Direction.north), ("far", Direction.south)].map(((name, facing)) => {
     fitting(name, [end(:west), end(:east), face(facing, ["rung", "plug"])])
   })
 
-  x = fitting("x", [end(:west), face(:up, ["rung"]), face(:down, ["rung"])])
-  caps = [Part { ..limited(rung, 302), weight: 4_000_000_000 }, limited(cap("plug"), 4)]
+  caps = [Part { ..limited(rung, rungs + 2), weight: 4_000_000_000 }, limited(cap("plug"), plugs)]
   var bench = Bench([yoke, south_rail, x] + rails + caps, 0)
-  for at in 0..302 { bench.attach("near", at, Int(at > 0), own_socket: 0) }
-  for at in 0..302 {
-    bench.attach(
-      if at < 300 { "far" } else { "s" },
-      if at > 0 { 302 + at } else { 0 },
-      1,
-      own_socket: 0,
-    )
-  }
+  bench.attach("near", 0, 0, own_socket: 0)
+  bench.lay("near", 1, rungs + 1)
+  bench.attach("far", 0, 1, own_socket: 0)
+  bench.lay("far", rungs + 3, rungs - 1)
+  bench.lay("s", 2 * rungs + 2, 2)
+  _ = bench.remove(rungs + 1)
+  bench
+}
 
-  _ = bench.remove(301)
-  bench.attach("x", 602, 1, own_socket: 0)
+test "an idle rung is soon taken where hundreds of others can't quite be exchanged" {
+  x = fitting("x", [end(:west), face(:up, ["rung"]), face(:down, ["rung"])])
+  var bench = broken_ladder(x, 300, plugs: 4)
+  bench.lay("x", 602, 1)
   expect bench.bill() == "1 yoke, 2 s, 1 x, 300 near, 300 far, 302 rung, 3 plug"
+}
+
+test "and soon spared where thousands of others can" {
+  x = fitting("x", [end(:west), end(:east), face(:up, ["rung"])])
+  var bench = broken_ladder(x, 5000, plugs: 9999)
+  bench.lay("x", 10_002, 500)
+  expect bench.bill() == "1 yoke, 2 s, 500 x, 5000 near, 5000 far, 5002 rung, 1002 plug"
 }

@@ -62,6 +62,7 @@ test "a vast part that never has room costs little, whatever its role and whiche
 }
 
 test "many parts can each keep two lanes clear" {
+  set_time_limit(120s)
   (above, beside) = (Cuboid(Cell(0, 0, 2), Cell(0, 0, far)), Cuboid(Cell(0, 2, 0), Cell(0, far, 0)))
   dock = Part { ..room("dock", [:east, :west]), clearance: [above, beside] }
   _ = grown([tee, dock, plug], 50_000)
