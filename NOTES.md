@@ -1,7 +1,11 @@
 # Notes
 
 ## Open questions
-None.
+- **Is an idle cap "needed" if another pose or part could do without it?** (An idle cap closes no
+  opening.) Here each pose is judged by itself, as it is for exchanges. Looking further would skew the
+  choice of bodies and poses.
+- **Should a cap that closes an opening be exchanged to spare an idle one?** Here it is, since the
+  edit would then not be refused for want of the idle one.
 
 ## Rules that must always hold
 1. No part overlaps another, or stands in another's clearance.
@@ -18,6 +22,9 @@ None.
     and those that it cuts off.
 11. Growth never chooses a part of weight 0, as a body or a cap, though I may attach one.
 12. Changing a cap leaves every body, and every other cap, where it was.
+13. Speed never costs a part that fits. Growth goes on until no body fits, within README.md's limits,
+    and a refused edit gives the first reason that applies.
+14. A cap that closes no opening is never taken for use elsewhere unless it's needed.
 
 ## Other rules
 - The first part is a body whatever its role. It's unturned, its cell (0, 0, 0) is at the origin, and
@@ -36,7 +43,9 @@ None.
 - A cap that closes several openings may be exchanged if each can have its own new cap, and that search
   may give up. A socket that isn't required gets none, even if the old cap was joined to it.
 - A cap that closes no opening stays until a step, an attach or a removal would be refused for want of
-  it. It's then taken off, and nothing replaces it.
+  it, even with other caps exchanged. It's then taken off, and nothing replaces it. The search for a way
+  to spare it may give up, where caps compete for space or among caps that close several openings.
+- A `:cap` is never exchanged for one that differs only in name, limit and weight.
 - A `:body_or_cap` isn't over its limit for an attach if a cap of that part, closing at most one opening,
   could be exchanged. If the pose still fails, the reason is that the openings can't be capped.
 - A scarce cap whose part the body could use may be exchanged even if only its room was wanted.

@@ -155,6 +155,10 @@ An attach or a change of cap costs about what a step does. A removal rebuilds th
 about 0.7 seconds for 100,000 tees, and needs memory for a second copy.
 
 ## When caps are scarce
+Where a part's openings take the same caps, and those can't be in each other's way, each opening is as
+likely as another to get a scarce one, or to lose it in an exchange. Weights still guide the choice.
+Openings whose caps do compete for space choose in the order that they're listed.
+
 If a body or a removal would be refused for want of a cap that's in use elsewhere, that cap is
 exchanged for another part that's in stock and has room. One step, attach or removal may exchange any
 number of caps, and one that's refused anyway changes none. A cap that closes several openings is
@@ -164,6 +168,8 @@ exchanged only if each can have its own new cap. There are two limits:
 - A cap might not be exchanged just to make room for another cap. So a replacement has to fit while the
   other caps stand, apart from those in the body's way.
 
+A cap that closes no opening, as a removal can leave, is only taken if no exchange would do instead.
+
 ## Reading a model
 - `placements` has the bodies in the order that they were added, or that a removal left them in, and
   then the caps. Each has its `name`, its `part` (a position in the kit) and its `pose`, and its
@@ -171,12 +177,25 @@ exchanged only if each can have its own new cap. There are two limits:
 - `connections` has each joined pair of sockets once. `model.socket(connection.earlier)` looks one up.
 - `parts_list` has a count for each part that was used.
 
-The demo's station takes about 3 seconds and 360 MB for 100,000 steps. `growth.model()` copies the
+## Speed
+The demo's station takes about 5 seconds and 370 MB for 100,000 steps. `growth.model()` copies the
 whole model, so don't call it at every step of a large one.
+
+- **Colors cost little.** Those are parts that differ only in name, limit and weight. 10,000 steps take
+  under a second with a tee and a plug in 100 colors each, and 20,000 take about a second with 2,000
+  scarce caps in 16 colors. The colors of a scarce `:body_or_cap` cost more: 5 seconds for 32.
+- **Each other shape adds its own time,** since every body is tried at a socket where none fits. With
+  100 shapes of body and 100 of cap, 10,000 steps take about 15 seconds.
+- **A plate that doesn't fit is soon refused,** if it lacks the room or the stock for its caps. A box of
+  424 bricks and plates with just enough tiles takes about a second to its last step. Attaching a 48 by
+  48 plate, in the one pose of 2,304 that can be capped, takes half a second.
+- **These are still slow,** and REVIEWS.md has their inputs: exchanges among hundreds of caps that each
+  close several openings, thousands of bodies that wait their turn for a few caps, a part of thousands
+  of boxes that has a clearance, and a long staircase whose clearances reach the sky.
 
 A part's caps are found by a search. If no cap that one opening could take is in the way of a cap that
 another could take, it never gives up, however scarce they are. A plate of 20,000 studs that share out
-scarce tiles takes half a second, though the sharing can take time with the square of the openings.
+scarce tiles takes a second or two, though the sharing can take time with the square of the openings.
 If caps compete for space, it can be slow, and can reach `Options.max_dead_ends` with only a
 dozen sockets, even though the caps could be fitted. Choosing among old caps that each close several
 openings can cost dead ends too, if their replacements are scarce.
@@ -231,12 +250,15 @@ and which of the possible models you get, are only tested:
   cell-by-cell inspector, which also tries every way to add a part and to exchange caps.
 - Where caps don't compete for space, a part is capped whenever the stock allows, and exchanges are
   found for caps that close one opening, even with a `max_dead_ends` of 0.
+- A pose that's refused early, for want of room or of stock, is one that the full search refuses.
+- A cap that closes no opening is only taken if the inspector can't finish the model with it on.
 - The inspector also judges random mixes of steps and edits: that an edit is accepted when it can be,
   the other reasons for a refusal, the bodies' order after a removal, which caps stay after an attach
   or a removal, the caps' order after a change, and that growth uses what was freed. An edit's
   `gave_up` is tested by examples.
 - Orders are respected, and a seed decides the model.
 - Bodies and caps are chosen by their weights, and poses and sockets evenly, as counted over many seeds.
+  So is which of a part's openings have its scarce caps.
 - A pose that reaches `max_dead_ends` is passed over, and the rest are still tried.
 - A kit is refused just if it's faulty, and with the right reason. `uncappable` and `gave_up` are told
   apart.
