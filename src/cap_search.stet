@@ -54,9 +54,7 @@ fn sorted_as(caps: [Placement], openings: [Int]) -> List<Placement> {
 
   var pairs = List.filled_by(caps.size, at => (openings[at], caps[at]))
   prove pairs.map(((_, cap)) => cap) == caps
-  spec unsorted = pairs
   pairs.sort_by(((opening, _)) => opening)
-  proof permutation_map(pairs, unsorted, ((_, cap)) => cap)
   pairs.map(((_, cap)) => cap)
 }
 
@@ -69,8 +67,6 @@ fn draw_order(options: [List<Placement>], edit rng: random.Rng) -> List<Int> {
   reach = options.map(caps => if caps.is_empty() { none } else { some(bounds_of(caps)) })
   var order = List.filled_by(options.size, at => at), free = List<Int>()
   for at, caps in options {
-    invariant is_permutation(order, range_list(0, options.size))
-
     competes = caps.any(cap => rivals.any(cap, other => {
       other != at
         and reach[other] is some(bounds)

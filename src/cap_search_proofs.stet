@@ -25,7 +25,6 @@ proof fn keeps_options(options: [List<Placement>], order: [Int], in_turn: [List<
   claim narrows(in_turn, options)
   claim if compete_for_space(in_turn) { compete_for_space(options) }
 
-  prove every at in 0..options.size { order.has(at) }
   prove order.all_distinct(at => at)
 }
 
@@ -39,9 +38,6 @@ proof fn serves_in_any_order(
   require chosen.size == in_turn.size and are_among(chosen, in_turn)
 
   claim serves(caps, options)
-
-  prove every cap: Placement { caps.has(cap) == chosen.has(cap) }
-  prove serves(chosen, in_turn)
 }
 
 proof fn fit_in_any_order(chosen: [Placement], caps: [Placement], stock: [Int]) {
@@ -49,7 +45,6 @@ proof fn fit_in_any_order(chosen: [Placement], caps: [Placement], stock: [Int]) 
 
   claim are_all_apart(caps) and are_in_stock(caps, stock)
 
-  permutation_all_pairs(caps, chosen, (a, b) => are_apart(a, b))
   prove every cap in caps { uses_of(cap.part, caps) <= stock[cap.part] } by {
     stays_in_stock(chosen, stock, cap.part)
   }

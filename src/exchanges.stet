@@ -52,7 +52,6 @@ fn sparing_idle(
   var needed = List<Int>(), count = 1
   while not doubtful.is_empty() {
     decreases (doubtful.size, count)
-    invariant count >= 1 and widens(site, wider, draft)
     invariant are_cap_ids(site, doubtful) and are_cap_ids(site, needed)
 
     rest = copy doubtful[min(count, doubtful.size)..]
@@ -78,8 +77,6 @@ fn sparing_idle(
       needed.push(doubtful[0])
       doubtful.clear()
       for id in rest {
-        invariant are_cap_ids(site, doubtful) and are_cap_ids(site, needed)
-
         is_alike = as_pooled(site, id).part == cap.part and not closes_several(site, draft, id)
         if is_short and is_alike { needed.push(id) } else { doubtful.push(id) }
       }

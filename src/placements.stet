@@ -101,14 +101,6 @@ pub spec fn Placement.has_weight(self, catalog: Catalog) -> Bool {
   catalog.parts.get(@part) is some(design) and design.weight > 0
 }
 
-pub proof fn joins_its_target(catalog: Catalog, placement: Placement, target: Socket) {
-  require placement.is_from(catalog) and any local in catalog.parts[placement.part].sockets {
-    brings_to(placement.pose, local, target)
-  }
-
-  claim any socket in placement.sockets { are_mated(socket, target) }
-}
-
 pub proof fn joins_by_that_socket(catalog: Catalog, placement: Placement, target: Socket) {
   require placement.is_from(catalog)
   claim every at, local in catalog.parts[placement.part].sockets {

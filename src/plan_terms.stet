@@ -119,16 +119,7 @@ pub proof fn attaches_in(
 
   claim every body: Placement {
     if body.is_body_in(catalog, part, pose) { is_attached(body, others) }
-  } by {
-    joins_its_target(catalog, body, target)
-    attaches_at(body, target, others)
   }
-}
-
-proof fn attaches_at(placement: Placement, target: Socket, others: [Placement]) {
-  require is_on_one(target, others)
-    and any socket in placement.sockets { are_mated(socket, target) }
-  claim is_attached(placement, others)
 }
 
 // Says that a cap is attached to a body, and needs no other cap. So lifting one strands no other.

@@ -7,7 +7,7 @@ import random
 import ./cap_search { are_all_apart, draw_caps }
 import ./catalogs { Catalog, brings_to, may_turn }
 import ./parts { Socket, are_mated }
-import ./placements { Placement, are_apart, joins_its_target, place }
+import ./placements { Placement, are_apart, place }
 import ./poses { Pose }
 import ./sites { Site, SocketId, unlimited, uses_of }
 
