@@ -183,9 +183,9 @@ whole model, so don't call it at every step of a large one.
 
 - **Colors cost little.** Those are parts that differ only in name, limit and weight. 10,000 steps take
   under a second with a tee and a plug in 100 colors each, and 20,000 take about a second with 2,000
-  scarce caps in 16 colors. The colors of a scarce `:body_or_cap` cost more: 5 seconds for 32.
+  scarce caps in 16 colors. The colors of a scarce `:body_or_cap` cost more: 10 seconds for 32.
 - **Each other shape adds its own time,** since every body is tried at a socket where none fits. With
-  100 shapes of body and 100 of cap, 10,000 steps take about 15 seconds.
+  100 shapes of body and 100 of cap, 10,000 steps take about 20 seconds.
 - **A plate that doesn't fit is soon refused,** if it lacks the room or the stock for its caps. A box of
   424 bricks and plates with just enough tiles takes about a second to its last step. Attaching a 48 by
   48 plate, in the one pose of 2,304 that can be capped, takes half a second.
