@@ -1,16 +1,8 @@
 import ./src/samples { cube, plug, room }
+import ./tests/bench { bill, grown }
 
 const straight = cube("straight", [:east, :west])
 const tee = room("tee", [:east, :west, :north])
-
-fn grown(kit: [Part], steps: Size, seed: Int = 0, options: Options = Options {}) -> Model {
-  var rng = random.new(seed)
-  grow(Catalog(kit), kit[0].name, steps, edit rng, options)
-}
-
-fn bill(model: Model) -> Text {
-  model.parts_list.map(line => "{line.count} {line.name}").join(", ")
-}
 
 fn bodies(model: Model) -> List<Placement> { model.placements.filter(one => not one.is_cap) }
 

@@ -2,7 +2,8 @@
 
 import snapkit { AttachError, Cell, Cuboid, Options, Part, Pose, Socket, Turn }
 import /src/samples { cube, plug, room }
-import ./plumbing { Bench, elbow, lid, limited, pipe, tank, tee }
+import ./bench { Bench }
+import ./plumbing { elbow, lid, limited, pipe, tank, tee }
 
 test "a part of weight 0 can be attached, though growth never chooses it" {
   var bench = Bench([pipe, tank, plug], each(0..200))

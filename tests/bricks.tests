@@ -3,7 +3,8 @@
 
 import snapkit { AttachError, Cell, Cuboid, Part, Turn }
 import /src/samples { plug }
-import ./plumbing { Bench, limited }
+import ./bench { Bench }
+import ./plumbing { limited }
 import ./toys { base, brick, cone, plate, tile, with_ceiling }
 
 test "a box of bricks with just enough tiles is built to the end" {

@@ -2,7 +2,8 @@
 
 import snapkit { AttachError, Cell, ChangeCapError, Cuboid, Options, Order, Part, Socket }
 import /src/samples { plug, room }
-import ./plumbing { Bench, flange, lid, limited, mast, pipe, tank, tee }
+import ./bench { Bench }
+import ./plumbing { flange, lid, limited, mast, pipe, tank, tee }
 
 test "each socket gets the cap that was named" {
   var bench = Bench([pipe, plug, mast], each(0..200))

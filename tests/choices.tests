@@ -4,7 +4,7 @@
 import random
 import snapkit { Catalog, Cell, Cuboid, Direction, Model, Options, Part, Pose, Socket, Turn, grow }
 import /src/samples { cube, plug, room }
-import ./plumbing { Bench }
+import ./bench { Bench }
 import ./toys { plate, tile }
 
 const runs = 600

@@ -3,6 +3,7 @@
 import random { Rng }
 import snapkit { Catalog, Cell, Cuboid, Direction, Options, Part, Socket, StartError, grow }
 import /src/samples { plug }
+import ./bench { grown }
 import ./toys
 
 fn slab(name: Str, length: Int, width: Int, facing: Direction) -> Part {
@@ -18,18 +19,11 @@ fn tile(length: Int, width: Int) -> Part {
 
 test "a baseplate can be tiled, though its larger tiles only fit at the edge" {
   kit = [slab("plate", 16, 16, :up), tile(1, 1), tile(2, 4), tile(4, 4), tile(6, 6)]
-  var rng = random.new(1)
-  expect grow(Catalog(kit), "plate", 0, edit rng).placements.size == 1 + 16 * 16
+  expect grown(kit, 0, 1).placements.size == 1 + 16 * 16
 }
 
 test "a new cap isn't shared, even by openings that it would cover exactly" {
-  var rng = random.new(1)
-  expect grow(
-    Catalog([slab("plate", 3, 3, :up), tile(3, 3)]),
-    "plate",
-    0,
-    edit rng,
-  ) fails StartError.uncappable
+  expect grown([slab("plate", 3, 3, :up), tile(3, 3)], 0, 1) fails StartError.uncappable
 }
 
 fn random_box(edit rng: Rng) -> Cuboid {

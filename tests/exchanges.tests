@@ -1,8 +1,9 @@
 // Kits in which a body needs caps that are in use elsewhere.
 
 import random
-import snapkit { Catalog, Cell, Cuboid, Direction, Growth, Model, Part, Placement, Socket, grow }
+import snapkit { Catalog, Cell, Cuboid, Direction, Growth, Model, Part, Placement, Socket }
 import /src/samples { plug, room }
+import ./bench { bill, body_count, grown }
 import ./plumbing { in_colors }
 
 fn fitting(name: Str, mains: [Direction], drains: [Direction] = []) -> Part {
@@ -31,15 +32,6 @@ const cover = Part {
 fn bungs(limit: Size) -> Part {
   socket = Socket { ..plug.sockets[0], kind: "bung", accepts: ["main", "drain"] }
   Part { ..plug, name: "bung", sockets: [socket], limit }
-}
-
-fn grown(kit: [Part], steps: Size, seed: Int) -> Model {
-  var rng = random.new(seed)
-  grow(Catalog(kit), kit[0].name, steps, edit rng)
-}
-
-fn bill(model: Model) -> Text {
-  model.parts_list.map(line => "{line.count} {line.name}").join(", ")
 }
 
 fn count(model: Model, name: Str) -> Int { model.placements.count(one => one.name == name) }
@@ -143,14 +135,14 @@ test "thousands of bungs whose covers have no room don't slow a large model" {
   ground = Cuboid(Cell(-99_999, -99_999, -9), Cell(99_999, 99_999, -3))
   base = Part { ..tee, name: "base", clearance: [ground], weight: 0 }
   model = grown([base, tee, pipe, hall, bungs(2000), cover], 20_000, 1)
-  expect model.placements.count(one => not one.is_cap) == 20_001 and count(model, "cover") == 0
+  expect body_count(model) == 20_001 and count(model, "cover") == 0
 }
 
 test "nor do thousands that could be exchanged, if the covers are one too few" {
   crosses = Part { ..cross, limit: none, weight: 5 }
   caps = [Part { ..bungs(2000), weight: 99 }, Part { ..cover, limit: 301 }]
   model = grown([hall, crosses, Part { ..pipe, limit: 1500 }] + caps, 20_000, 1)
-  expect model.placements.count(one => not one.is_cap) == 20_001
+  expect body_count(model) == 20_001
 }
 
 // A row of drains, with one main at its west end.

@@ -1,10 +1,11 @@
 // Caps that close no opening, and bodies that could use them.
 
 import random { Rng }
-import snapkit { Cell, Cuboid, Direction, Part, Socket, SocketId }
+import snapkit { Cell, Cuboid, Direction, Part, Socket }
 import /src/samples { plug }
 import ./inspector { can_admit, collide, takes_needless_cap, ways_to_join }
-import ./plumbing { Bench, limited }
+import ./bench { Bench }
+import ./plumbing { limited }
 import ./random_kits { pieces_of }
 
 fn face(facing: Direction, accepts: [Text], is_required: Bool = true) -> Socket {
@@ -36,13 +37,6 @@ const rung = Part {
   ..cap("rung"),
   solid: [Cuboid(Cell(0, 0, 0), Cell(0, 0, 2))],
   sockets: [rung_foot, Socket { ..rung_foot, cell: Cell(0, 0, 2), facing: :up }],
-}
-
-// Attaches parts in a line, from the east socket of the last body, which is at position `last`.
-fn Bench.lay(edit self, name: Str, last: Int, count: Size) {
-  for placement in last..last + count {
-    @growth.attach(SocketId { placement, socket: 1 }, name, edit @rng, own_socket: 0)
-  }
 }
 
 // Builds a ladder, and removes the rail that needed its rungs. The last body is then at `rungs`.

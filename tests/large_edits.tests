@@ -1,30 +1,23 @@
 // Edits of large models, which would take minutes if each one looked at everything.
 
-import random { Rng }
-import snapkit { AttachError, Cell, Cuboid, Growth, Part, Socket, SocketId, Turn }
+import snapkit { AttachError, Cell, Cuboid, Part, Socket, SocketId, Turn }
 import /src/samples { plug, room }
-import ./plumbing { Bench, lid, limited, mast, pipe, tank, tee }
-
-// Attaches parts in a line, from the east socket of the last body, which is at position `last`.
-fn lay(edit growth: Growth, name: Str, last: Int, count: Size, edit rng: Rng) {
-  for placement in last..last + count {
-    growth.attach(SocketId { placement, socket: 1 }, name, edit rng, own_socket: 0)
-  }
-}
+import ./bench { Bench }
+import ./plumbing { lid, limited, mast, pipe, tank, tee }
 
 test "half of a run of 20,000 pipes can be cut off and laid again" {
   var bench = Bench([pipe, plug], 0)
-  lay(edit bench.growth, "pipe", 0, 20_000, edit bench.rng)
+  bench.lay("pipe", 0, 20_000)
   expect bench.remove(10_000) == List.filled_by(10_001, at => 10_000 + at)
   expect bench.bill() == "10000 pipe, 2 plug"
   expect bench.caps() == [Cell(-2, 0, 0), Cell(29_999, 0, 0)]
-  lay(edit bench.growth, "pipe", 9999, 10_000, edit bench.rng)
+  bench.lay("pipe", 9999, 10_000)
   expect bench.bill() == "20000 pipe, 2 plug"
 }
 
 test "the cap at the end of a run of 20,000 pipes can be changed 20,000 times" {
   var bench = Bench([pipe, plug, mast], 0)
-  lay(edit bench.growth, "pipe", 0, 20_000, edit bench.rng)
+  bench.lay("pipe", 0, 20_000)
   end = SocketId { placement: 20_000, socket: 1 }
   for _ in 0..10_000 {
     for name in ["plug", "mast"] { bench.growth.change_cap(end, name, edit bench.rng) }
@@ -40,13 +33,13 @@ test "thousands of scarce caps don't slow edits that exchange one, or that are r
     Bench([pipe, tee, tank, room("riser", [:west, :east, :up]), limited(plug, 5000), lid], 0)
   bench.attach("tank", 0, 0)
   bench.attach("tee", 0, 1, own_socket: 0)
-  lay(edit bench.growth, "tee", 2, 10_000, edit bench.rng)
+  bench.lay("tee", 2, 10_000)
 
   // Once the plugs run out, each riser takes one from a tee. The removal takes the last.
-  lay(edit bench.growth, "riser", 10_002, 4998, edit bench.rng)
+  bench.lay("riser", 10_002, 4998)
   expect bench.remove(1) == [1] and bench.bill().ends_with("5000 plug, 10001 lid")
   for _ in 0..5000 {
-    expect lay(edit bench.growth, "riser", 14_999, 1, edit bench.rng) fails AttachError.uncappable
+    expect bench.lay("riser", 14_999, 1) fails AttachError.uncappable
   }
 }
 
@@ -69,7 +62,7 @@ test "a removal can leave an opening on every body that stays" {
   var bench = Bench([yoke, tee, mirrored, rung, plug], 0)
   for side, name in ["tee", "mirrored"] {
     bench.attach(name, 0, side, own_socket: 0)
-    lay(edit bench.growth, name, 1 + side * 50_000, 49_999, edit bench.rng)
+    bench.lay(name, 1 + side * 50_000, 49_999)
   }
 
   expect bench.bill() == "1 yoke, 50000 tee, 50000 mirrored, 50000 rung, 2 plug"

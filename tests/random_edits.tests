@@ -10,7 +10,7 @@ import ./inspector {
   Piece, Port, can_admit, can_close, can_exchange, can_give_way, can_grow, cap_stays, collide,
   has_place, is_joined, is_own_cap, openings, survivors, takes_needless_cap, turns, ways_to_join,
 }
-import ./plumbing { Bench }
+import ./bench { Bench }
 import ./random_kits { expect_finished, pieces_of, random_kit, roomy_kit, scarce_kit }
 
 // One-cell parts in a plane, which make many loops, and caps that are joined to several bodies.

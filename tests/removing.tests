@@ -2,7 +2,8 @@
 
 import snapkit { AttachError, Cell, Cuboid, Options, Part, RemoveError, Socket, Turn }
 import /src/samples { cube, plug }
-import ./plumbing { Bench, elbow, lid, limited, pipe, tank, tee }
+import ./bench { Bench }
+import ./plumbing { elbow, lid, limited, pipe, tank, tee }
 
 test "a body at the end of a run goes alone, and the others keep their order" {
   var bench = Bench([pipe, tank, plug], each(0..200))

@@ -1,8 +1,11 @@
 // Kits whose caps compete for a small stock, and never for space.
 
 import random
-import snapkit { Catalog, Cell, Cuboid, Model, Options, Part, Socket, StartError, grow }
+import snapkit { Cell, Cuboid, Options, Part, Socket, StartError }
 import /src/samples { plug }
+import ./bench { grown }
+
+const no_dead_ends = Options { max_dead_ends: 0 }
 
 fn tile(name: Str, limit: Size? = none, weight: u32 = 1) -> Part {
   socket = Socket { ..plug.sockets[0], kind: name, accepts: ["stud"] }
@@ -16,23 +19,20 @@ fn plate(length: Int, width: Int, accepts: fn(Cell) -> List<Text>) -> Part {
   Part { name: "plate", solid: [slab], sockets }
 }
 
-fn grown(kit: [Part], steps: Size, max_dead_ends: Size, seed: Int = 1) -> Model {
-  var rng = random.new(seed)
-  grow(Catalog(kit), kit[0].name, steps, edit rng, Options { max_dead_ends })
-}
-
 fn baseplate() -> Part {
   plate(48, 48, cell => if cell.x <= 24 { ["grey", "red"] } else { ["grey"] })
 }
 
 test "a baseplate's greys are left for the studs that take nothing else" {
   kit = [baseplate(), tile("grey", 1152, weight: each(9, 1)), tile("red")]
-  expect grown(kit, 0, each(0, 1000)).parts_list.map(line => line.count) == [1, 1152, 1152]
+  options = Options { max_dead_ends: each(0, 1000) }
+  expect grown(kit, 0, 1, options).parts_list.map(line => line.count) == [1, 1152, 1152]
 }
 
 test "a baseplate that's one grey short is uncappable" {
   kit = [baseplate(), tile("grey", 1151, weight: each(9, 1)), tile("red")]
-  expect grown(kit, 0, each(0, 1000)) fails StartError.uncappable
+  options = Options { max_dead_ends: each(0, 1000) }
+  expect grown(kit, 0, 1, options) fails StartError.uncappable
 }
 
 // By Hall's theorem there are enough tiles unless some colors, together, have fewer than there are
@@ -66,12 +66,12 @@ test "a first or a later part is capped just if the stock allows, with no dead e
   foot = Socket { cell: Cell(1, 1, 0), facing: :down, kind: "foot", is_required: false }
   studded.sockets.push(foot)
   post = Part { ..plug, name: "post", sockets: [Socket { ..foot, cell: Cell(0, 0, 0) }], weight: 0 }
-  later = grown([post, studded] + tiles, 1, 0, seed)
+  later = grown([post, studded] + tiles, 1, seed, no_dead_ends)
   if has_enough(tiles, studs) {
-    expect grown([studded] + tiles, 0, 0, seed).placements.size == 1 + studs.size
+    expect grown([studded] + tiles, 0, seed, no_dead_ends).placements.size == 1 + studs.size
     expect later.placements.size == 2 + studs.size
   } else {
-    expect grown([studded] + tiles, 0, 0, seed) fails StartError.uncappable
+    expect grown([studded] + tiles, 0, seed, no_dead_ends) fails StartError.uncappable
     expect later.placements.size == 1
   }
 }
@@ -83,5 +83,5 @@ test "a later plate can have a thousand greys from the first one" {
   first.sockets.push(foot)
   second.sockets.push(foot)
   kit = [first, second, tile("grey", 1200, weight: 9), tile("red")]
-  expect grown(kit, 1, 0).parts_list.map(line => line.count) == [1, 1, 1200, 1104]
+  expect grown(kit, 1, 1, no_dead_ends).parts_list.map(line => line.count) == [1, 1, 1200, 1104]
 }

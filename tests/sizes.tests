@@ -1,18 +1,15 @@
 // Large models and large parts, which would take minutes if each step looked at everything.
 
-import random
-import snapkit { Catalog, Cell, Cuboid, Model, Part, Role, Socket, grow }
+import snapkit { Cell, Cuboid, Part, Role, Socket }
 import /src/samples { cube, plug, room }
+import ./bench { body_count, grown }
 import ./plumbing { in_colors }
 
 const far = 1_000_000_000
 const tee = room("tee", [:east, :west, :north])
 
-fn grown(kit: [Part], steps: Size, seed: Int = 1) -> Model {
-  var rng = random.new(seed)
-  model = grow(Catalog(kit), kit[0].name, steps, edit rng)
-  expect model.placements.count(one => not one.is_cap) == steps + 1
-  model
+fn expect_every_step(kit: [Part], steps: Size) {
+  expect body_count(grown(kit, steps, 1)) == steps + 1
 }
 
 test "a vast part costs nothing once it's used up" {
@@ -21,31 +18,32 @@ test "a vast part costs nothing once it's used up" {
 
   // Trying these too at each step would take this test well past its time limit.
   spares = List.filled_by(9, at => Part { ..base, name: "spare {at}", limit: 0 })
-  expect grown([base, tee, plug] + spares, 20_000).placements[1..]
-    .all(one => one.bounds.low.z >= -1)
+  model = grown([base, tee, plug] + spares, 20_000, 1)
+  expect body_count(model) == 20_001 and model.placements[1..].all(one => one.bounds.low.z >= -1)
 }
 
 test "many parts can each keep the sky above them clear" {
   sky = Cuboid(Cell(0, 0, 2), Cell(0, 0, far))
-  _ = grown([Part { ..tee, clearance: [sky], stays_upright: true }, plug], 20_000)
+  expect_every_step([Part { ..tee, clearance: [sky], stays_upright: true }, plug], 20_000)
 }
 
 test "growth goes on when the caps are all in use" {
-  model = grown([tee, room("hall", [:east, :west]), Part { ..plug, limit: 200 }], 20_000)
-  expect model.parts_list[2].count <= 200
+  model = grown([tee, room("hall", [:east, :west]), Part { ..plug, limit: 200 }], 20_000, 1)
+  expect body_count(model) == 20_001 and model.parts_list[2].count <= 200
 }
 
 test "a plate's thousand studs can share out two kinds of cap exactly" {
   slab = Cuboid(Cell(1, 1, 0), Cell(40, 25, 0))
   sockets = slab.cells().map(cell => Socket { cell, facing: :up, kind: "pipe" })
   plate = Part { name: "plate", solid: [slab], sockets }
-  model = grown([plate, Part { ..plug, limit: 900 }, Part { ..plug, name: "lamp", limit: 100 }], 0)
-  expect model.parts_list.map(line => line.count) == [1, 900, 100]
+  kit = [plate, Part { ..plug, limit: 900 }, Part { ..plug, name: "lamp", limit: 100 }]
+  model = grown(kit, 0, 1)
+  expect body_count(model) == 1 and model.parts_list.map(line => line.count) == [1, 900, 100]
 }
 
 test "a vast cap that seldom has room doesn't slow a large model" {
   view = Cuboid(Cell(-far, -far, 1), Cell(far, far, far))
-  _ = grown([tee, plug, Part { ..plug, name: "dish", clearance: [view] }], 20_000)
+  expect_every_step([tee, plug, Part { ..plug, name: "dish", clearance: [view] }], 20_000)
 }
 
 test "a vast part that never has room costs little, whatever its role and whichever box is vast" {
@@ -58,21 +56,21 @@ test "a vast part that never has room costs little, whatever its role and whiche
     weight: 1000,
   }
 
-  _ = grown([tee, plug, vast], 20_000)
+  expect_every_step([tee, plug, vast], 20_000)
 }
 
 test "many parts can each keep two lanes clear" {
   set_time_limit(120s)
   (above, beside) = (Cuboid(Cell(0, 0, 2), Cell(0, 0, far)), Cuboid(Cell(0, 2, 0), Cell(0, far, 0)))
   dock = Part { ..room("dock", [:east, :west]), clearance: [above, beside] }
-  _ = grown([tee, dock, plug], 50_000)
+  expect_every_step([tee, dock, plug], 50_000)
 }
 
 test "the empty space between a part's boxes costs nothing, whichever boxes they are" {
   reach = each(1000, far)
   corners = [Cell(reach, reach, reach), Cell(-reach, -reach, -reach)].map(at => Cuboid(at, at))
   sparse = each(Part { ..tee, clearance: corners }, Part { ..tee, solid: tee.solid + corners })
-  _ = grown([sparse, plug], 10_000)
+  expect_every_step([sparse, plug], 10_000)
 }
 
 test "large round parts aren't compared box by box with each of their neighbors" {
@@ -83,11 +81,12 @@ test "large round parts aren't compared box by box with each of their neighbors"
 
   doors = tee.sockets.map(door => Socket { ..door, cell: door.cell.toward(door.facing, 9) })
   ball = Part { name: "ball", solid: columns, sockets: doors }
-  _ = grown([ball, Part { ..ball, name: "tank", sockets: doors[..1], role: :cap }], 1500)
+  expect_every_step([ball, Part { ..ball, name: "tank", sockets: doors[..1], role: :cap }], 1500)
 }
 
 test "a kit can have its tee and its plug in a hundred colors each" {
-  expect grown(in_colors(tee, 100) + in_colors(plug, 100), 10_000, seed: 0).parts_list.size == 200
+  model = grown(in_colors(tee, 100) + in_colors(plug, 100), 10_000)
+  expect body_count(model) == 10_001 and model.parts_list.size == 200
 }
 
 test "colors cost little, whatever keeps a body from fitting" {
@@ -99,7 +98,7 @@ test "colors cost little, whatever keeps a body from fitting" {
   )
 
   hall = room("hall", [:east, :west])
-  _ = grown(in_colors(body, 100) + in_colors(hall, 100) + in_colors(cap, 100), 2000)
+  expect_every_step(in_colors(body, 100) + in_colors(hall, 100) + in_colors(cap, 100), 2000)
 }
 
 test "a kit's hundreds of parts needn't be colors of one another" {
@@ -113,5 +112,5 @@ test "a kit's hundreds of parts needn't be colors of one another" {
     clearance: List.filled(at % 10, plug.solid[0]),
   }))
 
-  _ = grown(shapes, 5000)
+  expect_every_step(shapes, 5000)
 }
