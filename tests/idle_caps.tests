@@ -3,10 +3,9 @@
 import random { Rng }
 import snapkit { Cell, Cuboid, Direction, Part, Socket }
 import /src/samples { plug }
-import ./inspector { can_admit, collide, takes_needless_cap, ways_to_join }
+import ./inspector { can_admit, collide, pieces_of, takes_needless_cap, ways_to_join }
 import ./bench { Bench }
 import ./plumbing { limited }
-import ./random_kits { pieces_of }
 
 fn face(facing: Direction, accepts: [Text], is_required: Bool = true) -> Socket {
   Socket { cell: Cell(0, 0, 0).toward(facing), facing, kind: "pipe", accepts, is_required }

@@ -1,7 +1,7 @@
 // The spec's rules, worked out cell by cell from a kit and a list of poses. This uses the package's
 // types, and none of its functions.
 
-import snapkit { Cell, Cuboid, Direction, Part, Pose, Turn }
+import snapkit { Cell, Connection, Cuboid, Direction, Model, Part, Placement, Pose, SocketId, Turn }
 
 pub type Point = (Int, Int, Int)
 
@@ -234,4 +234,54 @@ pub fn takes_needless_cap(kit: [Part], bodies: [Piece], before: [Piece], after: 
   idle = before.filter(cap => not working.has(cap))
   kept = idle.filter(cap => after.has(cap))
   idle.any(cap => not kept.has(cap) and can_exchange(kit, bodies + kept + [cap], working, gone: []))
+}
+
+pub fn pieces_of(kit: [Part], model: Model) -> List<Piece> {
+  model.placements.map(one => piece(kit, one.part, one.pose))
+}
+
+// The `attached` bodies were put on by hand, so they need no weight.
+pub fn expect_finished(kit: [Part], model: Model, attached: [Placement] = []) {
+  pieces = pieces_of(kit, model)
+  expect openings(pieces).is_empty()
+
+  var joints = Set<Connection>()
+  for at, one in pieces {
+    placement = model.placements[at]
+    part = kit[one.part]
+    expect points(placement.solid, Pose {}) == one.solid and placement.name == part.name
+    expect points(placement.clearance, Pose {}) == one.clear
+    expect if at == 0 {
+      not placement.is_cap
+    } else {
+      part.role != (if placement.is_cap { :body } else { :cap })
+    }
+
+    expect not part.stays_upright or placement.pose.turn.up == :up
+    expect at == 0 or part.weight > 0 or attached.has(placement)
+    expect at == 0 or one.ports.any(port => is_joined(port, pieces[..at]))
+
+    for before, other in pieces[..at] {
+      expect not collide(one, other)
+      for i, a in other.ports {
+        for j, b in one.ports {
+          earlier = SocketId { placement: before, socket: i }
+          if snap(a, b) {
+            joints.add(Connection { earlier, later: SocketId { placement: at, socket: j } })
+          }
+        }
+      }
+    }
+  }
+
+  expect Set.of(model.connections) == joints and model.connections.size == joints.size
+
+  var lines = List<(Text, Int)>()
+  for at, part in kit {
+    count = pieces.count(one => one.part == at)
+    if part.limit is some(limit) { expect count <= limit }
+    if count > 0 { lines.push((part.name, count)) }
+  }
+
+  expect model.parts_list.map(line => (line.name, line.count)) == lines
 }

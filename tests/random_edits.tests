@@ -1,32 +1,14 @@
 // Mixes steps and edits on random kits, and has the inspector judge each answer.
 
 import random { Rng }
-import snapkit {
-  AttachError, ChangeCapError, Direction, Model, Options, Order, Part, Placement, RemoveError, Role,
-  Turn,
-}
-import /src/samples { cube }
+import snapkit { AttachError, ChangeCapError, Options, Order, Part, Placement, RemoveError, Turn }
+import ./bench { Bench }
 import ./inspector {
   Piece, Port, can_admit, can_close, can_exchange, can_give_way, can_grow, cap_stays, collide,
-  has_place, is_joined, is_own_cap, openings, survivors, takes_needless_cap, turns, ways_to_join,
+  expect_finished, has_place, is_joined, is_own_cap, openings, pieces_of, survivors,
+  takes_needless_cap, turns, ways_to_join,
 }
-import ./bench { Bench }
-import ./random_kits { expect_finished, pieces_of, random_kit, roomy_kit, scarce_kit }
-
-// One-cell parts in a plane, which make many loops, and caps that are joined to several bodies.
-fn flat_kit(edit rng: Rng) -> List<Part> {
-  roles: List<Role> = [:body, :body, :body, :body_or_cap, :cap, :cap]
-  List.filled_by(roles.size, at => {
-    faces = rng.sample(Direction.all[..4], rng.between(2, 4))
-    var part = Part { ..cube("part {at}", faces), role: roles[at], stays_upright: true }
-    part.limit = if at < 3 { rng.between(2, 6) } else { rng.below(3) }
-    for index, edit socket in part.sockets {
-      socket.is_required = (at < 3 or index == 0) and rng.chance(0.3)
-    }
-
-    part
-  })
-}
+import ./random_kits { flat_kit, random_kit, roomy_kit, scarce_kit }
 
 data Session { kit: List<Part>, bench: Bench, attached: List<Placement> = [] }
 
