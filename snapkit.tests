@@ -1,8 +1,5 @@
-import ./src/samples { cube, plug, room }
+import ./src/samples { cube, dish, junction, plug, room, straight }
 import ./tests/bench { bill, grown }
-
-const straight = cube("straight", [:east, :west])
-const tee = room("tee", [:east, :west, :north])
 
 fn bodies(model: Model) -> List<Placement> { model.placements.filter(one => not one.is_cap) }
 
@@ -15,7 +12,7 @@ test "each step adds one body, and both ends stay capped" {
 
 test "growth ends when the bodies or the caps run out" {
   expect bill(grown([Part { ..straight, limit: 4 }, plug], 99)) == "4 straight, 2 plug"
-  expect bill(grown([tee, Part { ..plug, limit: 4 }], 99)) == "2 tee, 4 plug"
+  expect bill(grown([junction, Part { ..plug, limit: 4 }], 99)) == "2 junction, 4 plug"
 }
 
 test "a part with one socket ends a branch for good only if it's a body" {
@@ -42,10 +39,9 @@ test "each reason for not starting has its own words" {
 expect Options {} == Options { order: :at_random, max_dead_ends: 1000 }
 
 test "a search that gives up isn't reported as impossible" {
-  lid = Part { ..plug, name: "lid", solid: [Cuboid(Cell(-1, -1, 0), Cell(1, 1, 0))] }
-  expect grown([cube("elbow", [:east, :up]), lid], 1) fails StartError.uncappable
+  expect grown([cube("elbow", [:east, :up]), dish], 1) fails StartError.uncappable
 
-  kit = [cube("corner", [:east, :north, :up]), lid, Part { ..plug, limit: 1 }]
+  kit = [cube("corner", [:east, :north, :up]), dish, Part { ..plug, limit: 1 }]
   expect grown(kit, 1, options: Options { max_dead_ends: 0 }) fails StartError.gave_up
   expect grown(kit, 1) fails StartError.uncappable
 }
@@ -55,8 +51,8 @@ test "four bends close into a ring that needs no caps" {
   var bend = Part { ..room("bend", [:east, :north]), stays_upright: true }
   bend.sockets[0] = Socket { ..bend.sockets[0], kind: "spigot", accepts: ["bell", "pipe"] }
   bend.sockets[1] = Socket { ..bend.sockets[1], kind: "bell", accepts: ["spigot", "pipe"] }
-  lid = Part { ..plug, sockets: [Socket { ..plug.sockets[0], accepts: ["spigot", "bell"] }] }
-  model = grown([bend, lid], 99, each(0..5))
+  stop = Part { ..plug, sockets: [Socket { ..plug.sockets[0], accepts: ["spigot", "bell"] }] }
+  model = grown([bend, stop], 99, each(0..5))
   expect bill(model) == "4 bend" and model.connections.size == 4
 }
 
@@ -78,36 +74,41 @@ test "a socket is tried again once a cap has been freed" {
   any_plug.sockets[0].kind = "plug"
   any_plug.sockets[0].accepts = ["drain", "pipe"]
   fork = Part {
-    ..tee,
-    sockets: tee.sockets.map(socket => Socket { ..socket, accepts: ["pipe", "plug"] }),
+    ..junction,
+    sockets: junction.sockets.map(socket => Socket { ..socket, accepts: ["pipe", "plug"] }),
   }
 
   kit = [hub, fork, cube("stopper", [:up], "drain"), any_plug]
   model = grown(kit, 99, options: Options { order: each(Order.all) })
-  expect bill(model) == "1 hub, 1 tee, 1 stopper, 2 plug"
+  expect bill(model) == "1 hub, 1 junction, 1 stopper, 2 plug"
 }
 
 test "the order decides which socket is tried again first" {
-  // A fork needs a plug more than it frees, so both pipes wait until the drain has a stopper.
+  // A junction needs a plug more than it frees, so both pipes wait until the drain has a stopper.
   var hub = Part { ..room("hub", [:down, :east, :west]), weight: 0 }
   hub.sockets[0] = Socket { ..hub.sockets[0], kind: "drain", accepts: ["drain", "pipe"] }
   inlet = Socket { ..plug.sockets[0], accepts: ["drain", "pipe"] }
-  kit = [hub, tee, cube("stopper", [:up], "drain"), Part { ..plug, sockets: [inlet], limit: 3 }]
+  kit = [
+    hub,
+    junction,
+    cube("stopper", [:up], "drain"),
+    Part { ..plug, sockets: [inlet], limit: 3 },
+  ]
   fork = grown(kit, 2, options: Options { order: :newest_first }).placements[2]
-  expect fork.name == "tee" and fork.pose.offset == Cell(-3, 0, 0)
+  expect fork.name == "junction" and fork.pose.offset == Cell(-3, 0, 0)
 }
 
 test "a seed decides the model, and a longer growth keeps a shorter one's bodies" {
-  kit = [tee, straight, plug]
+  kit = [junction, straight, plug]
   expect grown(kit, 30, 1) == grown(kit, 30, 1) and grown(kit, 30, 1) != grown(kit, 30, 2)
   expect bodies(grown(kit, 30, 1))[..11] == bodies(grown(kit, 10, 1))
 }
 
 test "taking the steps by hand gives grow's model, even if they're watched" {
-  kit = [tee, straight, plug]
+  kit = [junction, straight, plug]
   options = Options { order: each(Order.all) }
   var rng = random.new(5)
-  var growth = Growth(Catalog(kit), "tee", edit rng, options)
+  var growth = Growth(Catalog(kit), "junction", edit rng, options)
   for steps in 1..=12 {
     expect growth.step(edit rng) and growth.model() == grown(kit, steps, 5, options)
   }

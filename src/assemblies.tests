@@ -2,7 +2,7 @@ import ./grid { Cell, Cuboid, Direction, origin }
 import ./parts { Part, Socket }
 import ./placements { place }
 import ./poses { Pose, Turn }
-import ./samples { cube, plug, room }
+import ./samples { cube, plug, room, straight }
 
 fn assembly_of(kit: [Part], max_dead_ends: Size = 100) -> Assembly {
   var rng = random.new(0)
@@ -16,8 +16,6 @@ fn Assembly.put(edit self, name: Str, x: Int, y: Int = 0) {
 }
 
 fn Assembly.count(self, name: Str) -> Int { @site.placed.count((_, one) => one.name == name) }
-
-const straight = cube("straight", [:east, :west])
 
 test "a body takes the place of a cap, and that cap's quota is free again" {
   var assembly = assembly_of([straight, Part { ..plug, limit: 2 }])
@@ -35,11 +33,11 @@ test "a socket is open while it has a cap, and not once it has a body" {
 }
 
 test "a body is refused if it's over its quota, or its caps would be over theirs" {
-  tee = cube("tee", [:east, :west, :up])
-  var assembly = assembly_of([Part { ..straight, limit: 1 }, tee, Part { ..plug, limit: 2 }])
+  knot = cube("knot", [:east, :west, :up])
+  var assembly = assembly_of([Part { ..straight, limit: 1 }, knot, Part { ..plug, limit: 2 }])
   assembly.put("straight", 0)
   expect assembly.put("straight", 1) fails Refusal.over_quota
-  expect assembly.put("tee", 1) fails Refusal.uncappable
+  expect assembly.put("knot", 1) fails Refusal.uncappable
 }
 
 test "a body may not overlap another, or stand where a cap is needed" {

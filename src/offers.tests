@@ -1,23 +1,22 @@
 import ./catalogs { Catalog }
-import ./grid { Cell, Cuboid, origin }
+import ./grid { Cell, origin }
 import ./parts { Part }
 import ./placements { place }
 import ./poses { Pose }
-import ./samples { cube, plug }
+import ./samples { cube, dish, plug }
 
-// A row of posts, each with a plug on top. A lid needs the cells on both sides of its own.
-const lid = Part { ..plug, name: "lid", solid: [Cuboid(Cell(-1, -1, 0), Cell(1, 1, 0))] }
 const fuse = Part { ..cube("fuse", [:down], "wire"), role: :cap }
 
+// A row of posts, each with a plug on top. A dish needs the cells on both sides of its own.
 const kit: List<Part> = [
   cube("post", [:up]),
   Part { ..plug, limit: 9 },
-  lid,
+  dish,
   cube("block", []),
   fuse,
 ]
 
-const plug_for_lid = Trade { freed: 1, used: 2 }
+const plug_for_dish = Trade { freed: 1, used: 2 }
 
 fn empty_index() -> OfferIndex {
   var rng = random.new(0)
@@ -32,13 +31,13 @@ fn add_post(edit site: Site, x: Int) -> Int {
 
 fn block_at(site: Site, offset: Cell) -> Placement { place(site.catalog, 3, Pose { offset }) }
 
-// Returns the plugs that could be lids, if a block were put at `cell`.
+// Returns the plugs that could be dishes, if a block were put at `cell`.
 fn OfferIndex.offered(edit self, site: Site, cell: Cell = Cell(0, 9, 0)) -> List<Int> {
   body = block_at(site, cell)
   draft = Draft { lifted: site.clashing(body), body }
   @catch_up(site)
   @lift(draft.lifted)
-  @find(site, draft, plug_for_lid, _ => false).map(offer => offer.id).sorted()
+  @find(site, draft, plug_for_dish, _ => false).map(offer => offer.id).sorted()
 }
 
 test "only a cap that has a limit is listed, and only for other caps that suit its opening" {
@@ -46,7 +45,7 @@ test "only a cap that has a limit is listed, and only for other caps that suit i
   _ = site.add(place(site.catalog, 2, Pose { offset: Cell(9, 9, 9) }, is_cap: true))
   _ = add_post(edit site, 0)
   index.catch_up(site)
-  expect index.trades() == [plug_for_lid]
+  expect index.trades() == [plug_for_dish]
 }
 
 test "a cap isn't offered if it's gone, or the new body is in its way or its replacement's" {

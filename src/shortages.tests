@@ -5,7 +5,7 @@ import ./grid { Cell, Cuboid, origin }
 import ./parts { Part, Socket }
 import ./placements { place_boxes }
 import ./plans { make_draft }
-import ./samples { cube, plug }
+import ./samples { cube, keyed_cap, plug }
 
 const post = cube("post", [:up])
 
@@ -32,13 +32,11 @@ test "a cap in the body's way counts as in stock, and one that doesn't suit does
 }
 
 test "a cap counts as in stock if it could be exchanged for one that the body can't use" {
-  var start = post, lid = Part { ..plug, name: "lid", solid: [Cuboid(origin, Cell(0, 0, 1))] }
-  start.sockets[0].accepts = ["pipe", "lid"]
-  lid.sockets[0].kind = "lid"
-  lid.sockets[0].accepts = ["pipe"]
-  lid.limit = each(0, 1)
-  kit = [start, Part { ..post, name: "next" }, Part { ..plug, limit: 1, weight: 1_000_000 }, lid]
-  expect is_refused(kit, Cell(9, 0, 0)) == (lid.limit == 0)
+  var start = post
+  start.sockets[0].accepts = ["pipe", "cowl"]
+  cowl = Part { ..keyed_cap("cowl"), solid: [Cuboid(origin, Cell(0, 0, 1))], limit: each(0, 1) }
+  kit = [start, Part { ..post, name: "next" }, Part { ..plug, limit: 1, weight: 1_000_000 }, cowl]
+  expect is_refused(kit, Cell(9, 0, 0)) == (cowl.limit == 0)
 }
 
 test "a part that has many openings is seen to have no room for a cap that's taller than one cell" {

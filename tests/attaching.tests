@@ -1,9 +1,9 @@
 // Parts that are put on by hand.
 
 import snapkit { AttachError, Cell, Cuboid, Options, Part, Pose, Socket, Turn }
-import /src/samples { cube, plug, room }
+import /src/samples { cube, dish, limited, plug, room }
 import ./bench { Bench }
-import ./plumbing { elbow, lid, limited, pipe, tank, tee }
+import ./plumbing { elbow, lid, pipe, tank, tee }
 
 test "a part of weight 0 can be attached, though growth never chooses it" {
   var bench = Bench([pipe, tank, plug], each(0..200))
@@ -61,7 +61,6 @@ test "a clearance counts as a clash, and a clash comes before a limit" {
 }
 
 test "an attach whose search gives up says so" {
-  dish = Part { ..plug, name: "dish", solid: [Cuboid(Cell(-1, -1, 0), Cell(1, 1, 0))] }
   var stub = cube("stub", [:east])
   stub.sockets[0].is_required = false
   var corner = cube("corner", [:east, :north, :up, :west])

@@ -2,9 +2,8 @@
 // if each pose were worked out in full.
 
 import snapkit { AttachError, Cell, Cuboid, Part, Turn }
-import /src/samples { plug }
+import /src/samples { limited, plug }
 import ./bench { Bench }
-import ./plumbing { limited }
 import ./toys { base, brick, cone, plate, tile, with_ceiling }
 
 test "a box of bricks with just enough tiles is built to the end" {

@@ -1,9 +1,9 @@
 // Caps that are chosen by hand.
 
 import snapkit { AttachError, Cell, ChangeCapError, Cuboid, Options, Order, Part, Socket }
-import /src/samples { plug, room }
+import /src/samples { limited, plug, room }
 import ./bench { Bench }
-import ./plumbing { flange, lid, limited, mast, pipe, tank, tee }
+import ./plumbing { flange, lid, mast, pipe, tank, tee }
 
 test "each socket gets the cap that was named" {
   var bench = Bench([pipe, plug, mast], each(0..200))
@@ -71,7 +71,7 @@ test "a cap that was chosen is exchanged like any other" {
   expect bench.connects((0, 2), (at, 0))
 }
 
-// A tee on 0.0 needs the plug from 0.2, but the flange on 0.1 is in the way of a lid there.
+// A fork on 0.0 needs the plug from 0.2, but the flange on 0.1 is in the way of a lid there.
 fn crowded_hub(seed: Int, order: Order = :at_random) -> Bench {
   var hub = Part { ..tee, name: "hub", weight: 0 }
   hub.sockets[1].kind = "drain"
@@ -79,7 +79,7 @@ fn crowded_hub(seed: Int, order: Order = :at_random) -> Bench {
     [flange, mast].map(cap => Part { ..cap, sockets: [Socket { ..cap.sockets[0], kind: "drain" }] })
   kit = [
     hub,
-    room("tee", [:west, :east, :north]),
+    room("fork", [:west, :east, :north]),
     limited(plug, 2),
     Part { ..lid, solid: flange.solid },
   ]
@@ -91,17 +91,17 @@ fn crowded_hub(seed: Int, order: Order = :at_random) -> Bench {
 
 test "a change that makes room for a scarce cap's replacement lets that cap be exchanged" {
   var bench = crowded_hub(each(0..20))
-  expect bench.attach("tee", 0, 0) fails AttachError.uncappable
+  expect bench.attach("fork", 0, 0) fails AttachError.uncappable
   bench.put("mast", 0, 1)
-  bench.attach("tee", 0, 0)
-  expect bench.bill() == "1 hub, 1 tee, 2 plug, 1 lid, 1 mast"
+  bench.attach("fork", 0, 0)
+  expect bench.bill() == "1 hub, 1 fork, 2 plug, 1 lid, 1 mast"
 }
 
 test "growth uses what a change freed, even after a step has returned false" {
   var bench = crowded_hub(each(0..20), each(Order.all))
   expect not bench.step()
   bench.put("mast", 0, 1)
-  expect bench.step() and bench.bill() == "1 hub, 1 tee, 2 plug, 1 lid, 1 mast"
+  expect bench.step() and bench.bill() == "1 hub, 1 fork, 2 plug, 1 lid, 1 mast"
 }
 
 test "each reason for not changing a cap has its own words" {

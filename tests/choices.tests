@@ -3,13 +3,12 @@
 
 import random
 import snapkit { Catalog, Cell, Cuboid, Direction, Model, Options, Part, Pose, Socket, Turn, grow }
-import /src/samples { cube, plug, room }
+import /src/samples { cube, dish, keyed_cap, plug, room, straight }
 import ./bench { Bench }
 import ./toys { plate, tile }
 
 const runs = 600
 const base = Part { ..cube("base", [:up]), weight: 0 }
-const straight = cube("straight", [:east, :west])
 
 // Returns one model for each of many seeds.
 fn models(kit: [Part], steps: Size, options: Options = Options {}) -> List<Model> {
@@ -67,9 +66,8 @@ test "caps are chosen in proportion to their weights" {
 test "a scarce cap is chosen by its weight, as long as that leaves enough for the others" {
   var pipe = straight
   pipe.sockets[0].accepts = ["pipe", "lamp"]
-  inlet = Socket { ..plug.sockets[0], kind: "lamp", accepts: ["pipe"] }
   limit = each(1, 2)
-  kit = [pipe, Part { ..plug, limit, weight: 4 }, Part { ..plug, name: "lamp", sockets: [inlet] }]
+  kit = [pipe, Part { ..plug, limit, weight: 4 }, keyed_cap("lamp")]
   lamps = models(kit, 0).count(model => model.placements[1].name == "lamp")
   expect is_about(lamps, if limit == 1 { 1.0 } else { 0.2 })
 }
@@ -93,10 +91,9 @@ test "by default, each open socket is as likely to grow next as another" {
   expect_even(stoppers.map(pair => pair[1].sockets[0].facing), among: Direction.all)
 }
 
-// Two lids can't sit on neighboring faces of one cell, and there's only one plug. So three faces
+// Two dishes can't sit on neighboring faces of one cell, and there's only one plug. So three faces
 // around a corner can't be capped, which takes a dead end to find out.
-const lid = Part { ..plug, name: "lid", solid: [Cuboid(Cell(-1, -1, 0), Cell(1, 1, 0))] }
-const tight_caps: List<Part> = [Part { ..lid, weight: 1_000_000 }, Part { ..plug, limit: 1 }]
+const tight_caps: List<Part> = [Part { ..dish, weight: 1_000_000 }, Part { ..plug, limit: 1 }]
 const no_dead_ends = Options { max_dead_ends: 0 }
 
 test "a pose whose search for caps gives up is passed over, and the part's other poses aren't" {
@@ -115,33 +112,31 @@ test "a part whose every search gives up is passed over, and the other parts are
   }
 }
 
-fn port_cap(name: Str) -> Part {
-  Part { ..plug, name, sockets: [Socket { ..plug.sockets[0], kind: name, accepts: ["port"] }] }
-}
+fn port_cap(name: Str) -> Part { keyed_cap(name, ["port"]) }
 
 test "each step may back out of just as many dead ends as it's allowed" {
   // The drain's hood leaves the vent room for nothing but the only adapter, which the gauge needs.
   // So the hood has to be taken back.
-  var tee = cube("tee", [:down, :east, :west, :up])
-  tee.sockets[1] = Socket { ..tee.sockets[1], kind: "port", accepts: ["hood", "bung"] }
-  tee.sockets[2] = Socket { ..tee.sockets[2], kind: "port", accepts: ["adapter", "mast"] }
-  tee.sockets[3] = Socket { ..tee.sockets[3], kind: "port", accepts: ["adapter"] }
+  var header = cube("header", [:down, :east, :west, :up])
+  header.sockets[1] = Socket { ..header.sockets[1], kind: "port", accepts: ["hood", "bung"] }
+  header.sockets[2] = Socket { ..header.sockets[2], kind: "port", accepts: ["adapter", "mast"] }
+  header.sockets[3] = Socket { ..header.sockets[3], kind: "port", accepts: ["adapter"] }
   beyond_the_vent = Cuboid(Cell(0, 0, -3), Cell(0, 0, -3))
   hood = Part { ..port_cap("hood"), clearance: [beyond_the_vent], weight: 1_000_000 }
   mast = Part { ..port_cap("mast"), solid: [Cuboid(Cell(0, 0, 0), Cell(0, 0, 1))] }
-  kit = [base, tee, hood, mast, Part { ..port_cap("adapter"), limit: 1 }, port_cap("bung"), plug]
+  kit = [base, header, hood, mast, Part { ..port_cap("adapter"), limit: 1 }, port_cap("bung"), plug]
   expect models(kit, 1, no_dead_ends).all(model => model.placements[1].name == "plug")
   expect models(kit, 1, Options { max_dead_ends: 1 })
-    .all(model => model.placements[1].name == "tee")
+    .all(model => model.placements[1].name == "header")
 }
 
 test "colors are chosen by their weights, however many of them are scarce" {
   colors =
     List.filled_by(9, at => Part { ..plug, name: "{at}", limit: at % 3, weight: u32(at + 1) })
   bodies = [Part { ..straight, name: "red", weight: 3 }, Part { ..straight, name: "blue" }]
-  grown = models([base] + bodies + colors, 1)
-  expect is_about(grown.count(model => model.placements[1].name == "red"), 0.75)
-  expect is_about(grown.count(model => model.placements[2].name == "8"), 9.0 / 33.0)
+  found = models([base] + bodies + colors, 1)
+  expect is_about(found.count(model => model.placements[1].name == "red"), 0.75)
+  expect is_about(found.count(model => model.placements[2].name == "8"), 9.0 / 33.0)
 }
 
 test "scarce red tiles are scattered over a baseplate" {
@@ -199,7 +194,7 @@ fn reds_on_strip(occasion: Occasion, limit: Size, weight: u32, seed: Int) -> Lis
     weight,
   }
 
-  kit = [strip, lamp, cover, Part { ..red, stays_upright: false }, tile, lid, plug]
+  kit = [strip, lamp, cover, Part { ..red, stays_upright: false }, tile, dish, plug]
   var bench = Bench(if occasion == :step { [post] + kit } else { kit }, seed)
   match occasion {
     :start | :start_with_crowded_ends => {}

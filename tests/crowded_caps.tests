@@ -1,29 +1,25 @@
 // Kits whose larger caps would cover the openings next to their own.
 
 import random { Rng }
-import snapkit { Catalog, Cell, Cuboid, Direction, Options, Part, Socket, StartError, grow }
+import snapkit { Catalog, Cell, Cuboid, Options, Part, Socket, StartError, grow }
 import /src/samples { plug }
 import ./bench { grown }
-import ./toys
+import ./toys { base, slab, tile }
 
-fn slab(name: Str, length: Int, width: Int, facing: Direction) -> Part {
-  box = Cuboid(Cell(1, 1, 0), Cell(length, width, 0))
-  is_required = facing == :up
-  sockets = box.cells().map(cell => Socket { cell, facing, kind: "pipe", is_required })
-  Part { name, solid: [box], sockets }
+// A cap that can go on a slab by any of its cells.
+fn panel(length: Int, width: Int) -> Part {
+  shape = slab(length, width)
+  sockets = shape.sockets.map(socket => Socket { ..socket, facing: :down, is_required: false })
+  Part { ..shape, name: "{length}x{width}", sockets, role: :cap }
 }
 
-fn tile(length: Int, width: Int) -> Part {
-  Part { ..slab("{length}x{width}", length, width, :down), role: :cap }
-}
-
-test "a baseplate can be tiled, though its larger tiles only fit at the edge" {
-  kit = [slab("plate", 16, 16, :up), tile(1, 1), tile(2, 4), tile(4, 4), tile(6, 6)]
+test "a slab can be covered, though its larger panels only fit at the edge" {
+  kit = [slab(16, 16), panel(1, 1), panel(2, 4), panel(4, 4), panel(6, 6)]
   expect grown(kit, 0, 1).placements.size == 1 + 16 * 16
 }
 
 test "a new cap isn't shared, even by openings that it would cover exactly" {
-  expect grown([slab("plate", 3, 3, :up), tile(3, 3)], 0, 1) fails StartError.uncappable
+  expect grown([slab(3, 3), panel(3, 3)], 0, 1) fails StartError.uncappable
 }
 
 fn random_box(edit rng: Rng) -> Cuboid {
@@ -31,14 +27,14 @@ fn random_box(edit rng: Rng) -> Cuboid {
   Cuboid(corners[0], corners[1])
 }
 
-// Any dead end here would recur at each stud, and so exhaust any limit on a large enough plate.
+// Any dead end here would recur at each stud, and so exhaust any limit on a large enough slab.
 test "a small cap that fits everywhere makes a search needless, whatever larger ones there are" (
   seed: Int,
 ) {
   var rng = random.new(seed)
   spacing = rng.between(1, 3)
-  var plate = slab("plate", rng.between(1, 4) * spacing, rng.between(1, 4) * spacing, :up)
-  plate.sockets.retain(stud => stud.cell.x % spacing == 0 and stud.cell.y % spacing == 0)
+  var studded = slab(rng.between(1, 4) * spacing, rng.between(1, 4) * spacing)
+  studded.sockets.retain(stud => stud.cell.x % spacing == 0 and stud.cell.y % spacing == 0)
   post = Part { ..plug, solid: [Cuboid(Cell(0, 0, 0), Cell(0, 0, rng.below(3)))] }
   larger = List.filled_by(3, at => Part {
     ..post,
@@ -49,16 +45,16 @@ test "a small cap that fits everywhere makes a search needless, whatever larger 
     weight: 9,
   })
 
-  catalog = Catalog([plate, post] + larger)
-  model = grow(catalog, "plate", 0, edit rng, Options { max_dead_ends: 0 })
-  expect model.placements.size == 1 + plate.sockets.size
+  catalog = Catalog([studded, post] + larger)
+  model = grow(catalog, "slab", 0, edit rng, Options { max_dead_ends: 0 })
+  expect model.placements.size == 1 + studded.sockets.size
 }
 
 test "bars that have to alternate like a checkerboard are usually fitted, scarce or not" {
   set_time_limit(120s)
-  var studded = toys.base(23)
+  var studded = base(23)
   studded.sockets.retain(stud => stud.cell.x % 2 == 0 and stud.cell.y % 2 == 0)
-  bar = Part { ..toys.tile, name: "bar", solid: [Cuboid(Cell(-1, 0, 0), Cell(1, 0, 0))] }
+  bar = Part { ..tile, name: "bar", solid: [Cuboid(Cell(-1, 0, 0), Cell(1, 0, 0))] }
   limit: Size? = if each(false, true) { 144 } else { none }
   catalog = Catalog([studded, Part { ..bar, limit }])
   var started = 0

@@ -2,10 +2,9 @@
 
 import random { Rng }
 import snapkit { Cell, Cuboid, Direction, Part, Socket }
-import /src/samples { plug }
+import /src/samples { keyed_cap, limited }
 import ./inspector { can_admit, collide, pieces_of, takes_needless_cap, ways_to_join }
 import ./bench { Bench }
-import ./plumbing { limited }
 
 fn face(facing: Direction, accepts: [Text], is_required: Bool = true) -> Socket {
   Socket { cell: Cell(0, 0, 0).toward(facing), facing, kind: "pipe", accepts, is_required }
@@ -13,12 +12,8 @@ fn face(facing: Direction, accepts: [Text], is_required: Bool = true) -> Socket 
 
 fn end(facing: Direction) -> Socket { face(facing, ["pipe", "plug"]) }
 
-fn fitting(name: Str, sockets: [Socket]) -> Part {
+fn upright_room(name: Str, sockets: [Socket]) -> Part {
   Part { name, solid: [Cuboid(Cell(-1, -1, -1), Cell(1, 1, 1))], sockets, stays_upright: true }
-}
-
-fn cap(name: Str) -> Part {
-  Part { ..plug, name, sockets: [Socket { ..plug.sockets[0], kind: name, accepts: ["pipe"] }] }
 }
 
 const yoke = Part {
@@ -28,12 +23,12 @@ const yoke = Part {
   stays_upright: true,
 }
 
-const north_rail = fitting("n", [end(:west), end(:east), face(:north, ["rung"])])
-const south_rail = fitting("s", [end(:west), end(:east), face(:south, ["rung"], false)])
-const rung_foot = Socket { ..cap("rung").sockets[0], is_required: false }
+const north_rail = upright_room("n", [end(:west), end(:east), face(:north, ["rung"])])
+const south_rail = upright_room("s", [end(:west), end(:east), face(:south, ["rung"], false)])
+const rung_foot = Socket { ..keyed_cap("rung").sockets[0], is_required: false }
 
 const rung = Part {
-  ..cap("rung"),
+  ..keyed_cap("rung"),
   solid: [Cuboid(Cell(0, 0, 0), Cell(0, 0, 2))],
   sockets: [rung_foot, Socket { ..rung_foot, cell: Cell(0, 0, 2), facing: :up }],
 }
@@ -51,7 +46,7 @@ fn half_ladder(parts: [Part], rungs: Size, seed: Int) -> Bench {
 }
 
 test "a part that needs one of two idle rungs leaves the other" {
-  x = fitting("x", [
+  x = upright_room("x", [
     end(:west),
     face(:east, ["red", "blue"]),
     face(:down, ["red", "rung"]),
@@ -59,7 +54,7 @@ test "a part that needs one of two idle rungs leaves the other" {
   ])
 
   colors = each(["red", "blue"], ["blue", "red"])
-  parts = [x, limited(rung, 2), cap("plug")] + colors.map(name => limited(cap(name), 1))
+  parts = [x, limited(rung, 2), keyed_cap("plug")] + colors.map(name => limited(keyed_cap(name), 1))
   var bench = half_ladder(parts, 2, each(0..200))
   rungs = bench.model().placements.filter(one => one.name == "rung")
   bench.attach("x", 2, 1, own_socket: 0)
@@ -71,7 +66,7 @@ test "a part that needs one of two idle rungs leaves the other" {
 fn random_ladder(edit rng: Rng) -> (List<Part>, Bench) {
   kinds: List<Text> = ["rung", "red", "blue", "dish"]
   sides: List<Direction> = [:north, :south, :up, :down]
-  x = fitting(
+  x = upright_room(
     "x",
     [end(:west), end(:east)] + rng.sample(sides, rng.between(1, 4)).map(facing => {
       face(
@@ -82,13 +77,17 @@ fn random_ladder(edit rng: Rng) -> (List<Part>, Bench) {
   )
 
   // Two dishes on neighboring faces are in each other's way.
-  dish = Part { ..cap("dish"), solid: [Cuboid(Cell(-2, -2, 0), Cell(2, 2, 0))] }
-  var caps = [cap("red"), cap("blue"), dish].map(part => limited(part, rng.below(3)))
-    + [Part { ..limited(rung, 4), weight: 4_000_000_000 }, cap("plug")]
+  dish = Part { ..keyed_cap("dish"), solid: [Cuboid(Cell(-2, -2, 0), Cell(2, 2, 0))] }
+  var caps = [keyed_cap("red"), keyed_cap("blue"), dish].map(part => limited(part, rng.below(3)))
+    + [Part { ..limited(rung, 4), weight: 4_000_000_000 }, keyed_cap("plug")]
 
   rng.shuffle(edit caps)
   rails = [("n", Direction.north), ("t", Direction.south)].map(((name, facing)) => {
-    fitting(name, [end(:west), end(:east), face(facing, ["rung"] + rng.sample(kinds[1..3], 1))])
+    upright_room(name, [
+      end(:west),
+      end(:east),
+      face(facing, ["rung"] + rng.sample(kinds[1..3], 1)),
+    ])
   })
 
   kit = [yoke, x, south_rail] + rails + caps
@@ -143,12 +142,15 @@ test "a part can take a thousand idle rungs, and leaves those that it can do wit
   reds = each(0, 400)
   sockets = List.filled_by(1000, x => Socket { ..face(:up, ["rung", "red"]), cell: Cell(x, 0, 1) })
   rack = Part {
-    ..fitting("rack", [end(:west)] + sockets),
+    ..upright_room("rack", [end(:west)] + sockets),
     solid: [Cuboid(Cell(-1, -1, -1), Cell(999, 1, 1))],
   }
 
-  var bench =
-    half_ladder([rack, limited(rung, 1100), cap("plug"), limited(cap("red"), reds)], 1100, 0)
+  var bench = half_ladder(
+    [rack, limited(rung, 1100), keyed_cap("plug"), limited(keyed_cap("red"), reds)],
+    1100,
+    0,
+  )
   bench.attach("rack", 1100, 1, own_socket: 0)
   idle = bench.model().placements.count(one => one.name == "rung" and one.pose.offset.z == 0)
   expect idle == 100 + reds
@@ -158,10 +160,13 @@ test "a part can take a thousand idle rungs, and leaves those that it can do wit
 // plugs. The last body is at `2 * rungs + 2`.
 fn broken_ladder(x: Part, rungs: Size, plugs: Size) -> Bench {
   rails = [("near", Direction.north), ("far", Direction.south)].map(((name, facing)) => {
-    fitting(name, [end(:west), end(:east), face(facing, ["rung", "plug"])])
+    upright_room(name, [end(:west), end(:east), face(facing, ["rung", "plug"])])
   })
 
-  caps = [Part { ..limited(rung, rungs + 2), weight: 4_000_000_000 }, limited(cap("plug"), plugs)]
+  caps = [
+    Part { ..limited(rung, rungs + 2), weight: 4_000_000_000 },
+    limited(keyed_cap("plug"), plugs),
+  ]
   var bench = Bench([yoke, south_rail, x] + rails + caps, 0)
   bench.attach("near", 0, 0, own_socket: 0)
   bench.lay("near", 1, rungs + 1)
@@ -173,14 +178,14 @@ fn broken_ladder(x: Part, rungs: Size, plugs: Size) -> Bench {
 }
 
 test "an idle rung is soon taken where hundreds of others can't quite be exchanged" {
-  x = fitting("x", [end(:west), face(:up, ["rung"]), face(:down, ["rung"])])
+  x = upright_room("x", [end(:west), face(:up, ["rung"]), face(:down, ["rung"])])
   var bench = broken_ladder(x, 300, plugs: 4)
   bench.lay("x", 602, 1)
   expect bench.bill() == "1 yoke, 2 s, 1 x, 300 near, 300 far, 302 rung, 3 plug"
 }
 
 test "and soon spared where thousands of others can" {
-  x = fitting("x", [end(:west), end(:east), face(:up, ["rung"])])
+  x = upright_room("x", [end(:west), end(:east), face(:up, ["rung"])])
   var bench = broken_ladder(x, 5000, plugs: 9999)
   bench.lay("x", 10_002, 500)
   expect bench.bill() == "1 yoke, 2 s, 500 x, 5000 near, 5000 far, 5002 rung, 1002 plug"

@@ -1,9 +1,9 @@
 // Edits of large models, which would take minutes if each one looked at everything.
 
 import snapkit { AttachError, Cell, Cuboid, Part, Socket, SocketId, Turn }
-import /src/samples { plug, room }
+import /src/samples { limited, plug, room }
 import ./bench { Bench }
-import ./plumbing { lid, limited, mast, pipe, tank, tee }
+import ./plumbing { lid, mast, pipe, tank, tee }
 
 test "half of a run of 20,000 pipes can be cut off and laid again" {
   var bench = Bench([pipe, plug], 0)

@@ -1,9 +1,9 @@
 // Bodies that are taken off by hand.
 
 import snapkit { AttachError, Cell, Cuboid, Options, Part, RemoveError, Socket, Turn }
-import /src/samples { cube, plug }
+import /src/samples { cube, dish, limited, plug }
 import ./bench { Bench }
-import ./plumbing { elbow, lid, limited, pipe, tank, tee }
+import ./plumbing { elbow, lid, pipe, tank, tee }
 
 test "a body at the end of a run goes alone, and the others keep their order" {
   var bench = Bench([pipe, tank, plug], each(0..200))
@@ -78,7 +78,6 @@ test "the order of growth still holds after a removal" {
 
 test "a removal whose search gives up says so" {
   // The clamp closes all three of the corner's sockets. Two of the plugs then become bodies.
-  dish = Part { ..plug, name: "dish", solid: [Cuboid(Cell(-1, -1, 0), Cell(1, 1, 0))] }
   var corner = cube("corner", [:east, :north, :up, :west, :south])
   for edit socket in corner.sockets[3..] { socket.is_required = false }
   jaws = corner.sockets[..3].map(socket => Socket {

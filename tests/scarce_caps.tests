@@ -1,36 +1,36 @@
 // Kits whose caps compete for a small stock, and never for space.
 
 import random
-import snapkit { Cell, Cuboid, Options, Part, Socket, StartError }
-import /src/samples { plug }
+import snapkit { Cell, Options, Part, Socket, StartError }
+import /src/samples { keyed_cap, plug }
 import ./bench { grown }
+import ./toys { slab }
 
 const no_dead_ends = Options { max_dead_ends: 0 }
 
-fn tile(name: Str, limit: Size? = none, weight: u32 = 1) -> Part {
-  socket = Socket { ..plug.sockets[0], kind: name, accepts: ["stud"] }
-  Part { ..plug, name, sockets: [socket], limit, weight }
+fn color(name: Str, limit: Size? = none, weight: u32 = 1) -> Part {
+  Part { ..keyed_cap(name, ["stud"]), limit, weight }
 }
 
-fn plate(length: Int, width: Int, accepts: fn(Cell) -> List<Text>) -> Part {
-  slab = Cuboid(Cell(1, 1, 0), Cell(length, width, 0))
-  sockets =
-    slab.cells().map(cell => Socket { cell, facing: :up, kind: "stud", accepts: accepts(cell) })
-  Part { name: "plate", solid: [slab], sockets }
+// A slab whose studs each take their own list of colors.
+fn mosaic(length: Int, width: Int, accepts: fn(Cell) -> List<Text>) -> Part {
+  shape = slab(length, width)
+  sockets = shape.sockets.map(stud => Socket { ..stud, kind: "stud", accepts: accepts(stud.cell) })
+  Part { ..shape, sockets }
 }
 
 fn baseplate() -> Part {
-  plate(48, 48, cell => if cell.x <= 24 { ["grey", "red"] } else { ["grey"] })
+  mosaic(48, 48, cell => if cell.x <= 24 { ["grey", "red"] } else { ["grey"] })
 }
 
 test "a baseplate's greys are left for the studs that take nothing else" {
-  kit = [baseplate(), tile("grey", 1152, weight: each(9, 1)), tile("red")]
+  kit = [baseplate(), color("grey", 1152, weight: each(9, 1)), color("red")]
   options = Options { max_dead_ends: each(0, 1000) }
   expect grown(kit, 0, 1, options).parts_list.map(line => line.count) == [1, 1152, 1152]
 }
 
 test "a baseplate that's one grey short is uncappable" {
-  kit = [baseplate(), tile("grey", 1151, weight: each(9, 1)), tile("red")]
+  kit = [baseplate(), color("grey", 1151, weight: each(9, 1)), color("red")]
   options = Options { max_dead_ends: each(0, 1000) }
   expect grown(kit, 0, 1, options) fails StartError.uncappable
 }
@@ -53,14 +53,14 @@ test "a first or a later part is capped just if the stock allows, with no dead e
   var rng = random.new(seed)
   colors: List<Text> = ["grey", "red", "blue", "green", "black"]
   var studded =
-    plate(rng.between(1, 8), rng.between(1, 8), _ => { rng.sample(colors, rng.between(1, 3)) })
+    mosaic(rng.between(1, 8), rng.between(1, 8), _ => { rng.sample(colors, rng.between(1, 3)) })
 
   // The stock is close to what one way of capping the plate uses.
   studs = studded.sockets
   used = studs.map(stud => (stud.accepts else [])[0])
-  tiles = colors.map(color => {
-    limit = max(used.count(kind => kind == color) + rng.between(-1, 1), 0)
-    tile(color, if rng.chance(0.9) { limit } else { none }, u32(rng.between(1, 9)))
+  tiles = colors.map(name => {
+    limit = max(used.count(kind => kind == name) + rng.between(-1, 1), 0)
+    color(name, if rng.chance(0.9) { limit } else { none }, u32(rng.between(1, 9)))
   })
 
   foot = Socket { cell: Cell(1, 1, 0), facing: :down, kind: "foot", is_required: false }
@@ -78,10 +78,10 @@ test "a first or a later part is capped just if the stock allows, with no dead e
 
 test "a later plate can have a thousand greys from the first one" {
   foot = Socket { cell: Cell(1, 1, 0), facing: :down, kind: "foot", is_required: false }
-  var first = Part { ..plate(48, 24, _ => ["grey", "red"]), name: "first", weight: 0 }
-  var second = plate(48, 24, _ => ["grey"])
+  var first = Part { ..mosaic(48, 24, _ => ["grey", "red"]), name: "first", weight: 0 }
+  var second = mosaic(48, 24, _ => ["grey"])
   first.sockets.push(foot)
   second.sockets.push(foot)
-  kit = [first, second, tile("grey", 1200, weight: 9), tile("red")]
+  kit = [first, second, color("grey", 1200, weight: 9), color("red")]
   expect grown(kit, 1, 1, no_dead_ends).parts_list.map(line => line.count) == [1, 1, 1200, 1104]
 }

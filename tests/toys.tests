@@ -38,3 +38,10 @@ pub fn base(side: Int) -> Part {
 pub fn with_ceiling(part: Part, height: Int) -> Part {
   Part { ..part, clearance: [Cuboid(Cell(-999, -999, height), Cell(999, 999, 999))] }
 }
+
+// A layer of cells from (1, 1, 0), each with a required socket on top that takes a plug.
+pub fn slab(length: Int, width: Int) -> Part {
+  box = Cuboid(Cell(1, 1, 0), Cell(length, width, 0))
+  sockets = box.cells().map(cell => Socket { cell, facing: :up, kind: "pipe" })
+  Part { name: "slab", solid: [box], sockets }
+}
