@@ -3,44 +3,16 @@
 import random { Rng }
 import snapkit { Cell, Cuboid, Direction, Part, Socket }
 import /src/samples { keyed_cap, limited }
-import ./inspector { can_admit, collide, pieces_of, takes_needless_cap, ways_to_join }
 import ./bench { Bench }
+import ./inspector { can_admit, collide, pieces_of, takes_needless_cap, ways_to_join }
+import ./ladders { end, face, favored_rung, ladder, rail, run_of, rung, upright_room, yoke }
 
-fn face(facing: Direction, accepts: [Text], is_required: Bool = true) -> Socket {
-  Socket { cell: Cell(0, 0, 0).toward(facing), facing, kind: "pipe", accepts, is_required }
-}
-
-fn end(facing: Direction) -> Socket { face(facing, ["pipe", "plug"]) }
-
-fn upright_room(name: Str, sockets: [Socket]) -> Part {
-  Part { name, solid: [Cuboid(Cell(-1, -1, -1), Cell(1, 1, 1))], sockets, stays_upright: true }
-}
-
-const yoke = Part {
-  name: "yoke",
-  solid: [Cuboid(Cell(1, -3, 0), Cell(1, 3, 0))],
-  sockets: [-3, 3].map(y => Socket { ..end(:east), cell: Cell(1, y, 0) }),
-  stays_upright: true,
-}
-
-const north_rail = upright_room("n", [end(:west), end(:east), face(:north, ["rung"])])
-const south_rail = upright_room("s", [end(:west), end(:east), face(:south, ["rung"], false)])
-const rung_foot = Socket { ..keyed_cap("rung").sockets[0], is_required: false }
-
-const rung = Part {
-  ..keyed_cap("rung"),
-  solid: [Cuboid(Cell(0, 0, 0), Cell(0, 0, 2))],
-  sockets: [rung_foot, Socket { ..rung_foot, cell: Cell(0, 0, 2), facing: :up }],
-}
+const needy_rail = rail("n", [face(:north, ["rung"])])
+const easy_rail = rail("s", [face(:south, ["rung"], is_required: false)])
 
 // Builds a ladder, and removes the rail that needed its rungs. The last body is then at `rungs`.
 fn half_ladder(parts: [Part], rungs: Size, seed: Int) -> Bench {
-  var bench = Bench([yoke, north_rail, south_rail] + parts, seed)
-  for side, name in ["n", "s"] {
-    bench.attach(name, 0, side, own_socket: 0)
-    bench.lay(name, side * rungs + 1, rungs - 1)
-  }
-
+  var bench = ladder([needy_rail, easy_rail] + parts, run_of("n", rungs), run_of("s", rungs), seed)
   _ = bench.remove(1)
   bench
 }
@@ -64,46 +36,29 @@ test "a part that needs one of two idle rungs leaves the other" {
 
 // A ladder whose rungs close two openings, one or none, with a random part to put on its end.
 fn random_ladder(edit rng: Rng) -> (List<Part>, Bench) {
-  kinds: List<Text> = ["rung", "red", "blue", "dish"]
+  kinds: List<Text> = ["rung", "red", "blue", "awning"]
   sides: List<Direction> = [:north, :south, :up, :down]
-  x = upright_room(
-    "x",
-    [end(:west), end(:east)] + rng.sample(sides, rng.between(1, 4)).map(facing => {
-      face(
-        facing,
-        rng.sample(kinds, rng.between(1, 2)) + if rng.chance(0.5) { ["rung"] } else { [] },
-      )
-    }),
-  )
+  x = rail("x", rng.sample(sides, rng.between(1, 4)).map(facing => {
+    accepts = rng.sample(kinds, rng.between(1, 2))
+    face(facing, if rng.chance(0.5) { accepts + ["rung"] } else { accepts })
+  }))
 
-  // Two dishes on neighboring faces are in each other's way.
-  dish = Part { ..keyed_cap("dish"), solid: [Cuboid(Cell(-2, -2, 0), Cell(2, 2, 0))] }
-  var caps = [keyed_cap("red"), keyed_cap("blue"), dish].map(part => limited(part, rng.below(3)))
-    + [Part { ..limited(rung, 4), weight: 4_000_000_000 }, keyed_cap("plug")]
+  // Two awnings on neighboring faces are in each other's way.
+  awning = Part { ..keyed_cap("awning"), solid: [Cuboid(Cell(-2, -2, 0), Cell(2, 2, 0))] }
+  var caps = [keyed_cap("red"), keyed_cap("blue"), awning].map(part => limited(part, rng.below(3)))
+    + [limited(favored_rung, 4), keyed_cap("plug")]
 
   rng.shuffle(edit caps)
   rails = [("n", Direction.north), ("t", Direction.south)].map(((name, facing)) => {
-    upright_room(name, [
-      end(:west),
-      end(:east),
-      face(facing, ["rung"] + rng.sample(kinds[1..3], 1)),
-    ])
+    rail(name, [face(facing, ["rung"] + rng.sample(kinds[1..3], 1))])
   })
 
-  kit = [yoke, x, south_rail] + rails + caps
-  var bench = Bench(kit, rng.below(1000))
-  for at in 0..4 { bench.attach("n", at, Int(at > 0), own_socket: 0) }
-  for at in 0..4 {
-    bench.attach(
-      if rng.chance(0.3) { "t" } else { "s" },
-      if at > 0 { 4 + at } else { 0 },
-      1,
-      own_socket: 0,
-    )
-  }
-
+  parts = [x, easy_rail] + rails + caps
+  seed = rng.below(1000)
+  far: List<Text> = List.filled_by(4, _ => if rng.chance(0.3) { "t" } else { "s" })
+  var bench = ladder(parts, run_of("n", 4), far, seed)
   _ = bench.remove(rng.between(1, 3))
-  (kit, bench)
+  ([yoke] + parts, bench)
 }
 
 // Returns how many caps were taken off or exchanged.
@@ -159,20 +114,17 @@ test "a part can take a thousand idle rungs, and leaves those that it can do wit
 // A ladder with two idle rungs beyond those that close both rails. Freeing one of those takes two
 // plugs. The last body is at `2 * rungs + 2`.
 fn broken_ladder(x: Part, rungs: Size, plugs: Size) -> Bench {
-  rails = [("near", Direction.north), ("far", Direction.south)].map(((name, facing)) => {
-    upright_room(name, [end(:west), end(:east), face(facing, ["rung", "plug"])])
-  })
-
-  caps = [
-    Part { ..limited(rung, rungs + 2), weight: 4_000_000_000 },
+  near = rail("near", [face(:north, ["rung", "plug"])])
+  far = rail("far", [face(:south, ["rung", "plug"])])
+  parts = [
+    easy_rail,
+    x,
+    near,
+    far,
+    limited(favored_rung, rungs + 2),
     limited(keyed_cap("plug"), plugs),
   ]
-  var bench = Bench([yoke, south_rail, x] + rails + caps, 0)
-  bench.attach("near", 0, 0, own_socket: 0)
-  bench.lay("near", 1, rungs + 1)
-  bench.attach("far", 0, 1, own_socket: 0)
-  bench.lay("far", rungs + 3, rungs - 1)
-  bench.lay("s", 2 * rungs + 2, 2)
+  var bench = ladder(parts, run_of("near", rungs + 2), run_of("far", rungs) + run_of("s", 2))
   _ = bench.remove(rungs + 1)
   bench
 }
@@ -185,7 +137,7 @@ test "an idle rung is soon taken where hundreds of others can't quite be exchang
 }
 
 test "and soon spared where thousands of others can" {
-  x = upright_room("x", [end(:west), end(:east), face(:up, ["rung"])])
+  x = rail("x", [face(:up, ["rung"])])
   var bench = broken_ladder(x, 5000, plugs: 9999)
   bench.lay("x", 10_002, 500)
   expect bench.bill() == "1 yoke, 2 s, 500 x, 5000 near, 5000 far, 5002 rung, 1002 plug"

@@ -1,8 +1,9 @@
 // Edits of large models, which would take minutes if each one looked at everything.
 
-import snapkit { AttachError, Cell, Cuboid, Part, Socket, SocketId, Turn }
-import /src/samples { limited, plug, room }
+import snapkit { AttachError, Cell, Cuboid, SocketId }
+import /src/samples { keyed_cap, limited, plug, room }
 import ./bench { Bench }
+import ./ladders { face, favored_rung, ladder, rail, run_of }
 import ./plumbing { lid, mast, pipe, tank, tee }
 
 test "half of a run of 20,000 pipes can be cut off and laid again" {
@@ -44,28 +45,14 @@ test "thousands of scarce caps don't slow edits that exchange one, or that are r
 }
 
 test "a removal can leave an opening on every body that stays" {
-  // Two rails leave a yoke side by side. Each rung is one rail's cap, and closes the other rail
-  // too.
-  ends = [-3, 3].map(y => Socket { cell: Cell(1, y, 0), facing: :east, kind: "pipe" })
-  yoke = Part { name: "yoke", solid: [Cuboid(ends[0].cell, ends[1].cell)], sockets: ends }
-  var mirrored = Part { ..tee, name: "mirrored" }
-  mirrored.sockets[2] = Socket { ..tee.sockets[2], cell: Cell(0, -1, 0), facing: :south }
-  spare = Socket { ..lid.sockets[0], cell: Cell(0, 0, 2), facing: :up, is_required: false }
-  rung = Part {
-    ..lid,
-    name: "rung",
-    solid: [Cuboid(Cell(0, 0, 0), spare.cell)],
-    sockets: lid.sockets + [spare],
-    weight: 4_000_000_000,
-  }
-
-  var bench = Bench([yoke, tee, mirrored, rung, plug], 0)
-  for side, name in ["tee", "mirrored"] {
-    bench.attach(name, 0, side, own_socket: 0)
-    bench.lay(name, 1 + side * 50_000, 49_999)
-  }
-
-  expect bench.bill() == "1 yoke, 50000 tee, 50000 mirrored, 50000 rung, 2 plug"
+  // A rung goes with the near rail, since that's where its required socket is.
+  var footed = favored_rung
+  footed.sockets[0].is_required = true
+  near = rail("near", [face(:north, ["rung", "plug"])])
+  far = rail("far", [face(:south, ["rung", "plug"])])
+  parts = [near, far, footed, keyed_cap("plug")]
+  var bench = ladder(parts, run_of("near", 50_000), run_of("far", 50_000))
+  expect bench.bill() == "1 yoke, 50000 near, 50000 far, 50000 rung, 2 plug"
   expect bench.remove(1).size == 50_000
-  expect bench.bill() == "1 yoke, 50000 mirrored, 50000 rung, 2 plug"
+  expect bench.bill() == "1 yoke, 50000 far, 50000 rung, 2 plug"
 }
