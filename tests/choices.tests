@@ -4,7 +4,7 @@
 import random
 import snapkit { Catalog, Cell, Cuboid, Direction, Model, Options, Part, Pose, Socket, Turn, grow }
 import /src/samples { cube, dish, keyed_cap, plug, room, straight }
-import ./bench { Bench }
+import ./bench { Bench, grown }
 import ./toys { plate, tile }
 
 const runs = 600
@@ -156,74 +156,73 @@ test "each of a hub's doors is as likely as another to get its one dock" {
   }
 }
 
-// The ways that a part's openings come to have caps, or to lose scarce ones.
-type Occasion = start | start_with_crowded_ends | step | removal | exchange
+const foot = Socket { cell: Cell(0, 0, 0), facing: :down, kind: "foot", is_required: false }
+const foothold = Socket { ..foot, facing: :up }
+const six_by_one = plate(6, 1)
 
-// Returns the x of each red tile on a strip of six studs, which has a foot at its west end.
-fn reds_on_strip(occasion: Occasion, limit: Size, weight: u32, seed: Int) -> List<Int> {
-  foot = Socket { cell: Cell(0, 0, 0), facing: :down, kind: "foot", is_required: false }
-  (studs, tubes) = (plate(6, 1).sockets[..6], plate(6, 1).sockets[6..])
-  either = studs.map(stud => Socket { ..stud, accepts: ["tube", "red"] })
-  var strip = Part { ..plate(6, 1), name: "strip", sockets: either + [foot], limit: 1 }
-  if occasion == :start_with_crowded_ends {
-    strip.solid.push(Cuboid(Cell(0, 0, 0), Cell(-9, 0, 0)))
-    ends = cube("ends", [:west, :north]).sockets.map(end => Socket { ..end, cell: Cell(-9, 0, 0) })
-    strip.sockets = ends[..1] + strip.sockets + ends[1..]
-  }
-
-  post = Part {
-    ..plug,
-    name: "post",
-    role: :body,
-    sockets: [Socket { ..foot, facing: :up }],
-    weight: 0,
-  }
-
-  lamp = Part {
-    ..post,
-    name: "lamp",
-    sockets: post.sockets + [Socket { ..studs[0], facing: :down, accepts: ["red"] }],
-  }
-
-  cover = Part { ..plate(6, 1), name: "cover", sockets: tubes, weight: 0 }
-  red = Part {
-    ..tile,
-    name: "red",
-    sockets: [Socket { ..tile.sockets[0], kind: "red" }],
-    limit,
-    weight,
-  }
-
-  kit = [strip, lamp, cover, Part { ..red, stays_upright: false }, tile, dish, plug]
-  var bench = Bench(if occasion == :step { [post] + kit } else { kit }, seed)
-  match occasion {
-    :start | :start_with_crowded_ends => {}
-    :step => { expect bench.step() }
-    :removal => {
-      bench.attach("cover", 0, 0, own_socket: 0, turn: Turn {})
-      _ = bench.remove(1)
-    }
-    :exchange => bench.attach("lamp", 0, 6)
-  }
-
-  placements = bench.model().placements
-  (on_strip, first) =
-    (placements.filter(one => one.name == "red"), placements[Int(occasion == :step)])
-  List
-    .filled_by(6, x => x)
-    .filter(x => on_strip.any(one => one.pose.offset == first.pose.cell(Cell(x, 0, 1))))
+// Six studs that each take a tile or a red, and then a foot under the first.
+const strip = Part {
+  ..six_by_one,
+  name: "strip",
+  sockets: six_by_one.sockets[..6].map(stud => Socket { ..stud, accepts: ["tube", "red"] })
+    + [foot],
+  limit: 1,
 }
 
-test "openings that take the same caps are equally likely to have a scarce one, however they got it" {
-  occasion = each(Occasion.all)
+// `build` takes the caps and a seed, and returns a model that has a strip.
+fn expect_reds_scattered(build: fn([Part], Int) -> Model) {
   (limit, weight) = each((2, 1), (4, 9))
-  var reds = List<Int>()
+  red = Part { ..keyed_cap("red", ["stud"]), limit, weight: u32(weight) }
+  var counts = [0; 6]
   for seed in 0..runs {
-    reds.extend(reds_on_strip(occasion, limit, u32(weight), seed))
+    placements = build([red, tile, dish, plug], seed).placements
+    placed = placements.first_where(one => one.name == "strip") else panic("there's no strip")
+    for x in 0..6 {
+      above = placed.pose.cell(Cell(x, 0, 1))
+      counts[x] += placements.count(one => one.name == "red" and one.pose.offset == above)
+    }
   }
 
-  expect reds.size > runs / 2
-  for x in 0..6 {
-    expect is_about(reds.count(one => one == x), F64(reds.size) / F64(6 * runs))
+  expect counts.sum() > runs / 2
+  for count in counts { expect is_about(count, F64(counts.sum()) / F64(6 * runs)) }
+}
+
+test "a first part's studs are equally likely to have a scarce cap" {
+  expect_reds_scattered((caps, seed) => grown([strip] + caps, 0, seed))
+}
+
+test "studs are equally likely to have a scarce cap, though listed between crowded openings" {
+  ends = cube("ends", [:west, :north]).sockets.map(end => Socket { ..end, cell: Cell(-9, 0, 0) })
+  crowded = Part {
+    ..strip,
+    solid: strip.solid + [Cuboid(Cell(0, 0, 0), Cell(-9, 0, 0))],
+    sockets: ends[..1] + strip.sockets + ends[1..],
   }
+
+  expect_reds_scattered((caps, seed) => grown([crowded] + caps, 0, seed))
+}
+
+test "the studs of a body that a step adds are equally likely to have a scarce cap" {
+  post = Part { ..cube("post", []), sockets: [foothold], weight: 0 }
+  expect_reds_scattered((caps, seed) => grown([post, strip] + caps, 1, seed))
+}
+
+test "studs that a removal bares are equally likely to have a scarce cap" {
+  cover = Part { ..six_by_one, name: "cover", sockets: six_by_one.sockets[6..] }
+  expect_reds_scattered((caps, seed) => {
+    var bench = Bench([strip, cover] + caps, seed)
+    bench.attach("cover", 0, 0, own_socket: 0, turn: Turn {})
+    _ = bench.remove(1)
+    bench.model()
+  })
+}
+
+test "studs are equally likely to lose a scarce cap in an exchange" {
+  holder = Socket { ..strip.sockets[0], facing: :down, accepts: ["red"] }
+  lamp = Part { ..cube("lamp", []), sockets: [foothold, holder] }
+  expect_reds_scattered((caps, seed) => {
+    var bench = Bench([strip, lamp] + caps, seed)
+    bench.attach("lamp", 0, 6)
+    bench.model()
+  })
 }

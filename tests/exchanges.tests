@@ -90,7 +90,7 @@ test "a large model goes on growing when its bungs are all on mains" {
   expect count(model, "wye") + count(model, "sewer") == 20_001 and count(model, "bung") <= 2000
 }
 
-test "so does one whose bungs and covers come in 16 colors" {
+test "a large model goes on growing when its scarce bungs and its covers come in 16 colors" {
   colors = in_colors(bungs(125), 16)
   model = grown([wye, sewer] + colors + in_colors(cover, 16), 20_000, 1)
   expect count(model, "wye") + count(model, "sewer") == 20_001
@@ -133,7 +133,7 @@ test "thousands of bungs whose covers have no room don't slow a large model" {
   expect body_count(model) == 20_001 and count(model, "cover") == 0
 }
 
-test "nor do thousands that could be exchanged, if the covers are one too few" {
+test "thousands of bungs that could be exchanged don't slow a model whose covers are one too few" {
   crosses = Part { ..cross, limit: none, weight: 5 }
   caps = [Part { ..bungs(2000), weight: 99 }, Part { ..cover, limit: 301 }]
   model = grown([hall, crosses, Part { ..sewer, limit: 1500 }] + caps, 20_000, 1)

@@ -90,7 +90,9 @@ test "an idle cap is only taken if the part can't be capped without it, whatever
   expect List.filled_by(200, judge_ladder).sum() > 100
 }
 
-test "nor is one taken needlessly from a generated ladder" (seed: Int) { _ = judge_ladder(seed) }
+test "no idle cap is taken needlessly from a generated ladder" (seed: Int) {
+  _ = judge_ladder(seed)
+}
 
 test "a part can take a thousand idle rungs, and leaves those that it can do without" {
   // Each of its sockets could take a rung or a red.
@@ -136,7 +138,7 @@ test "an idle rung is soon taken where hundreds of others can't quite be exchang
   expect bench.bill() == "1 yoke, 2 s, 1 x, 300 near, 300 far, 302 rung, 3 plug"
 }
 
-test "and soon spared where thousands of others can" {
+test "an idle rung is soon spared where thousands of others can be exchanged" {
   x = rail("x", [face(:up, ["rung"])])
   var bench = broken_ladder(x, 5000, plugs: 9999)
   bench.lay("x", 10_002, 500)

@@ -229,7 +229,7 @@ test "steps and edits mix freely, and each is accepted or refused as trying ever
   ]
 }
 
-test "steps and edits mix as freely on generated kits" (seed: Int) {
+test "the inspector agrees with each step, attach and removal on a generated kit" (seed: Int) {
   set_time_limit(120s)
   _ = judge_session(seed)
 }
@@ -250,7 +250,7 @@ test "changes of cap mix with the rest, and each is accepted or refused as tryin
   ]
 }
 
-test "changes of cap mix as freely on generated kits" (seed: Int) {
+test "the inspector agrees with each change of cap on a generated kit" (seed: Int) {
   set_time_limit(120s)
   _ = judge_session(seed, changes: 2)
 }

@@ -167,10 +167,13 @@ test "caps are exchanged whenever that admits a body, and only where it would be
   expect exchanges >= 10
 }
 
-test "exchanges are as fair on generated kits" (seed: Int, is_roomy: Bool) {
+test "a generated kit's caps are exchanged just when a body needs that" (
+  seed: Int,
+  is_roomy: Bool,
+) {
   _ = expect_fair_exchanges(seed, is_roomy)
 }
 
-test "and on kits whose stock is split into colors" {
+test "caps whose stock is split into colors are exchanged just when a body needs that" {
   _ = expect_fair_exchanges(each(0..30), each(false, true), has_colors: true)
 }
