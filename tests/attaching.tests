@@ -60,16 +60,38 @@ test "a clearance counts as a clash, and a clash comes before a limit" {
   expect bench.attach("wide", 0, 1) fails AttachError.over_quota
 }
 
-test "an attach whose search gives up says so" {
-  var stub = cube("stub", [:east])
+// A stub, and a corner whose three openings can't all be capped, which takes a dead end to find
+// out.
+fn corner_kit(stub_clearance: [Cuboid] = []) -> List<Part> {
+  var stub = Part { ..cube("stub", [:east]), clearance: stub_clearance }
   stub.sockets[0].is_required = false
   var corner = cube("corner", [:east, :north, :up, :west])
   corner.solid = [Cuboid(Cell(-3, 0, 0), Cell(0, 0, 0))]
   corner.sockets[3].cell = Cell(-3, 0, 0)
-  kit = [stub, corner, dish, limited(plug, 1)]
-  var hasty = Bench(kit, 0, Options { max_dead_ends: 0 }), patient = Bench(kit, 0)
-  expect hasty.attach("corner", 0, 0, own_socket: 3) fails AttachError.gave_up
-  expect patient.attach("corner", 0, 0, own_socket: 3) fails AttachError.uncappable
+  [stub, corner, dish, limited(plug, 1)]
+}
+
+fn Bench.refusal_of_corner(edit self, turn: Turn? = none) -> AttachError? {
+  @attach("corner", 0, 0, own_socket: 3, turn: turn) catch reason { return reason }
+  none
+}
+
+const hasty = Options { max_dead_ends: 0 }
+
+test "an attach whose search gives up says so, before and after a removal" {
+  (options, due) = each((hasty, AttachError.gave_up), (Options {}, AttachError.uncappable))
+  var bench = Bench(corner_kit(), each(0..200), options)
+  expect bench.refusal_of_corner() == due
+  bench.attach("stub", 0, 0)
+  expect bench.remove(1) == [1]
+  expect bench.refusal_of_corner() == due
+}
+
+test "an attach says that it gave up if any pose did, though another is uncappable" {
+  (options, due) = each((hasty, AttachError.gave_up), (Options {}, AttachError.uncappable))
+  var bench = Bench(corner_kit([Cuboid(Cell(4, 1, 0), Cell(4, 1, 0))]), each(0..200), options)
+  expect bench.refusal_of_corner(Turn {}) == AttachError.uncappable
+  expect bench.refusal_of_corner() == due
 }
 
 test "each reason for not attaching has its own words" {
@@ -123,6 +145,17 @@ test "a part that's in use as a cap is only over its limit if it can't be exchan
       expect bench.bill() == "1 drum, 1 valve, 2 plug"
     }
   }
+}
+
+test "one color of a part gives way to another, so that it can be the body" {
+  var drum = Part { ..pipe, name: "drum" }
+  drum.sockets[1].is_required = false
+  colors = ["red", "blue"].map(name => Part { ..limited(plug, 1), name, role: :body_or_cap })
+  var bench = Bench([drum] + colors, each(0..200))
+  bench.put("red", 0, 0)
+  bench.attach("red", 0, 1)
+  expect bench.model().placements.map(one => (one.name, one.is_cap))
+    == [("drum", false), ("red", false), ("blue", true)]
 }
 
 test "growth goes on from an attached part, even after a step has returned false" {

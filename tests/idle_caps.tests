@@ -34,6 +34,19 @@ test "a part that needs one of two idle rungs leaves the other" {
   expect bench.bill() == "1 yoke, 2 s, 1 x, 2 rung, 1 plug, 1 {colors[0]}, 1 {colors[1]}"
 }
 
+test "a cap that closes an opening is exchanged before an idle one is taken" {
+  x = upright_room("x", [end(:west), face(:up, ["rung", "red"])])
+  y = rail("y", [face(:up, ["red", "blue"])])
+  caps = [limited(rung, 1), keyed_cap("plug"), limited(keyed_cap("red"), 1), keyed_cap("blue")]
+  var bench = half_ladder([x, y] + caps, 1, each(0..200))
+  bench.attach("y", 1, 1, own_socket: 0)
+  bench.put("red", 2, 2)
+  bench.attach("x", 2, 1, own_socket: 0)
+  expect bench.model().placements.first_where(one => one.name == "rung")?.bounds
+    == Cuboid(Cell(3, -1, 0), Cell(3, 1, 0))
+  expect bench.bill() == "1 yoke, 1 s, 1 x, 1 y, 1 rung, 1 plug, 1 red, 1 blue"
+}
+
 // A ladder whose rungs close two openings, one or none, with a random part to put on its end.
 fn random_ladder(edit rng: Rng) -> (List<Part>, Bench) {
   kinds: List<Text> = ["rung", "red", "blue", "awning"]

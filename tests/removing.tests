@@ -1,7 +1,7 @@
 // Bodies that are taken off by hand.
 
 import snapkit { AttachError, Cell, Cuboid, Options, Part, RemoveError, Socket, Turn }
-import /src/samples { cube, dish, limited, plug }
+import /src/samples { cube, dish, limited, plug, room }
 import ./bench { Bench }
 import ./plumbing { elbow, lid, pipe, tank, tee }
 
@@ -53,6 +53,17 @@ test "a scarce cap is exchanged to close the opening that a removal leaves" {
   }
 
   expect exchanges > 50
+}
+
+test "a removal that bares two openings exchanges a distant cap" {
+  var hub = Part { ..room("hub", [:east, :north, :west]), stays_upright: true }
+  hub.sockets[2].accepts = ["pipe", "lid"]
+  drum = Part { ..room("drum", [:west]), stays_upright: true }
+  var bench = Bench([hub, elbow, drum, Part { ..plug, limit: 2, weight: 9 }, lid], each(0..200))
+  for at in 0..3 { bench.attach("elbow", at, 0, own_socket: 1) }
+  bench.attach("drum", 0, 2, own_socket: 0)
+  expect bench.remove(4) == [4]
+  expect bench.remove(2) == [2] and bench.bill() == "1 hub, 2 elbow, 2 plug, 1 lid"
 }
 
 test "growth uses what a removal freed, even at sockets where nothing fitted" {
