@@ -11,15 +11,15 @@ pub module
 
 import random
 import ./src/assemblies { Assembly, closing, replaces }
-import ./src/cap_search { are_all_apart }
 import ./src/catalogs
+import ./src/drafts { Refusal, caps_at }
 import ./src/frontiers { Frontier }
 import ./src/grid
 import ./src/models { are_allowed, model_of }
 import ./src/parts { are_mated }
-import ./src/placements { joins_by_that_socket }
-import ./src/plans {
-  Refusal, are_linked, attaches_in, caps_at, closes, is_attached, is_closed_by_one, is_on_one,
+import ./src/placements {
+  are_all_apart, are_linked, attaches_in, closes, is_attached, is_closed_by_one, is_on_one,
+  joins_by_that_socket,
 }
 import ./src/poses
 import ./src/remains { Remains, is_removal, remains_of }

@@ -1,20 +1,22 @@
 // A site that's finished after every change, because each body arrives together with its caps.
 
 import random
-import ./cap_search { are_all_apart, are_in_stock }
+import ./cap_search { are_in_stock }
 import ./catalogs { Catalog }
+import ./drafts { Draft, Refusal, is_valid_draft, make_draft }
 import ./exchanges { Patience, can_free_body, with_exchanges }
 import ./offers { OfferIndex }
 import ./parts { Socket, are_mated }
-import ./placements { Placement, are_apart, place, place_boxes }
-import ./plans {
-  Draft, Refusal, are_caps_from, can_plan, closes, has_allowed_caps, has_caps_on_bodies, rests_on,
-  is_closed, is_closed_but_for, is_closed_by_one, is_closed_in, is_joined, is_on_one, make_draft,
-  refund,
+import ./placements {
+  Placement, are_all_apart, are_apart, are_caps_from, closes, is_closed_by_one, is_on_one, place,
+  place_boxes, rests_on, uses_of,
 }
 import ./poses { Pose }
 import ./shortages { is_hopeless }
-import ./sites { Site, SocketId, uses_of }
+import ./sites {
+  Site, SocketId, has_allowed_caps, has_caps_on_bodies, is_closed, is_closed_but_for, is_closed_in,
+  is_joined, refund,
+}
 
 pub type Assembly { pub readonly site: Site, offers: OfferIndex, pub readonly max_dead_ends: Size }
   claim is_closed(@site)
@@ -218,7 +220,7 @@ fn settle(
   edit rng: random.Rng,
   max_dead_ends: Size,
 ) fails Refusal {
-  proved require can_plan(site, draft)
+  proved require is_valid_draft(site, draft)
   proved require if draft.body is some(body) { body.is_from(site.catalog) and not body.is_cap }
 
   claim if succeeds { is_built(old site, site, old draft) } else { identical(site, old site) }

@@ -4,9 +4,8 @@ part cap_search_proofs
 
 import random
 import ./allotments { allot }
-import ./placements { Placement, are_apart }
+import ./placements { Placement, are_all_apart, are_apart, uses_of }
 import ./rivals { Rivals, bounds_of }
-import ./sites { uses_of }
 
 pub type NoCaps = impossible | gave_up
 
@@ -203,12 +202,6 @@ pub spec fn compete_for_space(options: [List<Placement>]) -> Bool {
 
 pub spec fn are_among(caps: [Placement], options: [List<Placement>]) -> Bool {
   every at, cap in caps { at < options.size and options[at].has(cap) }
-}
-
-pub spec fn are_all_apart(placements: [Placement]) -> Bool {
-  every i in 0..placements.size {
-    every j in 0..i { are_apart(placements[i], placements[j]) }
-  }
 }
 
 // Each is still in stock when the ones before it have been taken.

@@ -3,11 +3,11 @@
 // So it needn't tell colors apart, and a part here stands for its whole pool.
 
 import ./cap_search { choose_caps, has_room }
+import ./drafts { Draft, is_valid_draft, caps_at }
 import ./offers { Offer, OfferIndex, Trade, are_of_caps, closes_several, is_idle }
 import ./parts { Socket }
 import ./placements { Placement, place }
-import ./plans { Draft, are_cap_ids, can_plan, caps_at }
-import ./sites { Site }
+import ./sites { Site, are_cap_ids }
 
 // How often each search may backtrack, whether one has given up at that, and its work so far.
 pub data Patience { max_dead_ends: Size, has_run_out: Bool = false, offers_seen: Int = 0 }
@@ -19,7 +19,7 @@ pub fn with_exchanges(
   edit index: OfferIndex,
   edit patience: Patience,
 ) -> Draft? {
-  proved require can_plan(site, draft)
+  proved require is_valid_draft(site, draft)
 
   claim if result is some(wider) { widens(site, wider, old draft) }
   claim if site.placed.is_empty() { result is none and patience == old patience }
@@ -43,7 +43,7 @@ fn sparing_idle(
   edit index: OfferIndex,
   max_dead_ends: Size,
 ) -> Draft {
-  proved require can_plan(site, draft) and widens(site, wider, draft)
+  proved require is_valid_draft(site, draft) and widens(site, wider, draft)
 
   claim widens(site, result, draft)
 
@@ -94,7 +94,7 @@ fn search_briefly_first(
   edit index: OfferIndex,
   edit patience: Patience,
 ) -> Draft? {
-  proved require can_plan(site, trial.draft)
+  proved require is_valid_draft(site, trial.draft)
 
   claim if result is some(wider) { widens(site, wider, trial.draft) }
   claim if site.placed.is_empty() and not trial.has_lifted {
@@ -114,7 +114,7 @@ fn search_briefly_first(
 // A proposal takes each cap to close just one opening. So where it exchanges one that closes
 // several, that cap is either lifted or kept, and the rest are proposed again.
 fn search(site: Site, first: Trial, edit index: OfferIndex, edit patience: Patience) -> Draft? {
-  proved require can_plan(site, first.draft)
+  proved require is_valid_draft(site, first.draft)
 
   claim if result is some(wider) { widens(site, wider, first.draft) }
   claim if site.placed.is_empty() and not first.has_lifted {
@@ -187,7 +187,7 @@ data Trial {
 
 // Returns the ids of the other caps to exchange.
 fn Trial.propose(self, site: Site, edit index: OfferIndex, edit patience: Patience) -> List<Int>? {
-  proved require can_plan(site, @draft)
+  proved require is_valid_draft(site, @draft)
 
   claim if result is some(ids) { are_cap_ids(site, ids) }
   claim if site.placed.is_empty() and not @has_lifted {
@@ -202,7 +202,7 @@ fn Trial.propose(self, site: Site, edit index: OfferIndex, edit patience: Patien
 
 // Returns offers of the parts that the draft may be short of, for parts that are in stock.
 fn offers_for(site: Site, trial: Trial, edit index: OfferIndex) -> List<Offer> {
-  proved require can_plan(site, trial.draft)
+  proved require is_valid_draft(site, trial.draft)
 
   claim are_of_caps(site, result)
 
@@ -316,7 +316,7 @@ fn gather(
 
 // Returns the ids of offered caps that leave enough for the draft if they're exchanged.
 fn pick(site: Site, draft: Draft, offers: [Offer], edit patience: Patience) -> List<Int>? {
-  proved require can_plan(site, draft) and are_of_caps(site, offers)
+  proved require is_valid_draft(site, draft) and are_of_caps(site, offers)
 
   claim if result is some(exchanged) { are_cap_ids(site, exchanged) }
 

@@ -2,16 +2,16 @@
 
 part model_terms, model_proofs
 
-import ./cap_search { are_all_apart }
 import ./catalogs { Catalog }
 import ./grid { Cell }
 import ./parts { Socket, are_mated }
-import ./placements { Placement }
-import ./plans {
-  are_linked, closes, has_allowed_caps, has_caps_on_bodies, is_attached, is_closed,
-  is_closed_by_one, is_closed_in,
+import ./placements {
+  Placement, are_all_apart, are_linked, closes, is_attached, is_closed_by_one, uses_of,
 }
-import ./sites { Site, SocketId, has_bodies_then_caps, uses_of }
+import ./sites {
+  Site, SocketId, has_allowed_caps, has_bodies_then_caps, has_caps_on_bodies, is_closed,
+  is_closed_in,
+}
 
 // Two sockets that are joined. `earlier` is on the placement that comes first in the model.
 pub data Connection { earlier: SocketId, later: SocketId }

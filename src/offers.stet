@@ -10,9 +10,9 @@
 // A part here stands for its whole pool, since exchanging one color for another gains nothing.
 
 import random
+import ./drafts { Draft, caps_at }
 import ./parts { Socket }
 import ./placements { Placement }
-import ./plans { Draft, caps_at }
 import ./sites { Site }
 
 // Gets one part back by putting another in its place, or none if it's idle.

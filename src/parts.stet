@@ -1,6 +1,6 @@
 // The parts of a kit as the user describes them, and the rule for which sockets join.
 
-import ./grid { Cell, Cuboid, Direction }
+import ./grid { Cell, Cuboid, Direction, origin }
 import ./motions { moves_cell, turns_direction }
 import ./poses { Pose }
 

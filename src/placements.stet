@@ -1,9 +1,11 @@
 // A part at its place in a model, and the rule for which parts can stand together.
 
+part placement_terms
+
 import ./catalogs { Catalog, brings_to, may_turn }
 import ./grid { Cell, Cuboid }
 import ./motions { moves_box }
-import ./parts { Part, Socket, are_mated, moves_socket }
+import ./parts { Socket, are_mated, moves_socket }
 import ./poses { Pose }
 
 // The boxes and sockets are the part's own, in the same order, in the model's coordinates.
@@ -66,54 +68,6 @@ internal fn Placement.mates_of(self, socket: Socket, catalog: Catalog) -> List<S
     .filter(at => socket.mates(@sockets[at]))
 }
 
-// Says that this is one of the catalog's parts, with every box and socket moved by its pose.
-pub spec fn Placement.is_from(self, catalog: Catalog) -> Bool {
-  opaque
-
-  catalog.parts.get(@part) is some(design)
-    and @name == design.name
-    and moves_boxes(@pose, design.solid, @solid)
-    and moves_boxes(@pose, design.clearance, @clearance)
-    and @sockets.size == design.sockets.size
-    and every at, socket in @sockets { moves_socket(@pose, design.sockets[at], socket) }
-}
-
-// Says that the part's role, weight and `stays_upright` let it be added to a model in this way. A
-// body needs no weight, since it can be attached by hand.
-pub spec fn Placement.is_allowed_by(self, catalog: Catalog) -> Bool {
-  catalog.parts.get(@part) is some(design)
-    and design.role != (if @is_cap { :body } else { :cap })
-    and (design.weight > 0 or not @is_cap)
-    and may_turn(design, @pose.turn)
-}
-
-pub spec fn Placement.is_body_in(self, catalog: Catalog, part: Int, pose: Pose) -> Bool {
-  @part == part
-    and @pose == pose
-    and not @is_cap
-    and @is_from(catalog)
-    and catalog.parts.get(part) is some(design)
-    and @name == design.name
-}
-
-// Says that growth may choose this part.
-pub spec fn Placement.has_weight(self, catalog: Catalog) -> Bool {
-  catalog.parts.get(@part) is some(design) and design.weight > 0
-}
-
-pub proof fn joins_by_that_socket(catalog: Catalog, placement: Placement, target: Socket) {
-  require placement.is_from(catalog)
-  claim every at, local in catalog.parts[placement.part].sockets {
-    if brings_to(placement.pose, local, target) {
-      at < placement.sockets.size and are_mated(placement.sockets[at], target)
-    }
-  }
-}
-
-spec fn moves_boxes(pose: Pose, locals: [Cuboid], boxes: [Cuboid]) -> Bool {
-  boxes.size == locals.size and every at, box in boxes { moves_box(pose, locals[at], box) }
-}
-
 fn widened(start: Cuboid, boxes: [Cuboid]) -> Cuboid {
   claim result.encloses(start) and every box in boxes { result.encloses(box) }
 
@@ -138,13 +92,4 @@ internal fn Placement.takes_up(self, cell: Cell) -> Bool {
 
 fn any_overlap(boxes: [Cuboid], others: [Cuboid]) -> Bool {
   boxes.any(box => others.any(other => box.overlaps(other)))
-}
-
-pub spec fn are_apart(a: Placement, b: Placement) -> Bool { keeps_off(a, b) and keeps_off(b, a) }
-
-spec fn keeps_off(a: Placement, b: Placement) -> Bool {
-  every box in a.solid {
-    (every other in b.solid { not box.overlaps(other) })
-      and every other in b.clearance { not box.overlaps(other) }
-  }
 }

@@ -1,4 +1,5 @@
 import ./grid { Cell, origin }
+import ./parts { Part }
 import ./poses { Turn }
 import ./samples { cube }
 

@@ -4,13 +4,11 @@ part remains_terms
 
 import ./grid { Cell }
 import ./models { are_allowed }
-import ./parts { Socket, are_mated }
-import ./placements { Placement }
-import ./plans {
-  are_linked, closes, has_allowed_caps, has_caps_on_bodies, is_attached, is_closed_but_for,
-  is_closed_by_one, is_joined, is_on_one, rests_on,
+import ./parts { Socket }
+import ./placements { Placement, are_linked, closes, is_attached, is_closed_by_one }
+import ./sites {
+  Site, SocketId, has_allowed_caps, has_caps_on_bodies, has_just, is_closed_but_for, is_joined,
 }
-import ./sites { Site, SocketId, has_just }
 
 pub data Remains {
   site: Site,

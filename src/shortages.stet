@@ -4,8 +4,8 @@
 // This only refuses what a full search would. A body that passes may still be refused.
 
 import ./catalogs { Need }
+import ./drafts { Draft }
 import ./offers { OfferIndex, clear_of_bodies }
-import ./plans { Draft }
 import ./poses { Pose }
 import ./sites { Site }
 

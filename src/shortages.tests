@@ -4,7 +4,7 @@ import ./catalogs { Catalog }
 import ./grid { Cell, Cuboid, origin }
 import ./parts { Part, Socket }
 import ./placements { place_boxes }
-import ./plans { make_draft }
+import ./drafts { make_draft }
 import ./samples { cube, keyed_cap, plug }
 
 const post = cube("post", [:up])

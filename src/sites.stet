@@ -1,12 +1,13 @@
 // The parts that have been placed so far. A site never has a clash or exceeds a quota, though it
 // may have sockets that still need closing.
 
+part site_terms
+
 import ./box_index { BoxIndex }
-import ./cap_search { are_all_apart }
 import ./catalogs { Catalog }
 import ./grid { Cell, Cuboid }
 import ./parts { Part, Socket, are_mated }
-import ./placements { Placement, are_apart }
+import ./placements { Placement, are_all_apart, are_apart, closes, is_on_one, rests_on, uses_of }
 
 // One socket of one placement, by its position in that placement's `sockets`.
 pub data SocketId { placement: Int, socket: Size }
@@ -52,10 +53,6 @@ spec fn lists_bodies(placed: Map<Int, Placement>, ids: [Int], bodies: [Placement
 pub const unlimited: Size = 1 << 56
 
 pub fn quota(part: Part) -> Int { part.limit else unlimited }
-
-pub spec fn uses_of(part: Int, placements: [Placement]) -> Int {
-  placements.count(placement => placement.part == part)
-}
 
 const max_volume_per_box = 16 * 16 * 16
 

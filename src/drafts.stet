@@ -1,15 +1,19 @@
 // Decides whether a body may join a site, and which caps would finish it, without changing
 // anything.
 
-part plan_terms
+part draft_terms
 
 import random
-import ./cap_search { are_all_apart, draw_caps }
-import ./catalogs { Catalog, brings_to, may_turn }
+import ./cap_search { draw_caps }
+import ./catalogs { Catalog, may_turn }
 import ./parts { Socket, are_mated }
-import ./placements { Placement, are_apart, place }
-import ./poses { Pose }
-import ./sites { Site, SocketId, unlimited, uses_of }
+import ./placements {
+  Placement, are_all_apart, are_apart, are_caps_from, closes, is_closed_by_one, is_on_one,
+  is_seal_of, place, rests_on, uses_of,
+}
+import ./sites {
+  Site, SocketId, are_cap_ids, has_caps_on_bodies, is_closed_but_for, refund, unlimited,
+}
 
 // A change that's being considered.
 pub data Draft {
@@ -86,7 +90,7 @@ pub fn Draft.find_caps(
   edit rng: random.Rng,
   max_dead_ends: Size,
 ) -> List<Placement> fails Refusal {
-  proved require can_plan(site, self)
+  proved require is_valid_draft(site, self)
 
   claim (fails :over_quota) == not @fits(site)
   claim if succeeds {
@@ -130,7 +134,7 @@ pub fn Draft.find_caps(
 // Draws one of these caps, from those that would close all of the draft's openings by themselves.
 pub fn Draft.draw_sole_cap(self, site: Site, caps: [Placement], edit rng: random.Rng) -> Placement
     fails Refusal {
-  proved require can_plan(site, self) and every cap in caps { rests_on(cap, site.bodies) }
+  proved require is_valid_draft(site, self) and every cap in caps { rests_on(cap, site.bodies) }
 
   claim if succeeds {
     caps.has(result) and @has_room_for(site, [result]) and @has_stock_for(site, [result])
@@ -164,7 +168,7 @@ fn closes_all(cap: Placement, openings: [Socket]) -> Bool {
 
 // Returns the required sockets that would be open: the body's own, and those that lost their mates.
 pub fn Draft.openings(self, site: Site) -> List<Socket> {
-  proved require can_plan(site, self)
+  proved require is_valid_draft(site, self)
 
   claim every socket in result { @keeps(site, socket) and is_on_one(socket, @bodies(site)) }
   claim every socket: Socket {
