@@ -5,7 +5,7 @@ part cap_search_proofs
 import random
 import ./allotments { allot }
 import ./placements { Placement, are_all_apart, are_apart, uses_of }
-import ./rivals { Rivals, bounds_of }
+import ./rivals { Rivals, reach_of }
 
 pub type NoCaps = impossible | gave_up
 
@@ -63,7 +63,7 @@ fn draw_order(options: [List<Placement>], edit rng: random.Rng) -> List<Int> {
   claim is_permutation(result, range_list(0, options.size))
 
   rivals = Rivals(options)
-  reach = options.map(caps => if caps.is_empty() { none } else { some(bounds_of(caps)) })
+  reach = options.map(reach_of)
   var order = List.filled_by(options.size, at => at), free = List<Int>()
   for at, caps in options {
     competes = caps.any(cap => rivals.any(cap, other => {

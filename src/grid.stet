@@ -74,6 +74,15 @@ pub fn Cuboid.hull(self, other: Cuboid) -> Cuboid {
   Cuboid { low: lowest(@low, other.low), high: highest(@high, other.high) }
 }
 
+// Returns the smallest box that encloses this one and all of those.
+internal fn Cuboid.widened(self, boxes: [Cuboid]) -> Cuboid {
+  claim result.encloses(self) and every box in boxes { result.encloses(box) }
+
+  var bounds = self
+  for box in boxes { bounds = bounds.hull(box) }
+  bounds
+}
+
 // Returns the cells that are in both boxes, if there are any.
 pub fn Cuboid.intersection(self, other: Cuboid) -> Cuboid? {
   if not @overlaps(other) { return none }

@@ -52,7 +52,7 @@ pub fn place_boxes(catalog: Catalog, part: Size, pose: Pose) -> Placement {
   design = catalog.parts[part]
   solid = design.solid.map(box => pose.cuboid(box))
   clearance = design.clearance.map(box => pose.cuboid(box))
-  bounds = widened(widened(solid[0], solid), clearance)
+  bounds = solid[0].widened(solid).widened(clearance)
   Placement { part, name: "", pose, is_cap: false, solid, clearance, sockets: [], bounds }
 }
 
@@ -66,14 +66,6 @@ internal fn Placement.mates_of(self, socket: Socket, catalog: Catalog) -> List<S
 
   catalog.sockets_on(@part, @pose.local_cell(socket.cell_ahead()))
     .filter(at => socket.mates(@sockets[at]))
-}
-
-fn widened(start: Cuboid, boxes: [Cuboid]) -> Cuboid {
-  claim result.encloses(start) and every box in boxes { result.encloses(box) }
-
-  var bounds = start
-  for box in boxes { bounds = bounds.hull(box) }
-  bounds
 }
 
 pub fn Placement.clashes_with(self, other: Placement) -> Bool {

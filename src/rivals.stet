@@ -25,18 +25,17 @@ pub fn Rivals.new(options: [List<Placement>]) -> Rivals {
   if options.size <= max_unindexed { return Rivals { count: options.size, index: none } }
   var index = BoxIndex()
   for at, caps in options {
-    if not caps.is_empty() { index.add(at, bounds_of(caps)) }
+    if reach_of(caps) is some(reach) { index.add(at, reach) }
   }
 
   Rivals { count: options.size, index }
 }
 
-pub fn bounds_of(caps: [Placement]) -> Cuboid {
-  claim every cap in caps { result.encloses(cap.bounds) }
+// Returns a box that has room for any of an opening's caps, unless it has none.
+pub fn reach_of(caps: [Placement]) -> Cuboid? {
+  claim every cap in caps { result is some(reach) and reach.encloses(cap.bounds) }
 
-  var bounds = caps[0].bounds
-  for cap in caps { bounds = bounds.hull(cap.bounds) }
-  bounds
+  (try caps.first()).bounds.widened(caps.map(cap => cap.bounds))
 }
 
 // Says whether any opening is wanted. One whose caps are all clear of `cap` may not be asked.
