@@ -23,7 +23,7 @@ import ./src/placements {
 }
 import ./src/poses
 import ./src/remains { Remains, is_removal, remains_of }
-import ./src/sites
+import ./src/sites { SiteSocket }
 
 pub type Cell = grid.Cell
 pub type Cuboid = grid.Cuboid
@@ -41,7 +41,7 @@ pub type InvalidPart = catalogs.InvalidPart
 pub type Model = models.Model
 pub type Placement = placements.Placement
 pub type Connection = models.Connection
-pub type SocketId = sites.SocketId
+pub type SocketId = models.SocketId
 pub type PartCount = models.PartCount
 
 pub type Order = frontiers.Order
@@ -137,7 +137,7 @@ ChangeCapError is Shown {
 pub type Growth { assembly: Assembly, frontier: Frontier }
   claim are_linked(@assembly.site.bodies)
   claim are_allowed(@assembly.site.bodies, @assembly.site.catalog)
-  claim every id: SocketId {
+  claim every id: SiteSocket {
     if @frontier.has(id) { @assembly.has_body_socket(id) }
   }
 
@@ -301,7 +301,7 @@ pub fn Growth.attach(
   claim identical(@catalog(), (old self).catalog())
   claim terminates
 
-  id = @assembly.find_socket(at) else fail :no_such_socket
+  id = @assembly.find_socket(at.placement, at.socket) else fail :no_such_socket
   socket = @assembly.open_socket(id) else fail :already_joined
   part = @catalog().find(name) else fail :unknown_part
   if not @catalog().parts[part].role.is_body { fail :only_a_cap }
@@ -386,7 +386,7 @@ pub fn Growth.remove(edit self, position: Int, edit rng: random.Rng) -> ignorabl
 
 // Gives every socket a turn, since there may now be space or stock for any of them.
 fn frontier_of(assembly: Assembly, order: Order) -> Frontier {
-  claim every id: SocketId {
+  claim every id: SiteSocket {
     if result.has(id) { assembly.has_body_socket(id) }
   }
 
@@ -425,8 +425,8 @@ pub fn Growth.change_cap(edit self, at: SocketId, name: Str, edit rng: random.Rn
   claim identical(@catalog(), (old self).catalog())
   claim terminates
 
-  id = @assembly.find_socket(at) else fail :no_such_socket
-  socket = @assembly.site.placed[id.placement].sockets[id.socket]
+  id = @assembly.find_socket(at.placement, at.socket) else fail :no_such_socket
+  socket = @assembly.site.placed[id.owner].sockets[id.socket]
   former = @assembly.cap_on(socket) else fail :no_cap
   part = @catalog().find(name) else fail :unknown_part
   if not @catalog().caps().has(part) { fail :not_a_cap }

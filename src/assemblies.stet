@@ -14,8 +14,8 @@ import ./placements {
 import ./poses { Pose }
 import ./shortages { is_hopeless }
 import ./sites {
-  Site, SocketId, has_allowed_caps, has_caps_on_bodies, is_closed, is_closed_but_for, is_closed_in,
-  is_joined, refund,
+  Site, SiteSocket, has_allowed_caps, has_caps_on_bodies, is_closed, is_closed_but_for,
+  is_closed_in, is_joined, refund,
 }
 
 pub type Assembly { pub readonly site: Site, offers: OfferIndex, pub readonly max_dead_ends: Size }
@@ -49,23 +49,23 @@ pub fn closing(
   Assembly { site, offers, max_dead_ends }
 }
 
-pub spec fn Assembly.has_body_socket(self, id: SocketId) -> Bool {
-  @site.placed.get(id.placement) is some(body) and not body.is_cap and id.socket < body.sockets.size
+pub spec fn Assembly.has_body_socket(self, id: SiteSocket) -> Bool {
+  @site.placed.get(id.owner) is some(body) and not body.is_cap and id.socket < body.sockets.size
 }
 
-// Takes a body's socket as a model names it, by the body's position, and names it by the body's id.
-pub fn Assembly.find_socket(self, at: SocketId) -> SocketId? {
+// Finds a socket of the body that's at this position among the bodies.
+pub fn Assembly.find_socket(self, position: Int, socket: Size) -> SiteSocket? {
   claim if result is some(id) { @has_body_socket(id) }
   claim if result is some(id) {
-    id.socket == at.socket and @site.placed.get(id.placement) == @site.bodies.get(at.placement)
+    id.socket == socket and @site.placed.get(id.owner) == @site.bodies.get(position)
   }
 
-  id = SocketId { ..at, placement: try @site.body_ids.get(at.placement) }
+  id = SiteSocket { owner: try @site.body_ids.get(position), socket }
   if @site.socket(id) is none { none } else { id }
 }
 
 // Returns a body's socket, unless another body is already joined to it.
-pub fn Assembly.open_socket(self, id: SocketId) -> Socket? {
+pub fn Assembly.open_socket(self, id: SiteSocket) -> Socket? {
   proved require @has_body_socket(id)
 
   claim if result is some(socket) {
@@ -77,11 +77,11 @@ pub fn Assembly.open_socket(self, id: SocketId) -> Socket? {
 
   socket = @site.socket(id) else panic("a body is never removed")
   mates = @site.mates_of(socket)
-  is_taken = mates.any(mate => not @site.placed[mate.placement].is_cap)
+  is_taken = mates.any(mate => not @site.placed[mate.owner].is_cap)
   prove every owner, other in @site.placed {
     every at, mate in other.sockets {
       if not other.is_cap and are_mated(socket, mate) {
-        mates.has(SocketId { placement: owner, socket: at }) and is_taken
+        mates.has(SiteSocket { owner, socket: at }) and is_taken
       }
     }
   }
@@ -100,11 +100,11 @@ pub fn Assembly.cap_on(self, socket: Socket) -> Int? {
   mates = @site.mates_of(socket)
   prove every owner, other in @site.placed {
     every at, mate in other.sockets {
-      if are_mated(socket, mate) { mates.has(SocketId { placement: owner, socket: at }) }
+      if are_mated(socket, mate) { mates.has(SiteSocket { owner, socket: at }) }
     }
   }
 
-  mates.first_where(mate => @site.placed[mate.placement].is_cap)?.placement
+  mates.first_where(mate => @site.placed[mate.owner].is_cap)?.owner
 }
 
 // Bodies of one shape that are in stock have the same poses, and can be capped in the same ones.

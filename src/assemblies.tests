@@ -25,7 +25,7 @@ test "a body takes the place of a cap, and that cap's quota is free again" {
 
 test "a socket is open while it has a cap, and not once it has a body" {
   var assembly = assembly_of([straight, plug])
-  east = SocketId { placement: 0, socket: 0 }
+  east = SiteSocket { owner: 0, socket: 0 }
   assembly.put("straight", 0)
   expect assembly.open_socket(east) == straight.sockets[0]
   assembly.put("straight", 1)

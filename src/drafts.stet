@@ -12,7 +12,7 @@ import ./placements {
   is_seal_of, place, rests_on, uses_of,
 }
 import ./sites {
-  Site, SocketId, are_cap_ids, has_caps_on_bodies, is_closed_but_for, refund, unlimited,
+  Site, SiteSocket, are_cap_ids, has_caps_on_bodies, is_closed_but_for, refund, unlimited,
 }
 
 // A change that's being considered.
@@ -225,16 +225,16 @@ pub fn Draft.kept_mates(self, site: Site, socket: Socket) -> List<Socket> {
     }
   }
 
-  kept = site.mates_of(socket).filter(id => not @lifted.has(id.placement))
+  kept = site.mates_of(socket).filter(id => not @lifted.has(id.owner))
   prove every id, other in site.placed {
     every at, mate in other.sockets {
       if not @lifted.has(id) and are_mated(socket, mate) {
-        kept.has(SocketId { placement: id, socket: at })
+        kept.has(SiteSocket { owner: id, socket: at })
       }
     }
   }
 
-  kept.map(id => site.placed[id.placement].sockets[id.socket])
+  kept.map(id => site.placed[id.owner].sockets[id.socket])
 }
 
 fn Draft.is_met(self, site: Site, socket: Socket) -> Bool {

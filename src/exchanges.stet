@@ -3,7 +3,7 @@
 // So it needn't tell colors apart, and a part here stands for its whole pool.
 
 import ./cap_search { choose_caps, has_room }
-import ./drafts { Draft, is_valid_draft, caps_at }
+import ./drafts { Draft, caps_at, is_valid_draft }
 import ./offers { Offer, OfferIndex, Trade, are_of_caps, closes_several, is_idle }
 import ./parts { Socket }
 import ./placements { Placement, place }

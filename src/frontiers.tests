@@ -1,8 +1,8 @@
-fn socket(placement: Int, socket: Size) -> SocketId { SocketId { placement, socket } }
+fn socket(owner: Int, socket: Size) -> SiteSocket { SiteSocket { owner, socket } }
 
 // Takes sockets until there are none, as when nothing fits anywhere.
-fn Frontier.refuse_all(edit self) -> List<SocketId> {
-  var rng = random.new(0), tried = List<SocketId>()
+fn Frontier.refuse_all(edit self) -> List<SiteSocket> {
+  var rng = random.new(0), tried = List<SiteSocket>()
   while @next(edit rng) is some(id) {
     tried.push(id)
     @try_later(id)
@@ -34,7 +34,7 @@ test "each turn goes to the oldest or the newest of the sockets that are due one
 ) {
   var rng = random.new(0), frontier = Frontier(order)
   frontier.add(0, 3)
-  var due = List.filled_by(3, at => socket(0, at)), refused = List<SocketId>()
+  var due = List.filled_by(3, at => socket(0, at)), refused = List<SiteSocket>()
   for turn, outcome in outcomes {
     id = frontier.next(edit rng) else break
     if due.is_empty() { swap(edit due, edit refused) }

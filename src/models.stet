@@ -9,9 +9,14 @@ import ./placements {
   Placement, are_all_apart, are_linked, closes, is_attached, is_closed_by_one, uses_of,
 }
 import ./sites {
-  Site, SocketId, has_allowed_caps, has_bodies_then_caps, has_caps_on_bodies, is_closed,
-  is_closed_in,
+  Site, has_allowed_caps, has_bodies_then_caps, has_caps_on_bodies, is_closed, is_closed_in,
 }
+
+// One socket of a model. `placement` is a position in the model's `placements`, and `socket` is a
+// position in that placement's `sockets`.
+pub data SocketId { placement: Int, socket: Size }
+
+pub SocketId is Ordered
 
 // Two sockets that are joined. `earlier` is on the placement that comes first in the model.
 pub data Connection { earlier: SocketId, later: SocketId }

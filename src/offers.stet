@@ -54,7 +54,7 @@ pub fn OfferIndex.catch_up(edit self, site: Site) {
       if site.catalog.parts[one.part].limit is not none { @list_cap(site, id) }
     } else if not @idle.is_empty() {
       for mate in one.sockets.flat_map(socket => site.mates_of(socket)) {
-        if @idle.swap_remove(mate.placement) { @list_cap(site, mate.placement) }
+        if @idle.swap_remove(mate.owner) { @list_cap(site, mate.owner) }
       }
     }
   }
@@ -185,5 +185,5 @@ pub fn closes_several(site: Site, draft: Draft, id: Int) -> Bool {
 // Returns the required sockets that a cap closes, in the order of their bodies.
 fn openings_under(site: Site, cap: Placement) -> List<Socket> {
   ids = cap.sockets.flat_map(socket => site.mates_of(socket)).sorted()
-  ids.map(id => site.placed[id.placement].sockets[id.socket]).filter(socket => socket.is_required)
+  ids.map(id => site.placed[id.owner].sockets[id.socket]).filter(socket => socket.is_required)
 }

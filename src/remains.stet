@@ -7,7 +7,7 @@ import ./models { are_allowed }
 import ./parts { Socket }
 import ./placements { Placement, are_linked, closes, is_attached, is_closed_by_one }
 import ./sites {
-  Site, SocketId, has_allowed_caps, has_caps_on_bodies, has_just, is_closed_but_for, is_joined,
+  Site, SiteSocket, has_allowed_caps, has_caps_on_bodies, has_just, is_closed_but_for, is_joined,
 }
 
 pub data Remains {
@@ -108,13 +108,13 @@ fn is_earlier(id: Int, other: Int) -> Bool { id < other }
 
 // A site's sockets, by their cells. A removal asks about them all, so this is quicker than
 // `Site.mates_of`.
-type Joints { site: read Site, by_cell: Map<Cell, List<SocketId>> }
+type Joints { site: read Site, by_cell: Map<Cell, List<SiteSocket>> }
   claim every id, placement in @site.placed { are_filed(@by_cell, id, placement.sockets) }
 
 fn Joints.new(site: Site) -> Joints {
   claim identical(result.site, site)
 
-  var by_cell = Map<Cell, List<SocketId>>()
+  var by_cell = Map<Cell, List<SiteSocket>>()
   for id, placement in site.placed {
     invariant every done, one in site.placed {
       _rest.has(done) or are_filed(by_cell, done, one.sockets)
@@ -128,7 +128,7 @@ fn Joints.new(site: Site) -> Joints {
 
       invariant are_filed(by_cell, id, placement.sockets[..at])
 
-      by_cell.get_or_insert(socket.cell, []).push(SocketId { placement: id, socket: at })
+      by_cell.get_or_insert(socket.cell, []).push(SiteSocket { owner: id, socket: at })
     }
   }
 
@@ -143,7 +143,7 @@ fn Joints.at(self, socket: Socket) -> List<Int> {
 
   ahead = @by_cell.get(socket.cell_ahead()) else return []
   ahead.filter_map(id => {
-    if @site.socket(id) is some(other) and socket.mates(other) { some(id.placement) } else { none }
+    if @site.socket(id) is some(other) and socket.mates(other) { some(id.owner) } else { none }
   })
 }
 

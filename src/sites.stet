@@ -9,10 +9,11 @@ import ./grid { Cell, Cuboid }
 import ./parts { Part, Socket, are_mated }
 import ./placements { Placement, are_all_apart, are_apart, closes, is_on_one, rests_on, uses_of }
 
-// One socket of one placement, by its position in that placement's `sockets`.
-pub data SocketId { placement: Int, socket: Size }
+// One socket on a site. `owner` is its placement's id, and `socket` its position in that one's
+// `sockets`.
+pub data SiteSocket { owner: Int, socket: Size }
 
-pub SocketId is Ordered
+pub SiteSocket is Ordered
 
 pub type Site {
   pub readonly catalog: Catalog,
@@ -267,8 +268,8 @@ pub fn Site.takes_up(self, cell: Cell, stays: pure fn(Int) -> Bool) -> Bool {
 }
 
 // Returns the placed sockets that would join this one.
-pub fn Site.mates_of(self, socket: Socket) -> List<SocketId> {
-  claim every id: SocketId {
+pub fn Site.mates_of(self, socket: Socket) -> List<SiteSocket> {
+  claim every id: SiteSocket {
     result.has(id) == (@socket(id) is some(other) and are_mated(socket, other))
   }
 
@@ -285,15 +286,15 @@ pub fn Site.mates_of(self, socket: Socket) -> List<SocketId> {
   Set.of(near.flat_map(id => @mates_on(id, socket))).keys()
 }
 
-fn Site.mates_on(self, owner: Int, socket: Socket) -> List<SocketId> {
-  claim every id: SocketId {
+fn Site.mates_on(self, owner: Int, socket: Socket) -> List<SiteSocket> {
+  claim every id: SiteSocket {
     result.has(id)
-      == (id.placement == owner and @socket(id) is some(other) and are_mated(socket, other))
+      == (id.owner == owner and @socket(id) is some(other) and are_mated(socket, other))
   }
 
-  @placed[owner].mates_of(socket, @catalog).map(at => SocketId { placement: owner, socket: at })
+  @placed[owner].mates_of(socket, @catalog).map(at => SiteSocket { owner, socket: at })
 }
 
-pub fn Site.socket(self, id: SocketId) -> read Socket? {
-  (try @placed.get(id.placement)).sockets.get(id.socket)
+pub fn Site.socket(self, id: SiteSocket) -> read Socket? {
+  (try @placed.get(id.owner)).sockets.get(id.socket)
 }

@@ -25,7 +25,7 @@ test "a part holds its space and its share of the quota until it's removed" {
 test "a socket finds the one that it faces" {
   var site = empty_site()
   id = site.add(site.pipe_at(4))
-  expect site.mates_of(site.pipe_at(3).sockets[0]) == [SocketId { placement: id, socket: 1 }]
+  expect site.mates_of(site.pipe_at(3).sockets[0]) == [SiteSocket { owner: id, socket: 1 }]
   expect site.mates_of(site.pipe_at(3).sockets[1]).is_empty()
   expect site.mates_of(site.pipe_at(2).sockets[0]).is_empty()
 }
@@ -37,7 +37,7 @@ test "a large part is found once, however many of its boxes are met" {
   large = place(site.catalog, 1, Pose {}, is_cap: true)
   id = site.add(large)
   expect site.clashing(large) == [id] and site.clashing(site.pipe_at(0)) == [id]
-  expect site.mates_of(site.pipe_at(1).sockets[1]) == [SocketId { placement: id, socket: 0 }]
+  expect site.mates_of(site.pipe_at(1).sockets[1]) == [SiteSocket { owner: id, socket: 0 }]
 
   site.remove(id)
   expect site.clashing(large).is_empty()
