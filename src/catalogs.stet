@@ -4,6 +4,7 @@ import random
 import ./grid { Cell, Cuboid, origin }
 import ./parts { Flaw, Part, Socket, are_mated, find_flaw, has_sockets_on_solid, moves_socket }
 import ./poses { Pose, Turn, all_turns }
+import ./sockets_by_cell { SocketsByCell }
 
 // A part is known everywhere by its position in `parts`.
 pub type Catalog {
@@ -11,7 +12,7 @@ pub type Catalog {
   turns: List<List<Turn>>,
   shapes: List<Size>,
   needs: List<List<Need>>,
-  by_cell: List<Map<Cell, List<Size>>>,  // The positions of each part's sockets.
+  by_cell: List<SocketsByCell<Size>>,  // The positions of each part's sockets.
 }
   claim @by_cell.size == @parts.size
     and every at, part in @parts { files_all(@by_cell[at], part.sockets) }
@@ -40,7 +41,7 @@ pub fn Catalog.new(take kit: List<Part>) -> Catalog fails InvalidPart uses nothi
   }
 
   turns = kit.map(distinct_turns)
-  by_cell = kit.map(file_by_cell)
+  by_cell = kit.map(sockets_by_cell)
   var catalog = Catalog { turns, shapes: shapes_of(kit), needs: [], by_cell, parts: kit }
   pools = catalog.pools()
   catalog.needs = catalog.parts.map(part => needs_of(part, catalog.parts, pools))
@@ -67,21 +68,16 @@ internal fn Catalog.pool_of(self, part: Size) -> Size {
 
 internal fn Catalog.pools(self) -> List<Size> { @caps().filter(part => @pool_of(part) == part) }
 
-fn file_by_cell(part: Part) -> Map<Cell, List<Size>> {
+fn sockets_by_cell(part: Part) -> SocketsByCell<Size> {
   claim files_all(result, part.sockets)
 
-  var by_cell = Map<Cell, List<Size>>()
-  for at, socket in part.sockets {
-    invariant files_all(by_cell, part.sockets[..at])
-
-    by_cell.get_or_insert(socket.cell, []).push(at)
-  }
-
+  var by_cell = SocketsByCell<Size>()
+  by_cell.file(part.sockets, at => at)
   by_cell
 }
 
-spec fn files_all(by_cell: Map<Cell, List<Size>>, sockets: [Socket]) -> Bool {
-  every at, socket in sockets { by_cell.get(socket.cell) is some(filed) and filed.has(at) }
+spec fn files_all(by_cell: SocketsByCell<Size>, sockets: [Socket]) -> Bool {
+  every at, socket in sockets { by_cell.has(socket.cell, at) }
 }
 
 // Returns the positions of a part's sockets that are on one of its own cells.
@@ -90,8 +86,7 @@ internal fn Catalog.sockets_on(self, part: Size, cell: Cell) -> [Size] {
 
   claim every at, socket in @parts[part].sockets { socket.cell != cell or result.has(at) }
 
-  filed = @by_cell[part].get(cell) else return []
-  filed
+  @by_cell[part].on(cell)
 }
 
 fn needs_of(part: Part, kit: [Part], caps: [Size]) -> List<Need> {

@@ -3,7 +3,6 @@
 part model_terms, model_proofs
 
 import ./catalogs { Catalog }
-import ./grid { Cell }
 import ./parts { Socket, are_mated }
 import ./placements {
   Placement, are_all_apart, are_linked, closes, is_attached, is_closed_by_one, uses_of,
@@ -11,6 +10,7 @@ import ./placements {
 import ./sites {
   Site, has_allowed_caps, has_bodies_then_caps, has_caps_on_bodies, is_closed, is_closed_in,
 }
+import ./sockets_by_cell { SocketsByCell }
 
 // One socket of a model. `placement` is a position in the model's `placements`, and `socket` is a
 // position in that placement's `sockets`.
@@ -65,45 +65,37 @@ fn connect(placements: [Placement]) -> List<Connection> {
 
   claim has_no_repeats(result)
 
-  var connections = List<Connection>(), passed = Map<Cell, List<SocketId>>()
+  var connections = List<Connection>(), by_cell = SocketsByCell<SocketId>()
   for owner, placement in placements {
-    invariant are_filed(passed, placements, SocketId { placement: owner, socket: 0 })
+    invariant are_filed(by_cell, placements, owner)
     invariant are_listed(connections, placements, SocketId { placement: owner, socket: 0 })
-    invariant has_no_repeats(connections) and every _, ids in passed { has_no_repeats(ids) }
+    invariant has_no_repeats(connections)
 
+    by_cell.file(placement.sockets, socket => SocketId { placement: owner, socket })
+    prove are_filed(by_cell, placements, owner + 1)
     for at, socket in placement.sockets {
-      invariant are_filed(passed, placements, SocketId { placement: owner, socket: at })
       invariant are_listed(connections, placements, SocketId { placement: owner, socket: at })
-      invariant has_no_repeats(connections) and every _, ids in passed { has_no_repeats(ids) }
+      invariant has_no_repeats(connections)
 
       later = SocketId { placement: owner, socket: at }
-      if passed.get(socket.cell_ahead()) is some(ahead) {
-        mates = ahead.filter(id => placements[id.placement].sockets[id.socket].mates(socket))
-        connections.append(mates.map(earlier => Connection { earlier, later }))
-      }
-
-      passed.get_or_insert(socket.cell, []).push(later)
+      mates = by_cell.on(socket.cell_ahead())
+        .filter(id => id < later and placements[id.placement].sockets[id.socket].mates(socket))
+      connections.append(mates.map(earlier => Connection { earlier, later }))
     }
   }
 
   connections
 }
 
-spec fn are_filed(
-  by_cell: Map<Cell, List<SocketId>>,
-  placements: [Placement],
-  end: SocketId,
-) -> Bool {
-  (every _, ids in by_cell {
-    every id in ids { id < end }
-  })
-    and every id: SocketId {
-      if id < end and socket_at(placements, id) is some(socket) {
-        by_cell.get(socket.cell) is some(ids) and ids.has(id)
-      } else {
-        true
-      }
+// Says that the sockets of the first `count` placements are filed.
+spec fn are_filed(by_cell: SocketsByCell<SocketId>, placements: [Placement], count: Int) -> Bool {
+  every id: SocketId {
+    if id.placement < count and socket_at(placements, id) is some(socket) {
+      by_cell.has(socket.cell, id)
+    } else {
+      true
     }
+  }
 }
 
 spec fn are_listed(connections: [Connection], placements: [Placement], end: SocketId) -> Bool {

@@ -1,7 +1,9 @@
 import random
 import ./assemblies { Assembly }
+import ./grid { Cell }
 import ./poses { Pose }
 import ./samples { cube, plug }
+import ./grid
 
 fn joint(a: Int, a_socket: Size, b: Int, b_socket: Size) -> Connection {
   Connection {

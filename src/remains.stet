@@ -2,13 +2,13 @@
 
 part remains_terms
 
-import ./grid { Cell }
 import ./models { are_allowed }
 import ./parts { Socket }
 import ./placements { Placement, are_linked, closes, is_attached, is_closed_by_one }
 import ./sites {
   Site, SiteSocket, has_allowed_caps, has_caps_on_bodies, has_just, is_closed_but_for, is_joined,
 }
+import ./sockets_by_cell { SocketsByCell }
 
 pub data Remains {
   site: Site,
@@ -108,28 +108,19 @@ fn is_earlier(id: Int, other: Int) -> Bool { id < other }
 
 // A site's sockets, by their cells. A removal asks about them all, so this is quicker than
 // `Site.mates_of`.
-type Joints { site: read Site, by_cell: Map<Cell, List<SiteSocket>> }
+type Joints { site: read Site, by_cell: SocketsByCell<SiteSocket> }
   claim every id, placement in @site.placed { are_filed(@by_cell, id, placement.sockets) }
 
 fn Joints.new(site: Site) -> Joints {
   claim identical(result.site, site)
 
-  var by_cell = Map<Cell, List<SiteSocket>>()
-  for id, placement in site.placed {
+  var by_cell = SocketsByCell<SiteSocket>()
+  for owner, placement in site.placed {
     invariant every done, one in site.placed {
       _rest.has(done) or are_filed(by_cell, done, one.sockets)
     }
 
-    spec earlier = by_cell
-    for at, socket in placement.sockets {
-      invariant every done, one in site.placed {
-        if are_filed(earlier, done, one.sockets) { are_filed(by_cell, done, one.sockets) }
-      }
-
-      invariant are_filed(by_cell, id, placement.sockets[..at])
-
-      by_cell.get_or_insert(socket.cell, []).push(SiteSocket { owner: id, socket: at })
-    }
+    by_cell.file(placement.sockets, socket => SiteSocket { owner, socket })
   }
 
   Joints { site, by_cell }
@@ -141,8 +132,7 @@ fn Joints.at(self, socket: Socket) -> List<Int> {
     result.has(id) == (@site.placed.get(id) is some(one) and closes(one, socket))
   }
 
-  ahead = @by_cell.get(socket.cell_ahead()) else return []
-  ahead.filter_map(id => {
+  @by_cell.on(socket.cell_ahead()).filter_map(id => {
     if @site.socket(id) is some(other) and socket.mates(other) { some(id.owner) } else { none }
   })
 }

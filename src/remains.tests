@@ -1,8 +1,10 @@
 import ./catalogs { Catalog }
+import ./grid { Cell }
 import ./parts { Part }
 import ./placements { place }
 import ./poses { Pose }
 import ./samples { cube }
+import ./grid
 
 const east = Socket { cell: Cell(0, 0, 0), facing: :east, kind: "pipe" }
 const west = Socket { ..east, facing: :west }

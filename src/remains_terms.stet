@@ -27,10 +27,11 @@ spec fn is_rising(numbers: [Int]) -> Bool {
   every at in 1..numbers.size { numbers[at - 1] < numbers[at] }
 }
 
-spec fn are_filed(by_cell: Map<Cell, List<SiteSocket>>, owner: Int, sockets: [Socket]) -> Bool {
+spec fn are_filed(by_cell: SocketsByCell<SiteSocket>, owner: Int, sockets: [Socket]) -> Bool {
   every at, socket in sockets {
-    by_cell.get(socket.cell) is some(ids)
-      and any id in ids { id.owner == owner and id.socket == at }
+    any id: SiteSocket {
+      id.owner == owner and id.socket == at and by_cell.has(socket.cell, id)
+    }
   }
 }
 
