@@ -11,7 +11,7 @@ pub module
 
 import random
 import ./src/assemblies { Assembly, closing, replaces }
-import ./src/catalogs
+import ./src/catalogs { Shape }
 import ./src/drafts { Refusal, caps_at }
 import ./src/frontiers { Frontier }
 import ./src/grid
@@ -202,7 +202,7 @@ pub fn Growth.step(edit self, edit rng: random.Rng) -> Bool uses nothing {
   claim identical(@catalog(), (old self).catalog())
   claim terminates
 
-  var uncappable = Set<(Size, Pose)>()
+  var uncappable = Set<(Shape, Pose)>()
   while @frontier.next(edit rng) is some(id) {
     decreases @frontier.turns_left()
     invariant identical(@assembly.site, old @assembly.site)
@@ -221,7 +221,7 @@ pub fn Growth.step(edit self, edit rng: random.Rng) -> Bool uses nothing {
 fn Growth.extend(
   edit self,
   socket: Socket,
-  edit uncappable: Set<(Size, Pose)>,
+  edit uncappable: Set<(Shape, Pose)>,
   edit rng: random.Rng,
 ) -> Bool {
   proved require is_on_one(socket, @bodies())
@@ -233,7 +233,7 @@ fn Growth.extend(
 
   claim identical(@catalog(), (old self).catalog())
 
-  var misfits = Set<Size>()  // The shapes that fit this socket in no color.
+  var misfits = Set<Shape>()  // The shapes that fit this socket in no color.
   for part in @catalog().draw(edit rng, part => part.role.is_body) {
     // A part that's refused changes nothing.
     invariant @is_as(old self)

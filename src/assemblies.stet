@@ -2,7 +2,7 @@
 
 import random
 import ./cap_search { are_in_stock }
-import ./catalogs { Catalog }
+import ./catalogs { Catalog, Shape }
 import ./drafts { Draft, Refusal, is_valid_draft, make_draft }
 import ./exchanges { Patience, can_free_body, with_exchanges }
 import ./offers { OfferIndex }
@@ -108,7 +108,7 @@ pub fn Assembly.cap_on(self, socket: Socket) -> Int? {
 }
 
 // Bodies of one shape that are in stock have the same poses, and can be capped in the same ones.
-pub fn Assembly.shape_of(self, part: Size) -> Size { @site.catalog.shape_of(part) }
+pub fn Assembly.shape_of(self, part: Size) -> Shape { @site.catalog.shape_of(part) }
 
 // Says that a part's quota is spent, and that lifting a cap couldn't bring one back.
 pub fn Assembly.is_used_up(self, part: Size) -> Bool {

@@ -10,7 +10,7 @@ import ./sockets_by_cell { SocketsByCell }
 pub type Catalog {
   pub readonly parts: List<Part>,
   turns: List<List<Turn>>,
-  shapes: List<Size>,
+  shapes: List<Shape>,
   needs: List<List<Need>>,
   by_cell: List<SocketsByCell<Size>>,  // The positions of each part's sockets.
 }
@@ -21,8 +21,16 @@ pub type Catalog {
     every turn in @turns[at] { may_turn(part, turn) }
   }
 
-// Those of a part's required sockets that just these pools of `caps` suit.
-internal data Need { caps: List<Size>, sockets: List<Socket> }
+// Parts have the same shape if they differ only in name, limit and a weight above 0, as a part's
+// colors do.
+pub data Shape { first_part: Size }
+
+// Any cap of a shape will do in place of another, so they're counted as one pool, and the first
+// stands in for them all. A part that may be wanted as the body is a pool by itself.
+pub data Pool { stand_in: Size }
+
+// Those of a part's required sockets that just these pools suit.
+internal data Need { pools: List<Pool>, sockets: List<Socket> }
 
 pub data InvalidPart { name: Text, flaw: Flaw }
 
@@ -48,25 +56,24 @@ pub fn Catalog.new(take kit: List<Part>) -> Catalog fails InvalidPart uses nothi
   catalog
 }
 
-fn shapes_of(kit: [Part]) -> List<Size> {
-  var firsts = Map<Part, Size>()
+fn shapes_of(kit: [Part]) -> List<Shape> {
+  var shapes = Map<Part, Shape>()
   List.filled_by(kit.size, at => {
     plain = Part { ..copy kit[at], name: "", limit: none, weight: min(kit[at].weight, 1) }
-    firsts.get_or_insert(plain, at)
+    shapes.get_or_insert(plain, Shape { first_part: at })
   })
 }
 
-// Parts have the same shape if they differ only in name, limit and a weight above 0, as a part's
-// colors do. A shape is known by the first part that has it.
-internal fn Catalog.shape_of(self, part: Size) -> Size { @shapes[part] }
+internal fn Catalog.shape_of(self, part: Size) -> Shape { @shapes[part] }
 
-// Any cap of a shape will do in place of another, so they're counted as one pool. A part that may
-// be wanted as the body is a pool by itself.
-internal fn Catalog.pool_of(self, part: Size) -> Size {
-  if @parts[part].role == :cap { @shapes[part] } else { part }
+internal fn Catalog.pool_of(self, part: Size) -> Pool {
+  Pool { stand_in: if @parts[part].role == :cap { @shapes[part].first_part } else { part } }
 }
 
-internal fn Catalog.pools(self) -> List<Size> { @caps().filter(part => @pool_of(part) == part) }
+// Returns the pools of the parts that can be added as caps.
+internal fn Catalog.pools(self) -> List<Pool> {
+  @caps().filter(part => @pool_of(part).stand_in == part).map(stand_in => Pool { stand_in })
+}
 
 fn sockets_by_cell(part: Part) -> SocketsByCell<Size> {
   claim files_all(result, part.sockets)
@@ -89,11 +96,11 @@ internal fn Catalog.sockets_on(self, part: Size, cell: Cell) -> [Size] {
   @by_cell[part].on(cell)
 }
 
-fn needs_of(part: Part, kit: [Part], caps: [Size]) -> List<Need> {
+fn needs_of(part: Part, kit: [Part], pools: [Pool]) -> List<Need> {
   part.sockets
     .filter(socket => socket.is_required)
-    .group_by(socket => caps.filter(cap => kit[cap].sockets.any(own => own.suits(socket))))
-    .map((suited, sockets) => Need { caps: suited, sockets })
+    .group_by(socket => pools.filter(pool => kit[pool.stand_in].suits(socket)))
+    .map((suited, sockets) => Need { pools: suited, sockets })
 }
 
 // Returns a part's required sockets, grouped by the caps that suit them.

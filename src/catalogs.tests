@@ -116,6 +116,6 @@ test "caps share a pool just if any one will do in place of another" {
     Part { ..red, sockets: [Socket { ..red.sockets[0], is_required: false }] },
   ]
 
-  expect Catalog([plug, each(alike)]).pools() == [0]
-  expect Catalog([each(unlike), plug]).pool_of(1) == 1
+  expect Catalog([plug, each(alike)]).pools() == [Pool { stand_in: 0 }]
+  expect Catalog([each(unlike), plug]).pool_of(1) == Pool { stand_in: 1 }
 }

@@ -11,9 +11,8 @@ import ./placements {
   Placement, are_all_apart, are_apart, are_caps_from, closes, is_closed_by_one, is_on_one,
   is_seal_of, place, rests_on, uses_of,
 }
-import ./sites {
-  Site, SiteSocket, are_cap_ids, has_caps_on_bodies, is_closed_but_for, refund, unlimited,
-}
+import ./pooled_stocks { PooledStock }
+import ./sites { Site, SiteSocket, are_cap_ids, has_caps_on_bodies, is_closed_but_for, refund }
 
 // A change that's being considered.
 pub data Draft {
@@ -72,15 +71,8 @@ pub fn Draft.stock(self, site: Site) -> List<Int> {
   stock
 }
 
-// The same, but each pool's first part has the whole of its stock.
-pub fn Draft.pooled_stock(self, site: Site) -> List<Int> {
-  var pooled = List.filled(site.stock.size, 0)
-  for part, count in @stock(site) {
-    pool = site.catalog.pool_of(part)
-    pooled[pool] = min(pooled[pool] + count, unlimited)
-  }
-
-  pooled
+pub fn Draft.pooled_stock(self, site: Site) -> PooledStock {
+  PooledStock(site.catalog, @stock(site))
 }
 
 // Returns a cap for each opening that the draft leaves.
@@ -262,11 +254,11 @@ fn Draft.caps_for(
   claim are_caps_from(site.catalog, result)
   claim every cap in result { @can_cap(site, opening, cap) }
 
-  var caps = List<Placement>(), listed = List.filled(stock.size, 0)
+  var caps = List<Placement>(), stock_so_far = List.filled(stock.size, 0)
   for part in site.catalog.draw(edit rng, part => part.role.is_cap) {
-    shape = site.catalog.shape_of(part)
-    if stock[part] == 0 or listed[shape] >= opening_count { continue }
-    listed[shape] += stock[part]
+    edit of_shape = stock_so_far[site.catalog.shape_of(part).first_part]
+    if stock[part] == 0 or of_shape >= opening_count { continue }
+    of_shape += stock[part]
     var poses = site.catalog.poses_at(part, opening)
     rng.shuffle(edit poses)
     for pose in poses {

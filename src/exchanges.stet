@@ -1,6 +1,6 @@
 // Works out which caps to exchange, so that a draft can have the scarce parts that they're using.
 // This only proposes what to lift. The new caps are then found and checked like any others.
-// So it needn't tell colors apart, and a part here stands for its whole pool.
+// So it needn't tell colors apart, and each cap that it tries is its pool's stand-in.
 
 import ./cap_search { choose_caps, has_room }
 import ./drafts { Draft, caps_at, is_valid_draft }
@@ -29,7 +29,7 @@ pub fn with_exchanges(
     + draft.bared.size
     + draft.lifted.sum(id => site.placed[id].sockets.size)
   stock = Draft {}.pooled_stock(site)
-  if site.catalog.pools().all(part => stock[part] > sockets) { return none }
+  if site.catalog.pools().all(pool => stock.of(pool) > sockets) { return none }
   index.catch_up(site)
   wider = try search_briefly_first(site, Trial { draft }, edit index, edit patience)
   sparing_idle(site, draft, wider, edit index, patience.max_dead_ends)
@@ -168,7 +168,7 @@ pub fn can_free_body(site: Site, draft: Draft, edit index: OfferIndex) -> Bool {
   index.lift(draft.lifted)
   stock = draft.pooled_stock(site)
   for trade in index.trades() {
-    if stock[trade.freed] >= 0 or not trade.is_in_stock(stock) { continue }
+    if stock.of(trade.freed) >= 0 or not trade.is_in_stock(stock) { continue }
     offers = index.find(site, draft, trade, offer => not closes_several(site, draft, offer.id))
     if offers.any(offer => not closes_several(site, draft, offer.id)) { return true }
   }
@@ -214,18 +214,20 @@ fn offers_for(site: Site, trial: Trial, edit index: OfferIndex) -> List<Offer> {
   // Each opening calls for one exchange at most, and so does a body that's over its quota.
   stock = draft.pooled_stock(site)
   openings = draft.openings(site)
-  most_needed = openings.size + Int(draft.is_over_quota(stock))
-  useful = trades.filter(trade => stock[trade.freed] < most_needed and trade.is_in_stock(stock))
+  most_needed = openings.size + Int(stock.is_overdrawn())
+  useful = trades.filter(trade => stock.of(trade.freed) < most_needed and trade.is_in_stock(stock))
   if useful.is_empty() { return [] }
 
   // A scarce cap may be exchanged, so it's not certain to be in the way.
   wishes = wishes_for(site, draft, openings, id => {
-    not site.placed[id].is_cap or stock[site.catalog.pool_of(site.placed[id].part)] >= most_needed
+    not site.placed[id].is_cap
+      or stock.of(site.catalog.pool_of(site.placed[id].part)) >= most_needed
   })
 
   if wishes.any(caps => caps.is_empty()) { return [] }
   wanted = useful.filter(trade => {
-    stock[trade.freed] < 0 or wishes.any(caps => caps.any(cap => cap.part == trade.freed))
+    stock.of(trade.freed) < 0
+      or wishes.any(caps => caps.any(cap => cap.part == trade.freed.stand_in))
   })
 
   gather(
@@ -248,9 +250,9 @@ fn wishes_for(
   stays: pure fn(Int) -> Bool,
 ) -> List<List<Placement>> {
   stock = draft.pooled_stock(site)
-  parts = site.catalog.pools().sorted_by(part => -stock[part])
+  pools = site.catalog.pools().sorted_by(pool => -stock.of(pool))
   openings.map(opening => {
-    parts.flat_map(part => caps_at(site.catalog, part, opening)).filter(cap => {
+    pools.flat_map(pool => caps_at(site.catalog, pool.stand_in, opening)).filter(cap => {
       not draft.body_clashes_with(cap)
         and not site.blocks(cap, id => stays(id) and not draft.lifted.has(id))
     })
@@ -329,7 +331,7 @@ fn pick(site: Site, draft: Draft, offers: [Offer], edit patience: Patience) -> L
   }
 
   stock = draft.lifting(choices.keys()).pooled_stock(site)
-  if draft.is_over_quota(stock) { return none }
+  if stock.is_overdrawn() { return none }
   openings = draft.openings(site)
 
   // An idle cap has no opening to choose for.
@@ -341,11 +343,11 @@ fn pick(site: Site, draft: Draft, offers: [Offer], edit patience: Patience) -> L
   // searched again for each set of old ones. So then they go first, and may take an old one's room.
   var chosen = choose_caps(
     options + wishes_for(site, draft, openings, _ => true),
-    stock,
+    stock.of_stand_ins,
     0,
   ) catch _ {
     wishes = wishes_for(site, draft, openings, id => not choices.has(id) and not idle.has(id))
-    caps = choose_caps(wishes + options, stock, patience.max_dead_ends) catch reason {
+    caps = choose_caps(wishes + options, stock.of_stand_ins, patience.max_dead_ends) catch reason {
       if reason == :gave_up { patience.has_run_out = true }
       return none
     }
@@ -364,7 +366,8 @@ fn pick(site: Site, draft: Draft, offers: [Offer], edit patience: Patience) -> L
     invariant are_cap_ids(site, exchanged)
 
     cap = as_pooled(site, id)
-    can_stay = has_room(cap, chosen) and chosen.count(one => one.part == cap.part) < stock[cap.part]
+    can_stay = has_room(cap, chosen)
+      and chosen.count(one => one.part == cap.part) < stock.of_stand_ins[cap.part]
     if can_stay { chosen.push(cap) } else { exchanged.push(id) }
   }
 
@@ -373,5 +376,5 @@ fn pick(site: Site, draft: Draft, offers: [Offer], edit patience: Patience) -> L
 
 fn as_pooled(site: Site, id: Int) -> Placement {
   cap = site.placed[id]
-  place(site.catalog, site.catalog.pool_of(cap.part), cap.pose, is_cap: true)
+  place(site.catalog, site.catalog.pool_of(cap.part).stand_in, cap.pose, is_cap: true)
 }

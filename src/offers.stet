@@ -7,19 +7,21 @@
 // A removal can also leave a cap idle, which means that it closes no opening. That one needs no
 // replacement, so it's only listed for other parts once a later body meets one of its sockets.
 //
-// A part here stands for its whole pool, since exchanging one color for another gains nothing.
+// Trades are between pools, since exchanging one color for another gains nothing.
 
 import random
+import ./catalogs { Pool }
 import ./drafts { Draft, caps_at }
 import ./parts { Socket }
 import ./placements { Placement }
+import ./pooled_stocks { PooledStock }
 import ./sites { Site }
 
 // Gets one part back by putting another in its place, or none if it's idle.
-pub data Trade { freed: Size, used: Size? }
+pub data Trade { freed: Pool, used: Pool? }
 
-pub fn Trade.is_in_stock(self, stock: [Int]) -> Bool {
-  if @used is some(part) { stock[part] > 0 } else { true }
+pub fn Trade.is_in_stock(self, stock: PooledStock) -> Bool {
+  if @used is some(pool) { stock.of(pool) > 0 } else { true }
 }
 
 // The cap with this id could be exchanged for any one of these. An idle cap has none.
@@ -71,7 +73,7 @@ fn OfferIndex.list_cap(edit self, site: Site, id: Int) {
   }
 
   for used in site.catalog.pools() {
-    suits = site.catalog.parts[used].sockets.any(socket => socket.suits(opening))
+    suits = site.catalog.parts[used.stand_in].suits(opening)
     if suits and used != freed { @list(Trade { freed, used }, id) }
   }
 }
@@ -91,16 +93,16 @@ pub fn OfferIndex.trades(self) -> List<Trade> {
   @listed.filter_map((trade, ids) => if ids.is_empty() { none } else { some(trade) })
 }
 
-// Returns the most that exchanges could add to a draft's stock of these parts, taken together.
-pub fn OfferIndex.most_freed(edit self, site: Site, draft: Draft, parts: [Size]) -> Int {
+// Returns the most that exchanges could add to a draft's stock of these pools, taken together.
+pub fn OfferIndex.most_freed(edit self, site: Site, draft: Draft, pools: [Pool]) -> Int {
   @catch_up(site)
   @lift(draft.lifted)
   stock = draft.pooled_stock(site)
-  @trades().filter(trade => parts.has(trade.freed)).sum(trade => {
+  @trades().filter(trade => pools.has(trade.freed)).sum(trade => {
     ids = @listed[trade]
     offered = ids.size - draft.lifted.count(id => ids.has(id))
     used = trade.used else return offered
-    if parts.has(used) { 0 } else { min(offered, stock[used]) }
+    if pools.has(used) { 0 } else { min(offered, stock.of(used)) }
   })
 }
 
@@ -150,10 +152,10 @@ pub fn OfferIndex.find(
 
 // Returns the ways that a part could take a cap's place if only the bodies were in its way. Any
 // other openings that the cap closes have to be left room for caps of their own.
-fn possible_replacements(site: Site, id: Int, used: Size?) -> List<Placement> {
+fn possible_replacements(site: Site, id: Int, used: Pool?) -> List<Placement> {
   claim result.is_empty() or (site.placed.get(id) is some(one) and one.is_cap)
 
-  part = used else return []
+  pool = used else return []
   cap = site.placed.get(id) else return []
   if not cap.is_cap { return [] }
   openings = openings_under(site, cap)
@@ -161,12 +163,12 @@ fn possible_replacements(site: Site, id: Int, used: Size?) -> List<Placement> {
     site.catalog.pools().flat_map(other => clear_of_bodies(site, other, opening))
   })
 
-  clear_of_bodies(site, part, openings[0])
+  clear_of_bodies(site, pool, openings[0])
     .filter(new => others.all(caps => caps.any(other => not new.clashes_with(other))))
 }
 
-pub fn clear_of_bodies(site: Site, part: Size, opening: Socket) -> List<Placement> {
-  caps_at(site.catalog, part, opening)
+pub fn clear_of_bodies(site: Site, pool: Pool, opening: Socket) -> List<Placement> {
+  caps_at(site.catalog, pool.stand_in, opening)
     .filter(cap => not site.blocks(cap, id => not site.placed[id].is_cap))
 }
 

@@ -93,6 +93,9 @@ pub data Part {
   stays_upright: Bool = false,  // If so, it's only turned about the vertical.
 }
 
+// Says whether one of the part's sockets is of a kind that could join this one.
+internal fn Part.suits(self, socket: Socket) -> Bool { @sockets.any(own => own.suits(socket)) }
+
 // Keeps every sum of coordinates within an Int, in any model that fits in memory.
 const max_coordinate = 1_000_000_000
 

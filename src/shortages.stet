@@ -22,9 +22,9 @@ pub fn is_hopeless(site: Site, draft: Draft, edit index: OfferIndex) -> Bool {
 
 fn falls_short(site: Site, draft: Draft, pose: Pose, need: Need, edit index: OfferIndex) -> Bool {
   stock = draft.pooled_stock(site)
-  ample = need.caps.filter(part => stock[part] >= need.sockets.size)
-  scarce = need.caps.filter(part => stock[part] < need.sockets.size)
-  var supply = scarce.sum(part => stock[part]), may_exchange = not scarce.is_empty()
+  ample = need.pools.filter(pool => stock.of(pool) >= need.sockets.size)
+  scarce = need.pools.filter(pool => stock.of(pool) < need.sockets.size)
+  var supply = scarce.sum(pool => stock.of(pool)), may_exchange = not scarce.is_empty()
   for socket in need.sockets {
     ahead = pose.cell(socket.cell_ahead())
     if site.takes_up(ahead, id => not draft.lifted.has(id)) {
@@ -34,9 +34,9 @@ fn falls_short(site: Site, draft: Draft, pose: Pose, need: Need, edit index: Off
       if site.takes_up(ahead, id => not site.placed[id].is_cap) { return true }
     }
 
-    has_ample = ample.any(part => {
+    has_ample = ample.any(pool => {
       need.sockets.size <= max_untried
-        or clear_of_bodies(site, part, socket.posed(pose))
+        or clear_of_bodies(site, pool, socket.posed(pose))
           .any(cap => not draft.body_clashes_with(cap))
     })
 
