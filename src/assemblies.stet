@@ -3,13 +3,13 @@
 import random
 import ./cap_search { are_in_stock }
 import ./catalogs { Catalog, Shape }
-import ./drafts { Draft, Refusal, is_valid_draft, make_draft }
+import ./drafts { Draft, Refusal, is_valid_draft }
 import ./exchanges { Patience, can_free_body, with_exchanges }
 import ./offers { OfferIndex }
 import ./parts { Socket, are_mated }
 import ./placements {
-  Placement, are_all_apart, are_apart, are_caps_from, closes, is_closed_by_one, is_on_one, place,
-  place_boxes, rests_on, uses_of,
+  Placement, Sketch, are_all_apart, are_apart, are_caps_from, closes, is_closed_by_one, is_on_one,
+  place, rests_on, uses_of,
 }
 import ./poses { Pose }
 import ./shortages { is_hopeless }
@@ -120,8 +120,9 @@ pub fn Assembly.can_spare(edit self, part: Size, pose: Pose) -> Bool {
   claim identical(@site, old @site)
 
   if @is_used_up(part) { return false }
-  body = place(@site.catalog, part, pose)
-  draft = make_draft(@site, body) catch _ { panic("a clash is reported before a quota") }
+  lifted = @site.displaced_by(Sketch(@site.catalog, part, pose))
+    else panic("a clash is reported before a quota")
+  draft = Draft { body: place(@site.catalog, part, pose), lifted }
   can_free_body(@site, draft, edit @offers)
 }
 
@@ -143,11 +144,12 @@ pub fn Assembly.add(edit self, part: Size, pose: Pose, edit rng: random.Rng) -> 
   }
 
   // Most of a plate's poses are refused here, before its sockets are placed.
-  var draft = make_draft(@site, place_boxes(@site.catalog, part, pose))
-  is_in_stock = not draft.is_over_quota(draft.stock(@site))
-  if is_in_stock and is_hopeless(@site, draft, edit @offers) { fail :uncappable }
+  sketch = Sketch(@site.catalog, part, pose)
+  lifted = @site.displaced_by(sketch) else fail :blocked
   if @is_used_up(part) { fail :over_quota }
-  draft.body = place(@site.catalog, part, pose)
+  is_in_stock = @site.stock_after(lifted, part)[part] >= 0
+  if is_in_stock and is_hopeless(@site, sketch, lifted, edit @offers) { fail :uncappable }
+  draft = Draft { body: place(@site.catalog, part, pose), lifted }
   settle(edit @site, edit @offers, draft, edit rng, @max_dead_ends)
   @site.body_ids[@site.body_ids.size - 1]
 }

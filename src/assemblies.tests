@@ -306,7 +306,8 @@ test "a pose is only refused early if the full search refuses it too" (seed: Int
   for _ in 0..20 {
     (part, pose) = (rng.below(2), Pose { offset: Cell(rng.below(9), rng.below(4), rng.below(4)) })
     var site = copy assembly.site, offers = OfferIndex(edit rng)
-    draft = make_draft(site, place(site.catalog, part, pose)) catch _ { continue }
+    lifted = site.displaced_by(Sketch(site.catalog, part, pose)) else continue
+    draft = Draft { body: place(site.catalog, part, pose), lifted }
     _ = assembly.add(part, pose, edit rng) catch _ {
       expect settle(edit site, edit offers, draft, edit rng, 100) fails Refusal.uncappable
       continue

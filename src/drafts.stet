@@ -1,5 +1,5 @@
-// Decides whether a body may join a site, and which caps would finish it, without changing
-// anything.
+// A change to a site that's being considered, and the caps that would finish it. Nothing here
+// changes the site.
 
 part draft_terms
 
@@ -14,7 +14,6 @@ import ./placements {
 import ./pooled_stocks { PooledStock }
 import ./sites { Site, SiteSocket, are_cap_ids, has_caps_on_bodies, is_closed_but_for, refund }
 
-// A change that's being considered.
 pub data Draft {
   body: Placement? = none,   // The body to add.
   bared: List<Socket> = [],  // The required sockets that a removal has left open.
@@ -22,16 +21,6 @@ pub data Draft {
 }
 
 pub type Refusal = blocked | over_quota | uncappable | gave_up
-
-// Returns the draft for a body that has nothing but caps in its way.
-pub fn make_draft(site: Site, take body: Placement) -> Draft fails Refusal {
-  claim if succeeds { result.body == old body and result.has_space(site) }
-  claim (fails :blocked)
-    == any _, other in site.placed { not other.is_cap and not are_apart(old body, other) }
-
-  if site.blocks(body, id => not site.placed[id].is_cap) { fail :blocked }
-  Draft { lifted: site.clashing(body), body }
-}
 
 // Returns the same draft with these caps lifted too.
 pub fn Draft.lifting(take self, ids: [Int]) -> Draft {
@@ -49,26 +38,14 @@ pub fn Draft.body_clashes_with(self, cap: Placement) -> Bool {
   @body is some(body) and cap.clashes_with(body)
 }
 
-pub fn Draft.is_over_quota(self, stock: [Int]) -> Bool {
-  @body is some(body) and stock[body.part] < 0
-}
+fn Draft.is_over_quota(self, stock: [Int]) -> Bool { @body is some(body) and stock[body.part] < 0 }
 
 // Returns how many of each part would be left for new caps. The body's own may be at -1.
-pub fn Draft.stock(self, site: Site) -> List<Int> {
+fn Draft.stock(self, site: Site) -> List<Int> {
   claim result.size == site.stock.size
   claim every part in 0..result.size { result[part] == @stock_of(site, part) }
 
-  var stock = copy site.stock
-  for at, id in @lifted {
-    invariant every part in 0..stock.size {
-      stock[part] == site.stock[part] + refund(site, @lifted[..at], part)
-    }
-
-    stock[site.placed[id].part] += 1
-  }
-
-  if @body is some(body) { stock[body.part] -= 1 }
-  stock
+  site.stock_after(@lifted, @body?.part)
 }
 
 pub fn Draft.pooled_stock(self, site: Site) -> PooledStock {
@@ -209,7 +186,7 @@ fn Draft.under(self, site: Site, cap: Placement) -> List<Socket> {
   cap.sockets.flat_map(socket => @kept_mates(site, socket))
 }
 
-pub fn Draft.kept_mates(self, site: Site, socket: Socket) -> List<Socket> {
+fn Draft.kept_mates(self, site: Site, socket: Socket) -> List<Socket> {
   claim every mate in result { are_mated(socket, mate) and @keeps(site, mate) }
   claim every id, other in site.placed {
     every mate in other.sockets {

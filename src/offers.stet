@@ -93,14 +93,20 @@ pub fn OfferIndex.trades(self) -> List<Trade> {
   @listed.filter_map((trade, ids) => if ids.is_empty() { none } else { some(trade) })
 }
 
-// Returns the most that exchanges could add to a draft's stock of these pools, taken together.
-pub fn OfferIndex.most_freed(edit self, site: Site, draft: Draft, pools: [Pool]) -> Int {
+// Returns the most that exchanges could add to the `stock` of these pools, taken together, once the
+// `lifted` caps are off.
+pub fn OfferIndex.most_freed(
+  edit self,
+  site: Site,
+  lifted: [Int],
+  stock: PooledStock,
+  pools: [Pool],
+) -> Int {
   @catch_up(site)
-  @lift(draft.lifted)
-  stock = draft.pooled_stock(site)
+  @lift(lifted)
   @trades().filter(trade => pools.has(trade.freed)).sum(trade => {
     ids = @listed[trade]
-    offered = ids.size - draft.lifted.count(id => ids.has(id))
+    offered = ids.size - lifted.count(id => ids.has(id))
     used = trade.used else return offered
     if pools.has(used) { 0 } else { min(offered, stock.of(used)) }
   })

@@ -60,6 +60,18 @@ spec fn keeps_off(a: Placement, b: Placement) -> Bool {
   }
 }
 
+pub spec fn Sketch.is_apart_from(self, other: Placement) -> Bool {
+  are_disjoint(@solid, other.solid)
+    and are_disjoint(@solid, other.clearance)
+    and are_disjoint(@clearance, other.solid)
+}
+
+spec fn are_disjoint(boxes: [Cuboid], others: [Cuboid]) -> Bool {
+  every box in boxes {
+    every other in others { not box.overlaps(other) }
+  }
+}
+
 pub spec fn are_all_apart(placements: [Placement]) -> Bool {
   every i in 0..placements.size {
     every j in 0..i { are_apart(placements[i], placements[j]) }

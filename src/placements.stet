@@ -38,11 +38,23 @@ pub fn place(catalog: Catalog, part: Size, pose: Pose, is_cap: Bool = false) -> 
 
   design = catalog.parts[part]
   sockets = design.sockets.map(socket => socket.posed(pose))
-  Placement { ..place_boxes(catalog, part, pose), name: design.name, is_cap, sockets }
+  Sketch { solid, clearance, bounds, .. } = Sketch(catalog, part, pose)
+  Placement { part, name: design.name, pose, is_cap, solid, clearance, sockets, bounds }
 }
 
-// The same with no name and no sockets, which is enough to find what a body would clash with.
-pub fn place_boxes(catalog: Catalog, part: Size, pose: Pose) -> Placement {
+// A part with just its boxes posed. That's enough to find what it would clash with, and far cheaper
+// than a placement if it has thousands of sockets.
+pub type Sketch {
+  pub readonly part: Size,
+  pub readonly pose: Pose,
+  pub readonly solid: List<Cuboid>,
+  pub readonly clearance: List<Cuboid>,
+  bounds: Cuboid,
+}
+  claim every box in @solid { @bounds.encloses(box) }
+  claim every box in @clearance { @bounds.encloses(box) }
+
+pub fn Sketch.new(catalog: Catalog, part: Size, pose: Pose) -> Sketch {
   require part < catalog.parts.size
 
   claim result.part == part and result.pose == pose
@@ -52,8 +64,7 @@ pub fn place_boxes(catalog: Catalog, part: Size, pose: Pose) -> Placement {
   design = catalog.parts[part]
   solid = design.solid.map(box => pose.cuboid(box))
   clearance = design.clearance.map(box => pose.cuboid(box))
-  bounds = solid[0].widened(solid).widened(clearance)
-  Placement { part, name: "", pose, is_cap: false, solid, clearance, sockets: [], bounds }
+  Sketch { part, pose, bounds: solid[0].widened(solid).widened(clearance), solid, clearance }
 }
 
 // Returns the position of the socket that would join this one, without looking at them all.
@@ -71,17 +82,26 @@ internal fn Placement.mates_of(self, socket: Socket, catalog: Catalog) -> List<S
 pub fn Placement.clashes_with(self, other: Placement) -> Bool {
   claim result == not are_apart(self, other)
 
-  @bounds.overlaps(other.bounds)
-    and (any_overlap(@solid, other.solid)
-      or any_overlap(@solid, other.clearance)
-      or any_overlap(@clearance, other.solid))
+  @bounds.overlaps(other.bounds) and boxes_clash(@solid, @clearance, other)
+}
+
+pub fn Sketch.clashes_with(self, other: Placement) -> Bool {
+  claim result == not @is_apart_from(other)
+
+  @bounds.overlaps(other.bounds) and boxes_clash(@solid, @clearance, other)
+}
+
+fn boxes_clash(solid: [Cuboid], clearance: [Cuboid], other: Placement) -> Bool {
+  any_overlap(solid, other.solid)
+    or any_overlap(solid, other.clearance)
+    or any_overlap(clearance, other.solid)
+}
+
+fn any_overlap(boxes: [Cuboid], others: [Cuboid]) -> Bool {
+  boxes.any(box => others.any(other => box.overlaps(other)))
 }
 
 // Says whether a cell is in the solid or the clearance.
 internal fn Placement.takes_up(self, cell: Cell) -> Bool {
   @solid.any(box => box.has(cell)) or @clearance.any(box => box.has(cell))
-}
-
-fn any_overlap(boxes: [Cuboid], others: [Cuboid]) -> Bool {
-  boxes.any(box => others.any(other => box.overlaps(other)))
 }

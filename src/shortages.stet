@@ -4,31 +4,35 @@
 // This only refuses what a full search would. A body that passes may still be refused.
 
 import ./catalogs { Need }
-import ./drafts { Draft }
 import ./offers { OfferIndex, clear_of_bodies }
-import ./poses { Pose }
+import ./placements { Sketch }
+import ./pooled_stocks { PooledStock }
 import ./sites { Site }
 
 // Up to this many sockets, trying their caps for room here would cost more than it saves.
 const max_untried = 8
 
 // Says that one of the body's openings has no room for a cap, or that they outnumber the caps to be
-// had. The draft's body needn't have its sockets.
-pub fn is_hopeless(site: Site, draft: Draft, edit index: OfferIndex) -> Bool {
-  body = draft.body else return false
-  site.catalog.needs_of(body.part)
-    .any(need => falls_short(site, draft, body.pose, need, edit index))
+// had. `lifted` has the ids of the caps that it displaces.
+pub fn is_hopeless(site: Site, body: Sketch, lifted: [Int], edit index: OfferIndex) -> Bool {
+  site.catalog.needs_of(body.part).any(need => falls_short(site, body, lifted, need, edit index))
 }
 
-fn falls_short(site: Site, draft: Draft, pose: Pose, need: Need, edit index: OfferIndex) -> Bool {
-  stock = draft.pooled_stock(site)
+fn falls_short(
+  site: Site,
+  body: Sketch,
+  lifted: [Int],
+  need: Need,
+  edit index: OfferIndex,
+) -> Bool {
+  stock = PooledStock(site.catalog, site.stock_after(lifted, body.part))
   ample = need.pools.filter(pool => stock.of(pool) >= need.sockets.size)
   scarce = need.pools.filter(pool => stock.of(pool) < need.sockets.size)
   var supply = scarce.sum(pool => stock.of(pool)), may_exchange = not scarce.is_empty()
   for socket in need.sockets {
-    ahead = pose.cell(socket.cell_ahead())
-    if site.takes_up(ahead, id => not draft.lifted.has(id)) {
-      if not draft.kept_mates(site, socket.posed(pose)).is_empty() { continue }
+    ahead = body.pose.cell(socket.cell_ahead())
+    if site.takes_up(ahead, id => not lifted.has(id)) {
+      if site.mates_of(socket.posed(body.pose)).any(mate => not lifted.has(mate.owner)) { continue }
 
       // Any cap would fill that cell.
       if site.takes_up(ahead, id => not site.placed[id].is_cap) { return true }
@@ -36,13 +40,13 @@ fn falls_short(site: Site, draft: Draft, pose: Pose, need: Need, edit index: Off
 
     has_ample = ample.any(pool => {
       need.sockets.size <= max_untried
-        or clear_of_bodies(site, pool, socket.posed(pose))
-          .any(cap => not draft.body_clashes_with(cap))
+        or clear_of_bodies(site, pool, socket.posed(body.pose))
+          .any(cap => not body.clashes_with(cap))
     })
 
     if has_ample { continue }
     if supply == 0 and may_exchange {
-      supply = index.most_freed(site, draft, scarce)
+      supply = index.most_freed(site, lifted, stock, scarce)
       may_exchange = false
     }
 

@@ -3,8 +3,7 @@ import ./assemblies { Assembly }
 import ./catalogs { Catalog }
 import ./grid { Cell, Cuboid, origin }
 import ./parts { Part, Socket }
-import ./placements { place_boxes }
-import ./drafts { make_draft }
+import ./poses { Pose }
 import ./samples { cube, keyed_cap, plug }
 
 const post = cube("post", [:up])
@@ -15,7 +14,9 @@ fn is_refused(kit: [Part], offset: Cell) -> Bool {
   var assembly = Assembly(Catalog(kit), 0, edit rng), index = OfferIndex(edit rng)
   _ = assembly.add(0, Pose {}, edit rng)
   site = assembly.site
-  is_hopeless(site, make_draft(site, place_boxes(site.catalog, 1, Pose { offset })), edit index)
+  body = Sketch(site.catalog, 1, Pose { offset })
+  lifted = site.displaced_by(body) else panic("the first part is in the way")
+  is_hopeless(site, body, lifted, edit index)
 }
 
 test "an opening is walled in by a body's solid or clearance, but not by a mate or a cap" {

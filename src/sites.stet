@@ -7,7 +7,9 @@ import ./box_index { BoxIndex }
 import ./catalogs { Catalog }
 import ./grid { Cell, Cuboid }
 import ./parts { Part, Socket, are_mated }
-import ./placements { Placement, are_all_apart, are_apart, closes, is_on_one, rests_on, uses_of }
+import ./placements {
+  Placement, Sketch, are_all_apart, are_apart, closes, is_on_one, rests_on, uses_of,
+}
 
 // One socket on a site. `owner` is its placement's id, and `socket` its position in that one's
 // `sockets`.
@@ -57,12 +59,12 @@ pub fn quota(part: Part) -> Int { part.limit else unlimited }
 
 const max_volume_per_box = 16 * 16 * 16
 
-// Returns a few boxes that cover a placement. Its bounds could be mostly empty, and take in many
+// Returns a few boxes that cover a part. Its bounds could be mostly empty, and take in many
 // parts that it doesn't touch, while its own boxes could be hundreds. So close ones are merged.
-fn areas_of(placement: Placement) -> List<Cuboid> {
-  claim covers(result, placement.solid) and covers(result, placement.clearance)
+fn areas_of(solid: [Cuboid], clearance: [Cuboid]) -> List<Cuboid> {
+  claim covers(result, solid) and covers(result, clearance)
 
-  boxes = placement.solid + placement.clearance
+  boxes = solid + clearance
   var areas = List<Cuboid>(), area = boxes[0], count = 0
   for at, box in boxes {
     invariant covers(areas + [area], boxes[..at])
@@ -116,7 +118,7 @@ pub fn Site.add(edit self, take placement: Placement) -> Int {
   id = @next_id
   @next_id += 1
   @stock[placement.part] -= 1
-  areas = areas_of(placement)
+  areas = areas_of(placement.solid, placement.clearance)
   for area in areas { @index.add(id, area) }
 
   // Each box is inside one of the areas, and the index now has them all.
@@ -146,7 +148,7 @@ pub fn Site.remove(edit self, id: Int) {
   claim identical(@catalog, old @catalog)
 
   @stock[@placed[id].part] += 1
-  for area in areas_of(@placed[id]) { @index.remove(id, area) }
+  for area in areas_of(@placed[id].solid, @placed[id].clearance) { @index.remove(id, area) }
   @placed.swap_remove(id)
 }
 
@@ -239,19 +241,41 @@ pub spec fn has_bodies_then_caps(placements: [Placement], bodies: [Placement]) -
   }
 }
 
+// Returns how many of each part would be left if these caps were lifted, and a body of this part
+// were added. The body's own may be at -1.
+pub fn Site.stock_after(self, lifted: [Int], added: Size?) -> List<Int> {
+  claim result.size == @stock.size
+  claim every part in 0..result.size {
+    result[part] == @stock[part] + refund(self, lifted, part) - Int(added == part)
+  }
+
+  var stock = copy @stock
+  for at, id in lifted {
+    invariant every part in 0..stock.size {
+      stock[part] == @stock[part] + refund(self, lifted[..at], part)
+    }
+
+    stock[@placed[id].part] += 1
+  }
+
+  if added is some(part) { stock[part] -= 1 }
+  stock
+}
+
 // Returns the ids of the placements that are in the way of this one.
 pub fn Site.clashing(self, placement: Placement) -> List<Int> {
   claim every id, other in @placed { result.has(id) or are_apart(placement, other) }
   claim result.all_distinct(id => id) and every id in result { @placed.has(id) }
 
-  @index.overlapping_any(areas_of(placement)).filter(id => @is_in_the_way(id, placement))
+  @index.overlapping_any(areas_of(placement.solid, placement.clearance))
+    .filter(id => @is_in_the_way(id, placement))
 }
 
 // Says whether one of the placements that would stay is in the way of this one.
 pub fn Site.blocks(self, placement: Placement, stays: pure fn(Int) -> Bool) -> Bool {
   claim result == any id, other in @placed { not are_apart(placement, other) and stays(id) }
 
-  areas = areas_of(placement)
+  areas = areas_of(placement.solid, placement.clearance)
   proof clashes_are_near(self, placement, areas)
   areas.any(area => @index.has_any(area, id => stays(id) and @is_in_the_way(id, placement)))
 }
@@ -260,6 +284,30 @@ fn Site.is_in_the_way(self, id: Int, placement: Placement) -> Bool {
   claim result == (@placed.get(id) is some(other) and not are_apart(placement, other))
 
   placement.clashes_with(@placed[id])
+}
+
+// Returns the ids of the caps that a new body would displace, or none if a body is in its way.
+pub fn Site.displaced_by(self, sketch: Sketch) -> List<Int>? {
+  claim (result is none)
+    == any _, other in @placed { not other.is_cap and not sketch.is_apart_from(other) }
+  claim if result is some(ids) {
+    are_cap_ids(self, ids)
+      and every id, other in @placed { ids.has(id) or sketch.is_apart_from(other) }
+  }
+
+  areas = areas_of(sketch.solid, sketch.clearance)
+  prove every id, other in @placed { sketch.is_apart_from(other) or @index.reaches(id, areas) }
+  is_blocked = areas.any(area => @index.has_any(area, id => @is_body_in_the_way(id, sketch)))
+  if is_blocked { return none }
+  @index.overlapping_any(areas).filter(id => sketch.clashes_with(@placed[id]))
+}
+
+fn Site.is_body_in_the_way(self, id: Int, sketch: Sketch) -> Bool {
+  claim result
+    == (@placed.get(id) is some(other) and not other.is_cap and not sketch.is_apart_from(other))
+
+  other = @placed[id]
+  not other.is_cap and sketch.clashes_with(other)
 }
 
 // Says whether one of the placements that would stay takes up a cell.

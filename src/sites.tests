@@ -22,6 +22,18 @@ test "a part holds its space and its share of the quota until it's removed" {
   expect site.clashing(site.pipe_at(1)) == [second]
 }
 
+test "a body displaces the caps in its way, unless a body is there too" {
+  var site = empty_site()
+  cap = site.add(site.pipe_at(0))
+  _ = site.add(place(site.catalog, 0, Pose { offset: Cell(1, 0, 0) }))
+  displaced = [0, 1, 2].map(x => {
+    site.displaced_by(Sketch(site.catalog, 0, Pose { offset: Cell(x, 0, 0) }))
+  })
+
+  expect displaced[0] == [cap] and displaced[1] is none and displaced[2]?.size == 0
+  expect site.stock_after([cap], none) == [2] and site.stock_after([], 0) == [0]
+}
+
 test "a socket finds the one that it faces" {
   var site = empty_site()
   id = site.add(site.pipe_at(4))
