@@ -10,9 +10,9 @@
 pub module
 
 import random
-import ./src/assemblies { Assembly, closing, replaces }
+import ./src/assemblies { Assembly, Refusal, closing, replaces }
 import ./src/catalogs { Shape }
-import ./src/drafts { Refusal, caps_at }
+import ./src/drafts { caps_at }
 import ./src/frontiers { Frontier }
 import ./src/grid
 import ./src/models { are_allowed, model_of }
@@ -161,12 +161,11 @@ pub fn Growth.new(
   part = catalog.find(first) else fail :unknown_part
   socket_count = catalog.parts[part].sockets.size
   var assembly = Assembly(catalog, options.max_dead_ends, edit rng)
-  id = assembly.add(part, Pose {}, edit rng) catch refusal {
-    match refusal {
-      :over_quota => fail :over_quota
-      :uncappable => fail :uncappable
+  if assembly.site.stock[part] == 0 { fail :over_quota }
+  id = assembly.start(part, edit rng) catch reason {
+    match reason {
+      :impossible => fail :uncappable
       :gave_up => fail :gave_up
-      :blocked => panic("nothing is in the way of the first part")
     }
   }
 
@@ -252,7 +251,7 @@ fn Growth.extend(
         match refusal {
           :blocked => {}
           :uncappable => uncappable.add((shape, pose))
-          :over_quota | :gave_up => misfits.swap_remove(shape)
+          :used_up | :out_of_stock(_) | :gave_up => misfits.swap_remove(shape)
         }
 
         continue
@@ -307,15 +306,13 @@ pub fn Growth.attach(
   if not @catalog().parts[part].role.is_body { fail :only_a_cap }
   var candidates = @catalog().poses_as_asked(part, socket, own_socket, turn)
   rng.shuffle(edit candidates)
-  var refusals = List<Refusal>()
+  var reasons = List<AttachError>()
   for pose in candidates {
     invariant @is_as(old self)
 
     proof attaches_in(@catalog(), part, pose, socket, @bodies())
     @add(part, pose, edit rng) catch refusal {
-      // If the part could be had by an exchange, then it's the openings that are at fault.
-      is_spare = refusal == :over_quota and @assembly.can_spare(part, pose)
-      refusals.push(if is_spare { :uncappable } else { refusal })
+      reasons.push(pose_error(refusal, edit @assembly))
       continue
     }
 
@@ -325,15 +322,30 @@ pub fn Growth.attach(
     return @assembly.site.body_ids.size - 1
   }
 
-  fail reason_for(refusals)
+  fail reason_for(reasons)
 }
 
-// Takes each pose's refusal, and goes by the pose that came closest.
-fn reason_for(refusals: [Refusal]) -> AttachError {
-  if refusals.has(:gave_up) { return :gave_up }
-  if refusals.has(:uncappable) { return :uncappable }
-  if refusals.has(:over_quota) { return :over_quota }
-  if refusals.has(:blocked) { :blocked } else { :no_pose }
+// Returns the reason that an attach would give if it had only this pose to try.
+fn pose_error(refusal: Refusal, edit assembly: Assembly) -> AttachError {
+  claim identical(assembly.site, old assembly.site)
+
+  match refusal {
+    :blocked => :blocked
+    :used_up => :over_quota
+
+    // If the part could be had by an exchange, then it's the openings that are at fault.
+    :out_of_stock(draft) => if assembly.can_free_body(draft) { :uncappable } else { :over_quota }
+    :uncappable => :uncappable
+    :gave_up => :gave_up
+  }
+}
+
+// Takes each pose's reason, and goes by the pose that came closest.
+fn reason_for(reasons: [AttachError]) -> AttachError {
+  if reasons.has(:gave_up) { return :gave_up }
+  if reasons.has(:uncappable) { return :uncappable }
+  if reasons.has(:over_quota) { return :over_quota }
+  if reasons.has(:blocked) { :blocked } else { :no_pose }
 }
 
 fn Growth.add(edit self, part: Size, pose: Pose, edit rng: random.Rng) {
@@ -372,11 +384,10 @@ pub fn Growth.remove(edit self, position: Int, edit rng: random.Rng) -> ignorabl
   if not (0 <= position < @assembly.site.body_ids.size) { fail :no_such_body }
   if position == 0 { fail :first_part }
   Remains { site, bared, gone } = remains_of(@assembly.site, position)
-  @assembly = closing(site, bared, edit rng, @assembly.max_dead_ends) catch refusal {
-    match refusal {
-      :uncappable => fail :uncappable
+  @assembly = closing(site, bared, edit rng, @assembly.max_dead_ends) catch reason {
+    match reason {
+      :impossible => fail :uncappable
       :gave_up => fail :gave_up
-      :blocked | :over_quota => panic("a removal adds no body")
     }
   }
 
@@ -436,8 +447,7 @@ pub fn Growth.change_cap(edit self, at: SocketId, name: Str, edit rng: random.Rn
     match refusal {
       :blocked => fail :blocked
       :over_quota => fail :over_quota
-      :uncappable => fail :leaves_opening
-      :gave_up => panic("one cap needs no search")
+      :leaves_opening => fail :leaves_opening
     }
   }
 

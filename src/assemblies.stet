@@ -1,9 +1,9 @@
 // A site that's finished after every change, because each body arrives together with its caps.
 
 import random
-import ./cap_search { are_in_stock }
+import ./cap_search { NoCaps, are_in_stock }
 import ./catalogs { Catalog, Shape }
-import ./drafts { Draft, Refusal, is_valid_draft }
+import ./drafts { CapRefusal, Draft, is_valid_draft }
 import ./exchanges { Patience, can_free_body, with_exchanges }
 import ./offers { OfferIndex }
 import ./parts { Socket, are_mated }
@@ -36,7 +36,7 @@ pub fn closing(
   take bared: List<Socket>,
   edit rng: random.Rng,
   max_dead_ends: Size,
-) -> Assembly fails Refusal {
+) -> Assembly fails NoCaps {
   proved require is_closed_but_for(site, bared)
   proved require has_caps_on_bodies(site) and has_allowed_caps(site)
 
@@ -115,16 +115,40 @@ pub fn Assembly.is_used_up(self, part: Size) -> Bool {
   @site.stock[part] == 0 and not @site.catalog.parts[part].role.is_cap
 }
 
-// Takes a body that was refused as over its quota, and says whether an exchange could mend that.
-pub fn Assembly.can_spare(edit self, part: Size, pose: Pose) -> Bool {
+// Says whether one exchange would bring the draft's own part back, whatever becomes of its
+// openings.
+pub fn Assembly.can_free_body(edit self, draft: Draft) -> Bool {
   claim identical(@site, old @site)
 
-  if @is_used_up(part) { return false }
-  lifted = @site.displaced_by(Sketch(@site.catalog, part, pose))
-    else panic("a clash is reported before a quota")
-  draft = Draft { body: place(@site.catalog, part, pose), lifted }
   can_free_body(@site, draft, edit @offers)
 }
+
+// Adds the first body, unturned and at the origin, with its caps. Returns the body's id.
+pub fn Assembly.start(edit self, part: Size, edit rng: random.Rng) -> Int fails NoCaps {
+  proved require @site.placed.is_empty()
+
+  claim if succeeds {
+    @site.placed.get(result) is some(body)
+      and body.is_body_in(@site.catalog, part, Pose {})
+      and @site.bodies == old @site.bodies + [body]
+  }
+
+  claim identical(@site.catalog, old @site.catalog)
+
+  sketch = Sketch(@site.catalog, part, Pose {})
+  if is_hopeless(@site, sketch, [], edit @offers) { fail :impossible }
+  draft = Draft { body: place(@site.catalog, part, Pose {}) }
+  settle(edit @site, edit @offers, draft, edit rng, @max_dead_ends)
+  @site.body_ids[@site.body_ids.size - 1]
+}
+
+// Why a body can't be added in one pose.
+pub type Refusal =
+  | blocked
+  | used_up
+  | out_of_stock(Draft)  // Its part may be in use as caps, but no exchanges let this draft have it.
+  | uncappable
+  | gave_up
 
 // Adds a body, caps whatever that leaves open, and returns the body's id.
 pub fn Assembly.add(edit self, part: Size, pose: Pose, edit rng: random.Rng) -> Int fails Refusal {
@@ -139,24 +163,27 @@ pub fn Assembly.add(edit self, part: Size, pose: Pose, edit rng: random.Rng) -> 
   claim every id, kept in old @site.placed { kept.is_cap or @site.placed.get(id) == kept }
   claim identical(@site.catalog, old @site.catalog)
 
-  claim if old @site.placed.is_empty() {
-    (fails :over_quota) == (old @site.catalog.parts[part].limit == 0)
-  }
-
   // Most of a plate's poses are refused here, before its sockets are placed.
   sketch = Sketch(@site.catalog, part, pose)
   lifted = @site.displaced_by(sketch) else fail :blocked
-  if @is_used_up(part) { fail :over_quota }
+  if @is_used_up(part) { fail :used_up }
   is_in_stock = @site.stock_after(lifted, part)[part] >= 0
   if is_in_stock and is_hopeless(@site, sketch, lifted, edit @offers) { fail :uncappable }
   draft = Draft { body: place(@site.catalog, part, pose), lifted }
-  settle(edit @site, edit @offers, draft, edit rng, @max_dead_ends)
+  settle(edit @site, edit @offers, draft, edit rng, @max_dead_ends) catch reason {
+    match reason {
+      :gave_up => fail :gave_up
+      :impossible if is_in_stock => fail :uncappable
+      :impossible => fail :out_of_stock(draft)
+    }
+  }
+
   @site.body_ids[@site.body_ids.size - 1]
 }
 
 // Puts one of these caps in the place of the one with this id, and changes nothing else.
 pub fn Assembly.replace_cap(edit self, id: Int, caps: [Placement], edit rng: random.Rng)
-    fails Refusal {
+    fails CapRefusal {
   proved require @site.placed.get(id) is some(former) and former.is_cap
   proved require are_caps_from(@site.catalog, caps)
     and every one in caps { rests_on(one, @site.bodies) }
@@ -218,25 +245,39 @@ proof fn replaces_just_that(before: Site, after: Site, id: Int, new: Placement) 
 fn settle(
   edit site: Site,
   edit offers: OfferIndex,
-  take draft: Draft,
+  draft: Draft,
   edit rng: random.Rng,
   max_dead_ends: Size,
-) fails Refusal {
+) fails NoCaps {
   proved require is_valid_draft(site, draft)
-  proved require if draft.body is some(body) { body.is_from(site.catalog) and not body.is_cap }
+  proved require if draft.body is some(body) { not body.is_cap }
 
-  claim if succeeds { is_built(old site, site, old draft) } else { identical(site, old site) }
-  claim if old site.placed.is_empty() { (fails :over_quota) == not (old draft).fits(old site) }
+  claim if succeeds { is_built(old site, site, draft) } else { identical(site, old site) }
 
-  caps = draft.find_caps(site, edit rng, max_dead_ends) catch refusal {
+  carry_out(edit site, edit offers, draft, edit rng, max_dead_ends) catch first {
     var patience = Patience { max_dead_ends }
-    draft = with_exchanges(site, draft, edit offers, edit patience)
-      else fail if patience.has_run_out { Refusal.gave_up } else { refusal }
-    draft.find_caps(site, edit rng, max_dead_ends) catch again {
-      fail if again == :gave_up { again } else { refusal }
+    wider = with_exchanges(site, draft, edit offers, edit patience)
+      else fail if patience.has_run_out { NoCaps.gave_up } else { first }
+    carry_out(edit site, edit offers, wider, edit rng, max_dead_ends) catch again {
+      fail if first == :gave_up { first } else { again }
     }
   }
+}
 
+// The same, but it only lifts the caps that the draft does.
+fn carry_out(
+  edit site: Site,
+  edit offers: OfferIndex,
+  draft: Draft,
+  edit rng: random.Rng,
+  max_dead_ends: Size,
+) fails NoCaps {
+  proved require is_valid_draft(site, draft)
+  proved require if draft.body is some(body) { not body.is_cap }
+
+  claim if succeeds { is_built(old site, site, draft) } else { identical(site, old site) }
+
+  caps = draft.find_caps(site, edit rng, max_dead_ends)
   offers.lift(draft.lifted)
   build(edit site, draft, caps)
 }

@@ -36,7 +36,7 @@ test "a body is refused if it's over its quota, or its caps would be over theirs
   knot = cube("knot", [:east, :west, :up])
   var assembly = assembly_of([Part { ..straight, limit: 1 }, knot, Part { ..plug, limit: 2 }])
   assembly.put("straight", 0)
-  expect assembly.put("straight", 1) fails Refusal.over_quota
+  expect assembly.put("straight", 1) fails Refusal.used_up
   expect assembly.put("knot", 1) fails Refusal.uncappable
 }
 
@@ -231,7 +231,7 @@ test "a socket that's been bared gets a cap, by an exchange if that's the only w
   quay = place(site.catalog, 2, Pose { offset: Cell(9, 0, 0) })
   _ = site.add(quay)
   if gates == 0 {
-    expect closing(site, quay.sockets, edit rng, 0) fails Refusal.uncappable
+    expect closing(site, quay.sockets, edit rng, 0) fails NoCaps.impossible
   } else {
     assembly = closing(site, quay.sockets, edit rng, 0)
     expect assembly.count("gate") == 1 and assembly.site.mates_of(quay.sockets[0]).size == 1
@@ -309,7 +309,7 @@ test "a pose is only refused early if the full search refuses it too" (seed: Int
     lifted = site.displaced_by(Sketch(site.catalog, part, pose)) else continue
     draft = Draft { body: place(site.catalog, part, pose), lifted }
     _ = assembly.add(part, pose, edit rng) catch _ {
-      expect settle(edit site, edit offers, draft, edit rng, 100) fails Refusal.uncappable
+      expect settle(edit site, edit offers, draft, edit rng, 100) fails NoCaps.impossible
       continue
     }
   }

@@ -4,7 +4,7 @@
 part draft_terms
 
 import random
-import ./cap_search { draw_caps }
+import ./cap_search { NoCaps, draw_caps }
 import ./catalogs { Catalog, may_turn }
 import ./parts { Socket, are_mated }
 import ./placements {
@@ -19,8 +19,6 @@ pub data Draft {
   bared: List<Socket> = [],  // The required sockets that a removal has left open.
   lifted: List<Int> = [],    // The ids of the caps that would be lifted.
 }
-
-pub type Refusal = blocked | over_quota | uncappable | gave_up
 
 // Returns the same draft with these caps lifted too.
 pub fn Draft.lifting(take self, ids: [Int]) -> Draft {
@@ -38,8 +36,6 @@ pub fn Draft.body_clashes_with(self, cap: Placement) -> Bool {
   @body is some(body) and cap.clashes_with(body)
 }
 
-fn Draft.is_over_quota(self, stock: [Int]) -> Bool { @body is some(body) and stock[body.part] < 0 }
-
 // Returns how many of each part would be left for new caps. The body's own may be at -1.
 fn Draft.stock(self, site: Site) -> List<Int> {
   claim result.size == site.stock.size
@@ -52,16 +48,17 @@ pub fn Draft.pooled_stock(self, site: Site) -> PooledStock {
   PooledStock(site.catalog, @stock(site))
 }
 
-// Returns a cap for each opening that the draft leaves.
+// Returns a cap for each opening that the draft leaves. That's impossible if the body is over its
+// quota.
 pub fn Draft.find_caps(
   self,
   site: Site,
   edit rng: random.Rng,
   max_dead_ends: Size,
-) -> List<Placement> fails Refusal {
+) -> List<Placement> fails NoCaps {
   proved require is_valid_draft(site, self)
 
-  claim (fails :over_quota) == not @fits(site)
+  claim if succeeds { @fits(site) }
   claim if succeeds {
     every cap in result { rests_on(cap, @bodies(site)) }
   }
@@ -72,12 +69,12 @@ pub fn Draft.find_caps(
   claim if succeeds { @is_closed_by(site, result) }
 
   stock = @stock(site)
-  if @is_over_quota(stock) { fail :over_quota }
+  if @body is some(body) and stock[body.part] < 0 { fail :impossible }
   openings = @openings(site)
 
   // No cap need be tried if the body covers an opening, as it often does a neighbor's.
   if @body is some(body) and openings.any(opening => body.takes_up(opening.cell_ahead())) {
-    fail :uncappable
+    fail :impossible
   }
 
   var options = List<List<Placement>>()
@@ -88,21 +85,19 @@ pub fn Draft.find_caps(
     }
 
     caps = @caps_for(site, opening, stock, openings.size, edit rng)
-    if caps.is_empty() { fail :uncappable }
+    if caps.is_empty() { fail :impossible }
     options.push(caps)
   }
 
-  draw_caps(options, stock, max_dead_ends, edit rng) catch reason {
-    fail match reason {
-      :impossible => Refusal.uncappable
-      :gave_up => Refusal.gave_up
-    }
-  }
+  draw_caps(options, stock, max_dead_ends, edit rng)
 }
+
+// Why none of some caps will do by itself.
+pub type CapRefusal = blocked | over_quota | leaves_opening
 
 // Draws one of these caps, from those that would close all of the draft's openings by themselves.
 pub fn Draft.draw_sole_cap(self, site: Site, caps: [Placement], edit rng: random.Rng) -> Placement
-    fails Refusal {
+    fails CapRefusal {
   proved require is_valid_draft(site, self) and every cap in caps { rests_on(cap, site.bodies) }
 
   claim if succeeds {
@@ -119,7 +114,7 @@ pub fn Draft.draw_sole_cap(self, site: Site, caps: [Placement], edit rng: random
   if stocked.is_empty() { fail :over_quota }
   openings = @openings(site)
   fitting = stocked.filter(cap => closes_all(cap, openings))
-  rng.choice(fitting) else fail :uncappable
+  rng.choice(fitting) else fail :leaves_opening
 }
 
 proof fn bodies_stay_joined(draft: Draft, site: Site) {
