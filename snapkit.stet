@@ -216,7 +216,7 @@ pub fn Growth.step(edit self, edit rng: random.Rng) -> Bool uses nothing {
 
 // Tries every body in every pose that joins this socket, and keeps the first that's accepted. A
 // plate can reach one pose from hundreds of sockets, and in many colors, so a step remembers each
-// shape's poses that are `uncappable`. A search that gave up may succeed another time.
+// shape's poses that are `uncappable`.
 fn Growth.extend(
   edit self,
   socket: Socket,
@@ -238,30 +238,65 @@ fn Growth.extend(
     invariant @is_as(old self)
 
     shape = @assembly.shape_of(part)
-    if @assembly.is_used_up(part) or not misfits.add(shape) { continue }
-    var candidates = @catalog().poses_at(part, socket)
-    rng.shuffle(edit candidates)
-    for pose in candidates {
-      // Nor does a pose.
-      invariant @is_as(old self)
-
-      if uncappable.has((shape, pose)) { continue }
-      proof attaches_in(@catalog(), part, pose, socket, @bodies())
-      @add(part, pose, edit rng) catch refusal {
-        match refusal {
-          :blocked => {}
-          :uncappable => uncappable.add((shape, pose))
-          :used_up | :out_of_stock(_) | :gave_up => misfits.swap_remove(shape)
-        }
-
-        continue
-      }
-
-      return true
+    if @assembly.is_used_up(part) or misfits.has(shape) { continue }
+    match @try_part(part, socket, edit uncappable, edit rng) {
+      :added => return true
+      :shape_refused => misfits.add(shape)
+      :color_refused => {}
     }
   }
 
   false
+}
+
+type Attempt = added | shape_refused | color_refused
+
+// Tries one part's poses at a socket in a random order, until one is accepted.
+fn Growth.try_part(
+  edit self,
+  part: Size,
+  socket: Socket,
+  edit uncappable: Set<(Shape, Pose)>,
+  edit rng: random.Rng,
+) -> Attempt {
+  proved require is_on_one(socket, @bodies())
+  proved require @catalog().parts.get(part) is some(design) and design.role.is_body
+
+  claim if result == :added {
+    has_one_more(@bodies(), (old self).bodies())
+      and @bodies().last() is some(body)
+      and body.part == part
+  } else {
+    @is_as(old self)
+  }
+
+  claim identical(@catalog(), (old self).catalog())
+
+  shape = @assembly.shape_of(part)
+  var candidates = @catalog().poses_at(part, socket), attempt = Attempt.shape_refused
+  rng.shuffle(edit candidates)
+  for pose in candidates {
+    // A pose that's refused changes nothing.
+    invariant @is_as(old self) and attempt != :added
+
+    if uncappable.has((shape, pose)) { continue }
+    proof attaches_in(@catalog(), part, pose, socket, @bodies())
+    @add(part, pose, edit rng) catch refusal {
+      match refusal {
+        :blocked => {}
+        :uncappable => uncappable.add((shape, pose))
+
+        // Another color has its own stock, and a search that gave up may succeed another time.
+        :used_up | :out_of_stock(_) | :gave_up => attempt = :color_refused
+      }
+
+      continue
+    }
+
+    return :added
+  }
+
+  attempt
 }
 
 // Adds the part with this name as the last body, at a body's socket, and returns its position.
