@@ -101,7 +101,7 @@ fn search_briefly_first(
     result is none and patience == old patience
   }
 
-  if index.trades().any(trade => trade.used is none) {
+  if index.trades().any(trade => trade is :take_idle(_)) {
     var brief = Patience { max_dead_ends: patience.max_dead_ends }
     if search(site, Trial { ..trial, is_brief: true }, edit index, edit brief) is some(wider) {
       return wider
@@ -168,7 +168,7 @@ pub fn can_free_body(site: Site, draft: Draft, edit index: OfferIndex) -> Bool {
   index.lift(draft.lifted)
   stock = draft.pooled_stock(site)
   for trade in index.trades() {
-    if stock.of(trade.freed) >= 0 or not trade.is_in_stock(stock) { continue }
+    if stock.of(trade.freed()) >= 0 or not trade.is_in_stock(stock) { continue }
     offers = index.find(site, draft, trade, offer => not closes_several(site, draft, offer.id))
     if offers.any(offer => not closes_several(site, draft, offer.id)) { return true }
   }
@@ -208,14 +208,15 @@ fn offers_for(site: Site, trial: Trial, edit index: OfferIndex) -> List<Offer> {
 
   draft = trial.draft
   index.lift(draft.lifted)
-  trades = index.trades().filter(trade => trial.takes_idle or trade.used is not none)
+  trades = index.trades().filter(trade => trial.takes_idle or trade is :swap(_, _))
   if trades.is_empty() { return [] }
 
   // Each opening calls for one exchange at most, and so does a body that's over its quota.
   stock = draft.pooled_stock(site)
   openings = draft.openings(site)
   most_needed = openings.size + Int(stock.is_overdrawn())
-  useful = trades.filter(trade => stock.of(trade.freed) < most_needed and trade.is_in_stock(stock))
+  useful =
+    trades.filter(trade => stock.of(trade.freed()) < most_needed and trade.is_in_stock(stock))
   if useful.is_empty() { return [] }
 
   // A scarce cap may be exchanged, so it's not certain to be in the way.
@@ -226,8 +227,8 @@ fn offers_for(site: Site, trial: Trial, edit index: OfferIndex) -> List<Offer> {
 
   if wishes.any(caps => caps.is_empty()) { return [] }
   wanted = useful.filter(trade => {
-    stock.of(trade.freed) < 0
-      or wishes.any(caps => caps.any(cap => cap.part == trade.freed.stand_in))
+    stock.of(trade.freed()) < 0
+      or wishes.any(caps => caps.any(cap => cap.part == trade.freed().stand_in))
   })
 
   gather(
@@ -290,7 +291,7 @@ fn gather(
           return is_brief and shared >= most_needed
         }
 
-        if offer.replacements.is_empty() { found.push(offer) }
+        if trade is :take_idle(_) { found.push(offer) }
         clear =
           offer.replacements.first_where(cap => not taken.any(other => cap.clashes_with(other)))
         if clear is some(cap) {
@@ -323,20 +324,21 @@ fn pick(site: Site, draft: Draft, offers: [Offer], edit patience: Patience) -> L
   claim if result is some(exchanged) { are_cap_ids(site, exchanged) }
 
   // Each offered cap goes back into stock, and is then the first choice for its own opening.
-  var choices = Map<Int, List<Placement>>()
+  var choices = Map<Int, List<Placement>>(), idle = List<Int>()
   for offer in offers {
-    invariant every id, _ in choices { site.placed.get(id) is some(cap) and cap.is_cap }
+    invariant are_cap_ids(site, choices.keys()) and are_cap_ids(site, idle)
 
-    choices.get_or_insert(offer.id, [as_pooled(site, offer.id)]).extend(offer.replacements)
+    match offer.trade {
+      :swap(_, _) => {
+        choices.get_or_insert(offer.id, [as_pooled(site, offer.id)]).extend(offer.replacements)
+      }
+      :take_idle(_) => idle.push(offer.id)
+    }
   }
 
-  stock = draft.lifting(choices.keys()).pooled_stock(site)
+  stock = draft.lifting(choices.keys() + idle).pooled_stock(site)
   if stock.is_overdrawn() { return none }
   openings = draft.openings(site)
-
-  // An idle cap has no opening to choose for.
-  idle = choices.keys().filter(id => choices[id].size == 1)
-  choices.retain((_, caps) => caps.size > 1)
   (ids, options) = (choices.keys(), choices.values())
 
   // Settling the old caps first keeps the most of them. But if the new ones are crowded, they'd be

@@ -4,9 +4,6 @@
 // room, the cap is left out until something in the way is lifted, which a body never is. A removal
 // makes a new site, with a new index.
 //
-// A removal can also leave a cap idle, which means that it closes no opening. That one needs no
-// replacement, so it's only listed for other parts once a later body meets one of its sockets.
-//
 // Trades are between pools, since exchanging one color for another gains nothing.
 
 import random
@@ -17,25 +14,35 @@ import ./placements { Placement }
 import ./pooled_stocks { PooledStock }
 import ./sites { Site }
 
-// Gets one part back by putting another in its place, or none if it's idle.
-pub data Trade { freed: Pool, used: Pool? }
+// A way to get a cap of one pool back into stock. A swap puts a cap of the second pool in its
+// place. An idle cap is just taken off.
+pub type Trade = swap(Pool, Pool) | take_idle(Pool)
 
-pub fn Trade.is_in_stock(self, stock: PooledStock) -> Bool {
-  if @used is some(pool) { stock.of(pool) > 0 } else { true }
+pub fn Trade.freed(self) -> Pool {
+  match self {
+    :swap(pool, _) | :take_idle(pool) => pool
+  }
 }
 
-// The cap with this id could be exchanged for any one of these. An idle cap has none.
-pub data Offer { id: Int, replacements: List<Placement> }
+pub fn Trade.is_in_stock(self, stock: PooledStock) -> Bool {
+  match self {
+    :swap(_, used) => stock.of(used) > 0
+    :take_idle(_) => true
+  }
+}
+
+// The cap with this id could make this trade. A swap could use any one of the `replacements`.
+pub data Offer { id: Int, trade: Trade, replacements: List<Placement> = [] }
 
 pub spec fn are_of_caps(site: Site, offers: [Offer]) -> Bool {
   every offer in offers { site.placed.get(offer.id) is some(cap) and cap.is_cap }
 }
 
-// This only saves time, and is no part of the model.
+// This is no part of the model, though its order decides which caps are exchanged first.
 pub type OfferIndex {
   listed: Map<Trade, Set<Int>> = Map(),
   waiting: Map<Int, Set<(Trade, Int)>> = Map(),  // By the id of a cap that's in their way.
-  idle: Set<Int> = Set(),
+  watched: Set<Int> = Set(),  // Idle caps, to list again if a body meets one of their sockets.
   next_id: Int = 0,  // The first placement that hasn't been listed.
   rng: random.Rng,
 }
@@ -54,9 +61,9 @@ pub fn OfferIndex.catch_up(edit self, site: Site) {
     one = site.placed.get(id) else continue
     if one.is_cap {
       if site.catalog.parts[one.part].limit is not none { @list_cap(site, id) }
-    } else if not @idle.is_empty() {
+    } else if not @watched.is_empty() {
       for mate in one.sockets.flat_map(socket => site.mates_of(socket)) {
-        if @idle.swap_remove(mate.owner) { @list_cap(site, mate.owner) }
+        if @watched.swap_remove(mate.owner) { @list_cap(site, mate.owner) }
       }
     }
   }
@@ -67,14 +74,14 @@ pub fn OfferIndex.catch_up(edit self, site: Site) {
 fn OfferIndex.list_cap(edit self, site: Site, id: Int) {
   freed = site.catalog.pool_of(site.placed[id].part)
   opening = openings_under(site, site.placed[id]).first() else {
-    @idle.add(id)
-    @list(Trade { freed, used: none }, id)
+    @watched.add(id)
+    @list(:take_idle(freed), id)
     return
   }
 
   for used in site.catalog.pools() {
     suits = site.catalog.parts[used.stand_in].suits(opening)
-    if suits and used != freed { @list(Trade { freed, used }, id) }
+    if suits and used != freed { @list(:swap(freed, used), id) }
   }
 }
 
@@ -104,10 +111,10 @@ pub fn OfferIndex.most_freed(
 ) -> Int {
   @catch_up(site)
   @lift(lifted)
-  @trades().filter(trade => pools.has(trade.freed)).sum(trade => {
+  @trades().filter(trade => pools.has(trade.freed())).sum(trade => {
     ids = @listed[trade]
     offered = ids.size - lifted.count(id => ids.has(id))
-    used = trade.used else return offered
+    :swap(_, used) = trade else return offered
     if pools.has(used) { 0 } else { min(offered, stock.of(used)) }
   })
 }
@@ -129,13 +136,18 @@ pub fn OfferIndex.find(
   for at in reverse 0..ids.size {
     id = ids.key_at(at)
     if draft.lifted.has(id) { continue }
-    if trade.used is none and is_idle(site, id) {
-      offers.push(Offer { id, replacements: [] })
+    :swap(_, used) = trade else {
+      if not is_idle(site, id) {
+        ids.swap_remove(id)
+        continue
+      }
+
+      offers.push(Offer { id, trade })
       if is_last(offers[offers.size - 1]) { break }
       continue
     }
 
-    caps = possible_replacements(site, id, trade.used)
+    caps = possible_replacements(site, id, used)
     roomy =
       caps.filter(cap => not site.blocks(cap, other => other != id and not draft.lifted.has(other)))
     if roomy.is_empty() {
@@ -147,7 +159,7 @@ pub fn OfferIndex.find(
       continue
     }
 
-    offer = Offer { id, replacements: roomy.filter(cap => not draft.body_clashes_with(cap)) }
+    offer = Offer { id, trade, replacements: roomy.filter(cap => not draft.body_clashes_with(cap)) }
     if offer.replacements.is_empty() { continue }
     offers.push(offer)
     if is_last(offer) { break }
@@ -158,10 +170,9 @@ pub fn OfferIndex.find(
 
 // Returns the ways that a part could take a cap's place if only the bodies were in its way. Any
 // other openings that the cap closes have to be left room for caps of their own.
-fn possible_replacements(site: Site, id: Int, used: Pool?) -> List<Placement> {
+fn possible_replacements(site: Site, id: Int, used: Pool) -> List<Placement> {
   claim result.is_empty() or (site.placed.get(id) is some(one) and one.is_cap)
 
-  pool = used else return []
   cap = site.placed.get(id) else return []
   if not cap.is_cap { return [] }
   openings = openings_under(site, cap)
@@ -169,7 +180,7 @@ fn possible_replacements(site: Site, id: Int, used: Pool?) -> List<Placement> {
     site.catalog.pools().flat_map(other => clear_of_bodies(site, other, opening))
   })
 
-  clear_of_bodies(site, pool, openings[0])
+  clear_of_bodies(site, used, openings[0])
     .filter(new => others.all(caps => caps.any(other => not new.clashes_with(other))))
 }
 
@@ -178,6 +189,7 @@ pub fn clear_of_bodies(site: Site, pool: Pool, opening: Socket) -> List<Placemen
     .filter(cap => not site.blocks(cap, id => not site.placed[id].is_cap))
 }
 
+// An idle cap is one that closes no opening, as a removal can leave.
 pub fn is_idle(site: Site, id: Int) -> Bool {
   site.placed.get(id) is some(cap) and cap.is_cap and openings_under(site, cap).is_empty()
 }

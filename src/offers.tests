@@ -16,7 +16,7 @@ const kit: List<Part> = [
   fuse,
 ]
 
-const plug_for_dish = Trade { freed: Pool { stand_in: 1 }, used: Pool { stand_in: 2 } }
+const plug_for_dish = Trade.swap(Pool { stand_in: 1 }, Pool { stand_in: 2 })
 
 fn empty_index() -> OfferIndex {
   var rng = random.new(0)
