@@ -4,7 +4,7 @@ import random
 import ./cap_search { NoCaps, are_in_stock }
 import ./catalogs { Catalog, Shape }
 import ./drafts { CapRefusal, Draft, is_valid_draft }
-import ./exchanges { Patience, can_free_body, with_exchanges }
+import ./exchanges { can_free_body, with_exchanges }
 import ./offers { OfferIndex }
 import ./parts { Socket, are_mated }
 import ./placements {
@@ -255,11 +255,12 @@ fn settle(
   claim if succeeds { is_built(old site, site, draft) } else { identical(site, old site) }
 
   carry_out(edit site, edit offers, draft, edit rng, max_dead_ends) catch first {
-    var patience = Patience { max_dead_ends }
-    wider = with_exchanges(site, draft, edit offers, edit patience)
-      else fail if patience.has_run_out { NoCaps.gave_up } else { first }
-    carry_out(edit site, edit offers, wider, edit rng, max_dead_ends) catch again {
-      fail if first == :gave_up { first } else { again }
+    {
+      wider = with_exchanges(site, draft, edit offers, max_dead_ends)
+      carry_out(edit site, edit offers, wider, edit rng, max_dead_ends)
+    } catch second {
+      // If either search gave up, there may have been a way.
+      fail if first == :gave_up { first } else { second }
     }
   }
 }
