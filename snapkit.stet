@@ -12,13 +12,12 @@ pub module
 import random
 import ./src/assemblies { Assembly, Refusal, closing, replaces }
 import ./src/catalogs { Shape }
-import ./src/drafts { caps_at }
 import ./src/frontiers { Frontier }
 import ./src/grid
 import ./src/models { are_allowed, model_of }
 import ./src/parts { are_mated }
 import ./src/placements {
-  are_all_apart, are_linked, attaches_in, closes, is_attached, is_closed_by_one, is_on_one,
+  are_all_apart, are_linked, attaches_in, caps_at, closes, is_attached, is_closed_by_one, is_on_one,
   joins_by_that_socket,
 }
 import ./src/poses
@@ -48,7 +47,7 @@ pub type Order = frontiers.Order
 
 pub data Options {
   order: Order = :at_random,
-  max_dead_ends: Size = 1000,  // How often the search for one body's caps may backtrack.
+  max_dead_ends: Size = 1000,  // How often each search for caps or exchanges may backtrack.
 }
 
 // Why a model can't begin with the part that was asked for.

@@ -75,7 +75,7 @@ pub fn Assembly.open_socket(self, id: SiteSocket) -> Socket? {
   claim (result is none)
     == (@site.socket(id) is some(socket) and is_closed_by_one(socket, @site.bodies))
 
-  socket = @site.socket(id) else panic("a body is never removed")
+  socket = @site.placed[id.owner].sockets[id.socket]
   mates = @site.mates_of(socket)
   is_taken = mates.any(mate => not @site.placed[mate.owner].is_cap)
   prove every owner, other in @site.placed {

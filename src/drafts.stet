@@ -5,11 +5,11 @@ part draft_terms
 
 import random
 import ./cap_search { NoCaps, draw_caps }
-import ./catalogs { Catalog, may_turn }
+import ./catalogs { Catalog }
 import ./parts { Socket, are_mated }
 import ./placements {
-  Placement, are_all_apart, are_apart, are_caps_from, closes, is_closed_by_one, is_on_one,
-  is_seal_of, place, rests_on, uses_of,
+  Placement, are_all_apart, are_apart, are_caps_from, closes, is_closed_by_one, is_on_one, place,
+  rests_on, seals, uses_of,
 }
 import ./pooled_stocks { PooledStock }
 import ./sites { Site, SiteSocket, are_cap_ids, has_caps_on_bodies, is_closed_but_for, refund }
@@ -240,31 +240,6 @@ fn Draft.caps_for(
   }
 
   caps
-}
-
-// Returns each way for a part to be a new cap on this opening, whether or not it has room.
-pub fn caps_at(catalog: Catalog, part: Size, opening: Socket) -> List<Placement> {
-  claim every cap in result {
-    cap.part == part
-      and cap.name == catalog.parts[part].name
-      and cap.is_cap
-      and cap.is_from(catalog)
-      and may_turn(catalog.parts[part], cap.pose.turn)
-  }
-
-  claim every cap in result { is_seal_of(cap, opening) }
-
-  catalog.poses_at(part, opening)
-    .map(pose => place(catalog, part, pose, is_cap: true))
-    .filter(cap => seals(cap, opening))
-}
-
-// A cap with several sockets could attach by a spare one, and leave its required one open.
-fn seals(cap: Placement, opening: Socket) -> Bool {
-  claim result == is_seal_of(cap, opening)
-
-  cap.sockets.any(own => opening.mates(own))
-    and cap.sockets.all(own => not own.is_required or own.mates(opening))
 }
 
 fn Draft.has_room(self, site: Site, cap: Placement) -> Bool {

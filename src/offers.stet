@@ -1,16 +1,15 @@
-// Finds the caps that could give way to another part, without looking at them all for each body.
+// Finds the caps that could go back into stock, without looking at them all for each body.
 //
-// A cap is listed for each other part that suits its opening. If that part turns out to have no
-// room, the cap is left out until something in the way is lifted, which a body never is. A removal
-// makes a new site, with a new index.
-//
-// Trades are between pools, since exchanging one color for another gains nothing.
+// A cap is listed for each other pool that suits its opening, since exchanging one color for
+// another gains nothing. If that pool's cap turns out to have no room, the cap is left out until
+// something in the way is lifted, which a body never is. A removal makes a new site, with a new
+// index.
 
 import random
 import ./catalogs { Pool }
-import ./drafts { Draft, caps_at }
+import ./drafts { Draft }
 import ./parts { Socket }
-import ./placements { Placement }
+import ./placements { Placement, caps_at }
 import ./pooled_stocks { PooledStock }
 import ./sites { Site }
 
@@ -168,7 +167,7 @@ pub fn OfferIndex.find(
   offers
 }
 
-// Returns the ways that a part could take a cap's place if only the bodies were in its way. Any
+// Returns the ways that a pool could take a cap's place if only the bodies were in its way. Any
 // other openings that the cap closes have to be left room for caps of their own.
 fn possible_replacements(site: Site, id: Int, used: Pool) -> List<Placement> {
   claim result.is_empty() or (site.placed.get(id) is some(one) and one.is_cap)

@@ -74,8 +74,8 @@ spec fn allows(socket: Socket, other: Socket) -> Bool {
   }
 }
 
-// A body extends the model and stays for good. A cap closes an opening until a body takes its
-// place.
+// A body extends the model, and stays unless a removal takes it. A cap closes an opening, until a
+// body takes its place or it's changed or exchanged for another.
 pub table Role | is_body: Bool | is_cap: Bool {
   body         | true          | false
   cap          | false         | true

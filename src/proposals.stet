@@ -4,10 +4,10 @@
 
 import ./cap_search { NoCaps, choose_caps, has_room }
 import ./catalogs { Pool }
-import ./drafts { Draft, caps_at, is_valid_draft }
+import ./drafts { Draft, is_valid_draft }
 import ./offers { Offer, OfferIndex, Trade, are_of_caps, closes_several }
 import ./parts { Socket }
-import ./placements { Placement, place }
+import ./placements { Placement, caps_at, place }
 import ./pooled_stocks { PooledStock }
 import ./sites { Site, are_cap_ids }
 

@@ -132,7 +132,7 @@ pub fn Site.add(edit self, take placement: Placement) -> Int {
   id
 }
 
-// Removes a cap. A body stays for as long as the site does.
+// Removes a cap. To lose a body, a new site is made with `keeping`.
 pub fn Site.remove(edit self, id: Int) {
   require @placed.has(id)
   proved require if @placed.get(id) is some(one) { one.is_cap }
