@@ -145,7 +145,7 @@ pub fn Assembly.start(edit self, part: Size, edit rng: random.Rng) -> Int fails 
 // Why a body can't be added in one pose.
 pub type Refusal =
   | blocked
-  | used_up
+  | used_up              // Its quota is spent on bodies.
   | out_of_stock(Draft)  // Its part may be in use as caps, but no exchanges let this draft have it.
   | uncappable
   | gave_up
@@ -162,6 +162,7 @@ pub fn Assembly.add(edit self, part: Size, pose: Pose, edit rng: random.Rng) -> 
 
   claim every id, kept in old @site.placed { kept.is_cap or @site.placed.get(id) == kept }
   claim identical(@site.catalog, old @site.catalog)
+  claim if (fails :used_up) or (fails :out_of_stock(_)) { @site.stock.get(part) == 0 }
 
   // Most of a plate's poses are refused here, before its sockets are placed.
   sketch = Sketch(@site.catalog, part, pose)

@@ -60,7 +60,7 @@ fn sparing_idle(
     invariant are_cap_ids(site, doubtful) and are_cap_ids(site, needed) and are_cap_ids(site, ids)
 
     rest = copy doubtful[min(count, doubtful.size)..]
-    ids = find_exchanges(site, draft, needed + rest, limits, edit index) catch _ {
+    ids = find_exchanges(site, draft, copy needed + rest, limits, edit index) catch _ {
       if count > 1 {
         count /= 2
       } else {

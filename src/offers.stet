@@ -135,31 +135,30 @@ pub fn OfferIndex.find(
   for at in reverse 0..ids.size {
     id = ids.key_at(at)
     if draft.lifted.has(id) { continue }
-    :swap(_, used) = trade else {
-      if not is_idle(site, id) {
-        ids.swap_remove(id)
-        continue
+    var offer = Offer { id, trade }
+    match trade {
+      :take_idle(_) => {
+        if not is_idle(site, id) {
+          ids.swap_remove(id)
+          continue
+        }
       }
+      :swap(_, used) => {
+        caps = possible_replacements(site, id, used)
+        roomy =
+          caps.filter(cap => not site.blocks(cap, one => one != id and not draft.lifted.has(one)))
+        if roomy.is_empty() {
+          ids.swap_remove(id)
+          for blocker in caps.flat_map(cap => site.clashing(cap)) {
+            @waiting.get_or_insert(blocker, Set()).add((trade, id))
+          }
+        }
 
-      offers.push(Offer { id, trade })
-      if is_last(offers[offers.size - 1]) { break }
-      continue
+        offer.replacements = roomy.filter(cap => not draft.body_clashes_with(cap))
+        if offer.replacements.is_empty() { continue }
+      }
     }
 
-    caps = possible_replacements(site, id, used)
-    roomy =
-      caps.filter(cap => not site.blocks(cap, other => other != id and not draft.lifted.has(other)))
-    if roomy.is_empty() {
-      ids.swap_remove(id)
-      for blocker in caps.flat_map(cap => site.clashing(cap)) {
-        @waiting.get_or_insert(blocker, Set()).add((trade, id))
-      }
-
-      continue
-    }
-
-    offer = Offer { id, trade, replacements: roomy.filter(cap => not draft.body_clashes_with(cap)) }
-    if offer.replacements.is_empty() { continue }
     offers.push(offer)
     if is_last(offer) { break }
   }
