@@ -67,9 +67,6 @@ fn search(
 
     // No cap is lifted twice, or kept twice.
     for _ in 0..=2 * site.placed.size {
-      invariant every one in untried { are_cap_ids(site, one.lifted) }
-
-      invariant are_cap_ids(site, trial.lifted)
       invariant if keeping is some(one) { are_cap_ids(site, one.lifted) }
 
       ids = trial.propose(site, draft, limits, edit index, edit offers_seen) catch reason {

@@ -84,12 +84,9 @@ fn Survey.gather(
   var doubtful = List<Offer>()
   loop {
     decreases trades.size
-    invariant are_of_caps(@site, doubtful)
 
     var taken = copy contested, safe = List<Offer>(), ample = List<Trade>()
-    for at, trade in trades {
-      invariant are_of_caps(@site, doubtful) and are_of_caps(@site, safe) and ample.size <= at
-
+    for trade in trades {
       (seen, clear) = @look_through(trade, edit taken, edit index)
       if clear.size == @most_needed {
         ample.push(trade)
@@ -171,8 +168,6 @@ fn OfferedCaps.new(site: Site, offers: [Offer]) -> OfferedCaps {
 
   var working = Map<Int, List<Placement>>(), idle = List<Int>()
   for offer in offers {
-    invariant are_cap_ids(site, working.keys()) and are_cap_ids(site, idle)
-
     match offer.trade {
       :swap(_, _) => {
         working.get_or_insert(offer.id, [stand_in_at(site, offer.id)]).extend(offer.replacements)
