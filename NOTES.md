@@ -35,8 +35,8 @@
   a change of cap that one joins the socket that I name, even if the old cap was joined there by a spare.
 - The caps in a new body's way are chosen again.
 - An exchange only frees a cap that has a limit, and its replacement obeys every rule for a new cap. A
-  `:cap` is never exchanged for another color of itself, though a `:body_or_cap` may be. A scarce cap
-  whose part the body could use may be exchanged even if only its room was wanted.
+  `:cap` is never exchanged for one that differs only in name, limit and weight, though a `:body_or_cap`
+  may be. A scarce cap whose part the body could use may be exchanged even if only its room was wanted.
 - A `:body_or_cap` that's wanted as the body can be freed by an exchange too. So it isn't over its limit
   for an attach if a cap of that part, closing at most one opening, could be exchanged. If the pose still
   fails, the reason is `uncappable`.
